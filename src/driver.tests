@@ -1,0 +1,43 @@
+// Runs the editor with no terminal, for the tests of every feature.
+import extra/term_ui as ui
+import extra/tui
+import ./app { App }
+import ./view
+
+pub type Driver { pub state: App, pub session: ui.Session, pub frame: tui.Frame }
+
+// Starts an empty editor, and presses these keys.
+pub fn Driver.new(keys: Str, size: (Int, Int) = (80, 30)) -> Driver {
+  var driver = Driver {
+    state: App.new(),
+    session: ui.Session.new(size),
+    frame: tui.Frame.new(size),
+  }
+
+  driver.press(keys)
+  driver
+}
+
+pub fn Driver.press(edit self, keys: Str) {
+  @session.send_keys(keys, uses_alt: false)
+  @frame =
+    @session.render((edit provider) => with ui.View = edit provider { view.show(edit @state) })
+}
+
+// Walks the cursor to this cell, and then presses these keys.
+pub fn Driver.press_at(edit self, x: Int, y: Int, keys: Str) {
+  (dx, dy) = (x - @state.cursor.x, y - @state.cursor.y)
+  across = if dx < 0 { "h" } else { "l" }
+  down = if dy < 0 { "k" } else { "j" }
+  @press(across.repeat(dx.abs()) + down.repeat(dy.abs()) + keys)
+}
+
+pub fn Driver.screen(self) -> Text { @frame.text() }
+
+// What's above the status line, without the blank rows and columns around it.
+pub fn Driver.canvas(self) -> Text {
+  rows = @frame.runs().map(runs => runs.map(run => run.text).join(""))
+  drawn = rows[..rows.size - 2].map(row => Text(row.trim_end()))
+  indent = drawn.filter(row => not row.is_empty()).map(row => row.skip(0, " ")).min() else 0
+  drawn.map(row => if row.is_empty() { row[..] } else { row[indent..] }).join("\n").trim_chars("\n")
+}

@@ -1,0 +1,41 @@
+// The screen: the canvas, with a status line and a line of hints below it.
+import extra/term_ui as ui
+import extra/tui { Style }
+import ./app { App }
+import ./diagram { Item }
+import ./geometry { Rect }
+import ./keys
+import ./picture { Picture }
+
+// This runs several times for each key, so only a handler may make an edit.
+pub fn show(edit state: App) {
+  ui.intercept_keys(event => keys.handle(edit state, event))
+  ui.with_size((columns, rows) => {
+    state.scroll_to_cursor(columns, rows)
+    ui.canvas((edit frame) => draw_canvas(edit frame, state))
+  })
+
+  status_line(state)
+  ui.label("b box  q quit", style: Style { dim: true })
+}
+
+fn draw_canvas(edit frame: tui.Frame, state: App) {
+  window = Rect.at(state.origin, frame.columns, frame.rows)
+  for at, cell in Picture.new(state.drawn, window, state.charset).cells {
+    frame.put(at.x - window.left, at.y - window.top, cell.text, style_of(state, cell.owner))
+  }
+
+  frame.cursor = (state.cursor.x - window.left, state.cursor.y - window.top)
+}
+
+fn style_of(state: App, item: Item) -> Style {
+  if state.focus == item { Style { color: :cyan, bold: true } } else { Style {} }
+}
+
+fn status_line(state: App) {
+  steps = if state.takes_big_steps { "big steps  " } else { "" }
+  ui.row(style: Style { reverse: true }, () => {
+    ui.spacer()
+    ui.label(" {steps}{state.cursor.x},{state.cursor.y} ")
+  })
+}
