@@ -1,9 +1,21 @@
 // The editor's state, and what each command does to it. There are no ports here.
 import ./diagram { Diagram, Item }
 import ./geometry { Direction, Point, Rect }
+import ./label { Label }
 import ./picture { Charset, Picture }
 
+// What the next key is for.
+pub type Mode = browsing | typing(Question)
+
+// What the text that's being typed is for.
+pub type Question = label_for(Item)
+
 pub type App {
+  pub readonly mode: Mode = :browsing,
+  // The answer to the question so far.
+  pub draft: Text = "",
+  // What the status line says, until the next key.
+  pub notice: Text = "",
   pub readonly drawn: Diagram,
   pub readonly cursor: Point = Point { x: 2, y: 1 },
   // The item that commands act on. It's the one that the cursor last landed on.
@@ -52,4 +64,28 @@ fn scrolled(start: Int, size: Size, cursor: Int, margin: Size) -> Int {
   min(max(start, cursor + room - size + 1), cursor - room)
 }
 
-pub fn App.add_box(edit self) { @focus = :box(@drawn.add_box(@cursor)) }
+pub fn App.add_box(edit self) {
+  @focus = :box(@drawn.add_box(@cursor, Label("")))
+  @start_labeling()
+}
+
+pub fn App.start_labeling(edit self) {
+  item = @focus else return @say("Put the cursor on something to label it.")
+  @ask(:label_for(item), @drawn.label_of(item).text())
+}
+
+fn App.say(edit self, notice: Str) { @notice = notice }
+
+fn App.ask(edit self, question: Question, draft: Str) {
+  @mode = :typing(question)
+  @draft = draft
+}
+
+pub fn App.cancel(edit self) { @mode = :browsing }
+
+pub fn App.answer(edit self, question: Question) {
+  @mode = :browsing
+  match question {
+    :label_for(item) => @drawn.relabel(item, Label(@draft))
+  }
+}

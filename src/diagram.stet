@@ -1,13 +1,19 @@
 // What the user has drawn, and the edits that change it. This module knows nothing about the
 // screen.
 import ./geometry { Point, Rect }
+import ./label { Label }
 
 pub type BoxId = distinct Int
 
 // Something that the user can point at.
 pub type Item = box(BoxId)
 
-pub data LabeledBox { rect: Rect }
+pub data LabeledBox { rect: Rect, label: Label }
+
+// The width and height that a box needs for its border, its label and a space on each side of that.
+pub fn snug_size(words: Label) -> (Int, Int) {
+  (max(words.width, 3) + 4, max(words.height(), 1) + 2)
+}
 
 // Later boxes are drawn over earlier ones.
 pub type Diagram { pub readonly boxes: Map<BoxId, LabeledBox> = Map(), next_id: Int = 0 }
@@ -19,8 +25,35 @@ fn Diagram.take_id(edit self) -> Int {
   @next_id
 }
 
-pub fn Diagram.add_box(edit self, corner: Point) -> BoxId {
+pub fn Diagram.box(self, id: BoxId) -> edit LabeledBox {
+  @boxes.get(id) else panic("the id of a box that was deleted is still in use")
+}
+
+pub fn Diagram.add_box(edit self, corner: Point, words: Label) -> BoxId {
   id = BoxId(@take_id())
-  @boxes[id] = LabeledBox { rect: Rect.at(corner, 7, 3) }
+  (width, height) = snug_size(words)
+  @boxes[id] = LabeledBox { rect: Rect.at(corner, width, height), label: words }
   id
+}
+
+pub fn Diagram.label_of(self, item: Item) -> Label {
+  match item {
+    :box(id) => @box(id).label
+  }
+}
+
+pub fn Diagram.relabel(edit self, item: Item, words: Label) {
+  match item {
+    :box(id) => @box(id).relabel(words)
+  }
+}
+
+// A box that was snug around its label stays snug. One that the user has stretched only grows.
+fn LabeledBox.relabel(edit self, words: Label) {
+  (old_width, old_height) = snug_size(@label)
+  (new_width, new_height) = snug_size(words)
+  width = if @rect.width() == old_width { new_width } else { max(@rect.width(), new_width) }
+  height = if @rect.height() == old_height { new_height } else { max(@rect.height(), new_height) }
+  @rect = Rect.at(@rect.corner(), width, height)
+  @label = words
 }

@@ -28,6 +28,10 @@ pub fn Rect.has(self, cell: Point) -> Bool {
   @left <= cell.x <= @right and @top <= cell.y <= @bottom
 }
 
+pub fn Rect.overlaps(self, other: Rect) -> Bool {
+  @left <= other.right and other.left <= @right and @top <= other.bottom and other.top <= @bottom
+}
+
 // The cells that are in both. If there are none, its width or height is 0 or less.
 pub fn Rect.intersection(self, other: Rect) -> Rect {
   Rect {

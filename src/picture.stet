@@ -1,6 +1,8 @@
 // Turns a diagram into characters.
+import unicode
 import ./diagram { Diagram, Item, LabeledBox }
 import ./geometry { Point, Rect }
+import ./label { Label, columns_of }
 
 pub table Charset | title: Str {
   lines           | "line-drawing"
@@ -17,6 +19,7 @@ table Stroke       | lines: Str | plain: Str {
   box_bottom_right | "┘"        | "+"
 }
 
+// A wide character is in its first cell, and the other cells that it covers have no text.
 pub data Cell { text: Text, owner: Item }
 
 // The cells of `window` that have something in them.
@@ -43,6 +46,31 @@ fn Picture.paint(edit self, at: Point, stroke: Stroke, owner: Item) {
   }
 }
 
+// Paints a label in the middle of `rect`.
+fn Picture.paint_label(edit self, words: Label, rect: Rect, owner: Item) {
+  if not rect.overlaps(@window) { return }
+  top = rect.top + (rect.height() - words.height()) / 2
+  for row, line in words.lines {
+    var at = Point { x: rect.left + (rect.width() - columns_of(line)) / 2, y: top + row }
+    for glyph in unicode.graphemes(line) {
+      width = columns_of(glyph)
+      @paint_glyph(glyph, Rect.at(at, width, 1), owner)
+      at.x += width
+    }
+  }
+}
+
+// Half of a wide character can't be shown, so one that's partly hidden is left out.
+fn Picture.paint_glyph(edit self, glyph: Str, place: Rect, owner: Item) {
+  var is_hidden = place.intersection(@window) != place
+  place.each_cell(at => if @cells.has(at) { is_hidden = true })
+  if is_hidden { return }
+  place.each_cell(at => @cells[at] = Cell {
+    text: if at.x == place.left { glyph } else { "" },
+    owner,
+  })
+}
+
 // Which edges of a box a cell is on.
 table box_stroke(is_top: Bool, is_bottom: Bool, is_left: Bool, is_right: Bool) -> Stroke {
   true  | _     | true  | _     => :box_top_left
@@ -56,6 +84,7 @@ table box_stroke(is_top: Bool, is_bottom: Bool, is_left: Bool, is_right: Bool) -
 
 fn Picture.paint_box(edit self, box: LabeledBox, owner: Item) {
   rect = box.rect
+  @paint_label(box.label, rect, owner)
   rect.intersection(@window).each_cell(at => {
     stroke =
       box_stroke(at.y == rect.top, at.y == rect.bottom, at.x == rect.left, at.x == rect.right)

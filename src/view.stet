@@ -1,7 +1,7 @@
 // The screen: the canvas, with a status line and a line of hints below it.
 import extra/term_ui as ui
 import extra/tui { Style }
-import ./app { App }
+import ./app { App, Mode, Question }
 import ./diagram { Item }
 import ./geometry { Rect }
 import ./keys
@@ -15,8 +15,21 @@ pub fn show(edit state: App) {
     ui.canvas((edit frame) => draw_canvas(edit frame, state))
   })
 
+  if state.mode is :typing(question) {
+    ui.panel(title_of(question), height: :fit, () => {
+      _ = ui.text_input("answer", edit state.draft, max_rows: 6)
+    })
+  }
+
   status_line(state)
-  ui.label("b box  q quit", style: Style { dim: true })
+  ui.label(hints(state.mode), style: Style { dim: true })
+}
+
+table title_of(question: Question) -> Str { :label_for(_) => "Label" }
+
+table hints(mode: Mode) -> Str {
+  :browsing              => "b box  e label  q quit"
+  :typing(:label_for(_)) => "Enter done  Ctrl-J new line  Esc cancel"
 }
 
 fn draw_canvas(edit frame: tui.Frame, state: App) {
@@ -25,7 +38,9 @@ fn draw_canvas(edit frame: tui.Frame, state: App) {
     frame.put(at.x - window.left, at.y - window.top, cell.text, style_of(state, cell.owner))
   }
 
-  frame.cursor = (state.cursor.x - window.left, state.cursor.y - window.top)
+  if state.mode is not :typing(_) {
+    frame.cursor = (state.cursor.x - window.left, state.cursor.y - window.top)
+  }
 }
 
 fn style_of(state: App, item: Item) -> Style {
@@ -35,7 +50,7 @@ fn style_of(state: App, item: Item) -> Style {
 fn status_line(state: App) {
   steps = if state.takes_big_steps { "big steps  " } else { "" }
   ui.row(style: Style { reverse: true }, () => {
-    ui.spacer()
+    ui.label(" {state.notice}", width: :fill)
     ui.label(" {steps}{state.cursor.x},{state.cursor.y} ")
   })
 }

@@ -1,0 +1,49 @@
+// The words on a box, a connector or a group, measured in terminal columns.
+import unicode
+
+// Every character of `lines` takes up room on a terminal. `width` is that of the widest line.
+pub type Label { pub readonly lines: List<Text>, pub readonly width: Size }
+
+// Leaves out the blanks around each line and around the whole, and whatever a terminal can't show.
+pub fn Label.new(typed: Str) -> Label {
+  tidied = typed.split('\n').map(line => tidy_line(line)).join("\n")
+  lines = tidied.trim().lines().map(line => Text(line))
+  Label { lines, width: lines.map(line => columns_of(line)).max() else 0 }
+}
+
+fn tidy_line(line: Str) -> Text {
+  var safe = ""
+  for char in line.chars {
+    if char == '\t' {
+      safe.push(' ')
+    } else if not char.is_unsafe_to_print() {
+      safe.push_char(char)
+    }
+  }
+
+  // A mark with nothing to sit on would attach itself to the cell next to the label.
+  var visible = ""
+  for glyph in unicode.graphemes(safe) {
+    (base, _) = glyph.decode_char(0) else panic("a grapheme isn't empty")
+    if base == ' ' { visible.push(' ') } else if unicode.char_width(base) > 0 { visible.add(glyph) }
+  }
+
+  visible.trim()
+}
+
+pub fn columns_of(text: Str) -> Size { unicode.display_width(text) }
+
+pub fn Label.height(self) -> Size { @lines.size }
+pub fn Label.is_empty(self) -> Bool { @lines.is_empty() }
+pub fn Label.text(self) -> Text { @lines.join("\n") }
+
+expect Label("\n one \r\n\ntwo\tthree\n\n").lines == ["one", "", "two three"]
+expect Label("a\x1b[1mb\u{202e}").lines == ["a[1mb"]
+expect Label(" \u{200b} ").is_empty() and Label(" \u{200d}").is_empty()
+expect Label("日本\ne\u{301}").width == 4
+
+test "tidying a label again changes nothing" (pieces: List<u8>) {
+  alphabet = ["a", " ", "\n", "\t", "\r", "\u{301}", "\u{200b}", "\u{200d}", "日", "👍", "\u{600}"]
+  once = Label(pieces.map(piece => alphabet[piece % alphabet.size]).join(""))
+  expect Label(once.text()) == once
+}
