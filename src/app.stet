@@ -1,6 +1,7 @@
 // The editor's state, and what each command does to it. There are no ports here.
 import ./diagram { Diagram, Item }
 import ./geometry { Direction, Point, Rect }
+import ./history { History }
 import ./label { Label }
 import ./picture { Charset, Picture }
 
@@ -10,23 +11,62 @@ pub type Mode = browsing | typing(Question)
 // What the text that's being typed is for.
 pub type Question = label_for(Item)
 
+// Edits that are undone together when they follow one another.
+type Gesture = adding_box | nudging | resizing
+
 pub type App {
   pub readonly mode: Mode = :browsing,
   // The answer to the question so far.
   pub draft: Text = "",
   // What the status line says, until the next key.
   pub notice: Text = "",
-  pub readonly drawn: Diagram,
+  history: History<Diagram>,
+  // The kind of edit that the last key made, if the next key may add to that step of the history.
+  gesture: Gesture? = none,
   pub readonly cursor: Point = Point { x: 2, y: 1 },
   // The item that commands act on. It's the one that the cursor last landed on.
   pub readonly focus: Item? = none,
+  // If there are any of these, commands act on them instead. The first to be marked comes first.
+  pub readonly marks: List<Item> = [],
   // The cell of the canvas that's at the top left of the screen.
   pub readonly origin: Point = Point { x: 0, y: 0 },
   pub readonly charset: Charset = :lines,
   pub readonly takes_big_steps: Bool = false,
 }
 
-pub fn App.new() -> App { App { drawn: Diagram.new() } }
+pub fn App.new() -> App { App { history: History.new(Diagram.new()) } }
+
+pub fn App.drawn(self) -> read Diagram { @history.present.value }
+
+// Every edit goes through here. One that changes nothing leaves no step to undo.
+fn App.commit(edit self, take edited: Diagram, gesture: Gesture? = none) {
+  if edited == @drawn() { return }
+  if gesture is not none and gesture == @gesture {
+    @history.amend(edited)
+  } else {
+    @history.record(edited)
+  }
+
+  @gesture = gesture
+  @forget_missing_items()
+}
+
+fn App.forget_missing_items(edit self) {
+  @marks = @marks.filter(item => @drawn().has(item))
+  if not (@focus is some(item) and @drawn().has(item)) { @focus_at_cursor() }
+}
+
+pub fn App.undo(edit self) {
+  if not @history.undo() { @say("There's nothing to undo.") }
+  @gesture = none
+  @forget_missing_items()
+}
+
+pub fn App.redo(edit self) {
+  if not @history.redo() { @say("There's nothing to redo.") }
+  @gesture = none
+  @forget_missing_items()
+}
 
 // How far one key moves things. A cell is about twice as tall as it's wide.
 fn App.stride(self, direction: Direction) -> (Int, Int) {
@@ -46,7 +86,40 @@ pub fn App.move_cursor(edit self, direction: Direction) {
 }
 
 fn App.focus_at_cursor(edit self) {
-  @focus = Picture.new(@drawn, Rect.at(@cursor, 1, 1), @charset).cells.get(@cursor)?.owner
+  @focus_on(Picture.new(@drawn(), Rect.at(@cursor, 1, 1), @charset).cells.get(@cursor)?.owner)
+}
+
+fn App.focus_on(edit self, item: Item?) {
+  @focus = item
+  @gesture = none
+}
+
+// Jumps to the next box in reading order, or with a `step` of -1 to the one before.
+pub fn App.jump(edit self, step: Int) {
+  stops = @drawn().boxes
+    .map((id, box) => (Item.box(id), box.rect.center()))
+    .sorted_by(((_, at)) => (at.y, at.x))
+  if stops.is_empty() { return @say("There are no boxes yet. Press b to add one.") }
+  (item, at) = stops[next_position(stops.find_where(stop => stop.0 == @focus), step, stops.size)]
+  @cursor = at
+  @focus_on(item)
+}
+
+// Goes round a list of `count` items, starting from either end.
+fn next_position(current: Size?, step: Int, count: Size) -> Int {
+  from = current else return if step > 0 { 0 } else { count - 1 }
+  (from + step).floor_mod(count)
+}
+
+pub fn App.toggle_mark(edit self) {
+  item = @focus else return @say("Put the cursor on something to mark it.")
+  if @marks.find(item) is some(at) { _ = @marks.remove(at) } else { @marks.push(item) }
+  @gesture = none
+}
+
+// What a command acts on.
+fn App.targets(self) -> List<Item> {
+  if @marks.is_empty() and @focus is some(item) { [item] } else { @marks }
 }
 
 // Scrolls as little as it takes to show the cursor, with some of what's around it.
@@ -65,13 +138,44 @@ fn scrolled(start: Int, size: Size, cursor: Int, margin: Size) -> Int {
 }
 
 pub fn App.add_box(edit self) {
-  @focus = :box(@drawn.add_box(@cursor, Label("")))
-  @start_labeling()
+  var edited = copy @drawn()
+  id = edited.add_box(@cursor, Label(""))
+  @marks.clear()
+  @focus_on(:box(id))
+  @commit(edited, :adding_box)
+  @ask(:label_for(:box(id)), "")
+}
+
+// The cursor goes along, so that it stays on what's moving.
+pub fn App.nudge(edit self, direction: Direction) {
+  if @targets().is_empty() { return @say("Put the cursor on a box to move it.") }
+  (dx, dy) = @stride(direction)
+  var edited = copy @drawn()
+  edited.move(@targets(), dx, dy)
+  @cursor = @cursor.shifted(dx, dy)
+  @commit(edited, :nudging)
+}
+
+// Moves the right or the bottom edge in this direction.
+pub fn App.resize(edit self, direction: Direction) {
+  if @targets().is_empty() { return @say("Put the cursor on a box to resize it.") }
+  (dx, dy) = @stride(direction)
+  var edited = copy @drawn()
+  edited.resize(@targets(), dx, dy)
+  if edited == @drawn() { @say("A box can't be smaller than its label.") }
+  @commit(edited, :resizing)
+}
+
+pub fn App.delete(edit self) {
+  if @targets().is_empty() { return @say("Put the cursor on something to delete it.") }
+  var edited = copy @drawn()
+  edited.delete(@targets())
+  @commit(edited)
 }
 
 pub fn App.start_labeling(edit self) {
   item = @focus else return @say("Put the cursor on something to label it.")
-  @ask(:label_for(item), @drawn.label_of(item).text())
+  @ask(:label_for(item), @drawn().label_of(item).text())
 }
 
 fn App.say(edit self, notice: Str) { @notice = notice }
@@ -81,11 +185,25 @@ fn App.ask(edit self, question: Question, draft: Str) {
   @draft = draft
 }
 
-pub fn App.cancel(edit self) { @mode = :browsing }
+pub fn App.cancel(edit self) {
+  if @mode is :browsing { @marks.clear() }
+  @mode = :browsing
+  @gesture = none
+}
 
 pub fn App.answer(edit self, question: Question) {
   @mode = :browsing
   match question {
-    :label_for(item) => @drawn.relabel(item, Label(@draft))
+    :label_for(item) => @relabel(item, Label(@draft))
   }
+
+  @gesture = none
+}
+
+fn App.relabel(edit self, item: Item, words: Label) {
+  var edited = copy @drawn()
+  edited.relabel(item, words)
+
+  // A new box and its first label are undone together.
+  @commit(edited, if @gesture == :adding_box { @gesture } else { none })
 }

@@ -57,3 +57,37 @@ fn LabeledBox.relabel(edit self, words: Label) {
   @rect = Rect.at(@rect.corner(), width, height)
   @label = words
 }
+
+pub fn Diagram.has(self, item: Item) -> Bool {
+  match item {
+    :box(id) => @boxes.has(id)
+  }
+}
+
+// The boxes that go with these items when they move or are deleted.
+fn Diagram.boxes_in(self, items: [Item]) -> Set<BoxId> {
+  Set.of(@boxes.keys().filter(id => items.has(:box(id))))
+}
+
+pub fn Diagram.move(edit self, items: [Item], dx: Int, dy: Int) {
+  for id in @boxes_in(items) {
+    edit box = @box(id)
+    box.rect = box.rect.shifted(dx, dy)
+  }
+}
+
+// Moves the right and bottom edges, but never so far that the label doesn't fit.
+pub fn Diagram.resize(edit self, items: [Item], dx: Int, dy: Int) {
+  for id in @boxes_in(items) {
+    edit box = @box(id)
+    (min_width, min_height) = snug_size(box.label)
+    width = max(box.rect.width() + dx, min_width)
+    height = max(box.rect.height() + dy, min_height)
+    box.rect = Rect.at(box.rect.corner(), width, height)
+  }
+}
+
+pub fn Diagram.delete(edit self, items: [Item]) {
+  doomed = @boxes_in(items)
+  @boxes.retain((id, _) => not doomed.has(id))
+}

@@ -24,6 +24,14 @@ pub fn Rect.corner(self) -> Point { Point { x: @left, y: @top } }
 pub fn Rect.width(self) -> Int { @right - @left + 1 }
 pub fn Rect.height(self) -> Int { @bottom - @top + 1 }
 
+pub fn Rect.center(self) -> Point {
+  Point { x: (@left + @right).floor_div(2), y: (@top + @bottom).floor_div(2) }
+}
+
+pub fn Rect.shifted(self, dx: Int, dy: Int) -> Rect {
+  Rect { left: @left + dx, top: @top + dy, right: @right + dx, bottom: @bottom + dy }
+}
+
 pub fn Rect.has(self, cell: Point) -> Bool {
   @left <= cell.x <= @right and @top <= cell.y <= @bottom
 }

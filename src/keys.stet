@@ -1,6 +1,6 @@
 // What each key does.
 import extra/term_ui as ui
-import extra/tui { Event, Key }
+import extra/tui { Event, Key, Mods }
 import ./app { App }
 import ./geometry { Direction }
 
@@ -12,12 +12,25 @@ table direction_of(key: Key) -> Direction? {
   else                 => none
 }
 
+table nudge_of(key: Key, mods: Mods) -> Direction? {
+  :up        | :shift => Direction.up
+  :down      | :shift => Direction.down
+  :left      | :shift => Direction.left
+  :right     | :shift => Direction.right
+  :char('K') | :plain => Direction.up
+  :char('J') | :plain => Direction.down
+  :char('H') | :plain => Direction.left
+  :char('L') | :plain => Direction.right
+  _          | _      => none
+}
+
 // Returns false if the event is left for term_ui, as Ctrl-Z and typing are.
 pub fn handle(edit state: App, event: Event) -> Bool {
-  :key(key, :plain) = event else return false
+  :key(key, mods) = event else return false
+  if mods is not :plain | :shift { return false }
   state.notice = ""
   match state.mode {
-    :browsing => browse(edit state, key)
+    :browsing => browse(edit state, key, mods)
     :typing(question) => match key {
       :enter => state.answer(question)
       :escape => state.cancel()
@@ -28,11 +41,22 @@ pub fn handle(edit state: App, event: Event) -> Bool {
   true
 }
 
-fn browse(edit state: App, key: Key) {
+fn browse(edit state: App, key: Key, mods: Mods) {
+  if nudge_of(key, mods) is some(direction) { return state.nudge(direction) }
   if direction_of(key) is some(direction) { return state.move_cursor(direction) }
   match key {
     :char('b') => state.add_box()
     :char('e') | :enter => state.start_labeling()
+    :tab => state.jump(if mods is :shift { -1 } else { 1 })
+    :char(' ') => state.toggle_mark()
+    :escape => state.cancel()
+    :char('>') => state.resize(:right)
+    :char('<') => state.resize(:left)
+    :char('+' | '=') => state.resize(:down)
+    :char('-') => state.resize(:up)
+    :char('d') | :delete => state.delete()
+    :char('u') => state.undo()
+    :char('U') => state.redo()
     :char('f') => state.toggle_big_steps()
     :char('t') => state.toggle_charset()
     :char('q') => ui.quit()

@@ -28,13 +28,13 @@ pub fn show(edit state: App) {
 table title_of(question: Question) -> Str { :label_for(_) => "Label" }
 
 table hints(mode: Mode) -> Str {
-  :browsing              => "b box  e label  q quit"
+  :browsing              => "b box  e label  HJKL move  u undo  q quit"
   :typing(:label_for(_)) => "Enter done  Ctrl-J new line  Esc cancel"
 }
 
 fn draw_canvas(edit frame: tui.Frame, state: App) {
   window = Rect.at(state.origin, frame.columns, frame.rows)
-  for at, cell in Picture.new(state.drawn, window, state.charset).cells {
+  for at, cell in Picture.new(state.drawn(), window, state.charset).cells {
     frame.put(at.x - window.left, at.y - window.top, cell.text, style_of(state, cell.owner))
   }
 
@@ -44,7 +44,12 @@ fn draw_canvas(edit frame: tui.Frame, state: App) {
 }
 
 fn style_of(state: App, item: Item) -> Style {
-  if state.focus == item { Style { color: :cyan, bold: true } } else { Style {} }
+  has_focus = state.focus == item
+  Style {
+    color: if has_focus { :cyan } else { :usual },
+    bold: has_focus,
+    reverse: state.marks.has(item),
+  }
 }
 
 fn status_line(state: App) {

@@ -39,7 +39,7 @@ test "the canvas scrolls to follow the cursor, in every direction" {
 }
 
 test "a tiny terminal doesn't stop the editor" {
-  expect Driver("b\rjjll", (each(1..4), each(1..4))).state.drawn.boxes.size == 1
+  expect Driver("b\rjjll", (each(1..4), each(1..4))).state.drawn().boxes.size == 1
 }
 
 test "a box fits its label, which may have several lines and wide characters" {

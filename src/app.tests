@@ -1,0 +1,65 @@
+import ./driver { Driver }
+
+// A is at the top left, and B is to its right. The cursor is on B.
+const two_boxes = "bA\rllllllllllbB\r"
+
+fn corners(editor: Driver) -> List<(Int, Int)> {
+  editor.state.drawn().boxes.map((_, box) => (box.rect.left, box.rect.top))
+}
+
+test "a capital letter or Shift and an arrow nudges a box" {
+  expect corners(Driver(two_boxes + "JJL\x1b[1;2C\x1b[1;2A")) == [(2, 1), (14, 2)]
+  expect corners(Driver(two_boxes + "fJH")) == [(2, 1), (4, 5)]
+}
+
+test "a box keeps the focus as it passes under another" {
+  expect corners(Driver(two_boxes + "\t" + "L".repeat(20))) == [(22, 1), (12, 1)]
+}
+
+test "marked boxes move together, until Esc" {
+  expect corners(Driver(two_boxes + " \t J\x1bJ")) == [(2, 3), (12, 2)]
+}
+
+test "Tab and Shift-Tab go round the boxes" {
+  expect Driver(two_boxes + "\t").state.cursor == Point { x: 5, y: 2 }
+  expect Driver(two_boxes + "\t\x1b[Z").state.cursor == Point { x: 15, y: 2 }
+}
+
+test "a box is resized, but not below its label, and keeps its size when it's relabeled" {
+  var editor = Driver("bwide\r>>>>++")
+  editor.press("e\x7f\x7f\r")
+  expect editor.canvas() == """
+    ┌──────────┐
+    │          │
+    │    wi    │
+    │          │
+    └──────────┘
+    """
+  editor.press("f<--")
+  expect editor.canvas() == Driver("bwi\r").canvas() and editor.screen().contains("smaller")
+}
+
+test "d deletes the box under the cursor, or the marked ones" {
+  expect corners(Driver(two_boxes + "d")) == [(2, 1)]
+  expect corners(Driver(two_boxes + " \t dJ")) == []
+}
+
+test "a new box with its label is one step, and so is a run of nudges" {
+  var editor = Driver(two_boxes + "JJLL>>u")
+  expect corners(editor) == [(2, 1), (14, 3)]
+  editor.press("u")
+  expect editor.canvas() == Driver(two_boxes).canvas()
+  editor.press("u")
+  expect editor.canvas() == Driver("bA\r").canvas()
+  editor.press("UUU")
+  expect editor.canvas() == Driver(two_boxes + "JJLL>>").canvas()
+}
+
+test "nudges of two boxes are undone separately" {
+  expect corners(Driver(two_boxes + "J\tJu")) == [(2, 1), (12, 2)]
+}
+
+test "an edit ends what can be redone, unless it changes nothing" {
+  expect Driver(two_boxes + "JuLU").screen().contains("nothing to redo")
+  expect corners(Driver(two_boxes + "Jue\r<U")) == [(2, 1), (12, 2)]
+}
