@@ -4,6 +4,7 @@ import ./geometry { Point, Rect }
 import ./label { Label }
 
 pub type BoxId = distinct Int
+pub type ConnectorId = distinct Int
 
 // Something that the user can point at.
 pub type Item = box(BoxId)
@@ -15,8 +16,14 @@ pub fn snug_size(words: Label) -> (Int, Int) {
   (max(words.width, 3) + 4, max(words.height(), 1) + 2)
 }
 
+pub data Connector { from: BoxId, to: BoxId }
+
 // Later boxes are drawn over earlier ones.
-pub type Diagram { pub readonly boxes: Map<BoxId, LabeledBox> = Map(), next_id: Int = 0 }
+pub type Diagram {
+  pub readonly boxes: Map<BoxId, LabeledBox> = Map(),
+  pub readonly connectors: Map<ConnectorId, Connector> = Map(),
+  next_id: Int = 0,
+}
 
 pub fn Diagram.new() -> Diagram { Diagram {} }
 
@@ -33,6 +40,18 @@ pub fn Diagram.add_box(edit self, corner: Point, words: Label) -> BoxId {
   id = BoxId(@take_id())
   (width, height) = snug_size(words)
   @boxes[id] = LabeledBox { rect: Rect.at(corner, width, height), label: words }
+  id
+}
+
+pub fn Diagram.connector(self, id: ConnectorId) -> edit Connector {
+  @connectors.get(id) else panic("the id of a connector that was deleted is still in use")
+}
+
+pub fn Diagram.connect(edit self, from: BoxId, to: BoxId) -> ConnectorId {
+  require from != to and @boxes.has(from) and @boxes.has(to)
+
+  id = ConnectorId(@take_id())
+  @connectors[id] = Connector { from, to }
   id
 }
 
@@ -89,5 +108,8 @@ pub fn Diagram.resize(edit self, items: [Item], dx: Int, dy: Int) {
 
 pub fn Diagram.delete(edit self, items: [Item]) {
   doomed = @boxes_in(items)
+  @connectors.retain(
+    (_, connector) => not doomed.has(connector.from) and not doomed.has(connector.to)
+  )
   @boxes.retain((id, _) => not doomed.has(id))
 }

@@ -11,6 +11,25 @@ pub table Direction | dx: Int | dy: Int {
 
 pub fn Direction.is_horizontal(self) -> Bool { self is :left | :right }
 
+pub table opposite(direction: Direction) -> Direction {
+  :up    => :down
+  :down  => :up
+  :left  => :right
+  :right => :left
+}
+
+pub fn Point.step(self, direction: Direction) -> Point { @shifted(direction.dx, direction.dy) }
+
+// Returns none unless `other` is another cell of the same row or column.
+pub fn Point.direction_to(self, other: Point) -> Direction? {
+  if (@x == other.x) == (@y == other.y) { return none }
+  if @x == other.x {
+    return if other.y < @y { :up } else { :down }
+  }
+
+  if other.x < @x { :left } else { :right }
+}
+
 pub fn Point.shifted(self, dx: Int, dy: Int) -> Point { Point { x: @x + dx, y: @y + dy } }
 
 // A block of cells. All four edges are part of it.
@@ -18,6 +37,10 @@ pub data Rect { left: Int, top: Int, right: Int, bottom: Int }
 
 pub fn Rect.at(corner: Point, width: Int, height: Int) -> Rect {
   Rect { left: corner.x, top: corner.y, right: corner.x + width - 1, bottom: corner.y + height - 1 }
+}
+
+pub fn Rect.spanning(a: Point, b: Point) -> Rect {
+  Rect { left: min(a.x, b.x), top: min(a.y, b.y), right: max(a.x, b.x), bottom: max(a.y, b.y) }
 }
 
 pub fn Rect.corner(self) -> Point { Point { x: @left, y: @top } }
@@ -38,6 +61,32 @@ pub fn Rect.has(self, cell: Point) -> Bool {
 
 pub fn Rect.overlaps(self, other: Rect) -> Bool {
   @left <= other.right and other.left <= @right and @top <= other.bottom and other.top <= @bottom
+}
+
+// The smallest rectangle that holds both.
+pub fn Rect.union(self, other: Rect) -> Rect {
+  Rect {
+    left: min(@left, other.left),
+    top: min(@top, other.top),
+    right: max(@right, other.right),
+    bottom: max(@bottom, other.bottom),
+  }
+}
+
+// The side that `cell` is just outside. A cell that's next to a corner doesn't count, since a line
+// can't be joined to a corner.
+pub fn Rect.side_next_to(self, cell: Point) -> Direction? {
+  if @left < cell.x < @right {
+    if cell.y < @top and cell.y + 1 == @top { return :up }
+    if cell.y > @bottom and cell.y - 1 == @bottom { return :down }
+  }
+
+  if @top < cell.y < @bottom {
+    if cell.x < @left and cell.x + 1 == @left { return :left }
+    if cell.x > @right and cell.x - 1 == @right { return :right }
+  }
+
+  none
 }
 
 // The cells that are in both. If there are none, its width or height is 0 or less.

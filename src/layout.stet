@@ -1,0 +1,38 @@
+// A diagram together with the lines of its connectors. The router only proposes lines. This module
+// decides whether each may be drawn, and nothing else can add one.
+import ./diagram { BoxId, ConnectorId, Diagram }
+import ./geometry { Point, opposite }
+import ./route { Route }
+
+// A connector that has no entry in `lines` has no way through.
+pub type Layout { pub readonly drawn: Diagram, pub readonly lines: Map<ConnectorId, Route> = Map() }
+
+// A layout with no lines yet.
+pub fn Layout.new(take drawn: Diagram) -> Layout { Layout { drawn } }
+
+// Gives the connector this line, in place of any that it has. Returns false and changes nothing if
+// the line breaks a rule.
+pub fn Layout.lay_line(edit self, id: ConnectorId, line: Route) -> Bool {
+  if not @allows_line(id, line) { return false }
+  @lines[id] = line
+  true
+}
+
+fn Layout.allows_line(self, id: ConnectorId, line: Route) -> Bool {
+  connector = @drawn.connectors.get(id) else return false
+  @is_port(connector.from, line.start())
+    and @is_port(connector.to, line.end())
+    and @drawn.boxes.all((_, box) => not line.touches(box.rect))
+    and @lines.all((other_id, other) => other_id == id or line.only_crosses(other))
+}
+
+// Whether a line that ends at `cell` is plainly joined to this box, and to no other.
+pub fn Layout.is_port(self, id: BoxId, cell: Point) -> Bool {
+  side = @drawn.boxes.get(id)?.rect.side_next_to(cell) else return false
+  border = cell.step(opposite(side))
+  @drawn.boxes.all((other_id, other) => other_id == id or not other.rect.has(border))
+}
+
+pub fn Layout.blocked_connectors(self) -> List<ConnectorId> {
+  @drawn.connectors.keys().filter(id => not @lines.has(id))
+}
