@@ -55,6 +55,10 @@ pub fn Rect.shifted(self, dx: Int, dy: Int) -> Rect {
   Rect { left: @left + dx, top: @top + dy, right: @right + dx, bottom: @bottom + dy }
 }
 
+pub fn Rect.grown(self, dx: Int, dy: Int) -> Rect {
+  Rect { left: @left - dx, top: @top - dy, right: @right + dx, bottom: @bottom + dy }
+}
+
 pub fn Rect.has(self, cell: Point) -> Bool {
   @left <= cell.x <= @right and @top <= cell.y <= @bottom
 }
@@ -71,6 +75,12 @@ pub fn Rect.union(self, other: Rect) -> Rect {
     right: max(@right, other.right),
     bottom: max(@bottom, other.bottom),
   }
+}
+
+pub fn enclosing(rects: [Rect]) -> Rect? {
+  var whole = try rects.first()
+  for rect in rects { whole = whole.union(rect) }
+  whole
 }
 
 // The side that `cell` is just outside. A cell that's next to a corner doesn't count, since a line

@@ -1,7 +1,7 @@
 // A diagram together with the lines of its connectors. The router only proposes lines. This module
 // decides whether each may be drawn, and nothing else can add one.
 import ./diagram { BoxId, ConnectorId, Diagram }
-import ./geometry { Point, opposite }
+import ./geometry { Point, Rect, enclosing, opposite }
 import ./route { Route }
 
 // A connector that has no entry in `lines` has no way through.
@@ -35,4 +35,29 @@ pub fn Layout.is_port(self, id: BoxId, cell: Point) -> Bool {
 
 pub fn Layout.blocked_connectors(self) -> List<ConnectorId> {
   @drawn.connectors.keys().filter(id => not @lines.has(id))
+}
+
+// A line has to stay out of a solid obstacle. It may cross a straight stretch, except at its ends.
+pub type Obstacle = solid(Rect) | stretch(Rect)
+
+pub fn Obstacle.rect(self) -> Rect {
+  match self {
+    :solid(rect) | :stretch(rect) => rect
+  }
+}
+
+// Everything in `area` that this connector has to reckon with.
+pub fn Layout.obstacles(self, id: ConnectorId, area: Rect) -> List<Obstacle> {
+  var found = @drawn.boxes.map((_, box) => Obstacle.solid(box.rect))
+  for other_id, line in @lines {
+    if other_id == id or not line.bounds.overlaps(area) { continue }
+    for i in 0..line.points.size { found.push(:stretch(line.leg(i))) }
+  }
+
+  found.filter(obstacle => obstacle.rect().overlaps(area))
+}
+
+// The smallest rectangle that holds all that's drawn, if anything is.
+pub fn Layout.extent(self) -> Rect? {
+  enclosing(@drawn.boxes.map((_, box) => box.rect) + @lines.map((_, line) => line.bounds))
 }

@@ -1,0 +1,154 @@
+// Finds the best line for one connector, by A* over a grid. It proposes, and the layout decides.
+import ./diagram { BoxId, ConnectorId }
+import ./geometry { Direction, Point, Rect, opposite }
+import ./grid { Grid }
+import ./layout { Layout }
+import ./route { Route }
+
+const column_cost = 2
+const row_cost = 3
+const bend_cost = 16
+
+// This is on top of the bend's own cost. It has to be less than two more bends, or a line would
+// loop through itself to come in straight.
+const bend_at_arrowhead_cost = 24
+
+// How far beyond the two boxes the first search looks.
+const first_margin = 10
+
+// A search that fails is `enclosed` if it never reached the edge of its area, so that a larger area
+// wouldn't help.
+type Outcome = found(Route) | enclosed | reached_edge
+
+// Returns none only if there's no way through anywhere on the canvas.
+pub fn find_line(laid: Layout, id: ConnectorId) -> Route? {
+  connector = laid.drawn.connector(id)
+  (from, to) = (laid.drawn.box(connector.from).rect, laid.drawn.box(connector.to).rect)
+  var margin = first_margin
+  loop {
+    area = from.union(to).grown(margin, margin)
+    obstacles = laid.obstacles(id, area)
+    grid = Grid(area, obstacles, [from.center(), to.center()])
+    starts = ports(laid, grid, connector.from)
+    ends = ports(laid, grid, connector.to)
+    if starts.is_empty() or ends.is_empty() { return none }
+    match search(grid, starts, ends, to) {
+      :found(line) => return line
+      :enclosed => return none
+      :reached_edge => {}
+    }
+
+    // The other box may be the one that's walled in. If neither is, then this ends at the latest
+    // when the area has a clear rim all the way round.
+    if search(grid, ends, starts, from) is :enclosed { return none }
+    margin *= 4
+  }
+}
+
+// A free cell just outside a box, where a line can be joined to it.
+data Port { node: Int, side: Direction, cost: Int }
+
+fn ports(laid: Layout, grid: Grid, id: BoxId) -> List<Port> {
+  rect = laid.drawn.box(id).rect
+  center = rect.center()
+  grid.nodes_in(rect.grown(1, 1)).filter_map(node => {
+    at = grid.point(node)
+    side = try rect.side_next_to(at)
+    if not grid.is_free(node) or not laid.is_port(id, at) { return none }
+
+    // Each cell off center costs more than the cell of line that it could save.
+    cost = if side.is_horizontal() {
+      (at.y - center.y).abs() * (row_cost + 1)
+    } else {
+      (at.x - center.x).abs() * (column_cost + 1)
+    }
+
+    Port { node, side, cost }
+  })
+}
+
+// A state is a node and the heading that the line arrives with, packed into one number.
+fn state_of(node: Int, heading: Direction) -> Int { node * 4 + Int(heading) }
+fn node_of(state: Int) -> Int { state / 4 }
+fn heading_of(state: Int) -> Direction { Direction.all[state % 4] }
+
+// `estimate` is `cost` plus the least that the rest of the line could cost.
+data Candidate { estimate: Int, cost: Int, state: Int }
+
+// Of two equal estimates, the one that has come further goes first.
+fn is_more_promising(a: Candidate, b: Candidate) -> Bool {
+  a.estimate < b.estimate or (a.estimate == b.estimate and a.cost > b.cost)
+}
+
+// The cheapest way to a state that's known so far.
+data Trail { cost: Int = Int.max_value(), previous: Direction? = none }
+
+type Frontier { trails: List<Trail>, queue: Heap<Candidate> = Heap(), goal: Rect }
+
+fn Frontier.offer(edit self, at: Point, state: Int, trail: Trail) {
+  if trail.cost >= @trails[state].cost { return }
+  @trails[state] = trail
+  columns = max(max(@goal.left - at.x, at.x - @goal.right), 0)
+  rows = max(max(@goal.top - at.y, at.y - @goal.bottom), 0)
+  bend = if columns > 0 and rows > 0 { bend_cost } else { 0 }
+  estimate = trail.cost + columns * column_cost + rows * row_cost + bend
+  @queue.push(Candidate { estimate, cost: trail.cost, state }, is_more_promising)
+}
+
+fn search(grid: Grid, starts: [Port], ends: [Port], target: Rect) -> Outcome {
+  trails = List.filled(grid.node_count() * 4, Trail {})
+  var frontier = Frontier { trails, goal: target.grown(1, 1) }
+  for start in starts {
+    frontier.offer(grid.point(start.node), state_of(start.node, start.side), Trail {
+      cost: start.cost,
+    })
+  }
+
+  end_at = Map.of(ends, end => (end.node, end))
+  var best_state: Int? = none, best_cost = Int.max_value(), has_reached_edge = false
+  while frontier.queue.pop(is_more_promising) is some(current) and current.estimate < best_cost {
+    if current.cost > frontier.trails[current.state].cost { continue }
+    (node, heading) = (node_of(current.state), heading_of(current.state))
+    here = grid.point(node)
+    if frontier.goal.has(here) and end_at.get(node) is some(end) {
+      turn = if heading == opposite(end.side) { 0 } else { bend_cost + bend_at_arrowhead_cost }
+      total = current.cost + end.cost + turn
+      if total < best_cost { (best_state, best_cost) = (current.state, total) }
+    }
+
+    for direction in Direction.all {
+      if direction == opposite(heading) or grid.passage(node, direction).is_closed { continue }
+      next = grid.neighbor(node, direction) else {
+        has_reached_edge = true
+        continue
+      }
+
+      passage = grid.passage(next, direction)
+      if passage.is_closed { continue }
+      there = grid.point(next)
+      (columns, rows) = ((there.x - here.x).abs(), (there.y - here.y).abs())
+      cost =
+        current.cost + columns * column_cost + rows * row_cost + (columns + rows) * passage.penalty
+      turn = if direction == heading { 0 } else { bend_cost }
+      frontier.offer(there, state_of(next, direction), Trail {
+        cost: cost + turn,
+        previous: heading,
+      })
+    }
+  }
+
+  last = best_state else return if has_reached_edge { :reached_edge } else { :enclosed }
+  :found(trace_back(grid, frontier.trails, last))
+}
+
+fn trace_back(grid: Grid, trails: [Trail], last: Int) -> Route {
+  var points: List<Point> = [grid.point(node_of(last))], state = last
+  while trails[state].previous is some(earlier) {
+    heading = heading_of(state)
+    node = grid.neighbor(node_of(state), opposite(heading)) else panic("a trail left the grid")
+    state = state_of(node, earlier)
+    if earlier != heading or trails[state].previous is none { points.push(grid.point(node)) }
+  }
+
+  Route.through(points.reversed()) else panic("the cheapest line meets itself")
+}
