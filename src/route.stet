@@ -44,3 +44,18 @@ pub fn Route.only_crosses(self, other: Route) -> Bool {
   not @points.any(point => other.touches(Rect.spanning(point, point)))
     and not other.points.any(point => @touches(Rect.spanning(point, point)))
 }
+
+pub fn Route.shifted(self, dx: Int, dy: Int) -> Route {
+  Route { points: @points.map(point => point.shifted(dx, dy)), bounds: @bounds.shifted(dx, dy) }
+}
+
+// Whether it has fewer bends than `other`, or as many and is shorter.
+pub fn Route.is_simpler_than(self, other: Route) -> Bool {
+  (@points.size, @length()) < (other.points.size, other.length())
+}
+
+fn Route.length(self) -> Int {
+  var total = 0
+  for i in 1..@points.size { total += @leg(i).width() + @leg(i).height() - 2 }
+  total
+}

@@ -1,0 +1,57 @@
+import ./diagram { Item }
+import ./sketches { nth_box, nth_connector, sketch }
+
+fn routed(corners: [(Int, Int)], arrows: [(Int, Int)]) -> Layout {
+  reroute(Layout(Diagram.new()), sketch(corners, arrows))
+}
+
+fn moved(before: Layout, boxes: [Int], dx: Int, dy: Int) -> Layout {
+  var drawn = copy before.drawn
+  drawn.move(boxes.map(n => Item.box(nth_box(drawn, n))), dx, dy)
+  reroute(before, drawn)
+}
+
+fn nth_line(laid: Layout, n: Int) -> Route? { laid.lines.get(nth_connector(laid.drawn, n)) }
+
+test "a box that's dragged across a line pushes it aside, and leaves it straight again" {
+  start = routed([(0, 0), (40, 0), (20, -8)], [(0, 1)])
+  var laid = start
+  for step in 1..=16 {
+    laid = moved(laid, [2], 0, 1)
+    expect nth_line(laid, 0) is some(line)
+      and not line.touches(laid.drawn.box(nth_box(laid.drawn, 2)).rect)
+    if step < 7 { expect laid.lines == start.lines }
+  }
+
+  expect laid.lines == start.lines
+}
+
+test "a new connector leaves the others alone" {
+  start = routed([(0, 0), (30, 0)], [(0, 1), (0, 1)])
+  var drawn = copy start.drawn
+  _ = drawn.connect(nth_box(drawn, 1), nth_box(drawn, 0))
+  after = reroute(start, drawn)
+  expect nth_line(after, 0) == nth_line(start, 0) and nth_line(after, 1) == nth_line(start, 1)
+}
+
+test "a moved box's line gives way to one that was there first" {
+  start = routed([(10, -9), (30, -9), (0, 0), (40, 0)], [(0, 1), (2, 3)])
+  after = moved(start, [0], 0, 14)
+  expect nth_line(after, 1) == nth_line(start, 1) and nth_line(after, 0) is not none
+}
+
+test "boxes that move together take their lines along" {
+  start = routed([(0, 0), (30, 0), (15, 0)], [(0, 1)])
+  expect nth_line(moved(start, [0, 1, 2], 3, 1), 0) == nth_line(start, 0)?.shifted(3, 1)
+}
+
+test "a connector that's walled in is kept, and gets its line back when there's a gap" {
+  start = routed([(0, 0), (30, 0), (0, -3), (0, 3), (-7, 0), (7, 0)], [(0, 1)])
+  expect start.blocked_connectors() == start.drawn.connectors.keys()
+  expect moved(start, [5], 0, 2).blocked_connectors().is_empty()
+}
+
+test "each connector of a crowded box has a cell of its own, until they run out" {
+  laid = routed([(0, 0), (40, 20)], List.filled(13, (0, 1)))
+  expect laid.lines.size >= 8 and laid.lines.size + laid.blocked_connectors().size == 13
+}
