@@ -1,12 +1,14 @@
 // The editor's state, and what each command does to it. There are no ports here.
-import ./diagram { Diagram, Item }
+import ./diagram { BoxId, Diagram, Item }
 import ./geometry { Direction, Point, Rect }
 import ./history { History }
 import ./label { Label }
+import ./layout { Layout }
 import ./picture { Charset, Picture }
+import ./router { reroute }
 
 // What the next key is for.
-pub type Mode = browsing | typing(Question)
+pub type Mode = browsing | connecting(from: BoxId) | typing(Question)
 
 // What the text that's being typed is for.
 pub type Question = label_for(Item)
@@ -20,7 +22,7 @@ pub type App {
   pub draft: Text = "",
   // What the status line says, until the next key.
   pub notice: Text = "",
-  history: History<Diagram>,
+  history: History<Layout>,
   // The kind of edit that the last key made, if the next key may add to that step of the history.
   gesture: Gesture? = none,
   pub readonly cursor: Point = Point { x: 2, y: 1 },
@@ -34,17 +36,21 @@ pub type App {
   pub readonly takes_big_steps: Bool = false,
 }
 
-pub fn App.new() -> App { App { history: History.new(Diagram.new()) } }
+pub fn App.new() -> App { App { history: History.new(Layout(Diagram.new())) } }
 
-pub fn App.drawn(self) -> read Diagram { @history.present.value }
+pub fn App.laid(self) -> read Layout { @history.present.value }
+pub fn App.drawn(self) -> read Diagram { @history.present.drawn }
 
 // Every edit goes through here. One that changes nothing leaves no step to undo.
 fn App.commit(edit self, take edited: Diagram, gesture: Gesture? = none) {
-  if edited == @drawn() { return }
+  if edited != @drawn() { @record(reroute(@laid(), edited), gesture) }
+}
+
+fn App.record(edit self, take next: Layout, gesture: Gesture?) {
   if gesture is not none and gesture == @gesture {
-    @history.amend(edited)
+    @history.amend(next)
   } else {
-    @history.record(edited)
+    @history.record(next)
   }
 
   @gesture = gesture
@@ -85,9 +91,11 @@ pub fn App.move_cursor(edit self, direction: Direction) {
   @focus_at_cursor()
 }
 
-fn App.focus_at_cursor(edit self) {
-  @focus_on(Picture.new(@drawn(), Rect.at(@cursor, 1, 1), @charset).cells.get(@cursor)?.owner)
+fn App.item_at_cursor(self) -> Item? {
+  Picture.new(@laid(), Rect.at(@cursor, 1, 1), @charset).cells.get(@cursor)?.owner
 }
+
+fn App.focus_at_cursor(edit self) { @focus_on(@item_at_cursor()) }
 
 fn App.focus_on(edit self, item: Item?) {
   @focus = item
@@ -103,6 +111,18 @@ pub fn App.jump(edit self, step: Int) {
   (item, at) = stops[next_position(stops.find_where(stop => stop.0 == @focus), step, stops.size)]
   @cursor = at
   @focus_on(item)
+}
+
+// Goes round the connectors of the box under the cursor. This reaches those that have no line too.
+pub fn App.focus_next_connector(edit self) {
+  some(:box(box)) =
+    @item_at_cursor() else return @say("Put the cursor on a box to go through its arrows.")
+  stops = @drawn().connectors.filter_map((id, connector) => {
+    if connector.is_joined_to(box) { Item.connector(id) } else { none }
+  })
+
+  if stops.is_empty() { return @say("This box has no arrows. Press c to add one.") }
+  @focus_on(stops[next_position(stops.find_where(stop => stop == @focus), 1, stops.size)])
 }
 
 // Goes round a list of `count` items, starting from either end.
@@ -121,6 +141,8 @@ pub fn App.toggle_mark(edit self) {
 fn App.targets(self) -> List<Item> {
   if @marks.is_empty() and @focus is some(item) { [item] } else { @marks }
 }
+
+fn App.has_box_target(self) -> Bool { @targets().any(item => item is :box(_)) }
 
 // Scrolls as little as it takes to show the cursor, with some of what's around it.
 pub fn App.scroll_to_cursor(edit self, columns: Size, rows: Size) {
@@ -148,7 +170,7 @@ pub fn App.add_box(edit self) {
 
 // The cursor goes along, so that it stays on what's moving.
 pub fn App.nudge(edit self, direction: Direction) {
-  if @targets().is_empty() { return @say("Put the cursor on a box to move it.") }
+  if not @has_box_target() { return @say("Put the cursor on a box to move it.") }
   (dx, dy) = @stride(direction)
   var edited = copy @drawn()
   edited.move(@targets(), dx, dy)
@@ -158,7 +180,7 @@ pub fn App.nudge(edit self, direction: Direction) {
 
 // Moves the right or the bottom edge in this direction.
 pub fn App.resize(edit self, direction: Direction) {
-  if @targets().is_empty() { return @say("Put the cursor on a box to resize it.") }
+  if not @has_box_target() { return @say("Put the cursor on a box to resize it.") }
   (dx, dy) = @stride(direction)
   var edited = copy @drawn()
   edited.resize(@targets(), dx, dy)
@@ -171,6 +193,37 @@ pub fn App.delete(edit self) {
   var edited = copy @drawn()
   edited.delete(@targets())
   @commit(edited)
+}
+
+pub fn App.start_connecting(edit self) {
+  some(:box(from)) =
+    @item_at_cursor() else return @say("Put the cursor on the box that the arrow starts from.")
+  @mode = :connecting(from)
+}
+
+pub fn App.finish_connecting(edit self, from: BoxId) {
+  some(:box(to)) = @focus else return @say("Put the cursor on the box that the arrow points to.")
+  if to == from { return @say("An arrow has to point to another box.") }
+  var edited = copy @drawn()
+  _ = edited.connect(from, to)
+  @mode = :browsing
+  @commit(edited)
+}
+
+// Lines stay put when they can, so this is how to ask for better ones. It covers the targets and
+// their connectors, or with no target the whole diagram.
+pub fn App.redo_lines(edit self) {
+  targets = @targets()
+  var bare = copy @laid()
+  for id, connector in @drawn().connectors {
+    is_target = targets.any(
+      item => item == :connector(id) or item is :box(box) and connector.is_joined_to(box)
+    )
+    if is_target or targets.is_empty() { bare.lift_line(id) }
+  }
+
+  next = reroute(bare, @drawn())
+  if next == @laid() { @say("No better lines were found.") } else { @record(next, none) }
 }
 
 pub fn App.start_labeling(edit self) {

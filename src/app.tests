@@ -63,3 +63,33 @@ test "an edit ends what can be redone, unless it changes nothing" {
   expect Driver(two_boxes + "JuLU").screen().contains("nothing to redo")
   expect corners(Driver(two_boxes + "Jue\r<U")) == [(2, 1), (12, 2)]
 }
+
+const connected = two_boxes + "\tc\t\r"
+
+test "an arrow needs two different boxes, and Esc gives it up" {
+  expect Driver(two_boxes + "cc").screen().contains("another box")
+  expect Driver(two_boxes + "ch\r").screen().contains("the box that the arrow points to")
+  expect Driver(two_boxes + "c\t\x1b").state.drawn().connectors.is_empty()
+  expect Driver(connected).canvas().contains("│  A  ├──►│  B  │")
+}
+
+test "an arrow is deleted under the cursor, after n, or with one of its boxes" {
+  expect Driver(connected + each("hhhhhd", "nd")).canvas() == Driver(two_boxes).canvas()
+  expect Driver(connected + "d").canvas() == Driver("bA\r").canvas()
+}
+
+test "n reaches an arrow that has no line" {
+  var editor = Driver(connected + "H".repeat(10))
+  expect editor.screen().contains("No way through")
+  editor.press("nd")
+  expect editor.state.drawn().connectors.is_empty() and editor.state.drawn().boxes.size == 2
+}
+
+test "r takes a better way that has opened, and can be undone" {
+  var editor = Driver(connected + "\tc\t\rnd")
+  bent = editor.canvas()
+  editor.press("r")
+  expect editor.canvas() == Driver(connected).canvas() and editor.canvas() != bent
+  editor.press("u")
+  expect editor.canvas() == bent
+}

@@ -7,7 +7,7 @@ pub type BoxId = distinct Int
 pub type ConnectorId = distinct Int
 
 // Something that the user can point at.
-pub type Item = box(BoxId)
+pub type Item = box(BoxId) | connector(ConnectorId)
 
 pub data LabeledBox { rect: Rect, label: Label }
 
@@ -17,6 +17,8 @@ pub fn snug_size(words: Label) -> (Int, Int) {
 }
 
 pub data Connector { from: BoxId, to: BoxId }
+
+pub fn Connector.is_joined_to(self, box: BoxId) -> Bool { @from == box or @to == box }
 
 // Later boxes are drawn over earlier ones.
 pub type Diagram {
@@ -58,12 +60,14 @@ pub fn Diagram.connect(edit self, from: BoxId, to: BoxId) -> ConnectorId {
 pub fn Diagram.label_of(self, item: Item) -> Label {
   match item {
     :box(id) => @box(id).label
+    :connector(_) => Label("")
   }
 }
 
 pub fn Diagram.relabel(edit self, item: Item, words: Label) {
   match item {
     :box(id) => @box(id).relabel(words)
+    :connector(_) => {}
   }
 }
 
@@ -80,6 +84,7 @@ fn LabeledBox.relabel(edit self, words: Label) {
 pub fn Diagram.has(self, item: Item) -> Bool {
   match item {
     :box(id) => @boxes.has(id)
+    :connector(id) => @connectors.has(id)
   }
 }
 
@@ -108,8 +113,11 @@ pub fn Diagram.resize(edit self, items: [Item], dx: Int, dy: Int) {
 
 pub fn Diagram.delete(edit self, items: [Item]) {
   doomed = @boxes_in(items)
-  @connectors.retain(
-    (_, connector) => not doomed.has(connector.from) and not doomed.has(connector.to)
-  )
+  @connectors.retain((id, connector) => {
+    not items.has(:connector(id))
+      and not doomed.has(connector.from)
+      and not doomed.has(connector.to)
+  })
+
   @boxes.retain((id, _) => not doomed.has(id))
 }

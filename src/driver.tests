@@ -34,10 +34,11 @@ pub fn Driver.press_at(edit self, x: Int, y: Int, keys: Str) {
 
 pub fn Driver.screen(self) -> Text { @frame.text() }
 
-// What's above the status line, without the blank rows and columns around it.
+// What's above the warning and the status line, without the blank rows and columns around it.
 pub fn Driver.canvas(self) -> Text {
   rows = @frame.runs().map(runs => runs.map(run => run.text).join(""))
-  drawn = rows[..rows.size - 2].map(row => Text(row.trim_end()))
+  drawn =
+    rows[..rows.size - 2].filter(row => not row.starts_with("! ")).map(row => Text(row.trim_end()))
   indent = drawn.filter(row => not row.is_empty()).map(row => row.skip(0, " ")).min() else 0
   drawn.map(row => if row.is_empty() { row[..] } else { row[indent..] }).join("\n").trim_chars("\n")
 }

@@ -31,6 +31,11 @@ pub fn handle(edit state: App, event: Event) -> Bool {
   state.notice = ""
   match state.mode {
     :browsing => browse(edit state, key, mods)
+    :connecting(from) => match key {
+      :enter | :char('c') => state.finish_connecting(from)
+      :escape => state.cancel()
+      else => navigate(edit state, key, mods)
+    }
     :typing(question) => match key {
       :enter => state.answer(question)
       :escape => state.cancel()
@@ -43,11 +48,12 @@ pub fn handle(edit state: App, event: Event) -> Bool {
 
 fn browse(edit state: App, key: Key, mods: Mods) {
   if nudge_of(key, mods) is some(direction) { return state.nudge(direction) }
-  if direction_of(key) is some(direction) { return state.move_cursor(direction) }
   match key {
     :char('b') => state.add_box()
     :char('e') | :enter => state.start_labeling()
-    :tab => state.jump(if mods is :shift { -1 } else { 1 })
+    :char('c') => state.start_connecting()
+    :char('n') => state.focus_next_connector()
+    :char('r') => state.redo_lines()
     :char(' ') => state.toggle_mark()
     :escape => state.cancel()
     :char('>') => state.resize(:right)
@@ -57,9 +63,17 @@ fn browse(edit state: App, key: Key, mods: Mods) {
     :char('d') | :delete => state.delete()
     :char('u') => state.undo()
     :char('U') => state.redo()
-    :char('f') => state.toggle_big_steps()
     :char('t') => state.toggle_charset()
     :char('q') => ui.quit()
+    else => navigate(edit state, key, mods)
+  }
+}
+
+fn navigate(edit state: App, key: Key, mods: Mods) {
+  if direction_of(key) is some(direction) { return state.move_cursor(direction) }
+  match key {
+    :tab => state.jump(if mods is :shift { -1 } else { 1 })
+    :char('f') => state.toggle_big_steps()
     else => {}
   }
 }

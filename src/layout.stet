@@ -18,6 +18,8 @@ pub fn Layout.lay_line(edit self, id: ConnectorId, line: Route) -> Bool {
   true
 }
 
+pub fn Layout.lift_line(edit self, id: ConnectorId) { _ = @lines.swap_remove(id) }
+
 fn Layout.allows_line(self, id: ConnectorId, line: Route) -> Bool {
   connector = @drawn.connectors.get(id) else return false
   @is_port(connector.from, line.start())

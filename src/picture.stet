@@ -1,22 +1,39 @@
 // Turns a diagram into characters.
 import unicode
-import ./diagram { Diagram, Item, LabeledBox }
-import ./geometry { Point, Rect }
+import ./diagram { ConnectorId, Item, LabeledBox }
+import ./geometry { Direction, Point, Rect, opposite }
 import ./label { Label, columns_of }
+import ./layout { Layout }
+import ./route { Route }
 
 pub table Charset | title: Str {
   lines           | "line-drawing"
   plain           | "plain"
 }
 
-table Stroke       | lines: Str | plain: Str {
-  blank            | " "        | " "
-  horizontal       | "─"        | "-"
-  vertical         | "│"        | "|"
-  box_top_left     | "┌"        | "+"
-  box_top_right    | "┐"        | "+"
-  box_bottom_left  | "└"        | "+"
-  box_bottom_right | "┘"        | "+"
+// Lines never join each other, and nothing in open space looks as if they did. In plain characters,
+// + is only ever on the border of a box, and a line hops over another with ).
+table Stroke        | lines: Str | plain: Str {
+  blank             | " "        | " "
+  horizontal        | "─"        | "-"
+  vertical          | "│"        | "|"
+  box_top_left      | "┌"        | "+"
+  box_top_right     | "┐"        | "+"
+  box_bottom_left   | "└"        | "+"
+  box_bottom_right  | "┘"        | "+"
+  port_up           | "┴"        | "+"
+  port_down         | "┬"        | "+"
+  port_left         | "┤"        | "+"
+  port_right        | "├"        | "+"
+  bend_top_left     | "╭"        | "."
+  bend_top_right    | "╮"        | "."
+  bend_bottom_left  | "╰"        | "'"
+  bend_bottom_right | "╯"        | "'"
+  arrow_up          | "▲"        | "^"
+  arrow_down        | "▼"        | "v"
+  arrow_left        | "◄"        | "<"
+  arrow_right       | "►"        | ">"
+  crossing          | "│"        | ")"
 }
 
 // A wide character is in its first cell, and the other cells that it covers have no text.
@@ -26,9 +43,10 @@ pub data Cell { text: Text, owner: Item }
 pub type Picture { pub readonly cells: Map<Point, Cell> = Map(), window: Rect, charset: Charset }
 
 // Things are painted from front to back, so a cell keeps the first thing that's painted on it.
-pub fn Picture.new(drawn: Diagram, window: Rect, charset: Charset) -> Picture {
+pub fn Picture.new(laid: Layout, window: Rect, charset: Charset) -> Picture {
   var picture = Picture { window, charset }
-  for entry in drawn.boxes.entry_list().reversed() {
+  for id, line in laid.lines { picture.paint_line(laid, id, line) }
+  for entry in laid.drawn.boxes.entry_list().reversed() {
     picture.paint_box(entry.value, :box(entry.key))
   }
 
@@ -36,14 +54,73 @@ pub fn Picture.new(drawn: Diagram, window: Rect, charset: Charset) -> Picture {
 }
 
 fn Picture.paint(edit self, at: Point, stroke: Stroke, owner: Item) {
-  if @window.has(at) and not @cells.has(at) {
-    text = match @charset {
-      :lines => stroke.lines
-      :plain => stroke.plain
-    }
+  if @window.has(at) and not @cells.has(at) { @cells[at] = @cell(stroke, owner) }
+}
 
-    @cells[at] = Cell { text, owner }
+fn Picture.cell(self, stroke: Stroke, owner: Item) -> Cell {
+  match @charset {
+    :lines => Cell { text: stroke.lines, owner }
+    :plain => Cell { text: stroke.plain, owner }
   }
+}
+
+table port_stroke(side: Direction) -> Stroke {
+  :up    => :port_up
+  :down  => :port_down
+  :left  => :port_left
+  :right => :port_right
+}
+
+table arrow_stroke(heading: Direction) -> Stroke {
+  :up    => :arrow_up
+  :down  => :arrow_down
+  :left  => :arrow_left
+  :right => :arrow_right
+}
+
+// The line's heading as it comes into a cell, and as it leaves.
+table line_stroke(arriving: Direction, leaving: Direction) -> Stroke {
+  :up or :down    | :up or :down    => :vertical
+  :left or :right | :left or :right => :horizontal
+  :up             | :right          => :bend_top_left
+  :left           | :down           => :bend_top_left
+  :up             | :left           => :bend_top_right
+  :right          | :down           => :bend_top_right
+  :down           | :right          => :bend_bottom_left
+  :left           | :up             => :bend_bottom_left
+  :down           | :left           => :bend_bottom_right
+  :right          | :up             => :bend_bottom_right
+}
+
+fn Picture.paint_line(edit self, laid: Layout, id: ConnectorId, line: Route) {
+  if not line.bounds.grown(1, 1).overlaps(@window) { return }
+  connector = laid.drawn.connector(id)
+  exit_side =
+    laid.drawn.box(connector.from).rect.side_next_to(line.start()) else panic("a line is loose")
+  entry_side =
+    laid.drawn.box(connector.to).rect.side_next_to(line.end()) else panic("a line is loose")
+  @paint(line.start().step(opposite(exit_side)), port_stroke(exit_side), :box(connector.from))
+
+  var heading = exit_side
+  for i in 1..line.points.size {
+    (from, to) = (line.points[i - 1], line.points[i])
+    next = from.direction_to(to) else panic("a line slants")
+    @paint(from, line_stroke(heading, next), :connector(id))
+    line.leg(i).intersection(@window).each_cell(at => {
+      if at != from and at != to { @paint_straight(at, next, :connector(id)) }
+    })
+
+    heading = next
+  }
+
+  @paint(line.end(), arrow_stroke(opposite(entry_side)), :connector(id))
+}
+
+// Lines are painted first, so anything that's here already is another line, going across. The
+// vertical one passes over.
+fn Picture.paint_straight(edit self, at: Point, heading: Direction, owner: Item) {
+  other = @cells.get(at) else return @paint(at, line_stroke(heading, heading), owner)
+  @cells[at] = @cell(:crossing, if heading.is_horizontal() { other.owner } else { owner })
 }
 
 // Paints a label in the middle of `rect`.

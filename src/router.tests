@@ -55,3 +55,10 @@ test "each connector of a crowded box has a cell of its own, until they run out"
   laid = routed([(0, 0), (40, 20)], List.filled(13, (0, 1)))
   expect laid.lines.size >= 8 and laid.lines.size + laid.blocked_connectors().size == 13
 }
+
+test "a line that has no reason to change stays, though a better way has opened" {
+  start = routed([(0, 0), (30, 0)], [(0, 1), (0, 1)])
+  var drawn = copy start.drawn
+  drawn.delete([:connector(nth_connector(drawn, 0))])
+  expect nth_line(reroute(start, drawn), 0) == nth_line(start, 1)
+}

@@ -6,13 +6,15 @@ import ./diagram { Item }
 import ./geometry { Rect }
 import ./keys
 import ./picture { Picture }
+import ./problems { Problem, describe, problems_in }
 
 // This runs several times for each key, so only a handler may make an edit.
 pub fn show(edit state: App) {
   ui.intercept_keys(event => keys.handle(edit state, event))
+  troubles = problems_in(state.laid())
   ui.with_size((columns, rows) => {
     state.scroll_to_cursor(columns, rows)
-    ui.canvas((edit frame) => draw_canvas(edit frame, state))
+    ui.canvas((edit frame) => draw_canvas(edit frame, state, troubles))
   })
 
   if state.mode is :typing(question) {
@@ -21,6 +23,7 @@ pub fn show(edit state: App) {
     })
   }
 
+  warning(state, troubles)
   status_line(state)
   ui.label(hints(state.mode), style: Style { dim: true })
 }
@@ -28,14 +31,21 @@ pub fn show(edit state: App) {
 table title_of(question: Question) -> Str { :label_for(_) => "Label" }
 
 table hints(mode: Mode) -> Str {
-  :browsing              => "b box  e label  HJKL move  u undo  q quit"
+  :browsing              => "b box  e label  c connect  HJKL move  u undo  q quit"
+  :connecting(_)         => "Tab or arrows choose the box to point to  Enter connect  Esc cancel"
   :typing(:label_for(_)) => "Enter done  Ctrl-J new line  Esc cancel"
 }
 
-fn draw_canvas(edit frame: tui.Frame, state: App) {
+fn draw_canvas(edit frame: tui.Frame, state: App, troubles: [Problem]) {
+  troubled = Set.of(troubles.flat_map(problem => problem.items(state.drawn())))
   window = Rect.at(state.origin, frame.columns, frame.rows)
-  for at, cell in Picture.new(state.drawn(), window, state.charset).cells {
-    frame.put(at.x - window.left, at.y - window.top, cell.text, style_of(state, cell.owner))
+  for at, cell in Picture.new(state.laid(), window, state.charset).cells {
+    frame.put(
+      at.x - window.left,
+      at.y - window.top,
+      cell.text,
+      style_of(state, cell.owner, troubled.has(cell.owner)),
+    )
   }
 
   if state.mode is not :typing(_) {
@@ -43,19 +53,38 @@ fn draw_canvas(edit frame: tui.Frame, state: App) {
   }
 }
 
-fn style_of(state: App, item: Item) -> Style {
+fn style_of(state: App, item: Item, is_troubled: Bool) -> Style {
+  is_source = state.mode is :connecting(from) and item == :box(from)
   has_focus = state.focus == item
   Style {
-    color: if has_focus { :cyan } else { :usual },
+    color: if has_focus { :cyan } else if is_troubled { :yellow } else { :usual },
     bold: has_focus,
-    reverse: state.marks.has(item),
+    reverse: is_source or state.marks.has(item),
   }
+}
+
+// This row stays for as long as anything is wrong.
+fn warning(state: App, troubles: [Problem]) {
+  first = troubles.first() else return
+  ui.row(style: Style { color: :yellow, bold: true }, () => {
+    ui.label("! {first.message(state.drawn())}", width: :fill)
+    if troubles.size > 1 { ui.label(" (and {troubles.size - 1} more)") }
+  })
+}
+
+// What the next command would act on.
+fn selection(state: App) -> Text {
+  if not state.marks.is_empty() { return "{state.marks.size} marked. Esc unmarks." }
+  if state.focus is some(item) { "On {describe(state.drawn(), item)}" } else { "" }
 }
 
 fn status_line(state: App) {
   steps = if state.takes_big_steps { "big steps  " } else { "" }
   ui.row(style: Style { reverse: true }, () => {
-    ui.label(" {state.notice}", width: :fill)
+    ui.label(
+      " {if state.notice.is_empty() { selection(state) } else { state.notice }}",
+      width: :fill,
+    )
     ui.label(" {steps}{state.cursor.x},{state.cursor.y} ")
   })
 }

@@ -71,3 +71,41 @@ test "a wide character that's half hidden doesn't push the rest of its row along
 }
 
 test "labeling nothing is explained" { expect Driver("e").screen().contains("Put the cursor on") }
+
+test "a crossing has a gap or a hop, and only the border of a box has junctions" {
+  var editor = Driver("")
+  for (x, y, name) in [(2, 6, "W"), (26, 6, "E"), (14, 1, "N"), (14, 11, "S")] {
+    editor.press_at(x, y, "b{name}\r")
+  }
+
+  editor.press("\tc\t\t\t\r\t\tc\t\r")
+  expect editor.canvas() == """
+                ┌─────┐
+                │  N  │
+                └──┬──┘
+                   │
+                   │
+    ┌─────┐        │        ┌─────┐
+    │  W  ├────────│───────►│  E  │
+    └─────┘        │        └─────┘
+                   │
+                   ▼
+                ┌─────┐
+                │  S  │
+                └─────┘
+    """
+  editor.press("t")
+  expect editor.canvas().contains("|  W  +--------)------->|  E  |")
+}
+
+test "the editor says when there's no way through, until there is one" {
+  var editor = Driver("bA\rfjjjfbB\rc\t\r")
+  editor.press_at(2, 1, "b\r")
+  expect editor.screen().contains(`No way through for the arrow from "B" to "A".`)
+  editor.press("fL")
+  expect not editor.screen().contains("! ") and editor.canvas().contains("▲")
+}
+
+test "the editor says when one box hides part of another" {
+  expect Driver("bA\rlbB\r").screen().contains(`overlap between "B" and "A"`)
+}

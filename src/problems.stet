@@ -1,0 +1,53 @@
+// What the canvas fails to show, which the user has to be told about.
+import unicode
+import ./diagram { ConnectorId, Diagram, Item }
+import ./layout { Layout }
+
+pub type Problem = no_way_through(ConnectorId) | overlap(Item, Item)
+
+pub fn problems_in(laid: Layout) -> List<Problem> {
+  laid.blocked_connectors().map(id => Problem.no_way_through(id)) + overlaps(laid)
+}
+
+// Names at most one overlap for each box, so that a pile of boxes doesn't make a huge list.
+fn overlaps(laid: Layout) -> List<Problem> {
+  solids = laid.drawn.boxes.map((id, box) => (Item.box(id), box.rect))
+  var found = List<Problem>()
+  for i, (item, rect) in solids {
+    if solids[..i].first_where(other => other.1.overlaps(rect)) is some(hidden) {
+      found.push(:overlap(item, hidden.0))
+    }
+  }
+
+  found
+}
+
+pub fn Problem.message(self, drawn: Diagram) -> Text {
+  match self {
+    :no_way_through(id) => "No way through for {describe(drawn, :connector(id))}."
+    :overlap(a, b) => "There's an overlap between {describe(drawn, a)} and {describe(drawn, b)}."
+  }
+}
+
+// The items to point out on the canvas.
+pub fn Problem.items(self, drawn: Diagram) -> List<Item> {
+  match self {
+    :no_way_through(id) => [:box(drawn.connector(id).from), :box(drawn.connector(id).to)]
+    :overlap(a, b) => [a, b]
+  }
+}
+
+pub fn describe(drawn: Diagram, item: Item) -> Text {
+  match item {
+    :box(_) => quoted_label(drawn, item) else "a blank box"
+    :connector(id) => {
+      connector = drawn.connector(id)
+      "the arrow from {describe(drawn, :box(connector.from))} to {describe(drawn, :box(connector.to))}"
+    }
+  }
+}
+
+fn quoted_label(drawn: Diagram, item: Item) -> Text? {
+  words = drawn.label_of(item)
+  "\"{unicode.truncate(try words.lines.first(), 18)}\""
+}
