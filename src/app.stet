@@ -14,7 +14,7 @@ pub type Mode = browsing | connecting(from: BoxId) | typing(Question)
 pub type Question = label_for(Item)
 
 // Edits that are undone together when they follow one another.
-type Gesture = adding_box | nudging | resizing
+type Gesture = adding | nudging | resizing
 
 pub type App {
   pub readonly mode: Mode = :browsing,
@@ -164,7 +164,7 @@ pub fn App.add_box(edit self) {
   id = edited.add_box(@cursor, Label(""))
   @marks.clear()
   @focus_on(:box(id))
-  @commit(edited, :adding_box)
+  @commit(edited, :adding)
   @ask(:label_for(:box(id)), "")
 }
 
@@ -205,9 +205,10 @@ pub fn App.finish_connecting(edit self, from: BoxId) {
   some(:box(to)) = @focus else return @say("Put the cursor on the box that the arrow points to.")
   if to == from { return @say("An arrow has to point to another box.") }
   var edited = copy @drawn()
-  _ = edited.connect(from, to)
-  @mode = :browsing
-  @commit(edited)
+  id = edited.connect(from, to)
+  @gesture = none
+  @commit(edited, :adding)
+  @ask(:label_for(:connector(id)), "")
 }
 
 // Lines stay put when they can, so this is how to ask for better ones. It covers the targets and
@@ -257,6 +258,6 @@ fn App.relabel(edit self, item: Item, words: Label) {
   var edited = copy @drawn()
   edited.relabel(item, words)
 
-  // A new box and its first label are undone together.
-  @commit(edited, if @gesture == :adding_box { @gesture } else { none })
+  // A new item and its first label are undone together.
+  @commit(edited, if @gesture == :adding { @gesture } else { none })
 }

@@ -64,7 +64,7 @@ test "an edit ends what can be redone, unless it changes nothing" {
   expect corners(Driver(two_boxes + "Jue\r<U")) == [(2, 1), (12, 2)]
 }
 
-const connected = two_boxes + "\tc\t\r"
+const connected = two_boxes + "\tc\t\r\r"
 
 test "an arrow needs two different boxes, and Esc gives it up" {
   expect Driver(two_boxes + "cc").screen().contains("another box")
@@ -86,7 +86,7 @@ test "n reaches an arrow that has no line" {
 }
 
 test "r takes a better way that has opened, and can be undone" {
-  var editor = Driver(connected + "\tc\t\rnd")
+  var editor = Driver(connected + "\tc\t\r\rnd")
   bent = editor.canvas()
   editor.press("r")
   expect editor.canvas() == Driver(connected).canvas() and editor.canvas() != bent

@@ -16,7 +16,7 @@ pub fn snug_size(words: Label) -> (Int, Int) {
   (max(words.width, 3) + 4, max(words.height(), 1) + 2)
 }
 
-pub data Connector { from: BoxId, to: BoxId }
+pub data Connector { from: BoxId, to: BoxId, label: Label = Label("") }
 
 pub fn Connector.is_joined_to(self, box: BoxId) -> Bool { @from == box or @to == box }
 
@@ -60,14 +60,14 @@ pub fn Diagram.connect(edit self, from: BoxId, to: BoxId) -> ConnectorId {
 pub fn Diagram.label_of(self, item: Item) -> Label {
   match item {
     :box(id) => @box(id).label
-    :connector(_) => Label("")
+    :connector(id) => @connector(id).label
   }
 }
 
 pub fn Diagram.relabel(edit self, item: Item, words: Label) {
   match item {
     :box(id) => @box(id).relabel(words)
-    :connector(_) => {}
+    :connector(id) => @connector(id).label = words
   }
 }
 

@@ -2,30 +2,66 @@
 // decides whether each may be drawn, and nothing else can add one.
 import ./diagram { BoxId, ConnectorId, Diagram }
 import ./geometry { Point, Rect, enclosing, opposite }
+import ./label { Label }
 import ./route { Route }
 
-// A connector that has no entry in `lines` has no way through.
-pub type Layout { pub readonly drawn: Diagram, pub readonly lines: Map<ConnectorId, Route> = Map() }
+pub type Layout {
+  pub readonly drawn: Diagram,
+  // A connector that has no entry here has no way through.
+  pub readonly lines: Map<ConnectorId, Route> = Map(),
+  // Where the connectors' labels are. One that has no entry here has no room.
+  pub readonly labels: Map<ConnectorId, Rect> = Map(),
+}
 
 // A layout with no lines yet.
 pub fn Layout.new(take drawn: Diagram) -> Layout { Layout { drawn } }
 
-// Gives the connector this line, in place of any that it has. Returns false and changes nothing if
-// the line breaks a rule.
+// Gives the connector this line, in place of any that it has, and takes down its label. Returns
+// false and changes nothing if the line breaks a rule.
 pub fn Layout.lay_line(edit self, id: ConnectorId, line: Route) -> Bool {
   if not @allows_line(id, line) { return false }
   @lines[id] = line
+  _ = @labels.swap_remove(id)
   true
 }
 
-pub fn Layout.lift_line(edit self, id: ConnectorId) { _ = @lines.swap_remove(id) }
+pub fn Layout.lift_line(edit self, id: ConnectorId) {
+  _ = @lines.swap_remove(id)
+  _ = @labels.swap_remove(id)
+}
 
 fn Layout.allows_line(self, id: ConnectorId, line: Route) -> Bool {
   connector = @drawn.connectors.get(id) else return false
   @is_port(connector.from, line.start())
     and @is_port(connector.to, line.end())
     and @drawn.boxes.all((_, box) => not line.touches(box.rect))
+    and @labels.all((other_id, rect) => other_id == id or not line.touches(rect))
     and @lines.all((other_id, other) => other_id == id or line.only_crosses(other))
+}
+
+// The cells that a connector's label takes, including a space on each side.
+pub fn label_rect(words: Label, corner: Point) -> Rect {
+  Rect.at(corner, words.width + 2, words.height())
+}
+
+// Puts the connector's label here. Returns false and changes nothing unless the place is empty and
+// next to the connector's line.
+pub fn Layout.pin_label(edit self, id: ConnectorId, corner: Point) -> Bool {
+  connector = @drawn.connectors.get(id) else return false
+  line = @lines.get(id) else return false
+  rect = label_rect(connector.label, corner)
+  is_allowed = not connector.label.is_empty()
+    and line.touches(rect.grown(1, 1))
+    and @drawn.boxes.all((_, box) => not rect.overlaps(box.rect))
+    and @labels.all((other_id, other) => other_id == id or not rect.overlaps(other))
+    and @lines.all((_, other) => not other.touches(rect))
+  if is_allowed { @labels[id] = rect }
+  is_allowed
+}
+
+// Whether the connector has a line and a label, but the label has no place.
+pub fn Layout.lacks_label(self, id: ConnectorId) -> Bool {
+  @lines.has(id) and not @labels.has(id) and not @drawn.connector(id).label.is_empty()
 }
 
 // Whether a line that ends at `cell` is plainly joined to this box, and to no other.
@@ -51,6 +87,10 @@ pub fn Obstacle.rect(self) -> Rect {
 // Everything in `area` that this connector has to reckon with.
 pub fn Layout.obstacles(self, id: ConnectorId, area: Rect) -> List<Obstacle> {
   var found = @drawn.boxes.map((_, box) => Obstacle.solid(box.rect))
+  for other_id, rect in @labels {
+    if other_id != id { found.push(:solid(rect)) }
+  }
+
   for other_id, line in @lines {
     if other_id == id or not line.bounds.overlaps(area) { continue }
     for i in 0..line.points.size { found.push(:stretch(line.leg(i))) }
@@ -61,5 +101,7 @@ pub fn Layout.obstacles(self, id: ConnectorId, area: Rect) -> List<Obstacle> {
 
 // The smallest rectangle that holds all that's drawn, if anything is.
 pub fn Layout.extent(self) -> Rect? {
-  enclosing(@drawn.boxes.map((_, box) => box.rect) + @lines.map((_, line) => line.bounds))
+  boxes = @drawn.boxes.map((_, box) => box.rect)
+  labels = @labels.map((_, rect) => rect.grown(-1, 0))
+  enclosing(boxes + labels + @lines.map((_, line) => line.bounds))
 }

@@ -46,6 +46,10 @@ pub type Picture { pub readonly cells: Map<Point, Cell> = Map(), window: Rect, c
 pub fn Picture.new(laid: Layout, window: Rect, charset: Charset) -> Picture {
   var picture = Picture { window, charset }
   for id, line in laid.lines { picture.paint_line(laid, id, line) }
+  for id, rect in laid.labels {
+    picture.paint_label(laid.drawn.connector(id).label, rect, :connector(id))
+  }
+
   for entry in laid.drawn.boxes.entry_list().reversed() {
     picture.paint_box(entry.value, :box(entry.key))
   }

@@ -3,10 +3,15 @@ import unicode
 import ./diagram { ConnectorId, Diagram, Item }
 import ./layout { Layout }
 
-pub type Problem = no_way_through(ConnectorId) | overlap(Item, Item)
+pub type Problem =
+  | no_way_through(ConnectorId)
+  | no_room_for_label(ConnectorId)
+  | overlap(Item, Item)
 
 pub fn problems_in(laid: Layout) -> List<Problem> {
-  laid.blocked_connectors().map(id => Problem.no_way_through(id)) + overlaps(laid)
+  blocked = laid.blocked_connectors().map(id => Problem.no_way_through(id))
+  unlabeled = laid.drawn.connectors.keys().filter(id => laid.lacks_label(id))
+  blocked + unlabeled.map(id => Problem.no_room_for_label(id)) + overlaps(laid)
 }
 
 // Names at most one overlap for each box, so that a pile of boxes doesn't make a huge list.
@@ -25,6 +30,7 @@ fn overlaps(laid: Layout) -> List<Problem> {
 pub fn Problem.message(self, drawn: Diagram) -> Text {
   match self {
     :no_way_through(id) => "No way through for {describe(drawn, :connector(id))}."
+    :no_room_for_label(id) => "No room for the label of {describe(drawn, :connector(id))}."
     :overlap(a, b) => "There's an overlap between {describe(drawn, a)} and {describe(drawn, b)}."
   }
 }
@@ -33,6 +39,7 @@ pub fn Problem.message(self, drawn: Diagram) -> Text {
 pub fn Problem.items(self, drawn: Diagram) -> List<Item> {
   match self {
     :no_way_through(id) => [:box(drawn.connector(id).from), :box(drawn.connector(id).to)]
+    :no_room_for_label(id) => [:connector(id)]
     :overlap(a, b) => [a, b]
   }
 }

@@ -49,13 +49,9 @@ pub fn Route.shifted(self, dx: Int, dy: Int) -> Route {
   Route { points: @points.map(point => point.shifted(dx, dy)), bounds: @bounds.shifted(dx, dy) }
 }
 
-// Whether it has fewer bends than `other`, or as many and is shorter.
-pub fn Route.is_simpler_than(self, other: Route) -> Bool {
-  (@points.size, @length()) < (other.points.size, other.length())
-}
-
-fn Route.length(self) -> Int {
-  var total = 0
-  for i in 1..@points.size { total += @leg(i).width() + @leg(i).height() - 2 }
-  total
+// For comparing lines. Bends count first, and then length.
+pub fn Route.complexity(self) -> (Int, Int) {
+  var length = 0
+  for i in 1..@points.size { length += @leg(i).width() + @leg(i).height() - 2 }
+  (@points.size, length)
 }

@@ -1,6 +1,7 @@
 // Brings the lines up to date after an edit, and changes as few of them as it can.
 import ./diagram { ConnectorId, Diagram }
-import ./geometry { Rect }
+import ./geometry { Direction, Rect }
+import ./label_spots { find_spot }
 import ./layout { Layout }
 import ./route { Route }
 import ./search { find_line }
@@ -12,7 +13,9 @@ pub fn reroute(before: Layout, take drawn: Diagram) -> Layout {
   var after = Layout(drawn)
   keep_lines(edit after, before)
   carry_lines(edit after, before)
-  straighten_detours(edit after, vacated_space(before, after))
+  vacated = vacated_space(before, after)
+  straighten_detours(edit after, vacated)
+  rehouse_labels(edit after, before, vacated)
   complete(edit after)
   after
 }
@@ -20,18 +23,33 @@ pub fn reroute(before: Layout, take drawn: Diagram) -> Layout {
 // A line whose boxes are where they were stays, unless something is now in its way. These are laid
 // first, so that no other line can take their place.
 fn keep_lines(edit after: Layout, before: Layout) {
-  for id, line in before.lines {
-    if end_rects(after.drawn, id) == end_rects(before.drawn, id) { _ = after.lay_line(id, line) }
+  for id, _ in before.lines {
+    if end_rects(after.drawn, id) == end_rects(before.drawn, id) {
+      carry(edit after, before, id, 0, 0)
+    }
   }
 }
 
 // A line whose boxes have moved together goes with them, if there's room.
 fn carry_lines(edit after: Layout, before: Layout) {
-  for id, line in before.lines {
+  for id, _ in before.lines {
     if shared_move(before.drawn, after.drawn, id) is some((dx, dy)) and (dx, dy) != (0, 0) {
-      _ = after.lay_line(id, line.shifted(dx, dy))
+      carry(edit after, before, id, dx, dy)
     }
   }
+}
+
+// Copies a line and then its label to the new layout, as far as they're still allowed.
+fn carry(edit after: Layout, before: Layout, id: ConnectorId, dx: Int, dy: Int) {
+  line = before.lines.get(id) else return
+  if not after.lay_line(id, line.shifted(dx, dy)) { return }
+  if before.labels.get(id) is some(rect) and not is_relabeled(before, after, id) {
+    _ = after.pin_label(id, rect.corner().shifted(dx, dy))
+  }
+}
+
+fn is_relabeled(before: Layout, after: Layout, id: ConnectorId) -> Bool {
+  before.drawn.connectors.get(id)?.label != after.drawn.connectors.get(id)?.label
 }
 
 fn end_rects(drawn: Diagram, id: ConnectorId) -> (Rect, Rect)? {
@@ -61,21 +79,68 @@ fn straighten_detours(edit after: Layout, vacated: [Rect]) {
   for id in after.drawn.connectors.keys() {
     line = copy after.lines.get(id) else continue
     if line.points.size <= 2 or not vacated.any(rect => line.touches(rect)) { continue }
-    if find_line(after, id) is some(better)
-        and better.is_simpler_than(line)
+    if propose(after, id) is some(better)
+        and has_room_for_label(after, id, better)
+        and better.complexity() < line.complexity()
         and vacated.any(rect => better.touches(rect)) {
       lay_found(edit after, id, better)
     }
   }
 }
 
-// Looks for a line for each connector that has none, including those that were blocked before.
-fn complete(edit after: Layout) {
-  for id in after.blocked_connectors() {
-    if find_line(after, id) is some(line) { lay_found(edit after, id, line) }
+// Finds a place for each label that's new, has lost its place or may have gained some room. Only if
+// there's none on its line does the line change.
+fn rehouse_labels(edit after: Layout, before: Layout, vacated: [Rect]) {
+  for id in after.drawn.connectors.keys() {
+    if not after.lacks_label(id) { continue }
+    (from, to) = end_rects(after.drawn, id) else panic("a connector has lost a box")
+    has_new_room = vacated.any(rect => rect.overlaps(from.union(to)))
+    if not (has_new_room or before.labels.has(id) or is_relabeled(before, after, id)) { continue }
+    place_label(edit after, id)
+    if after.lacks_label(id)
+        and propose(after, id) is some(line)
+        and has_room_for_label(after, id, line) {
+      lay_found(edit after, id, line)
+    }
   }
+}
+
+// Tries again for each line and label that's missing. This comes last and only adds things, so
+// whatever is still missing afterward really has no room.
+fn complete(edit after: Layout) {
+  for id in after.drawn.connectors.keys() {
+    if after.lines.has(id) {
+      place_label(edit after, id)
+    } else if propose(after, id) is some(line) {
+      lay_found(edit after, id, line)
+    }
+  }
+}
+
+// The best line, unless its label doesn't fit there and does fit on one that loops out to a side.
+fn propose(laid: Layout, id: ConnectorId) -> Route? {
+  direct = try find_line(laid, id)
+  if has_room_for_label(laid, id, direct) { return direct }
+  loops = Direction.all.filter_map(side => find_line(laid, id, only_side: side))
+  loops.filter(line => has_room_for_label(laid, id, line)).min_by(line => line.complexity())
+    else direct
+}
+
+fn has_room_for_label(laid: Layout, id: ConnectorId, line: Route) -> Bool {
+  laid.drawn.connector(id).label.is_empty() or find_spot(laid, id, line) is not none
 }
 
 fn lay_found(edit after: Layout, id: ConnectorId, line: Route) {
   if not after.lay_line(id, line) { panic("the search found a line that breaks a rule") }
+  place_label(edit after, id)
+}
+
+fn place_label(edit after: Layout, id: ConnectorId) {
+  if after.lacks_label(id)
+      and after.lines.get(id) is some(line)
+      and find_spot(after, id, line) is some(corner) {
+    if not after.pin_label(id, corner) {
+      panic("the place that was found for a label breaks a rule")
+    }
+  }
 }

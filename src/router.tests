@@ -1,4 +1,5 @@
 import ./diagram { Item }
+import ./label { Label }
 import ./sketches { nth_box, nth_connector, sketch }
 
 fn routed(corners: [(Int, Int)], arrows: [(Int, Int)]) -> Layout {
@@ -61,4 +62,32 @@ test "a line that has no reason to change stays, though a better way has opened"
   var drawn = copy start.drawn
   drawn.delete([:connector(nth_connector(drawn, 0))])
   expect nth_line(reroute(start, drawn), 0) == nth_line(start, 1)
+}
+
+fn labeled(before: Layout, n: Int, words: Str) -> Layout {
+  var drawn = copy before.drawn
+  drawn.relabel(:connector(nth_connector(drawn, n)), Label(words))
+  reroute(before, drawn)
+}
+
+test "a box that lands on a label moves the label and not the line" {
+  start = labeled(routed([(0, 0), (40, 0), (20, -3)], [(0, 1)]), 0, "label")
+  after = moved(start, [2], 0, 1)
+  expect after.lines == start.lines and after.labels.size == 1 and after.labels != start.labels
+}
+
+test "a new line goes round a label" {
+  start = labeled(routed([(0, 0), (40, 0), (20, -9), (20, 9)], [(0, 1)]), 0, "label")
+  var drawn = copy start.drawn
+  id = drawn.connect(nth_box(drawn, 2), nth_box(drawn, 3))
+  after = reroute(start, drawn)
+  expect after.labels == start.labels
+  expect after.lines.get(id) is some(line) and not line.touches(start.labels.values()[0])
+}
+
+test "a label with no room is kept, and comes back when there is some" {
+  walls = [(0, -3), (7, -3), (-7, 0), (15, 0), (0, 3), (7, 3)]
+  start = labeled(routed([(0, 0), (8, 0)] + walls, [(0, 1)]), 0, "label")
+  expect start.lacks_label(nth_connector(start.drawn, 0))
+  expect moved(start, [2, 3], 0, -9).labels.size == 1
 }

@@ -20,8 +20,9 @@ const first_margin = 10
 // wouldn't help.
 type Outcome = found(Route) | enclosed | reached_edge
 
-// Returns none only if there's no way through anywhere on the canvas.
-pub fn find_line(laid: Layout, id: ConnectorId) -> Route? {
+// Returns none only if there's no way through anywhere on the canvas. With `only_side`, both ends
+// have to be on that side of their boxes.
+pub fn find_line(laid: Layout, id: ConnectorId, only_side: Direction? = none) -> Route? {
   connector = laid.drawn.connector(id)
   (from, to) = (laid.drawn.box(connector.from).rect, laid.drawn.box(connector.to).rect)
   var margin = first_margin
@@ -29,8 +30,8 @@ pub fn find_line(laid: Layout, id: ConnectorId) -> Route? {
     area = from.union(to).grown(margin, margin)
     obstacles = laid.obstacles(id, area)
     grid = Grid(area, obstacles, [from.center(), to.center()])
-    starts = ports(laid, grid, connector.from)
-    ends = ports(laid, grid, connector.to)
+    starts = ports(laid, grid, connector.from, only_side)
+    ends = ports(laid, grid, connector.to, only_side)
     if starts.is_empty() or ends.is_empty() { return none }
     match search(grid, starts, ends, to) {
       :found(line) => return line
@@ -48,12 +49,13 @@ pub fn find_line(laid: Layout, id: ConnectorId) -> Route? {
 // A free cell just outside a box, where a line can be joined to it.
 data Port { node: Int, side: Direction, cost: Int }
 
-fn ports(laid: Layout, grid: Grid, id: BoxId) -> List<Port> {
+fn ports(laid: Layout, grid: Grid, id: BoxId, only_side: Direction?) -> List<Port> {
   rect = laid.drawn.box(id).rect
   center = rect.center()
   grid.nodes_in(rect.grown(1, 1)).filter_map(node => {
     at = grid.point(node)
     side = try rect.side_next_to(at)
+    if only_side is some(wanted) and side != wanted { return none }
     if not grid.is_free(node) or not laid.is_port(id, at) { return none }
 
     // Each cell off center costs more than the cell of line that it could save.

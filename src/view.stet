@@ -28,7 +28,10 @@ pub fn show(edit state: App) {
   ui.label(hints(state.mode), style: Style { dim: true })
 }
 
-table title_of(question: Question) -> Str { :label_for(_) => "Label" }
+table title_of(question: Question) -> Str {
+  :label_for(:box(_))       => "Label of the box"
+  :label_for(:connector(_)) => "Label of the arrow, if any"
+}
 
 table hints(mode: Mode) -> Str {
   :browsing              => "b box  e label  c connect  HJKL move  u undo  q quit"

@@ -78,7 +78,7 @@ test "a crossing has a gap or a hop, and only the border of a box has junctions"
     editor.press_at(x, y, "b{name}\r")
   }
 
-  editor.press("\tc\t\t\t\r\t\tc\t\r")
+  editor.press("\tc\t\t\t\r\r\t\tc\t\r\r")
   expect editor.canvas() == """
                 ┌─────┐
                 │  N  │
@@ -99,7 +99,7 @@ test "a crossing has a gap or a hop, and only the border of a box has junctions"
 }
 
 test "the editor says when there's no way through, until there is one" {
-  var editor = Driver("bA\rfjjjfbB\rc\t\r")
+  var editor = Driver("bA\rfjjjfbB\rc\t\r\r")
   editor.press_at(2, 1, "b\r")
   expect editor.screen().contains(`No way through for the arrow from "B" to "A".`)
   editor.press("fL")
@@ -108,4 +108,32 @@ test "the editor says when there's no way through, until there is one" {
 
 test "the editor says when one box hides part of another" {
   expect Driver("bA\rlbB\r").screen().contains(`overlap between "B" and "A"`)
+}
+
+test "an arrow's label goes above its line, or to the right" {
+  var editor = Driver("bA\rflllfbB\r\tc\t\rasks\r")
+  editor.press_at(2, 8, "bC\rc\t\rtells\r")
+  expect editor.canvas() == """
+    ┌─────┐       asks      ┌─────┐
+    │  A  ├────────────────►│  B  │
+    └─────┘                 └─────┘
+       ▲
+       │ tells
+       │
+       │
+    ┌──┴──┐
+    │  C  │
+    └─────┘
+    """
+}
+
+test "a line loops out if its label doesn't fit between the boxes" {
+  expect Driver("jjjbA\rllllllllllbB\r\tc\t\rsends mail\r").canvas() == """
+        sends mail
+       ╭─────────╮
+       │         ▼
+    ┌──┴──┐   ┌─────┐
+    │  A  │   │  B  │
+    └─────┘   └─────┘
+    """
 }
