@@ -1,13 +1,16 @@
 // What the user has drawn, and the edits that change it. This module knows nothing about the
 // screen.
-import ./geometry { Point, Rect }
+part grouping
+
+import ./geometry { Point, Rect, enclosing }
 import ./label { Label }
 
 pub type BoxId = distinct Int
 pub type ConnectorId = distinct Int
+pub type GroupId = distinct Int
 
 // Something that the user can point at.
-pub type Item = box(BoxId) | connector(ConnectorId)
+pub type Item = box(BoxId) | connector(ConnectorId) | group(GroupId)
 
 pub data LabeledBox { rect: Rect, label: Label }
 
@@ -24,6 +27,10 @@ pub fn Connector.is_joined_to(self, box: BoxId) -> Bool { @from == box or @to ==
 pub type Diagram {
   pub readonly boxes: Map<BoxId, LabeledBox> = Map(),
   pub readonly connectors: Map<ConnectorId, Connector> = Map(),
+  // The name of each group. Every group has a box in it, at some depth.
+  pub readonly groups: Map<GroupId, Label> = Map(),
+  // The group that a box or a group is directly in. No group is inside itself.
+  pub readonly parents: Map<Item, GroupId> = Map(),
   next_id: Int = 0,
 }
 
@@ -61,6 +68,7 @@ pub fn Diagram.label_of(self, item: Item) -> Label {
   match item {
     :box(id) => @box(id).label
     :connector(id) => @connector(id).label
+    :group(id) => @groups[id]
   }
 }
 
@@ -68,6 +76,7 @@ pub fn Diagram.relabel(edit self, item: Item, words: Label) {
   match item {
     :box(id) => @box(id).relabel(words)
     :connector(id) => @connector(id).label = words
+    :group(id) => @groups[id] = Label(words.lines.join(" "))
   }
 }
 
@@ -85,12 +94,14 @@ pub fn Diagram.has(self, item: Item) -> Bool {
   match item {
     :box(id) => @boxes.has(id)
     :connector(id) => @connectors.has(id)
+    :group(id) => @groups.has(id)
   }
 }
 
 // The boxes that go with these items when they move or are deleted.
 fn Diagram.boxes_in(self, items: [Item]) -> Set<BoxId> {
-  Set.of(@boxes.keys().filter(id => items.has(:box(id))))
+  chosen = Set.of(items)
+  Set.of(@boxes.keys().filter(id => chosen.has(:box(id)) or @is_inside_any(:box(id), chosen)))
 }
 
 pub fn Diagram.move(edit self, items: [Item], dx: Int, dy: Int) {
@@ -102,7 +113,8 @@ pub fn Diagram.move(edit self, items: [Item], dx: Int, dy: Int) {
 
 // Moves the right and bottom edges, but never so far that the label doesn't fit.
 pub fn Diagram.resize(edit self, items: [Item], dx: Int, dy: Int) {
-  for id in @boxes_in(items) {
+  for item in items {
+    :box(id) = item else continue
     edit box = @box(id)
     (min_width, min_height) = snug_size(box.label)
     width = max(box.rect.width() + dx, min_width)
@@ -111,6 +123,7 @@ pub fn Diagram.resize(edit self, items: [Item], dx: Int, dy: Int) {
   }
 }
 
+// A group goes with all that's in it, and a box with its connectors.
 pub fn Diagram.delete(edit self, items: [Item]) {
   doomed = @boxes_in(items)
   @connectors.retain((id, connector) => {
@@ -120,4 +133,5 @@ pub fn Diagram.delete(edit self, items: [Item]) {
   })
 
   @boxes.retain((id, _) => not doomed.has(id))
+  @drop_empty_groups()
 }

@@ -47,6 +47,11 @@ pub fn Problem.items(self, drawn: Diagram) -> List<Item> {
 pub fn describe(drawn: Diagram, item: Item) -> Text {
   match item {
     :box(_) => quoted_label(drawn, item) else "a blank box"
+    :group(_) => if quoted_label(drawn, item) is some(name) {
+      "the group {name}"
+    } else {
+      "a group with no name"
+    }
     :connector(id) => {
       connector = drawn.connector(id)
       "the arrow from {describe(drawn, :box(connector.from))} to {describe(drawn, :box(connector.to))}"

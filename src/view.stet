@@ -30,6 +30,7 @@ pub fn show(edit state: App) {
 
 table title_of(question: Question) -> Str {
   :label_for(:box(_))       => "Label of the box"
+  :label_for(:group(_))     => "Name of the group"
   :label_for(:connector(_)) => "Label of the arrow, if any"
 }
 

@@ -1,0 +1,101 @@
+// Named groups, which hold boxes and other groups.
+part of diagram
+
+// The groups around an item, from the inside out.
+pub fn Diagram.ancestors(self, item: Item) -> List<GroupId> {
+  var found = List<GroupId>(), inner = item
+  while @parents.get(inner) is some(group) {
+    found.push(group)
+    inner = :group(group)
+  }
+
+  found
+}
+
+fn Diagram.is_inside_any(self, item: Item, chosen: Set<Item>) -> Bool {
+  @ancestors(item).any(group => chosen.has(:group(group)))
+}
+
+// The boxes and groups among `items` that aren't inside another of them.
+pub fn Diagram.outermost(self, items: [Item]) -> List<Item> {
+  chosen = Set.of(items)
+  items.filter(item => item is not :connector(_) and not @is_inside_any(item, chosen))
+}
+
+// Gathers the items in a new group, inside the innermost group that holds them all already.
+pub fn Diagram.group(edit self, items: [Item]) -> GroupId {
+  members = @outermost(items)
+  first = members.first() else panic("a group needs a member")
+  around = @ancestors(first).filter(group => members.all(item => @ancestors(item).has(group)))
+  id = GroupId(@take_id())
+  @groups[id] = Label("")
+  @set_parent(:group(id), around.first())
+  for member in members { @set_parent(member, id) }
+  @drop_empty_groups()
+  id
+}
+
+// Removes the group, and leaves its members in the group around it.
+pub fn Diagram.ungroup(edit self, id: GroupId) {
+  around = copy @parents.get(:group(id))
+  for member in @parents.keys() {
+    if @parents.get(member) == id { @set_parent(member, around) }
+  }
+
+  @drop_empty_groups()
+}
+
+// Puts the items directly in this group, or with none in no group. Returns false and changes
+// nothing if a group would be inside itself.
+pub fn Diagram.regroup(edit self, items: [Item], group: GroupId?) -> Bool {
+  if group is some(id) and (items.has(:group(id)) or @is_inside_any(:group(id), Set.of(items))) {
+    return false
+  }
+
+  for member in @outermost(items) { @set_parent(member, group) }
+  @drop_empty_groups()
+  true
+}
+
+fn Diagram.set_parent(edit self, item: Item, group: GroupId?) {
+  if group is some(id) { @parents[item] = id } else { _ = @parents.swap_remove(item) }
+}
+
+fn Diagram.drop_empty_groups(edit self) {
+  occupied = Set.of(@boxes.keys().flat_map(id => @ancestors(:box(id))))
+  @groups.retain((id, _) => occupied.has(id))
+  @parents = Map.of_pairs(@parents.filter_map((item, group) => if @has(item) {
+    (item, group)
+  } else {
+    none
+  }))
+}
+
+// The border around a group. `title` is the part of its top edge that the name takes.
+pub data Outline { rect: Rect, title: Rect? }
+
+// Each group's outline follows its members, and leaves room for a line to pass inside it. Inner
+// groups come first.
+pub fn Diagram.outlines(self) -> Map<GroupId, Outline> {
+  var contents = Map<GroupId, List<Rect>>(), found = Map<GroupId, Outline>()
+  for id, box in @boxes {
+    if @parents.get(:box(id)) is some(group) { contents.get_or_insert(group, []).push(box.rect) }
+  }
+
+  for id in @groups.keys().sorted_by(id => -@ancestors(:group(id)).size) {
+    outline = outline_around(enclosing(contents[id]) else panic("a group is empty"), @groups[id])
+    found[id] = outline
+    if @parents.get(:group(id)) is some(group) {
+      contents.get_or_insert(group, []).push(outline.rect)
+    }
+  }
+
+  found
+}
+
+fn outline_around(members: Rect, name: Label) -> Outline {
+  rect = members.grown(3, 2)
+  if name.is_empty() { return Outline { rect, title: none } }
+  title = Rect.at(rect.corner().shifted(2, 0), name.width + 2, 1)
+  Outline { rect: rect.union(title.grown(2, 0)), title }
+}
