@@ -102,10 +102,12 @@ fn App.focus_on(edit self, item: Item?) {
   @gesture = none
 }
 
-// Jumps to the next box in reading order, or with a `step` of -1 to the one before.
+// Jumps to the next box or group in reading order, or with a `step` of -1 to the one before.
 pub fn App.jump(edit self, step: Int) {
-  stops = @drawn().boxes
-    .map((id, box) => (Item.box(id), box.rect.center()))
+  stops = @laid()
+    .shapes()
+    .filter(((item, _)) => item is :box(_) or @mode is not :connecting(_))
+    .map(((item, rect)) => (item, if item is :box(_) { rect.center() } else { rect.corner() }))
     .sorted_by(((_, at)) => (at.y, at.x))
   if stops.is_empty() { return @say("There are no boxes yet. Press b to add one.") }
   (item, at) = stops[next_position(stops.find_where(stop => stop.0 == @focus), step, stops.size)]
@@ -142,7 +144,8 @@ fn App.targets(self) -> List<Item> {
   if @marks.is_empty() and @focus is some(item) { [item] } else { @marks }
 }
 
-fn App.has_box_target(self) -> Bool { @targets().any(item => item is :box(_)) }
+// The targets that are boxes or groups, without those that are inside another.
+fn App.shape_targets(self) -> List<Item> { @drawn().outermost(@targets()) }
 
 // Scrolls as little as it takes to show the cursor, with some of what's around it.
 pub fn App.scroll_to_cursor(edit self, columns: Size, rows: Size) {
@@ -159,9 +162,11 @@ fn scrolled(start: Int, size: Size, cursor: Int, margin: Size) -> Int {
   min(max(start, cursor + room - size + 1), cursor - room)
 }
 
+// A box that's added inside the outline of a group joins it.
 pub fn App.add_box(edit self) {
   var edited = copy @drawn()
   id = edited.add_box(@cursor, Label(""))
+  if @laid().group_around(@cursor) is some(group) { _ = edited.regroup([:box(id)], group) }
   @marks.clear()
   @focus_on(:box(id))
   @commit(edited, :adding)
@@ -170,7 +175,10 @@ pub fn App.add_box(edit self) {
 
 // The cursor goes along, so that it stays on what's moving.
 pub fn App.nudge(edit self, direction: Direction) {
-  if not @has_box_target() { return @say("Put the cursor on a box to move it.") }
+  if @shape_targets().is_empty() {
+    return @say("Put the cursor on a box or a group to move it.")
+  }
+
   (dx, dy) = @stride(direction)
   var edited = copy @drawn()
   edited.move(@targets(), dx, dy)
@@ -180,7 +188,10 @@ pub fn App.nudge(edit self, direction: Direction) {
 
 // Moves the right or the bottom edge in this direction.
 pub fn App.resize(edit self, direction: Direction) {
-  if not @has_box_target() { return @say("Put the cursor on a box to resize it.") }
+  if not @targets().any(item => item is :box(_)) {
+    return @say("Put the cursor on a box to resize it.")
+  }
+
   (dx, dy) = @stride(direction)
   var edited = copy @drawn()
   edited.resize(@targets(), dx, dy)
@@ -192,6 +203,43 @@ pub fn App.delete(edit self) {
   if @targets().is_empty() { return @say("Put the cursor on something to delete it.") }
   var edited = copy @drawn()
   edited.delete(@targets())
+  @commit(edited)
+}
+
+pub fn App.group(edit self) {
+  if @shape_targets().is_empty() { return @say("Mark some boxes with Space to group them.") }
+  var edited = copy @drawn()
+  id = edited.group(@targets())
+  @marks.clear()
+  @focus_on(:group(id))
+  @commit(edited, :adding)
+  @ask(:label_for(:group(id)), "")
+}
+
+pub fn App.ungroup(edit self) {
+  if not @targets().any(item => item is :group(_)) {
+    return @say("Put the cursor on the outline of a group to ungroup it.")
+  }
+
+  var edited = copy @drawn()
+  for item in @targets() {
+    if item is :group(id) { edited.ungroup(id) }
+  }
+
+  @commit(edited)
+}
+
+// Puts the marked items in the group that the cursor is in, or in no group if it's outside them
+// all.
+pub fn App.regroup(edit self) {
+  if @drawn().outermost(@marks).is_empty() {
+    return @say("Mark some boxes, then press i inside a group, or outside to take them out.")
+  }
+
+  var edited = copy @drawn()
+  group = if @focus is some(:group(id)) { id } else { @laid().group_around(@cursor) }
+  if not edited.regroup(@marks, group) { return @say("A group can't be inside itself.") }
+  @marks.clear()
   @commit(edited)
 }
 
@@ -215,11 +263,10 @@ pub fn App.finish_connecting(edit self, from: BoxId) {
 // their connectors, or with no target the whole diagram.
 pub fn App.redo_lines(edit self) {
   targets = @targets()
+  boxes = @drawn().boxes_in(targets)
   var bare = copy @laid()
   for id, connector in @drawn().connectors {
-    is_target = targets.any(
-      item => item == :connector(id) or item is :box(box) and connector.is_joined_to(box)
-    )
+    is_target = targets.has(:connector(id)) or boxes.has(connector.from) or boxes.has(connector.to)
     if is_target or targets.is_empty() { bare.lift_line(id) }
   }
 

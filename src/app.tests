@@ -93,3 +93,29 @@ test "r takes a better way that has opened, and can be undone" {
   editor.press("u")
   expect editor.canvas() == bent
 }
+
+const grouped = connected + " \t gpair\r"
+
+fn member_count(editor: Driver) -> Size { editor.state.drawn().parents.size }
+
+test "a group moves as one, and a box in it can still move alone" {
+  expect corners(Driver(grouped + "JL")) == [(3, 2), (13, 2)]
+  expect corners(Driver(grouped + "\tJ")) == [(2, 2), (12, 1)]
+}
+
+test "G ungroups, and a group with its name is one step" {
+  expect Driver(grouped + each("G", "u")).canvas() == Driver(connected).canvas()
+}
+
+test "a new box joins the group that it's in, and i moves boxes in and out" {
+  var editor = Driver(grouped)
+  editor.press_at(2, 4, "bC\r")
+  expect member_count(editor) == 3
+  editor.press(" ")
+  editor.press_at(40, 4, "i")
+  expect member_count(editor) == 2
+  editor.press_at(3, 5, " ")
+  editor.press_at(12, 0, "i")
+  expect member_count(editor) == 3
+  expect Driver(grouped + " i").screen().contains("can't be inside itself")
+}

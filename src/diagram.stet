@@ -99,7 +99,7 @@ pub fn Diagram.has(self, item: Item) -> Bool {
 }
 
 // The boxes that go with these items when they move or are deleted.
-fn Diagram.boxes_in(self, items: [Item]) -> Set<BoxId> {
+pub fn Diagram.boxes_in(self, items: [Item]) -> Set<BoxId> {
   chosen = Set.of(items)
   Set.of(@boxes.keys().filter(id => chosen.has(:box(id)) or @is_inside_any(:box(id), chosen)))
 }

@@ -59,6 +59,16 @@ pub fn Rect.grown(self, dx: Int, dy: Int) -> Rect {
   Rect { left: @left - dx, top: @top - dy, right: @right + dx, bottom: @bottom + dy }
 }
 
+// The top row, the bottom row, the left column and the right column.
+pub fn Rect.edges(self) -> [Rect; 4] {
+  [
+    Rect { ..self, bottom: @top },
+    Rect { ..self, top: @bottom },
+    Rect { ..self, right: @left },
+    Rect { ..self, left: @right },
+  ]
+}
+
 pub fn Rect.has(self, cell: Point) -> Bool {
   @left <= cell.x <= @right and @top <= cell.y <= @bottom
 }

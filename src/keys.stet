@@ -52,6 +52,9 @@ fn browse(edit state: App, key: Key, mods: Mods) {
     :char('b') => state.add_box()
     :char('e') | :enter => state.start_labeling()
     :char('c') => state.start_connecting()
+    :char('g') => state.group()
+    :char('G') => state.ungroup()
+    :char('i') => state.regroup()
     :char('n') => state.focus_next_connector()
     :char('r') => state.redo_lines()
     :char(' ') => state.toggle_mark()

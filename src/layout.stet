@@ -1,12 +1,13 @@
 // A diagram together with the lines of its connectors. The router only proposes lines. This module
 // decides whether each may be drawn, and nothing else can add one.
-import ./diagram { BoxId, ConnectorId, Diagram }
+import ./diagram { BoxId, ConnectorId, Diagram, GroupId, Item, Outline }
 import ./geometry { Point, Rect, enclosing, opposite }
 import ./label { Label }
 import ./route { Route }
 
 pub type Layout {
   pub readonly drawn: Diagram,
+  pub readonly outlines: Map<GroupId, Outline>,
   // A connector that has no entry here has no way through.
   pub readonly lines: Map<ConnectorId, Route> = Map(),
   // Where the connectors' labels are. One that has no entry here has no room.
@@ -14,7 +15,7 @@ pub type Layout {
 }
 
 // A layout with no lines yet.
-pub fn Layout.new(take drawn: Diagram) -> Layout { Layout { drawn } }
+pub fn Layout.new(take drawn: Diagram) -> Layout { Layout { outlines: drawn.outlines(), drawn } }
 
 // Gives the connector this line, in place of any that it has, and takes down its label. Returns
 // false and changes nothing if the line breaks a rule.
@@ -35,6 +36,10 @@ fn Layout.allows_line(self, id: ConnectorId, line: Route) -> Bool {
   @is_port(connector.from, line.start())
     and @is_port(connector.to, line.end())
     and @drawn.boxes.all((_, box) => not line.touches(box.rect))
+    and @outlines.all((_, outline) => {
+      line.only_crosses_border(outline.rect)
+        and not (outline.title is some(title) and line.touches(title))
+    })
     and @labels.all((other_id, rect) => other_id == id or not line.touches(rect))
     and @lines.all((other_id, other) => other_id == id or line.only_crosses(other))
 }
@@ -53,6 +58,7 @@ pub fn Layout.pin_label(edit self, id: ConnectorId, corner: Point) -> Bool {
   is_allowed = not connector.label.is_empty()
     and line.touches(rect.grown(1, 1))
     and @drawn.boxes.all((_, box) => not rect.overlaps(box.rect))
+    and @outlines.all((_, outline) => not outline.rect.edges().any(edge => edge.overlaps(rect)))
     and @labels.all((other_id, other) => other_id == id or not rect.overlaps(other))
     and @lines.all((_, other) => not other.touches(rect))
   if is_allowed { @labels[id] = rect }
@@ -71,6 +77,30 @@ pub fn Layout.is_port(self, id: BoxId, cell: Point) -> Bool {
   @drawn.boxes.all((other_id, other) => other_id == id or not other.rect.has(border))
 }
 
+// The cells that a box or a group takes.
+pub fn Layout.rect_of(self, item: Item) -> Rect? {
+  match item {
+    :box(id) => @drawn.boxes.get(id)?.rect
+    :group(id) => @outlines.get(id)?.rect
+    :connector(_) => none
+  }
+}
+
+// Every box and group, with the cells that it takes.
+pub fn Layout.shapes(self) -> List<(Item, Rect)> {
+  groups = @outlines.map((id, outline) => (Item.group(id), outline.rect))
+  groups + @drawn.boxes.map((id, box) => (Item.box(id), box.rect))
+}
+
+// The innermost group whose outline is around this cell.
+pub fn Layout.group_around(self, cell: Point) -> GroupId? {
+  for id, outline in @outlines {
+    if outline.rect.has(cell) { return id }
+  }
+
+  none
+}
+
 pub fn Layout.blocked_connectors(self) -> List<ConnectorId> {
   @drawn.connectors.keys().filter(id => not @lines.has(id))
 }
@@ -87,6 +117,11 @@ pub fn Obstacle.rect(self) -> Rect {
 // Everything in `area` that this connector has to reckon with.
 pub fn Layout.obstacles(self, id: ConnectorId, area: Rect) -> List<Obstacle> {
   var found = @drawn.boxes.map((_, box) => Obstacle.solid(box.rect))
+  for _, outline in @outlines {
+    for edge in outline.rect.edges() { found.push(:stretch(edge)) }
+    if outline.title is some(title) { found.push(:solid(title)) }
+  }
+
   for other_id, rect in @labels {
     if other_id != id { found.push(:solid(rect)) }
   }
@@ -103,5 +138,6 @@ pub fn Layout.obstacles(self, id: ConnectorId, area: Rect) -> List<Obstacle> {
 pub fn Layout.extent(self) -> Rect? {
   boxes = @drawn.boxes.map((_, box) => box.rect)
   labels = @labels.map((_, rect) => rect.grown(-1, 0))
-  enclosing(boxes + labels + @lines.map((_, line) => line.bounds))
+  outlines = @outlines.map((_, outline) => outline.rect)
+  enclosing(boxes + outlines + labels + @lines.map((_, line) => line.bounds))
 }

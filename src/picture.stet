@@ -1,6 +1,6 @@
 // Turns a diagram into characters.
 import unicode
-import ./diagram { ConnectorId, Item, LabeledBox }
+import ./diagram { ConnectorId, Item, LabeledBox, Outline }
 import ./geometry { Direction, Point, Rect, opposite }
 import ./label { Label, columns_of }
 import ./layout { Layout }
@@ -21,6 +21,8 @@ table Stroke        | lines: Str | plain: Str {
   box_top_right     | "┐"        | "+"
   box_bottom_left   | "└"        | "+"
   box_bottom_right  | "┘"        | "+"
+  group_horizontal  | "╌"        | "~"
+  group_vertical    | "╎"        | ":"
   port_up           | "┴"        | "+"
   port_down         | "┬"        | "+"
   port_left         | "┤"        | "+"
@@ -52,6 +54,10 @@ pub fn Picture.new(laid: Layout, window: Rect, charset: Charset) -> Picture {
 
   for entry in laid.drawn.boxes.entry_list().reversed() {
     picture.paint_box(entry.value, :box(entry.key))
+  }
+
+  for id, outline in laid.outlines {
+    picture.paint_outline(outline, laid.drawn.groups[id], :group(id))
   }
 
   picture
@@ -163,12 +169,32 @@ table box_stroke(is_top: Bool, is_bottom: Bool, is_left: Bool, is_right: Bool) -
   _     | _     | _     | _     => :vertical
 }
 
+fn stroke_in(rect: Rect, at: Point) -> Stroke {
+  box_stroke(at.y == rect.top, at.y == rect.bottom, at.x == rect.left, at.x == rect.right)
+}
+
 fn Picture.paint_box(edit self, box: LabeledBox, owner: Item) {
-  rect = box.rect
-  @paint_label(box.label, rect, owner)
-  rect.intersection(@window).each_cell(at => {
-    stroke =
-      box_stroke(at.y == rect.top, at.y == rect.bottom, at.x == rect.left, at.x == rect.right)
-    @paint(at, stroke, owner)
-  })
+  @paint_label(box.label, box.rect, owner)
+  box.rect.intersection(@window).each_cell(at => @paint(at, stroke_in(box.rect, at), owner))
+}
+
+table outline_stroke(stroke: Stroke) -> Stroke {
+  :box_top_left     => :bend_top_left
+  :box_top_right    => :bend_top_right
+  :box_bottom_left  => :bend_bottom_left
+  :box_bottom_right => :bend_bottom_right
+  :horizontal       => :group_horizontal
+  else              => :group_vertical
+}
+
+fn Picture.paint_outline(edit self, outline: Outline, name: Label, owner: Item) {
+  if outline.title is some(title) {
+    @paint_label(name, title, owner)
+    title.intersection(@window).each_cell(at => @paint(at, :blank, owner))
+  }
+
+  for edge in outline.rect.edges() {
+    edge.intersection(@window)
+      .each_cell(at => @paint(at, outline_stroke(stroke_in(outline.rect, at)), owner))
+  }
 }

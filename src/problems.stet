@@ -14,17 +14,24 @@ pub fn problems_in(laid: Layout) -> List<Problem> {
   blocked + unlabeled.map(id => Problem.no_room_for_label(id)) + overlaps(laid)
 }
 
-// Names at most one overlap for each box, so that a pile of boxes doesn't make a huge list.
+// A box that's within the outline of someone else's group counts too, since it looks like a member.
+// This names at most one overlap for each item, so that a pile of boxes doesn't make a huge list.
 fn overlaps(laid: Layout) -> List<Problem> {
-  solids = laid.drawn.boxes.map((id, box) => (Item.box(id), box.rect))
+  shapes = laid.shapes()
   var found = List<Problem>()
-  for i, (item, rect) in solids {
-    if solids[..i].first_where(other => other.1.overlaps(rect)) is some(hidden) {
-      found.push(:overlap(item, hidden.0))
-    }
+  for i, (item, rect) in shapes {
+    clash = shapes[..i].first_where(
+      other => other.1.overlaps(rect) and not are_nested(laid.drawn, item, other.0)
+    )
+    if clash is some((other, _)) { found.push(:overlap(item, other)) }
   }
 
   found
+}
+
+fn are_nested(drawn: Diagram, a: Item, b: Item) -> Bool {
+  (a is :group(id) and drawn.ancestors(b).has(id))
+    or (b is :group(other) and drawn.ancestors(a).has(other))
 }
 
 pub fn Problem.message(self, drawn: Diagram) -> Text {

@@ -45,6 +45,16 @@ pub fn Route.only_crosses(self, other: Route) -> Bool {
     and not other.points.any(point => @touches(Rect.spanning(point, point)))
 }
 
+// Whether it meets the border of `rect` only by running straight across an edge.
+pub fn Route.only_crosses_border(self, rect: Rect) -> Bool {
+  if not @bounds.overlaps(rect) { return true }
+  rect.edges().all(edge => {
+    not @points.any(point => edge.has(point))
+      and not @touches(Rect { ..edge, right: edge.left, bottom: edge.top })
+      and not @touches(Rect { ..edge, left: edge.right, top: edge.bottom })
+  })
+}
+
 pub fn Route.shifted(self, dx: Int, dy: Int) -> Route {
   Route { points: @points.map(point => point.shifted(dx, dy)), bounds: @bounds.shifted(dx, dy) }
 }

@@ -6,9 +6,6 @@ import ./layout { Layout }
 import ./route { Route }
 import ./search { find_line }
 
-// A line that passes this close to a box may be going round it.
-const detour_distance = 2
-
 pub fn reroute(before: Layout, take drawn: Diagram) -> Layout {
   var after = Layout(drawn)
   keep_lines(edit after, before)
@@ -65,20 +62,38 @@ fn shared_move(before: Diagram, after: Diagram, id: ConnectorId) -> (Int, Int)? 
   if old_from.shifted(dx, dy) == from and old_to.shifted(dx, dy) == to { (dx, dy) } else { none }
 }
 
-// Where the boxes that have been moved, resized or deleted were, with the space around them.
+// Where there was a box or an edge of a group and no longer is, with the cells next to it,
+// which lines avoid too.
 fn vacated_space(before: Layout, after: Layout) -> List<Rect> {
-  before.drawn.boxes.filter_map((id, box) => {
-    if after.drawn.boxes.get(id)?.rect == box.rect { return none }
-    box.rect.grown(detour_distance, detour_distance)
-  })
+  var vacated = List<Rect>()
+  for (item, rect) in before.shapes() {
+    now = after.rect_of(item)
+    if now == rect { continue }
+    if item is :box(_) {
+      vacated.push(rect)
+    } else {
+      vacated.extend(
+        rect.edges().filter(edge => not (now is some(outline) and is_on_border(edge, outline)))
+      )
+    }
+  }
+
+  vacated.map(rect => rect.grown(1, 1))
 }
 
-// A line that went round a box gives up its detour when that box leaves. Without this, a box that's
-// dragged across the canvas would leave a dent in every line that it passed.
+fn is_on_border(cells: Rect, rect: Rect) -> Bool {
+  rect.edges().any(edge => edge.union(cells) == edge)
+}
+
+// A line gives up a detour when something leaves, if there's a simpler way through the very space
+// that it left. Without this, a box that's dragged across the canvas would leave a dent in every
+// line that it passed.
 fn straighten_detours(edit after: Layout, vacated: [Rect]) {
   for id in after.drawn.connectors.keys() {
     line = copy after.lines.get(id) else continue
-    if line.points.size <= 2 or not vacated.any(rect => line.touches(rect)) { continue }
+    (from, to) = end_rects(after.drawn, id) else panic("a connector has lost a box")
+    area = line.bounds.union(from).union(to)
+    if not is_detour(line, from, to) or not vacated.any(rect => rect.overlaps(area)) { continue }
     if propose(after, id) is some(better)
         and has_room_for_label(after, id, better)
         and better.complexity() < line.complexity()
@@ -86,6 +101,13 @@ fn straighten_detours(edit after: Layout, vacated: [Rect]) {
       lay_found(edit after, id, better)
     }
   }
+}
+
+// Whether the line has more bends than it would on an empty canvas.
+fn is_detour(line: Route, from: Rect, to: Rect) -> Bool {
+  shared = from.grown(-1, -1).intersection(to.grown(-1, -1))
+  could_be_straight = shared.width() > 0 or shared.height() > 0
+  line.points.size > if could_be_straight { 2 } else { 3 }
 }
 
 // Finds a place for each label that's new, has lost its place or may have gained some room. Only if

@@ -91,3 +91,12 @@ test "a label with no room is kept, and comes back when there is some" {
   expect start.lacks_label(nth_connector(start.drawn, 0))
   expect moved(start, [2, 3], 0, -9).labels.size == 1
 }
+
+test "a group that's dragged across a line leaves it straight again" {
+  var drawn = sketch([(0, 0), (60, 0), (30, -9)], [(0, 1)])
+  drawn.relabel(:group(drawn.group([:box(nth_box(drawn, 2))])), Label("name"))
+  start = reroute(Layout(Diagram.new()), drawn)
+  var laid = start
+  for _ in 0..20 { laid = moved(laid, [2], 0, 1) }
+  expect laid.lines == start.lines
+}

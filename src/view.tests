@@ -137,3 +137,28 @@ test "a line loops out if its label doesn't fit between the boxes" {
     └─────┘   └─────┘
     """
 }
+
+test "groups nest, and a line crosses their outlines but not their names" {
+  var editor = Driver("jjjjjllllllbA\rg" + "inner part\r" + "gall\r")
+  editor.press_at(36, 6, "bB\rc\t\r\r")
+  expect editor.canvas() == """
+    ╭╌ all ╌╌╌╌╌╌╌╌╌╌╌╌╌╌╮
+    ╎                    ╎
+    ╎  ╭╌ inner part ╌╮  ╎
+    ╎  ╎              ╎  ╎
+    ╎  ╎  ┌─────┐     ╎  ╎            ┌─────┐
+    ╎  ╎  │  A  │◄────────────────────┤  B  │
+    ╎  ╎  └─────┘     ╎  ╎            └─────┘
+    ╎  ╎              ╎  ╎
+    ╎  ╰╌╌╌╌╌╌╌╌╌╌╌╌╌╌╯  ╎
+    ╎                    ╎
+    ╰╌╌╌╌╌╌╌╌╌╌╌╌╌╌╌╌╌╌╌╌╯
+    """
+  expect not editor.screen().contains("! ")
+}
+
+test "the editor says when a box is inside the outline of a group that it isn't in" {
+  var editor = Driver("bA\rgteam\r")
+  editor.press_at(14, 1, "bB\rHHH")
+  expect editor.screen().contains(`overlap between "B" and the group "team"`)
+}
