@@ -1,5 +1,5 @@
 // The editor's state, and what each command does to it. There are no ports here.
-import ./diagram { BoxId, Diagram, Item }
+import ./diagram { Alignment, BoxId, Diagram, Item }
 import ./geometry { Direction, Point, Rect }
 import ./history { History }
 import ./label { Label }
@@ -8,7 +8,7 @@ import ./picture { Charset, Picture }
 import ./router { reroute }
 
 // What the next key is for.
-pub type Mode = browsing | connecting(from: BoxId) | typing(Question)
+pub type Mode = browsing | connecting(from: BoxId) | aligning | typing(Question)
 
 // What the text that's being typed is for.
 pub type Question = label_for(Item)
@@ -22,6 +22,7 @@ pub type App {
   pub draft: Text = "",
   // What the status line says, until the next key.
   pub notice: Text = "",
+  clipboard: Frozen<Diagram>? = none,
   history: History<Layout>,
   // The kind of edit that the last key made, if the next key may add to that step of the history.
   gesture: Gesture? = none,
@@ -147,18 +148,29 @@ fn App.targets(self) -> List<Item> {
 // The targets that are boxes or groups, without those that are inside another.
 fn App.shape_targets(self) -> List<Item> { @drawn().outermost(@targets()) }
 
-// Scrolls as little as it takes to show the cursor, with some of what's around it.
+// Scrolls as little as it takes to show the cursor with some of what's around it, and all of the
+// focused item if that fits.
 pub fn App.scroll_to_cursor(edit self, columns: Size, rows: Size) {
+  if @focus is some(item) and @laid().rect_of(item) is some(rect) {
+    if rect.width() <= columns {
+      @origin.x = @origin.x.clamp(rect.right - columns + 1, rect.left)
+    }
+
+    if rect.height() <= rows {
+      @origin.y = @origin.y.clamp(rect.bottom - rows + 1, rect.top)
+    }
+  }
+
   @origin = Point {
-    x: scrolled(@origin.x, columns, @cursor.x, margin: 2),
-    y: scrolled(@origin.y, rows, @cursor.y, margin: 1),
+    x: scrolled(@origin.x, columns, @cursor.x, margin: 8),
+    y: scrolled(@origin.y, rows, @cursor.y, margin: 4),
   }
 }
 
 fn scrolled(start: Int, size: Size, cursor: Int, margin: Size) -> Int {
   claim if size > 0 { result <= cursor < result + size }
 
-  room = if size > 2 * margin { margin } else { 0 }
+  room = min(margin, size / 4)
   min(max(start, cursor + room - size + 1), cursor - room)
 }
 
@@ -203,6 +215,44 @@ pub fn App.delete(edit self) {
   if @targets().is_empty() { return @say("Put the cursor on something to delete it.") }
   var edited = copy @drawn()
   edited.delete(@targets())
+  @commit(edited)
+}
+
+pub fn App.start_aligning(edit self) {
+  if @shape_targets().size < 2 {
+    return @say("Mark two or more boxes with Space to line them up.")
+  }
+
+  @mode = :aligning
+}
+
+pub fn App.align(edit self, alignment: Alignment) {
+  var edited = copy @drawn()
+  edited.align(@targets(), alignment)
+  @mode = :browsing
+  @commit(edited)
+  @focus_at_cursor()
+}
+
+pub fn App.copy_targets(edit self) {
+  if @shape_targets().is_empty() {
+    return @say("Put the cursor on a box or a group to copy it.")
+  }
+
+  clip = @drawn().excerpt(@targets())
+  @say("Copied {clip.boxes.size.with_noun("box", "boxes")}. Press p to paste at the cursor.")
+  @clipboard = Frozen.of(clip)
+  @marks.clear()
+}
+
+// The copies become the targets, so that they can be nudged into place.
+pub fn App.paste(edit self) {
+  clip = copy @clipboard else return @say("Copy something with y first.")
+  var edited = copy @drawn()
+  added = edited.paste(clip.value, @cursor)
+  if @laid().group_around(@cursor) is some(group) { _ = edited.regroup(added, group) }
+  @focus_on(added.first())
+  @marks = if added.size > 1 { added } else { [] }
   @commit(edited)
 }
 

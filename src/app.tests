@@ -119,3 +119,44 @@ test "a new box joins the group that it's in, and i moves boxes in and out" {
   expect member_count(editor) == 3
   expect Driver(grouped + " i").screen().contains("can't be inside itself")
 }
+
+test "a lines boxes up with the first that was marked" {
+  (key, expected) = each(
+    ("l", (2, 20)),
+    ("c", (4, 20)),
+    ("r", (6, 20)),
+    ("t", (30, 1)),
+    ("m", (30, 2)),
+    ("b", (30, 3)),
+    ("\x1b", (30, 20)),
+  )
+  var editor = Driver("b\r>>>>++ ")
+  editor.press_at(30, 20, "b\r\t \t a{key}")
+  expect corners(editor) == [(2, 1), expected]
+}
+
+test "a group is lined up by its outline, and moves as one" {
+  var editor = Driver(grouped)
+  editor.press_at(40, 20, "b\r \t al")
+  expect corners(editor) == [(43, 1), (53, 1), (40, 20)]
+}
+
+test "a pasted group has its own boxes, name and arrows" {
+  var editor = Driver(grouped + "y")
+  original = editor.canvas()
+  editor.press_at(-1, 7, "p")
+  expect editor.canvas() == "{original}\n\n{original}"
+  editor.press("L")
+  expect corners(editor) == [(2, 1), (12, 1), (3, 9), (13, 9)]
+}
+
+test "a copy of one member has no group, nor arrows that lead out of it" {
+  var editor = Driver(grouped + "\ty")
+  editor.press_at(2, 10, "p")
+  drawn = editor.state.drawn()
+  expect drawn.boxes.size == 3 and drawn.connectors.size == 1 and member_count(editor) == 2
+}
+
+test "what was copied can be pasted after it's deleted" {
+  expect Driver(connected + " \t y" + "d\tdp").canvas() == Driver(connected).canvas()
+}

@@ -1,6 +1,6 @@
 // What the user has drawn, and the edits that change it. This module knows nothing about the
 // screen.
-part grouping
+part grouping, arranging
 
 import ./geometry { Point, Rect, enclosing }
 import ./label { Label }

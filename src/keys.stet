@@ -2,6 +2,7 @@
 import extra/term_ui as ui
 import extra/tui { Event, Key, Mods }
 import ./app { App }
+import ./diagram { Alignment }
 import ./geometry { Direction }
 
 table direction_of(key: Key) -> Direction? {
@@ -24,6 +25,16 @@ table nudge_of(key: Key, mods: Mods) -> Direction? {
   _          | _      => none
 }
 
+table alignment_of(key: Key) -> Alignment? {
+  :char('l') or :left  => Alignment.left
+  :char('c')           => Alignment.center
+  :char('r') or :right => Alignment.right
+  :char('t') or :up    => Alignment.top
+  :char('m')           => Alignment.middle
+  :char('b') or :down  => Alignment.bottom
+  else                 => none
+}
+
 // Returns false if the event is left for term_ui, as Ctrl-Z and typing are.
 pub fn handle(edit state: App, event: Event) -> Bool {
   :key(key, mods) = event else return false
@@ -35,6 +46,11 @@ pub fn handle(edit state: App, event: Event) -> Bool {
       :enter | :char('c') => state.finish_connecting(from)
       :escape => state.cancel()
       else => navigate(edit state, key, mods)
+    }
+    :aligning => if alignment_of(key) is some(alignment) {
+      state.align(alignment)
+    } else {
+      state.cancel()
     }
     :typing(question) => match key {
       :enter => state.answer(question)
@@ -52,6 +68,9 @@ fn browse(edit state: App, key: Key, mods: Mods) {
     :char('b') => state.add_box()
     :char('e') | :enter => state.start_labeling()
     :char('c') => state.start_connecting()
+    :char('a') => state.start_aligning()
+    :char('y') => state.copy_targets()
+    :char('p') => state.paste()
     :char('g') => state.group()
     :char('G') => state.ungroup()
     :char('i') => state.regroup()

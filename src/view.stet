@@ -37,6 +37,7 @@ table title_of(question: Question) -> Str {
 table hints(mode: Mode) -> Str {
   :browsing              => "b box  e label  c connect  HJKL move  u undo  q quit"
   :connecting(_)         => "Tab or arrows choose the box to point to  Enter connect  Esc cancel"
+  :aligning              => "Line up by: l left  c center  r right  t top  m middle  b bottom  Esc cancel"
   :typing(:label_for(_)) => "Enter done  Ctrl-J new line  Esc cancel"
 }
 

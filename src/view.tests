@@ -162,3 +162,8 @@ test "the editor says when a box is inside the outline of a group that it isn't 
   editor.press_at(14, 1, "bB\rHHH")
   expect editor.screen().contains(`overlap between "B" and the group "team"`)
 }
+
+test "a box that's nudged stays wholly in view" {
+  wide = "ba label that is quite wide\r"
+  expect Driver(wide + "f" + each("H", "J", "K", "L").repeat(12)).canvas() == Driver(wide).canvas()
+}
