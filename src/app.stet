@@ -47,7 +47,20 @@ fn App.commit(edit self, take edited: Diagram, gesture: Gesture? = none) {
   if edited != @drawn() { @record(reroute(@laid(), edited), gesture) }
 }
 
+// Adds a box, a connector or a group, and then asks for its label.
+fn App.commit_new_item(edit self, take edited: Diagram, item: Item) {
+  @mode = :browsing
+  @gesture = none
+  @commit(edited, :adding)
+  if @drawn().has(item) { @ask(:label_for(item), "") }
+}
+
 fn App.record(edit self, take next: Layout, gesture: Gesture?) {
+  if not next.fits_canvas() {
+    @say("That would go past the edge of the canvas.")
+    return @forget_missing_items()
+  }
+
   if gesture is not none and gesture == @gesture {
     @history.amend(next)
   } else {
@@ -181,8 +194,7 @@ pub fn App.add_box(edit self) {
   if @laid().group_around(@cursor) is some(group) { _ = edited.regroup([:box(id)], group) }
   @marks.clear()
   @focus_on(:box(id))
-  @commit(edited, :adding)
-  @ask(:label_for(:box(id)), "")
+  @commit_new_item(edited, :box(id))
 }
 
 // The cursor goes along, so that it stays on what's moving.
@@ -262,8 +274,7 @@ pub fn App.group(edit self) {
   id = edited.group(@targets())
   @marks.clear()
   @focus_on(:group(id))
-  @commit(edited, :adding)
-  @ask(:label_for(:group(id)), "")
+  @commit_new_item(edited, :group(id))
 }
 
 pub fn App.ungroup(edit self) {
@@ -304,9 +315,7 @@ pub fn App.finish_connecting(edit self, from: BoxId) {
   if to == from { return @say("An arrow has to point to another box.") }
   var edited = copy @drawn()
   id = edited.connect(from, to)
-  @gesture = none
-  @commit(edited, :adding)
-  @ask(:label_for(:connector(id)), "")
+  @commit_new_item(edited, :connector(id))
 }
 
 // Lines stay put when they can, so this is how to ask for better ones. It covers the targets and

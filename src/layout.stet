@@ -134,6 +134,13 @@ pub fn Layout.obstacles(self, id: ConnectorId, area: Rect) -> List<Obstacle> {
   found.filter(obstacle => obstacle.rect().overlaps(area))
 }
 
+// The canvas ends a million cells out, so that every position can be saved, and no sum overflows.
+const canvas = Rect { left: -1_000_000, top: -1_000_000, right: 1_000_000, bottom: 1_000_000 }
+
+pub fn Layout.fits_canvas(self) -> Bool {
+  not (@extent() is some(rect) and rect.union(canvas) != canvas)
+}
+
 // The smallest rectangle that holds all that's drawn, if anything is.
 pub fn Layout.extent(self) -> Rect? {
   boxes = @drawn.boxes.map((_, box) => box.rect)

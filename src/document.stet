@@ -1,0 +1,159 @@
+// The saved form of a diagram. It includes the lines, so that a diagram opens just as it was left.
+import json { Json }
+import ./diagram { BoxId, Diagram, GroupId, Item, snug_size }
+import ./geometry { Point }
+import ./label { Label }
+import ./layout { Layout }
+import ./route { Route }
+import ./router { reroute }
+
+// Boxes and groups are referred to by their positions in these lists, from 0.
+data Document {
+  boxes: List<SavedBox>,
+  groups: List<SavedGroup> = [],
+  connectors: List<SavedConnector> = [],
+}
+
+Document is Json { is_saved = true }
+
+// A box that's too small for its label grows to fit.
+data SavedBox { x: i32, y: i32, width: i32 = 0, height: i32 = 0, label: Text = "" }
+SavedBox is Json
+
+// A group can only hold groups that come before it, so none can be inside itself.
+data SavedGroup { name: Text = "", boxes: List<Size> = [], groups: List<Size> = [] }
+SavedGroup is Json
+
+// A line or a label's place that's missing or breaks a rule is worked out again.
+data SavedConnector {
+  from: Size,
+  to: Size,
+  label: Text = "",
+  line: List<(i32, i32)> = [],
+  label_at: (i32, i32)? = none,
+}
+
+SavedConnector is Json
+
+pub data Invalid { reason: Text }
+
+// Each record is on a line of its own, so that a small edit makes a small diff.
+pub fn encode(laid: Layout) -> Text {
+  document = document_of(laid)
+  sections = [
+    section("boxes", document.boxes.map(box => json.encode(box))),
+    section("groups", document.groups.map(group => json.encode(group))),
+    section("connectors", document.connectors.map(connector => json.encode(connector))),
+  ]
+  "\{\n{sections.join(",\n")}\n}\n"
+}
+
+fn section(name: Str, records: [Text]) -> Text {
+  if records.is_empty() { return "  \"{name}\": []" }
+  "  \"{name}\": [\n    {records.join(",\n    ")}\n  ]"
+}
+
+fn document_of(laid: Layout) -> Document {
+  var boxes = List<SavedBox>(), box_positions = Map<BoxId, Size>()
+  for id, box in laid.drawn.boxes {
+    box_positions[id] = boxes.size
+    (x, y) = saved_point(box.rect.corner())
+    boxes.push(SavedBox {
+      x,
+      y,
+      width: i32(box.rect.width()),
+      height: i32(box.rect.height()),
+      label: box.label.text(),
+    })
+  }
+
+  connectors = laid.drawn.connectors.map((id, connector) => SavedConnector {
+    from: box_positions[connector.from],
+    to: box_positions[connector.to],
+    label: connector.label.text(),
+    line: if laid.lines.get(id) is some(line) {
+      line.points.map(point => saved_point(point))
+    } else {
+      []
+    },
+    label_at: laid.labels.get(id).map(rect => saved_point(rect.corner())),
+  })
+
+  Document { boxes, groups: saved_groups(laid), connectors }
+}
+
+fn saved_point(point: Point) -> (i32, i32) { (i32(point.x), i32(point.y)) }
+
+fn saved_groups(laid: Layout) -> List<SavedGroup> {
+  inner_first = laid.outlines.keys()
+  var groups = Map.of(inner_first, id => (id, SavedGroup { name: laid.drawn.groups[id].text() }))
+  for position, id in laid.drawn.boxes.keys() {
+    if laid.drawn.parents.get(:box(id)) is some(parent) { groups[parent].boxes.push(position) }
+  }
+
+  for position, id in inner_first {
+    if laid.drawn.parents.get(:group(id)) is some(parent) { groups[parent].groups.push(position) }
+  }
+
+  groups.values()
+}
+
+pub fn decode(contents: [u8]) -> Layout {
+  document = json.decode_strict<Document>(contents) catch e { fail Invalid { reason: "{e}" } }
+  drawn = diagram_of(document)
+  var stored = Layout(drawn)
+  for position, id in drawn.connectors.keys() {
+    saved = document.connectors[position]
+    if Route.through(saved.line.map(((x, y)) => Point { x, y })) is some(line) {
+      _ = stored.lay_line(id, line)
+    }
+
+    if saved.label_at is some((x, y)) { _ = stored.pin_label(id, Point { x, y }) }
+  }
+
+  laid = reroute(stored, drawn)
+  if not laid.fits_canvas() {
+    fail Invalid { reason: "it goes past the edge of the canvas" }
+  }
+
+  laid
+}
+
+fn diagram_of(document: Document) -> Diagram {
+  var drawn = Diagram.new(), boxes = List<BoxId>(), groups = List<GroupId>()
+  for saved in document.boxes {
+    words = Label(saved.label)
+    (snug_width, snug_height) = snug_size(words)
+    id = drawn.add_box(Point { x: saved.x, y: saved.y }, words)
+    drawn.resize([:box(id)], saved.width - snug_width, saved.height - snug_height)
+    boxes.push(id)
+  }
+
+  for position, saved in document.groups {
+    if saved.boxes.any(n => n >= boxes.size) or saved.groups.any(n => n >= groups.size) {
+      fail Invalid { reason: "group {position} holds a box or an earlier group that isn't there" }
+    }
+
+    members =
+      saved.boxes.map(n => Item.box(boxes[n])) + saved.groups.map(n => Item.group(groups[n]))
+    if members.is_empty() { fail Invalid { reason: "group {position} is empty" } }
+    if members.any(member => drawn.parents.has(member)) {
+      fail Invalid { reason: "group {position} holds something that's in another group" }
+    }
+
+    id = drawn.group(members)
+    drawn.relabel(:group(id), Label(saved.name))
+    groups.push(id)
+  }
+
+  for position, saved in document.connectors {
+    if saved.from >= boxes.size or saved.to >= boxes.size or saved.from == saved.to {
+      fail Invalid { reason: "connector {position} doesn't join two of the boxes" }
+    }
+
+    id = drawn.connect(boxes[saved.from], boxes[saved.to])
+    drawn.relabel(:connector(id), Label(saved.label))
+  }
+
+  drawn
+}
