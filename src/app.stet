@@ -8,10 +8,16 @@ import ./picture { Charset, Picture }
 import ./router { reroute }
 
 // What the next key is for.
-pub type Mode = browsing | connecting(from: BoxId) | aligning | typing(Question)
+pub type Mode = browsing | connecting(from: BoxId) | aligning | typing(Question) | confirming(Risk)
 
 // What the text that's being typed is for.
 pub type Question = label_for(Item)
+
+// Work for the files module, which does it once the key has been handled.
+pub type Request = save | save_and_quit | quit
+
+// What the user has to agree to first.
+pub type Risk = losing_changes | overwriting(Request)
 
 // Edits that are undone together when they follow one another.
 type Gesture = adding | nudging | resizing
@@ -22,6 +28,11 @@ pub type App {
   pub draft: Text = "",
   // What the status line says, until the next key.
   pub notice: Text = "",
+  // The request, and whether the user has agreed that it may overwrite a file.
+  pub request: (Request, Bool)? = none,
+  pub readonly file_name: Text,
+  // The version that was opened or last saved.
+  saved: Frozen<Layout>,
   clipboard: Frozen<Diagram>? = none,
   history: History<Layout>,
   // The kind of edit that the last key made, if the next key may add to that step of the history.
@@ -37,7 +48,14 @@ pub type App {
   pub readonly takes_big_steps: Bool = false,
 }
 
-pub fn App.new() -> App { App { history: History.new(Layout(Diagram.new())) } }
+pub fn App.new(take opened: Layout, file_name: Str) -> App {
+  history = History.new(opened)
+  var state = App { saved: history.present, history, file_name }
+
+  // A diagram may be anywhere on the canvas.
+  if not state.drawn().boxes.is_empty() { state.jump(1) }
+  state
+}
 
 pub fn App.laid(self) -> read Layout { @history.present.value }
 pub fn App.drawn(self) -> read Diagram { @history.present.drawn }
@@ -366,4 +384,23 @@ fn App.relabel(edit self, item: Item, words: Label) {
 
   // A new item and its first label are undone together.
   @commit(edited, if @gesture == :adding { @gesture } else { none })
+}
+
+pub fn App.has_unsaved_changes(self) -> Bool { @saved.value != @laid() }
+
+pub fn App.note_saved(edit self) {
+  @saved = @history.present
+  @gesture = none
+  @say("Saved {@file_name}.")
+}
+
+pub fn App.submit(edit self, request: Request, may_overwrite: Bool = false) {
+  @mode = :browsing
+  @request = (request, may_overwrite)
+}
+
+pub fn App.confirm(edit self, risk: Risk) { @mode = :confirming(risk) }
+
+pub fn App.quit(edit self) {
+  if @has_unsaved_changes() { @confirm(:losing_changes) } else { @submit(:quit) }
 }

@@ -1,3 +1,4 @@
+import ./document
 import ./driver { Driver }
 
 // A is at the top left, and B is to its right. The cursor is on B.
@@ -159,4 +160,11 @@ test "a copy of one member has no group, nor arrows that lead out of it" {
 
 test "what was copied can be pasted after it's deleted" {
   expect Driver(connected + " \t y" + "d\tdp").canvas() == Driver(connected).canvas()
+}
+
+test "an edit that would leave the canvas is refused" {
+  var editor = Driver("")
+  editor.state = App.new(document.decode(`{"boxes":[{"x":999994,"y":0}]}`), "edge.json")
+  editor.press(each("L", ">", "b", "g", "yp"))
+  expect editor.screen().contains("past the edge") and not editor.state.has_unsaved_changes()
 }

@@ -2,6 +2,8 @@
 import extra/term_ui as ui
 import extra/tui
 import ./app { App }
+import ./diagram { Diagram }
+import ./layout { Layout }
 import ./view
 
 pub type Driver { pub state: App, pub session: ui.Session, pub frame: tui.Frame }
@@ -9,7 +11,7 @@ pub type Driver { pub state: App, pub session: ui.Session, pub frame: tui.Frame 
 // Starts an empty editor, and presses these keys.
 pub fn Driver.new(keys: Str, size: (Int, Int) = (80, 30)) -> Driver {
   var driver = Driver {
-    state: App.new(),
+    state: App.new(Layout(Diagram.new()), "test.json"),
     session: ui.Session.new(size),
     frame: tui.Frame.new(size),
   }

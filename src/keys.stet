@@ -1,7 +1,6 @@
 // What each key does.
-import extra/term_ui as ui
 import extra/tui { Event, Key, Mods }
-import ./app { App }
+import ./app { App, Risk }
 import ./diagram { Alignment }
 import ./geometry { Direction }
 
@@ -38,6 +37,11 @@ table alignment_of(key: Key) -> Alignment? {
 // Returns false if the event is left for term_ui, as Ctrl-Z and typing are.
 pub fn handle(edit state: App, event: Event) -> Bool {
   :key(key, mods) = event else return false
+  if event is :key(:char('c'), :ctrl) and state.has_unsaved_changes() {
+    state.quit()
+    return true
+  }
+
   if mods is not :plain | :shift { return false }
   state.notice = ""
   match state.mode {
@@ -52,6 +56,7 @@ pub fn handle(edit state: App, event: Event) -> Bool {
     } else {
       state.cancel()
     }
+    :confirming(risk) => decide(edit state, risk, key)
     :typing(question) => match key {
       :enter => state.answer(question)
       :escape => state.cancel()
@@ -86,7 +91,8 @@ fn browse(edit state: App, key: Key, mods: Mods) {
     :char('u') => state.undo()
     :char('U') => state.redo()
     :char('t') => state.toggle_charset()
-    :char('q') => ui.quit()
+    :char('q') => state.quit()
+    :char('s') => state.submit(:save)
     else => navigate(edit state, key, mods)
   }
 }
@@ -96,6 +102,16 @@ fn navigate(edit state: App, key: Key, mods: Mods) {
   match key {
     :tab => state.jump(if mods is :shift { -1 } else { 1 })
     :char('f') => state.toggle_big_steps()
+    else => {}
+  }
+}
+
+fn decide(edit state: App, risk: Risk, key: Key) {
+  match (risk, key) {
+    (:losing_changes, :char('y')) => state.submit(:save_and_quit)
+    (:losing_changes, :char('n')) => state.submit(:quit)
+    (:overwriting(request), :char('y')) => state.submit(request, may_overwrite: true)
+    (_, :char('n') | :escape) => state.cancel()
     else => {}
   }
 }

@@ -1,4 +1,4 @@
-// boxes
+// boxes [FILE]
 //
 // Edits a diagram of boxes and arrows on the terminal.
 import cli
@@ -7,20 +7,27 @@ import screen_io { ScreenIo }
 import terminal
 import extra/term_ui as ui
 import ./app { App }
+import ./document
+import ./files { Files }
 import ./view
 
-// Edits a diagram of boxes and arrows.
-data Options is cli.Cli {}
+// Edits a diagram of boxes and arrows. It's kept in FILE, or else in diagram.json.
+data Options { file: cli.File? }
+
+Options is cli.Cli { file as "FILE" }
 
 // How long the program has to finish after a signal such as SIGTERM.
 const time_to_stop = 5s
 
+type Editor { state: App, disk: Files }
+
 // Takes over the terminal, runs the view until it ends, and then puts the terminal back.
-fn run_on_screen(edit app: App) -> ui.Ending {
+fn run_on_screen(edit editor: Editor) -> ui.Ending {
   (ending, received) = terminal.full_screen(time_to_stop, screen => with ScreenIo = screen.io() {
     options = ui.Options { uses_mouse: false }
-    ui.run(edit app, options, (edit draft, edit provider) => with ui.View = edit provider {
-      view.show(edit draft)
+    ui.run(edit editor, options, (edit draft, edit provider) => with ui.View = edit provider {
+      view.show(edit draft.state)
+      if draft.disk.serve(edit draft.state) { ui.quit() }
     })
   })
 
@@ -29,15 +36,38 @@ fn run_on_screen(edit app: App) -> ui.Ending {
   ending
 }
 
-fn main() -> u8 {
-  _ = cli.read<Options>("boxes") catch e { return cli.report(e) }
-  var app = App.new()
-  ending = run_on_screen(edit app) catch e {
+fn edit_on_screen(edit editor: Editor) -> u8 {
+  ending = run_on_screen(edit editor) catch e {
+    rescue_changes(editor.state)
     return io.report(1, "boxes: can't use the terminal: {e}")
   }
 
-  match ending {
-    :quit => 0
-    :interrupted => 130  // as a shell reports Ctrl-C
+  if ending is :quit { return 0 }
+  rescue_changes(editor.state)
+  130  // as a shell reports Ctrl-C
+}
+
+fn rescue_changes(state: App) {
+  if not state.has_unsaved_changes() { return }
+  name = files.rescue(state.laid()) catch e {
+    Log.line("boxes: can't keep the unsaved changes, so they're printed instead: {e}")
+    return Console.print(document.encode(state.laid()))
   }
+
+  Log.line("boxes: the unsaved changes are in {name}")
+}
+
+fn main() -> u8 {
+  options = cli.read<Options>("boxes") catch e { return cli.report(e) }
+  path: Path = if options.file is some(file) { file.path() } else { "diagram.json" }
+  (disk, opened) = files.open(path) catch e {
+    return match e {
+      io.Error(problem) => io.report(1, "boxes: {problem}")
+      document.Invalid(problem) => io.report(1, "boxes: {path} isn't a diagram: {problem.reason}")
+    }
+  }
+
+  name = path.name()?.bytes.utf8_lossy() else path.display()
+  var editor = Editor { state: App.new(opened, name), disk }
+  edit_on_screen(edit editor)
 }

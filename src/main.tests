@@ -1,35 +1,84 @@
-// These tests run the real main on a fake terminal. Time is simulated, so waiting takes no time.
+// These tests run the real main on a fake terminal and disk. Time is simulated, so waiting takes no
+// time.
 import sockets { FakeSignals }
-import system { FakeEnv, FakeLog, FakeStdin, FakeStdout }
+import system { FakeDisk, FakeEnv, FakeLog, FakeStdin, FakeStdout }
 import unix { FakeTerminal }
 
-with Env = FakeEnv.new(),
+with Env = FakeEnv { vars: Map(), arguments: ["plan.json"] },
+  Fs, Disk, FileInfo, FileControl = FakeDisk.new(),
   Log = FakeLog.new(),
   Signals = FakeSignals.new(),
   Stdin = FakeStdin { input: [], stays_open: true },
   Stdout, Console = FakeStdout.new(),
   Terminal = FakeTerminal.new()
 
-test "q quits, and the terminal is put back" {
-  // If the q were lost, the program would rightly keep running.
-  run_as_written()
-  Stdin.after(1s, "b\r")
-  Stdin.after(2s, "q")
-  expect main() == 0 and Terminal.mode is :normal
+// Runs the editor, and types these bursts of keys a second apart. A frame is drawn after each
+// burst.
+fn run_with(bursts: [Str]) -> u8 {
+  run_as_written()  // If a key were lost, the program would rightly keep running.
+  for i, keys in bursts { Stdin.after(1s * (i + 1), keys) }
+  main()
+}
+
+fn labels_in(name: Str) -> List<Text> {
+  document.decode(Fs.files[name]).drawn.boxes.map((_, box) => box.label.text())
+}
+
+test "a diagram is saved, opened again and added to, and the terminal is put back" {
+  expect run_with(["bA\r", "sq"]) == 0 and Terminal.mode is :normal
   expect Stdout.out.contains("┌─────┐")
+  expect run_with(["fjjbB\rsq"]) == 0
+  expect labels_in("plan.json") == ["A", "B"]
 }
 
-test "Ctrl-C isn't a success" {
-  run_as_written()
-  Stdin.after(1s, "\x03")
-  expect main() == 130
+test "with no file named, it's diagram.json" {
+  Env.arguments = []
+  expect run_with(["bA\rsq"]) == 0 and labels_in("diagram.json") == ["A"]
 }
 
-test "the terminal is put back after SIGTERM" {
-  run_as_written()  // If the signal were lost, the program would rightly keep running.
-  Signals.after(1s, :term)
-  _ = main()
-  expect Terminal.mode is :normal and Signals.exit_signal == :term
+test "quitting with changes asks first, by q or by Ctrl-C" {
+  quit = each("q", "\x03")
+  expect run_with(["bA\r", quit, "n"]) == 0 and Fs.files.is_empty()
+  expect run_with(["bA\r", quit, "\x1b", "e!\r", quit, "y"]) == 0
+    and labels_in("plan.json") == ["A!"]
+}
+
+test "undoing back to what was saved leaves nothing to ask about" {
+  expect run_with(["bA\rLsLuq"]) == 0
+}
+
+test "Ctrl-C isn't a success" { expect run_with(["\x03"]) == 130 }
+
+test "a save that fails is reported, and doesn't quit" {
+  Fs.free_bytes = 0
+  expect run_with(["bA\r", "qy", "bB\r", "qn"]) == 0
+  expect Stdout.out.contains("Not saved") and Stdout.out.contains("overlap")
+}
+
+test "a file that someone else has changed is overwritten only if the user agrees" {
+  (disk, opened) = files.open("plan.json")
+  var editor = Editor { state: App.new(opened, "plan.json"), disk }
+  Fs.files["plan.json"] = copy "theirs".bytes
+  editor.state.submit(:save_and_quit)
+  expect not editor.disk.serve(edit editor.state) and Fs.files["plan.json"] == "theirs"
+  expect editor.state.mode is :confirming(:overwriting(:save_and_quit))
+  Stdin.after(1s, "y")
+  expect edit_on_screen(edit editor) == 0 and labels_in("plan.json") == []
+}
+
+test "after a signal, the terminal is put back and unsaved changes go to a new file" {
+  Fs.files["boxes-rescued-1.json"] = copy "earlier".bytes
+  signal = each(unix.SignalKind.term, :hup)
+  Signals.after(2s, signal)
+  _ = run_with(["bA\r"])
+  expect Terminal.mode is :normal and Signals.exit_signal == signal
+  expect labels_in("boxes-rescued-2.json") == ["A"]
+    and Fs.files["boxes-rescued-1.json"] == "earlier"
+}
+
+test "a file that isn't a diagram is left alone" {
+  Fs.files["plan.json"] = copy "shopping list".bytes
+  expect run_with(["sq"]) == 1 and Fs.files["plan.json"] == "shopping list"
 }
 
 test "it says so if there's no terminal" {

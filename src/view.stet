@@ -1,4 +1,5 @@
 // The screen: the canvas, with a status line and a line of hints below it.
+import unicode
 import extra/term_ui as ui
 import extra/tui { Style }
 import ./app { App, Mode, Question }
@@ -25,7 +26,10 @@ pub fn show(edit state: App) {
 
   warning(state, troubles)
   status_line(state)
-  ui.label(hints(state.mode), style: Style { dim: true })
+  ui.label(hints(state.mode), style: Style {
+    dim: state.mode is :browsing,
+    bold: state.mode is :confirming(_),
+  })
 }
 
 table title_of(question: Question) -> Str {
@@ -35,10 +39,12 @@ table title_of(question: Question) -> Str {
 }
 
 table hints(mode: Mode) -> Str {
-  :browsing              => "b box  e label  c connect  HJKL move  u undo  q quit"
-  :connecting(_)         => "Tab or arrows choose the box to point to  Enter connect  Esc cancel"
-  :aligning              => "Line up by: l left  c center  r right  t top  m middle  b bottom  Esc cancel"
-  :typing(:label_for(_)) => "Enter done  Ctrl-J new line  Esc cancel"
+  :browsing                    => "b box  e label  c connect  HJKL move  u undo  s save  q quit"
+  :connecting(_)               => "Tab or arrows choose the box to point to  Enter connect  Esc cancel"
+  :aligning                    => "Line up by: l left  c center  r right  t top  m middle  b bottom  Esc cancel"
+  :confirming(:losing_changes) => "Save before quitting?  y save  n discard changes  Esc keep editing"
+  :confirming(:overwriting(_)) => "The file has been changed by someone else. Overwrite it?  y yes  n no"
+  :typing(:label_for(_))       => "Enter done  Ctrl-J new line  Esc cancel"
 }
 
 fn draw_canvas(edit frame: tui.Frame, state: App, troubles: [Problem]) {
@@ -85,11 +91,14 @@ fn selection(state: App) -> Text {
 
 fn status_line(state: App) {
   steps = if state.takes_big_steps { "big steps  " } else { "" }
+  changed = if state.has_unsaved_changes() { "*" } else { "" }
   ui.row(style: Style { reverse: true }, () => {
     ui.label(
       " {if state.notice.is_empty() { selection(state) } else { state.notice }}",
       width: :fill,
     )
-    ui.label(" {steps}{state.cursor.x},{state.cursor.y} ")
+    ui.label(
+      " {steps}{state.cursor.x},{state.cursor.y}  {unicode.truncate(state.file_name, 20)}{changed} "
+    )
   })
 }

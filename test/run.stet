@@ -32,6 +32,8 @@ fn main() {
   wait_for(terminal, edit screen, "q quit")
   terminal.add("bHello\r".bytes)
   wait_for(terminal, edit screen, "│ Hello │")
+  terminal.add("s".bytes)
+  wait_for(terminal, edit screen, "Saved diagram.json")
   terminal.add("q".bytes)
 
   // Read to the end, since it can't end while the terminal's buffer is full.

@@ -1,0 +1,69 @@
+// All of the editor's reading and writing of files.
+import io
+import ./app { App, Request }
+import ./diagram { Diagram }
+import ./document
+import ./layout { Layout }
+
+// `known` is what the diagram's file held when it was opened or last saved, if it was there.
+pub type Files { path: Path, known: Frozen<List<u8>>? }
+
+// A file that's missing opens as an empty diagram.
+pub fn open(path: Path) -> (Files, Layout) {
+  contents = read_if_present(path) else return (Files { path, known: none }, Layout(Diagram.new()))
+  opened = document.decode(contents)
+  (Files { path, known: Frozen.of(contents) }, opened)
+}
+
+fn read_if_present(path: Path) -> List<u8>? {
+  io.read(path) catch io.Error { reason: :missing, .. } { return none }
+}
+
+// Whether writing to `path` would destroy something other than `known`.
+fn would_overwrite(path: Path, known: Frozen<List<u8>>?) -> Bool {
+  contents = read_if_present(path) else return false
+  not (known is some(ours) and ours.value == contents)
+}
+
+// Does what the last key asked for, if anything. Returns true if the editor should now quit.
+pub fn Files.serve(edit self, edit state: App) -> Bool {
+  (request, may_overwrite) = state.request.take() else return false
+  match request {
+    :save | :save_and_quit => {
+      is_saved = @save(edit state, request, may_overwrite) catch e {
+        state.notice = "Not saved: {e}"
+        false
+      }
+
+      is_saved and request is :save_and_quit
+    }
+    :quit => true
+  }
+}
+
+fn Files.save(edit self, edit state: App, request: Request, may_overwrite: Bool) -> Bool {
+  if not may_overwrite and would_overwrite(@path, @known) {
+    state.confirm(:overwriting(request))
+    return false
+  }
+
+  contents = document.encode(state.laid()).into_bytes()
+  io.save(@path, contents)
+  @known = Frozen.of(contents)
+  state.note_saved()
+  true
+}
+
+// Saves to a new file in the working folder, for when there's nobody left to ask. Returns its name.
+pub fn rescue(laid: Layout) -> Text {
+  var number = 1
+  loop {
+    name = "boxes-rescued-{number}.json"
+    io.save_new("./{name}", document.encode(laid)) catch io.Error { reason: :exists, .. } {
+      number += 1
+      continue
+    }
+
+    return name
+  }
+}
