@@ -11,10 +11,10 @@ import ./router { reroute }
 pub type Mode = browsing | connecting(from: BoxId) | aligning | typing(Question) | confirming(Risk)
 
 // What the text that's being typed is for.
-pub type Question = label_for(Item)
+pub type Question = label_for(Item) | export_name(Charset)
 
 // Work for the files module, which does it once the key has been handled.
-pub type Request = save | save_and_quit | quit
+pub type Request = save | save_and_quit | export(name: Text, Charset) | quit
 
 // What the user has to agree to first.
 pub type Risk = losing_changes | overwriting(Request)
@@ -27,10 +27,12 @@ pub type App {
   // The answer to the question so far.
   pub draft: Text = "",
   // What the status line says, until the next key.
-  pub notice: Text = "",
+  pub readonly notice: Text = "",
   // The request, and whether the user has agreed that it may overwrite a file.
   pub request: (Request, Bool)? = none,
   pub readonly file_name: Text,
+  // The name to suggest for the next export.
+  export_name: Text,
   // The version that was opened or last saved.
   saved: Frozen<Layout>,
   clipboard: Frozen<Diagram>? = none,
@@ -50,7 +52,12 @@ pub type App {
 
 pub fn App.new(take opened: Layout, file_name: Str) -> App {
   history = History.new(opened)
-  var state = App { saved: history.present, history, file_name }
+  var state = App {
+    saved: history.present,
+    history,
+    file_name,
+    export_name: "{file_name.trim_suffix(".json")}.txt",
+  }
 
   // A diagram may be anywhere on the canvas.
   if not state.drawn().boxes.is_empty() { state.jump(1) }
@@ -356,7 +363,7 @@ pub fn App.start_labeling(edit self) {
   @ask(:label_for(item), @drawn().label_of(item).text())
 }
 
-fn App.say(edit self, notice: Str) { @notice = notice }
+pub fn App.say(edit self, notice: Str) { @notice = notice }
 
 fn App.ask(edit self, question: Question, draft: Str) {
   @mode = :typing(question)
@@ -373,6 +380,10 @@ pub fn App.answer(edit self, question: Question) {
   @mode = :browsing
   match question {
     :label_for(item) => @relabel(item, Label(@draft))
+    :export_name(charset) => {
+      @export_name = @draft.trim()
+      @submit(:export(@export_name, charset))
+    }
   }
 
   @gesture = none
@@ -400,6 +411,11 @@ pub fn App.submit(edit self, request: Request, may_overwrite: Bool = false) {
 }
 
 pub fn App.confirm(edit self, risk: Risk) { @mode = :confirming(risk) }
+
+pub fn App.start_exporting(edit self, charset: Charset) {
+  if @drawn().boxes.is_empty() { return @say("There's nothing to export yet.") }
+  @ask(:export_name(charset), @export_name)
+}
 
 pub fn App.quit(edit self) {
   if @has_unsaved_changes() { @confirm(:losing_changes) } else { @submit(:quit) }

@@ -4,9 +4,17 @@ import ./app { App, Request }
 import ./diagram { Diagram }
 import ./document
 import ./layout { Layout }
+import ./picture { Charset }
 
-// `known` is what the diagram's file held when it was opened or last saved, if it was there.
-pub type Files { path: Path, known: Frozen<List<u8>>? }
+pub type Files {
+  path: Path,
+  // What the diagram's file held when it was opened or last saved, if it was there.
+  known: Frozen<List<u8>>?,
+  // What was last exported to each name, which may be replaced without asking.
+  exported: Map<Text, Frozen<List<u8>>> = Map(),
+}
+
+pub fn Files.is_new(self) -> Bool { @known is none }
 
 // A file that's missing opens as an empty diagram.
 pub fn open(path: Path) -> (Files, Layout) {
@@ -31,11 +39,15 @@ pub fn Files.serve(edit self, edit state: App) -> Bool {
   match request {
     :save | :save_and_quit => {
       is_saved = @save(edit state, request, may_overwrite) catch e {
-        state.notice = "Not saved: {e}"
+        state.say("Not saved: {e}")
         false
       }
 
       is_saved and request is :save_and_quit
+    }
+    :export(name, charset) => {
+      @export(edit state, name, charset, may_overwrite) catch e { state.say("Not exported: {e}") }
+      false
     }
     :quit => true
   }
@@ -52,6 +64,24 @@ fn Files.save(edit self, edit state: App, request: Request, may_overwrite: Bool)
   @known = Frozen.of(contents)
   state.note_saved()
   true
+}
+
+fn Files.export(edit self, edit state: App, name: Str, charset: Charset, may_overwrite: Bool) {
+  here: Path = "."
+  path = here.inside(name.trim_prefix("./"))
+    else return state.say("Not exported: name a file in or below the working folder.")
+  if io.is_same_file(path, @path) {
+    return state.say("Not exported: that file is the diagram itself.")
+  }
+
+  if not may_overwrite and would_overwrite(path, @exported.get(name)) {
+    return state.confirm(:overwriting(:export(name, charset)))
+  }
+
+  contents = picture.export(state.laid(), charset).into_bytes()
+  io.save(path, contents)
+  @exported[name] = Frozen.of(contents)
+  state.say("Exported to {name}.")
 }
 
 // Saves to a new file in the working folder, for when there's nobody left to ask. Returns its name.

@@ -43,7 +43,7 @@ pub fn handle(edit state: App, event: Event) -> Bool {
   }
 
   if mods is not :plain | :shift { return false }
-  state.notice = ""
+  state.say("")
   match state.mode {
     :browsing => browse(edit state, key, mods)
     :connecting(from) => match key {
@@ -92,6 +92,8 @@ fn browse(edit state: App, key: Key, mods: Mods) {
     :char('U') => state.redo()
     :char('t') => state.toggle_charset()
     :char('q') => state.quit()
+    :char('x') => state.start_exporting(:lines)
+    :char('X') => state.start_exporting(:plain)
     :char('s') => state.submit(:save)
     else => navigate(edit state, key, mods)
   }

@@ -1,18 +1,26 @@
-// boxes [FILE]
+// boxes [FILE] [--print] [--plain]
 //
 // Edits a diagram of boxes and arrows on the terminal.
 import cli
 import io
 import screen_io { ScreenIo }
+import system
 import terminal
 import extra/term_ui as ui
 import ./app { App }
 import ./document
 import ./files { Files }
+import ./layout { Layout }
+import ./picture { Charset }
+import ./problems { problems_in }
 import ./view
 
 // Edits a diagram of boxes and arrows. It's kept in FILE, or else in diagram.json.
-data Options { file: cli.File? }
+data Options {
+  file: cli.File?,
+  print: Bool,  // print the diagram as text, instead of editing it
+  plain: Bool,  // draw with plain keyboard characters, not line-drawing ones
+}
 
 Options is cli.Cli { file as "FILE" }
 
@@ -57,6 +65,16 @@ fn rescue_changes(state: App) {
   Log.line("boxes: the unsaved changes are in {name}")
 }
 
+// Whatever the text fails to show goes to standard error.
+fn print_diagram(laid: Layout, charset: Charset) -> u8 {
+  io.write_stdout(picture.export(laid, charset)) catch e { return io.report(1, "boxes: {e}") }
+  for problem in problems_in(laid) {
+    Log.line("boxes: {system.unquoted_line(problem.message(laid.drawn))}")
+  }
+
+  0
+}
+
 fn main() -> u8 {
   options = cli.read<Options>("boxes") catch e { return cli.report(e) }
   path: Path = if options.file is some(file) { file.path() } else { "diagram.json" }
@@ -67,7 +85,13 @@ fn main() -> u8 {
     }
   }
 
+  if options.print {
+    if disk.is_new() { return io.report(1, "boxes: there's no file {path}") }
+    return print_diagram(opened, if options.plain { :plain } else { :lines })
+  }
+
   name = path.name()?.bytes.utf8_lossy() else path.display()
   var editor = Editor { state: App.new(opened, name), disk }
+  if options.plain { editor.state.toggle_charset() }
   edit_on_screen(edit editor)
 }

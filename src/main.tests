@@ -3,6 +3,7 @@
 import sockets { FakeSignals }
 import system { FakeDisk, FakeEnv, FakeLog, FakeStdin, FakeStdout }
 import unix { FakeTerminal }
+import extra/tui
 
 with Env = FakeEnv { vars: Map(), arguments: ["plan.json"] },
   Fs, Disk, FileInfo, FileControl = FakeDisk.new(),
@@ -20,13 +21,25 @@ fn run_with(bursts: [Str]) -> u8 {
   main()
 }
 
+// Only what has changed is sent to the terminal, so this replays the output a frame at a time.
+fn has_shown(text: Str) -> Bool {
+  var pane = tui.Pane.new(80, 24, 0)
+  end_of_frame = "\x1b[?2026l"
+  for frame in Stdout.out.utf8_lossy().split_text(end_of_frame) {
+    _ = pane.push(frame + end_of_frame)
+    if pane.frame(0).text().contains(text) { return true }
+  }
+
+  false
+}
+
 fn labels_in(name: Str) -> List<Text> {
   document.decode(Fs.files[name]).drawn.boxes.map((_, box) => box.label.text())
 }
 
 test "a diagram is saved, opened again and added to, and the terminal is put back" {
   expect run_with(["bA\r", "sq"]) == 0 and Terminal.mode is :normal
-  expect Stdout.out.contains("┌─────┐")
+  expect has_shown("┌─────┐")
   expect run_with(["fjjbB\rsq"]) == 0
   expect labels_in("plan.json") == ["A", "B"]
 }
@@ -52,7 +65,7 @@ test "Ctrl-C isn't a success" { expect run_with(["\x03"]) == 130 }
 test "a save that fails is reported, and doesn't quit" {
   Fs.free_bytes = 0
   expect run_with(["bA\r", "qy", "bB\r", "qn"]) == 0
-  expect Stdout.out.contains("Not saved") and Stdout.out.contains("overlap")
+  expect has_shown("Not saved") and has_shown("overlap")
 }
 
 test "a file that someone else has changed is overwritten only if the user agrees" {
@@ -84,4 +97,37 @@ test "a file that isn't a diagram is left alone" {
 test "it says so if there's no terminal" {
   Terminal.attached = false
   expect main() == 1 and Log.lines.any(line => line.contains("can't use the terminal"))
+}
+
+const line_box = "┌─────┐\n│  A  │\n└─────┘\n"
+const plain_box = "+-----+\n|  A  |\n+-----+\n"
+
+test "x and X export, and replace their own export without asking" {
+  expect run_with(["bA\rsx\rq"]) == 0 and Fs.files["plan.txt"] == line_box
+  expect run_with(["x\x15out.txt\rX\rq"]) == 0 and Fs.files["out.txt"] == plain_box
+}
+
+test "an export overwrites another file only if the user agrees" {
+  Fs.files["plan.txt"] = copy "theirs".bytes
+  expect run_with(["bA\rsx\rnq"]) == 0 and Fs.files["plan.txt"] == "theirs"
+  expect run_with(["x\ryq"]) == 0 and Fs.files["plan.txt"] == line_box
+}
+
+test "an export never replaces the diagram, nor leaves the working folder" {
+  name = each("plan.json", "./plan.json", "../plan.txt", "/plan.txt", "", "no/such/folder")
+  expect run_with(["bA\rs", "x\x15{name}\r", "qn"]) == 0 and has_shown("Not exported")
+  expect Fs.files.size == 1 and labels_in("plan.json") == ["A"]
+}
+
+test "--print writes the text, and says what it couldn't show" {
+  boxes = `"boxes":[{"x":0,"y":0,"label":"A"},{"x":0,"y":0,"label":"A"}]`
+  Fs.files["plan.json"] = concat(["\{", boxes, `,"connectors":[{"from":0,"to":1}]}`])
+  Env.arguments = ["plan.json", "--print", "--plain"]
+  expect main() == 0 and Stdout.out == plain_box
+  expect Log.lines.any(line => line.contains("No way through"))
+}
+
+test "--print of a missing file fails" {
+  Env.arguments = ["plan.json", "--print"]
+  expect main() == 1
 }

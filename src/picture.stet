@@ -1,4 +1,4 @@
-// Turns a diagram into characters.
+// Turns a diagram into characters. The canvas and the exported text are both made here.
 import unicode
 import ./diagram { ConnectorId, Item, LabeledBox, Outline }
 import ./geometry { Direction, Point, Rect, opposite }
@@ -6,10 +6,7 @@ import ./label { Label, columns_of }
 import ./layout { Layout }
 import ./route { Route }
 
-pub table Charset | title: Str {
-  lines           | "line-drawing"
-  plain           | "plain"
-}
+pub type Charset = lines | plain
 
 // Lines never join each other, and nothing in open space looks as if they did. In plain characters,
 // + is only ever on the border of a box, and a line hops over another with ).
@@ -61,6 +58,27 @@ pub fn Picture.new(laid: Layout, window: Rect, charset: Charset) -> Picture {
   }
 
   picture
+}
+
+// The whole diagram, with no margin around it and no spaces at the ends of its lines.
+pub fn export(laid: Layout, charset: Charset) -> Text {
+  window = laid.extent() else return ""
+  var text = "", next = window.corner()
+  for entry in Picture.new(laid, window, charset).cells
+      .entry_list()
+      .sorted_by(entry => (entry.key.y, entry.key.x)) {
+    at = entry.key
+    if at.y > next.y {
+      text.add("\n".repeat(at.y - next.y))
+      next.x = window.left
+    }
+
+    text.add(" ".repeat(at.x - next.x))
+    text.add(entry.value.text)
+    next = at.shifted(1, 0)
+  }
+
+  text + "\n"
 }
 
 fn Picture.paint(edit self, at: Point, stroke: Stroke, owner: Item) {

@@ -20,7 +20,8 @@ pub fn show(edit state: App) {
 
   if state.mode is :typing(question) {
     ui.panel(title_of(question), height: :fit, () => {
-      _ = ui.text_input("answer", edit state.draft, max_rows: 6)
+      max_rows = if question is :label_for(:box(_) | :connector(_)) { 6 } else { 1 }
+      _ = ui.text_input("answer", edit state.draft, max_rows: max_rows)
     })
   }
 
@@ -35,16 +36,21 @@ pub fn show(edit state: App) {
 table title_of(question: Question) -> Str {
   :label_for(:box(_))       => "Label of the box"
   :label_for(:group(_))     => "Name of the group"
+  :export_name(:lines)      => "Export with line-drawing characters to"
+  :export_name(:plain)      => "Export with plain characters to"
   :label_for(:connector(_)) => "Label of the arrow, if any"
 }
 
 table hints(mode: Mode) -> Str {
-  :browsing                    => "b box  e label  c connect  HJKL move  u undo  s save  q quit"
-  :connecting(_)               => "Tab or arrows choose the box to point to  Enter connect  Esc cancel"
-  :aligning                    => "Line up by: l left  c center  r right  t top  m middle  b bottom  Esc cancel"
-  :confirming(:losing_changes) => "Save before quitting?  y save  n discard changes  Esc keep editing"
-  :confirming(:overwriting(_)) => "The file has been changed by someone else. Overwrite it?  y yes  n no"
-  :typing(:label_for(_))       => "Enter done  Ctrl-J new line  Esc cancel"
+  :browsing                              => "b box  e label  c connect  HJKL move  u undo  s save  q quit"
+  :connecting(_)                         => "Tab or arrows choose the box to point to  Enter connect  Esc cancel"
+  :aligning                              => "Line up by: l left  c center  r right  t top  m middle  b bottom  Esc cancel"
+  :confirming(:losing_changes)           => "Save before quitting?  y save  n discard changes  Esc keep editing"
+  :typing(:export_name(_))               => "Enter export  Esc cancel"
+  :confirming(:overwriting(:export(..))) => "There is already a file of that name. Overwrite it?  y yes  n no"
+  :confirming(:overwriting(_))           => "The file has been changed by someone else. Overwrite it?  y yes  n no"
+  :typing(:label_for(:group(_)))         => "Enter done  Esc cancel"
+  :typing(:label_for(_))                 => "Enter done  Ctrl-J new line  Esc cancel"
 }
 
 fn draw_canvas(edit frame: tui.Frame, state: App, troubles: [Problem]) {
