@@ -8,7 +8,13 @@ import ./picture { Charset, Picture }
 import ./router { reroute }
 
 // What the next key is for.
-pub type Mode = browsing | connecting(from: BoxId) | aligning | typing(Question) | confirming(Risk)
+pub type Mode =
+  | browsing
+  | connecting(from: BoxId)
+  | aligning
+  | reading_help
+  | typing(Question)
+  | confirming(Risk)
 
 // What the text that's being typed is for.
 pub type Question = label_for(Item) | export_name(Charset)
@@ -369,6 +375,8 @@ fn App.ask(edit self, question: Question, draft: Str) {
   @mode = :typing(question)
   @draft = draft
 }
+
+pub fn App.show_help(edit self) { @mode = :reading_help }
 
 pub fn App.cancel(edit self) {
   if @mode is :browsing { @marks.clear() }

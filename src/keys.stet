@@ -4,6 +4,27 @@ import ./app { App, Risk }
 import ./diagram { Alignment }
 import ./geometry { Direction }
 
+pub const help = """
+  Arrows, h j k l   move the cursor           f      big steps, on or off
+  Tab, Shift-Tab    next box or group         n      next arrow of this box
+  Space             mark or unmark            Esc    unmark all, or cancel
+
+  b                 add a box                 c      connect it to another
+  e, Enter          edit a label or a name    d      delete
+  Shift-arrows,     nudge                     < >    narrower, wider
+    H J K L                                   - +    shorter, taller
+  a                 line up what's marked     y p    copy, paste
+  g G               group, ungroup            i      put what's marked in
+  r                 look for better lines              the group that's here
+  u U               undo, redo
+
+  s                 save                      x      export: line drawing
+  t                 show the other            X      export: plain
+                      characters              q      quit
+
+  A key acts on what's marked, or else on what the cursor is on.
+  """
+
 table direction_of(key: Key) -> Direction? {
   :up or :char('k')    => Direction.up
   :down or :char('j')  => Direction.down
@@ -57,6 +78,10 @@ pub fn handle(edit state: App, event: Event) -> Bool {
       state.cancel()
     }
     :confirming(risk) => decide(edit state, risk, key)
+    :reading_help => match key {
+      :up | :down | :page_up | :page_down => return false
+      else => state.cancel()
+    }
     :typing(question) => match key {
       :enter => state.answer(question)
       :escape => state.cancel()
@@ -94,6 +119,7 @@ fn browse(edit state: App, key: Key, mods: Mods) {
     :char('q') => state.quit()
     :char('x') => state.start_exporting(:lines)
     :char('X') => state.start_exporting(:plain)
+    :char('?') => state.show_help()
     :char('s') => state.submit(:save)
     else => navigate(edit state, key, mods)
   }

@@ -13,6 +13,14 @@ import ./problems { Problem, describe, problems_in }
 pub fn show(edit state: App) {
   ui.intercept_keys(event => keys.handle(edit state, event))
   troubles = problems_in(state.laid())
+  if state.mode is :reading_help {
+    ui.panel("Keys", height: :fill, padding: (1, 0), () => ui.scroll("help", () => {
+      for line in keys.help.lines() { ui.label(line) }
+    }))
+
+    return ui.label(hints(state.mode))
+  }
+
   ui.with_size((columns, rows) => {
     state.scroll_to_cursor(columns, rows)
     ui.canvas((edit frame) => draw_canvas(edit frame, state, troubles))
@@ -42,8 +50,9 @@ table title_of(question: Question) -> Str {
 }
 
 table hints(mode: Mode) -> Str {
-  :browsing                              => "b box  e label  c connect  HJKL move  u undo  s save  q quit"
+  :browsing                              => "? help  b box  e label  c connect  HJKL nudge  u undo  s save  x export  q quit"
   :connecting(_)                         => "Tab or arrows choose the box to point to  Enter connect  Esc cancel"
+  :reading_help                          => "Press any key to go back"
   :aligning                              => "Line up by: l left  c center  r right  t top  m middle  b bottom  Esc cancel"
   :confirming(:losing_changes)           => "Save before quitting?  y save  n discard changes  Esc keep editing"
   :typing(:export_name(_))               => "Enter export  Esc cancel"
@@ -91,6 +100,7 @@ fn warning(state: App, troubles: [Problem]) {
 
 // What the next command would act on.
 fn selection(state: App) -> Text {
+  if state.drawn().boxes.is_empty() { return "Press b to add a box." }
   if not state.marks.is_empty() { return "{state.marks.size} marked. Esc unmarks." }
   if state.focus is some(item) { "On {describe(state.drawn(), item)}" } else { "" }
 }

@@ -167,3 +167,10 @@ test "a box that's nudged stays wholly in view" {
   wide = "ba label that is quite wide\r"
   expect Driver(wide + "f" + each("H", "J", "K", "L").repeat(12)).canvas() == Driver(wide).canvas()
 }
+
+test "? shows all of the help on a small terminal, and the next key only closes it" {
+  var editor = Driver("bA\r?", (80, 24))
+  for line in keys.help.lines() { expect editor.screen().contains(line) }
+  editor.press("d")
+  expect editor.canvas().contains("│  A  │")
+}
