@@ -13,6 +13,38 @@ pub type Layout {
   // Where the connectors' labels are. One that has no entry here has no room.
   pub readonly labels: Map<ConnectorId, Rect> = Map(),
 }
+  // No line runs through a box, the name of a group or a label.
+  claim every _, line in @lines {
+    every _, box in @drawn.boxes { line.avoids(box.rect) }
+  }
+  claim every _, line in @lines {
+    every _, outline in @outlines {
+      if outline.title is some(title) { line.avoids(title) }
+    }
+  }
+  claim every _, line in @lines {
+    every _, rect in @labels { line.avoids(rect) }
+  }
+
+  // Lines meet only by crossing.
+  claim every id, line in @lines {
+    every other_id, other in @lines { id == other_id or line.never_joins(other) }
+  }
+
+  // Each line leads from its connector's first box to its second.
+  claim every id, line in @lines {
+    @drawn.connectors.get(id) is some(connector)
+      and ends_at(@drawn, connector.from, line.points[0])
+      and ends_at(@drawn, connector.to, line.points[line.points.size - 1])
+  }
+
+// Whether `cell` is directly above, below or beside the box.
+spec fn ends_at(drawn: Diagram, id: BoxId, cell: Point) -> Bool {
+  box = drawn.boxes.get(id) else return false
+  rect = box.rect
+  (rect.left < cell.x < rect.right and (cell.y == rect.top - 1 or cell.y == rect.bottom + 1))
+    or (rect.top < cell.y < rect.bottom and (cell.x == rect.left - 1 or cell.x == rect.right + 1))
+}
 
 // A layout with no lines yet.
 pub fn Layout.new(take drawn: Diagram) -> Layout { Layout { outlines: drawn.outlines(), drawn } }

@@ -9,6 +9,10 @@ pub type Problem =
   | overlap(Item, Item)
 
 pub fn problems_in(laid: Layout) -> List<Problem> {
+  claim every id, _ in laid.drawn.connectors {
+    laid.lines.has(id) or result.has(:no_way_through(id))
+  }
+
   blocked = laid.blocked_connectors().map(id => Problem.no_way_through(id))
   unlabeled = laid.drawn.connectors.keys().filter(id => laid.lacks_label(id))
   blocked + unlabeled.map(id => Problem.no_room_for_label(id)) + overlaps(laid)

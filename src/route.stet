@@ -5,12 +5,43 @@ import ./geometry { Point, Rect }
 // their boxes, so between boxes that are one cell apart there's only one point.
 pub type Route { pub readonly points: List<Point>, pub readonly bounds: Rect }
   claim @points.size > 0
+  claim every point in @points { @bounds.has(point) }
+  claim every i in 1..@points.size { is_straight(@points[i - 1], @points[i]) }
+
+spec fn is_straight(a: Point, b: Point) -> Bool { a.x == b.x or a.y == b.y }
+
+spec fn is_between(a: Int, n: Int, b: Int) -> Bool { a <= n <= b or b <= n <= a }
+
+// Whether the stretch that ends at point `i` runs through this cell.
+spec fn Route.leg_covers(self, i: Int, cell: Point) -> Bool {
+  0 <= i < @points.size
+    and is_between(@points[max(i - 1, 0)].x, cell.x, @points[i].x)
+    and is_between(@points[max(i - 1, 0)].y, cell.y, @points[i].y)
+}
+
+pub spec fn Route.covers(self, cell: Point) -> Bool {
+  any i in 0..@points.size { @leg_covers(i, cell) }
+}
+
+// No cell of the line is in `rect`.
+pub spec fn Route.avoids(self, rect: Rect) -> Bool {
+  every cell: Point { not (@covers(cell) and rect.has(cell)) }
+}
+
+// Neither line has a bend or an end on the other.
+pub spec fn Route.never_joins(self, other: Route) -> Bool {
+  (every point in @points { not other.covers(point) })
+    and (every point in other.points { not @covers(point) })
+}
 
 // Returns none unless the path turns a right angle at each bend, and never meets itself.
 pub fn Route.through(take points: List<Point>) -> Route? {
   first = try points.first()
   var bounds = Rect.spanning(first, first), was_horizontal: Bool? = none
   for i in 1..points.size {
+    invariant every j in 0..i { bounds.has(points[j]) }
+    invariant every j in 1..i { is_straight(points[j - 1], points[j]) }
+
     heading = try points[i - 1].direction_to(points[i])
     if was_horizontal == heading.is_horizontal() { return none }
     was_horizontal = heading.is_horizontal()
@@ -34,12 +65,16 @@ pub fn Route.end(self) -> Point { @points[@points.size - 1] }
 pub fn Route.leg(self, i: Size) -> Rect { Rect.spanning(@points[max(i - 1, 0)], @points[i]) }
 
 pub fn Route.touches(self, rect: Rect) -> Bool {
+  claim result or @avoids(rect)
+
   @bounds.overlaps(rect) and any i in 0..@points.size { @leg(i).overlaps(rect) }
 }
 
 // Whether the two meet only where both run straight, one across the other. It's enough to look at
 // the points, since if two stretches lie along each other then one of them ends on the other.
 pub fn Route.only_crosses(self, other: Route) -> Bool {
+  claim if result { @never_joins(other) }
+
   if not @bounds.overlaps(other.bounds) { return true }
   not @points.any(point => other.touches(Rect.spanning(point, point)))
     and not other.points.any(point => @touches(Rect.spanning(point, point)))
@@ -53,6 +88,14 @@ pub fn Route.only_crosses_border(self, rect: Rect) -> Bool {
       and not @touches(Rect { ..edge, right: edge.left, bottom: edge.top })
       and not @touches(Rect { ..edge, left: edge.right, top: edge.bottom })
   })
+}
+
+// Where two lines that never join do share a cell, one is horizontal there and the other vertical.
+pub proof fn shared_cells_are_crossings(a: Route, i: Size, b: Route, j: Size, cell: Point) {
+  require a.never_joins(b) and a.leg_covers(i, cell) and b.leg_covers(j, cell)
+
+  claim i > 0 and j > 0
+  claim (a.points[i - 1].y == a.points[i].y) != (b.points[j - 1].y == b.points[j].y)
 }
 
 pub fn Route.shifted(self, dx: Int, dy: Int) -> Route {

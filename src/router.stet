@@ -7,6 +7,9 @@ import ./route { Route }
 import ./search { find_line }
 
 pub fn reroute(before: Layout, take drawn: Diagram) -> Layout {
+  // No connection is dropped, whether or not it gets a line.
+  claim identical(result.drawn, drawn)
+
   var after = Layout(drawn)
   keep_lines(edit after, before)
   carry_lines(edit after, before)
