@@ -52,7 +52,25 @@ pub fn Layout.new(take drawn: Diagram) -> Layout { Layout { outlines: drawn.outl
 // Gives the connector this line, in place of any that it has, and takes down its label. Returns
 // false and changes nothing if the line breaks a rule.
 pub fn Layout.lay_line(edit self, id: ConnectorId, line: Route) -> Bool {
-  if not @allows_line(id, line) { return false }
+  claim identical(@drawn, old @drawn) and identical(@outlines, old @outlines)
+  claim every other: ConnectorId {
+    identical(
+      @lines.get(other),
+      if result and other == id { line } else { (old @lines).get(other) },
+    )
+  }
+
+  claim if (old @labels).is_empty() {
+    @labels.is_empty()
+      and result
+        == (is_clear(@drawn, @outlines, id, line)
+          and every other_id, other in old @lines { other_id == id or line.never_joins(other) })
+  }
+
+  is_allowed = is_clear(@drawn, @outlines, id, line)
+    and @labels.all((other_id, rect) => other_id == id or not line.touches(rect))
+    and @lines.all((other_id, other) => other_id == id or line.only_crosses(other))
+  if not is_allowed { return false }
   @lines[id] = line
   _ = @labels.swap_remove(id)
   true
@@ -63,17 +81,21 @@ pub fn Layout.lift_line(edit self, id: ConnectorId) {
   _ = @labels.swap_remove(id)
 }
 
-fn Layout.allows_line(self, id: ConnectorId, line: Route) -> Bool {
-  connector = @drawn.connectors.get(id) else return false
-  @is_port(connector.from, line.start())
-    and @is_port(connector.to, line.end())
-    and @drawn.boxes.all((_, box) => not line.touches(box.rect))
-    and @outlines.all((_, outline) => {
+// Whether the line joins its connector's boxes, with no box or group in its way.
+pub fn is_clear(
+  drawn: Diagram,
+  outlines: Map<GroupId, Outline>,
+  id: ConnectorId,
+  line: Route,
+) -> Bool {
+  connector = drawn.connectors.get(id) else return false
+  is_port(drawn, connector.from, line.start())
+    and is_port(drawn, connector.to, line.end())
+    and drawn.boxes.all((_, box) => not line.touches(box.rect))
+    and outlines.all((_, outline) => {
       line.only_crosses_border(outline.rect)
         and not (outline.title is some(title) and line.touches(title))
     })
-    and @labels.all((other_id, rect) => other_id == id or not line.touches(rect))
-    and @lines.all((other_id, other) => other_id == id or line.only_crosses(other))
 }
 
 // The cells that a connector's label takes, including a space on each side.
@@ -103,10 +125,10 @@ pub fn Layout.lacks_label(self, id: ConnectorId) -> Bool {
 }
 
 // Whether a line that ends at `cell` is plainly joined to this box, and to no other.
-pub fn Layout.is_port(self, id: BoxId, cell: Point) -> Bool {
-  side = @drawn.boxes.get(id)?.rect.side_next_to(cell) else return false
+pub fn is_port(drawn: Diagram, id: BoxId, cell: Point) -> Bool {
+  side = drawn.boxes.get(id)?.rect.side_next_to(cell) else return false
   border = cell.step(opposite(side))
-  @drawn.boxes.all((other_id, other) => other_id == id or not other.rect.has(border))
+  drawn.boxes.all((other_id, other) => other_id == id or not other.rect.has(border))
 }
 
 // The cells that a box or a group takes.

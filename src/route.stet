@@ -66,6 +66,7 @@ pub fn Route.leg(self, i: Size) -> Rect { Rect.spanning(@points[max(i - 1, 0)], 
 
 pub fn Route.touches(self, rect: Rect) -> Bool {
   claim result or @avoids(rect)
+  claim if rect.left == rect.right and rect.top == rect.bottom { result == @covers(rect.corner()) }
 
   @bounds.overlaps(rect) and any i in 0..@points.size { @leg(i).overlaps(rect) }
 }
@@ -73,7 +74,7 @@ pub fn Route.touches(self, rect: Rect) -> Bool {
 // Whether the two meet only where both run straight, one across the other. It's enough to look at
 // the points, since if two stretches lie along each other then one of them ends on the other.
 pub fn Route.only_crosses(self, other: Route) -> Bool {
-  claim if result { @never_joins(other) }
+  claim result == @never_joins(other)
 
   if not @bounds.overlaps(other.bounds) { return true }
   not @points.any(point => other.touches(Rect.spanning(point, point)))

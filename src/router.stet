@@ -2,7 +2,7 @@
 import ./diagram { ConnectorId, Diagram }
 import ./geometry { Direction, Rect }
 import ./label_spots { find_spot }
-import ./layout { Layout }
+import ./layout { Layout, is_clear }
 import ./route { Route }
 import ./search { find_line }
 
@@ -10,8 +10,16 @@ pub fn reroute(before: Layout, take drawn: Diagram) -> Layout {
   // No connection is dropped, whether or not it gets a line.
   claim identical(result.drawn, drawn)
 
+  // A line with nothing in its way and no label to house stays, or else gives up a detour.
+  claim every id, line in before.lines {
+    if is_undisturbed(before, result, id, line) and is_unlabeled(drawn, id) {
+      result.lines.get(id) is some(now) and is_same_or_straightened(drawn, id, line, now)
+    }
+  }
+
   var after = Layout(drawn)
   keep_lines(edit after, before)
+  for id in after.lines.keys() { carry_label(edit after, before, id, 0, 0) }
   carry_lines(edit after, before)
   vacated = vacated_space(before, after)
   straighten_detours(edit after, vacated)
@@ -20,29 +28,71 @@ pub fn reroute(before: Layout, take drawn: Diagram) -> Layout {
   after
 }
 
+spec fn is_undisturbed(before: Layout, after: Layout, id: ConnectorId, line: Route) -> Bool {
+  end_rects(after.drawn, id) == end_rects(before.drawn, id)
+    and is_clear(after.drawn, after.outlines, id, line)
+}
+
+spec fn is_unlabeled(drawn: Diagram, id: ConnectorId) -> Bool {
+  drawn.connectors.get(id) is some(connector) and connector.label.lines.size == 0
+}
+
+spec fn is_same_or_straightened(drawn: Diagram, id: ConnectorId, was: Route, now: Route) -> Bool {
+  now == was
+    or (end_rects(drawn, id) is some((from, to))
+      and is_detour(was, from, to)
+      and now.complexity() < was.complexity())
+}
+
 // A line whose boxes are where they were stays, unless something is now in its way. These are laid
 // first, so that no other line can take their place.
 fn keep_lines(edit after: Layout, before: Layout) {
-  for id, _ in before.lines {
-    if end_rects(after.drawn, id) == end_rects(before.drawn, id) {
-      carry(edit after, before, id, 0, 0)
+  proved require after.lines.is_empty() and after.labels.is_empty()
+  claim identical(after.drawn, old after.drawn) and identical(after.outlines, old after.outlines)
+  claim every id, line in before.lines {
+    if is_undisturbed(before, after, id, line) { identical(after.lines.get(id), line) }
+  }
+
+  for id, line in before.lines {
+    invariant identical(after.drawn, old after.drawn)
+      and identical(after.outlines, old after.outlines)
+    invariant after.labels.is_empty()
+    invariant every kept_id, kept in after.lines { identical(before.lines.get(kept_id), kept) }
+    invariant every done_id, done in before.lines {
+      if not _rest.has(done_id) and is_undisturbed(before, after, done_id, done) {
+        identical(after.lines.get(done_id), done)
+      }
     }
+
+    if end_rects(after.drawn, id) == end_rects(before.drawn, id) { _ = after.lay_line(id, line) }
   }
 }
 
 // A line whose boxes have moved together goes with them, if there's room.
 fn carry_lines(edit after: Layout, before: Layout) {
-  for id, _ in before.lines {
-    if shared_move(before.drawn, after.drawn, id) is some((dx, dy)) and (dx, dy) != (0, 0) {
-      carry(edit after, before, id, dx, dy)
+  claim keeps_lines(old after, after)
+
+  for id, line in before.lines {
+    invariant keeps_lines(old after, after)
+
+    if after.lines.has(id) { continue }
+    (dx, dy) = shared_move(before.drawn, after.drawn, id) else continue
+    if (dx, dy) != (0, 0) and after.lay_line(id, line.shifted(dx, dy)) {
+      carry_label(edit after, before, id, dx, dy)
     }
   }
 }
 
-// Copies a line and then its label to the new layout, as far as they're still allowed.
-fn carry(edit after: Layout, before: Layout, id: ConnectorId, dx: Int, dy: Int) {
-  line = before.lines.get(id) else return
-  if not after.lay_line(id, line.shifted(dx, dy)) { return }
+spec fn has_same_shapes(a: Layout, b: Layout) -> Bool {
+  identical(a.drawn, b.drawn) and identical(a.outlines, b.outlines)
+}
+
+spec fn keeps_lines(was: Layout, now: Layout) -> Bool {
+  has_same_shapes(was, now) and every id, line in was.lines { identical(now.lines.get(id), line) }
+}
+
+// Leaves the label where it was on its line, if that's still allowed.
+fn carry_label(edit after: Layout, before: Layout, id: ConnectorId, dx: Int, dy: Int) {
   if before.labels.get(id) is some(rect) and not is_relabeled(before, after, id) {
     _ = after.pin_label(id, rect.corner().shifted(dx, dy))
   }
@@ -92,8 +142,14 @@ fn is_on_border(cells: Rect, rect: Rect) -> Bool {
 // that it left. Without this, a box that's dragged across the canvas would leave a dent in every
 // line that it passed.
 fn straighten_detours(edit after: Layout, vacated: [Rect]) {
-  for id in after.drawn.connectors.keys() {
-    line = copy after.lines.get(id) else continue
+  claim has_same_shapes(old after, after)
+  claim every id, was in (old after).lines {
+    after.lines.get(id) is some(now) and is_same_or_straightened(after.drawn, id, was, now)
+  }
+
+  for id, line in copy after.lines {
+    invariant has_same_shapes(old after, after)
+
     (from, to) = end_rects(after.drawn, id) else panic("a connector has lost a box")
     area = line.bounds.union(from).union(to)
     if not is_detour(line, from, to) or not vacated.any(rect => rect.overlaps(area)) { continue }
@@ -116,7 +172,11 @@ fn is_detour(line: Route, from: Rect, to: Rect) -> Bool {
 // Finds a place for each label that's new, has lost its place or may have gained some room. Only if
 // there's none on its line does the line change.
 fn rehouse_labels(edit after: Layout, before: Layout, vacated: [Rect]) {
+  claim keeps_unlabeled_lines(old after, after)
+
   for id in after.drawn.connectors.keys() {
+    invariant keeps_unlabeled_lines(old after, after)
+
     if not after.lacks_label(id) { continue }
     (from, to) = end_rects(after.drawn, id) else panic("a connector has lost a box")
     has_new_room = vacated.any(rect => rect.overlaps(from.union(to)))
@@ -130,10 +190,20 @@ fn rehouse_labels(edit after: Layout, before: Layout, vacated: [Rect]) {
   }
 }
 
+spec fn keeps_unlabeled_lines(was: Layout, now: Layout) -> Bool {
+  has_same_shapes(was, now) and every id, line in was.lines {
+    if is_unlabeled(was.drawn, id) { identical(now.lines.get(id), line) }
+  }
+}
+
 // Tries again for each line and label that's missing. This comes last and only adds things, so
 // whatever is still missing afterward really has no room.
 fn complete(edit after: Layout) {
+  claim keeps_lines(old after, after)
+
   for id in after.drawn.connectors.keys() {
+    invariant keeps_lines(old after, after)
+
     if after.lines.has(id) {
       place_label(edit after, id)
     } else if propose(after, id) is some(line) {
@@ -156,6 +226,11 @@ fn has_room_for_label(laid: Layout, id: ConnectorId, line: Route) -> Bool {
 }
 
 fn lay_found(edit after: Layout, id: ConnectorId, line: Route) {
+  claim has_same_shapes(old after, after)
+  claim every other: ConnectorId {
+    identical(after.lines.get(other), if other == id { line } else { (old after).lines.get(other) })
+  }
+
   if not after.lay_line(id, line) { panic("the search found a line that breaks a rule") }
   place_label(edit after, id)
 }

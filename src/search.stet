@@ -2,7 +2,7 @@
 import ./diagram { BoxId, ConnectorId }
 import ./geometry { Direction, Point, Rect, opposite }
 import ./grid { Grid }
-import ./layout { Layout }
+import ./layout { Layout, is_port }
 import ./route { Route }
 
 const column_cost = 2
@@ -56,7 +56,7 @@ fn ports(laid: Layout, grid: Grid, id: BoxId, only_side: Direction?) -> List<Por
     at = grid.point(node)
     side = try rect.side_next_to(at)
     if only_side is some(wanted) and side != wanted { return none }
-    if not grid.is_free(node) or not laid.is_port(id, at) { return none }
+    if not grid.is_free(node) or not is_port(laid.drawn, id, at) { return none }
 
     // Each cell off center costs more than the cell of line that it could save.
     cost = if side.is_horizontal() {

@@ -44,10 +44,10 @@ fn has_way_through(laid: Layout, id: ConnectorId) -> Bool {
   }
 
   var pending = List<Point>(), seen = Set<Point>()
-  area.each_cell(at => if laid.is_port(connector.from, at) { pending.push(at) })
+  area.each_cell(at => if is_port(laid.drawn, connector.from, at) { pending.push(at) })
   while pending.pop() is some(at) {
     if seen.has(at) or taken.has((at, true)) or taken.has((at, false)) { continue }
-    if laid.is_port(connector.to, at) { return true }
+    if is_port(laid.drawn, connector.to, at) { return true }
     seen.add(at)
     for direction in Direction.all {
       var next = at.step(direction)
