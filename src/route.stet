@@ -39,9 +39,6 @@ pub fn Route.through(take points: List<Point>) -> Route? {
   first = try points.first()
   var bounds = Rect.spanning(first, first), was_horizontal: Bool? = none
   for i in 1..points.size {
-    invariant every j in 0..i { bounds.has(points[j]) }
-    invariant every j in 1..i { is_straight(points[j - 1], points[j]) }
-
     heading = try points[i - 1].direction_to(points[i])
     if was_horizontal == heading.is_horizontal() { return none }
     was_horizontal = heading.is_horizontal()

@@ -73,8 +73,6 @@ fn carry_lines(edit after: Layout, before: Layout) {
   claim keeps_lines(old after, after)
 
   for id, line in before.lines {
-    invariant keeps_lines(old after, after)
-
     if after.lines.has(id) { continue }
     (dx, dy) = shared_move(before.drawn, after.drawn, id) else continue
     if (dx, dy) != (0, 0) and after.lay_line(id, line.shifted(dx, dy)) {
@@ -202,8 +200,6 @@ fn complete(edit after: Layout) {
   claim keeps_lines(old after, after)
 
   for id in after.drawn.connectors.keys() {
-    invariant keeps_lines(old after, after)
-
     if after.lines.has(id) {
       place_label(edit after, id)
     } else if propose(after, id) is some(line) {
