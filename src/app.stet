@@ -89,7 +89,7 @@ fn App.commit_new_item(edit self, take edited: Diagram, item: Item) {
 fn App.record(edit self, take next: Layout, gesture: Gesture?) {
   if not next.fits_canvas() {
     @say("That would go past the edge of the canvas.")
-    return @forget_missing_items()
+    return @settle_selection()
   }
 
   if gesture is not none and gesture == @gesture {
@@ -99,24 +99,39 @@ fn App.record(edit self, take next: Layout, gesture: Gesture?) {
   }
 
   @gesture = gesture
-  @forget_missing_items()
+  @settle_selection()
 }
 
-fn App.forget_missing_items(edit self) {
+// An edit can delete what's selected, or move it out from under the cursor. The cursor follows the
+// focus if that's what the next key would act on.
+fn App.settle_selection(edit self) {
   @marks = @marks.filter(item => @drawn().has(item))
-  if not (@focus is some(item) and @drawn().has(item)) { @focus_at_cursor() }
+  if @focus is some(item) and @drawn().has(item) {
+    rect = @laid().rect_of(item) else return
+    if rect.has(@cursor) { return }
+    if @marks.is_empty() {
+      @cursor = landing_point(item, rect)
+      return
+    }
+  }
+
+  @focus = @item_at_cursor()
+}
+
+fn landing_point(item: Item, rect: Rect) -> Point {
+  if item is :box(_) { rect.center() } else { rect.corner() }
 }
 
 pub fn App.undo(edit self) {
   if not @history.undo() { @say("There's nothing to undo.") }
   @gesture = none
-  @forget_missing_items()
+  @settle_selection()
 }
 
 pub fn App.redo(edit self) {
   if not @history.redo() { @say("There's nothing to redo.") }
   @gesture = none
-  @forget_missing_items()
+  @settle_selection()
 }
 
 // How far one key moves things. A cell is about twice as tall as it's wide.
@@ -152,7 +167,7 @@ pub fn App.jump(edit self, step: Int) {
   stops = @laid()
     .shapes()
     .filter(((item, _)) => item is :box(_) or @mode is not :connecting(_))
-    .map(((item, rect)) => (item, if item is :box(_) { rect.center() } else { rect.corner() }))
+    .map(((item, rect)) => (item, landing_point(item, rect)))
     .sorted_by(((_, at)) => (at.y, at.x))
   if stops.is_empty() { return @say("There are no boxes yet. Press b to add one.") }
   (item, at) = stops[next_position(stops.find_where(stop => stop.0 == @focus), step, stops.size)]
@@ -274,7 +289,6 @@ pub fn App.align(edit self, alignment: Alignment) {
   edited.align(@targets(), alignment)
   @mode = :browsing
   @commit(edited)
-  @focus_at_cursor()
 }
 
 pub fn App.copy_targets(edit self) {

@@ -168,3 +168,17 @@ test "an edit that would leave the canvas is refused" {
   editor.press(each("L", ">", "b", "g", "yp"))
   expect editor.screen().contains("past the edge") and not editor.state.has_unsaved_changes()
 }
+
+test "the cursor stays on the focused box when undo or resizing moves it away" {
+  editor = Driver(two_boxes + each("fJJfu", "f>flllllllllf<f") + "c\t\r\r")
+  expect editor.state.drawn().connectors.size == 1
+}
+
+test "nudges of marked boxes are one step, even with the cursor on nothing" {
+  expect corners(Driver(two_boxes + " jjjjJJJu")) == [(2, 1), (12, 1)]
+}
+
+test "two arrows between the same boxes are told apart by their labels" {
+  editor = Driver(two_boxes + "c\t\rone\rc\t\rtwo\rnn")
+  expect editor.screen().contains(`On the arrow "two" from "A" to "B"`)
+}

@@ -65,7 +65,8 @@ pub fn describe(drawn: Diagram, item: Item) -> Text {
     }
     :connector(id) => {
       connector = drawn.connector(id)
-      "the arrow from {describe(drawn, :box(connector.from))} to {describe(drawn, :box(connector.to))}"
+      name = if quoted_label(drawn, item) is some(words) { "{words} " } else { "" }
+      "the arrow {name}from {describe(drawn, :box(connector.from))} to {describe(drawn, :box(connector.to))}"
     }
   }
 }
