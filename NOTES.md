@@ -15,3 +15,29 @@
 5. The exported text is laid out exactly as the canvas is.
 6. Undo brings back exactly what was there, lines included.
 7. A saved diagram opens exactly as it was, and no work is overwritten or dropped without asking.
+
+## Other rules
+- A line has a reason to change if one of its boxes moved or was resized, something landed on it, its
+  label needs room, or something left and opened a simpler way through that very space. If both of its
+  boxes move together, it moves with them.
+- Lines that are already there keep their places, so a later arrow is the one that has no way through.
+- A line may cross a group's outline at a right angle, but doesn't run along it.
+- An arrow joins two different boxes, and never at a corner.
+- An arrow's label is beside its line. If it doesn't fit there, the line may loop out to make room.
+- A box is never smaller than its label. One that was snug stays snug when its label changes.
+- Labels lose control and invisible characters, and blanks at the ends of their lines. A plain export
+  leaves the other characters of a label as they were typed. A group's name is one line.
+- A group's outline follows its members. A box that's added or pasted inside the outline joins the
+  group. One that's only nudged into it doesn't, and is reported as an overlap.
+- Deleting a group deletes what's in it, deleting a box deletes its arrows, and a group goes with its
+  last member.
+- A copy includes the arrows between the copied boxes, and their lines are found afresh.
+- A run of nudges, or of resizes, is one step to undo. So is a new item with its first label.
+- Saving asks first if the file has changed since it was opened or saved. Exporting asks before it
+  replaces anything but this session's own export, and never replaces the diagram.
+- An export goes in or below the working folder. It's made in memory, at about 150 bytes for each cell
+  that's drawn or inside a box.
+- `--print` writes its warnings to standard error, and still exits with 0.
+- If a signal ends the editor, unsaved changes go to a new boxes-rescued-N.json in the working folder.
+- The canvas ends a million cells from the origin in each direction. An edit or a file that goes past
+  that is refused.
