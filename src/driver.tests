@@ -34,6 +34,21 @@ pub fn Driver.press_at(edit self, x: Int, y: Int, keys: Str) {
   @press(across.repeat(dx.abs()) + down.repeat(dy.abs()) + keys)
 }
 
+// Puts the cursor on this cell. It's much quicker than keys, since the view runs only once.
+pub fn Driver.walk_to(edit self, x: Int, y: Int) {
+  require not @state.takes_big_steps
+
+  while @state.cursor.x != x {
+    @state.move_cursor(if x < @state.cursor.x { :left } else { :right })
+  }
+
+  while @state.cursor.y != y {
+    @state.move_cursor(if y < @state.cursor.y { :up } else { :down })
+  }
+
+  @press("")
+}
+
 pub fn Driver.screen(self) -> Text { @frame.text() }
 
 // What's above the warning and the status line, without the blank rows and columns around it.

@@ -1,68 +1,13 @@
 // Long sessions of random keys, with every rule in NOTES.md checked after each edit. The checks go
 // by cells and by the exported text, and not by the geometry that the editor uses.
-import random
 import ./diagram { BoxId, ConnectorId }
 import ./document
-import ./driver { Driver }
 import ./geometry { Direction, Point }
 import ./layout { Layout }
 import ./picture
 import ./problems { problems_in }
-
-const labels = ["", "", "A", "NAME", "TWO\nLINES", "A LONGER ONE"]
-
-// Makes one edit, in a space that's small enough for things to get in each other's way.
-fn edit_at_random(edit editor: Driver, edit rng: random.Rng) {
-  words = labels[rng.below(labels.size)]
-  pick = "\t".repeat(1 + rng.below(4))
-  move = ["H", "J", "K", "L"][rng.below(4)].repeat(1 + rng.below(2))
-  (x, y) = (rng.below(60), rng.below(24))
-  match if editor.state.drawn().boxes.size < 4 { 0 } else { rng.below(24) } {
-    0 | 1 => editor.press_at(x, y, "b{words}\r")
-    2..=7 => {
-      editor.press("{pick}c{pick}\r")
-      if editor.state.mode is :typing(_) { editor.press("{words}\r") }
-    }
-    8..=14 => editor.press(pick + move)
-    15 => editor.press("{pick} \t {move}")
-    16 => editor.press(pick + [">>>", "<", "++", "-"][rng.below(4)])
-    17 => editor.press("{pick} \t gG\r")
-    18 => editor.press("{pick} \t a" + ["l", "c", "r", "t", "m", "b"][rng.below(6)])
-    19 => editor.press("{pick}ne\x15{words}\r")
-    20 => editor.press(pick + ["d", "nd", "G"][rng.below(3)])
-    21 => editor.press("{pick}e\x15{words}\r")
-    else => {
-      editor.press("{pick} \t " + ["y", ""][rng.below(2)])
-      editor.press_at(x, y, if editor.state.marks.is_empty() { "p" } else { "i" })
-    }
-  }
-
-  editor.press("\x1b")
-  editor.press("\x1b")
-}
-
-// Calls `check` with the editor after each edit, and with the layout from before it.
-fn each_edit(seed: u32, check: fn(edit Driver, Layout)) {
-  var rng = random.new(seed), editor = Driver("", (100, 40))
-  for _ in 0..36 {
-    before = copy editor.state.laid()
-    edit_at_random(edit editor, edit rng)
-    check(edit editor, before)
-  }
-}
-
-fn cells_of(laid: Layout, id: ConnectorId) -> List<Point> {
-  points = laid.lines[id].points
-  var at = points[0], cells: List<Point> = [at]
-  for next in points {
-    while at != next {
-      at = at.shifted((next.x - at.x).sign(), (next.y - at.y).sign())
-      cells.push(at)
-    }
-  }
-
-  cells
-}
+import ./random_edits { each_edit, each_edit_on }
+import ./sketches { cells_of }
 
 // The exported text, by position on the canvas.
 fn exported_cells(laid: Layout, charset: picture.Charset) -> Map<Point, Char> {
@@ -149,8 +94,8 @@ test "no line is in a box or a label, and plain text has + only on a box" (seed:
     laid = editor.state.laid()
     boxes = laid.drawn.boxes.map((_, box) => box.rect)
     solids = boxes + laid.labels.values() + laid.outlines.filter_map((_, outline) => outline.title)
-    for id, _ in laid.lines {
-      expect not cells_of(laid, id).any(at => solids.any(rect => rect.has(at)))
+    for _, line in laid.lines {
+      expect not cells_of(line).any(at => solids.any(rect => rect.has(at)))
     }
 
     plain = exported_cells(laid, :plain)
@@ -163,7 +108,7 @@ test "no line is in a box or a label, and plain text has + only on a box" (seed:
 
 test "the screen shows exactly the exported text, wherever it has scrolled to" (seed: u32) {
   set_time_limit(120s)
-  each_edit(seed, (edit editor, _) => {
+  each_edit_on((100, 40), seed, (edit editor, _) => {
     editor.press("t")
     cells = exported_cells(editor.state.laid(), editor.state.charset)
     for y, row in editor.screen().lines()[..37] {
@@ -189,7 +134,7 @@ fn had_reason_to_change(before: Layout, after: Layout, id: ConnectorId) -> Bool 
   is_simpler = after.lines.get(id) is some(now) and now.complexity() < line.complexity()
   before.shapes().any(((item, was)) => {
     now = after.rect_of(item) else panic("a move deletes nothing")
-    is_hit = cells_of(before, id).any(at => now.grown(1, 1).has(at))
+    is_hit = cells_of(line).any(at => now.grown(1, 1).has(at))
       or (before.labels.get(id) is some(label) and label.overlaps(now))
     has_gained = was.grown(1, 1).overlaps(area) and (is_simpler or before.lacks_label(id))
     now != was and (is_hit or has_gained)

@@ -20,3 +20,16 @@ pub fn points_at(cells: [(Int, Int)]) -> List<Point> { cells.map(((x, y)) => Poi
 pub fn line_through(cells: [(Int, Int)]) -> Route {
   Route.through(points_at(cells)) else panic("the test's line is crooked")
 }
+
+// Every cell of the line, from its start to its arrowhead.
+pub fn cells_of(line: Route) -> List<Point> {
+  var at = line.points[0], cells: List<Point> = [at]
+  for next in line.points {
+    while at != next {
+      at = at.shifted((next.x - at.x).sign(), (next.y - at.y).sign())
+      cells.push(at)
+    }
+  }
+
+  cells
+}
