@@ -1,5 +1,6 @@
 // Long sessions of random keys, for the tests that check a rule after each edit.
 import random
+import ./app { Mode }
 import ./diagram { Item }
 import ./driver { Driver }
 import ./layout { Layout }
@@ -7,7 +8,10 @@ import ./layout { Layout }
 const labels = ["", "", "A", "NAME", "TWO\nLINES", "A LONGER ONE"]
 
 // What one key did. `targets` is what was marked, or else what the cursor was on.
-pub data Change { key: Char, targets: List<Item>, before: Layout, after: Layout }
+pub data Change { key: Char, mode: Mode, targets: List<Item>, before: Layout, after: Layout }
+
+// After a, the same key lines boxes up on the right.
+pub fn Change.redoes_lines(self) -> Bool { @key == 'r' and @mode is :browsing }
 
 type Session { editor: Driver, rng: random.Rng, changes: List<Change> = [] }
 
@@ -23,11 +27,12 @@ fn Session.new(seed: u32, size: (Int, Int)) -> Session {
 fn Session.press(edit self, keys: Str) {
   for key in keys.chars {
     before = copy @editor.state.laid()
+    mode = copy @editor.state.mode
     var targets = copy @editor.state.marks
     if targets.is_empty() and @editor.state.focus is some(item) { targets.push(item) }
     @editor.press("{key}")
     after = @editor.state.laid()
-    if after != before { @changes.push(Change { key, targets, before, after }) }
+    if after != before { @changes.push(Change { key, mode, targets, before, after }) }
   }
 }
 
@@ -117,10 +122,11 @@ pub fn random_changes(seed: u32) -> List<Change> {
 
 test "the sessions change the layout by every key that can" {
   set_time_limit(120s)
-  var pressed = Set<Char>()
+  var pressed = Set<(Char, Bool)>()
   for seed in 0..16 {
-    pressed.extend(random_changes(u32(seed)).map(change => change.key))
+    pressed.extend(random_changes(u32(seed)).map(change => (change.key, change.mode is :aligning)))
   }
 
-  expect "b\rHJKL<>+-dgGiprlctm".char_list().filter(key => not pressed.has(key)) == []
+  expect "b\rHJKL<>+-dgGipr".char_list().filter(key => not pressed.has((key, false))) == []
+  expect "lcrtmb".char_list().filter(key => not pressed.has((key, true))) == []
 }

@@ -1,0 +1,142 @@
+// Lines and labels stay put unless a key gives them one of the reasons that NOTES.md lists. This
+// goes cell by cell, and asks the layout and the router nothing about what's in the way.
+import ./diagram { ConnectorId }
+import ./geometry { Point, Rect }
+import ./layout { Layout }
+import ./random_edits { Change, random_changes }
+import ./route { Route }
+import ./sketches { cells_of }
+
+fn boxes_of(laid: Layout, id: ConnectorId) -> [Rect; 2] {
+  connector = laid.drawn.connector(id)
+  [laid.drawn.box(connector.from).rect, laid.drawn.box(connector.to).rect]
+}
+
+// Where a line and its label would be if they had only gone along with their boxes.
+data Carried { line: Route, label: Rect?, has_moved: Bool }
+
+// Returns none if the connector is gone or had no line, or if its boxes didn't keep together.
+fn carried(change: Change, id: ConnectorId) -> Carried? {
+  line = try change.before.lines.get(id)
+  if not change.after.drawn.connectors.has(id) { return none }
+  (was, now) = (boxes_of(change.before, id), boxes_of(change.after, id))
+  (dx, dy) = (now[0].left - was[0].left, now[0].top - was[0].top)
+  if was[0].shifted(dx, dy) != now[0] or was[1].shifted(dx, dy) != now[1] { return none }
+  Carried {
+    line: line.shifted(dx, dy),
+    label: change.before.labels.get(id)?.shifted(dx, dy),
+    has_moved: (dx, dy) != (0, 0),
+  }
+}
+
+fn is_on_border(at: Point, rect: Rect) -> Bool { rect.has(at) and not rect.grown(-1, -1).has(at) }
+
+fn is_in_box_or_name(laid: Layout, at: Point) -> Bool {
+  laid.drawn.boxes.any((_, box) => box.rect.has(at))
+    or laid.outlines.any((_, outline) => outline.title?.has(at) == true)
+}
+
+// Whether another box covers the place where a line that ends at `end` is joined to `box`.
+fn is_joint_covered(laid: Layout, box: Rect, end: Point) -> Bool {
+  joint = Point { x: end.x.clamp(box.left, box.right), y: end.y.clamp(box.top, box.bottom) }
+  laid.drawn.boxes.count((_, other) => other.rect.has(joint)) > 1
+}
+
+// Whether the line bends or ends on the border of `rect`, or runs along it.
+fn follows_border(line: Route, rect: Rect) -> Bool {
+  cells = cells_of(line)
+  line.points.any(at => is_on_border(at, rect)) or any i in 1..cells.size {
+    is_on_border(cells[i - 1], rect) and is_on_border(cells[i], rect)
+  }
+}
+
+fn has_shape_landed_on_line(laid: Layout, id: ConnectorId, line: Route) -> Bool {
+  boxes = boxes_of(laid, id)
+  cells_of(line).any(at => is_in_box_or_name(laid, at))
+    or is_joint_covered(laid, boxes[0], line.start())
+    or is_joint_covered(laid, boxes[1], line.end())
+    or laid.outlines.any((_, outline) => follows_border(line, outline.rect))
+}
+
+fn has_shape_landed_on_label(laid: Layout, label: Rect) -> Bool {
+  var is_hit = false
+  label.each_cell(at => {
+    is_on_outline = laid.outlines.any((_, outline) => is_on_border(at, outline.rect))
+    if is_on_outline or is_in_box_or_name(laid, at) { is_hit = true }
+  })
+
+  is_hit
+}
+
+fn runs_through(line: Route, label: Rect?) -> Bool {
+  label is some(rect) and cells_of(line).any(at => rect.has(at))
+}
+
+// A line that's on the move gives way to the other lines and labels that it comes up against.
+fn rivals_of(change: Change, id: ConnectorId, own: Carried) -> List<Carried> {
+  if not own.has_moved { return [] }
+  change.before.lines.filter_map((other, _) => if other == id {
+    none
+  } else {
+    carried(change, other)
+  })
+}
+
+fn is_line_displaced(change: Change, id: ConnectorId, own: Carried) -> Bool {
+  has_shape_landed_on_line(change.after, id, own.line) or rivals_of(change, id, own).any(rival => {
+    runs_through(own.line, rival.label)
+      or cells_of(own.line).any(at => rival.line.points.has(at))
+      or cells_of(rival.line).any(at => own.line.points.has(at))
+  })
+}
+
+// Whether the label is new, had no place or has lost it.
+fn needs_new_place(change: Change, id: ConnectorId, own: Carried) -> Bool {
+  words = change.after.drawn.connector(id).label
+  if words.is_empty() { return false }
+  label = own.label else return true
+  words != change.before.drawn.connector(id).label
+    or has_shape_landed_on_label(change.after, label)
+    or rivals_of(change, id, own)
+      .any(rival => runs_through(rival.line, label) or rival.label?.overlaps(label) == true)
+}
+
+// Whether `now` is simpler than `was`, and goes through or next to a place that a shape has left.
+fn takes_opened_way(change: Change, was: Route, now: Route) -> Bool {
+  (now.points.size, cells_of(now).size) < (was.points.size, cells_of(was).size)
+    and change.before.shapes().any(((item, rect)) => {
+      change.after.rect_of(item) != rect and runs_through(now, rect.grown(1, 1))
+    })
+}
+
+fn is_asked_for(change: Change, id: ConnectorId) -> Bool {
+  connector = change.before.drawn.connector(id)
+  boxes = change.before.drawn.boxes_in(change.targets)
+  change.redoes_lines()
+    and (change.targets.is_empty()
+      or change.targets.has(:connector(id))
+      or boxes.has(connector.from)
+      or boxes.has(connector.to))
+}
+
+fn check_connector(change: Change, id: ConnectorId) {
+  own = carried(change, id) else return
+  if is_asked_for(change, id) or is_line_displaced(change, id, own) { return }
+  expect change.after.lines.has(id)
+  now = change.after.lines[id]
+  if now != own.line {
+    has_made_room = needs_new_place(change, id, own) and change.after.labels.has(id)
+    expect has_made_room or takes_opened_way(change, own.line, now)
+  } else if change.after.drawn.connector(id).label.is_empty() {
+    expect not change.after.labels.has(id)
+  } else if not needs_new_place(change, id, own) {
+    expect change.after.labels.get(id) == own.label
+  }
+}
+
+test "no key changes a line or moves a label without a reason" (seed: u32) {
+  set_time_limit(120s)
+  for change in random_changes(seed) {
+    for id, _ in change.before.lines { check_connector(change, id) }
+  }
+}
