@@ -21,6 +21,8 @@
   label needs room, or something left and opened a simpler way through that very space. If both of its
   boxes move together, it moves with them.
 - Lines that are already there keep their places, so a later arrow is the one that has no way through.
+- `r` changes nothing if the new lines would leave more arrows with no way through, or as many and
+  more labels with no room.
 - A line may cross a group's outline at a right angle, but doesn't run along it.
 - An arrow joins two different boxes, and never at a corner.
 - An arrow's label is beside its line. If it doesn't fit there, the line may loop out to make room.

@@ -374,8 +374,14 @@ pub fn App.redo_lines(edit self) {
     if is_target or targets.is_empty() { bare.lift_line(id) }
   }
 
+  // Lines are found one at a time, so an early one can take a later one's only way through.
   next = reroute(bare, @drawn())
-  if next == @laid() { @say("No better lines were found.") } else { @record(next, none) }
+  if next == @laid() or shows_less(next, @laid()) { return @say("No better lines were found.") }
+  @record(next, none)
+}
+
+fn shows_less(a: Layout, b: Layout) -> Bool {
+  (a.lines.size, a.labels.size) < (b.lines.size, b.labels.size)
 }
 
 pub fn App.start_labeling(edit self) {

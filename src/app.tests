@@ -95,6 +95,19 @@ test "r takes a better way that has opened, and can be undone" {
   expect editor.canvas() == bent
 }
 
+test "r doesn't straighten one arrow across another's only way in" {
+  ends = `{"x":-10,"y":0},{"x":30,"y":0},{"x":10,"y":-20},{"x":10,"y":2}`
+  walls = `{"x":5,"y":3},{"x":15,"y":3},{"x":10,"y":5}`
+  arrows = `{"from":0,"to":1,"line":[[-7,-1],[-7,-9],[33,-9],[33,-1]]},{"from":2,"to":3}`
+  var editor = Driver("")
+  editor.state = App.new(
+    document.decode(`{"boxes":[` + "{ends},{walls}" + `],"connectors":[` + arrows + "]}"),
+    "",
+  )
+  editor.press_at(-20, 0, "r")
+  expect editor.state.laid().lines.size == 2 and editor.screen().contains("No better lines")
+}
+
 const grouped = connected + " \t gpair\r"
 
 fn member_count(editor: Driver) -> Size { editor.state.drawn().parents.size }

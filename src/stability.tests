@@ -140,3 +140,12 @@ test "no key changes a line or moves a label without a reason" (seed: u32) {
     for id, _ in change.before.lines { check_connector(change, id) }
   }
 }
+
+test "r changes only lines and labels, and never leaves more of them out" (seed: u32) {
+  set_time_limit(120s)
+  for change in random_changes(seed).filter(change => change.redoes_lines()) {
+    (before, after) = (change.before, change.after)
+    expect after.drawn == before.drawn
+    expect (after.lines.size, after.labels.size) >= (before.lines.size, before.labels.size)
+  }
+}
