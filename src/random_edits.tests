@@ -5,7 +5,20 @@ import ./diagram { Item }
 import ./driver { Driver }
 import ./layout { Layout }
 
-const labels = ["", "", "A", "NAME", "TWO\nLINES", "A LONGER ONE"]
+// The later ones have wide characters, combining marks, and several characters that make one glyph.
+const labels = [
+  "",
+  "",
+  "",
+  "A",
+  "NAME",
+  "TWO\nLINES",
+  "A LONGER ONE",
+  "日本語",
+  "CAFE\u{301}\n\n幅 A",
+  "👨\u{200d}👩\u{200d}👧❤\u{fe0f}🇳🇴",
+  "क्षत्रिय \u{1112}\u{1161}\u{11ab}",
+]
 
 // What one key did. `targets` is what was marked, or else what the cursor was on.
 pub data Change { key: Char, mode: Mode, targets: List<Item>, before: Layout, after: Layout }

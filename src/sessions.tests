@@ -1,61 +1,51 @@
 // Long sessions of random keys, with every rule in NOTES.md checked after each edit. The checks go
 // by cells and by the exported text, and not by the geometry that the editor uses.
-import ./diagram { BoxId, ConnectorId }
+import unicode
+import ./diagram { BoxId, ConnectorId, Item }
 import ./document
-import ./geometry { Direction, Point }
+import ./geometry { Direction, Point, Rect }
+import ./label { Label }
 import ./layout { Layout }
 import ./picture
 import ./problems { problems_in }
 import ./random_edits { each_edit, each_edit_on }
+import ./reading { Glyphs, exported_glyphs, glyphs_in }
 import ./sketches { cells_of }
 
-// The exported text, by position on the canvas.
-fn exported_cells(laid: Layout, charset: picture.Charset) -> Map<Point, Char> {
-  var cells = Map<Point, Char>()
-  corner = (laid.extent() else return cells).corner()
-  for y, row in picture.export(laid, charset).lines() {
-    for x, char in row.char_list() {
-      if char != ' ' { cells[corner.shifted(x, y)] = char }
-    }
-  }
-
-  cells
-}
-
-table port_side(char: Char) -> Direction? {
-  '┴'  => Direction.up
-  '┬'  => Direction.down
-  '┤'  => Direction.left
-  '├'  => Direction.right
+table port_side(glyph: Str) -> Direction? {
+  "┴"  => Direction.up
+  "┬"  => Direction.down
+  "┤"  => Direction.left
+  "├"  => Direction.right
   else => none
 }
 
-table arrow_heading(char: Char) -> Direction? {
-  '▲'  => Direction.up
-  '▼'  => Direction.down
-  '◄'  => Direction.left
-  '►'  => Direction.right
+table arrow_heading(glyph: Str) -> Direction? {
+  "▲"  => Direction.up
+  "▼"  => Direction.down
+  "◄"  => Direction.left
+  "►"  => Direction.right
   else => none
 }
 
-table heading_after(char: Char, heading: Direction) -> Direction? {
-  '│' | _               => heading
-  '─' | :left or :right => heading
-  '╭' | :up             => Direction.right
-  '╭' | :left           => Direction.down
-  '╮' | :up             => Direction.left
-  '╮' | :right          => Direction.down
-  '╰' | :down           => Direction.right
-  '╰' | :left           => Direction.up
-  '╯' | :down           => Direction.left
-  '╯' | :right          => Direction.up
+table heading_after(glyph: Str, heading: Direction) -> Direction? {
+  "│" | _               => heading
+  "─" | :left or :right => heading
+  "╭" | :up             => Direction.right
+  "╭" | :left           => Direction.down
+  "╮" | :up             => Direction.left
+  "╮" | :right          => Direction.down
+  "╰" | :down           => Direction.right
+  "╰" | :left           => Direction.up
+  "╯" | :down           => Direction.left
+  "╯" | :right          => Direction.up
   _   | _               => none
 }
 
 // Follows each line through the text from its junction to its arrowhead, as a reader would.
-fn arrows_read_from(cells: Map<Point, Char>, laid: Layout) -> List<(BoxId, BoxId)> {
-  cells.filter_map((start, char) => {
-    var heading = try port_side(char), at = start.step(heading)
+fn arrows_read_from(cells: Glyphs, laid: Layout) -> List<(BoxId, BoxId)> {
+  cells.filter_map((start, glyph) => {
+    var heading = try port_side(glyph), at = start.step(heading)
     while arrow_heading(cells[at]) is none {
       heading = heading_after(cells[at], heading) else panic("a line is broken")
       at = at.step(heading)
@@ -84,7 +74,7 @@ test "every connection can be read from the text, or else is reported" (seed: u3
       }
     }
 
-    expect arrows_read_from(exported_cells(laid, :lines), laid).sorted() == shown.sorted()
+    expect arrows_read_from(exported_glyphs(laid, :lines), laid).sorted() == shown.sorted()
   })
 }
 
@@ -98,23 +88,114 @@ test "no line is in a box or a label, and plain text has + only on a box" (seed:
       expect not cells_of(line).any(at => solids.any(rect => rect.has(at)))
     }
 
-    plain = exported_cells(laid, :plain)
-    expect plain.keys() == exported_cells(laid, :lines).keys()
-    expect plain.all(
-      (at, char) => Int(char) < 128 and (char != '+' or boxes.any(rect => rect.has(at)))
-    )
+    plain = exported_glyphs(laid, :plain)
+    expect plain.keys() == exported_glyphs(laid, :lines).keys()
+    typed = Set.of(labeled_places(laid).flat_map(place => glyphs_of(place.words)))
+    expect plain.all((_, glyph) => glyph.is_ascii() or typed.has(glyph))
+    expect plain.all((at, glyph) => glyph != "+" or boxes.any(rect => rect.has(at)))
+  })
+}
+
+// A label, and the cells that it has to itself.
+data Place { item: Item, words: Label, rect: Rect }
+
+fn labeled_places(laid: Layout) -> List<Place> {
+  boxes = laid.drawn.boxes.map((id, box) => Place {
+    item: :box(id),
+    words: box.label,
+    rect: box.rect.grown(-1, -1),
+  })
+
+  arrows = laid.labels.map((id, rect) => Place {
+    item: :connector(id),
+    words: laid.drawn.connector(id).label,
+    rect,
+  })
+
+  names = laid.outlines.filter_map((id, outline) => Place {
+    item: :group(id),
+    words: laid.drawn.groups[id],
+    rect: try outline.title,
+  })
+
+  boxes + arrows + names
+}
+
+fn glyphs_of(words: Label) -> List<Text> {
+  words.lines.flat_map(line => unicode.graphemes(line).map(glyph => Text(glyph)))
+}
+
+// What the text has in `rect`, without the blanks around it or around each of its lines.
+fn words_in(glyphs: Glyphs, rect: Rect) -> Text {
+  var rows = List<Text>()
+  for y in rect.top..=rect.bottom {
+    var row = "", x = rect.left
+    while x <= rect.right {
+      glyph = glyphs.get(Point { x, y }) else " "
+      row.add(glyph)
+      x += unicode.display_width(glyph)
+    }
+
+    expect x == rect.right + 1
+    rows.push(row.trim())
+  }
+
+  rows.join("\n").trim()
+}
+
+// Whether another shape is drawn over part of this place, as only an overlap allows.
+fn is_covered(laid: Layout, place: Place) -> Bool {
+  laid.shapes().any(
+    ((item, rect)) => item != place.item and match (place.item, item) {
+      (:box(id), :box(other)) => other > id and rect.overlaps(place.rect)
+      (:group(_), :box(_)) => rect.overlaps(place.rect)
+      (:group(_), :group(_)) => rect.edges().any(edge => edge.overlaps(place.rect))
+      else => false
+    }
+  )
+}
+
+test "every label is whole in the text, or else the editor warns" (seed: u32) {
+  set_time_limit(120s)
+  each_edit(seed, (edit editor, _) => {
+    (laid, problems) = (editor.state.laid(), problems_in(editor.state.laid()))
+    places = labeled_places(laid)
+    for id, name in laid.drawn.groups {
+      expect name.is_empty() or places.any(place => place.item == :group(id))
+    }
+
+    for id, connector in laid.drawn.connectors {
+      is_reported = problems.has(:no_way_through(id)) or problems.has(:no_room_for_label(id))
+      expect connector.label.is_empty() or is_reported != laid.labels.has(id)
+    }
+
+    for charset in picture.Charset.all {
+      glyphs = exported_glyphs(laid, charset)
+      for place in places {
+        if is_covered(laid, place) {
+          expect problems.any(problem => problem is :overlap(..))
+            and editor.screen().contains("\n! ")
+        } else {
+          expect words_in(glyphs, place.rect) == place.words.text()
+        }
+      }
+    }
   })
 }
 
 test "the screen shows exactly the exported text, wherever it has scrolled to" (seed: u32) {
   set_time_limit(120s)
-  each_edit_on((100, 40), seed, (edit editor, _) => {
+  size = [(100, 40), (23, 14)][seed % 2]
+  each_edit_on(size, seed, (edit editor, _) => {
     editor.press("t")
-    cells = exported_cells(editor.state.laid(), editor.state.charset)
-    for y, row in editor.screen().lines()[..37] {
-      expected = List.filled_by(100, x => cells.get(editor.state.origin.shifted(x, y)) else ' ')
-      expect row == expected.map(char => "{char}").join("").trim_end()
-    }
+    window = Rect.at(editor.state.origin, size.0, size.1 - 3)
+
+    // Half of a wide character can't be shown.
+    expected = exported_glyphs(editor.state.laid(), editor.state.charset).filter((at, glyph) => {
+      window.has(at) and window.has(at.shifted(unicode.display_width(glyph) - 1, 0))
+    })
+
+    expect glyphs_in(editor.screen().lines()[..window.height()], window.corner()) == expected
   })
 }
 
