@@ -165,11 +165,12 @@ fn Picture.paint_label(edit self, words: Label, rect: Rect, owner: Item) {
   }
 }
 
-// Half of a wide character can't be shown, so one that's partly hidden is left out.
+// Half of a wide character can't be shown, so one that's partly hidden is left blank. Those cells
+// still have an owner, since the cursor finds what it's on through a window of one cell.
 fn Picture.paint_glyph(edit self, glyph: Str, place: Rect, owner: Item) {
   var is_hidden = place.intersection(@window) != place
   place.each_cell(at => if @cells.has(at) { is_hidden = true })
-  if is_hidden { return }
+  if is_hidden { return place.each_cell(at => @paint(at, :blank, owner)) }
   place.each_cell(at => @cells[at] = Cell {
     text: if at.x == place.left { glyph } else { "" },
     owner,

@@ -174,3 +174,28 @@ test "? shows all of the help on a small terminal, and the next key only closes 
   editor.press("d")
   expect editor.canvas().contains("│  A  │")
 }
+
+// Marks, joiners, halves of flags and other characters that change how their neighbors are drawn.
+const odd_characters = "a \n日\u{301}\u{200d}\u{fe0f}❤👍🏽🇳\u{600}\u{d4e}क\u{94d}\u{903}\u{1112}\u{1161}\u{ad}\u{a0}\u{3000}".char_list()
+
+type Typing = List<u8> where it.size <= 12
+
+test "whatever a label has in it, its box is square on the screen and in the text" (
+  typing: Typing,
+) {
+  var editor = Driver("b")
+  editor.state.draft = typing.map(n => "{odd_characters[n % odd_characters.size]}").join("")
+  editor.press("\r")
+  box = editor.state.drawn().boxes.values()[0]
+  text = picture.export(editor.state.laid(), :lines)
+  expect text.lines().all(row => unicode.display_width(row) == box.rect.width())
+  expect box.label.lines.all(line => text.contains(" {line} "))
+  expect editor.canvas() + "\n" == text
+}
+
+test "the cursor finds an arrow by its label, on either half of a wide character" {
+  var editor = Driver("bA\rflllfbB\r\tc\t\r日本\r")
+  (id, rect) = editor.state.laid().labels.into_list()[0]
+  editor.press_at(rect.left + each(1..=4), rect.top, "")
+  expect editor.state.focus == :connector(id)
+}
