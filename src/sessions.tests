@@ -3,63 +3,14 @@
 import unicode
 import ./diagram { BoxId, ConnectorId, Item }
 import ./document
-import ./geometry { Direction, Point, Rect }
+import ./geometry { Point, Rect }
 import ./label { Label }
 import ./layout { Layout }
 import ./picture
 import ./problems { problems_in }
 import ./random_edits { each_edit, each_edit_on }
-import ./reading { Glyphs, exported_glyphs, glyphs_in }
+import ./reading { Glyphs, arrows_read_from, exported_glyphs, glyphs_in }
 import ./sketches { cells_of }
-
-table port_side(glyph: Str) -> Direction? {
-  "┴"  => Direction.up
-  "┬"  => Direction.down
-  "┤"  => Direction.left
-  "├"  => Direction.right
-  else => none
-}
-
-table arrow_heading(glyph: Str) -> Direction? {
-  "▲"  => Direction.up
-  "▼"  => Direction.down
-  "◄"  => Direction.left
-  "►"  => Direction.right
-  else => none
-}
-
-table heading_after(glyph: Str, heading: Direction) -> Direction? {
-  "│" | _               => heading
-  "─" | :left or :right => heading
-  "╭" | :up             => Direction.right
-  "╭" | :left           => Direction.down
-  "╮" | :up             => Direction.left
-  "╮" | :right          => Direction.down
-  "╰" | :down           => Direction.right
-  "╰" | :left           => Direction.up
-  "╯" | :down           => Direction.left
-  "╯" | :right          => Direction.up
-  _   | _               => none
-}
-
-// Follows each line through the text from its junction to its arrowhead, as a reader would.
-fn arrows_read_from(cells: Glyphs, laid: Layout) -> List<(BoxId, BoxId)> {
-  cells.filter_map((start, glyph) => {
-    var heading = try port_side(glyph), at = start.step(heading)
-    while arrow_heading(cells[at]) is none {
-      heading = heading_after(cells[at], heading) else panic("a line is broken")
-      at = at.step(heading)
-    }
-
-    (only_box_at(laid, start), only_box_at(laid, at.step(try arrow_heading(cells[at]))))
-  })
-}
-
-fn only_box_at(laid: Layout, at: Point) -> BoxId {
-  found = laid.drawn.boxes.keys().filter(id => laid.drawn.box(id).rect.has(at))
-  expect found.size == 1
-  found[0]
-}
 
 test "every connection can be read from the text, or else is reported" (seed: u32) {
   set_time_limit(120s)
@@ -74,7 +25,9 @@ test "every connection can be read from the text, or else is reported" (seed: u3
       }
     }
 
-    expect arrows_read_from(exported_glyphs(laid, :lines), laid).sorted() == shown.sorted()
+    for charset in picture.Charset.all {
+      expect arrows_read_from(laid, charset).sorted() == shown.sorted()
+    }
   })
 }
 
@@ -93,6 +46,20 @@ test "no line is in a box or a label, and plain text has + only on a box" (seed:
     typed = Set.of(labeled_places(laid).flat_map(place => glyphs_of(place.words)))
     expect plain.all((_, glyph) => glyph.is_ascii() or typed.has(glyph))
     expect plain.all((at, glyph) => glyph != "+" or boxes.any(rect => rect.has(at)))
+  })
+}
+
+test "plain text has a hop exactly where two lines cross" (seed: u32) {
+  set_time_limit(120s)
+  each_edit(seed, (edit editor, _) => {
+    laid = editor.state.laid()
+    var visits = Map<Point, Int>()
+    for _, line in laid.lines {
+      for at in cells_of(line) { visits.increment(at) }
+    }
+
+    hops = exported_glyphs(laid, :plain).filter((_, glyph) => glyph == ")").keys()
+    expect Set.of(hops) == Set.of(visits.filter((_, count) => count > 1).keys())
   })
 }
 
