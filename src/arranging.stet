@@ -64,7 +64,7 @@ pub fn Diagram.paste(edit self, clip: Diagram, corner: Point) -> List<Item> {
 
   for _, connector in clip.connectors {
     id = @connect(new_boxes[connector.from], new_boxes[connector.to])
-    @connector(id).label = connector.label
+    @connectors[id].label = connector.label
   }
 
   var ungrouped = List<Item>()

@@ -12,7 +12,10 @@ pub type GroupId = distinct Int
 // Something that the user can point at.
 pub type Item = box(BoxId) | connector(ConnectorId) | group(GroupId)
 
-pub data LabeledBox { rect: Rect, label: Label }
+pub type LabeledBox { pub readonly rect: Rect, pub readonly label: Label }
+  // A box has room inside its border, and all of its label fits there.
+  claim @rect.top + 1 < @rect.bottom
+  claim @label.fits(@rect.right - @rect.left - 1, @rect.bottom - @rect.top - 1)
 
 // The width and height that a box needs for its border, its label and a space on each side of that.
 pub fn snug_size(words: Label) -> (Int, Int) {
@@ -33,6 +36,8 @@ pub type Diagram {
   pub readonly parents: Map<Item, GroupId> = Map(),
   next_id: Int = 0,
 }
+  // A name goes in the top edge of its group's outline.
+  claim every _, name in @groups { name.lines.size <= 1 }
 
 pub fn Diagram.new() -> Diagram { Diagram {} }
 
@@ -41,7 +46,7 @@ fn Diagram.take_id(edit self) -> Int {
   @next_id
 }
 
-pub fn Diagram.box(self, id: BoxId) -> edit LabeledBox {
+pub fn Diagram.box(self, id: BoxId) -> read LabeledBox {
   @boxes.get(id) else panic("the id of a box that was deleted is still in use")
 }
 
@@ -52,7 +57,7 @@ pub fn Diagram.add_box(edit self, corner: Point, words: Label) -> BoxId {
   id
 }
 
-pub fn Diagram.connector(self, id: ConnectorId) -> edit Connector {
+pub fn Diagram.connector(self, id: ConnectorId) -> read Connector {
   @connectors.get(id) else panic("the id of a connector that was deleted is still in use")
 }
 
@@ -74,9 +79,9 @@ pub fn Diagram.label_of(self, item: Item) -> Label {
 
 pub fn Diagram.relabel(edit self, item: Item, words: Label) {
   match item {
-    :box(id) => @box(id).relabel(words)
-    :connector(id) => @connector(id).label = words
-    :group(id) => @groups[id] = Label(words.lines.join(" "))
+    :box(id) => @boxes[id].relabel(words)
+    :connector(id) => @connectors[id].label = words
+    :group(id) => @groups[id] = words.on_one_line()
   }
 }
 
@@ -106,7 +111,7 @@ pub fn Diagram.boxes_in(self, items: [Item]) -> Set<BoxId> {
 
 pub fn Diagram.move(edit self, items: [Item], dx: Int, dy: Int) {
   for id in @boxes_in(items) {
-    edit box = @box(id)
+    edit box = @boxes[id]
     box.rect = box.rect.shifted(dx, dy)
   }
 }
@@ -115,7 +120,7 @@ pub fn Diagram.move(edit self, items: [Item], dx: Int, dy: Int) {
 pub fn Diagram.resize(edit self, items: [Item], dx: Int, dy: Int) {
   for item in items {
     :box(id) = item else continue
-    edit box = @box(id)
+    edit box = @boxes[id]
     (min_width, min_height) = snug_size(box.label)
     width = max(box.rect.width() + dx, min_width)
     height = max(box.rect.height() + dy, min_height)

@@ -73,6 +73,12 @@ pub fn Rect.has(self, cell: Point) -> Bool {
   @left <= cell.x <= @right and @top <= cell.y <= @bottom
 }
 
+pub spec fn Rect.has_cells(self) -> Bool { @left <= @right and @top <= @bottom }
+
+pub spec fn Rect.contains(self, other: Rect) -> Bool {
+  @left <= other.left and other.right <= @right and @top <= other.top and other.bottom <= @bottom
+}
+
 pub fn Rect.overlaps(self, other: Rect) -> Bool {
   @left <= other.right and other.left <= @right and @top <= other.bottom and other.top <= @bottom
 }
@@ -88,6 +94,10 @@ pub fn Rect.union(self, other: Rect) -> Rect {
 }
 
 pub fn enclosing(rects: [Rect]) -> Rect? {
+  claim if result is some(whole) {
+    rects.size > 0 and every rect in rects { whole.contains(rect) }
+  }
+
   var whole = try rects.first()
   for rect in rects { whole = whole.union(rect) }
   whole

@@ -28,7 +28,7 @@ pub fn Diagram.group(edit self, items: [Item]) -> GroupId {
   first = members.first() else panic("a group needs a member")
   around = @ancestors(first).filter(group => members.all(item => @ancestors(item).has(group)))
   id = GroupId(@take_id())
-  @groups[id] = Label("")
+  @groups[id] = Label.blank()
   @set_parent(:group(id), around.first())
   for member in members { @set_parent(member, id) }
   @drop_empty_groups()
@@ -72,17 +72,44 @@ fn Diagram.drop_empty_groups(edit self) {
 }
 
 // The border around a group. `title` is the part of its top edge that the name takes.
-pub data Outline { rect: Rect, title: Rect? }
+pub type Outline { pub readonly rect: Rect, pub readonly title: Rect? }
+  claim @rect.left < @rect.right and @rect.top < @rect.bottom
+  claim if @title is some(title) {
+    title.top == title.bottom == @rect.top and @rect.left < title.left <= title.right < @rect.right
+  }
+
+pub spec fn Outline.has_room_for(self, name: Label) -> Bool {
+  if @title is some(title) {
+    name.fits(title.right - title.left + 1, 1)
+  } else {
+    name.lines.size == 0
+  }
+}
 
 // Each group's outline follows its members, and leaves room for a line to pass inside it. Inner
 // groups come first.
 pub fn Diagram.outlines(self) -> Map<GroupId, Outline> {
+  claim every id, name in @groups {
+    result.get(id) is some(outline) and outline.has_room_for(name)
+  }
+
+  claim every id, _ in result { @groups.has(id) }
+
   var contents = Map<GroupId, List<Rect>>(), found = Map<GroupId, Outline>()
   for id, box in @boxes {
+    invariant all_have_cells(contents)
+
     if @parents.get(:box(id)) is some(group) { contents.get_or_insert(group, []).push(box.rect) }
   }
 
-  for id in @groups.keys().sorted_by(id => -@ancestors(:group(id)).size) {
+  inner_first = @groups.keys().sorted_by(id => -@ancestors(:group(id)).size)
+  for done, id in inner_first {
+    invariant all_have_cells(contents)
+    invariant every group in inner_first[..done] { found.has(group) }
+    invariant every group, outline in found {
+      @groups.get(group) is some(name) and outline.has_room_for(name)
+    }
+
     outline = outline_around(enclosing(contents[id]) else panic("a group is empty"), @groups[id])
     found[id] = outline
     if @parents.get(:group(id)) is some(group) {
@@ -93,7 +120,16 @@ pub fn Diagram.outlines(self) -> Map<GroupId, Outline> {
   found
 }
 
+spec fn all_have_cells(contents: Map<GroupId, List<Rect>>) -> Bool {
+  every _, rects in contents {
+    every rect in rects { rect.has_cells() }
+  }
+}
+
 fn outline_around(members: Rect, name: Label) -> Outline {
+  proved require members.has_cells() and name.lines.size <= 1
+  claim result.has_room_for(name)
+
   rect = members.grown(3, 2)
   if name.is_empty() { return Outline { rect, title: none } }
   title = Rect.at(rect.corner().shifted(2, 0), name.width + 2, 1)

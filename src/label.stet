@@ -3,12 +3,28 @@ import unicode
 
 // Every character of `lines` takes up room on a terminal. `width` is that of the widest line.
 pub type Label { pub readonly lines: List<Text>, pub readonly width: Size }
+  claim every line in @lines { unicode.display_width(line) <= @width }
+
+// Whether all of the label can be shown in this much room, with a space on each side.
+pub spec fn Label.fits(self, columns: Int, rows: Int) -> Bool {
+  @width + 2 <= columns and @lines.size <= rows
+}
 
 // Leaves out the blanks around each line and around the whole, and whatever a terminal can't show.
 pub fn Label.new(typed: Str) -> Label {
   tidied = typed.split('\n').map(line => tidy_line(line)).join("\n")
   lines = tidied.trim().lines().map(line => Text(line))
   Label { lines, width: lines.map(line => columns_of(line)).max() else 0 }
+}
+
+pub fn Label.blank() -> Label { Label { lines: [], width: 0 } }
+
+// The same words, with a space in place of each line break.
+pub fn Label.on_one_line(self) -> Label {
+  claim result.lines.size <= 1
+
+  line = tidy_line(@lines.join(" "))
+  Label { lines: if line.is_empty() { [] } else { [line] }, width: columns_of(line) }
 }
 
 fn tidy_line(line: Str) -> Text {
@@ -40,10 +56,16 @@ pub fn Label.text(self) -> Text { @lines.join("\n") }
 expect Label("\n one \r\n\ntwo\tthree\n\n").lines == ["one", "", "two three"]
 expect Label("a\x1b[1mb\u{202e}").lines == ["a[1mb"]
 expect Label(" \u{200b} ").is_empty() and Label(" \u{200d}").is_empty()
+
+expect Label("one\ntwo").on_one_line() == Label("one two")
+  and Label("").on_one_line() == Label.blank()
+
+expect Label("") == Label.blank()
 expect Label("日本\ne\u{301}").width == 4
 
 test "tidying a label again changes nothing" (pieces: List<u8>) {
   alphabet = ["a", " ", "\n", "\t", "\r", "\u{301}", "\u{200b}", "\u{200d}", "日", "👍", "\u{600}"]
   once = Label(pieces.map(piece => alphabet[piece % alphabet.size]).join(""))
   expect Label(once.text()) == once
+  expect Label(once.on_one_line().text()) == once.on_one_line()
 }

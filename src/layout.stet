@@ -13,6 +13,16 @@ pub type Layout {
   // Where the connectors' labels are. One that has no entry here has no room.
   pub readonly labels: Map<ConnectorId, Rect> = Map(),
 }
+  // The outlines are those of the diagram, and each has room for its group's name.
+  claim identical(@outlines, @drawn.outlines())
+
+  // A label's place is large enough for its words.
+  claim every id, rect in @labels {
+    @drawn.connectors.get(id) is some(connector)
+      and connector.label.lines.size > 0
+      and connector.label.fits(rect.right - rect.left + 1, rect.bottom - rect.top + 1)
+  }
+
   // No line runs through a box, the name of a group or a label.
   claim every _, line in @lines {
     every _, box in @drawn.boxes { line.avoids(box.rect) }
