@@ -36,6 +36,19 @@ pub type Diagram {
   pub readonly parents: Map<Item, GroupId> = Map(),
   next_id: Int = 0,
 }
+  // A connector joins two different boxes, and both are there.
+  claim every _, connector in @connectors {
+    connector.from != connector.to and @boxes.has(connector.from) and @boxes.has(connector.to)
+  }
+
+  // No edit but `delete` drops a connection, or joins it to other boxes.
+  claim every id, _ in @connectors { Int(id) <= @next_id }
+  claim every method except [delete] {
+    every id, was in old @connectors {
+      @connectors.get(id) is some(now) and now.from == was.from and now.to == was.to
+    }
+  }
+
   // A name goes in the top edge of its group's outline.
   claim every _, name in @groups { name.lines.size <= 1 }
 
@@ -63,6 +76,7 @@ pub fn Diagram.connector(self, id: ConnectorId) -> read Connector {
 
 pub fn Diagram.connect(edit self, from: BoxId, to: BoxId) -> ConnectorId {
   require from != to and @boxes.has(from) and @boxes.has(to)
+  claim @connectors.get(result) is some(added) and added.from == from and added.to == to
 
   id = ConnectorId(@take_id())
   @connectors[id] = Connector { from, to }
@@ -130,6 +144,13 @@ pub fn Diagram.resize(edit self, items: [Item], dx: Int, dy: Int) {
 
 // A group goes with all that's in it, and a box with its connectors.
 pub fn Diagram.delete(edit self, items: [Item]) {
+  // A connector goes only if it's one of the items, or if one of its boxes goes.
+  claim every id, was in old @connectors {
+    if not items.has(:connector(id)) and @boxes.has(was.from) and @boxes.has(was.to) {
+      @connectors.get(id) == was
+    }
+  }
+
   doomed = @boxes_in(items)
   @connectors.retain((id, connector) => {
     not items.has(:connector(id))
