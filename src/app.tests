@@ -110,7 +110,7 @@ test "r doesn't straighten one arrow across another's only way in" {
 
 const grouped = connected + " \t gpair\r"
 
-fn member_count(editor: Driver) -> Size { editor.state.drawn().parents.size }
+fn member_count(editor: Driver) -> Size { editor.state.drawn().nesting.parents.size }
 
 test "a group moves as one, and a box in it can still move alone" {
   expect corners(Driver(grouped + "JL")) == [(3, 2), (13, 2)]

@@ -57,24 +57,33 @@ pub fn Diagram.paste(edit self, clip: Diagram, corner: Point) -> List<Item> {
     copies.push((:box(id), :box(new_boxes[id])))
   }
 
-  for id, name in clip.groups {
-    @groups[new_groups[id]] = name
-    copies.push((:group(id), :group(new_groups[id])))
-  }
-
   for _, connector in clip.connectors {
     id = @connect(new_boxes[connector.from], new_boxes[connector.to])
     @connectors[id].label = connector.label
   }
 
+  for id, name in clip.groups {
+    invariant every _, each in @groups { each.lines.size <= 1 }
+    invariant every _, group in @nesting.parents { @groups.has(group) }
+    invariant every done, _ in clip.groups {
+      _rest.has(done) or (new_groups.get(done) is some(added) and @groups.has(added))
+    }
+
+    @groups[new_groups[id]] = name
+    copies.push((:group(id), :group(new_groups[id])))
+  }
+
   var ungrouped = List<Item>()
   for (original, added) in copies {
-    if clip.parents.get(original) is some(group) {
-      @parents[added] = new_groups[group]
+    invariant every _, group in @nesting.parents { @groups.has(group) }
+
+    if clip.parent_of(original) is some(group) {
+      @nesting.set_parent(added, new_groups[group])
     } else {
       ungrouped.push(added)
     }
   }
 
+  drop_empty_groups(@boxes, edit @groups, edit @nesting)
   ungrouped
 }

@@ -4,6 +4,7 @@ part grouping, arranging
 
 import ./geometry { Point, Rect, enclosing }
 import ./label { Label }
+import ./nesting { Nesting }
 
 pub type BoxId = distinct Int
 pub type ConnectorId = distinct Int
@@ -30,10 +31,9 @@ pub fn Connector.is_joined_to(self, box: BoxId) -> Bool { @from == box or @to ==
 pub type Diagram {
   pub readonly boxes: Map<BoxId, LabeledBox> = Map(),
   pub readonly connectors: Map<ConnectorId, Connector> = Map(),
-  // The name of each group. Every group has a box in it, at some depth.
+  // The name of each group.
   pub readonly groups: Map<GroupId, Label> = Map(),
-  // The group that a box or a group is directly in. No group is inside itself.
-  pub readonly parents: Map<Item, GroupId> = Map(),
+  pub readonly nesting: Nesting = Nesting.new(),
   next_id: Int = 0,
 }
   // A connector joins two different boxes, and both are there.
@@ -49,8 +49,18 @@ pub type Diagram {
     }
   }
 
+  // No group is empty, and a group and its members are all there.
+  claim every id, _ in @groups { @nesting.has_member(id) }
+  claim every item, group in @nesting.parents {
+    @groups.has(group) and is_shape(item, @boxes, @groups)
+  }
+
   // A name goes in the top edge of its group's outline.
   claim every _, name in @groups { name.lines.size <= 1 }
+
+spec fn is_shape(item: Item, boxes: Map<BoxId, LabeledBox>, groups: Map<GroupId, Label>) -> Bool {
+  (item is :box(box) and boxes.has(box)) or (item is :group(group) and groups.has(group))
+}
 
 pub fn Diagram.new() -> Diagram { Diagram {} }
 
@@ -92,6 +102,8 @@ pub fn Diagram.label_of(self, item: Item) -> Label {
 }
 
 pub fn Diagram.relabel(edit self, item: Item, words: Label) {
+  require @has(item)
+
   match item {
     :box(id) => @boxes[id].relabel(words)
     :connector(id) => @connectors[id].label = words
@@ -159,5 +171,5 @@ pub fn Diagram.delete(edit self, items: [Item]) {
   })
 
   @boxes.retain((id, _) => not doomed.has(id))
-  @drop_empty_groups()
+  drop_empty_groups(@boxes, edit @groups, edit @nesting)
 }

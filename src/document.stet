@@ -88,11 +88,11 @@ fn saved_groups(laid: Layout) -> List<SavedGroup> {
   inner_first = laid.outlines.keys()
   var groups = Map.of(inner_first, id => (id, SavedGroup { name: laid.drawn.groups[id].text() }))
   for position, id in laid.drawn.boxes.keys() {
-    if laid.drawn.parents.get(:box(id)) is some(parent) { groups[parent].boxes.push(position) }
+    if laid.drawn.parent_of(:box(id)) is some(parent) { groups[parent].boxes.push(position) }
   }
 
   for position, id in inner_first {
-    if laid.drawn.parents.get(:group(id)) is some(parent) { groups[parent].groups.push(position) }
+    if laid.drawn.parent_of(:group(id)) is some(parent) { groups[parent].groups.push(position) }
   }
 
   groups.values()
@@ -137,7 +137,7 @@ fn diagram_of(document: Document) -> Diagram {
     members =
       saved.boxes.map(n => Item.box(boxes[n])) + saved.groups.map(n => Item.group(groups[n]))
     if members.is_empty() { fail Invalid { reason: "group {position} is empty" } }
-    if members.any(member => drawn.parents.has(member)) {
+    if members.any(member => drawn.parent_of(member) is not none) {
       fail Invalid { reason: "group {position} holds something that's in another group" }
     }
 

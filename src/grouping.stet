@@ -2,15 +2,10 @@
 part of diagram
 
 // The groups around an item, from the inside out.
-pub fn Diagram.ancestors(self, item: Item) -> List<GroupId> {
-  var found = List<GroupId>(), inner = item
-  while @parents.get(inner) is some(group) {
-    found.push(group)
-    inner = :group(group)
-  }
+pub fn Diagram.ancestors(self, item: Item) -> List<GroupId> { @nesting.ancestors(item) }
 
-  found
-}
+// The group that a box or a group is directly in.
+pub fn Diagram.parent_of(self, item: Item) -> GroupId? { @nesting.parents.get(item) }
 
 fn Diagram.is_inside_any(self, item: Item, chosen: Set<Item>) -> Bool {
   @ancestors(item).any(group => chosen.has(:group(group)))
@@ -29,46 +24,53 @@ pub fn Diagram.group(edit self, items: [Item]) -> GroupId {
   around = @ancestors(first).filter(group => members.all(item => @ancestors(item).has(group)))
   id = GroupId(@take_id())
   @groups[id] = Label.blank()
-  @set_parent(:group(id), around.first())
-  for member in members { @set_parent(member, id) }
-  @drop_empty_groups()
+  @nesting.set_parent(:group(id), around.first())
+  for member in members { @nesting.set_parent(member, id) }
+  drop_empty_groups(@boxes, edit @groups, edit @nesting)
   id
 }
 
 // Removes the group, and leaves its members in the group around it.
 pub fn Diagram.ungroup(edit self, id: GroupId) {
-  around = copy @parents.get(:group(id))
-  for member in @parents.keys() {
-    if @parents.get(member) == id { @set_parent(member, around) }
+  around = @parent_of(:group(id))
+  for member in @nesting.parents.keys() {
+    if @nesting.parents.get(member) == id { @nesting.set_parent(member, around) }
   }
 
-  @drop_empty_groups()
+  drop_empty_groups(@boxes, edit @groups, edit @nesting)
 }
 
 // Puts the items directly in this group, or with none in no group. Returns false and changes
 // nothing if a group would be inside itself.
 pub fn Diagram.regroup(edit self, items: [Item], group: GroupId?) -> Bool {
+  require not (group is some(id) and not @groups.has(id))
+
   if group is some(id) and (items.has(:group(id)) or @is_inside_any(:group(id), Set.of(items))) {
     return false
   }
 
-  for member in @outermost(items) { @set_parent(member, group) }
-  @drop_empty_groups()
+  for member in @outermost(items) { @nesting.set_parent(member, group) }
+  drop_empty_groups(@boxes, edit @groups, edit @nesting)
   true
 }
 
-fn Diagram.set_parent(edit self, item: Item, group: GroupId?) {
-  if group is some(id) { @parents[item] = id } else { _ = @parents.swap_remove(item) }
-}
+// This ends each edit that may have emptied a group. It takes the parts of a diagram, since they
+// don't make a valid one until it's done.
+fn drop_empty_groups(
+  boxes: Map<BoxId, LabeledBox>,
+  edit groups: Map<GroupId, Label>,
+  edit tree: Nesting,
+) {
+  proved require every _, group in tree.parents { groups.has(group) }
+  claim every id, name in groups {
+    identical((old groups).get(id), name) and tree.has_member(id)
+  }
 
-fn Diagram.drop_empty_groups(edit self) {
-  occupied = Set.of(@boxes.keys().flat_map(id => @ancestors(:box(id))))
-  @groups.retain((id, _) => occupied.has(id))
-  @parents = Map.of_pairs(@parents.filter_map((item, group) => if @has(item) {
-    (item, group)
-  } else {
-    none
-  }))
+  claim every item, group in tree.parents { groups.has(group) and is_shape(item, boxes, groups) }
+
+  occupied = tree.keep_only(Set.of(boxes.keys()))
+  prove every id in occupied { groups.has(id) }
+  groups.retain((id, _) => occupied.has(id))
 }
 
 // The border around a group. `title` is the part of its top edge that the name takes.
@@ -99,7 +101,7 @@ pub fn Diagram.outlines(self) -> Map<GroupId, Outline> {
   for id, box in @boxes {
     invariant all_have_cells(contents)
 
-    if @parents.get(:box(id)) is some(group) { contents.get_or_insert(group, []).push(box.rect) }
+    if @parent_of(:box(id)) is some(group) { contents.get_or_insert(group, []).push(box.rect) }
   }
 
   inner_first = @groups.keys().sorted_by(id => -@ancestors(:group(id)).size)
@@ -112,7 +114,7 @@ pub fn Diagram.outlines(self) -> Map<GroupId, Outline> {
 
     outline = outline_around(enclosing(contents[id]) else panic("a group is empty"), @groups[id])
     found[id] = outline
-    if @parents.get(:group(id)) is some(group) {
+    if @parent_of(:group(id)) is some(group) {
       contents.get_or_insert(group, []).push(outline.rect)
     }
   }
