@@ -79,6 +79,14 @@ pub spec fn Rect.contains(self, other: Rect) -> Bool {
   @left <= other.left and other.right <= @right and @top <= other.top and other.bottom <= @bottom
 }
 
+pub spec fn Rect.has_on_border(self, cell: Point) -> Bool {
+  @has(cell) and (cell.x == @left or cell.x == @right or cell.y == @top or cell.y == @bottom)
+}
+
+pub spec fn Rect.has_corner_at(self, cell: Point) -> Bool {
+  (cell.x == @left or cell.x == @right) and (cell.y == @top or cell.y == @bottom)
+}
+
 pub fn Rect.overlaps(self, other: Rect) -> Bool {
   @left <= other.right and other.left <= @right and @top <= other.bottom and other.top <= @bottom
 }

@@ -41,6 +41,11 @@ pub type Layout {
     every other_id, other in @lines { id == other_id or line.never_joins(other) }
   }
 
+  // A line meets a group's outline only by crossing it.
+  claim every _, line in @lines {
+    every _, outline in @outlines { line.never_follows(outline.rect) }
+  }
+
   // Each line leads from its connector's first box to its second.
   claim every id, line in @lines {
     @drawn.connectors.get(id) is some(connector)
@@ -48,12 +53,39 @@ pub type Layout {
       and ends_at(@drawn, connector.to, line.points[line.points.size - 1])
   }
 
-// Whether `cell` is directly above, below or beside the box.
+// Whether `cell` is directly above, below or beside the box, where no other box covers its border.
 spec fn ends_at(drawn: Diagram, id: BoxId, cell: Point) -> Bool {
   box = drawn.boxes.get(id) else return false
   rect = box.rect
-  (rect.left < cell.x < rect.right and (cell.y == rect.top - 1 or cell.y == rect.bottom + 1))
+  is_next_to_side = (rect.left < cell.x < rect.right
+      and (cell.y == rect.top - 1 or cell.y == rect.bottom + 1))
     or (rect.top < cell.y < rect.bottom and (cell.x == rect.left - 1 or cell.x == rect.right + 1))
+  joint = Point {
+    x: max(rect.left, min(cell.x, rect.right)),
+    y: max(rect.top, min(cell.y, rect.bottom)),
+  }
+
+  is_next_to_side
+    and every other_id, other in drawn.boxes { other_id == id or not other.rect.has(joint) }
+}
+
+// Whether the line joins its connector's boxes, with no box or group in its way. This says it by
+// cells, and not by the tests that the code makes, so a test that's too strict can't pass for
+// right.
+pub spec fn is_unobstructed(
+  drawn: Diagram,
+  outlines: Map<GroupId, Outline>,
+  id: ConnectorId,
+  line: Route,
+) -> Bool {
+  drawn.connectors.get(id) is some(connector)
+    and ends_at(drawn, connector.from, line.points[0])
+    and ends_at(drawn, connector.to, line.points[line.points.size - 1])
+    and (every _, box in drawn.boxes { line.avoids(box.rect) })
+    and (every _, outline in outlines { line.never_follows(outline.rect) })
+    and (every _, outline in outlines {
+      if outline.title is some(title) { line.avoids(title) }
+    })
 }
 
 // A layout with no lines yet.
@@ -70,12 +102,13 @@ pub fn Layout.lay_line(edit self, id: ConnectorId, line: Route) -> Bool {
     )
   }
 
-  claim if (old @labels).is_empty() {
-    @labels.is_empty()
-      and result
-        == (is_clear(@drawn, @outlines, id, line)
-          and every other_id, other in old @lines { other_id == id or line.never_joins(other) })
-  }
+  claim if (old @labels).is_empty() { @labels.is_empty() }
+
+  // It refuses a line only if it has to.
+  claim result
+    == (is_unobstructed(@drawn, @outlines, id, line)
+      and (every other_id, rect in old @labels { other_id == id or line.avoids(rect) })
+      and (every other_id, other in old @lines { other_id == id or line.never_joins(other) }))
 
   is_allowed = is_clear(@drawn, @outlines, id, line)
     and @labels.all((other_id, rect) => other_id == id or not line.touches(rect))
@@ -91,13 +124,9 @@ pub fn Layout.lift_line(edit self, id: ConnectorId) {
   _ = @labels.swap_remove(id)
 }
 
-// Whether the line joins its connector's boxes, with no box or group in its way.
-pub fn is_clear(
-  drawn: Diagram,
-  outlines: Map<GroupId, Outline>,
-  id: ConnectorId,
-  line: Route,
-) -> Bool {
+fn is_clear(drawn: Diagram, outlines: Map<GroupId, Outline>, id: ConnectorId, line: Route) -> Bool {
+  claim result == is_unobstructed(drawn, outlines, id, line)
+
   connector = drawn.connectors.get(id) else return false
   is_port(drawn, connector.from, line.start())
     and is_port(drawn, connector.to, line.end())
@@ -136,6 +165,8 @@ pub fn Layout.lacks_label(self, id: ConnectorId) -> Bool {
 
 // Whether a line that ends at `cell` is plainly joined to this box, and to no other.
 pub fn is_port(drawn: Diagram, id: BoxId, cell: Point) -> Bool {
+  claim result == ends_at(drawn, id, cell)
+
   side = drawn.boxes.get(id)?.rect.side_next_to(cell) else return false
   border = cell.step(opposite(side))
   drawn.boxes.all((other_id, other) => other_id == id or not other.rect.has(border))

@@ -34,6 +34,12 @@ pub spec fn Route.never_joins(self, other: Route) -> Bool {
     and (every point in other.points { not @covers(point) })
 }
 
+// The line has no bend or end on the border of `rect`, and goes through none of its corners.
+pub spec fn Route.never_follows(self, rect: Rect) -> Bool {
+  (every point in @points { not rect.has_on_border(point) })
+    and (every cell: Point { not (@covers(cell) and rect.has_corner_at(cell)) })
+}
+
 // Returns none unless the path turns a right angle at each bend, and never meets itself.
 pub fn Route.through(take points: List<Point>) -> Route? {
   first = try points.first()
@@ -63,7 +69,15 @@ pub fn Route.leg(self, i: Size) -> Rect { Rect.spanning(@points[max(i - 1, 0)], 
 
 pub fn Route.touches(self, rect: Rect) -> Bool {
   claim result or @avoids(rect)
+  claim if result and rect.has_cells() { not @avoids(rect) }
   claim if rect.left == rect.right and rect.top == rect.bottom { result == @covers(rect.corner()) }
+
+  // If a leg overlaps `rect`, they share the top left cell of the overlap.
+  prove every i in 0..@points.size {
+    if rect.has_cells() and @leg(i).overlaps(rect) {
+      @covers(@leg(i).intersection(rect).corner()) and rect.has(@leg(i).intersection(rect).corner())
+    }
+  }
 
   @bounds.overlaps(rect) and any i in 0..@points.size { @leg(i).overlaps(rect) }
 }
@@ -80,6 +94,8 @@ pub fn Route.only_crosses(self, other: Route) -> Bool {
 
 // Whether it meets the border of `rect` only by running straight across an edge.
 pub fn Route.only_crosses_border(self, rect: Rect) -> Bool {
+  claim if rect.has_cells() { result == @never_follows(rect) }
+
   if not @bounds.overlaps(rect) { return true }
   rect.edges().all(edge => {
     not @points.any(point => edge.has(point))
@@ -94,6 +110,20 @@ pub proof fn shared_cells_are_crossings(a: Route, i: Size, b: Route, j: Size, ce
 
   claim i > 0 and j > 0
   claim (a.points[i - 1].y == a.points[i].y) != (b.points[j - 1].y == b.points[j].y)
+}
+
+// Where such a line does meet a border, it's vertical at the top or bottom and horizontal at a
+// side.
+pub proof fn borders_are_crossed_squarely(line: Route, i: Size, rect: Rect, cell: Point) {
+  require line.never_follows(rect) and line.leg_covers(i, cell) and rect.has_on_border(cell)
+
+  claim i > 0
+  claim (line.points[i - 1].x == line.points[i].x) == (cell.y == rect.top or cell.y == rect.bottom)
+
+  prove not line.leg_covers(i, Point { x: rect.left, y: cell.y })
+    or not rect.has_corner_at(Point { x: rect.left, y: cell.y })
+  prove not line.leg_covers(i, Point { x: cell.x, y: rect.top })
+    or not rect.has_corner_at(Point { x: cell.x, y: rect.top })
 }
 
 pub fn Route.shifted(self, dx: Int, dy: Int) -> Route {

@@ -2,7 +2,7 @@
 import ./diagram { ConnectorId, Diagram }
 import ./geometry { Direction, Rect }
 import ./label_spots { find_spot }
-import ./layout { Layout, is_clear }
+import ./layout { Layout, is_unobstructed }
 import ./route { Route }
 import ./search { find_line }
 
@@ -29,8 +29,19 @@ pub fn reroute(before: Layout, take drawn: Diagram) -> Layout {
 }
 
 spec fn is_undisturbed(before: Layout, after: Layout, id: ConnectorId, line: Route) -> Bool {
-  end_rects(after.drawn, id) == end_rects(before.drawn, id)
-    and is_clear(after.drawn, after.outlines, id, line)
+  ends_of(after.drawn, id) == ends_of(before.drawn, id)
+    and is_unobstructed(after.drawn, after.outlines, id, line)
+}
+
+// Where a connector's boxes are. The claims don't share `end_rects` with the code.
+spec fn ends_of(drawn: Diagram, id: ConnectorId) -> (Rect, Rect)? {
+  if drawn.connectors.get(id) is some(connector)
+      and drawn.boxes.get(connector.from) is some(from)
+      and drawn.boxes.get(connector.to) is some(to) {
+    (from.rect, to.rect)
+  } else {
+    none
+  }
 }
 
 spec fn is_unlabeled(drawn: Diagram, id: ConnectorId) -> Bool {
