@@ -16,11 +16,16 @@ pub type Layout {
   // The outlines are those of the diagram, and each has room for its group's name.
   claim identical(@outlines, @drawn.outlines())
 
-  // A label's place is large enough for its words.
+  // A label's place is just large enough for its words, and is beside its own line.
   claim every id, rect in @labels {
-    @drawn.connectors.get(id) is some(connector)
-      and connector.label.lines.size > 0
-      and connector.label.fits(rect.right - rect.left + 1, rect.bottom - rect.top + 1)
+    @drawn.connectors.get(id) is some(connector) and is_sized_for(connector.label, rect)
+  }
+  claim every id, rect in @labels { @lines.get(id) is some(line) and line.passes_by(rect) }
+
+  // No box, outline or other label is in that place.
+  claim every _, rect in @labels { is_uncovered(@drawn, @outlines, rect) }
+  claim every id, rect in @labels {
+    every other_id, other in @labels { id == other_id or rect.is_apart_from(other) }
   }
 
   // No line runs through a box, the name of a group or a label.
@@ -88,6 +93,17 @@ pub spec fn is_unobstructed(
     })
 }
 
+spec fn is_sized_for(words: Label, rect: Rect) -> Bool {
+  rect.right - rect.left + 1 == words.width + 2
+    and rect.bottom - rect.top + 1 == words.lines.size > 0
+}
+
+// Whether no box or outline has a cell in `rect`.
+pub spec fn is_uncovered(drawn: Diagram, outlines: Map<GroupId, Outline>, rect: Rect) -> Bool {
+  (every _, box in drawn.boxes { rect.is_apart_from(box.rect) })
+    and (every _, outline in outlines { rect.is_off_border_of(outline.rect) })
+}
+
 // A layout with no lines yet.
 pub fn Layout.new(take drawn: Diagram) -> Layout { Layout { outlines: drawn.outlines(), drawn } }
 
@@ -100,6 +116,10 @@ pub fn Layout.lay_line(edit self, id: ConnectorId, line: Route) -> Bool {
       @lines.get(other),
       if result and other == id { line } else { (old @lines).get(other) },
     )
+  }
+
+  claim every other: ConnectorId {
+    @labels.get(other) == if result and other == id { none } else { (old @labels).get(other) }
   }
 
   claim if (old @labels).is_empty() { @labels.is_empty() }
@@ -142,9 +162,38 @@ pub fn label_rect(words: Label, corner: Point) -> Rect {
   Rect.at(corner, words.width + 2, words.height())
 }
 
+// Whether the connector's label could be in this place.
+pub spec fn Layout.has_room_at(self, id: ConnectorId, rect: Rect) -> Bool {
+  @drawn.connectors.get(id) is some(connector)
+    and is_sized_for(connector.label, rect)
+    and @lines.get(id) is some(line)
+    and line.passes_by(rect)
+    and is_uncovered(@drawn, @outlines, rect)
+    and (every other_id, other in @labels { other_id == id or rect.is_apart_from(other) })
+    and (every _, other in @lines { other.avoids(rect) })
+}
+
 // Puts the connector's label here. Returns false and changes nothing unless the place is empty and
 // next to the connector's line.
 pub fn Layout.pin_label(edit self, id: ConnectorId, corner: Point) -> Bool {
+  claim identical(@drawn, old @drawn)
+    and identical(@outlines, old @outlines)
+    and identical(@lines, old @lines)
+  claim every other: ConnectorId {
+    (result and other == id) or @labels.get(other) == (old @labels).get(other)
+  }
+
+  claim if result {
+    @labels.get(id) is some(rect) and rect.left == corner.x and rect.top == corner.y
+  }
+
+  // It refuses a place only if it has to.
+  claim every rect: Rect {
+    if rect.left == corner.x and rect.top == corner.y and (old self).has_room_at(id, rect) {
+      result and @labels.get(id) == rect
+    }
+  }
+
   connector = @drawn.connectors.get(id) else return false
   line = @lines.get(id) else return false
   rect = label_rect(connector.label, corner)

@@ -13,6 +13,12 @@ pub fn problems_in(laid: Layout) -> List<Problem> {
     laid.lines.has(id) or result.has(:no_way_through(id))
   }
 
+  claim every id, connector in laid.drawn.connectors {
+    if laid.lines.has(id) and connector.label.lines.size > 0 {
+      laid.labels.has(id) or result.has(:no_room_for_label(id))
+    }
+  }
+
   blocked = laid.blocked_connectors().map(id => Problem.no_way_through(id))
   unlabeled = laid.drawn.connectors.keys().filter(id => laid.lacks_label(id))
   blocked + unlabeled.map(id => Problem.no_room_for_label(id)) + overlaps(laid)

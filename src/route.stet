@@ -28,6 +28,15 @@ pub spec fn Route.avoids(self, rect: Rect) -> Bool {
   every cell: Point { not (@covers(cell) and rect.has(cell)) }
 }
 
+// Some cell of the line is in `rect` or next to it.
+pub spec fn Route.passes_by(self, rect: Rect) -> Bool {
+  any cell: Point {
+    @covers(cell)
+      and rect.left - 1 <= cell.x <= rect.right + 1
+      and rect.top - 1 <= cell.y <= rect.bottom + 1
+  }
+}
+
 // Neither line has a bend or an end on the other.
 pub spec fn Route.never_joins(self, other: Route) -> Bool {
   (every point in @points { not other.covers(point) })
