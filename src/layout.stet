@@ -232,6 +232,8 @@ pub fn Layout.rect_of(self, item: Item) -> Rect? {
 
 // Every box and group, with the cells that it takes.
 pub fn Layout.shapes(self) -> List<(Item, Rect)> {
+  claim every shape in result { @rect_of(shape.0) == shape.1 }
+
   groups = @outlines.map((id, outline) => (Item.group(id), outline.rect))
   groups + @drawn.boxes.map((id, box) => (Item.box(id), box.rect))
 }

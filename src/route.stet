@@ -10,6 +10,10 @@ pub type Route { pub readonly points: List<Point>, pub readonly bounds: Rect }
 
 spec fn is_straight(a: Point, b: Point) -> Bool { a.x == b.x or a.y == b.y }
 
+spec fn distance(a: Point, b: Point) -> Int {
+  max(a.x - b.x, b.x - a.x) + max(a.y - b.y, b.y - a.y)
+}
+
 spec fn is_between(a: Int, n: Int, b: Int) -> Bool { a <= n <= b or b <= n <= a }
 
 // Whether the stretch that ends at point `i` runs through this cell.
@@ -141,6 +145,9 @@ pub fn Route.shifted(self, dx: Int, dy: Int) -> Route {
 
 // For comparing lines. Bends count first, and then length.
 pub fn Route.complexity(self) -> (Int, Int) {
+  claim result.0 == @points.size
+  claim result.1 == range_list(1, @points.size).sum(i => distance(@points[i - 1], @points[i]))
+
   var length = 0
   for i in 1..@points.size { length += @leg(i).width() + @leg(i).height() - 2 }
   (@points.size, length)

@@ -1,8 +1,8 @@
 // Brings the lines up to date after an edit, and changes as few of them as it can.
-import ./diagram { ConnectorId, Diagram }
+import ./diagram { ConnectorId, Diagram, Item }
 import ./geometry { Direction, Rect }
 import ./label_spots { find_spot }
-import ./layout { Layout, is_unobstructed }
+import ./layout { Layout, is_uncovered, is_unobstructed }
 import ./route { Route }
 import ./search { find_line }
 
@@ -17,14 +17,39 @@ pub fn reroute(before: Layout, take drawn: Diagram) -> Layout {
     }
   }
 
+  // If its label is undisturbed too, both stay exactly where they were, unless the line is a
+  // detour and a box or a group has left its area.
+  claim every id, line in before.lines {
+    if is_undisturbed(before, result, id, line)
+        and is_label_undisturbed(before, result, id)
+        and not may_straighten(before, result, id, line) {
+      is_in_place(before, result, id)
+    }
+  }
+
   var after = Layout(drawn)
   keep_lines(edit after, before)
-  for id in after.lines.keys() { carry_label(edit after, before, id, 0, 0) }
+  keep_labels(edit after, before)
   carry_lines(edit after, before)
+
+  // The undisturbed lines are all in place by now, and the later passes only straighten them.
+  spec kept = after
+  prove every id, line in before.lines {
+    if is_undisturbed(before, kept, id, line) { identical(kept.lines.get(id), line) }
+  }
+
   vacated = vacated_space(before, after)
   straighten_detours(edit after, vacated)
+  spec straightened = after
   rehouse_labels(edit after, before, vacated)
   complete(edit after)
+
+  // What the last two passes do, taken together. Stating it keeps the proof quick.
+  prove has_same_shapes(kept, after) and keeps_settled(straightened, after)
+  prove every id, line in before.lines {
+    if is_undisturbed(before, after, id, line) { is_undisturbed(before, kept, id, line) }
+  }
+
   after
 }
 
@@ -48,10 +73,51 @@ spec fn is_unlabeled(drawn: Diagram, id: ConnectorId) -> Bool {
   drawn.connectors.get(id) is some(connector) and connector.label.lines.size == 0
 }
 
+// There's no label, or else it has the same words and no box or outline has landed on its place.
+spec fn is_label_undisturbed(before: Layout, after: Layout, id: ConnectorId) -> Bool {
+  is_unlabeled(after.drawn, id)
+    or (after.drawn.connectors.get(id)?.label == before.drawn.connectors.get(id)?.label
+      and before.labels.get(id) is some(rect)
+      and is_uncovered(after.drawn, after.outlines, rect))
+}
+
+// The connector has the same line in both, and any label that it has now is where it was.
+spec fn is_in_place(was: Layout, now: Layout, id: ConnectorId) -> Bool {
+  identical(now.lines.get(id), was.lines.get(id))
+    and (is_unlabeled(now.drawn, id)
+      or (was.labels.has(id) and now.labels.get(id) == was.labels.get(id)))
+}
+
+spec fn may_straighten(before: Layout, after: Layout, id: ConnectorId, line: Route) -> Bool {
+  ends_of(after.drawn, id) is some((from, to))
+    and has_extra_bends(line, from, to)
+    and any item: Item {
+      has_left(before, after, item, line.bounds.union(from).union(to))
+    }
+}
+
+// Whether the box or group was in or next to `area`, and has moved, changed its size or gone.
+spec fn has_left(before: Layout, after: Layout, item: Item, area: Rect) -> Bool {
+  before.rect_of(item) is some(rect)
+    and after.rect_of(item) != rect
+    and rect.left - 1 <= area.right
+    and area.left <= rect.right + 1
+    and rect.top - 1 <= area.bottom
+    and area.top <= rect.bottom + 1
+}
+
+// On an empty canvas, a line is straight if its boxes share a row or a column that isn't a
+// corner's, and otherwise has one bend.
+spec fn has_extra_bends(line: Route, from: Rect, to: Rect) -> Bool {
+  are_facing = max(from.left, to.left) + 1 < min(from.right, to.right)
+    or max(from.top, to.top) + 1 < min(from.bottom, to.bottom)
+  line.points.size - 2 > if are_facing { 0 } else { 1 }
+}
+
 spec fn is_same_or_straightened(drawn: Diagram, id: ConnectorId, was: Route, now: Route) -> Bool {
   now == was
-    or (end_rects(drawn, id) is some((from, to))
-      and is_detour(was, from, to)
+    or (ends_of(drawn, id) is some((from, to))
+      and has_extra_bends(was, from, to)
       and now.complexity() < was.complexity())
 }
 
@@ -63,6 +129,8 @@ fn keep_lines(edit after: Layout, before: Layout) {
   claim every id, line in before.lines {
     if is_undisturbed(before, after, id, line) { identical(after.lines.get(id), line) }
   }
+
+  claim has_only_old_lines(before, after) and after.labels.is_empty()
 
   for id, line in before.lines {
     invariant identical(after.drawn, old after.drawn)
@@ -79,9 +147,39 @@ fn keep_lines(edit after: Layout, before: Layout) {
   }
 }
 
+spec fn has_only_old_lines(before: Layout, after: Layout) -> Bool {
+  every id, line in after.lines { identical(before.lines.get(id), line) }
+}
+
+// The labels of those lines come next, so that no other line can take their places either.
+fn keep_labels(edit after: Layout, before: Layout) {
+  proved require has_only_old_lines(before, after) and after.labels.is_empty()
+  claim has_same_shapes(old after, after) and identical(after.lines, old after.lines)
+  claim every id, _ in after.lines {
+    if is_label_undisturbed(before, after, id) { is_in_place(before, after, id) }
+  }
+
+  ids = after.lines.keys()
+  for done, id in ids {
+    invariant has_same_shapes(old after, after) and identical(after.lines, old after.lines)
+    invariant every kept_id, rect in after.labels { before.labels.get(kept_id) == rect }
+    invariant every done_id in ids[..done] {
+      if is_label_undisturbed(before, after, done_id) and not is_unlabeled(after.drawn, done_id) {
+        after.labels.has(done_id)
+      }
+    }
+
+    prove if is_label_undisturbed(before, after, id) and not is_unlabeled(after.drawn, id) {
+      before.labels.get(id) is some(rect) and after.has_room_at(id, rect)
+    }
+
+    carry_label(edit after, before, id, 0, 0)
+  }
+}
+
 // A line whose boxes have moved together goes with them, if there's room.
 fn carry_lines(edit after: Layout, before: Layout) {
-  claim keeps_lines(old after, after)
+  claim only_adds(old after, after)
 
   for id, line in before.lines {
     if after.lines.has(id) { continue }
@@ -96,8 +194,10 @@ spec fn has_same_shapes(a: Layout, b: Layout) -> Bool {
   identical(a.drawn, b.drawn) and identical(a.outlines, b.outlines)
 }
 
-spec fn keeps_lines(was: Layout, now: Layout) -> Bool {
-  has_same_shapes(was, now) and every id, line in was.lines { identical(now.lines.get(id), line) }
+spec fn only_adds(was: Layout, now: Layout) -> Bool {
+  has_same_shapes(was, now)
+    and (every id, line in was.lines { identical(now.lines.get(id), line) })
+    and (every id, rect in was.labels { now.labels.get(id) == rect })
 }
 
 // Leaves the label where it was on its line, if that's still allowed.
@@ -127,8 +227,16 @@ fn shared_move(before: Diagram, after: Diagram, id: ConnectorId) -> (Int, Int)? 
 // Where there was a box or an edge of a group and no longer is, with the cells next to it,
 // which lines avoid too.
 fn vacated_space(before: Layout, after: Layout) -> List<Rect> {
+  claim every space in result {
+    any item: Item { was_left_by(before, after, item, space, 1) }
+  }
+
   var vacated = List<Rect>()
   for (item, rect) in before.shapes() {
+    invariant every space in vacated {
+      any left: Item { was_left_by(before, after, left, space, 0) }
+    }
+
     now = after.rect_of(item)
     if now == rect { continue }
     if item is :box(_) {
@@ -143,6 +251,15 @@ fn vacated_space(before: Layout, after: Layout) -> List<Rect> {
   vacated.map(rect => rect.grown(1, 1))
 }
 
+spec fn was_left_by(before: Layout, after: Layout, item: Item, space: Rect, margin: Int) -> Bool {
+  before.rect_of(item) is some(rect)
+    and after.rect_of(item) != rect
+    and rect.left - margin <= space.left
+    and space.right <= rect.right + margin
+    and rect.top - margin <= space.top
+    and space.bottom <= rect.bottom + margin
+}
+
 fn is_on_border(cells: Rect, rect: Rect) -> Bool {
   rect.edges().any(edge => edge.union(cells) == edge)
 }
@@ -154,6 +271,12 @@ fn straighten_detours(edit after: Layout, vacated: [Rect]) {
   claim has_same_shapes(old after, after)
   claim every id, was in (old after).lines {
     after.lines.get(id) is some(now) and is_same_or_straightened(after.drawn, id, was, now)
+  }
+
+  claim every id, was in (old after).lines {
+    is_detour_near(after.drawn, id, was, vacated)
+      or (identical(after.lines.get(id), was)
+        and after.labels.get(id) == (old after).labels.get(id))
   }
 
   for id, line in copy after.lines {
@@ -171,8 +294,16 @@ fn straighten_detours(edit after: Layout, vacated: [Rect]) {
   }
 }
 
+spec fn is_detour_near(drawn: Diagram, id: ConnectorId, line: Route, vacated: [Rect]) -> Bool {
+  ends_of(drawn, id) is some((from, to))
+    and has_extra_bends(line, from, to)
+    and any space in vacated { space.overlaps(line.bounds.union(from).union(to)) }
+}
+
 // Whether the line has more bends than it would on an empty canvas.
 fn is_detour(line: Route, from: Rect, to: Rect) -> Bool {
+  claim result == has_extra_bends(line, from, to)
+
   shared = from.grown(-1, -1).intersection(to.grown(-1, -1))
   could_be_straight = shared.width() > 0 or shared.height() > 0
   line.points.size > if could_be_straight { 2 } else { 3 }
@@ -181,10 +312,10 @@ fn is_detour(line: Route, from: Rect, to: Rect) -> Bool {
 // Finds a place for each label that's new, has lost its place or may have gained some room. Only if
 // there's none on its line does the line change.
 fn rehouse_labels(edit after: Layout, before: Layout, vacated: [Rect]) {
-  claim keeps_unlabeled_lines(old after, after)
+  claim keeps_settled(old after, after)
 
   for id in after.drawn.connectors.keys() {
-    invariant keeps_unlabeled_lines(old after, after)
+    invariant keeps_settled(old after, after)
 
     if not after.lacks_label(id) { continue }
     (from, to) = end_rects(after.drawn, id) else panic("a connector has lost a box")
@@ -199,16 +330,17 @@ fn rehouse_labels(edit after: Layout, before: Layout, vacated: [Rect]) {
   }
 }
 
-spec fn keeps_unlabeled_lines(was: Layout, now: Layout) -> Bool {
-  has_same_shapes(was, now) and every id, line in was.lines {
-    if is_unlabeled(was.drawn, id) { identical(now.lines.get(id), line) }
+// A connector is settled if it has a line, and a place for any label.
+spec fn keeps_settled(was: Layout, now: Layout) -> Bool {
+  has_same_shapes(was, now) and every id, _ in was.lines {
+    if is_unlabeled(was.drawn, id) or was.labels.has(id) { is_in_place(was, now, id) }
   }
 }
 
 // Tries again for each line and label that's missing. This comes last and only adds things, so
 // whatever is still missing afterward really has no room.
 fn complete(edit after: Layout) {
-  claim keeps_lines(old after, after)
+  claim only_adds(old after, after)
 
   for id in after.drawn.connectors.keys() {
     if after.lines.has(id) {
@@ -236,6 +368,10 @@ fn lay_found(edit after: Layout, id: ConnectorId, line: Route) {
   claim has_same_shapes(old after, after)
   claim every other: ConnectorId {
     identical(after.lines.get(other), if other == id { line } else { (old after).lines.get(other) })
+  }
+
+  claim every other: ConnectorId {
+    other == id or after.labels.get(other) == (old after).labels.get(other)
   }
 
   if not after.lay_line(id, line) { panic("the search found a line that breaks a rule") }
