@@ -83,10 +83,9 @@ pub spec fn Rect.is_apart_from(self, other: Rect) -> Bool {
   @right < other.left or other.right < @left or @bottom < other.top or other.bottom < @top
 }
 
-// Whether it's wholly outside `other`, or wholly inside its border.
-pub spec fn Rect.is_off_border_of(self, other: Rect) -> Bool {
-  @is_apart_from(other)
-    or (other.left < @left and @right < other.right and other.top < @top and @bottom < other.bottom)
+// Whether `other` is wholly inside its border.
+pub spec fn Rect.surrounds(self, other: Rect) -> Bool {
+  @left < other.left and other.right < @right and @top < other.top and other.bottom < @bottom
 }
 
 pub spec fn Rect.has_on_border(self, cell: Point) -> Bool {

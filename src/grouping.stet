@@ -96,15 +96,27 @@ pub fn Diagram.outlines(self) -> Map<GroupId, Outline> {
   }
 
   claim every id, _ in result { @groups.has(id) }
+  claim every id, box in @boxes {
+    if @parent_of(:box(id)) is some(group) { is_inside(box.rect, result, group) }
+  }
+
+  claim every id, inner in result {
+    if @parent_of(:group(id)) is some(group) { is_inside(inner.rect, result, group) }
+  }
 
   var contents = Map<GroupId, List<Rect>>(), found = Map<GroupId, Outline>()
   for id, box in @boxes {
     invariant all_have_cells(contents)
+    invariant every done, member in @boxes {
+      if not _rest.has(done) and @parent_of(:box(done)) is some(group) {
+        is_listed(member.rect, contents, group)
+      }
+    }
 
     if @parent_of(:box(id)) is some(group) { contents.get_or_insert(group, []).push(box.rect) }
   }
 
-  inner_first = @groups.keys().sorted_by(id => -@ancestors(:group(id)).size)
+  inner_first = @nesting.inner_first(@groups.keys())
   for done, id in inner_first {
     invariant all_have_cells(contents)
     invariant every group in inner_first[..done] { found.has(group) }
@@ -112,6 +124,22 @@ pub fn Diagram.outlines(self) -> Map<GroupId, Outline> {
       @groups.get(group) is some(name) and outline.has_room_for(name)
     }
 
+    invariant every group, _ in found { inner_first[..done].has(group) }
+    invariant every member, box in @boxes {
+      if @parent_of(:box(member)) is some(group) { is_listed(box.rect, contents, group) }
+    }
+
+    invariant every member, inner in found {
+      if @parent_of(:group(member)) is some(group) { is_listed(inner.rect, contents, group) }
+    }
+
+    invariant every group, rects in contents {
+      if found.has(group) {
+        every rect in rects { is_inside(rect, found, group) }
+      }
+    }
+
+    prove if @parent_of(:group(id)) is some(group) { group != id and not found.has(group) }
     outline = outline_around(enclosing(contents[id]) else panic("a group is empty"), @groups[id])
     found[id] = outline
     if @parent_of(:group(id)) is some(group) {
@@ -122,6 +150,15 @@ pub fn Diagram.outlines(self) -> Map<GroupId, Outline> {
   found
 }
 
+// Whether `rect` is within the group's outline, and doesn't touch it.
+spec fn is_inside(rect: Rect, outlines: Map<GroupId, Outline>, group: GroupId) -> Bool {
+  outlines.get(group) is some(outline) and outline.rect.surrounds(rect)
+}
+
+spec fn is_listed(rect: Rect, contents: Map<GroupId, List<Rect>>, group: GroupId) -> Bool {
+  contents.get(group) is some(rects) and rects.has(rect)
+}
+
 spec fn all_have_cells(contents: Map<GroupId, List<Rect>>) -> Bool {
   every _, rects in contents {
     every rect in rects { rect.has_cells() }
@@ -130,7 +167,7 @@ spec fn all_have_cells(contents: Map<GroupId, List<Rect>>) -> Bool {
 
 fn outline_around(members: Rect, name: Label) -> Outline {
   proved require members.has_cells() and name.lines.size <= 1
-  claim result.has_room_for(name)
+  claim result.has_room_for(name) and result.rect.surrounds(members)
 
   rect = members.grown(3, 2)
   if name.is_empty() { return Outline { rect, title: none } }

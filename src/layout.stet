@@ -15,6 +15,9 @@ pub type Layout {
 }
   // The outlines are those of the diagram, and each has room for its group's name.
   claim identical(@outlines, @drawn.outlines())
+  claim every id, name in @drawn.groups {
+    @outlines.get(id) is some(outline) and outline.has_room_for(name)
+  }
 
   // A label's place is just large enough for its words, and is beside its own line.
   claim every id, rect in @labels {
@@ -101,7 +104,9 @@ spec fn is_sized_for(words: Label, rect: Rect) -> Bool {
 // Whether no box or outline has a cell in `rect`.
 pub spec fn is_uncovered(drawn: Diagram, outlines: Map<GroupId, Outline>, rect: Rect) -> Bool {
   (every _, box in drawn.boxes { rect.is_apart_from(box.rect) })
-    and (every _, outline in outlines { rect.is_off_border_of(outline.rect) })
+    and (every _, outline in outlines {
+      rect.is_apart_from(outline.rect) or outline.rect.surrounds(rect)
+    })
 }
 
 // A layout with no lines yet.

@@ -49,6 +49,65 @@ pub fn Nesting.ancestors(self, item: Item) -> List<GroupId> {
   found
 }
 
+// Whether exactly `count` groups are around the item.
+pub spec fn Nesting.has_depth(self, item: Item, count: Int) -> Bool {
+  parent = @parents.get(item) else return count == 0
+  count > 0 and @has_depth(:group(parent), count - 1)
+}
+
+pub fn Nesting.depth(self, item: Item) -> Size {
+  claim @has_depth(item, result)
+
+  var count: Size = 0, inner = item
+  while @parents.get(inner) is some(group) {
+    invariant every total: Size {
+      if @has_depth(inner, total - count) { @has_depth(item, total) }
+    }
+
+    count += 1
+    inner = :group(group)
+  }
+
+  prove @has_depth(inner, 0)
+  count
+}
+
+pub proof fn depth_is_unique(tree: Nesting, item: Item, a: Int, b: Int) {
+  require tree.has_depth(item, a) and tree.has_depth(item, b)
+  claim a == b
+
+  decreases max(a, 0)
+
+  if tree.parents.get(item) is some(parent) { depth_is_unique(tree, :group(parent), a - 1, b - 1) }
+}
+
+// Puts these groups in an order where each comes before the group that it's in.
+pub fn Nesting.inner_first(self, groups: [GroupId]) -> List<GroupId> {
+  claim every id: GroupId { result.has(id) == groups.has(id) }
+  claim every j in 0..result.size {
+    every i in 0..=j { @parents.get(:group(result[j])) != result[i] }
+  }
+
+  var ranked = List<(GroupId, Size)>()
+  for done, id in groups {
+    invariant ranked.size == done and every i in 0..done { ranked[i].0 == groups[i] }
+    invariant every entry in ranked { @has_depth(:group(entry.0), entry.1) }
+
+    ranked.push((id, @depth(:group(id))))
+  }
+
+  ranked.sort_by(entry => -entry.1)
+  prove every j in 0..ranked.size {
+    every i in 0..=j { @parents.get(:group(ranked[j].0)) != ranked[i].0 }
+  } by {
+    if @parents.get(:group(ranked[j].0)) == ranked[i].0 {
+      depth_is_unique(self, :group(ranked[i].0), ranked[i].1, ranked[j].1 - 1)
+    }
+  }
+
+  ranked.map(entry => entry.0)
+}
+
 // Puts the item directly in this group, or with none in no group. A caller has to rule out that the
 // group is the item or is inside it.
 pub fn Nesting.set_parent(edit self, item: Item, group: GroupId?) {
