@@ -24,17 +24,41 @@ pub fn open(path: Path) -> (Files, Layout) {
 }
 
 fn read_if_present(path: Path) -> List<u8>? {
+  claim if succeeds {
+    if result is some(contents) {
+      any io.read(from, _) returned found { from == path and found == contents }
+    } else {
+      io.read(path, _) failed io.Error { reason: :missing, .. }
+    }
+  }
+
   io.read(path) catch io.Error { reason: :missing, .. } { return none }
 }
 
 // Whether writing to `path` would destroy something other than `known`.
 fn would_overwrite(path: Path, known: Frozen<List<u8>>?) -> Bool {
+  claim if succeeds and not result {
+    any read_if_present(from) returned found {
+      from == path and (found is none or (known is some(ours) and found == ours.value))
+    }
+  }
+
   contents = read_if_present(path) else return false
   not (known is some(ours) and ours.value == contents)
 }
 
 // Does what the last key asked for, if anything. Returns true if the editor should now quit.
 pub fn Files.serve(edit self, edit state: App) -> Bool {
+  // It quits after a request to save only if the save went through.
+  claim if result {
+    (old state.request) is some((:quit, _)) or io.save returned _
+  }
+
+  // Only the user can waive the check for someone else's work.
+  claim before io.save(_, _, _) {
+    (old state.request) is some((_, true)) or would_overwrite returned false
+  }
+
   (request, may_overwrite) = state.request.take() else return false
   match request {
     :save | :save_and_quit => {
@@ -54,6 +78,13 @@ pub fn Files.serve(edit self, edit state: App) -> Bool {
 }
 
 fn Files.save(edit self, edit state: App, request: Request, may_overwrite: Bool) -> Bool {
+  claim before io.save(target, _, _) {
+    target == old @path
+      and (may_overwrite or any would_overwrite(checked, known) returned found {
+        checked == target and known == old @known and not found
+      })
+  }
+
   if not may_overwrite and would_overwrite(@path, @known) {
     state.confirm(:overwriting(request))
     return false
@@ -67,6 +98,16 @@ fn Files.save(edit self, edit state: App, request: Request, may_overwrite: Bool)
 }
 
 fn Files.export(edit self, edit state: App, name: Str, charset: Charset, may_overwrite: Bool) {
+  claim before io.save(target, _, _) {
+    any io.is_same_file(a, b) returned is_same { a == target and b == old @path and not is_same }
+  }
+
+  claim before io.save(target, _, _) {
+    may_overwrite or any would_overwrite(checked, known) returned found {
+      checked == target and known == (old @exported).get(name) and not found
+    }
+  }
+
   here: Path = "."
   path = here.inside(name.trim_prefix("./"))
     else return state.say("Not exported: name a file in or below the working folder.")

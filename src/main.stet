@@ -24,6 +24,9 @@ data Options {
 
 Options is cli.Cli { file as "FILE" }
 
+// Only saving and exporting can replace a file, and their claims say when they may.
+claim never uses files except [files.read, Files.save, Files.export, io.save_new]
+
 // How long the program has to finish after a signal such as SIGTERM.
 const time_to_stop = 5s
 

@@ -113,6 +113,23 @@ test "an export overwrites another file only if the user agrees" {
   expect run_with(["x\ryq"]) == 0 and Fs.files["plan.txt"] == line_box
 }
 
+test "a file that this session wrote isn't replaced unasked once someone else has changed it" {
+  (request, name) = each((app.Request.save, "plan.json"), (:export("plan.txt", :lines), "plan.txt"))
+  (disk, opened) = files.open("plan.json")
+  var editor = Editor { state: App.new(opened, "plan.json"), disk }
+  editor.state.add_box()
+  for _ in 0..2 {
+    editor.state.submit(request)
+    _ = editor.disk.serve(edit editor.state)
+    expect editor.state.mode is :browsing and Fs.files.has(name)
+  }
+
+  Fs.files[name] = copy "theirs".bytes
+  editor.state.submit(request)
+  _ = editor.disk.serve(edit editor.state)
+  expect editor.state.mode == :confirming(:overwriting(request)) and Fs.files[name] == "theirs"
+}
+
 test "an export never replaces the diagram, nor leaves the working folder" {
   name = each("plan.json", "./plan.json", "../plan.txt", "/plan.txt", "", "no/such/folder")
   expect run_with(["bA\rs", "x\x15{name}\r", "qn"]) == 0 and has_shown("Not exported")
