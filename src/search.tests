@@ -1,4 +1,5 @@
 import random
+import ./random_edits { random_changes }
 import ./sketches { nth_connector, points_at, sketch }
 
 fn found_points(corners: [(Int, Int)]) -> List<Point>? {
@@ -30,10 +31,19 @@ test "boxes that are very far apart are no trouble" {
 // Walks cell by cell, and asks nothing of the grid.
 fn has_way_through(laid: Layout, id: ConnectorId) -> Bool {
   connector = laid.drawn.connector(id)
-  area = (laid.extent() else return false).grown(1, 1)
+  area = (laid.extent() else return false).grown(2, 1)
   var taken = Set<(Point, Bool)>()
-  for _, box in laid.drawn.boxes {
-    box.rect.each_cell(at => taken.extend([(at, true), (at, false)]))
+  boxes = laid.drawn.boxes.map((_, box) => box.rect)
+  for solid in boxes
+      + laid.labels.values()
+      + laid.outlines.filter_map((_, outline) => outline.title) {
+    solid.each_cell(at => taken.extend([(at, true), (at, false)]))
+  }
+
+  for _, outline in laid.outlines {
+    for edge in outline.rect.edges() {
+      edge.each_cell(at => _ = taken.add((at, edge.height() == 1)))
+    }
   }
 
   for _, line in laid.lines {
@@ -73,5 +83,14 @@ test "a line is found exactly when a plain walk gets through, and it's allowed" 
     found = find_line(laid, id)
     expect (found is not none) == has_way_through(laid, id)
     if found is some(line) { expect laid.lay_line(id, line) }
+  }
+}
+
+test "among groups and labels too, an arrow lacks a line only if a plain walk can't get through" (
+  seed: u32,
+) {
+  set_time_limit(120s)
+  for change in random_changes(seed) {
+    expect change.after.blocked_connectors().all(id => not has_way_through(change.after, id))
   }
 }

@@ -1,6 +1,6 @@
 // Lines and labels stay put unless a key gives them one of the reasons that NOTES.md lists. This
 // goes cell by cell, and asks the layout and the router nothing about what's in the way.
-import ./diagram { ConnectorId }
+import ./diagram { ConnectorId, Item }
 import ./geometry { Point, Rect }
 import ./layout { Layout }
 import ./random_edits { Change, random_changes }
@@ -147,5 +147,22 @@ test "r changes only lines and labels, and never leaves more of them out" (seed:
     (before, after) = (change.before, change.after)
     expect after.drawn == before.drawn
     expect (after.lines.size, after.labels.size) >= (before.lines.size, before.labels.size)
+  }
+}
+
+test "only d takes away a box or a connection, and only what it's aimed at" (seed: u32) {
+  set_time_limit(120s)
+  for change in random_changes(seed) {
+    (before, after) = (change.before.drawn, change.after.drawn)
+    deleted = if change.key == 'd' { change.targets } else { [] }
+    for id, _ in before.boxes {
+      holders = [Item.box(id)] + before.ancestors(:box(id)).map(group => Item.group(group))
+      expect after.boxes.has(id) != holders.any(item => deleted.has(item))
+    }
+
+    for id, connector in before.connectors {
+      has_boxes = after.boxes.has(connector.from) and after.boxes.has(connector.to)
+      expect after.connectors.has(id) == (has_boxes and not deleted.has(:connector(id)))
+    }
   }
 }
