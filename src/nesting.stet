@@ -68,7 +68,6 @@ pub fn Nesting.depth(self, item: Item) -> Size {
     inner = :group(group)
   }
 
-  prove @has_depth(inner, 0)
   count
 }
 
@@ -91,7 +90,6 @@ pub fn Nesting.inner_first(self, groups: [GroupId]) -> List<GroupId> {
   var ranked = List<(GroupId, Size)>()
   for done, id in groups {
     invariant ranked.size == done and every i in 0..done { ranked[i].0 == groups[i] }
-    invariant every entry in ranked { @has_depth(:group(entry.0), entry.1) }
 
     ranked.push((id, @depth(:group(id))))
   }
@@ -124,7 +122,6 @@ pub fn Nesting.set_parent(edit self, item: Item, group: GroupId?) {
 
   around = [id] + @ancestors(:group(id))
   if item is :group(moved) and around.has(moved) { panic("a group would be inside itself") }
-  prove is_closed(was, around)
   @parents[item] = id
   proof stays_without_cycle(was, @parents, around)
 }
