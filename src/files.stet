@@ -54,7 +54,7 @@ pub fn Files.serve(edit self, edit state: App) -> Bool {
     (old state.request) is some((:quit, _)) or io.save returned _
   }
 
-  // Only the user can waive the check for someone else's work.
+  // It writes without looking first only if the request says that the user has agreed.
   claim before io.save(_, _, _) {
     (old state.request) is some((_, true)) or would_overwrite returned false
   }

@@ -50,12 +50,12 @@ pub fn Nesting.ancestors(self, item: Item) -> List<GroupId> {
 }
 
 // Whether exactly `count` groups are around the item.
-pub spec fn Nesting.has_depth(self, item: Item, count: Int) -> Bool {
+spec fn Nesting.has_depth(self, item: Item, count: Int) -> Bool {
   parent = @parents.get(item) else return count == 0
   count > 0 and @has_depth(:group(parent), count - 1)
 }
 
-pub fn Nesting.depth(self, item: Item) -> Size {
+fn Nesting.depth(self, item: Item) -> Size {
   claim @has_depth(item, result)
 
   var count: Size = 0, inner = item
@@ -71,7 +71,7 @@ pub fn Nesting.depth(self, item: Item) -> Size {
   count
 }
 
-pub proof fn depth_is_unique(tree: Nesting, item: Item, a: Int, b: Int) {
+proof fn depth_is_unique(tree: Nesting, item: Item, a: Int, b: Int) {
   require tree.has_depth(item, a) and tree.has_depth(item, b)
   claim a == b
 
@@ -145,7 +145,7 @@ pub fn Nesting.keep_only(edit self, boxes: Set<BoxId>) -> Set<GroupId> {
   occupied
 }
 
-pub fn is_among(item: Item, boxes: Set<BoxId>, groups: Set<GroupId>) -> Bool {
+fn is_among(item: Item, boxes: Set<BoxId>, groups: Set<GroupId>) -> Bool {
   (item is :box(box) and boxes.has(box)) or (item is :group(group) and groups.has(group))
 }
 
