@@ -100,3 +100,11 @@ test "a group that's dragged across a line leaves it straight again" {
   for _ in 0..20 { laid = moved(laid, [2], 0, 1) }
   expect laid.lines == start.lines
 }
+
+test "a label that was pushed aside stays there, and goes along with its boxes" {
+  start = labeled(routed([(0, 0), (40, 0), (20, -3)], [(0, 1)]), 0, "label")
+  pushed = moved(start, [2], 0, 1)
+  freed = moved(pushed, [2], 0, -9)
+  expect freed.labels == pushed.labels
+  expect moved(freed, [0, 1], 3, 1).labels.values() == [pushed.labels.values()[0].shifted(3, 1)]
+}
