@@ -15,11 +15,14 @@
 5. The exported text is laid out exactly as the canvas is.
 6. Undo brings back exactly what was there, lines included.
 7. A saved diagram opens exactly as it was, and no work is overwritten or dropped without asking.
+8. Every label and name is shown whole, or else the editor warns.
+9. No group is empty or inside itself, and no connector names a box that's gone.
 
 ## Other rules
 - A line has a reason to change if one of its boxes moved or was resized, something landed on it, its
-  label needs room, or something left and opened a simpler way through that very space. If both of its
-  boxes move together, it moves with them.
+  label needs room, something left and opened a simpler way through that very space, or `r` was aimed
+  at it. If both of its boxes move together, it moves with them. A label stays with a line that stays,
+  unless its words change or something lands on it.
 - Lines that are already there keep their places, so a later arrow is the one that has no way through.
 - `r` changes nothing if the new lines would leave more arrows with no way through, or as many and
   more labels with no room.
