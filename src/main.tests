@@ -56,6 +56,10 @@ test "quitting with changes asks first, by q or by Ctrl-C" {
     and labels_in("plan.json") == ["A!"]
 }
 
+test "Ctrl-C asks before it drops a label that's still being typed" {
+  expect run_with(["bA\rs", "e more", "\x03", "y"]) == 0 and labels_in("plan.json") == ["A more"]
+}
+
 test "undoing back to what was saved leaves nothing to ask about" {
   expect run_with(["bA\rLsLuq"]) == 0
 }
