@@ -4,6 +4,7 @@ import sockets { FakeSignals }
 import system { FakeDisk, FakeEnv, FakeLog, FakeStdin, FakeStdout }
 import unix { FakeTerminal }
 import extra/tui
+import ./driver { Driver }
 
 with Env = FakeEnv { vars: Map(), arguments: ["plan.json"] },
   Fs, Disk, FileInfo, FileControl = FakeDisk.new(),
@@ -91,6 +92,49 @@ test "after a signal, the terminal is put back and unsaved changes go to a new f
   expect Terminal.mode is :normal and Signals.exit_signal == signal
   expect labels_in("boxes-rescued-2.json") == ["A"]
     and Fs.files["boxes-rescued-1.json"] == "earlier"
+}
+
+table Step     | keys: Str {
+  add_box      | "fllfb"
+  connect      | "c\t\r"
+  group        | "g"
+  start_label  | "e"
+  start_export | "x"
+  type_digits  | "12"
+  enter        | "\r"
+  escape       | "\x1b"
+  nudge        | "J"
+  save         | "s"
+}
+
+type Steps = List<Step> where it.size <= 12
+type Interruption = ctrl_c | ctrl_c_after_going_back | signal | end_of_input
+
+// The saved form of all that these keys put on the screen, including a label that's half typed.
+fn work_done_by(bursts: [Str]) -> Text {
+  var editor = Driver("")
+  for keys in bursts { editor.press(keys) }
+  if editor.state.mode is :typing(:label_for(_)) { editor.press("\r") }
+  document.encode(editor.state.laid())
+}
+
+test "whenever the editor is interrupted, all of the work ends up in a file" (
+  steps: Steps,
+  interruption: Interruption,
+) {
+  bursts = ["bA\rs"] + steps.map(step => step.keys)
+  work = work_done_by(bursts)
+  var ending = List<Str>()
+  match interruption {
+    :ctrl_c => ending = ["\x03", "y"]
+    :ctrl_c_after_going_back => ending = ["\x03", "\x1b", "\x03", "y"]
+    :signal => Signals.after(1m, :hup)
+    :end_of_input => Stdin.stays_open = false
+  }
+
+  _ = run_with(bursts + ending)
+  kept = Fs.files.get("boxes-rescued-1.json") else Fs.files["plan.json"]
+  expect kept.utf8_lossy() == work
 }
 
 test "a file that isn't a diagram is left alone" {
