@@ -44,5 +44,6 @@
   that's drawn or inside a box.
 - `--print` writes its warnings to standard error, and still exits with 0.
 - If a signal ends the editor, unsaved changes go to a new boxes-rescued-N.json in the working folder.
+- Ctrl-C or a signal enters a label that's being typed, so it's asked about or rescued with the rest.
 - The canvas ends a million cells from the origin in each direction. An edit or a file that goes past
   that is refused.

@@ -417,6 +417,11 @@ pub fn App.answer(edit self, question: Question) {
   @gesture = none
 }
 
+// A label that's half typed is work too. This puts it in the diagram, so that it can be saved.
+pub fn App.keep_draft(edit self) {
+  if @mode is :typing(question) and question is :label_for(_) { @answer(question) }
+}
+
 fn App.relabel(edit self, item: Item, words: Label) {
   var edited = copy @drawn()
   edited.relabel(item, words)

@@ -58,7 +58,9 @@ table alignment_of(key: Key) -> Alignment? {
 // Returns false if the event is left for term_ui, as Ctrl-Z and typing are.
 pub fn handle(edit state: App, event: Event) -> Bool {
   :key(key, mods) = event else return false
-  if event is :key(:char('c'), :ctrl) and state.has_unsaved_changes() {
+  if event is :key(:char('c'), :ctrl) {
+    state.keep_draft()
+    if not state.has_unsaved_changes() { return false }
     state.quit()
     return true
   }

@@ -49,16 +49,17 @@ fn run_on_screen(edit editor: Editor) -> ui.Ending {
 
 fn edit_on_screen(edit editor: Editor) -> u8 {
   ending = run_on_screen(edit editor) catch e {
-    rescue_changes(editor.state)
+    rescue_changes(edit editor.state)
     return io.report(1, "boxes: can't use the terminal: {e}")
   }
 
   if ending is :quit { return 0 }
-  rescue_changes(editor.state)
+  rescue_changes(edit editor.state)
   130  // as a shell reports Ctrl-C
 }
 
-fn rescue_changes(state: App) {
+fn rescue_changes(edit state: App) {
+  state.keep_draft()
   if not state.has_unsaved_changes() { return }
   name = files.rescue(state.laid()) catch e {
     Log.line("boxes: can't keep the unsaved changes, so they're printed instead: {e}")
