@@ -86,6 +86,13 @@ test "n reaches an arrow that has no line" {
   expect editor.state.drawn().connectors.is_empty() and editor.state.drawn().boxes.size == 2
 }
 
+test "c starts from the box that Tab chose, though another covers its middle" {
+  var editor = Driver("bA\rllbB\rfjjjfbC\r\t")
+  expect editor.screen().contains(`On "A"`)
+  editor.press("c\t\t\r\rn")
+  expect editor.screen().contains(`On the arrow from "A" to "C"`)
+}
+
 test "r takes a better way that has opened, and can be undone" {
   var editor = Driver(connected + "\tc\t\r\rnd")
   bent = editor.canvas()
