@@ -1,9 +1,11 @@
 // Long sessions of random keys, with every rule in NOTES.md checked after each edit. The checks go
 // by cells and by the exported text, and not by the geometry that the editor uses.
 import unicode
+import ./app { App }
 import ./diagram { BoxId, ConnectorId, Item }
 import ./document
 import ./geometry { Point, Rect }
+import ./keys
 import ./label { Label }
 import ./layout { Layout }
 import ./picture
@@ -221,5 +223,36 @@ test "a saved diagram opens exactly as it was" (seed: u32) {
     opened = document.decode(saved)
     expect document.encode(opened) == saved
     expect picture.export(opened, :lines) == picture.export(editor.state.laid(), :lines)
+  })
+}
+
+// The editor's state after these keys.
+fn after_keys(take state: App, typed: Str) -> App {
+  for key in typed.chars { _ = keys.handle(edit state, :key(:char(key), :plain)) }
+  state
+}
+
+test "every key acts on the box that Tab chose, whatever covers it" (seed: u32) {
+  set_time_limit(120s)
+  each_edit(seed, (edit editor, _) => {
+    editor.press("\t")
+    state = editor.state
+    some(:box(id)) = state.focus else return
+    box = state.drawn().box(id).rect
+    expect after_keys(state, "c").mode == :connecting(id)
+    expect after_keys(state, "e").mode == :typing(:label_for(:box(id)))
+    expect after_keys(state, " ").marks == [:box(id)]
+    expect after_keys(state, "L").drawn().box(id).rect == box.shifted(1, 0)
+    expect after_keys(state, ">").drawn().box(id).rect.width() == box.width() + 1
+    expect after_keys(state, "g").drawn().parent_of(:box(id)) != state.drawn().parent_of(:box(id))
+    expect not after_keys(state, "d").drawn().boxes.has(id)
+
+    // n goes round all of its arrows, and then starts again.
+    arrows =
+      state.drawn().connectors.filter((_, arrow) => arrow.from == id or arrow.to == id).keys()
+    for turn, arrow in arrows + arrows {
+      touring = after_keys(state, "n".repeat(turn + 1))
+      expect touring.focus == :connector(arrow) and after_keys(touring, "c").mode == :connecting(id)
+    }
   })
 }
