@@ -48,6 +48,8 @@ pub type App {
   pub readonly cursor: Point = Point { x: 2, y: 1 },
   // The item that commands act on. It's the one that the cursor last landed on.
   pub readonly focus: Item? = none,
+  // The box whose arrows the focus is going round, if that's how it came to be on an arrow.
+  toured_box: BoxId? = none,
   // If there are any of these, commands act on them instead. The first to be marked comes first.
   pub readonly marks: List<Item> = [],
   // The cell of the canvas that's at the top left of the screen.
@@ -116,6 +118,7 @@ fn App.settle_selection(edit self) {
   }
 
   @focus = @item_at_cursor()
+  @toured_box = none
 }
 
 fn landing_point(item: Item, rect: Rect) -> Point {
@@ -159,7 +162,15 @@ fn App.focus_at_cursor(edit self) { @focus_on(@item_at_cursor()) }
 
 fn App.focus_on(edit self, item: Item?) {
   @focus = item
+  @toured_box = none
   @gesture = none
+}
+
+// The box that the cursor is on. If it got there by Tab or a nudge, another may be drawn over it.
+fn App.current_box(self) -> BoxId? {
+  if @focus is some(:box(id)) { return id }
+  if @focus is some(:connector(_)) and @toured_box is some(id) { return id }
+  if @item_at_cursor() is some(:box(id)) { id } else { none }
 }
 
 // Jumps to the next box or group in reading order, or with a `step` of -1 to the one before.
@@ -177,14 +188,14 @@ pub fn App.jump(edit self, step: Int) {
 
 // Goes round the connectors of the box under the cursor. This reaches those that have no line too.
 pub fn App.focus_next_connector(edit self) {
-  some(:box(box)) =
-    @item_at_cursor() else return @say("Put the cursor on a box to go through its arrows.")
+  box = @current_box() else return @say("Put the cursor on a box to go through its arrows.")
   stops = @drawn().connectors.filter_map((id, connector) => {
     if connector.is_joined_to(box) { Item.connector(id) } else { none }
   })
 
   if stops.is_empty() { return @say("This box has no arrows. Press c to add one.") }
   @focus_on(stops[next_position(stops.find_where(stop => stop == @focus), 1, stops.size)])
+  @toured_box = box
 }
 
 // Goes round a list of `count` items, starting from either end.
@@ -350,8 +361,7 @@ pub fn App.regroup(edit self) {
 }
 
 pub fn App.start_connecting(edit self) {
-  some(:box(from)) =
-    @item_at_cursor() else return @say("Put the cursor on the box that the arrow starts from.")
+  from = @current_box() else return @say("Put the cursor on the box that the arrow starts from.")
   @mode = :connecting(from)
 }
 
