@@ -138,6 +138,20 @@ test "a line loops out if its label doesn't fit between the boxes" {
     """
 }
 
+test "a label hangs past the end of a short line if that's the only room" {
+  editor = Driver("bA\rlllllllllljbB\r \t g\r\tc\t\rsends mail\r")
+  expect editor.canvas() == """
+    ╭╌╌╌╌╌╌╌╌╌╌╌╌╌╌╌╌╌╌╌╌╌╮
+    ╎                     ╎
+    ╎  ┌─────┐ sends mail ╎
+    ╎  │  A  ├─╮ ┌─────┐  ╎
+    ╎  └─────┘ ╰►│  B  │  ╎
+    ╎            └─────┘  ╎
+    ╎                     ╎
+    ╰╌╌╌╌╌╌╌╌╌╌╌╌╌╌╌╌╌╌╌╌╌╯
+    """
+}
+
 test "groups nest, and a line crosses their outlines but not their names" {
   var editor = Driver("jjjjjllllllbA\rg" + "inner part\r" + "gall\r")
   editor.press_at(36, 6, "bB\rc\t\r\r")
