@@ -1,3 +1,4 @@
+import random
 import ./diagram { Item }
 import ./label { Label }
 import ./sketches { nth_box, nth_connector, sketch }
@@ -107,4 +108,43 @@ test "a label that was pushed aside stays there, and goes along with its boxes" 
   freed = moved(pushed, [2], 0, -9)
   expect freed.labels == pushed.labels
   expect moved(freed, [0, 1], 3, 1).labels.values() == [pushed.labels.values()[0].shifted(3, 1)]
+}
+
+// Offers the layout every cell near the line. It's proved to refuse a place only if it has to.
+fn has_place_for_label(take laid: Layout, id: ConnectorId) -> Bool {
+  words = laid.drawn.connector(id).label
+  area = laid.lines[id].bounds.grown(words.width + 3, words.height() + 1)
+  area.each_cell(corner => _ = laid.pin_label(id, corner))
+  laid.labels.has(id)
+}
+
+fn arrows_lacking_labels(laid: Layout) -> List<ConnectorId> {
+  laid.drawn.connectors.keys().filter(id => laid.lacks_label(id))
+}
+
+// Boxes, some in groups, that are so close together that long labels often have no room.
+fn crowded(edit rng: random.Rng) -> Layout {
+  count = 4 + rng.below(5)
+  corners = List.filled_by(count, _ => (rng.below(40), rng.below(14)))
+  arrows = List.filled_by(5, _ => (rng.below(count), rng.below(count)))
+  var drawn = sketch(corners, arrows.filter(((from, to)) => from != to))
+  for n in 0..rng.below(3) {
+    _ = drawn.group([:box(nth_box(drawn, 2 * n)), :box(nth_box(drawn, 2 * n + 1))])
+  }
+
+  for id in drawn.connectors.keys() {
+    row = "x".repeat(4 + rng.below(14)) + "\n"
+    drawn.relabel(:connector(id), Label(row.repeat(1 + rng.below(4))))
+  }
+
+  reroute(Layout(Diagram.new()), drawn)
+}
+
+test "a label is left out only if there's no place for it beside its line" (seed: u32) {
+  set_time_limit(120s)
+  var rng = random.new(seed)
+  for _ in 0..40 {
+    laid = crowded(edit rng)
+    expect not arrows_lacking_labels(laid).any(id => has_place_for_label(laid, id))
+  }
 }
