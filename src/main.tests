@@ -129,7 +129,11 @@ test "whenever the editor is interrupted, all of the work ends up in a file" (
     :ctrl_c => ending = ["\x03", "y"]
     :ctrl_c_after_going_back => ending = ["\x03", "\x1b", "\x03", "y"]
     :signal => Signals.after(1m, :hup)
-    :end_of_input => Stdin.stays_open = false
+    :end_of_input => {
+      // Ctrl-L only redraws. It lets a last Esc count as a key, which takes a moment to tell.
+      ending = ["\x0c"]
+      Stdin.stays_open = false
+    }
   }
 
   _ = run_with(bursts + ending)
