@@ -128,6 +128,13 @@ test "G ungroups, and a group with its name is one step" {
   expect Driver(grouped + each("G", "u")).canvas() == Driver(connected).canvas()
 }
 
+test "a label that had no room inside a group comes back when the group goes" {
+  var editor = Driver(grouped + "\tnesends mail\r")
+  expect editor.screen().contains("No room for the label")
+  editor.press("\tG")
+  expect editor.state.drawn().groups.is_empty() and editor.canvas().contains("sends mail")
+}
+
 test "a new box joins the group that it's in, and i moves boxes in and out" {
   var editor = Driver(grouped)
   editor.press_at(2, 4, "bC\r")
