@@ -1,5 +1,7 @@
 import random
+import ./app { App }
 import ./diagram { Item }
+import ./driver { Driver }
 import ./label { Label }
 import ./sketches { nth_box, nth_connector, sketch }
 
@@ -146,5 +148,35 @@ test "a label is left out only if there's no place for it beside its line" (seed
   for _ in 0..40 {
     laid = crowded(edit rng)
     expect not arrows_lacking_labels(laid).any(id => has_place_for_label(laid, id))
+  }
+}
+
+// Whether the label would have a place if its line were found again, by a loop or otherwise, within
+// the ten cells around its boxes that NOTES.md gives.
+fn could_make_room(laid: Layout, id: ConnectorId) -> Bool {
+  connector = laid.drawn.connector(id)
+  nearby =
+    laid.drawn.box(connector.from).rect.union(laid.drawn.box(connector.to).rect).grown(10, 10)
+  lines = [find_line(laid, id)] + Direction.all.map(side => find_line(laid, id, only_side: side))
+  lines.any(found => {
+    line = found else return false
+    var tried = copy laid
+    nearby.union(line.bounds) == nearby
+      and tried.lay_line(id, line)
+      and has_place_for_label(tried, id)
+  })
+}
+
+test "a label comes back as soon as there's room, whatever made the room" (seed: u32) {
+  set_time_limit(120s)
+  var rng = random.new(seed), editor = Driver("", (40, 6))
+  edits = ["d", "nd", "nne\x15\r", "G", "r", "nr", "H", "J", "K", "L", "fHf", "fJf", "fKf", "fLf"]
+  for _ in 0..4 {
+    editor.state = App.new(crowded(edit rng), "")
+    for _ in 0..8 {
+      editor.press("\t".repeat(rng.below(4)) + edits[rng.below(edits.size)])
+      laid = editor.state.laid()
+      expect not arrows_lacking_labels(laid).any(id => could_make_room(laid, id))
+    }
   }
 }
