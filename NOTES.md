@@ -29,6 +29,7 @@
 - A line may cross a group's outline at a right angle, but doesn't run along it.
 - An arrow joins two different boxes, and never at a corner.
 - An arrow's label is beside its line. If it doesn't fit there, the line may loop out to make room.
+  That's tried again whenever there may be new room for a loop within ten cells of its boxes.
 - A box is never smaller than its label. One that was snug stays snug when its label changes.
 - Labels lose control and invisible characters, and blanks at the ends of their lines. A plain export
   leaves the other characters of a label as they were typed. A group's name is one line.

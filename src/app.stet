@@ -5,7 +5,7 @@ import ./history { History }
 import ./label { Label }
 import ./layout { Layout }
 import ./picture { Charset, Picture }
-import ./router { reroute }
+import ./router { find_again, reroute }
 
 // What the next key is for.
 pub type Mode =
@@ -378,14 +378,13 @@ pub fn App.finish_connecting(edit self, from: BoxId) {
 pub fn App.redo_lines(edit self) {
   targets = @targets()
   boxes = @drawn().boxes_in(targets)
-  var bare = copy @laid()
-  for id, connector in @drawn().connectors {
+  chosen = @drawn().connectors.filter_map((id, connector) => {
     is_target = targets.has(:connector(id)) or boxes.has(connector.from) or boxes.has(connector.to)
-    if is_target or targets.is_empty() { bare.lift_line(id) }
-  }
+    if is_target or targets.is_empty() { id } else { none }
+  })
 
   // Lines are found one at a time, so an early one can take a later one's only way through.
-  next = reroute(bare, @drawn())
+  next = find_again(@laid(), chosen)
   if next == @laid() or shows_less(next, @laid()) { return @say("No better lines were found.") }
   @record(next, none)
 }

@@ -26,7 +26,7 @@ pub fn find_spot(laid: Layout, id: ConnectorId, line: Route) -> Point? {
 }
 
 // The cells that a label beside something in `area` could take or be next to.
-fn reach(area: Rect, words: Label) -> Rect { area.grown(words.width + 3, words.height() + 1) }
+pub fn reach(area: Rect, words: Label) -> Rect { area.grown(words.width + 3, words.height() + 1) }
 
 fn best_of(spots: [Spot], line: Route, obstacles: [Obstacle]) -> Point? {
   var best: Spot? = none

@@ -1,10 +1,10 @@
 // Brings the lines up to date after an edit, and changes as few of them as it can.
 import ./diagram { ConnectorId, Diagram, Item }
 import ./geometry { Direction, Rect }
-import ./label_spots { find_spot }
+import ./label_spots { find_spot, reach }
 import ./layout { Layout, is_uncovered, is_unobstructed }
 import ./route { Route }
-import ./search { find_line }
+import ./search { find_line, first_area }
 
 pub fn reroute(before: Layout, take drawn: Diagram) -> Layout {
   // No connection is dropped, whether or not it gets a line.
@@ -38,11 +38,11 @@ pub fn reroute(before: Layout, take drawn: Diagram) -> Layout {
     if is_undisturbed(before, kept, id, line) { identical(kept.lines.get(id), line) }
   }
 
-  vacated = vacated_space(before, after)
-  straighten_detours(edit after, vacated)
+  straighten_detours(edit after, vacated_space(before, after))
   spec straightened = after
-  rehouse_labels(edit after, before, vacated)
   complete(edit after)
+  prove keeps_settled(straightened, after)
+  make_room_for_labels(edit after, before)
 
   // What the last two passes do, taken together. Stating it keeps the proof quick.
   prove has_same_shapes(kept, after) and keeps_settled(straightened, after)
@@ -50,6 +50,17 @@ pub fn reroute(before: Layout, take drawn: Diagram) -> Layout {
     if is_undisturbed(before, after, id, line) { is_undisturbed(before, kept, id, line) }
   }
 
+  after
+}
+
+// Finds these connectors' lines afresh.
+pub fn find_again(before: Layout, ids: [ConnectorId]) -> Layout {
+  var bare = copy before
+  for id in ids { bare.lift_line(id) }
+  var after = reroute(bare, before.drawn)
+
+  // That didn't know where the old lines were, and a label may be able to use the room.
+  make_room_for_labels(edit after, before)
   after
 }
 
@@ -309,25 +320,40 @@ fn is_detour(line: Route, from: Rect, to: Rect) -> Bool {
   line.points.size > if could_be_straight { 2 } else { 3 }
 }
 
-// Finds a place for each label that's new, has lost its place or may have gained some room. Only if
-// there's none on its line does the line change.
-fn rehouse_labels(edit after: Layout, before: Layout, vacated: [Rect]) {
+// Changes the line of a label that has no place, if another line has one. That's slow to find out,
+// so a label that had no place before is only tried again if something near it has changed.
+fn make_room_for_labels(edit after: Layout, before: Layout) {
   claim keeps_settled(old after, after)
 
-  for id in after.drawn.connectors.keys() {
+  hopeful = after.drawn.connectors.keys().filter(id => {
+    after.lacks_label(id) and not is_still_crowded(before, after, id)
+  })
+
+  if hopeful.is_empty() { return }
+  tried = copy after
+  for id in hopeful {
     invariant keeps_settled(old after, after)
 
-    if not after.lacks_label(id) { continue }
-    (from, to) = end_rects(after.drawn, id) else panic("a connector has lost a box")
-    has_new_room = vacated.any(rect => rect.overlaps(from.union(to)))
-    if not (has_new_room or before.labels.has(id) or is_relabeled(before, after, id)) { continue }
-    place_label(edit after, id)
     if after.lacks_label(id)
         and propose(after, id) is some(line)
         and has_room_for_label(after, id, line) {
       lay_found(edit after, id, line)
     }
   }
+
+  // The lines that moved have left room too. Each round adds a label, so the rounds come to an end.
+  if after.labels.size > tried.labels.size {
+    complete(edit after)
+    make_room_for_labels(edit after, tried)
+  }
+}
+
+// Whether the same label had no place before, among the same things.
+fn is_still_crowded(before: Layout, after: Layout, id: ConnectorId) -> Bool {
+  area = reach(first_area(after, id), after.drawn.connector(id).label)
+  before.lacks_label(id)
+    and not is_relabeled(before, after, id)
+    and Set.of(before.obstacles(id, area)) == Set.of(after.obstacles(id, area))
 }
 
 // A connector is settled if it has a line, and a place for any label.
@@ -337,15 +363,23 @@ spec fn keeps_settled(was: Layout, now: Layout) -> Bool {
   }
 }
 
-// Tries again for each line and label that's missing. This comes last and only adds things, so
-// whatever is still missing afterward really has no room.
+// Tries again for each label and line that's missing. It only adds things, so whatever is still
+// missing afterward really has no room. Labels go first, since a line that has to move for its
+// label is more of a change than a new line that goes round one.
 fn complete(edit after: Layout) {
   claim only_adds(old after, after)
 
-  for id in after.drawn.connectors.keys() {
-    if after.lines.has(id) {
-      place_label(edit after, id)
-    } else if propose(after, id) is some(line) {
+  ids = after.drawn.connectors.keys()
+  for id in ids {
+    invariant only_adds(old after, after)
+
+    place_label(edit after, id)
+  }
+
+  for id in ids {
+    invariant only_adds(old after, after)
+
+    if not after.lines.has(id) and propose(after, id) is some(line) {
       lay_found(edit after, id, line)
     }
   }

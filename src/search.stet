@@ -16,6 +16,12 @@ const bend_at_arrowhead_cost = 24
 // How far beyond the two boxes the first search looks.
 const first_margin = 10
 
+pub fn first_area(laid: Layout, id: ConnectorId) -> Rect {
+  connector = laid.drawn.connector(id)
+  boxes = laid.drawn.box(connector.from).rect.union(laid.drawn.box(connector.to).rect)
+  boxes.grown(first_margin, first_margin)
+}
+
 // A search that fails is `enclosed` if it never reached the edge of its area, so that a larger area
 // wouldn't help.
 type Outcome = found(Route) | enclosed | reached_edge

@@ -177,6 +177,7 @@ fn had_reason_to_change(before: Layout, after: Layout, id: ConnectorId) -> Bool 
     return true
   }
 
+  if before.lacks_label(id) and after.labels.has(id) { return true }
   line = before.lines[id]
   area = line.bounds
     .union(before.drawn.box(connector.from).rect)
@@ -186,7 +187,7 @@ fn had_reason_to_change(before: Layout, after: Layout, id: ConnectorId) -> Bool 
     now = after.rect_of(item) else panic("a move deletes nothing")
     is_hit = cells_of(line).any(at => now.grown(1, 1).has(at))
       or (before.labels.get(id) is some(label) and label.overlaps(now))
-    has_gained = was.grown(1, 1).overlaps(area) and (is_simpler or before.lacks_label(id))
+    has_gained = was.grown(1, 1).overlaps(area) and is_simpler
     now != was and (is_hit or has_gained)
   })
 }
