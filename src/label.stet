@@ -60,6 +60,7 @@ expect Label(" \u{200b} ").is_empty() and Label(" \u{200d}").is_empty()
 expect Label("one\ntwo").on_one_line() == Label("one two")
   and Label("").on_one_line() == Label.blank()
 
+expect Label("\u{600}١٢ \u{6dd}7").lines == ["١٢ 7"]
 expect Label("") == Label.blank()
 expect Label("日本\ne\u{301}").width == 4
 
