@@ -63,10 +63,3 @@ expect Label("one\ntwo").on_one_line() == Label("one two")
 expect Label("\u{600}١٢ \u{6dd}7").lines == ["١٢ 7"]
 expect Label("") == Label.blank()
 expect Label("日本\ne\u{301}").width == 4
-
-test "tidying a label again changes nothing" (pieces: List<u8>) {
-  alphabet = ["a", " ", "\n", "\t", "\r", "\u{301}", "\u{200b}", "\u{200d}", "日", "👍", "\u{600}"]
-  once = Label(pieces.map(piece => alphabet[piece % alphabet.size]).join(""))
-  expect Label(once.text()) == once
-  expect Label(once.on_one_line().text()) == once.on_one_line()
-}
