@@ -40,8 +40,12 @@ fn tidy_line(line: Str) -> Text {
   // A mark with nothing to sit on would attach itself to the cell next to the label.
   var visible = ""
   for glyph in unicode.graphemes(safe) {
-    (base, _) = glyph.decode_char(0) else panic("a grapheme isn't empty")
-    if base == ' ' { visible.push(' ') } else if unicode.char_width(base) > 0 { visible.add(glyph) }
+    var has_base = false
+    for char in glyph.chars {
+      takes_room = unicode.char_width(char) > 0
+      if takes_room { has_base = char != ' ' }
+      if takes_room or has_base { visible.push_char(char) }
+    }
   }
 
   visible.trim()
