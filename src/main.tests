@@ -188,6 +188,12 @@ test "an export never replaces the diagram, nor leaves the working folder" {
   expect Fs.files.size == 1 and labels_in("plan.json") == ["A"]
 }
 
+test "an export doesn't take the diagram's name before the first save" {
+  name = each("plan.json", "./plan.json")
+  expect run_with(["bA\r", "x\x15{name}\r", "qn"]) == 0 and Fs.files.is_empty()
+  expect has_shown("that file is the diagram itself")
+}
+
 test "--print writes the text, and says what it couldn't show" {
   boxes = `"boxes":[{"x":0,"y":0,"label":"A"},{"x":0,"y":0,"label":"A"}]`
   Fs.files["plan.json"] = concat(["\{", boxes, `,"connectors":[{"from":0,"to":1}]}`])
