@@ -103,6 +103,10 @@ fn Files.export(edit self, edit state: App, name: Str, charset: Charset, may_ove
   }
 
   claim before io.save(target, _, _) {
+    any io.is_within(a, b) returned is_same { a == target and b == old @path and not is_same }
+  }
+
+  claim before io.save(target, _, _) {
     may_overwrite or any would_overwrite(checked, known) returned found {
       checked == target and known == (old @exported).get(name) and not found
     }
@@ -111,7 +115,9 @@ fn Files.export(edit self, edit state: App, name: Str, charset: Charset, may_ove
   here: Path = "."
   path = here.inside(name.trim_prefix("./"))
     else return state.say("Not exported: name a file in or below the working folder.")
-  if io.is_same_file(path, @path) {
+
+  // Until the diagram is first saved there's no file to compare, but only its name.
+  if io.is_same_file(path, @path) or io.is_within(path, @path) {
     return state.say("Not exported: that file is the diagram itself.")
   }
 
