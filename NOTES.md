@@ -5,6 +5,11 @@
   the editor warns for as long as one hides part of another.
 - Do other connectors count as being in the way? They do: a line may cross another at a right angle,
   but never shares a stretch or a corner with it. So a very crowded box can have "no way through".
+- Should lines keep a gap between their bends? They don't, so in plain characters two bends side by
+  side can look like one line that forks, as in `---'.---`. They never share a cell, and only one
+  reading leaves no loose end. A gap would cost some detours, and more arrows with no way through.
+- Should a group's outline grow to make room for an arrow's label? It doesn't, so grouping two boxes
+  that are close together can leave their arrow's label out, with a warning, until they're moved apart.
 
 ## Rules that must always hold
 1. A connector never runs through a box or a label.
