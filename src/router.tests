@@ -1,6 +1,7 @@
 import random
 import ./app { App }
 import ./diagram { Item }
+import ./document
 import ./driver { Driver }
 import ./label { Label }
 import ./sketches { nth_box, nth_connector, sketch }
@@ -178,5 +179,14 @@ test "a label comes back as soon as there's room, whatever made the room" (seed:
       laid = editor.state.laid()
       expect not arrows_lacking_labels(laid).any(id => could_make_room(laid, id))
     }
+  }
+}
+
+test "a diagram with labels that have no room opens exactly as it was saved" (seed: u32) {
+  set_time_limit(120s)
+  var rng = random.new(seed)
+  for _ in 0..8 {
+    saved = document.encode(crowded(edit rng))
+    expect document.encode(document.decode(saved)) == saved
   }
 }
