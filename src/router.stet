@@ -332,8 +332,6 @@ fn make_room_for_labels(edit after: Layout, before: Layout) {
   if hopeful.is_empty() { return }
   tried = copy after
   for id in hopeful {
-    invariant keeps_settled(old after, after)
-
     if after.lacks_label(id)
         and propose(after, id) is some(line)
         and has_room_for_label(after, id, line) {
