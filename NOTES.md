@@ -1,15 +1,9 @@
 # Notes
 
 ## Open questions
-- May boxes overlap? SPEC.md doesn't say. They may, so that one box can be nudged past another, and
-  the editor warns for as long as one hides part of another.
-- Do other connectors count as being in the way? They do: a line may cross another at a right angle,
-  but never shares a stretch or a corner with it. So a very crowded box can have "no way through".
 - Should lines keep a gap between their bends? They don't, so in plain characters two bends side by
   side can look like one line that forks, as in `---'.---`. They never share a cell, and only one
   reading leaves no loose end. A gap would cost some detours, and more arrows with no way through.
-- Should a group's outline grow to make room for an arrow's label? It doesn't, so grouping two boxes
-  that are close together can leave their arrow's label out, with a warning, until they're moved apart.
 
 ## Rules that must always hold
 1. A connector never runs through a box or a label.
@@ -28,6 +22,10 @@
   label needs room, something left and opened a simpler way through that very space, or `r` was aimed
   at it. If both of its boxes move together, it moves with them. A label stays with a line that stays,
   unless its words change or something lands on it.
+- Boxes may overlap, so that one can be nudged past another. The editor warns for as long as one hides
+  part of another.
+- Other lines count as being in the way: a line may cross another at a right angle, but never shares a
+  stretch or a corner with it. So a very crowded box can have "no way through".
 - Lines that are already there keep their places, so a later arrow is the one that has no way through.
 - `r` changes nothing if the new lines would leave more arrows with no way through, or as many and
   more labels with no room.
@@ -40,6 +38,8 @@
   leaves the other characters of a label as they were typed. A group's name is one line.
 - A group's outline follows its members. A box that's added or pasted inside the outline joins the
   group. One that's only nudged into it doesn't, and is reported as an overlap.
+- A group's outline doesn't grow for an arrow's label. So grouping two boxes that are close together
+  can leave their arrow's label out, with a warning, until they're moved apart.
 - Deleting a group deletes what's in it, deleting a box deletes its arrows, and a group goes with its
   last member.
 - A copy includes the arrows between the copied boxes, and their lines are found afresh.
