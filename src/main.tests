@@ -5,6 +5,7 @@ import system { FakeDisk, FakeEnv, FakeLog, FakeStdin, FakeStdout }
 import unix { FakeTerminal }
 import extra/tui
 import ./driver { Driver }
+import ./sketches { saved_fork }
 
 with Env = FakeEnv { vars: Map(), arguments: ["plan.json"] },
   Fs, Disk, FileInfo, FileControl = FakeDisk.new(),
@@ -200,6 +201,32 @@ test "--print writes the text, and says what it couldn't show" {
   Env.arguments = ["plan.json", "--print", "--plain"]
   expect main() == 0 and Stdout.out == plain_box
   expect Log.lines.any(line => line.contains("No way through"))
+}
+
+test "--print shows a saved fork as it was, and warns of it once" {
+  Fs.files["plan.json"] = copy saved_fork.bytes
+  Env.arguments = ["plan.json", "--print", "--plain"]
+  expect main() == 0
+  expect Stdout.out.utf8_lossy() == """
+              +-----+
+              |  B  |
+              +-----+
+                 ^
+                 |
+    +-----+      |         +-----+
+    |  A  +------'.--------+  C  |
+    +-----+       |        +-----+
+       ^          |
+       '----------'
+               +-----+
+               |  D  |
+               +-----+
+
+    """
+  expect Log.lines.size == 1
+  expect ["look joined", `from "A" to "B"`, `from "C" to "A"`].all(
+    words => Log.lines[0].contains(words)
+  )
 }
 
 test "--print of a missing file fails" {

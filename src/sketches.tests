@@ -33,3 +33,19 @@ pub fn cells_of(line: Route) -> List<Point> {
 
   cells
 }
+
+// A file in which the line from A to B turns at 13,6, and the one from C to A at 14,6.
+pub const saved_fork = """
+  \{
+    "boxes": [
+      \{"x":0,"y":5,"label":"A"},
+      \{"x":10,"y":0,"label":"B"},
+      \{"x":23,"y":5,"label":"C"},
+      \{"x":11,"y":10,"label":"D"}
+    ],
+    "connectors": [
+      \{"from":0,"to":1,"line":[[7,6],[13,6],[13,3]]},
+      \{"from":2,"to":0,"line":[[22,6],[14,6],[14,9],[3,9],[3,8]]}
+    ]
+  }
+  """
