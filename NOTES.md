@@ -1,9 +1,7 @@
 # Notes
 
 ## Open questions
-- Should lines keep a gap between their bends? They don't, so in plain characters two bends side by
-  side can look like one line that forks, as in `---'.---`. They never share a cell, and only one
-  reading leaves no loose end. A gap would cost some detours, and more arrows with no way through.
+None.
 
 ## Rules that must always hold
 1. A connector never runs through a box or a label.
@@ -16,6 +14,7 @@
 7. A saved diagram opens exactly as it was, and no work is overwritten or dropped without asking.
 8. Every label and name is shown whole, or else the editor warns.
 9. No group is empty or inside itself, and no connector names a box that's gone.
+10. Two lines never make a fork without a warning, and there's no such warning without a fork.
 
 ## Other rules
 - A line has a reason to change if one of its boxes moved or was resized, something landed on it, its
@@ -29,6 +28,11 @@
 - Lines that are already there keep their places, so a later arrow is the one that has no way through.
 - `r` changes nothing if the new lines would leave more arrows with no way through, or as many and
   more labels with no room.
+- There's a fork where one line turns in the cell directly left or right of one where a different line
+  turns or has its arrowhead. A turn in a line's first cell or at its arrowhead counts. Nothing else is
+  a fork, in either kind of characters.
+- Each pair of arrows that makes a fork has one warning, that they "look joined". It comes after the
+  other kinds of warning.
 - A line may cross a group's outline at a right angle, but doesn't run along it.
 - An arrow joins two different boxes, and never at a corner.
 - An arrow's label is beside its line. If it doesn't fit there, the line may loop out to make room.

@@ -1,12 +1,15 @@
-// What the canvas fails to show, which the user has to be told about.
+// What the canvas fails to show or could be misread as showing, which the user has to be told
+// about.
 import unicode
 import ./diagram { ConnectorId, Diagram, Item }
+import ./forks { forks_in }
 import ./layout { Layout }
 
 pub type Problem =
   | no_way_through(ConnectorId)
   | no_room_for_label(ConnectorId)
   | overlap(Item, Item)
+  | fork(ConnectorId, ConnectorId)
 
 pub fn problems_in(laid: Layout) -> List<Problem> {
   claim every id, _ in laid.drawn.connectors {
@@ -21,7 +24,8 @@ pub fn problems_in(laid: Layout) -> List<Problem> {
 
   blocked = laid.blocked_connectors().map(id => Problem.no_way_through(id))
   unlabeled = laid.drawn.connectors.keys().filter(id => laid.lacks_label(id))
-  blocked + unlabeled.map(id => Problem.no_room_for_label(id)) + overlaps(laid)
+  forked = Set.of(forks_in(laid).map(fork => fork.pair())).map(((a, b)) => Problem.fork(a, b))
+  blocked + unlabeled.map(id => Problem.no_room_for_label(id)) + overlaps(laid) + forked
 }
 
 // A box that's within the outline of someone else's group counts too, since it looks like a member.
@@ -49,6 +53,8 @@ pub fn Problem.message(self, drawn: Diagram) -> Text {
     :no_way_through(id) => "No way through for {describe(drawn, :connector(id))}."
     :no_room_for_label(id) => "No room for the label of {describe(drawn, :connector(id))}."
     :overlap(a, b) => "There's an overlap between {describe(drawn, a)} and {describe(drawn, b)}."
+    :fork(a, b) =>
+      "These look joined: {describe(drawn, :connector(a))} and {describe(drawn, :connector(b))}."
   }
 }
 
@@ -58,6 +64,7 @@ pub fn Problem.items(self, drawn: Diagram) -> List<Item> {
     :no_way_through(id) => [:box(drawn.connector(id).from), :box(drawn.connector(id).to)]
     :no_room_for_label(id) => [:connector(id)]
     :overlap(a, b) => [a, b]
+    :fork(a, b) => [:connector(a), :connector(b)]
   }
 }
 

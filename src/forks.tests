@@ -1,0 +1,70 @@
+import ./app { App }
+import ./document
+import ./driver { Driver }
+import ./sketches { line_through, saved_fork, sketch }
+
+fn laid_by_hand(corners: [(Int, Int)], arrows: [(Int, Int)], lines: [List<(Int, Int)>]) -> Layout {
+  var laid = Layout(sketch(corners, arrows))
+  for n, cells in lines {
+    expect laid.lay_line(laid.drawn.connectors.keys()[n], line_through(cells))
+  }
+
+  laid
+}
+
+// An editor that has opened this layout from a file.
+fn editing(laid: Layout) -> Driver {
+  var editor = Driver("")
+  editor.state = App.new(document.decode(document.encode(laid)), "")
+  editor.press("")
+  editor
+}
+
+const fork_warning = `! These look joined: the arrow from "A" to "B" and the arrow from "C" to "A".`
+
+test "a saved fork stays, with its warning, while other things change" {
+  opened = document.decode(saved_fork)
+  var editor = editing(opened)
+  expect editor.screen().contains(fork_warning)
+  editor.press_at(40, 20, "b\rJ")
+  expect editor.state.laid().lines == opened.lines and editor.screen().contains(fork_warning)
+}
+
+test "two turns of one line are no fork, and nor are two straight arrowheads" {
+  laid = laid_by_hand(
+    [(0, 0), (1, 8), (14, 0), (14, 8)],
+    [(0, 1), (2, 3), (2, 3)],
+    [[(3, 3), (3, 5), (4, 5), (4, 7)], [(17, 3), (17, 7)], [(18, 3), (18, 7)]],
+  )
+  editor = editing(laid)
+  expect editor.state.laid().lines == laid.lines and not editor.screen().contains("! ")
+}
+
+// The first line runs straight up, from 5,9 to its arrowhead at 5,3.
+fn forks_with_upright(cells: List<(Int, Int)>) -> Int {
+  laid = laid_by_hand([(2, 10), (2, 0), (20, 5)], [(0, 1), (1, 2)], [[(5, 9), (5, 3)], cells])
+  forks_in(laid).size
+}
+
+test "a turn in a line's first cell makes a fork beside an arrowhead, but not beside a stretch" {
+  expect forks_with_upright([(6, 3), (23, 3), (23, 4)]) == 1
+  expect forks_with_upright([(6, 3), (6, 6), (19, 6)]) == 0
+}
+
+test "a turn at an arrowhead makes a fork beside a straight arrowhead" {
+  laid = laid_by_hand(
+    [(2, 10), (2, 0), (20, 2)],
+    [(0, 1), (2, 1)],
+    [[(5, 9), (5, 3)], [(19, 3), (6, 3)]],
+  )
+  expect forks_in(laid).size == 1
+}
+
+test "turns one above the other are no fork" {
+  laid = laid_by_hand(
+    [(0, 5), (10, 0), (23, 6), (10, 11)],
+    [(0, 1), (2, 3)],
+    [[(7, 6), (13, 6), (13, 3)], [(22, 7), (13, 7), (13, 10)]],
+  )
+  expect forks_in(laid).is_empty()
+}
