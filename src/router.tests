@@ -3,8 +3,10 @@ import ./app { App }
 import ./diagram { Item }
 import ./document
 import ./driver { Driver }
+import ./fork_model { forked_pairs }
 import ./label { Label }
-import ./sketches { nth_box, nth_connector, sketch }
+import ./problems { problems_in }
+import ./sketches { line_through, nth_box, nth_connector, sketch }
 
 fn routed(corners: [(Int, Int)], arrows: [(Int, Int)]) -> Layout {
   reroute(Layout(Diagram.new()), sketch(corners, arrows))
@@ -189,4 +191,24 @@ test "a diagram with labels that have no room opens exactly as it was saved" (se
     saved = document.encode(crowded(edit rng))
     expect document.encode(document.decode(saved)) == saved
   }
+}
+
+fn connected(before: Layout, from: Int, to: Int) -> Layout {
+  var drawn = copy before.drawn
+  _ = drawn.connect(nth_box(drawn, from), nth_box(drawn, to))
+  reroute(before, drawn)
+}
+
+fn is_flawless(laid: Layout) -> Bool {
+  forked_pairs(laid).is_empty() and problems_in(laid).is_empty()
+}
+
+test "a new line doesn't turn beside another's turn" {
+  laid = connected(routed([(0, 5), (10, 0), (23, 5), (11, 10)], [(0, 1)]), 2, 0)
+  expect nth_line(laid, 0) == line_through([(7, 6), (13, 6), (13, 3)]) and is_flawless(laid)
+}
+
+test "a new line doesn't turn beside another's arrowhead" {
+  laid = connected(routed([(2, 1), (3, 8), (11, 3)], [(1, 0)]), 0, 2)
+  expect nth_line(laid, 0) == line_through([(6, 7), (6, 4)]) and is_flawless(laid)
 }
