@@ -1,8 +1,9 @@
 // Long sessions of random keys, for the tests that check a rule after each edit.
 import random
-import ./app { Mode }
+import ./app { App, Mode }
 import ./diagram { Item }
 import ./driver { Driver }
+import ./fork_model { tangled }
 import ./layout { Layout }
 
 // The later ones have wide characters, combining marks, and several characters that make one glyph.
@@ -130,6 +131,14 @@ pub fn each_edit_on(screen_size: (Int, Int), seed: u32, check: fn(edit Driver, L
 pub fn random_changes(seed: u32) -> List<Change> {
   var session = Session(seed, small_screen)
   for _ in 0..edits_per_session { session.edit_at_random() }
+  session.changes
+}
+
+// The same for a session that opens a crowded diagram, which usually has forks in it.
+pub fn tangled_changes(seed: u32) -> List<Change> {
+  var session = Session(seed, small_screen)
+  session.editor.state = App.new(tangled(edit session.rng), "")
+  for _ in 0..edits_per_session / 2 { session.edit_at_random() }
   session.changes
 }
 

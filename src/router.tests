@@ -3,9 +3,10 @@ import ./app { App }
 import ./diagram { Item }
 import ./document
 import ./driver { Driver }
-import ./fork_model { forked_pairs }
+import ./fork_model { forked_pairs, needlessly_forked, tangled }
 import ./label { Label }
 import ./problems { problems_in }
+import ./random_edits { tangled_changes }
 import ./sketches { line_through, nth_box, nth_connector, sketch }
 
 fn routed(corners: [(Int, Int)], arrows: [(Int, Int)]) -> Layout {
@@ -211,4 +212,27 @@ test "a new line doesn't turn beside another's turn" {
 test "a new line doesn't turn beside another's arrowhead" {
   laid = connected(routed([(2, 1), (3, 8), (11, 3)], [(1, 0)]), 0, 2)
   expect nth_line(laid, 0) == line_through([(6, 7), (6, 4)]) and is_flawless(laid)
+}
+
+test "lines that are found together make a fork only if neither has another way" (seed: u32) {
+  set_time_limit(120s)
+  var rng = random.new(seed)
+  for _ in 0..10 {
+    expect needlessly_forked(reroute(Layout(Diagram.new()), tangled(edit rng).drawn)) == []
+  }
+}
+
+// Whether the line is where it would be if it had only gone along with its first box.
+fn has_kept_line(before: Layout, after: Layout, id: ConnectorId) -> Bool {
+  line = before.lines.get(id) else return false
+  from = before.drawn.connector(id).from
+  (was, now) = (before.drawn.box(from).rect, after.drawn.box(from).rect)
+  after.lines[id] == line or after.lines[id] == line.shifted(now.left - was.left, now.top - was.top)
+}
+
+test "whatever the key, a line that's found makes a fork only if it has no other way" (seed: u32) {
+  set_time_limit(120s)
+  for change in tangled_changes(seed) {
+    expect needlessly_forked(change.after).all(id => has_kept_line(change.before, change.after, id))
+  }
 }
