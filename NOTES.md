@@ -15,6 +15,7 @@ None.
 8. Every label and name is shown whole, or else the editor warns.
 9. No group is empty or inside itself, and no connector names a box that's gone.
 10. Two lines never make a fork without a warning, and there's no such warning without a fork.
+11. Avoiding a fork never costs an arrow its line.
 
 ## Other rules
 - A line has a reason to change if one of its boxes moved or was resized, something landed on it, its
@@ -31,6 +32,14 @@ None.
 - There's a fork where one line turns in the cell directly left or right of one where a different line
   turns or has its arrowhead. A turn in a line's first cell or at its arrowhead counts. Nothing else is
   a fork, in either kind of characters.
+- A line that's being found takes a way with no fork, however long, if it has one with the other lines
+  left where they are. Failing that, it does without those of its forks that it can. Of two new lines,
+  the later arrow's gives way. If that way would leave the canvas, the fork stays.
+- A missing line or label is worse than a fork. For a label, the ways that are tried are the best one
+  and the best loop at each side of the boxes.
+- No line gives up a detour if that would make a fork, unless another arrow needs the room for its line
+  or its label.
+- A fork that's already there is no reason for a line to change.
 - Each pair of arrows that makes a fork has one warning, that they "look joined". It comes after the
   other kinds of warning.
 - A line may cross a group's outline at a right angle, but doesn't run along it.

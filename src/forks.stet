@@ -44,6 +44,13 @@ pub fn hooks_in(laid: Layout) -> List<Hook> {
 // Whether the end of a line is to the left or the right of its box.
 fn is_level_with(box: Rect, end: Point) -> Bool { box.top < end.y < box.bottom }
 
+pub fn Fork.involves(self, id: ConnectorId) -> Bool { @left.id == id or @right.id == id }
+
+// The hook that isn't this connector's.
+pub fn Fork.hook_facing(self, id: ConnectorId) -> Hook {
+  if @left.id == id { @right } else { @left }
+}
+
 // The two connectors, the earlier one first.
 pub fn Fork.pair(self) -> (ConnectorId, ConnectorId) {
   if @left.id < @right.id { (@left.id, @right.id) } else { (@right.id, @left.id) }

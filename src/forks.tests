@@ -1,16 +1,7 @@
 import ./app { App }
 import ./document
 import ./driver { Driver }
-import ./sketches { line_through, saved_fork, sketch }
-
-fn laid_by_hand(corners: [(Int, Int)], arrows: [(Int, Int)], lines: [List<(Int, Int)>]) -> Layout {
-  var laid = Layout(sketch(corners, arrows))
-  for n, cells in lines {
-    expect laid.lay_line(laid.drawn.connectors.keys()[n], line_through(cells))
-  }
-
-  laid
-}
+import ./sketches { laid_by_hand, saved_fork }
 
 // An editor that has opened this layout from a file.
 fn editing(laid: Layout) -> Driver {
@@ -67,4 +58,28 @@ test "turns one above the other are no fork" {
     [[(7, 6), (13, 6), (13, 3)], [(22, 7), (13, 7), (13, 10)]],
   )
   expect forks_in(laid).is_empty()
+}
+
+test "an arrow whose only way makes a fork is drawn with it, until r finds another" {
+  corners = [(0, 8), (10, 0), (15, 8), (15, 5), (15, 11), (22, 8)]
+  var editor = editing(laid_by_hand(corners, [(0, 1)], [[(7, 9), (13, 9), (13, 3)]]))
+  editor.press_at(16, 9, "c")
+  editor.press_at(1, 9, "\r\r")
+  expect editor.state.laid().lines.values()[1].start() == Point { x: 14, y: 9 }
+  expect editor.screen().contains("look joined") and not editor.screen().contains("No way through")
+  editor.press_at(25, 9, "d")
+  expect editor.screen().contains("look joined")
+  editor.press_at(16, 9, "nr")
+  expect editor.state.laid().lines.size == 2 and not editor.screen().contains("! ")
+}
+
+test "r on either arrow removes a fork, and u brings it back" {
+  opened = document.decode(saved_fork)
+  (x, kept) = each((20, 0), (9, 1))
+  var editor = editing(opened)
+  editor.press_at(x, 6, "r")
+  id = opened.drawn.connectors.keys()[kept]
+  expect editor.state.laid().lines[id] == opened.lines[id] and not editor.screen().contains("! ")
+  editor.press("u")
+  expect editor.state.laid() == opened and editor.screen().contains(fork_warning)
 }

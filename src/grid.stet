@@ -1,5 +1,6 @@
 // The part of the canvas that one search covers. It keeps only the rows and columns that are near
 // the edge of something, so empty space costs nothing, however wide it is.
+import ./forks { Hook }
 import ./geometry { Direction, Point, Rect }
 import ./layout { Obstacle }
 
@@ -7,7 +8,12 @@ import ./layout { Obstacle }
 // cell, on top of the distance.
 pub data Passage { is_closed: Bool = false, penalty: u8 = 0 }
 
-data Spot { horizontal: Passage = Passage {}, vertical: Passage = Passage {} }
+data Spot {
+  horizontal: Passage = Passage {},
+  vertical: Passage = Passage {},
+  allows_turn: Bool = true,
+  allows_arrowhead: Bool = true,
+}
 
 const crossing_penalty: u8 = 24
 
@@ -74,6 +80,17 @@ fn Grid.add_stretch(edit self, rect: Rect) {
 
   for node in @nodes_in(nearby) { @spots[node].passage(is_horizontal).discourage(penalty) }
 }
+
+// Rules out whatever would make a fork with this hook.
+pub fn Grid.avoid(edit self, hook: Hook) {
+  for node in @nodes_in(Rect.spanning(hook.at, hook.at).grown(1, 0)) {
+    @spots[node].allows_turn = false
+    if hook.is_turn { @spots[node].allows_arrowhead = false }
+  }
+}
+
+pub fn Grid.allows_turn(self, node: Int) -> Bool { @spots[node].allows_turn }
+pub fn Grid.allows_arrowhead(self, node: Int) -> Bool { @spots[node].allows_arrowhead }
 
 fn Grid.close(edit self, rect: Rect) {
   for node in @nodes_in(rect) {

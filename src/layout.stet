@@ -256,6 +256,11 @@ pub fn Layout.blocked_connectors(self) -> List<ConnectorId> {
   @drawn.connectors.keys().filter(id => not @lines.has(id))
 }
 
+// Whether every connector that has a line or a placed label in `other` has one here too.
+pub fn Layout.shows_all_of(self, other: Layout) -> Bool {
+  other.lines.all((id, _) => @lines.has(id)) and other.labels.all((id, _) => @labels.has(id))
+}
+
 // A line has to stay out of a solid obstacle. It may cross a straight stretch, except at its ends.
 pub type Obstacle = solid(Rect) | stretch(Rect)
 

@@ -1,12 +1,14 @@
 // Brings the lines up to date after an edit, and changes as few of them as it can.
 import ./diagram { ConnectorId, Diagram, Item }
+import ./forks { Hook, forks_in, hooks_in }
 import ./geometry { Direction, Rect }
 import ./label_spots { find_spot, reach }
 import ./layout { Layout, is_uncovered, is_unobstructed }
 import ./route { Route }
 import ./search { find_line, first_area }
 
-pub fn reroute(before: Layout, take drawn: Diagram) -> Layout {
+// No line gives up its detour for a way that's `refused`.
+pub fn reroute(before: Layout, drawn: Diagram, refused: [Route] = []) -> Layout {
   // No connection is dropped, whether or not it gets a line.
   claim identical(result.drawn, drawn)
 
@@ -27,7 +29,7 @@ pub fn reroute(before: Layout, take drawn: Diagram) -> Layout {
     }
   }
 
-  var after = Layout(drawn)
+  var after = Layout(copy drawn)
   keep_lines(edit after, before)
   keep_labels(edit after, before)
   carry_lines(edit after, before)
@@ -38,19 +40,26 @@ pub fn reroute(before: Layout, take drawn: Diagram) -> Layout {
     if is_undisturbed(before, kept, id, line) { identical(kept.lines.get(id), line) }
   }
 
-  straighten_detours(edit after, vacated_space(before, after))
+  shortcuts = straighten_detours(edit after, vacated_space(before, after), refused)
   spec straightened = after
+  placed = copy after.lines
   complete(edit after)
   prove keeps_settled(straightened, after)
   make_room_for_labels(edit after, before)
+  avoid_forks(edit after, placed)
 
-  // What the last two passes do, taken together. Stating it keeps the proof quick.
+  // What the last three passes do, taken together. Stating it keeps the proof quick.
   prove has_same_shapes(kept, after) and keeps_settled(straightened, after)
   prove every id, line in before.lines {
     if is_undisturbed(before, after, id, line) { is_undisturbed(before, kept, id, line) }
   }
 
-  after
+  // It's only now clear whether a shortcut makes a fork, and whether another arrow needs its room.
+  forks = forks_in(after)
+  regretted = shortcuts.filter(id => forks.any(fork => fork.involves(id)))
+  if regretted.is_empty() { return after }
+  again = reroute(before, drawn, refused + regretted.map(id => placed[id]))
+  if again.shows_all_of(after) and again.fits_canvas() { again } else { after }
 }
 
 // Finds these connectors' lines afresh.
@@ -61,6 +70,7 @@ pub fn find_again(before: Layout, ids: [ConnectorId]) -> Layout {
 
   // That didn't know where the old lines were, and a label may be able to use the room.
   make_room_for_labels(edit after, before)
+  avoid_forks(edit after, bare.lines)
   after
 }
 
@@ -277,8 +287,8 @@ fn is_on_border(cells: Rect, rect: Rect) -> Bool {
 
 // A line gives up a detour when something leaves, if there's a simpler way through the very space
 // that it left. Without this, a box that's dragged across the canvas would leave a dent in every
-// line that it passed.
-fn straighten_detours(edit after: Layout, vacated: [Rect]) {
+// line that it passed. Returns the connectors whose lines have changed.
+fn straighten_detours(edit after: Layout, vacated: [Rect], refused: [Route]) -> List<ConnectorId> {
   claim has_same_shapes(old after, after)
   claim every id, was in (old after).lines {
     after.lines.get(id) is some(now) and is_same_or_straightened(after.drawn, id, was, now)
@@ -290,19 +300,31 @@ fn straighten_detours(edit after: Layout, vacated: [Rect]) {
         and after.labels.get(id) == (old after).labels.get(id))
   }
 
+  var straightened = List<ConnectorId>()
   for id, line in copy after.lines {
     invariant has_same_shapes(old after, after)
 
     (from, to) = end_rects(after.drawn, id) else panic("a connector has lost a box")
     area = line.bounds.union(from).union(to)
     if not is_detour(line, from, to) or not vacated.any(rect => rect.overlaps(area)) { continue }
-    if propose(after, id) is some(better)
+    if propose_shortcut(after, id, refused) is some(better)
         and has_room_for_label(after, id, better)
         and better.complexity() < line.complexity()
         and vacated.any(rect => better.touches(rect)) {
       lay_found(edit after, id, better)
+      straightened.push(id)
     }
   }
+
+  straightened
+}
+
+// The best line, or if that's refused the best that makes no fork.
+fn propose_shortcut(laid: Layout, id: ConnectorId, refused: [Route]) -> Route? {
+  best = try propose(laid, id)
+  if not refused.has(best) { return best }
+  other = try propose(laid, id, hooks_in(laid).filter(hook => hook.id != id))
+  if refused.has(other) { none } else { other }
 }
 
 spec fn is_detour_near(drawn: Diagram, id: ConnectorId, line: Route, vacated: [Rect]) -> Bool {
@@ -383,11 +405,54 @@ fn complete(edit after: Layout) {
   }
 }
 
+// Moves the lines that this edit has found off their forks. `placed` has the ones that it didn't
+// have to find. This comes last, since a line that went out of its way any sooner could take the
+// only way of another.
+fn avoid_forks(edit after: Layout, placed: Map<ConnectorId, Route>) {
+  forked = Set.of(forks_in(after).flat_map(fork => [fork.left.id, fork.right.id]))
+  found = forked.keys().filter(id => placed.get(id) != after.lines.get(id))
+  if found.is_empty() { return }
+  tried = copy after
+
+  // Of two lines that could give way, the later one does.
+  for id in found.sorted().reversed() { shed_forks(edit after, id) }
+
+  // The lines that moved have left room. Each round adds a line or a label, or else has fewer
+  // forks, so the rounds come to an end.
+  if after.lines != tried.lines {
+    complete(edit after)
+    make_room_for_labels(edit after, tried)
+    avoid_forks(edit after, placed)
+  }
+}
+
+// Gives the connector a line that makes no fork, or failing that one that does without one of them.
+fn shed_forks(edit after: Layout, id: ConnectorId) {
+  forks = forks_in(after)
+  faced = forks.filter(fork => fork.involves(id)).map(fork => fork.hook_facing(id))
+  if faced.is_empty() { return }
+  hooks = hooks_in(after).filter(hook => hook.id != id)
+  var choices: List<List<Hook>> = [hooks]
+  if faced.size > 1 {
+    choices.extend(faced.map(shed => hooks.filter(hook => hook == shed or not faced.has(hook))))
+  }
+
+  for avoided in choices {
+    line = propose(after, id, avoided) else continue
+    var tried = copy after
+    lay_found(edit tried, id, line)
+    if tried.shows_all_of(after) and tried.fits_canvas() and forks_in(tried).size < forks.size {
+      after = tried
+      return
+    }
+  }
+}
+
 // The best line, unless its label doesn't fit there and does fit on one that loops out to a side.
-fn propose(laid: Layout, id: ConnectorId) -> Route? {
-  direct = try find_line(laid, id)
+fn propose(laid: Layout, id: ConnectorId, avoided: [Hook] = []) -> Route? {
+  direct = try find_line(laid, id, avoided: avoided)
   if has_room_for_label(laid, id, direct) { return direct }
-  loops = Direction.all.filter_map(side => find_line(laid, id, only_side: side))
+  loops = Direction.all.filter_map(side => find_line(laid, id, side, avoided))
   loops.filter(line => has_room_for_label(laid, id, line)).min_by(line => line.complexity())
     else direct
 }

@@ -7,7 +7,7 @@ import ./fork_model { forked_pairs, needlessly_forked, tangled }
 import ./label { Label }
 import ./problems { problems_in }
 import ./random_edits { tangled_changes }
-import ./sketches { line_through, nth_box, nth_connector, sketch }
+import ./sketches { laid_by_hand, line_through, nth_box, nth_connector, sketch }
 
 fn routed(corners: [(Int, Int)], arrows: [(Int, Int)]) -> Layout {
   reroute(Layout(Diagram.new()), sketch(corners, arrows))
@@ -214,6 +214,36 @@ test "a new line doesn't turn beside another's arrowhead" {
   expect nth_line(laid, 0) == line_through([(6, 7), (6, 4)]) and is_flawless(laid)
 }
 
+test "a line gives up its detour for the best way that makes no fork" {
+  start = laid_by_hand(
+    [(0, 5), (10, 0), (23, 5), (11, 10), (16, 5), (18, 10)],
+    [(0, 1), (2, 3)],
+    [[(7, 6), (13, 6), (13, 3)], [(26, 8), (26, 15), (14, 15), (14, 13)]],
+  )
+  after = moved(start, [4], 0, -30)
+  expect nth_line(after, 1) == line_through([(22, 6), (15, 6), (15, 9)]) and is_flawless(after)
+}
+
+// The second line goes round box 4. Its simpler way would start with a turn at 14,9, beside the
+// first line's. Its detour has a bend in the only way out of box 7.
+fn with_detour(more_arrows: [(Int, Int)]) -> Layout {
+  corners = [(0, 8), (10, 0), (15, 8), (11, 20), (10, 15), (15, 5), (15, 11), (24, 8)]
+  laid_by_hand(corners + [(24, 5), (24, 11), (31, 8)], [(0, 1), (2, 3)] + more_arrows, [
+    [(7, 9), (13, 9), (13, 3)],
+    [(22, 9), (23, 9), (23, 21), (18, 21)],
+  ])
+}
+
+test "a line keeps its detour if the way that has opened makes a fork" {
+  start = with_detour([])
+  expect moved(start, [4], -40, 0).lines == start.lines
+}
+
+test "it does take that way if another arrow would otherwise have no line" {
+  after = moved(with_detour([(7, 1)]), [4], -40, 0)
+  expect after.blocked_connectors().is_empty() and forked_pairs(after).size == 1
+}
+
 test "lines that are found together make a fork only if neither has another way" (seed: u32) {
   set_time_limit(120s)
   var rng = random.new(seed)
@@ -234,5 +264,33 @@ test "whatever the key, a line that's found makes a fork only if it has no other
   set_time_limit(120s)
   for change in tangled_changes(seed) {
     expect needlessly_forked(change.after).all(id => has_kept_line(change.before, change.after, id))
+  }
+}
+
+// The diagram with each line found in turn, as if forks didn't matter.
+fn routed_regardless(drawn: Diagram) -> Layout {
+  var laid = Layout(drawn)
+  complete(edit laid)
+  make_room_for_labels(edit laid, Layout(Diagram.new()))
+  laid
+}
+
+test "avoiding forks costs no arrow its line or its label, and adds no fork" (seed: u32) {
+  set_time_limit(120s)
+  var rng = random.new(seed)
+  for _ in 0..5 {
+    var drawn = tangled(edit rng).drawn
+    for id in drawn.connectors.keys() {
+      drawn.relabel(:connector(id), Label("x".repeat(6 * rng.below(3))))
+    }
+
+    (plain, laid) = (routed_regardless(drawn), reroute(Layout(Diagram.new()), drawn))
+    expect plain.lines.keys().all(id => laid.lines.has(id))
+    expect plain.labels.keys().all(id => laid.labels.has(id))
+    if (laid.lines.size, laid.labels.size) == (plain.lines.size, plain.labels.size) {
+      expect forked_pairs(laid).size <= forked_pairs(plain).size
+    }
+
+    expect document.encode(document.decode(document.encode(laid))) == document.encode(laid)
   }
 }

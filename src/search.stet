@@ -1,5 +1,6 @@
 // Finds the best line for one connector, by A* over a grid. It proposes, and the layout decides.
 import ./diagram { BoxId, ConnectorId }
+import ./forks { Hook }
 import ./geometry { Direction, Point, Rect, opposite }
 import ./grid { Grid }
 import ./layout { Layout, is_port }
@@ -27,17 +28,23 @@ pub fn first_area(laid: Layout, id: ConnectorId) -> Rect {
 type Outcome = found(Route) | enclosed | reached_edge
 
 // Returns none only if there's no way through anywhere on the canvas. With `only_side`, both ends
-// have to be on that side of their boxes.
-pub fn find_line(laid: Layout, id: ConnectorId, only_side: Direction? = none) -> Route? {
+// have to be on that side of their boxes. The line makes no fork with any hook that's `avoided`.
+pub fn find_line(
+  laid: Layout,
+  id: ConnectorId,
+  only_side: Direction? = none,
+  avoided: [Hook] = [],
+) -> Route? {
   connector = laid.drawn.connector(id)
   (from, to) = (laid.drawn.box(connector.from).rect, laid.drawn.box(connector.to).rect)
   var margin = first_margin
   loop {
     area = from.union(to).grown(margin, margin)
     obstacles = laid.obstacles(id, area)
-    grid = Grid(area, obstacles, [from.center(), to.center()])
+    var grid = Grid(area, obstacles, [from.center(), to.center()])
+    for hook in avoided { grid.avoid(hook) }
     starts = ports(laid, grid, connector.from, only_side)
-    ends = ports(laid, grid, connector.to, only_side)
+    ends = ports(laid, grid, connector.to, only_side).filter(end => grid.allows_arrowhead(end.node))
     if starts.is_empty() or ends.is_empty() { return none }
     match search(grid, starts, ends, to) {
       :found(line) => return line
@@ -118,7 +125,10 @@ fn search(grid: Grid, starts: [Port], ends: [Port], target: Rect) -> Outcome {
     if current.cost > frontier.trails[current.state].cost { continue }
     (node, heading) = (node_of(current.state), heading_of(current.state))
     here = grid.point(node)
-    if frontier.goal.has(here) and end_at.get(node) is some(end) {
+    may_turn = grid.allows_turn(node)
+    if frontier.goal.has(here)
+        and end_at.get(node) is some(end)
+        and (may_turn or heading == opposite(end.side)) {
       turn = if heading == opposite(end.side) { 0 } else { bend_cost + bend_at_arrowhead_cost }
       total = current.cost + end.cost + turn
       if total < best_cost { (best_state, best_cost) = (current.state, total) }
@@ -126,6 +136,7 @@ fn search(grid: Grid, starts: [Port], ends: [Port], target: Rect) -> Outcome {
 
     for direction in Direction.all {
       if direction == opposite(heading) or grid.passage(node, direction).is_closed { continue }
+      if direction != heading and not may_turn { continue }
       next = grid.neighbor(node, direction) else {
         has_reached_edge = true
         continue

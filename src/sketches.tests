@@ -2,6 +2,7 @@
 import ./diagram { BoxId, ConnectorId, Diagram }
 import ./geometry { Point }
 import ./label { Label }
+import ./layout { Layout }
 import ./route { Route }
 
 // Boxes of 7 by 3 cells with these top left corners, and arrows between them by position.
@@ -19,6 +20,20 @@ pub fn points_at(cells: [(Int, Int)]) -> List<Point> { cells.map(((x, y)) => Poi
 
 pub fn line_through(cells: [(Int, Int)]) -> Route {
   Route.through(points_at(cells)) else panic("the test's line is crooked")
+}
+
+// A sketch whose first arrows have these lines.
+pub fn laid_by_hand(
+  corners: [(Int, Int)],
+  arrows: [(Int, Int)],
+  lines: [List<(Int, Int)>],
+) -> Layout {
+  var laid = Layout(sketch(corners, arrows))
+  for n, cells in lines {
+    expect laid.lay_line(laid.drawn.connectors.keys()[n], line_through(cells))
+  }
+
+  laid
 }
 
 // Every cell of the line, from its start to its arrowhead.

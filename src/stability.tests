@@ -1,9 +1,10 @@
 // Lines and labels stay put unless a key gives them one of the reasons that NOTES.md lists. This
 // goes cell by cell, and asks the layout and the router nothing about what's in the way.
 import ./diagram { ConnectorId, Item }
+import ./fork_model { forked_pairs }
 import ./geometry { Point, Rect }
 import ./layout { Layout }
-import ./random_edits { Change, random_changes }
+import ./random_edits { Change, random_changes, tangled_changes }
 import ./route { Route }
 import ./sketches { cells_of }
 
@@ -109,6 +110,10 @@ fn takes_opened_way(change: Change, was: Route, now: Route) -> Bool {
     })
 }
 
+fn makes_fork(laid: Layout, id: ConnectorId) -> Bool {
+  forked_pairs(laid).any(((a, b)) => a == id or b == id)
+}
+
 fn is_asked_for(change: Change, id: ConnectorId) -> Bool {
   connector = change.before.drawn.connector(id)
   boxes = change.before.drawn.boxes_in(change.targets)
@@ -126,7 +131,8 @@ fn check_connector(change: Change, id: ConnectorId) {
   now = change.after.lines[id]
   if now != own.line {
     has_made_room = needs_new_place(change, id, own) and change.after.labels.has(id)
-    expect has_made_room or takes_opened_way(change, own.line, now)
+    expect has_made_room
+      or (takes_opened_way(change, own.line, now) and not makes_fork(change.after, id))
   } else if change.after.drawn.connector(id).label.is_empty() {
     expect not change.after.labels.has(id)
   } else if not needs_new_place(change, id, own) {
@@ -136,7 +142,7 @@ fn check_connector(change: Change, id: ConnectorId) {
 
 test "no key changes a line or moves a label without a reason" (seed: u32) {
   set_time_limit(120s)
-  for change in random_changes(seed) {
+  for change in random_changes(seed) + tangled_changes(seed) {
     for id, _ in change.before.lines { check_connector(change, id) }
   }
 }
