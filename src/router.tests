@@ -3,11 +3,11 @@ import ./app { App }
 import ./diagram { Item }
 import ./document
 import ./driver { Driver }
-import ./fork_model { forked_pairs, needlessly_forked, tangled }
+import ./fork_model { forked_pairs, has_way_without_fork, needlessly_forked, tangled }
 import ./label { Label }
 import ./problems { problems_in }
 import ./random_edits { tangled_changes }
-import ./sketches { laid_by_hand, line_through, nth_box, nth_connector, sketch }
+import ./sketches { laid_by_hand, line_through, nth_box, nth_connector, saved_fork, sketch }
 
 fn routed(corners: [(Int, Int)], arrows: [(Int, Int)]) -> Layout {
   reroute(Layout(Diagram.new()), sketch(corners, arrows))
@@ -292,5 +292,41 @@ test "avoiding forks costs no arrow its line or its label, and adds no fork" (se
     }
 
     expect document.encode(document.decode(document.encode(laid))) == document.encode(laid)
+  }
+}
+
+test "a line that would be carried into a fork is found afresh, and the other stays" {
+  start = laid_by_hand(
+    [(0, 5), (10, 0), (24, 5), (12, 10)],
+    [(0, 1), (2, 3)],
+    [[(7, 6), (13, 6), (13, 3)], [(23, 6), (15, 6), (15, 9)]],
+  )
+  after = moved(start, [2, 3], -1, 0)
+  expect is_flawless(start) and is_flawless(after) and nth_line(after, 0) == nth_line(start, 0)
+}
+
+test "two lines that move together keep the fork that they had" {
+  start = document.decode(saved_fork)
+  after = moved(start, [0, 1, 2, 3], 1, 2)
+  expect after.lines.values() == start.lines.values().map(line => line.shifted(1, 2))
+}
+
+test "a line is carried into a fork only if it has no other way" (seed: u32) {
+  set_time_limit(120s)
+  var rng = random.new(seed)
+  corners = List.filled_by(12, _ => (rng.below(44), rng.below(18)))
+  var before = routed(corners, List.filled_by(6, n => (2 * n, 2 * n + 1)))
+  for _ in 0..150 {
+    n = rng.below(6)
+    (dx, dy) = [(-1, 0), (1, 0), (0, -1), (0, 1)][rng.below(4)]
+    (id, after) = (nth_connector(before.drawn, n), moved(before, [2 * n, 2 * n + 1], dx, dy))
+    for (a, b) in forked_pairs(after).filter(((a, b)) => a == id or b == id) {
+      other = if a == id { b } else { a }
+      if before.lines.get(other) == after.lines[other] {
+        expect not has_way_without_fork(after, id)
+      }
+    }
+
+    before = after
   }
 }
