@@ -37,6 +37,8 @@ None.
   the later arrow's gives way. If that way would leave the canvas, the fork stays.
 - A missing line or label is worse than a fork. For a label, the ways that are tried are the best one
   and the best loop at each side of the boxes.
+- A line that moves with its two boxes is found afresh if it would make a new fork, and the line that
+  stood still stays. If it has no better way, it moves with them all the same.
 - No line gives up a detour if that would make a fork, unless another arrow needs the room for its line
   or its label.
 - A fork that's already there is no reason for a line to change.

@@ -46,7 +46,7 @@ pub fn reroute(before: Layout, drawn: Diagram, refused: [Route] = []) -> Layout 
   complete(edit after)
   prove keeps_settled(straightened, after)
   make_room_for_labels(edit after, before)
-  avoid_forks(edit after, placed)
+  avoid_forks(edit after, before, placed)
 
   // What the last three passes do, taken together. Stating it keeps the proof quick.
   prove has_same_shapes(kept, after) and keeps_settled(straightened, after)
@@ -70,7 +70,7 @@ pub fn find_again(before: Layout, ids: [ConnectorId]) -> Layout {
 
   // That didn't know where the old lines were, and a label may be able to use the room.
   make_room_for_labels(edit after, before)
-  avoid_forks(edit after, bare.lines)
+  avoid_forks(edit after, before, bare.lines)
   after
 }
 
@@ -405,25 +405,52 @@ fn complete(edit after: Layout) {
   }
 }
 
-// Moves the lines that this edit has found off their forks. `placed` has the ones that it didn't
-// have to find. This comes last, since a line that went out of its way any sooner could take the
-// only way of another.
-fn avoid_forks(edit after: Layout, placed: Map<ConnectorId, Route>) {
-  forked = Set.of(forks_in(after).flat_map(fork => [fork.left.id, fork.right.id]))
-  found = forked.keys().filter(id => placed.get(id) != after.lines.get(id))
-  if found.is_empty() { return }
+// Moves lines off the forks that this edit has brought them to. `placed` has the lines that it
+// didn't have to find. This comes last, since a line that went out of its way any sooner could take
+// the only way of another.
+fn avoid_forks(edit after: Layout, before: Layout, placed: Map<ConnectorId, Route>) {
+  ids = giving_way(after, before, placed)
+  if ids.is_empty() { return }
   tried = copy after
 
-  // Of two lines that could give way, the later one does.
-  for id in found.sorted().reversed() { shed_forks(edit after, id) }
+  // Of two lines that could give way, the later one does, and then the other has no need to.
+  for id in ids.sorted().reversed() {
+    if giving_way(after, before, placed).has(id) { shed_forks(edit after, id) }
+  }
 
   // The lines that moved have left room. Each round adds a line or a label, or else has fewer
   // forks, so the rounds come to an end.
   if after.lines != tried.lines {
     complete(edit after)
     make_room_for_labels(edit after, tried)
-    avoid_forks(edit after, placed)
+    avoid_forks(edit after, before, placed)
   }
+}
+
+// The lines that make a fork and were just found, or that have been carried into one.
+fn giving_way(after: Layout, before: Layout, placed: Map<ConnectorId, Route>) -> List<ConnectorId> {
+  var ids = List<ConnectorId>()
+  for fork in forks_in(after) {
+    for (id, other) in [(fork.left.id, fork.right.id), (fork.right.id, fork.left.id)] {
+      is_found = placed.get(id) != after.lines.get(id)
+      if is_found or is_carried_against(before, after, id, other) { ids.push_unique(id) }
+    }
+  }
+
+  ids
+}
+
+// Whether the line has moved with its boxes, and the other has stood still or been carried
+// elsewhere.
+fn is_carried_against(before: Layout, after: Layout, id: ConnectorId, other: ConnectorId) -> Bool {
+  step = carried_by(before, after, id) else return false
+  step != (0, 0) and carried_by(before, after, other) is some(other_step) and other_step != step
+}
+
+// How far the line has gone along with its boxes, if that's all that has happened to it.
+fn carried_by(before: Layout, after: Layout, id: ConnectorId) -> (Int, Int)? {
+  (dx, dy) = try shared_move(before.drawn, after.drawn, id)
+  if (try before.lines.get(id)).shifted(dx, dy) == after.lines.get(id) { (dx, dy) } else { none }
 }
 
 // Gives the connector a line that makes no fork, or failing that one that does without one of them.

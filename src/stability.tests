@@ -1,7 +1,7 @@
 // Lines and labels stay put unless a key gives them one of the reasons that NOTES.md lists. This
 // goes cell by cell, and asks the layout and the router nothing about what's in the way.
 import ./diagram { ConnectorId, Item }
-import ./fork_model { forked_pairs }
+import ./fork_model { forked_pairs, forks_between }
 import ./geometry { Point, Rect }
 import ./layout { Layout }
 import ./random_edits { Change, random_changes, tangled_changes }
@@ -14,7 +14,7 @@ fn boxes_of(laid: Layout, id: ConnectorId) -> [Rect; 2] {
 }
 
 // Where a line and its label would be if they had only gone along with their boxes.
-data Carried { line: Route, label: Rect?, has_moved: Bool }
+data Carried { id: ConnectorId, line: Route, label: Rect?, step: (Int, Int) }
 
 // Returns none if the connector is gone or had no line, or if its boxes didn't keep together.
 fn carried(change: Change, id: ConnectorId) -> Carried? {
@@ -24,9 +24,10 @@ fn carried(change: Change, id: ConnectorId) -> Carried? {
   (dx, dy) = (now[0].left - was[0].left, now[0].top - was[0].top)
   if was[0].shifted(dx, dy) != now[0] or was[1].shifted(dx, dy) != now[1] { return none }
   Carried {
+    id,
     line: line.shifted(dx, dy),
     label: change.before.labels.get(id)?.shifted(dx, dy),
-    has_moved: (dx, dy) != (0, 0),
+    step: (dx, dy),
   }
 }
 
@@ -75,7 +76,7 @@ fn runs_through(line: Route, label: Rect?) -> Bool {
 
 // A line that's on the move gives way to the other lines and labels that it comes up against.
 fn rivals_of(change: Change, id: ConnectorId, own: Carried) -> List<Carried> {
-  if not own.has_moved { return [] }
+  if own.step == (0, 0) { return [] }
   change.before.lines.filter_map((other, _) => if other == id {
     none
   } else {
@@ -88,6 +89,8 @@ fn is_line_displaced(change: Change, id: ConnectorId, own: Carried) -> Bool {
     runs_through(own.line, rival.label)
       or cells_of(own.line).any(at => rival.line.points.has(at))
       or cells_of(rival.line).any(at => own.line.points.has(at))
+      or (rival.step != own.step
+        and forks_between(change.after, id, own.line, rival.id, rival.line) > 0)
   })
 }
 
