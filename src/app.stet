@@ -1,5 +1,6 @@
 // The editor's state, and what each command does to it. There are no ports here.
 import ./diagram { Alignment, BoxId, Diagram, Item }
+import ./forks { forks_in }
 import ./geometry { Direction, Point, Rect }
 import ./history { History }
 import ./label { Label }
@@ -385,12 +386,14 @@ pub fn App.redo_lines(edit self) {
 
   // Lines are found one at a time, so an early one can take a later one's only way through.
   next = find_again(@laid(), chosen)
-  if next == @laid() or shows_less(next, @laid()) { return @say("No better lines were found.") }
+  if next == @laid() or is_worse(next, @laid()) { return @say("No better lines were found.") }
   @record(next, none)
 }
 
-fn shows_less(a: Layout, b: Layout) -> Bool {
-  (a.lines.size, a.labels.size) < (b.lines.size, b.labels.size)
+// A missing line is worse than a missing label, and that's worse than a fork.
+fn is_worse(a: Layout, b: Layout) -> Bool {
+  (a.lines.size, a.labels.size, -forks_in(a).size)
+    < (b.lines.size, b.labels.size, -forks_in(b).size)
 }
 
 pub fn App.start_labeling(edit self) {

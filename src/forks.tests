@@ -83,3 +83,22 @@ test "r on either arrow removes a fork, and u brings it back" {
   editor.press("u")
   expect editor.state.laid() == opened and editor.screen().contains(fork_warning)
 }
+
+// The best way out of box 3 starts at 22,9, which would leave box 2 only a way that makes a fork.
+test "r changes nothing if it would leave more forks" {
+  boxes = [(0, 8), (10, 0), (15, 8), (23, 8), (19, 20)]
+  walls = [(15, 5), (15, 11), (23, 5), (23, 11), (31, 8), (31, 11)]
+  start = laid_by_hand(
+    boxes[..] + walls,
+    [(0, 1), (3, 4), (2, 0)],
+    [
+      [(7, 9), (13, 9), (13, 3)],
+      [(30, 9), (30, 21), (26, 21)],
+      [(22, 9), (22, 15), (3, 15), (3, 11)],
+    ],
+  )
+  var editor = editing(start)
+  editor.press_at(16, 9, " ")
+  editor.press_at(24, 9, " r")
+  expect editor.state.laid().lines == start.lines and editor.screen().contains("No better lines")
+}

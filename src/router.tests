@@ -267,6 +267,20 @@ test "whatever the key, a line that's found makes a fork only if it has no other
   }
 }
 
+test "finding one line again removes its forks if it has another way" (seed: u32) {
+  set_time_limit(120s)
+  var rng = random.new(seed)
+  for _ in 0..5 {
+    before = tangled(edit rng)
+    for id in needlessly_forked(before) {
+      after = find_again(before, [id])
+      expect before.lines.all((other, line) => other == id or after.lines.get(other) == line)
+      if after.lines.size > before.lines.size { continue }
+      expect after.lines.has(id) and forked_pairs(after).all(((a, b)) => a != id and b != id)
+    }
+  }
+}
+
 // The diagram with each line found in turn, as if forks didn't matter.
 fn routed_regardless(drawn: Diagram) -> Layout {
   var laid = Layout(drawn)

@@ -150,12 +150,19 @@ test "no key changes a line or moves a label without a reason" (seed: u32) {
   }
 }
 
-test "r changes only lines and labels, and never leaves more of them out" (seed: u32) {
+test "r changes only lines and labels, and never leaves more of them out, or else more forks" (
+  seed: u32,
+) {
   set_time_limit(120s)
-  for change in random_changes(seed).filter(change => change.redoes_lines()) {
+  for change in (random_changes(seed) + tangled_changes(seed)).filter(
+    change => change.redoes_lines()
+  ) {
     (before, after) = (change.before, change.after)
     expect after.drawn == before.drawn
     expect (after.lines.size, after.labels.size) >= (before.lines.size, before.labels.size)
+    if (after.lines.size, after.labels.size) == (before.lines.size, before.labels.size) {
+      expect forked_pairs(after).size <= forked_pairs(before).size
+    }
   }
 }
 
