@@ -123,13 +123,15 @@ pub fn has_way_without_fork(laid: Layout, id: ConnectorId) -> Bool {
   false
 }
 
-// A crowded diagram whose lines were found with no thought for forks, as in an older file.
+// A crowded diagram whose lines were found in any order, ignoring forks, as in an older file.
 pub fn tangled(edit rng: random.Rng) -> Layout {
   count = 4 + rng.below(6)
   corners = List.filled_by(count, _ => (rng.below(44), rng.below(18)))
   arrows = List.filled_by(12, _ => (rng.below(count), rng.below(count)))
   var laid = Layout(sketch(corners, arrows.filter(((from, to)) => from != to)))
-  for id in laid.drawn.connectors.keys() {
+  var ids = laid.drawn.connectors.keys()
+  rng.shuffle(edit ids)
+  for id in ids {
     if find_line(laid, id) is some(line) { expect laid.lay_line(id, line) }
   }
 

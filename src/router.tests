@@ -267,8 +267,7 @@ test "whatever the key, a line that's found makes a fork only if it has no other
   }
 }
 
-test "finding one line again removes its forks if it has another way" (seed: u32) {
-  set_time_limit(120s)
+fn check_forks_can_be_removed(seed: u32) {
   var rng = random.new(seed)
   for _ in 0..5 {
     before = tangled(edit rng)
@@ -279,6 +278,15 @@ test "finding one line again removes its forks if it has another way" (seed: u32
       expect after.lines.has(id) and forked_pairs(after).all(((a, b)) => a != id and b != id)
     }
   }
+}
+
+test "finding one line again removes its forks if it has another way" (seed: u32) {
+  set_time_limit(120s)
+  check_forks_can_be_removed(seed)
+}
+
+test "it does so even if an earlier arrow is waiting for the line's room" {
+  check_forks_can_be_removed(12)
 }
 
 // The diagram with each line found in turn, as if forks didn't matter.
