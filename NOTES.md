@@ -29,7 +29,7 @@ None.
 - Lines that are already there keep their places, so a later arrow is the one that has no way through.
 - `r` changes nothing if the new lines would leave more arrows with no way through, or as many and
   more labels with no room, or as many of both and more forks. Forks are counted by place, so one pair
-  of arrows can have two.
+  of arrows can have two. Aimed at one arrow, it removes that arrow's forks if it has another way.
 - There's a fork where one line turns in the cell directly left or right of one where a different line
   turns or has its arrowhead. A turn in a line's first cell or at its arrowhead counts. Nothing else is
   a fork, in either kind of characters.
