@@ -7,29 +7,58 @@ import ./layout { Layout, is_uncovered, is_unobstructed }
 import ./route { Route }
 import ./search { find_line, first_area }
 
-// No line gives up its detour for a way that's `refused`.
-pub fn reroute(before: Layout, drawn: Diagram, refused: [Route] = []) -> Layout {
+pub fn reroute(before: Layout, drawn: Diagram) -> Layout {
   // No connection is dropped, whether or not it gets a line.
   claim identical(result.drawn, drawn)
+  claim keeps_plain_lines(before, result) and keeps_lines_and_labels(before, result)
 
-  // A line with nothing in its way and no label to house stays, or else gives up a detour.
-  claim every id, line in before.lines {
-    if is_undisturbed(before, result, id, line) and is_unlabeled(drawn, id) {
-      result.lines.get(id) is some(now) and is_same_or_straightened(drawn, id, line, now)
+  // Whether a shortcut makes a fork only shows once every line is laid. Each that does is refused
+  // in turn, unless another arrow turns out to need the room that it leaves.
+  var best = attempt(before, drawn, []), refused = List<Route>(), tried = List<Route>()
+  while best.forked_shortcuts.first_where(line => not tried.has(line)) is some(shortcut) {
+    tried.push(shortcut)
+    refused.push(shortcut)
+    again = attempt(before, drawn, refused)
+    if again.laid.shows_all_of(best.laid) and again.laid.fits_canvas() {
+      best = again
+    } else {
+      _ = refused.pop()
     }
   }
 
-  // If its label is undisturbed too, both stay exactly where they were, unless the line is a
-  // detour and a box or a group has left its area.
-  claim every id, line in before.lines {
-    if is_undisturbed(before, result, id, line)
-        and is_label_undisturbed(before, result, id)
-        and not may_straighten(before, result, id, line) {
-      is_in_place(before, result, id)
+  best.laid
+}
+
+// A line with nothing in its way and no label to house stays, or else gives up a detour.
+spec fn keeps_plain_lines(before: Layout, after: Layout) -> Bool {
+  every id, line in before.lines {
+    if is_undisturbed(before, after, id, line) and is_unlabeled(after.drawn, id) {
+      after.lines.get(id) is some(now) and is_same_or_straightened(after.drawn, id, line, now)
     }
   }
+}
 
-  var after = Layout(copy drawn)
+// If its label is undisturbed too, both stay exactly where they were, unless the line is a detour
+// and a box or a group has left its area.
+spec fn keeps_lines_and_labels(before: Layout, after: Layout) -> Bool {
+  every id, line in before.lines {
+    if is_undisturbed(before, after, id, line)
+        and is_label_undisturbed(before, after, id)
+        and not may_straighten(before, after, id, line) {
+      is_in_place(before, after, id)
+    }
+  }
+}
+
+// A shortcut is a line that has taken the place of a detour.
+data Attempt { laid: Layout, forked_shortcuts: List<Route> }
+
+// Lays all of the lines, and takes none of the shortcuts that are `refused`.
+fn attempt(before: Layout, drawn: Diagram, refused: [Route]) -> Attempt {
+  claim identical(result.laid.drawn, drawn)
+  claim keeps_plain_lines(before, result.laid) and keeps_lines_and_labels(before, result.laid)
+
+  var after = Layout(drawn)
   keep_lines(edit after, before)
   keep_labels(edit after, before)
   carry_lines(edit after, before)
@@ -54,12 +83,9 @@ pub fn reroute(before: Layout, drawn: Diagram, refused: [Route] = []) -> Layout 
     if is_undisturbed(before, after, id, line) { is_undisturbed(before, kept, id, line) }
   }
 
-  // It's only now clear whether a shortcut makes a fork, and whether another arrow needs its room.
   forks = forks_in(after)
-  regretted = shortcuts.filter(id => forks.any(fork => fork.involves(id)))
-  if regretted.is_empty() { return after }
-  again = reroute(before, drawn, refused + regretted.map(id => placed[id]))
-  if again.shows_all_of(after) and again.fits_canvas() { again } else { after }
+  forked = shortcuts.filter(id => forks.any(fork => fork.involves(id)))
+  Attempt { laid: after, forked_shortcuts: forked.map(id => placed[id]) }
 }
 
 // Finds these connectors' lines afresh.

@@ -74,6 +74,12 @@ fn runs_through(line: Route, label: Rect?) -> Bool {
   label is some(rect) and cells_of(line).any(at => rect.has(at))
 }
 
+fn runs_into(line: Route, other: Route, other_label: Rect?) -> Bool {
+  runs_through(line, other_label)
+    or cells_of(line).any(at => other.points.has(at))
+    or cells_of(other).any(at => line.points.has(at))
+}
+
 // A line that's on the move gives way to the other lines and labels that it comes up against.
 fn rivals_of(change: Change, id: ConnectorId, own: Carried) -> List<Carried> {
   if own.step == (0, 0) { return [] }
@@ -86,9 +92,7 @@ fn rivals_of(change: Change, id: ConnectorId, own: Carried) -> List<Carried> {
 
 fn is_line_displaced(change: Change, id: ConnectorId, own: Carried) -> Bool {
   has_shape_landed_on_line(change.after, id, own.line) or rivals_of(change, id, own).any(rival => {
-    runs_through(own.line, rival.label)
-      or cells_of(own.line).any(at => rival.line.points.has(at))
-      or cells_of(rival.line).any(at => own.line.points.has(at))
+    runs_into(own.line, rival.line, rival.label)
       or (rival.step != own.step
         and forks_between(change.after, id, own.line, rival.id, rival.line) > 0)
   })
@@ -113,8 +117,12 @@ fn takes_opened_way(change: Change, was: Route, now: Route) -> Bool {
     })
 }
 
-fn makes_fork(laid: Layout, id: ConnectorId) -> Bool {
+// Whether the line makes a fork, though no other arrow has used the room that its detour left.
+fn is_needless_fork(laid: Layout, id: ConnectorId, detour: Route) -> Bool {
   forked_pairs(laid).any(((a, b)) => a == id or b == id)
+    and not laid.lines.any(
+      (other, line) => other != id and runs_into(detour, line, laid.labels.get(other))
+    )
 }
 
 fn is_asked_for(change: Change, id: ConnectorId) -> Bool {
@@ -135,7 +143,8 @@ fn check_connector(change: Change, id: ConnectorId) {
   if now != own.line {
     has_made_room = needs_new_place(change, id, own) and change.after.labels.has(id)
     expect has_made_room
-      or (takes_opened_way(change, own.line, now) and not makes_fork(change.after, id))
+      or (takes_opened_way(change, own.line, now)
+        and not is_needless_fork(change.after, id, own.line))
   } else if change.after.drawn.connector(id).label.is_empty() {
     expect not change.after.labels.has(id)
   } else if not needs_new_place(change, id, own) {
@@ -146,6 +155,12 @@ fn check_connector(change: Change, id: ConnectorId) {
 test "no key changes a line or moves a label without a reason" (seed: u32) {
   set_time_limit(120s)
   for change in random_changes(seed) + tangled_changes(seed) {
+    for id, _ in change.before.lines { check_connector(change, id) }
+  }
+}
+
+test "a shortcut that another arrow needs doesn't excuse the fork of a second shortcut" {
+  for change in tangled_changes(3932183) {
     for id, _ in change.before.lines { check_connector(change, id) }
   }
 }
