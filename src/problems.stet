@@ -2,7 +2,7 @@
 // about.
 import unicode
 import ./diagram { ConnectorId, Diagram, Item }
-import ./forks { forks_in }
+import ./forks { Fork, forks_in, is_fork }
 import ./layout { Layout }
 
 pub type Problem =
@@ -19,6 +19,17 @@ pub fn problems_in(laid: Layout) -> List<Problem> {
   claim every id, connector in laid.drawn.connectors {
     if laid.lines.has(id) and connector.label.lines.size > 0 {
       laid.labels.has(id) or result.has(:no_room_for_label(id))
+    }
+  }
+
+  // Two arrows are said to look joined exactly when they make a fork.
+  claim every fork: Fork {
+    if is_fork(laid, fork) { result.has(:fork(fork.pair().0, fork.pair().1)) }
+  }
+
+  claim every problem in result {
+    if problem is :fork(a, b) {
+      any fork: Fork { is_fork(laid, fork) and fork.pair() == (a, b) }
     }
   }
 

@@ -70,22 +70,47 @@ fn attempt(before: Layout, drawn: Diagram, refused: [Route]) -> Attempt {
   }
 
   shortcuts = straighten_detours(edit after, vacated_space(before, after), refused)
-  spec straightened = after
-  placed = copy after.lines
-  complete(edit after)
-  prove keeps_settled(straightened, after)
-  make_room_for_labels(edit after, before)
-  avoid_forks(edit after, before, placed)
-
-  // What the last three passes do, taken together. Stating it keeps the proof quick.
-  prove has_same_shapes(kept, after) and keeps_settled(straightened, after)
   prove every id, line in before.lines {
     if is_undisturbed(before, after, id, line) { is_undisturbed(before, kept, id, line) }
   }
 
+  prove keeps_plain_lines(before, after) and keeps_lines_and_labels(before, after)
+  placed = copy after.lines
+  lay_the_rest(edit after, before, placed)
   forks = forks_in(after)
   forked = shortcuts.filter(id => forks.any(fork => fork.involves(id)))
   Attempt { laid: after, forked_shortcuts: forked.map(id => placed[id]) }
+}
+
+// Finds the lines and labels that are still missing, and leaves the undisturbed ones as they are.
+fn lay_the_rest(edit after: Layout, before: Layout, placed: Map<ConnectorId, Route>) {
+  proved require identical(placed, after.lines)
+  proved require keeps_plain_lines(before, after) and keeps_lines_and_labels(before, after)
+  claim has_same_shapes(old after, after)
+  claim keeps_plain_lines(before, after) and keeps_lines_and_labels(before, after)
+
+  spec start = after
+  complete(edit after)
+  make_room_for_labels(edit after, before)
+  prove keeps_settled(start, after)
+  avoid_forks(edit after, before, placed)
+  proof stays_kept(before, start, after)
+}
+
+proof fn stays_kept(before: Layout, was: Layout, now: Layout) {
+  require has_same_shapes(was, now)
+  require keeps_plain_lines(before, was) and keeps_lines_and_labels(before, was)
+  require every id, _ in was.lines {
+    if is_settled(was, id) and ends_of(was.drawn, id) == ends_of(before.drawn, id) {
+      is_in_place(was, now, id)
+    }
+  }
+
+  claim keeps_plain_lines(before, now) and keeps_lines_and_labels(before, now)
+
+  prove every id, line in before.lines {
+    if is_undisturbed(before, now, id, line) { is_undisturbed(before, was, id, line) }
+  }
 }
 
 // Finds these connectors' lines afresh.
@@ -377,7 +402,7 @@ fn is_detour(line: Route, from: Rect, to: Rect) -> Bool {
 // Changes the line of a label that has no place, if another line has one. That's slow to find out,
 // so a label that had no place before is only tried again if something near it has changed.
 fn make_room_for_labels(edit after: Layout, before: Layout) {
-  claim keeps_settled(old after, after)
+  claim keeps_settled(old after, after) and loses_nothing(old after, after)
 
   hopeful = after.drawn.connectors.keys().filter(id => {
     after.lacks_label(id) and not is_still_crowded(before, after, id)
@@ -409,9 +434,13 @@ fn is_still_crowded(before: Layout, after: Layout, id: ConnectorId) -> Bool {
 }
 
 // A connector is settled if it has a line, and a place for any label.
+spec fn is_settled(laid: Layout, id: ConnectorId) -> Bool {
+  laid.lines.has(id) and (is_unlabeled(laid.drawn, id) or laid.labels.has(id))
+}
+
 spec fn keeps_settled(was: Layout, now: Layout) -> Bool {
   has_same_shapes(was, now) and every id, _ in was.lines {
-    if is_unlabeled(was.drawn, id) or was.labels.has(id) { is_in_place(was, now, id) }
+    if is_settled(was, id) { is_in_place(was, now, id) }
   }
 }
 
@@ -441,26 +470,71 @@ fn complete(edit after: Layout) {
 // didn't have to find. This comes last, since a line that went out of its way any sooner could take
 // the only way of another.
 fn avoid_forks(edit after: Layout, before: Layout, placed: Map<ConnectorId, Route>) {
+  // No arrow loses its line or its label.
+  claim has_same_shapes(old after, after) and loses_nothing(old after, after)
+
+  // A settled line that wasn't found or carried by this edit stays.
+  claim every id, _ in (old after).lines {
+    if stood_still(before, old after, placed, id) and is_settled(old after, id) {
+      is_in_place(old after, after, id)
+    }
+  }
+
   ids = giving_way(after, before, placed)
   if ids.is_empty() { return }
   tried = copy after
 
   // Of two lines that could give way, the later one does, and then the other has no need to.
   for id in ids.sorted().reversed() {
+    invariant has_same_shapes(tried, after) and loses_nothing(tried, after)
+    invariant every still, _ in tried.lines {
+      if stood_still(before, tried, placed, still) and is_settled(tried, still) {
+        is_in_place(tried, after, still)
+      }
+    }
+
     if giving_way(after, before, placed).has(id) { shed_forks(edit after, id) }
   }
 
   // The lines that moved have left room. Each round adds a line or a label, or else has fewer
   // forks, so the rounds come to an end.
   if after.lines != tried.lines {
+    spec shed = after
     complete(edit after)
+    prove keeps_settled(shed, after)
     make_room_for_labels(edit after, tried)
+    prove keeps_settled(shed, after)
+    prove every id, _ in tried.lines {
+      if stood_still(before, tried, placed, id) and is_settled(tried, id) {
+        is_in_place(tried, after, id)
+          and stood_still(before, after, placed, id)
+          and is_settled(after, id)
+      }
+    }
+
     avoid_forks(edit after, before, placed)
   }
 }
 
+spec fn loses_nothing(was: Layout, now: Layout) -> Bool {
+  (every id, _ in was.lines { now.lines.has(id) })
+    and (every id, _ in was.labels { now.labels.has(id) })
+}
+
+spec fn stood_still(
+  before: Layout,
+  after: Layout,
+  placed: Map<ConnectorId, Route>,
+  id: ConnectorId,
+) -> Bool {
+  identical(placed.get(id), after.lines.get(id))
+    and ends_of(after.drawn, id) == ends_of(before.drawn, id)
+}
+
 // The lines that make a fork and were just found, or that have been carried into one.
 fn giving_way(after: Layout, before: Layout, placed: Map<ConnectorId, Route>) -> List<ConnectorId> {
+  claim every id in result { not stood_still(before, after, placed, id) }
+
   var ids = List<ConnectorId>()
   for fork in forks_in(after) {
     for (id, other) in [(fork.left.id, fork.right.id), (fork.right.id, fork.left.id)] {
@@ -487,6 +561,13 @@ fn carried_by(before: Layout, after: Layout, id: ConnectorId) -> (Int, Int)? {
 
 // Gives the connector a line that makes no fork, or failing that one that does without one of them.
 fn shed_forks(edit after: Layout, id: ConnectorId) {
+  claim has_same_shapes(old after, after) and loses_nothing(old after, after)
+  claim every other: ConnectorId {
+    other == id
+      or (identical(after.lines.get(other), (old after).lines.get(other))
+        and after.labels.get(other) == (old after).labels.get(other))
+  }
+
   forks = forks_in(after)
   faced = forks.filter(fork => fork.involves(id)).map(fork => fork.hook_facing(id))
   if faced.is_empty() { return }
