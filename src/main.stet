@@ -69,7 +69,7 @@ fn rescue_changes(edit state: App) {
   Log.line("boxes: the unsaved changes are in {name}")
 }
 
-// Whatever the text fails to show goes to standard error.
+// The warnings go to standard error.
 fn print_diagram(laid: Layout, charset: Charset) -> u8 {
   io.write_stdout(picture.export(laid, charset)) catch e { return io.report(1, "boxes: {e}") }
   for problem in problems_in(laid) {

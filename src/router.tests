@@ -352,3 +352,40 @@ test "a line is carried into a fork only if it has no other way" (seed: u32) {
     before = after
   }
 }
+
+test "a line that has to make one fork still does without another" {
+  corners = [(0, 8), (10, 0), (15, 8), (15, 5), (15, 11), (22, 8), (-10, 11), (-1, 20)]
+  start = laid_by_hand(
+    corners,
+    [(0, 1), (6, 7), (2, 0)],
+    [[(7, 9), (13, 9), (13, 3)], [(-3, 12), (2, 12), (2, 19)]],
+  )
+  var regardless = copy start
+  complete(edit regardless)
+  expect forked_pairs(regardless).size == 2 and forked_pairs(reroute(start, start.drawn)).size == 1
+}
+
+test "a fork stays if the only other way would leave the canvas" {
+  (x, forks) = each((999_970, 0), (999_979, 1))
+  corners = [(x, 8), (x + 10, 0), (x + 15, 8), (x + 15, 5), (x + 15, 11)]
+  start = laid_by_hand(corners, [(0, 1)], [[(x + 7, 9), (x + 13, 9), (x + 13, 3)]])
+  after = connected(start, 2, 0)
+  expect after.fits_canvas() and after.lines.size == 2 and forked_pairs(after).size == forks
+}
+
+test "a labeled line makes a fork only if its label has no room on the best way without one" (
+  seed: u32,
+) {
+  set_time_limit(120s)
+  var rng = random.new(seed)
+  for _ in 0..8 {
+    laid = crowded(edit rng)
+    for id in forked_pairs(laid).flat_map(((a, b)) => [a, b]) {
+      if not has_way_without_fork(laid, id) { continue }
+      var tried = copy laid
+      line = find_line(laid, id, avoided: hooks_in(laid).filter(hook => hook.id != id))
+      expect line is some(found) and tried.lay_line(id, found)
+      expect laid.labels.has(id) and not has_place_for_label(tried, id)
+    }
+  }
+}
