@@ -1,7 +1,8 @@
 # Notes
 
 ## Open questions
-None.
+- May a line give up a detour for a fork, if another arrow needs the detour's room? The rule on detours
+  says no, but avoiding a fork must never cost an arrow its line. So it does, with the usual warning.
 
 ## Rules that must always hold
 1. A connector never runs through a box or a label.
@@ -15,13 +16,14 @@ None.
 8. Every label and name is shown whole, or else the editor warns.
 9. No group is empty or inside itself, and no connector names a box that's gone.
 10. Two lines never make a fork without a warning, and there's no such warning without a fork.
-11. Avoiding a fork never costs an arrow its line.
+11. Avoiding a fork never costs an arrow its line: no edit leaves out a line that it would have drawn if
+    forks didn't matter.
 
 ## Other rules
 - A line has a reason to change if one of its boxes moved or was resized, something landed on it, its
   label needs room, something left and opened a simpler way through that very space, or `r` was aimed
-  at it. If both of its boxes move together, it moves with them. A label stays with a line that stays,
-  unless its words change or something lands on it.
+  at it. If both of its boxes move together, it moves with them, unless that makes a new fork. A label
+  stays with a line that stays, unless its words change or something lands on it.
 - Boxes may overlap, so that one can be nudged past another. The editor warns for as long as one hides
   part of another.
 - Other lines count as being in the way: a line may cross another at a right angle, but never shares a

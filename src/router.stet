@@ -77,8 +77,7 @@ fn attempt(before: Layout, drawn: Diagram, refused: [Route]) -> Attempt {
   prove keeps_plain_lines(before, after) and keeps_lines_and_labels(before, after)
   placed = copy after.lines
   lay_the_rest(edit after, before, placed)
-  forks = forks_in(after)
-  forked = shortcuts.filter(id => forks.any(fork => fork.involves(id)))
+  forked = shortcuts.filter(id => forks_in(after).any(fork => fork.involves(id)))
   Attempt { laid: after, forked_shortcuts: forked.map(id => placed[id]) }
 }
 
