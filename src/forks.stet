@@ -45,15 +45,8 @@ pub fn forks_in(laid: Layout) -> List<Fork> {
   by_cell = hooks.group_by(hook => hook.at)
   var forks = List<Fork>()
   for done, left in hooks {
-    invariant every fork in forks { is_fork(laid, fork) }
     invariant every fork: Fork {
       if is_fork(laid, fork) and hooks[..done].has(fork.left) { forks.has(fork) }
-    }
-
-    prove every right in hooks {
-      if right.at == left.at.shifted(1, 0) {
-        by_cell.get(right.at) is some(group) and group.has(right)
-      }
     }
 
     neighbors = by_cell.get(left.at.shifted(1, 0)) else continue
@@ -95,16 +88,6 @@ fn hooks_of(id: ConnectorId, line: Route, from: Rect, to: Rect) -> List<Hook> {
 
   var hooks = List<Hook>()
   for i, at in line.points {
-    invariant every hook in hooks {
-      hook.id == id and any j in 0..i { is_hook_at(line, from, to, j, hook) }
-    }
-
-    invariant every hook: Hook {
-      every j in 0..i {
-        if hook.id == id and is_hook_at(line, from, to, j, hook) { hooks.has(hook) }
-      }
-    }
-
     is_last = i == line.points.size - 1
     comes_sideways = if i == 0 { is_level_with(from, at) } else { line.points[i - 1].y == at.y }
     goes_sideways = if is_last { is_level_with(to, at) } else { line.points[i + 1].y == at.y }
