@@ -16,8 +16,7 @@
 8. Every label and name is shown whole, or else the editor warns.
 9. No group is empty or inside itself, and no connector names a box that's gone.
 10. Two lines never make a fork without a warning, and there's no such warning without a fork.
-11. Avoiding a fork never costs an arrow its line: no edit leaves out a line that it would have drawn if
-    forks didn't matter.
+11. Avoiding a fork never costs an arrow its line.
 
 ## Other rules
 - A line has a reason to change if one of its boxes moved or was resized, something landed on it, its
@@ -38,8 +37,9 @@
 - A line that's being found takes a way with no fork, however long, if it has one with the other lines
   left where they are. Failing that, it does without those of its forks that it can. Of two new lines,
   the later arrow's gives way. If that way would leave the canvas, the fork stays.
-- A missing line or label is worse than a fork. For a label, the ways that are tried are the best one
-  and the best loop at each side of the boxes.
+- A missing line or label is worse than a fork, whichever arrow's it is. That's judged within one edit,
+  so a line that went round a fork earlier can be in a later arrow's way, like any other. For a label,
+  the ways that are tried are the best one and the best loop at each side of the boxes.
 - A line that moves with its two boxes is found afresh if it would make a new fork, and the line that
   stood still stays. If it has no better way, it moves with them all the same.
 - No line gives up a detour if that would make a fork, unless another arrow needs the room for its line

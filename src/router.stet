@@ -121,7 +121,8 @@ pub fn find_again(before: Layout, ids: [ConnectorId]) -> Layout {
   // That didn't know where the old lines were, and a label may be able to use the room.
   make_room_for_labels(edit after, before)
   avoid_forks(edit after, before, bare.lines)
-  if ids.size != 1 or after.shows_all_of(before) { return after }
+  has_gained_line = after.lines.size > before.lines.size
+  if ids.size != 1 or has_gained_line or after.shows_all_of(before) { return after }
 
   // Something that was missing has taken the line's room. If the line has a fork, it may still be
   // able to leave that with everything else in place.
