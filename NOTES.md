@@ -2,7 +2,8 @@
 
 ## Open questions
 - May a line give up a detour for a fork, if another arrow needs the detour's room? The rule on detours
-  says no, but avoiding a fork must never cost an arrow its line. So it does, with the usual warning.
+  says no, but avoiding a fork must never cost an arrow its line. So it does, with the usual warning,
+  if the other would lose its line or label. It doesn't for one that was already missing.
 
 ## Rules that must always hold
 1. A connector never runs through a box or a label.
@@ -42,8 +43,8 @@
   the ways that are tried are the best one and the best loop at each side of the boxes.
 - A line that moves with its two boxes is found afresh if it would make a new fork, and the line that
   stood still stays. If it has no better way, it moves with them all the same.
-- No line gives up a detour if that would make a fork, unless another arrow needs the room for its line
-  or its label.
+- No line gives up a detour if that would make a fork, unless another arrow would otherwise lose its
+  line or its label.
 - A fork that's already there is no reason for a line to change.
 - Each pair of arrows that makes a fork has one warning, that they "look joined". It comes after the
   other kinds of warning.

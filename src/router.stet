@@ -13,13 +13,13 @@ pub fn reroute(before: Layout, drawn: Diagram) -> Layout {
   claim keeps_plain_lines(before, result) and keeps_lines_and_labels(before, result)
 
   // Whether a shortcut makes a fork only shows once every line is laid. Each that does is refused
-  // in turn, unless another arrow turns out to need the room that it leaves.
+  // in turn, unless another arrow would then lose its line or its label.
   var best = attempt(before, drawn, []), refused = List<Route>(), tried = List<Route>()
   while best.forked_shortcuts.first_where(line => not tried.has(line)) is some(shortcut) {
     tried.push(shortcut)
     refused.push(shortcut)
     again = attempt(before, drawn, refused)
-    if again.laid.shows_all_of(best.laid) and again.laid.fits_canvas() {
+    if not costs_more(before, again.laid, best.laid) and again.laid.fits_canvas() {
       best = again
     } else {
       _ = refused.pop()
@@ -27,6 +27,15 @@ pub fn reroute(before: Layout, drawn: Diagram) -> Layout {
   }
 
   best.laid
+}
+
+// Whether `next` lacks a line or a label that `best` has, other than those missing before the edit.
+fn costs_more(before: Layout, next: Layout, best: Layout) -> Bool {
+  blocked = Set.of(before.blocked_connectors())
+  best.lines.keys().filter(id => not blocked.has(id)).any(id => {
+    not next.lines.has(id)
+      or (best.labels.has(id) and not next.labels.has(id) and not before.lacks_label(id))
+  })
 }
 
 // A line with nothing in its way and no label to house stays, or else gives up a detour.

@@ -234,13 +234,15 @@ fn with_detour(more_arrows: [(Int, Int)]) -> Layout {
   ])
 }
 
-test "a line keeps its detour if the way that has opened makes a fork" {
-  start = with_detour([])
+test "a line keeps its detour if the way that has opened makes a fork, even for a blocked arrow" {
+  start = with_detour(each(List<(Int, Int)>(), [(7, 1)]))
   expect moved(start, [4], -40, 0).lines == start.lines
 }
 
-test "it does take that way if another arrow would otherwise have no line" {
-  after = moved(with_detour([(7, 1)]), [4], -40, 0)
+test "it does take that way if another arrow would otherwise lose its line" {
+  start = moved(with_detour([(7, 1)]), [10], 40, 0)
+  expect is_flawless(start)
+  after = moved(start, [4, 10], -40, 0)
   expect after.blocked_connectors().is_empty() and forked_pairs(after).size == 1
 }
 
@@ -260,11 +262,19 @@ fn has_kept_line(before: Layout, after: Layout, id: ConnectorId) -> Bool {
   after.lines[id] == line or after.lines[id] == line.shifted(now.left - was.left, now.top - was.top)
 }
 
-test "whatever the key, a line that's found makes a fork only if it has no other way" (seed: u32) {
-  set_time_limit(120s)
+fn check_found_lines(seed: u32) {
   for change in tangled_changes(seed) {
     expect needlessly_forked(change.after).all(id => has_kept_line(change.before, change.after, id))
   }
+}
+
+test "whatever the key, a line that's found makes a fork only if it has no other way" (seed: u32) {
+  set_time_limit(120s)
+  check_found_lines(seed)
+}
+
+test "that holds too where a shortcut with a fork would let a blocked arrow through" {
+  check_found_lines(1061)
 }
 
 fn check_forks_can_be_removed(seed: u32) {
