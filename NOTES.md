@@ -1,9 +1,8 @@
 # Notes
 
 ## Open questions
-- May a line give up a detour for a fork, if another arrow needs the detour's room? The rule on detours
-  says no, but avoiding a fork must never cost an arrow its line. So it does, with the usual warning,
-  if the other would lose its line or label. It doesn't for one that was already missing.
+- When a group is deleted, should the count of arrows that went include those of the boxes in it? It
+  counts only the arrows that ended on a group that went, since deleting a box says nothing of its own.
 
 ## Rules that must always hold
 1. A connector never runs through a box or a label.
@@ -15,15 +14,25 @@
 6. Undo brings back exactly what was there, lines included.
 7. A saved diagram opens exactly as it was, and no work is overwritten or dropped without asking.
 8. Every label and name is shown whole, or else the editor warns.
-9. No group is empty or inside itself, and no connector names a box that's gone.
+9. No group is empty or inside itself. No arrow names a box or a group that's gone, or joins a group
+   to something inside it.
 10. Two lines never make a fork without a warning, and there's no such warning without a fork.
 11. Avoiding a fork never costs an arrow its line.
+12. In both exports, every line can be followed to exactly the boxes or groups that it joins, and has a
+    head at just the ends that should have one. A line that ends on an outline never looks like one
+    that crosses it.
 
 ## Other rules
 - A line has a reason to change if one of its boxes moved or was resized, something landed on it, its
   label needs room, something left and opened a simpler way through that very space, or `r` was aimed
   at it. If both of its boxes move together, it moves with them, unless that makes a new fork. A label
   stays with a line that stays, unless its words change or something lands on it.
+- A group counts as having moved only if all that's in it moved together. Otherwise a line that still
+  ends properly on its outline stays, even if the group or a member has left room for a simpler one.
+- `w` and `v` leave a line and its label in place, unless that breaks a rule or makes a new fork. Then
+  that line is found afresh, and the others stay. If it has no way without the fork, it stays too.
+- `w` and `v` act on the arrow that the cursor or `n` chose if no arrow is marked, even if boxes are.
+  Each press is one step to undo, even if nothing looks different.
 - Boxes may overlap, so that one can be nudged past another. The editor warns for as long as one hides
   part of another.
 - Other lines count as being in the way: a line may cross another at a right angle, but never shares a
@@ -33,8 +42,8 @@
   more labels with no room, or as many of both and more forks. Forks are counted by place, so one pair
   of arrows can have two. Aimed at one arrow, it removes that arrow's forks if it has another way.
 - There's a fork where one line turns in the cell directly left or right of one where a different line
-  turns or has its arrowhead. A turn in a line's first cell or at its arrowhead counts. Nothing else is
-  a fork, in either kind of characters.
+  turns or has an arrowhead. A turn at either end of a line counts, with or without a head. Nothing
+  else is a fork, in either kind of characters.
 - A line that's being found takes a way with no fork, however long, if it has one with the other lines
   left where they are. Failing that, it does without those of its forks that it can. Of two new lines,
   the later arrow's gives way. If that way would leave the canvas, the fork stays.
@@ -43,13 +52,18 @@
   the ways that are tried are the best one and the best loop at each side of the boxes.
 - A line that moves with its two boxes is found afresh if it would make a new fork, and the line that
   stood still stays. If it has no better way, it moves with them all the same.
-- No line gives up a detour if that would make a fork, unless another arrow would otherwise lose its
-  line or its label.
+- A line may give up a detour for a fork only if another arrow would otherwise lose its line or its
+  label. It doesn't for one that was already missing.
 - A fork that's already there is no reason for a line to change.
 - Each pair of arrows that makes a fork has one warning, that they "look joined". It comes after the
   other kinds of warning.
 - A line may cross a group's outline at a right angle, but doesn't run along it.
-- An arrow joins two different boxes, and never at a corner.
+- A line never ends at a corner. On a group, it also doesn't end at the name, or where a box or another
+  outline covers the outline, and it stays outside that group all the way.
+- A line with two heads has at least two cells.
+- A loop's ends are different cells that aren't side by side or one above the other, and it never turns
+  at an arrowhead. It grows only if its label has no room beside it, by up to ten cells more than the
+  label's size.
 - An arrow's label is beside its line. If it doesn't fit there, the line may loop out to make room.
   That's tried again whenever there may be new room for a loop within ten cells of its boxes.
 - A box is never smaller than its label. One that was snug stays snug when its label changes.
@@ -60,8 +74,8 @@
 - A group's outline doesn't grow for an arrow's label. So grouping two boxes that are close together
   can leave their arrow's label out, with a warning, until they're moved apart.
 - Deleting a group deletes what's in it, deleting a box deletes its arrows, and a group goes with its
-  last member.
-- A copy includes the arrows between the copied boxes, and their lines are found afresh.
+  last member. However a group goes, its own arrows go too, and the editor says how many.
+- A copy includes each arrow whose ends are both copied, with its heads. Its line is found afresh.
 - A run of nudges, or of resizes, is one step to undo. So is a new item with its first label.
 - Saving asks first if the file has changed since it was opened or saved. Exporting asks before it
   replaces anything but this session's own export, and never replaces the diagram.
