@@ -1,8 +1,8 @@
 // Reads exported text as a person would, knowing where the boxes and groups are but not the
 // lines.
 import unicode
-import ./diagram { BoxId }
-import ./geometry { Direction, Point, opposite }
+import ./diagram { Item }
+import ./geometry { Direction, Point, Rect, opposite }
 import ./layout { Layout }
 import ./picture { Charset }
 
@@ -36,20 +36,29 @@ table arrow_heading(glyph: Str) -> Direction? {
   else       => none
 }
 
-// In plain characters a crossing is always a hop, so a horizontal line can't pass a |.
-table heading_after(glyph: Str, heading: Direction) -> Direction? {
-  "│" or ")" | _               => heading
-  "─" or "-" | :left or :right => heading
-  "|"        | :up or :down    => heading
-  "╭"        | :up             => Direction.right
-  "╭"        | :left           => Direction.down
-  "╮"        | :up             => Direction.left
-  "╮"        | :right          => Direction.down
-  "╰"        | :down           => Direction.right
-  "╰"        | :left           => Direction.up
-  "╯"        | :down           => Direction.left
-  "╯"        | :right          => Direction.up
-  _          | _               => none
+type Sides = List<Direction>
+
+// The sides that a glyph may be joined on. A plain bend doesn't show which side it's open to, nor
+// an arrowhead where it's fed from. In plain characters a crossing is always a hop, so a horizontal
+// line can't pass a |.
+fn readings_of(glyph: Str) -> List<Sides> {
+  if arrow_heading(glyph) is some(pointing) {
+    return Direction.all.filter(side => side != pointing).map(side => List.filled(1, side))
+  }
+
+  match glyph {
+    "│" => [[:up, :down], [:up, :down, :left, :right]]
+    ")" => [[:up, :down, :left, :right]]
+    "|" => [[:up, :down]]
+    "─" | "-" => [[:left, :right]]
+    "╭" => [[:down, :right]]
+    "╮" => [[:down, :left]]
+    "╰" => [[:up, :right]]
+    "╯" => [[:up, :left]]
+    "." => [[:down, :right], [:down, :left]]
+    "'" => [[:up, :right], [:up, :left]]
+    else => []
+  }
 }
 
 table junction_glyph(side: Direction) -> Str {
@@ -59,80 +68,98 @@ table junction_glyph(side: Direction) -> Str {
   :right => "├"
 }
 
-// `junctions` has the side of its box that each one is on.
-type Page { glyphs: Glyphs, junctions: Map<Point, Direction> = Map() }
+// What one end of a line is joined to.
+pub data End { item: Item, has_head: Bool }
+
+// `readings` has the ways that each cell of a line, or each junction, could still be read.
+type Page { readings: Map<Point, List<Sides>> = Map(), ends: Map<Point, End> = Map() }
 
 fn Page.new(laid: Layout, charset: Charset) -> Page {
-  var page = Page { glyphs: exported_glyphs(laid, charset) }
-  for at, glyph in page.glyphs {
-    if glyph != "+" and not Direction.all.any(side => glyph == junction_glyph(side)) { continue }
+  var page = Page {}
+  for at, glyph in exported_glyphs(laid, charset) {
     front = laid.drawn.boxes.values().last_where(box => box.rect.has(at))?.rect
-      else panic("there's a junction in open space")
-    side = Direction.all.first_where(side => front.side_next_to(at.step(side)) == side)
-    if side is some(found) {
-      expect glyph == if charset is :plain { "+" } else { junction_glyph(found) }
-      page.junctions[at] = found
-    } else {
-      expect glyph == "+" and (at.x == front.left or at.x == front.right)
-    }
-  }
-
-  // The corners of a group look like bends.
-  for _, outline in laid.outlines {
-    for x in [outline.rect.left, outline.rect.right] {
-      for y in [outline.rect.top, outline.rect.bottom] {
-        _ = page.glyphs.swap_remove(Point { x, y })
+    if glyph == "+" or Direction.all.any(side => glyph == junction_glyph(side)) {
+      rect = front else panic("there's a junction in open space")
+      if Direction.all.first_where(side => rect.side_next_to(at.step(side)) == side) is some(side) {
+        expect glyph == if charset is :plain { "+" } else { junction_glyph(side) }
+        page.readings[at] = [[side]]
+        page.ends[at] = End { item: only_shape_at(laid, at), has_head: false }
+      } else {
+        expect glyph == "+" and is_corner(rect, at)
+      }
+    } else if front is none and not readings_of(glyph).is_empty() {
+      // The corners of a group look like bends.
+      if laid.outlines.any((_, outline) => is_corner(outline.rect, at)) { continue }
+      page.readings[at] = readings_of(glyph)
+      if arrow_heading(glyph) is some(pointing) {
+        page.ends[at] = End { item: only_shape_at(laid, at.step(pointing)), has_head: true }
       }
     }
   }
 
+  page.rule_out_loose_ends()
   page
 }
 
-// Whether the plain glyph here is joined to the cell on that side. A bend doesn't show which side
-// it's open to, nor an arrowhead where it's fed from, but only one choice leaves no loose end.
-fn Page.reaches(self, at: Point, side: Direction) -> Bool {
-  if @junctions.has(at) { return @junctions[at] == side }
-  match (@glyphs.get(at) else " ", side) {
-    (")", _) | ("-", :right) | ("|", :up | :down) | (".", :down) | ("'", :up) => true
-    ("." | "'", :right) => not @is_reached_from(at, :left)
-    ("<" | "^" | "v", :right) =>
-      not [Direction.left, :up, :down].any(from => @is_reached_from(at, from))
-    else => false
+fn is_corner(rect: Rect, at: Point) -> Bool {
+  (at.x == rect.left or at.x == rect.right) and (at.y == rect.top or at.y == rect.bottom)
+}
+
+// Just one way to read the page has to be left.
+fn Page.rule_out_loose_ends(edit self) {
+  var pending = @readings.keys()
+  while pending.pop() is some(at) {
+    readings = @readings.get(at) else continue
+    possible =
+      readings.filter(sides => Direction.all.all(side => @agrees(at, side, sides.has(side))))
+    if possible.size == readings.size { continue }
+    @readings[at] = possible
+    pending.extend(Direction.all.map(side => at.step(side)))
   }
+
+  expect @readings.all((_, readings) => readings.size == 1)
 }
 
-fn Page.is_reached_from(self, at: Point, side: Direction) -> Bool {
-  @reaches(at.step(side), opposite(side))
+// Whether the cell on that side can be read as joined to this one, or as not joined.
+fn Page.agrees(self, at: Point, side: Direction, is_joined: Bool) -> Bool {
+  readings = @readings.get(at.step(side)) else return not is_joined
+
+  // No line has both of its ends side by side on one box.
+  if @ends.has(at) and @ends.get(at) == @ends.get(at.step(side)) { return not is_joined }
+  readings.any(sides => sides.has(opposite(side)) == is_joined)
 }
 
-// What's here, with a plain bend as the line-drawing one that it has to be.
-fn Page.glyph_at(self, at: Point) -> Text {
-  match @glyphs.get(at) else " " {
-    "." => if @reaches(at, :right) { "╭" } else { "╮" }
-    "'" => if @reaches(at, :right) { "╰" } else { "╯" }
-    other => other
-  }
-}
-
-// Follows each line through the text from its junction to its arrowhead.
-pub fn arrows_read_from(laid: Layout, charset: Charset) -> List<(BoxId, BoxId)> {
+// Follows each line through the text from each of its ends to the other, so each is here twice.
+fn lines_read_from(laid: Layout, charset: Charset) -> List<(End, End)> {
   page = Page(laid, charset)
-  page.junctions.map((start, side) => {
-    var heading = side, at = start.step(side)
-    loop {
-      if arrow_heading(page.glyph_at(at)) is some(pointing) {
-        return (only_box_at(laid, start), only_box_at(laid, at.step(pointing)))
-      }
-
-      heading = heading_after(page.glyph_at(at), heading) else panic("a line is broken")
+  page.ends.map((start, end) => {
+    var heading = page.readings[start][0][0], at = start.step(heading)
+    while not page.ends.has(at) {
+      sides = page.readings[at][0]
+      if not sides.has(heading) { heading = sides.filter(side => side != opposite(heading))[0] }
       at = at.step(heading)
     }
+
+    (end, page.ends[at])
   })
 }
 
-fn only_box_at(laid: Layout, at: Point) -> BoxId {
+// Checks that both exports show just the arrows that have lines.
+pub fn check_readable(laid: Layout) {
+  shown = laid.lines.keys().flat_map(id => {
+    connector = laid.drawn.connector(id)
+    from = End { item: :box(connector.from), has_head: false }
+    to = End { item: :box(connector.to), has_head: true }
+    [(from, to), (to, from)]
+  })
+
+  for charset in Charset.all {
+    expect lines_read_from(laid, charset).group_by(ends => ends) == shown.group_by(ends => ends)
+  }
+}
+
+fn only_shape_at(laid: Layout, at: Point) -> Item {
   found = laid.drawn.boxes.keys().filter(id => laid.drawn.box(id).rect.has(at))
   expect found.size == 1
-  found[0]
+  :box(found[0])
 }

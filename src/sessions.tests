@@ -2,7 +2,7 @@
 // by cells and by the exported text, and not by the geometry that the editor uses.
 import unicode
 import ./app { App }
-import ./diagram { BoxId, ConnectorId, Item }
+import ./diagram { ConnectorId, Item }
 import ./document
 import ./geometry { Point, Rect }
 import ./keys
@@ -11,25 +11,19 @@ import ./layout { Layout }
 import ./picture
 import ./problems { problems_in }
 import ./random_edits { each_edit, each_edit_on }
-import ./reading { Glyphs, arrows_read_from, exported_glyphs, glyphs_in }
+import ./reading { Glyphs, check_readable, exported_glyphs, glyphs_in }
 import ./sketches { cells_of }
 
 test "every connection can be read from the text, or else is reported" (seed: u32) {
   set_time_limit(120s)
   each_edit(seed, (edit editor, _) => {
     laid = editor.state.laid()
-    var shown = List<(BoxId, BoxId)>()
-    for id, connector in laid.drawn.connectors {
-      if problems_in(laid).has(:no_way_through(id)) {
-        expect editor.screen().contains("! No way through")
-      } else {
-        shown.push((connector.from, connector.to))
-      }
+    for id, _ in laid.drawn.connectors {
+      expect problems_in(laid).has(:no_way_through(id)) != laid.lines.has(id)
+      expect laid.lines.has(id) or editor.screen().contains("! No way through")
     }
 
-    for charset in picture.Charset.all {
-      expect arrows_read_from(laid, charset).sorted() == shown.sorted()
-    }
+    check_readable(laid)
   })
 }
 
