@@ -58,7 +58,7 @@ pub fn Diagram.paste(edit self, clip: Diagram, corner: Point) -> List<Item> {
   }
 
   for _, connector in clip.connectors {
-    id = @connect(new_boxes[connector.from], new_boxes[connector.to])
+    id = @connect(new_boxes[connector.from], new_boxes[connector.to], connector.heads)
     @connectors[id].label = connector.label
   }
 

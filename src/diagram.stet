@@ -23,7 +23,14 @@ pub fn snug_size(words: Label) -> (Int, Int) {
   (max(words.width, 3) + 4, max(words.height(), 1) + 2)
 }
 
-pub data Connector { from: BoxId, to: BoxId, label: Label = Label("") }
+// Which ends of a connector have an arrowhead.
+pub table Heads | at_start: Bool | at_end: Bool {
+  one           | false          | true
+  two           | true           | true
+  zero          | false          | false
+}
+
+pub data Connector { from: BoxId, to: BoxId, heads: Heads, label: Label = Label("") }
 
 pub fn Connector.is_joined_to(self, box: BoxId) -> Bool { @from == box or @to == box }
 
@@ -84,12 +91,12 @@ pub fn Diagram.connector(self, id: ConnectorId) -> read Connector {
   @connectors.get(id) else panic("the id of a connector that was deleted is still in use")
 }
 
-pub fn Diagram.connect(edit self, from: BoxId, to: BoxId) -> ConnectorId {
+pub fn Diagram.connect(edit self, from: BoxId, to: BoxId, heads: Heads = :one) -> ConnectorId {
   require from != to and @boxes.has(from) and @boxes.has(to)
   claim @connectors.get(result) is some(added) and added.from == from and added.to == to
 
   id = ConnectorId(@take_id())
-  @connectors[id] = Connector { from, to }
+  @connectors[id] = Connector { from, to, heads }
   id
 }
 

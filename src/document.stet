@@ -1,6 +1,6 @@
 // The saved form of a diagram. It includes the lines, so that a diagram opens just as it was left.
 import json { Json }
-import ./diagram { BoxId, Diagram, GroupId, Item, snug_size }
+import ./diagram { BoxId, Diagram, GroupId, Heads, Item, snug_size }
 import ./geometry { Point }
 import ./label { Label }
 import ./layout { Layout }
@@ -28,6 +28,8 @@ SavedGroup is Json
 data SavedConnector {
   from: Size,
   to: Size,
+  // This is left out for the usual one head.
+  heads: Heads? = none,
   label: Text = "",
   line: List<(i32, i32)> = [],
   label_at: (i32, i32)? = none,
@@ -70,6 +72,7 @@ fn document_of(laid: Layout) -> Document {
   connectors = laid.drawn.connectors.map((id, connector) => SavedConnector {
     from: box_positions[connector.from],
     to: box_positions[connector.to],
+    heads: if connector.heads is :one { none } else { connector.heads },
     label: connector.label.text(),
     line: if laid.lines.get(id) is some(line) {
       line.points.map(point => saved_point(point))
@@ -151,7 +154,7 @@ fn diagram_of(document: Document) -> Diagram {
       fail Invalid { reason: "connector {position} doesn't join two of the boxes" }
     }
 
-    id = drawn.connect(boxes[saved.from], boxes[saved.to])
+    id = drawn.connect(boxes[saved.from], boxes[saved.to], saved.heads else :one)
     drawn.relabel(:connector(id), Label(saved.label))
   }
 

@@ -1,3 +1,4 @@
+import ./picture
 import ./sketches { points_at }
 
 const sample = """
@@ -26,6 +27,13 @@ test "a file may leave out sizes and lines, and a line that breaks a rule is rep
   laid =
     decode(`{"boxes":[{"x":0,"y":0},{"x":20,"y":0}],"connectors":[{"from":0,"to":1` + line + "}]}")
   expect laid.lines.values().map(found => found.points) == [points_at([(7, 1), (19, 1)])]
+}
+
+test "an arrow's heads are read, drawn and written back" {
+  (heads, row) = each(("two", "|     |<---->|     |"), ("zero", "|     +------+     |"))
+  arrow = `"from":0,"to":1,"heads":"` + heads + `"`
+  laid = decode(`{"boxes":[{"x":0,"y":0},{"x":13,"y":0}],"connectors":[{` + arrow + "}]}")
+  expect picture.export(laid, :plain).lines()[1] == row and encode(laid).contains(arrow)
 }
 
 test "what isn't a diagram is refused" {

@@ -1,12 +1,12 @@
 // What a fork is, in the words of NOTES.md. This goes cell by cell, and shares no code with the
 // editor's own test for one.
 import random
-import ./diagram { ConnectorId }
+import ./diagram { ConnectorId, Diagram }
 import ./geometry { Direction, Point, Rect, opposite }
 import ./layout { Layout, is_port }
 import ./route { Route }
 import ./search { find_line }
-import ./sketches { cells_of, sketch }
+import ./sketches { add_random_arrows, cells_of, sketch }
 
 fn joint(box: Rect, end: Point) -> Point {
   Point { x: end.x.clamp(box.left, box.right), y: end.y.clamp(box.top, box.bottom) }
@@ -25,6 +25,14 @@ pub fn turns_of(laid: Layout, id: ConnectorId, line: Route) -> List<Point> {
   turns
 }
 
+fn heads_of(laid: Layout, id: ConnectorId, line: Route) -> List<Point> {
+  match laid.drawn.connector(id).heads {
+    :one => [line.end()]
+    :two => [line.start(), line.end()]
+    :zero => []
+  }
+}
+
 // How many forks the two connectors would make with these lines.
 pub fn forks_between(
   laid: Layout,
@@ -34,10 +42,11 @@ pub fn forks_between(
   b_line: Route,
 ) -> Int {
   (a_turns, b_turns) = (turns_of(laid, a, a_line), turns_of(laid, b, b_line))
+  (a_heads, b_heads) = (heads_of(laid, a, a_line), heads_of(laid, b, b_line))
   cells_of(a_line).sum(here => {
     [here.shifted(-1, 0), here.shifted(1, 0)].count(there => {
-      (a_turns.has(here) and (b_turns.has(there) or there == b_line.end()))
-        or (b_turns.has(there) and here == a_line.end())
+      (a_turns.has(here) and (b_turns.has(there) or b_heads.has(there)))
+        or (b_turns.has(there) and a_heads.has(here))
     })
   })
 }
@@ -87,31 +96,59 @@ fn is_beside(at: Point, cells: Set<Point>) -> Bool {
 
 // Whether the connector has a way that makes no fork, with the other lines left where they are.
 pub fn has_way_without_fork(laid: Layout, id: ConnectorId) -> Bool {
-  connector = laid.drawn.connector(id)
-  (from, to) = (laid.drawn.box(connector.from).rect, laid.drawn.box(connector.to).rect)
-  area = (laid.extent() else return false).grown(3, 2)
-  taken = taken_cells(laid, id)
-  var turns = Set<Point>(), arrowheads = Set<Point>()
+  var maze = Maze { taken: taken_cells(laid, id) }
   for other, line in laid.lines.filter((other, _) => other != id) {
-    turns.extend(turns_of(laid, other, line))
-    arrowheads.add(line.end())
+    maze.turns.extend(turns_of(laid, other, line))
+    maze.arrowheads.extend(heads_of(laid, other, line))
   }
 
-  var pending = List<(Point, Direction)>(), seen = Set<(Point, Direction)>()
+  maze.has_way(laid, id)
+}
+
+// Whether it has any way at all. This asks nothing of the grid.
+pub fn has_way_through(laid: Layout, id: ConnectorId) -> Bool {
+  Maze { taken: taken_cells(laid, id) }.has_way(laid, id)
+}
+
+// A way has to keep out of what's `taken`, and make no fork with these turns and arrowheads.
+data Maze { taken: Set<(Point, Bool)>, turns: Set<Point> = Set(), arrowheads: Set<Point> = Set() }
+
+fn Maze.may_end_at(self, at: Point, has_head: Bool) -> Bool {
+  not @taken.has((at, true))
+    and not @taken.has((at, false))
+    and not (has_head and is_beside(at, @turns))
+}
+
+fn Maze.has_way(self, laid: Layout, id: ConnectorId) -> Bool {
+  connector = laid.drawn.connector(id)
+  from = laid.drawn.box(connector.from).rect
+  var starts = List<(Point, Direction)>()
   from.grown(1, 1).each_cell(at => {
-    is_free = not taken.has((at, true)) and not taken.has((at, false))
-    if from.side_next_to(at) is some(side) and is_free and is_port(laid.drawn, connector.from, at) {
-      pending.push((at, side))
+    if from.side_next_to(at) is some(side)
+        and @may_end_at(at, connector.heads is :two)
+        and is_port(laid.drawn, connector.from, at) {
+      starts.push((at, side))
     }
   })
 
+  starts.any(((start, side)) => @has_way_from(laid, id, start, side))
+}
+
+fn Maze.has_way_from(self, laid: Layout, id: ConnectorId, start: Point, side: Direction) -> Bool {
+  connector = laid.drawn.connector(id)
+  to = laid.drawn.box(connector.to).rect
+  area = (laid.extent() else return false).grown(3, 2)
+  var pending: List<(Point, Direction)> = [(start, side)], seen = Set<(Point, Direction)>()
   while pending.pop() is some((at, heading)) {
-    if not area.has(at) or taken.has((at, heading.is_horizontal())) { continue }
+    if not area.has(at) or @taken.has((at, heading.is_horizontal())) { continue }
     if not seen.add((at, heading)) { continue }
     pending.push((at.step(heading), heading))
-    if taken.has((at, not heading.is_horizontal())) or is_beside(at, turns) { continue }
-    may_turn = not is_beside(at, arrowheads)
-    if is_port(laid.drawn, connector.to, at) and (may_turn or to.has(at.step(heading))) {
+    if @taken.has((at, not heading.is_horizontal())) { continue }
+    may_turn = not is_beside(at, @turns) and not is_beside(at, @arrowheads)
+    if is_port(laid.drawn, connector.to, at)
+        and @may_end_at(at, connector.heads is not :zero)
+        and (may_turn or to.has(at.step(heading)))
+        and not (connector.heads is :two and at == start) {
       return true
     }
 
@@ -128,8 +165,26 @@ pub fn tangled(edit rng: random.Rng) -> Layout {
   count = 4 + rng.below(6)
   corners = List.filled_by(count, _ => (rng.below(44), rng.below(18)))
   arrows = List.filled_by(12, _ => (rng.below(count), rng.below(count)))
-  var laid = Layout(sketch(corners, arrows.filter(((from, to)) => from != to)))
-  var ids = laid.drawn.connectors.keys()
+  laid_in_any_order(sketch(corners, arrows.filter(((from, to)) => from != to)), edit rng)
+}
+
+// The same with arrows of every kind.
+pub fn tangled_mix(edit rng: random.Rng) -> Layout {
+  count = 4 + rng.below(6)
+  var drawn = sketch(List.filled_by(count, _ => (rng.below(44), rng.below(18))), [])
+  add_random_arrows(edit drawn, edit rng, 12)
+  laid_in_any_order(drawn, edit rng)
+}
+
+// This many of each of those.
+pub fn tangles(seed: u32, count: Size) -> List<Layout> {
+  var rng = random.new(seed)
+  plain = List.filled_by(count, _ => tangled(edit rng))
+  plain + List.filled_by(count, _ => tangled_mix(edit rng))
+}
+
+fn laid_in_any_order(drawn: Diagram, edit rng: random.Rng) -> Layout {
+  var laid = Layout(drawn), ids = drawn.connectors.keys()
   rng.shuffle(edit ids)
   for id in ids {
     if find_line(laid, id) is some(line) { expect laid.lay_line(id, line) }

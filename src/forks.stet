@@ -1,15 +1,15 @@
 // Finds the places where two separate lines look like one line that forks.
-import ./diagram { ConnectorId }
+import ./diagram { ConnectorId, Heads }
 import ./geometry { Point, Rect }
 import ./layout { Layout }
 import ./route { Route }
 
-// A cell where a line turns or has its arrowhead, or both. Only these can make a fork.
+// A cell where a line turns or has an arrowhead, or both. Only these can make a fork.
 pub data Hook { id: ConnectorId, at: Point, is_turn: Bool }
 
 pub data Fork { left: Hook, right: Hook }
 
-// One line turns directly beside a cell where a different line turns or has its arrowhead.
+// One line turns directly beside a cell where a different line turns or has an arrowhead.
 pub spec fn is_fork(laid: Layout, fork: Fork) -> Bool {
   is_hook(laid, fork.left)
     and is_hook(laid, fork.right)
@@ -24,18 +24,22 @@ spec fn is_hook(laid: Layout, hook: Hook) -> Bool {
     and laid.drawn.connectors.get(hook.id) is some(connector)
     and laid.drawn.boxes.get(connector.from) is some(from)
     and laid.drawn.boxes.get(connector.to) is some(to)
-    and any i in 0..line.points.size { is_hook_at(line, from.rect, to.rect, i, hook) }
+    and any i in 0..line.points.size {
+      is_hook_at(line, connector.heads, from.rect, to.rect, i, hook)
+    }
 }
 
 // A line turns at a point if just one of the places that it comes from and goes to is in that
 // point's row. At each end, that place is the nearest cell of the box.
-spec fn is_hook_at(line: Route, from: Rect, to: Rect, i: Int, hook: Hook) -> Bool {
+spec fn is_hook_at(line: Route, heads: Heads, from: Rect, to: Rect, i: Int, hook: Hook) -> Bool {
   at = line.points.get(i) else return false
   earlier_row = line.points.get(i - 1)?.y else max(from.top, min(at.y, from.bottom))
   later_row = line.points.get(i + 1)?.y else max(to.top, min(at.y, to.bottom))
   hook.at == at
     and hook.is_turn == ((earlier_row == at.y) != (later_row == at.y))
-    and (hook.is_turn or i == line.points.size - 1)
+    and (hook.is_turn
+      or (i == 0 and heads == :two)
+      or (i == line.points.size - 1 and heads != :zero))
 }
 
 pub fn forks_in(laid: Layout) -> List<Fork> {
@@ -73,17 +77,18 @@ pub fn hooks_in(laid: Layout) -> List<Hook> {
 
     connector = laid.drawn.connector(id)
     (from, to) = (laid.drawn.box(connector.from).rect, laid.drawn.box(connector.to).rect)
-    hooks.extend(hooks_of(id, line, from, to))
+    hooks.extend(hooks_of(id, line, connector.heads, from, to))
   }
 
   hooks
 }
 
-fn hooks_of(id: ConnectorId, line: Route, from: Rect, to: Rect) -> List<Hook> {
+fn hooks_of(id: ConnectorId, line: Route, heads: Heads, from: Rect, to: Rect) -> List<Hook> {
   proved require from.has_cells() and to.has_cells()
   claim every hook: Hook {
     result.has(hook)
-      == (hook.id == id and any i in 0..line.points.size { is_hook_at(line, from, to, i, hook) })
+      == (hook.id == id
+        and any i in 0..line.points.size { is_hook_at(line, heads, from, to, i, hook) })
   }
 
   var hooks = List<Hook>()
@@ -92,7 +97,8 @@ fn hooks_of(id: ConnectorId, line: Route, from: Rect, to: Rect) -> List<Hook> {
     comes_sideways = if i == 0 { is_level_with(from, at) } else { line.points[i - 1].y == at.y }
     goes_sideways = if is_last { is_level_with(to, at) } else { line.points[i + 1].y == at.y }
     is_turn = comes_sideways != goes_sideways
-    if is_turn or is_last { hooks.push(Hook { id, at, is_turn }) }
+    has_head = (i == 0 and heads.at_start) or (is_last and heads.at_end)
+    if is_turn or has_head { hooks.push(Hook { id, at, is_turn }) }
   }
 
   hooks

@@ -32,6 +32,8 @@ pub fn Point.direction_to(self, other: Point) -> Direction? {
 
 pub fn Point.shifted(self, dx: Int, dy: Int) -> Point { Point { x: @x + dx, y: @y + dy } }
 
+pub fn Point.steps_to(self, other: Point) -> Int { (@x - other.x).abs() + (@y - other.y).abs() }
+
 // A block of cells. All four edges are part of it.
 pub data Rect { left: Int, top: Int, right: Int, bottom: Int }
 

@@ -1,6 +1,6 @@
 // A diagram together with the lines of its connectors. The router only proposes lines. This module
 // decides whether each may be drawn, and nothing else can add one.
-import ./diagram { BoxId, ConnectorId, Diagram, GroupId, Item, Outline }
+import ./diagram { BoxId, Connector, ConnectorId, Diagram, GroupId, Item, Outline }
 import ./geometry { Point, Rect, enclosing, opposite }
 import ./label { Label }
 import ./route { Route }
@@ -61,6 +61,15 @@ pub type Layout {
       and ends_at(@drawn, connector.to, line.points[line.points.size - 1])
   }
 
+  // Each line has room for its arrowheads.
+  claim every id, line in @lines {
+    @drawn.connectors.get(id) is some(connector) and has_room_for_heads(connector, line)
+  }
+
+spec fn has_room_for_heads(connector: Connector, line: Route) -> Bool {
+  connector.heads != :two or line.points.size >= 2
+}
+
 // Whether `cell` is directly above, below or beside the box, where no other box covers its border.
 spec fn ends_at(drawn: Diagram, id: BoxId, cell: Point) -> Bool {
   box = drawn.boxes.get(id) else return false
@@ -89,6 +98,7 @@ pub spec fn is_unobstructed(
   drawn.connectors.get(id) is some(connector)
     and ends_at(drawn, connector.from, line.points[0])
     and ends_at(drawn, connector.to, line.points[line.points.size - 1])
+    and has_room_for_heads(connector, line)
     and (every _, box in drawn.boxes { line.avoids(box.rect) })
     and (every _, outline in outlines { line.never_follows(outline.rect) })
     and (every _, outline in outlines {
@@ -155,6 +165,7 @@ fn is_clear(drawn: Diagram, outlines: Map<GroupId, Outline>, id: ConnectorId, li
   connector = drawn.connectors.get(id) else return false
   is_port(drawn, connector.from, line.start())
     and is_port(drawn, connector.to, line.end())
+    and not (connector.heads is :two and line.points.size == 1)
     and drawn.boxes.all((_, box) => not line.touches(box.rect))
     and outlines.all((_, outline) => {
       line.only_crosses_border(outline.rect)

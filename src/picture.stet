@@ -127,7 +127,8 @@ fn Picture.paint_line(edit self, laid: Layout, id: ConnectorId, line: Route) {
     laid.drawn.box(connector.from).rect.side_next_to(line.start()) else panic("a line is loose")
   entry_side =
     laid.drawn.box(connector.to).rect.side_next_to(line.end()) else panic("a line is loose")
-  @paint(line.start().step(opposite(exit_side)), port_stroke(exit_side), :box(connector.from))
+  @paint_end(id, line.start(), :box(connector.from), exit_side, connector.heads.at_start)
+  @paint_end(id, line.end(), :box(connector.to), entry_side, connector.heads.at_end)
 
   var heading = exit_side
   for i in 1..line.points.size {
@@ -141,7 +142,23 @@ fn Picture.paint_line(edit self, laid: Layout, id: ConnectorId, line: Route) {
     heading = next
   }
 
-  @paint(line.end(), arrow_stroke(opposite(entry_side)), :connector(id))
+  @paint(line.end(), line_stroke(heading, opposite(entry_side)), :connector(id))
+}
+
+// An end is an arrowhead in the line's own cell, or else a junction on the border next to that.
+fn Picture.paint_end(
+  edit self,
+  id: ConnectorId,
+  at: Point,
+  shape: Item,
+  side: Direction,
+  has_head: Bool,
+) {
+  if has_head {
+    @paint(at, arrow_stroke(opposite(side)), :connector(id))
+  } else {
+    @paint(at.step(opposite(side)), port_stroke(side), shape)
+  }
 }
 
 // Lines are painted first, so anything that's here already is another line, going across. The

@@ -1,5 +1,4 @@
-import random
-import ./fork_model { forked_pairs, tangled }
+import ./fork_model { forked_pairs, tangles }
 import ./random_edits { random_changes }
 
 fn check_fork_warnings(laid: Layout) {
@@ -12,7 +11,6 @@ fn check_fork_warnings(laid: Layout) {
 
 test "each pair of lines that makes a fork has one warning, and no other pair has any" (seed: u32) {
   set_time_limit(120s)
-  var rng = random.new(seed)
-  for _ in 0..10 { check_fork_warnings(tangled(edit rng)) }
+  for laid in tangles(seed, 10) { check_fork_warnings(laid) }
   for change in random_changes(seed) { check_fork_warnings(change.after) }
 }

@@ -1,7 +1,7 @@
 // The path that a connector's line takes.
 import ./geometry { Point, Rect }
 
-// `points` has the first cell, each bend, and the cell of the arrowhead. Both ends are just outside
+// `points` has the first cell, each bend, and the last cell. Both ends are just outside
 // their boxes, so between boxes that are one cell apart there's only one point.
 pub type Route { pub readonly points: List<Point>, pub readonly bounds: Rect }
   claim @points.size > 0

@@ -3,7 +3,7 @@ import ./app { App }
 import ./diagram { Item }
 import ./document
 import ./driver { Driver }
-import ./fork_model { forked_pairs, has_way_without_fork, needlessly_forked, tangled }
+import ./fork_model { forked_pairs, has_way_without_fork, needlessly_forked, tangles }
 import ./label { Label }
 import ./problems { problems_in }
 import ./random_edits { tangled_changes }
@@ -248,9 +248,8 @@ test "it does take that way if another arrow would otherwise lose its line" {
 
 test "lines that are found together make a fork only if neither has another way" (seed: u32) {
   set_time_limit(120s)
-  var rng = random.new(seed)
-  for _ in 0..10 {
-    expect needlessly_forked(reroute(Layout(Diagram.new()), tangled(edit rng).drawn)) == []
+  for laid in tangles(seed, 10) {
+    expect needlessly_forked(reroute(Layout(Diagram.new()), laid.drawn)) == []
   }
 }
 
@@ -278,9 +277,7 @@ test "that holds too where a shortcut with a fork would let a blocked arrow thro
 }
 
 fn check_forks_can_be_removed(seed: u32) {
-  var rng = random.new(seed)
-  for _ in 0..5 {
-    before = tangled(edit rng)
+  for before in tangles(seed, 5) {
     for id in needlessly_forked(before) {
       after = find_again(before, [id])
       expect before.lines.all((other, line) => other == id or after.lines.get(other) == line)
@@ -310,8 +307,8 @@ fn routed_regardless(drawn: Diagram) -> Layout {
 test "avoiding forks costs no arrow its line or its label, and adds no fork" (seed: u32) {
   set_time_limit(120s)
   var rng = random.new(seed)
-  for _ in 0..5 {
-    var drawn = tangled(edit rng).drawn
+  for tangle in tangles(seed, 5) {
+    var drawn = copy tangle.drawn
     for id in drawn.connectors.keys() {
       drawn.relabel(:connector(id), Label("x".repeat(6 * rng.below(3))))
     }

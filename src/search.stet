@@ -25,7 +25,9 @@ pub fn first_area(laid: Layout, id: ConnectorId) -> Rect {
 
 // A search that fails is `enclosed` if it never reached the edge of its area, so that a larger area
 // wouldn't help.
-type Outcome = found(Route) | enclosed | reached_edge
+type Outcome = found(Way) | enclosed | reached_edge
+
+data Way { points: List<Point>, cost: Int }
 
 // Returns none only if there's no way through anywhere on the canvas. With `only_side`, both ends
 // have to be on that side of their boxes. The line makes no fork with any hook that's `avoided`.
@@ -43,26 +45,63 @@ pub fn find_line(
     obstacles = laid.obstacles(id, area)
     var grid = Grid(area, obstacles, [from.center(), to.center()])
     for hook in avoided { grid.avoid(hook) }
-    starts = ports(laid, grid, connector.from, only_side)
-    ends = ports(laid, grid, connector.to, only_side).filter(end => grid.allows_arrowhead(end.node))
-    if starts.is_empty() or ends.is_empty() { return none }
-    match search(grid, starts, ends, to) {
-      :found(line) => return line
+    starts = ports(laid, grid, connector.from, connector.heads.at_start, only_side)
+    ends = ports(laid, grid, connector.to, connector.heads.at_end, only_side)
+    first_turn_cost = if connector.heads.at_start { bend_at_arrowhead_cost } else { 0 }
+    source = Terminus { rect: from, ports: starts, turn_cost: first_turn_cost }
+    target = Terminus { rect: to, ports: ends, turn_cost: bend_at_arrowhead_cost }
+    match search_apart(grid, source, target, if connector.heads is :two { 1 } else { 0 }) {
+      :found(way) => return Route.through(way.points) else panic("the cheapest line meets itself")
       :enclosed => return none
-      :reached_edge => {}
+      :reached_edge => margin *= 4
     }
+  }
+}
 
-    // The other box may be the one that's walled in. If neither is, then this ends at the latest
-    // when the area has a clear rim all the way round.
-    if search(grid, ends, starts, from) is :enclosed { return none }
-    margin *= 4
+// Finds the best way whose ends are at least `gap` steps apart. A search doesn't know where a trail
+// began, so if two ports are closer than that, each start has a search of its own.
+fn search_apart(grid: Grid, from: Terminus, to: Terminus, gap: Int) -> Outcome {
+  if from.ports.all(start => to.ports.all(end => end.at.steps_to(start.at) >= gap)) {
+    return improve(:enclosed, grid, from, to)
+  }
+
+  var best: Outcome = :enclosed
+  for start in from.ports.sorted_by(port => port.cost) {
+    best = improve(best, grid, Terminus { ..from, ports: [start] }, to.away_from(start.at, gap))
+  }
+
+  best
+}
+
+// The outcome of one more search, or `best` if that's at least as good.
+fn improve(best: Outcome, grid: Grid, from: Terminus, to: Terminus) -> Outcome {
+  limit = if best is :found(rival) { rival.cost } else { Int.max_value() }
+  if to.ports.is_empty() or from.ports.all(start => start.cost >= limit) { return best }
+  match search(grid, from, to, limit) {
+    :found(way) => :found(way)
+    :enclosed => best
+
+    // The other end may be the one that's walled in. If neither is, then a way is found at the
+    // latest when the area has a clear rim all the way round.
+    :reached_edge => if best is :enclosed and search(grid, to, from, limit) is not :enclosed {
+      :reached_edge
+    } else {
+      best
+    }
   }
 }
 
 // A free cell just outside a box, where a line can be joined to it.
-data Port { node: Int, side: Direction, cost: Int }
+data Port { node: Int, at: Point, side: Direction, cost: Int }
 
-fn ports(laid: Layout, grid: Grid, id: BoxId, only_side: Direction?) -> List<Port> {
+// Where one end of a line may be. A turn there has `turn_cost` on top of the bend's own cost.
+data Terminus { rect: Rect, ports: List<Port>, turn_cost: Int }
+
+fn Terminus.away_from(self, cell: Point, gap: Int) -> Terminus {
+  Terminus { ..self, ports: @ports.filter(port => port.at.steps_to(cell) >= gap) }
+}
+
+fn ports(laid: Layout, grid: Grid, id: BoxId, has_head: Bool, only_side: Direction?) -> List<Port> {
   rect = laid.drawn.box(id).rect
   center = rect.center()
   grid.nodes_in(rect.grown(1, 1)).filter_map(node => {
@@ -70,6 +109,7 @@ fn ports(laid: Layout, grid: Grid, id: BoxId, only_side: Direction?) -> List<Por
     side = try rect.side_next_to(at)
     if only_side is some(wanted) and side != wanted { return none }
     if not grid.is_free(node) or not is_port(laid.drawn, id, at) { return none }
+    if has_head and not grid.allows_arrowhead(node) { return none }
 
     // Each cell off center costs more than the cell of line that it could save.
     cost = if side.is_horizontal() {
@@ -78,7 +118,7 @@ fn ports(laid: Layout, grid: Grid, id: BoxId, only_side: Direction?) -> List<Por
       (at.x - center.x).abs() * (column_cost + 1)
     }
 
-    Port { node, side, cost }
+    Port { node, at, side, cost }
   })
 }
 
@@ -110,26 +150,27 @@ fn Frontier.offer(edit self, at: Point, state: Int, trail: Trail) {
   @queue.push(Candidate { estimate, cost: trail.cost, state }, is_more_promising)
 }
 
-fn search(grid: Grid, starts: [Port], ends: [Port], target: Rect) -> Outcome {
+// Only looks for a way that costs less than `limit`.
+fn search(grid: Grid, from: Terminus, to: Terminus, limit: Int) -> Outcome {
   trails = List.filled(grid.node_count() * 4, Trail {})
-  var frontier = Frontier { trails, goal: target.grown(1, 1) }
-  for start in starts {
-    frontier.offer(grid.point(start.node), state_of(start.node, start.side), Trail {
-      cost: start.cost,
-    })
+  var frontier = Frontier { trails, goal: to.rect.grown(1, 1) }
+  for start in from.ports {
+    frontier.offer(start.at, state_of(start.node, start.side), Trail { cost: start.cost })
   }
 
-  end_at = Map.of(ends, end => (end.node, end))
-  var best_state: Int? = none, best_cost = Int.max_value(), has_reached_edge = false
+  end_at = Map.of(to.ports, end => (end.node, end))
+  var best_state: Int? = none, best_cost = limit, has_reached_edge = false
   while frontier.queue.pop(is_more_promising) is some(current) and current.estimate < best_cost {
     if current.cost > frontier.trails[current.state].cost { continue }
     (node, heading) = (node_of(current.state), heading_of(current.state))
     here = grid.point(node)
     may_turn = grid.allows_turn(node)
+    is_start = frontier.trails[current.state].previous is none
+    turn_cost = bend_cost + if is_start { from.turn_cost } else { 0 }
     if frontier.goal.has(here)
         and end_at.get(node) is some(end)
         and (may_turn or heading == opposite(end.side)) {
-      turn = if heading == opposite(end.side) { 0 } else { bend_cost + bend_at_arrowhead_cost }
+      turn = if heading == opposite(end.side) { 0 } else { bend_cost + to.turn_cost }
       total = current.cost + end.cost + turn
       if total < best_cost { (best_state, best_cost) = (current.state, total) }
     }
@@ -148,7 +189,7 @@ fn search(grid: Grid, starts: [Port], ends: [Port], target: Rect) -> Outcome {
       (columns, rows) = ((there.x - here.x).abs(), (there.y - here.y).abs())
       cost =
         current.cost + columns * column_cost + rows * row_cost + (columns + rows) * passage.penalty
-      turn = if direction == heading { 0 } else { bend_cost }
+      turn = if direction == heading { 0 } else { turn_cost }
       frontier.offer(there, state_of(next, direction), Trail {
         cost: cost + turn,
         previous: heading,
@@ -157,10 +198,10 @@ fn search(grid: Grid, starts: [Port], ends: [Port], target: Rect) -> Outcome {
   }
 
   last = best_state else return if has_reached_edge { :reached_edge } else { :enclosed }
-  :found(trace_back(grid, frontier.trails, last))
+  :found(Way { points: trace_back(grid, frontier.trails, last), cost: best_cost })
 }
 
-fn trace_back(grid: Grid, trails: [Trail], last: Int) -> Route {
+fn trace_back(grid: Grid, trails: [Trail], last: Int) -> List<Point> {
   var points: List<Point> = [grid.point(node_of(last))], state = last
   while trails[state].previous is some(earlier) {
     heading = heading_of(state)
@@ -169,5 +210,5 @@ fn trace_back(grid: Grid, trails: [Trail], last: Int) -> Route {
     if earlier != heading or trails[state].previous is none { points.push(grid.point(node)) }
   }
 
-  Route.through(points.reversed()) else panic("the cheapest line meets itself")
+  points.reversed()
 }

@@ -1,5 +1,6 @@
 // Short ways for tests to build diagrams and lines.
-import ./diagram { BoxId, ConnectorId, Diagram }
+import random
+import ./diagram { BoxId, ConnectorId, Diagram, Heads }
 import ./geometry { Point }
 import ./label { Label }
 import ./layout { Layout }
@@ -11,6 +12,15 @@ pub fn sketch(corners: [(Int, Int)], arrows: [(Int, Int)]) -> Diagram {
   ids = corners.map(((x, y)) => drawn.add_box(Point { x, y }, Label("")))
   for (from, to) in arrows { _ = drawn.connect(ids[from], ids[to]) }
   drawn
+}
+
+// Tries this many times to add an arrow, of any kind.
+pub fn add_random_arrows(edit drawn: Diagram, edit rng: random.Rng, tries: Int) {
+  ends = drawn.boxes.keys()
+  for _ in 0..tries {
+    (from, to) = (ends[rng.below(ends.size)], ends[rng.below(ends.size)])
+    if from != to { _ = drawn.connect(from, to, Heads.all[rng.below(3)]) }
+  }
 }
 
 pub fn nth_box(drawn: Diagram, n: Int) -> BoxId { drawn.boxes.keys()[n] }
@@ -36,7 +46,7 @@ pub fn laid_by_hand(
   laid
 }
 
-// Every cell of the line, from its start to its arrowhead.
+// Every cell of the line, from its start to its end.
 pub fn cells_of(line: Route) -> List<Point> {
   var at = line.points[0], cells: List<Point> = [at]
   for next in line.points {
