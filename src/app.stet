@@ -1,12 +1,12 @@
 // The editor's state, and what each command does to it. There are no ports here.
-import ./diagram { Alignment, BoxId, Diagram, Item }
+import ./diagram { Alignment, BoxId, ConnectorId, Diagram, Item }
 import ./forks { forks_in }
 import ./geometry { Direction, Point, Rect }
 import ./history { History }
 import ./label { Label }
 import ./layout { Layout }
 import ./picture { Charset, Picture }
-import ./router { find_again, reroute }
+import ./router { find_again, repoint, reroute }
 
 // What the next key is for.
 pub type Mode =
@@ -372,6 +372,34 @@ pub fn App.finish_connecting(edit self, from: BoxId) {
   var edited = copy @drawn()
   id = edited.connect(from, to)
   @commit_new_item(edited, :connector(id))
+}
+
+// The marked connectors, or else the one that has the focus.
+fn App.connector_targets(self) -> List<ConnectorId> {
+  marked = @marks.filter_map(item => if item is :connector(id) { id } else { none })
+  if marked.is_empty() and @focus is some(:connector(id)) { [id] } else { marked }
+}
+
+pub fn App.step_heads(edit self) {
+  ids = @connector_targets()
+  if ids.is_empty() {
+    return @say("Put the cursor on an arrow, or press n, to change its heads.")
+  }
+
+  var edited = copy @drawn()
+  for id in ids { edited.step_heads(id) }
+  @record(repoint(@laid(), edited, ids, is_swapped: false), none)
+}
+
+pub fn App.swap_ends(edit self) {
+  ids = @connector_targets()
+  if ids.is_empty() {
+    return @say("Put the cursor on an arrow, or press n, to swap its ends.")
+  }
+
+  var edited = copy @drawn()
+  for id in ids { edited.swap_ends(id) }
+  @record(repoint(@laid(), edited, ids, is_swapped: true), none)
 }
 
 // Lines stay put when they can, so this is how to ask for better ones. It covers the targets and

@@ -30,6 +30,12 @@ pub table Heads | at_start: Bool | at_end: Bool {
   zero          | false          | false
 }
 
+table next_heads(heads: Heads) -> Heads {
+  :one  => :two
+  :two  => :zero
+  :zero => :one
+}
+
 pub data Connector { from: BoxId, to: BoxId, heads: Heads, label: Label = Label("") }
 
 pub fn Connector.is_joined_to(self, box: BoxId) -> Bool { @from == box or @to == box }
@@ -48,9 +54,10 @@ pub type Diagram {
     connector.from != connector.to and @boxes.has(connector.from) and @boxes.has(connector.to)
   }
 
-  // No edit but `delete` drops a connection, or joins it to other boxes.
+  // No edit but `delete` drops a connection, or joins it to other boxes, and only `swap_ends` turns
+  // it round.
   claim every id, _ in @connectors { Int(id) <= @next_id }
-  claim every method except [delete] {
+  claim every method except [delete, swap_ends] {
     every id, was in old @connectors {
       @connectors.get(id) is some(now) and now.from == was.from and now.to == was.to
     }
@@ -98,6 +105,20 @@ pub fn Diagram.connect(edit self, from: BoxId, to: BoxId, heads: Heads = :one) -
   id = ConnectorId(@take_id())
   @connectors[id] = Connector { from, to, heads }
   id
+}
+
+pub fn Diagram.step_heads(edit self, id: ConnectorId) {
+  @connectors[id].heads = next_heads(@connectors[id].heads)
+}
+
+pub fn Diagram.swap_ends(edit self, id: ConnectorId) {
+  claim every other, was in old @connectors {
+    @connectors.get(other)
+      == if other == id { Connector { ..was, from: was.to, to: was.from } } else { was }
+  }
+
+  edit connector = @connectors[id]
+  swap(edit connector.from, edit connector.to)
 }
 
 pub fn Diagram.label_of(self, item: Item) -> Label {

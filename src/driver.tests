@@ -3,7 +3,9 @@ import extra/term_ui as ui
 import extra/tui
 import ./app { App }
 import ./diagram { Diagram }
+import ./document
 import ./layout { Layout }
+import ./picture
 import ./view
 
 pub type Driver { pub state: App, pub session: ui.Session, pub frame: tui.Frame }
@@ -19,6 +21,26 @@ pub fn Driver.new(keys: Str, size: (Int, Int) = (80, 30)) -> Driver {
   driver.press(keys)
   driver
 }
+
+// An editor that has opened this layout from a file.
+pub fn editing(laid: Layout) -> Driver {
+  var editor = Driver("")
+  editor.state = App.new(document.decode(document.encode(laid)), "")
+  editor.press("")
+  editor
+}
+
+// An editor with boxes at these top left corners, labeled from A on.
+pub fn lettered(corners: [(Int, Int)]) -> Driver {
+  var editor = Driver("")
+  for n, (x, y) in corners { editor.press_at(x, y, "b{"ABCDEF".char_list()[n]}\r") }
+  editor
+}
+
+// A row of the plain export.
+pub fn Driver.row(self, n: Size) -> Text { picture.export(@state.laid(), :plain).lines()[n] }
+
+pub fn Driver.has_warning(self) -> Bool { @screen().contains("! ") }
 
 pub fn Driver.press(edit self, keys: Str) {
   @session.send_keys(keys, uses_alt: false)

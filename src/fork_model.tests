@@ -25,7 +25,7 @@ pub fn turns_of(laid: Layout, id: ConnectorId, line: Route) -> List<Point> {
   turns
 }
 
-fn heads_of(laid: Layout, id: ConnectorId, line: Route) -> List<Point> {
+pub fn heads_of(laid: Layout, id: ConnectorId, line: Route) -> List<Point> {
   match laid.drawn.connector(id).heads {
     :one => [line.end()]
     :two => [line.start(), line.end()]

@@ -1,15 +1,6 @@
-import ./app { App }
 import ./document
-import ./driver { Driver }
+import ./driver { Driver, editing }
 import ./sketches { laid_by_hand, saved_fork }
-
-// An editor that has opened this layout from a file.
-fn editing(laid: Layout) -> Driver {
-  var editor = Driver("")
-  editor.state = App.new(document.decode(document.encode(laid)), "")
-  editor.press("")
-  editor
-}
 
 const fork_warning = `! These look joined: the arrow from "A" to "B" and the arrow from "C" to "A".`
 

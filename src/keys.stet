@@ -10,6 +10,7 @@ pub const help = """
   Space             mark or unmark            Esc    unmark all, or cancel
 
   b                 add a box                 c      connect it to another
+  w                 two heads, none or one    v      swap an arrow's ends
   e, Enter          edit a label or a name    d      delete
   Shift-arrows,     nudge                     < >    narrower, wider
     H J K L                                   - +    shorter, taller
@@ -100,6 +101,8 @@ fn browse(edit state: App, key: Key, mods: Mods) {
     :char('b') => state.add_box()
     :char('e') | :enter => state.start_labeling()
     :char('c') => state.start_connecting()
+    :char('w') => state.step_heads()
+    :char('v') => state.swap_ends()
     :char('a') => state.start_aligning()
     :char('y') => state.copy_targets()
     :char('p') => state.paste()

@@ -1,10 +1,11 @@
 // Long sessions of random keys, for the tests that check a rule after each edit.
 import random
 import ./app { App, Mode }
-import ./diagram { Item }
+import ./diagram { ConnectorId, Item }
 import ./driver { Driver }
-import ./fork_model { tangled }
+import ./fork_model { tangled, tangled_mix }
 import ./layout { Layout }
+import ./route { Route }
 
 // The later ones have wide characters, combining marks, and several characters that make one glyph.
 const labels = [
@@ -27,7 +28,19 @@ pub data Change { key: Char, mode: Mode, targets: List<Item>, before: Layout, af
 // After a, the same key lines boxes up on the right.
 pub fn Change.redoes_lines(self) -> Bool { @key == 'r' and @mode is :browsing }
 
-type Session { editor: Driver, rng: random.Rng, changes: List<Change> = [] }
+// The arrow's line from before the key, turned round if that swapped its ends.
+pub fn Change.old_line(self, id: ConnectorId) -> Route? {
+  line = try @before.lines.get(id)
+  if @key == 'v' and @targets.has(:connector(id)) {
+    Route.through(line.points.reversed())
+  } else {
+    line
+  }
+}
+
+// A session that isn't `mixed` has only one-headed arrows between two boxes. Some tests replay
+// those by their seeds, so what a seed does there mustn't change.
+type Session { editor: Driver, rng: random.Rng, is_mixed: Bool = true, changes: List<Change> = [] }
 
 // Drawing the screen is much of a session's time, so it's small unless the test looks at the
 // canvas.
@@ -75,7 +88,11 @@ fn Session.edit_at_random(edit self) {
   mark_two = "{pick} \t "
   nudge = @one_of(["H", "J", "K", "L"])
   resize = @one_of([">>>", ">><", "++", "++-"])
-  match if @editor.state.drawn().boxes.size < 4 { 0 } else { @rng.below(29) } {
+  match if @editor.state.drawn().boxes.size < 4 {
+    0
+  } else {
+    @rng.below(if @is_mixed { 34 } else { 29 })
+  } {
     0 | 1 => {
       @wander()
       @press("b")
@@ -100,6 +117,7 @@ fn Session.edit_at_random(edit self) {
       @focus_on_group()
       @press(@one_of(["G", "G", "g", "e", "d", nudge]))
     }
+    29..=33 => @press(pick + @one_of(["n", "nn", "n n "]) + @one_of(["w", "w", "v"]))
     else => {
       @press(mark_two + @one_of(["y", ""]))
       @wander()
@@ -111,7 +129,7 @@ fn Session.edit_at_random(edit self) {
   @press("\x1b\x1b")
 }
 
-const edits_per_session = 36
+const edits_per_session = 42
 
 // Calls `check` with the editor after each edit, and with the layout from before it.
 pub fn each_edit(seed: u32, check: fn(edit Driver, Layout)) {
@@ -135,9 +153,11 @@ pub fn random_changes(seed: u32) -> List<Change> {
 }
 
 // The same for a session that opens a crowded diagram, which usually has forks in it.
-pub fn tangled_changes(seed: u32) -> List<Change> {
+pub fn tangled_changes(seed: u32, is_mixed: Bool = false) -> List<Change> {
   var session = Session(seed, small_screen)
-  session.editor.state = App.new(tangled(edit session.rng), "")
+  session.is_mixed = is_mixed
+  opened = if is_mixed { tangled_mix(edit session.rng) } else { tangled(edit session.rng) }
+  session.editor.state = App.new(opened, "")
   for _ in 0..edits_per_session / 2 { session.edit_at_random() }
   session.changes
 }
@@ -145,10 +165,10 @@ pub fn tangled_changes(seed: u32) -> List<Change> {
 test "the sessions change the layout by every key that can" {
   set_time_limit(120s)
   var pressed = Set<(Char, Bool)>()
-  for seed in 0..16 {
+  for seed in 0..32 {
     pressed.extend(random_changes(u32(seed)).map(change => (change.key, change.mode is :aligning)))
   }
 
-  expect "b\rHJKL<>+-dgGipr".char_list().filter(key => not pressed.has((key, false))) == []
+  expect "b\rHJKL<>+-dgGiprwv".char_list().filter(key => not pressed.has((key, false))) == []
   expect "lcrtmb".char_list().filter(key => not pressed.has((key, true))) == []
 }

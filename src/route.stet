@@ -143,6 +143,8 @@ pub fn Route.shifted(self, dx: Int, dy: Int) -> Route {
   Route { points: @points.map(point => point.shifted(dx, dy)), bounds: @bounds.shifted(dx, dy) }
 }
 
+pub fn Route.reversed(self) -> Route { Route { points: @points.reversed(), bounds: @bounds } }
+
 // For comparing lines. Bends count first, and then length.
 pub fn Route.complexity(self) -> (Int, Int) {
   claim result.0 == @points.size

@@ -1,5 +1,5 @@
 // Brings the lines up to date after an edit, and changes as few of them as it can.
-import ./diagram { ConnectorId, Diagram, Item }
+import ./diagram { BoxId, ConnectorId, Diagram, Item }
 import ./forks { Hook, forks_in, hooks_in }
 import ./geometry { Direction, Rect }
 import ./label_spots { find_spot, reach }
@@ -138,6 +138,38 @@ pub fn find_again(before: Layout, ids: [ConnectorId]) -> Layout {
   var mended = copy before
   avoid_forks(edit mended, before, bare.lines)
   if mended == before { after } else { mended }
+}
+
+// Brings the lines up to date after an edit that only changed these connectors' heads, or swapped
+// their ends. A diagram doesn't show that a loop's were swapped.
+pub fn repoint(before: Layout, drawn: Diagram, ids: [ConnectorId], is_swapped: Bool) -> Layout {
+  claim identical(result.drawn, drawn)
+
+  var after = Layout(drawn)
+  for id, line in before.lines {
+    if after.lay_line(id, if is_swapped and ids.has(id) { line.reversed() } else { line }) {
+      carry_label(edit after, before, id, 0, 0)
+    }
+  }
+
+  // The turns are where they were, so a new fork is the fault of a head that isn't at one.
+  old_forks = Set.of(forks_in(before))
+  at_fault = forks_in(after)
+    .filter(fork => not old_forks.has(fork))
+    .map(fork => if fork.left.is_turn { fork.right.id } else { fork.left.id })
+  placed = after.lines.filter((id, _) => not at_fault.has(id))
+
+  // A line that couldn't stay is found first, so that an arrow that had none can't take its room.
+  for id in ids {
+    if before.lines.has(id) and not after.lines.has(id) and propose(after, id) is some(line) {
+      lay_found(edit after, id, line)
+    }
+  }
+
+  complete(edit after)
+  make_room_for_labels(edit after, before)
+  avoid_forks(edit after, before, placed)
+  after
 }
 
 spec fn is_undisturbed(before: Layout, after: Layout, id: ConnectorId, line: Route) -> Bool {
@@ -305,10 +337,15 @@ fn end_rects(drawn: Diagram, id: ConnectorId) -> (Rect, Rect)? {
 
 // How far both boxes of a connector have moved, if it's the same for both and neither was resized.
 fn shared_move(before: Diagram, after: Diagram, id: ConnectorId) -> (Int, Int)? {
-  (old_from, old_to) = try end_rects(before, id)
-  (from, to) = try end_rects(after, id)
-  (dx, dy) = (from.left - old_from.left, from.top - old_from.top)
-  if old_from.shifted(dx, dy) == from and old_to.shifted(dx, dy) == to { (dx, dy) } else { none }
+  connector = try after.connectors.get(id)
+  step = try move_of(before, after, connector.from)
+  if move_of(before, after, connector.to) == step { step } else { none }
+}
+
+fn move_of(before: Diagram, after: Diagram, box: BoxId) -> (Int, Int)? {
+  (was, now) = ((try before.boxes.get(box)).rect, (try after.boxes.get(box)).rect)
+  (dx, dy) = (now.left - was.left, now.top - was.top)
+  if was.shifted(dx, dy) == now { (dx, dy) } else { none }
 }
 
 // Where there was a box or an edge of a group and no longer is, with the cells next to it,

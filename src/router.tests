@@ -6,7 +6,7 @@ import ./driver { Driver }
 import ./fork_model { forked_pairs, has_way_without_fork, needlessly_forked, tangles }
 import ./label { Label }
 import ./problems { problems_in }
-import ./random_edits { tangled_changes }
+import ./random_edits { Change, tangled_changes }
 import ./sketches { laid_by_hand, line_through, nth_box, nth_connector, saved_fork, sketch }
 
 fn routed(corners: [(Int, Int)], arrows: [(Int, Int)]) -> Layout {
@@ -254,16 +254,28 @@ test "lines that are found together make a fork only if neither has another way"
 }
 
 // Whether the line is where it would be if it had only gone along with its first box.
-fn has_kept_line(before: Layout, after: Layout, id: ConnectorId) -> Bool {
-  line = before.lines.get(id) else return false
+fn has_kept_line(change: Change, id: ConnectorId) -> Bool {
+  (before, after) = (change.before, change.after)
+  line = change.old_line(id) else return false
   from = before.drawn.connector(id).from
   (was, now) = (before.drawn.box(from).rect, after.drawn.box(from).rect)
   after.lines[id] == line or after.lines[id] == line.shifted(now.left - was.left, now.top - was.top)
 }
 
+// Whether the line gave up a detour that it could have kept, and another arrow has used the room.
+fn has_yielded_detour(change: Change, id: ConnectorId) -> Bool {
+  detour = change.old_line(id) else return false
+  var bare = Layout(change.after.drawn), full = copy change.after
+  not change.redoes_lines()
+    and change.after.lines[id].complexity() < detour.complexity()
+    and bare.lay_line(id, detour)
+    and not full.lay_line(id, detour)
+}
+
 fn check_found_lines(seed: u32) {
-  for change in tangled_changes(seed) {
-    expect needlessly_forked(change.after).all(id => has_kept_line(change.before, change.after, id))
+  for change in tangled_changes(seed) + tangled_changes(seed, is_mixed: true) {
+    expect needlessly_forked(change.after)
+      .all(id => has_kept_line(change, id) or has_yielded_detour(change, id))
   }
 }
 
@@ -274,6 +286,18 @@ test "whatever the key, a line that's found makes a fork only if it has no other
 
 test "that holds too where a shortcut with a fork would let a blocked arrow through" {
   check_found_lines(1061)
+}
+
+test "a shortcut keeps its fork if the detour would cost another arrow its line or its label" {
+  change = tangled_changes(18548, is_mixed: true)
+    .filter(step => {
+      needlessly_forked(step.after).any(id => not has_kept_line(step, id))
+    })[0]
+
+  [id] = needlessly_forked(change.after).filter(id => not has_kept_line(change, id))
+    else panic("there are several")
+  refusing = attempt(change.before, change.after.drawn, [change.after.lines[id]]).laid
+  expect has_yielded_detour(change, id) and not refusing.shows_all_of(change.before)
 }
 
 fn check_forks_can_be_removed(seed: u32) {

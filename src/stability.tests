@@ -1,15 +1,14 @@
 // Lines and labels stay put unless a key gives them one of the reasons that NOTES.md lists. This
 // goes cell by cell, and asks the layout and the router nothing about what's in the way.
-import ./diagram { ConnectorId, Item }
-import ./fork_model { forked_pairs, forks_between }
+import ./diagram { Connector, ConnectorId, Item }
+import ./fork_model { forked_pairs, forks_between, heads_of, turns_of }
 import ./geometry { Point, Rect }
 import ./layout { Layout }
 import ./random_edits { Change, random_changes, tangled_changes }
 import ./route { Route }
 import ./sketches { cells_of }
 
-fn boxes_of(laid: Layout, id: ConnectorId) -> [Rect; 2] {
-  connector = laid.drawn.connector(id)
+fn boxes_of(laid: Layout, connector: Connector) -> [Rect; 2] {
   [laid.drawn.box(connector.from).rect, laid.drawn.box(connector.to).rect]
 }
 
@@ -18,9 +17,9 @@ data Carried { id: ConnectorId, line: Route, label: Rect?, step: (Int, Int) }
 
 // Returns none if the connector is gone or had no line, or if its boxes didn't keep together.
 fn carried(change: Change, id: ConnectorId) -> Carried? {
-  line = try change.before.lines.get(id)
-  if not change.after.drawn.connectors.has(id) { return none }
-  (was, now) = (boxes_of(change.before, id), boxes_of(change.after, id))
+  line = try change.old_line(id)
+  connector = try change.after.drawn.connectors.get(id)
+  (was, now) = (boxes_of(change.before, connector), boxes_of(change.after, connector))
   (dx, dy) = (now[0].left - was[0].left, now[0].top - was[0].top)
   if was[0].shifted(dx, dy) != now[0] or was[1].shifted(dx, dy) != now[1] { return none }
   Carried {
@@ -53,7 +52,7 @@ fn follows_border(line: Route, rect: Rect) -> Bool {
 }
 
 fn has_shape_landed_on_line(laid: Layout, id: ConnectorId, line: Route) -> Bool {
-  boxes = boxes_of(laid, id)
+  boxes = boxes_of(laid, laid.drawn.connector(id))
   cells_of(line).any(at => is_in_box_or_name(laid, at))
     or is_joint_covered(laid, boxes[0], line.start())
     or is_joint_covered(laid, boxes[1], line.end())
@@ -98,6 +97,20 @@ fn is_line_displaced(change: Change, id: ConnectorId, own: Carried) -> Bool {
   })
 }
 
+// Whether its new heads don't fit on the line, or one of them would make a new fork.
+fn is_spoiled_by_heads(change: Change, id: ConnectorId, line: Route) -> Bool {
+  (heads, turns) = (heads_of(change.after, id, line), turns_of(change.after, id, line))
+  old_heads = heads_of(change.before, id, change.before.lines[id])
+  new_heads = heads.filter(at => not old_heads.has(at) and not turns.has(at))
+  heads.size > cells_of(line).size or new_heads.any(at => {
+    change.before.lines.any((other, other_line) => {
+      other != id
+        and turns_of(change.before, other, other_line)
+          .any(turn => turn.y == at.y and (turn.x - at.x).abs() == 1)
+    })
+  })
+}
+
 // Whether the label is new, had no place or has lost it.
 fn needs_new_place(change: Change, id: ConnectorId, own: Carried) -> Bool {
   words = change.after.drawn.connector(id).label
@@ -138,6 +151,7 @@ fn is_asked_for(change: Change, id: ConnectorId) -> Bool {
 fn check_connector(change: Change, id: ConnectorId) {
   own = carried(change, id) else return
   if is_asked_for(change, id) or is_line_displaced(change, id, own) { return }
+  if is_spoiled_by_heads(change, id, own.line) { return }
   expect change.after.lines.has(id)
   now = change.after.lines[id]
   if now != own.line {
@@ -154,7 +168,9 @@ fn check_connector(change: Change, id: ConnectorId) {
 
 test "no key changes a line or moves a label without a reason" (seed: u32) {
   set_time_limit(120s)
-  for change in random_changes(seed) + tangled_changes(seed) {
+  for change in random_changes(seed)
+      + tangled_changes(seed)
+      + tangled_changes(seed, is_mixed: true) {
     for id, _ in change.before.lines { check_connector(change, id) }
   }
 }

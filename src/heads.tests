@@ -1,0 +1,78 @@
+// The keys w and v.
+import ./driver { Driver, editing, lettered }
+import ./fork_model { forked_pairs }
+import ./reading { check_readable }
+import ./sketches { laid_by_hand, line_through }
+
+// A is at 0,0 and B is to its right. The focus is on the arrow from A to B.
+fn a_to_b(x: Int) -> Driver {
+  var editor = lettered([(0, 0), (x, 0)])
+  editor.press("\tc\t\r\rn")
+  editor
+}
+
+test "w steps through the heads and v swaps the ends, and each press is saved and undone" {
+  var editor = a_to_b(13)
+  rows = [
+    "|  A  +----->|  B  |",
+    "|  A  |<---->|  B  |",
+    "|  A  +------+  B  |",
+    "|  A  +----->|  B  |",
+    "|  A  |<-----+  B  |",
+  ]
+  for n, key in ["", "w", "w", "w", "v"] {
+    editor.press(key)
+    expect editor.row(1) == rows[n]
+      and editing(editor.state.laid()).state.laid() == editor.state.laid()
+  }
+
+  for n in reverse 0..4 {
+    editor.press("u")
+    expect editor.row(1) == rows[n]
+  }
+}
+
+test "a line of one cell can be turned round, but two heads need a new one" {
+  var editor = a_to_b(8)
+  editor.press("v")
+  expect editor.row(1) == "|  A  |<+  B  |"
+  editor.press("w")
+  expect editor.state.laid().lines.values()[0].points.size > 1 and not editor.has_warning()
+  check_readable(editor.state.laid())
+}
+
+test "a head that would make a fork gets a new line, and the other line stays" {
+  start =
+    laid_by_hand([(2, 1), (3, 8), (11, 3)], [(0, 1), (0, 2)], [[(6, 4), (6, 7)], [(7, 4), (10, 4)]])
+  var editor = editing(start)
+  expect not editor.has_warning()
+  editor.press_at(6, 5, each("v", "w"))
+  lines = editor.state.laid().lines.values()
+  expect lines[0].bounds != start.lines.values()[0].bounds
+    and lines[1] == line_through([(7, 4), (10, 4)])
+  expect forked_pairs(editor.state.laid()).is_empty() and not editor.has_warning()
+}
+
+test "w and v act on each marked arrow in one step, and not on the one that has the focus" {
+  var editor = a_to_b(30)
+  editor.press("\tc\t\r\r\tc\t\r\rn n n")
+  before = copy editor.state.laid()
+  editor.press(each("w", "v"))
+  expect editor.state.drawn().connectors.map((id, now) => now != before.drawn.connector(id))
+    == [true, true, false]
+  editor.press("u")
+  expect editor.state.laid() == before
+}
+
+test "w and v reach an arrow that has no line" {
+  (key, row) = each(("w", "|  A  |<---->|  B  |"), ("v", "|  A  |<-----+  B  |"))
+  var editor = a_to_b(13)
+  editor.press("\t\t" + "H".repeat(13))
+  expect editor.screen().contains("No way through")
+  editor.press(" n{key}" + "L".repeat(13))
+  expect editor.row(1) == row
+}
+
+test "with no arrow chosen, w and v say so" {
+  expect Driver("bA\r" + each("w", "v")).screen().contains("Put the cursor on an arrow")
+}
