@@ -367,8 +367,7 @@ pub fn App.start_connecting(edit self) {
 }
 
 pub fn App.finish_connecting(edit self, from: BoxId) {
-  some(:box(to)) = @focus else return @say("Put the cursor on the box that the arrow points to.")
-  if to == from { return @say("An arrow has to point to another box.") }
+  to = @current_box() else return @say("Put the cursor on the box that the arrow points to.")
   var edited = copy @drawn()
   id = edited.connect(from, to)
   @commit_new_item(edited, :connector(id))

@@ -67,8 +67,7 @@ test "an edit ends what can be redone, unless it changes nothing" {
 
 const connected = two_boxes + "\tc\t\r\r"
 
-test "an arrow needs two different boxes, and Esc gives it up" {
-  expect Driver(two_boxes + "cc").screen().contains("another box")
+test "an arrow needs a box to point to, and Esc gives it up" {
   expect Driver(two_boxes + "ch\r").screen().contains("the box that the arrow points to")
   expect Driver(two_boxes + "c\t\x1b").state.drawn().connectors.is_empty()
   expect Driver(connected).canvas().contains("│  A  ├──►│  B  │")

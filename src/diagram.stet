@@ -38,6 +38,7 @@ table next_heads(heads: Heads) -> Heads {
 
 pub data Connector { from: BoxId, to: BoxId, heads: Heads, label: Label = Label("") }
 
+pub fn Connector.is_loop(self) -> Bool { @from == @to }
 pub fn Connector.is_joined_to(self, box: BoxId) -> Bool { @from == box or @to == box }
 
 // Later boxes are drawn over earlier ones.
@@ -49,9 +50,9 @@ pub type Diagram {
   pub readonly nesting: Nesting = Nesting.new(),
   next_id: Int = 0,
 }
-  // A connector joins two different boxes, and both are there.
+  // Both ends of a connector are there.
   claim every _, connector in @connectors {
-    connector.from != connector.to and @boxes.has(connector.from) and @boxes.has(connector.to)
+    @boxes.has(connector.from) and @boxes.has(connector.to)
   }
 
   // No edit but `delete` drops a connection, or joins it to other boxes, and only `swap_ends` turns
@@ -99,7 +100,7 @@ pub fn Diagram.connector(self, id: ConnectorId) -> read Connector {
 }
 
 pub fn Diagram.connect(edit self, from: BoxId, to: BoxId, heads: Heads = :one) -> ConnectorId {
-  require from != to and @boxes.has(from) and @boxes.has(to)
+  require @boxes.has(from) and @boxes.has(to)
   claim @connectors.get(result) is some(added) and added.from == from and added.to == to
 
   id = ConnectorId(@take_id())

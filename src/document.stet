@@ -150,8 +150,8 @@ fn diagram_of(document: Document) -> Diagram {
   }
 
   for position, saved in document.connectors {
-    if saved.from >= boxes.size or saved.to >= boxes.size or saved.from == saved.to {
-      fail Invalid { reason: "connector {position} doesn't join two of the boxes" }
+    if saved.from >= boxes.size or saved.to >= boxes.size {
+      fail Invalid { reason: "connector {position} names a box that isn't there" }
     }
 
     id = drawn.connect(boxes[saved.from], boxes[saved.to], saved.heads else :one)

@@ -44,7 +44,6 @@ test "what isn't a diagram is refused" {
     `{"boxes":[],"colors":[]}`,
     `{"boxes":[{"x":9223372036854775807,"y":0}]}`,
     `{"boxes":[{"x":2147483647,"y":0,"width":2147483647}]}`,
-    `{"boxes":[{"x":0,"y":0}],"connectors":[{"from":0,"to":0}]}`,
     `{"boxes":[{"x":0,"y":0}],"connectors":[{"from":0,"to":1}]}`,
     `{"boxes":[{"x":0,"y":0}],"groups":[{}]}`,
     `{"boxes":[{"x":0,"y":0}],"groups":[{"boxes":[0],"groups":[0]}]}`,

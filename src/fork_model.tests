@@ -1,7 +1,7 @@
 // What a fork is, in the words of NOTES.md. This goes cell by cell, and shares no code with the
 // editor's own test for one.
 import random
-import ./diagram { ConnectorId, Diagram }
+import ./diagram { BoxId, ConnectorId, Diagram }
 import ./geometry { Direction, Point, Rect, opposite }
 import ./layout { Layout, is_port }
 import ./route { Route }
@@ -119,41 +119,62 @@ fn Maze.may_end_at(self, at: Point, has_head: Bool) -> Bool {
     and not (has_head and is_beside(at, @turns))
 }
 
-fn Maze.has_way(self, laid: Layout, id: ConnectorId) -> Bool {
-  connector = laid.drawn.connector(id)
-  from = laid.drawn.box(connector.from).rect
-  var starts = List<(Point, Direction)>()
-  from.grown(1, 1).each_cell(at => {
-    if from.side_next_to(at) is some(side)
-        and @may_end_at(at, connector.heads is :two)
-        and is_port(laid.drawn, connector.from, at) {
-      starts.push((at, side))
+// A cell where a line may end, and the side of its box that it's on.
+data Door { at: Point, side: Direction, may_turn: Bool }
+
+fn Maze.doors(self, laid: Layout, box: BoxId, has_head: Bool, is_loop: Bool) -> List<Door> {
+  rect = laid.drawn.box(box).rect
+  var doors = List<Door>()
+  rect.grown(1, 1).each_cell(at => {
+    if rect.side_next_to(at) is some(side)
+        and @may_end_at(at, has_head)
+        and is_port(laid.drawn, box, at) {
+      doors.push(Door { at, side, may_turn: not (is_loop and has_head) })
     }
   })
 
-  starts.any(((start, side)) => @has_way_from(laid, id, start, side))
+  doors
 }
 
-fn Maze.has_way_from(self, laid: Layout, id: ConnectorId, start: Point, side: Direction) -> Bool {
+fn Maze.has_way(self, laid: Layout, id: ConnectorId) -> Bool {
   connector = laid.drawn.connector(id)
-  to = laid.drawn.box(connector.to).rect
+  is_loop = connector.from == connector.to
   area = (laid.extent() else return false).grown(3, 2)
-  var pending: List<(Point, Direction)> = [(start, side)], seen = Set<(Point, Direction)>()
-  while pending.pop() is some((at, heading)) {
+  starts = @doors(laid, connector.from, connector.heads is :two, is_loop)
+  ends = @doors(laid, connector.to, connector.heads is not :zero, is_loop)
+  starts.any(start => {
+    others = ends.filter(end => {
+      is_too_near = end.at == start.at or Direction.all.any(side => end.at == start.at.step(side))
+      if is_loop { not is_too_near } else { connector.heads is not :two or end.at != start.at }
+    })
+
+    // A walk that gets to a door may have been through it already, so that's tried again alone.
+    @reaches(area, start, others, none)
+      and others.any(end => @reaches(area, end, [start], start.at))
+  })
+}
+
+// Whether a walk from `start` can leave by one of `ends`. It never goes on past `last`.
+fn Maze.reaches(self, area: Rect, start: Door, ends: [Door], last: Point?) -> Bool {
+  var pending: List<(Point, Direction)> = [(start.at, start.side)], seen = Set<(Point, Direction)>()
+  while not ends.is_empty() and pending.pop() is some((at, heading)) {
     if not area.has(at) or @taken.has((at, heading.is_horizontal())) { continue }
-    if not seen.add((at, heading)) { continue }
-    pending.push((at.step(heading), heading))
-    if @taken.has((at, not heading.is_horizontal())) { continue }
-    may_turn = not is_beside(at, @turns) and not is_beside(at, @arrowheads)
-    if is_port(laid.drawn, connector.to, at)
-        and @may_end_at(at, connector.heads is not :zero)
-        and (may_turn or to.has(at.step(heading)))
-        and not (connector.heads is :two and at == start) {
+    if not seen.add((at, heading)) or (at == start.at and heading != start.side) { continue }
+    may_turn = not @taken.has((at, not heading.is_horizontal()))
+      and not is_beside(at, @turns)
+      and not is_beside(at, @arrowheads)
+      and (at != start.at or start.may_turn)
+    if ends.any(
+      end => end.at == at and (heading == opposite(end.side) or (may_turn and end.may_turn))
+    ) {
       return true
     }
 
+    if at == last { continue }
     for next in Direction.all {
-      if may_turn and next != opposite(heading) { pending.push((at.step(next), next)) }
+      if next == heading or (may_turn and next != opposite(heading)) {
+        pending.push((at.step(next), next))
+      }
     }
   }
 

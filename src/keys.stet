@@ -9,7 +9,7 @@ pub const help = """
   Tab, Shift-Tab    next box or group         n      next arrow of this box
   Space             mark or unmark            Esc    unmark all, or cancel
 
-  b                 add a box                 c      connect it to another
+  b                 add a box                 c      connect; c Enter loops
   w                 two heads, none or one    v      swap an arrow's ends
   e, Enter          edit a label or a name    d      delete
   Shift-arrows,     nudge                     < >    narrower, wider

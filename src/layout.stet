@@ -1,6 +1,6 @@
 // A diagram together with the lines of its connectors. The router only proposes lines. This module
 // decides whether each may be drawn, and nothing else can add one.
-import ./diagram { BoxId, Connector, ConnectorId, Diagram, GroupId, Item, Outline }
+import ./diagram { BoxId, Connector, ConnectorId, Diagram, GroupId, Heads, Item, Outline }
 import ./geometry { Point, Rect, enclosing, opposite }
 import ./label { Label }
 import ./route { Route }
@@ -66,6 +66,39 @@ pub type Layout {
     @drawn.connectors.get(id) is some(connector) and has_room_for_heads(connector, line)
   }
 
+  // A loop's ends are apart, and it never turns at an arrowhead.
+  claim every id, line in @lines {
+    @drawn.connectors.get(id) is some(connector) and is_proper_if_loop(@drawn, connector, line)
+  }
+
+spec fn is_proper_if_loop(drawn: Diagram, connector: Connector, line: Route) -> Bool {
+  connector.from != connector.to
+    or (drawn.boxes.get(connector.from) is some(box)
+      and is_proper_loop(box.rect, connector.heads, line))
+}
+
+spec fn is_proper_loop(rect: Rect, heads: Heads, line: Route) -> Bool {
+  count = line.points.size
+  (first, last) = (line.points[0], line.points[count - 1])
+  count >= 2
+    and max(first.x - last.x, last.x - first.x) + max(first.y - last.y, last.y - first.y) >= 2
+    and (heads != :two or runs_straight_at(rect, line.points[1], first))
+    and (heads == :zero or runs_straight_at(rect, line.points[count - 2], last))
+}
+
+// The stretch that leads to `end` is horizontal exactly if that's to the left or right of `rect`.
+fn runs_straight_at(rect: Rect, bend: Point, end: Point) -> Bool {
+  (bend.y == end.y) == (rect.top <= end.y <= rect.bottom)
+}
+
+fn is_plain_loop(rect: Rect, heads: Heads, line: Route) -> Bool {
+  claim result == is_proper_loop(rect, heads, line)
+
+  line.start().steps_to(line.end()) >= 2
+    and (not heads.at_start or runs_straight_at(rect, line.points[1], line.start()))
+    and (not heads.at_end or runs_straight_at(rect, line.points[line.points.size - 2], line.end()))
+}
+
 spec fn has_room_for_heads(connector: Connector, line: Route) -> Bool {
   connector.heads != :two or line.points.size >= 2
 }
@@ -99,6 +132,7 @@ pub spec fn is_unobstructed(
     and ends_at(drawn, connector.from, line.points[0])
     and ends_at(drawn, connector.to, line.points[line.points.size - 1])
     and has_room_for_heads(connector, line)
+    and is_proper_if_loop(drawn, connector, line)
     and (every _, box in drawn.boxes { line.avoids(box.rect) })
     and (every _, outline in outlines { line.never_follows(outline.rect) })
     and (every _, outline in outlines {
@@ -166,6 +200,8 @@ fn is_clear(drawn: Diagram, outlines: Map<GroupId, Outline>, id: ConnectorId, li
   is_port(drawn, connector.from, line.start())
     and is_port(drawn, connector.to, line.end())
     and not (connector.heads is :two and line.points.size == 1)
+    and (not connector.is_loop()
+      or is_plain_loop(drawn.box(connector.from).rect, connector.heads, line))
     and drawn.boxes.all((_, box) => not line.touches(box.rect))
     and outlines.all((_, outline) => {
       line.only_crosses_border(outline.rect)

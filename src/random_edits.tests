@@ -91,7 +91,7 @@ fn Session.edit_at_random(edit self) {
   match if @editor.state.drawn().boxes.size < 4 {
     0
   } else {
-    @rng.below(if @is_mixed { 34 } else { 29 })
+    @rng.below(if @is_mixed { 37 } else { 29 })
   } {
     0 | 1 => {
       @wander()
@@ -118,6 +118,7 @@ fn Session.edit_at_random(edit self) {
       @press(@one_of(["G", "G", "g", "e", "d", nudge]))
     }
     29..=33 => @press(pick + @one_of(["n", "nn", "n n "]) + @one_of(["w", "w", "v"]))
+    34..=36 => @press(pick + "c\r")
     else => {
       @press(mark_two + @one_of(["y", ""]))
       @wander()
@@ -129,7 +130,7 @@ fn Session.edit_at_random(edit self) {
   @press("\x1b\x1b")
 }
 
-const edits_per_session = 42
+const edits_per_session = 46
 
 // Calls `check` with the editor after each edit, and with the layout from before it.
 pub fn each_edit(seed: u32, check: fn(edit Driver, Layout)) {

@@ -226,11 +226,11 @@ spec fn has_left(before: Layout, after: Layout, item: Item, area: Rect) -> Bool 
 }
 
 // On an empty canvas, a line is straight if its boxes share a row or a column that isn't a
-// corner's, and otherwise has one bend.
+// corner's, and otherwise has one bend. A loop has two.
 spec fn has_extra_bends(line: Route, from: Rect, to: Rect) -> Bool {
   are_facing = max(from.left, to.left) + 1 < min(from.right, to.right)
     or max(from.top, to.top) + 1 < min(from.bottom, to.bottom)
-  line.points.size - 2 > if are_facing { 0 } else { 1 }
+  line.points.size - 2 > if from == to { 2 } else if are_facing { 0 } else { 1 }
 }
 
 spec fn is_same_or_straightened(drawn: Diagram, id: ConnectorId, was: Route, now: Route) -> Bool {
@@ -442,7 +442,7 @@ fn is_detour(line: Route, from: Rect, to: Rect) -> Bool {
 
   shared = from.grown(-1, -1).intersection(to.grown(-1, -1))
   could_be_straight = shared.width() > 0 or shared.height() > 0
-  line.points.size > if could_be_straight { 2 } else { 3 }
+  line.points.size > if from == to { 4 } else if could_be_straight { 2 } else { 3 }
 }
 
 // Changes the line of a label that has no place, if another line has one. That's slow to find out,

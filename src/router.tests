@@ -288,16 +288,39 @@ test "that holds too where a shortcut with a fork would let a blocked arrow thro
   check_found_lines(1061)
 }
 
-test "a shortcut keeps its fork if the detour would cost another arrow its line or its label" {
-  change = tangled_changes(18548, is_mixed: true)
-    .filter(step => {
-      needlessly_forked(step.after).any(id => not has_kept_line(step, id))
-    })[0]
+// From a random session. When box 5 moves left, the last arrow but one takes a shortcut.
+const needed_detour = """
+  \{
+    "boxes": [
+      \{"x":0,"y":13}, \{"x":38,"y":7}, \{"x":7,"y":-1}, \{"x":18,"y":16}, \{"x":9,"y":15,"width":8},
+      \{"x":5,"y":3}, \{"x":40,"y":4}, \{"x":1,"y":9,"width":8,"height":5}, \{"x":16,"y":12}
+    ],
+    "connectors": [
+      \{"from":2,"to":1,"line":[[14,0],[36,0],[36,8],[37,8]]},
+      \{"from":7,"to":6,"heads":"two","line":[[2,8],[2,-6],[43,-6],[43,3]]},
+      \{"from":4,"to":6,"heads":"two","line":[[15,14],[15,5],[39,5]]},
+      \{"from":7,"to":0,"heads":"zero","line":[[0,11],[-2,11],[-2,14],[-1,14]]},
+      \{"from":2,"to":5,"heads":"two","line":[[6,0],[6,2]]},
+      \{"from":7,"to":4,"line":[[4,8],[4,7],[12,7],[12,14]]},
+      \{"from":5,"to":2,"heads":"two","line":[[12,4],[12,2]]},
+      \{"from":0,"to":5,"heads":"two","line":[[7,14],[9,14],[9,6]]},
+      \{"from":4,"to":7,"heads":"two","line":[[11,14],[11,8],[7,8]]},
+      \{"from":0,"to":3,"line":[[3,16],[3,20],[21,20],[21,19]]},
+      \{"from":7,"to":1,"heads":"two","line":[[0,10],[-4,10],[-4,23],[43,23],[43,10]]},
+      \{"from":1,"to":0,"heads":"zero","line":[[41,10],[41,22],[1,22],[1,16]]},
+      \{"from":7,"to":2,"label":"CAFE\\n\\nA","line":[[3,8],[3,-4],[8,-4],[8,-2]]},
+      \{"from":5,"to":6,"label":"LONGER 1","line":[[4,4],[4,-3],[45,-3],[45,3]],"label_at":[19,-4]},
+      \{"from":2,"to":7,"line":[[10,-2],[10,-5],[-1,-5],[-1,12],[0,12]]},
+      \{"from":8,"to":0,"line":[[17,15],[17,19],[5,19],[5,16]]}
+    ]
+  }
+  """
 
-  [id] = needlessly_forked(change.after).filter(id => not has_kept_line(change, id))
-    else panic("there are several")
-  refusing = attempt(change.before, change.after.drawn, [change.after.lines[id]]).laid
-  expect has_yielded_detour(change, id) and not refusing.shows_all_of(change.before)
+test "a shortcut keeps its fork if the detour would cost another arrow its line or its label" {
+  before = document.decode(needed_detour)
+  (id, after) = (nth_connector(before.drawn, 14), moved(before, [5], -1, 0))
+  expect needlessly_forked(after).has(id) and after.shows_all_of(before)
+  expect not attempt(before, after.drawn, [after.lines[id]]).laid.shows_all_of(before)
 }
 
 fn check_forks_can_be_removed(seed: u32) {

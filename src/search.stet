@@ -1,5 +1,5 @@
 // Finds the best line for one connector, by A* over a grid. It proposes, and the layout decides.
-import ./diagram { BoxId, ConnectorId }
+import ./diagram { BoxId, ConnectorId, Heads }
 import ./forks { Hook }
 import ./geometry { Direction, Point, Rect, opposite }
 import ./grid { Grid }
@@ -12,7 +12,7 @@ const bend_cost = 16
 
 // This is on top of the bend's own cost. It has to be less than two more bends, or a line would
 // loop through itself to come in straight.
-const bend_at_arrowhead_cost = 24
+const bend_at_end_cost = 24
 
 // How far beyond the two boxes the first search looks.
 const first_margin = 10
@@ -47,10 +47,10 @@ pub fn find_line(
     for hook in avoided { grid.avoid(hook) }
     starts = ports(laid, grid, connector.from, connector.heads.at_start, only_side)
     ends = ports(laid, grid, connector.to, connector.heads.at_end, only_side)
-    first_turn_cost = if connector.heads.at_start { bend_at_arrowhead_cost } else { 0 }
+    (first_turn_cost, last_turn_cost) = turn_costs(connector.is_loop(), connector.heads)
     source = Terminus { rect: from, ports: starts, turn_cost: first_turn_cost }
-    target = Terminus { rect: to, ports: ends, turn_cost: bend_at_arrowhead_cost }
-    match search_apart(grid, source, target, if connector.heads is :two { 1 } else { 0 }) {
+    target = Terminus { rect: to, ports: ends, turn_cost: last_turn_cost }
+    match search_apart(grid, source, target, least_gap(connector.is_loop(), connector.heads)) {
       :found(way) => return Route.through(way.points) else panic("the cheapest line meets itself")
       :enclosed => return none
       :reached_edge => margin *= 4
@@ -58,44 +58,72 @@ pub fn find_line(
   }
 }
 
+// What a turn costs in a line's first cell and in its last, or none where it mustn't turn.
+table turn_costs(is_loop: Bool, heads: Heads) -> (Int?, Int?) {
+  true  | :one  => (bend_at_end_cost, none)
+  true  | :two  => (none, none)
+  true  | :zero => (bend_at_end_cost, bend_at_end_cost)
+  false | :two  => (bend_at_end_cost, bend_at_end_cost)
+  false | _     => (0, bend_at_end_cost)
+}
+
+// How many steps apart a line's ends have to be.
+table least_gap(is_loop: Bool, heads: Heads) -> Int {
+  true  | _    => 2
+  false | :two => 1
+  false | _    => 0
+}
+
 // Finds the best way whose ends are at least `gap` steps apart. A search doesn't know where a trail
 // began, so if two ports are closer than that, each start has a search of its own.
 fn search_apart(grid: Grid, from: Terminus, to: Terminus, gap: Int) -> Outcome {
-  if from.ports.all(start => to.ports.all(end => end.at.steps_to(start.at) >= gap)) {
-    return improve(:enclosed, grid, from, to)
-  }
-
   var best: Outcome = :enclosed
-  for start in from.ports.sorted_by(port => port.cost) {
-    best = improve(best, grid, Terminus { ..from, ports: [start] }, to.away_from(start.at, gap))
+  if from.ports.all(start => to.ports.all(end => end.at.steps_to(start.at) >= gap)) {
+    improve(edit best, grid, from, to)
+  } else {
+    for start in from.ports.sorted_by(port => port.cost) {
+      improve(edit best, grid, Terminus { ..from, ports: [start] }, to.away_from(start.at, gap))
+    }
   }
 
   best
 }
 
-// The outcome of one more search, or `best` if that's at least as good.
-fn improve(best: Outcome, grid: Grid, from: Terminus, to: Terminus) -> Outcome {
+// Searches once more, and keeps the outcome if it's better.
+fn improve(edit best: Outcome, grid: Grid, from: Terminus, to: Terminus) {
   limit = if best is :found(rival) { rival.cost } else { Int.max_value() }
-  if to.ports.is_empty() or from.ports.all(start => start.cost >= limit) { return best }
+  if to.ports.is_empty() or from.ports.all(start => start.cost >= limit) { return }
   match search(grid, from, to, limit) {
-    :found(way) => :found(way)
-    :enclosed => best
+    :found(way) if to.ports.size == 1 or Route.through(way.points) is not none => best = :found(way)
+
+    // It went through its last cell, and round to come in straight. So that port is tried alone.
+    :found(way) => {
+      last = way.points[way.points.size - 1]
+      alone = Terminus { ..to, ports: to.ports.filter(port => port.at == last) }
+      improve(edit best, grid, from, alone)
+      improve(edit best, grid, from, to.away_from(last, 1))
+    }
 
     // The other end may be the one that's walled in. If neither is, then a way is found at the
     // latest when the area has a clear rim all the way round.
     :reached_edge => if best is :enclosed and search(grid, to, from, limit) is not :enclosed {
-      :reached_edge
-    } else {
-      best
+      best = :reached_edge
     }
+    :enclosed => {}
   }
 }
 
 // A free cell just outside a box, where a line can be joined to it.
 data Port { node: Int, at: Point, side: Direction, cost: Int }
 
-// Where one end of a line may be. A turn there has `turn_cost` on top of the bend's own cost.
-data Terminus { rect: Rect, ports: List<Port>, turn_cost: Int }
+// Where one end of a line may be. A turn there has `turn_cost` on top of the bend's own cost, and
+// with none it isn't allowed.
+data Terminus { rect: Rect, ports: List<Port>, turn_cost: Int? }
+
+// The line is sure to run straight into or out of this node, so it can't pass through it as well.
+fn Terminus.only_straight_node(self) -> Int? {
+  if @turn_cost is none and @ports is [port] { port.node } else { none }
+}
 
 fn Terminus.away_from(self, cell: Point, gap: Int) -> Terminus {
   Terminus { ..self, ports: @ports.filter(port => port.at.steps_to(cell) >= gap) }
@@ -159,6 +187,7 @@ fn search(grid: Grid, from: Terminus, to: Terminus, limit: Int) -> Outcome {
   }
 
   end_at = Map.of(to.ports, end => (end.node, end))
+  (only_start, only_end) = (from.only_straight_node(), to.only_straight_node())
   var best_state: Int? = none, best_cost = limit, has_reached_edge = false
   while frontier.queue.pop(is_more_promising) is some(current) and current.estimate < best_cost {
     if current.cost > frontier.trails[current.state].cost { continue }
@@ -166,18 +195,19 @@ fn search(grid: Grid, from: Terminus, to: Terminus, limit: Int) -> Outcome {
     here = grid.point(node)
     may_turn = grid.allows_turn(node)
     is_start = frontier.trails[current.state].previous is none
-    turn_cost = bend_cost + if is_start { from.turn_cost } else { 0 }
+    turn_cost: Int? = if not may_turn { none } else if is_start { from.turn_cost } else { 0 }
     if frontier.goal.has(here)
         and end_at.get(node) is some(end)
-        and (may_turn or heading == opposite(end.side)) {
-      turn = if heading == opposite(end.side) { 0 } else { bend_cost + to.turn_cost }
+        and cost_to_head(heading, opposite(end.side), if may_turn { to.turn_cost } else { none })
+          is some(turn) {
       total = current.cost + end.cost + turn
       if total < best_cost { (best_state, best_cost) = (current.state, total) }
     }
 
+    if node == only_end or (node == only_start and not is_start) { continue }
     for direction in Direction.all {
       if direction == opposite(heading) or grid.passage(node, direction).is_closed { continue }
-      if direction != heading and not may_turn { continue }
+      turn = cost_to_head(heading, direction, turn_cost) else continue
       next = grid.neighbor(node, direction) else {
         has_reached_edge = true
         continue
@@ -189,7 +219,6 @@ fn search(grid: Grid, from: Terminus, to: Terminus, limit: Int) -> Outcome {
       (columns, rows) = ((there.x - here.x).abs(), (there.y - here.y).abs())
       cost =
         current.cost + columns * column_cost + rows * row_cost + (columns + rows) * passage.penalty
-      turn = if direction == heading { 0 } else { turn_cost }
       frontier.offer(there, state_of(next, direction), Trail {
         cost: cost + turn,
         previous: heading,
@@ -199,6 +228,11 @@ fn search(grid: Grid, from: Terminus, to: Terminus, limit: Int) -> Outcome {
 
   last = best_state else return if has_reached_edge { :reached_edge } else { :enclosed }
   :found(Way { points: trace_back(grid, frontier.trails, last), cost: best_cost })
+}
+
+// Returns none if it takes a turn, and none is allowed.
+fn cost_to_head(heading: Direction, next: Direction, turn_cost: Int?) -> Int? {
+  if next == heading { 0 } else { bend_cost + try turn_cost }
 }
 
 fn trace_back(grid: Grid, trails: [Trail], last: Int) -> List<Point> {

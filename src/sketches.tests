@@ -19,7 +19,7 @@ pub fn add_random_arrows(edit drawn: Diagram, edit rng: random.Rng, tries: Int) 
   ends = drawn.boxes.keys()
   for _ in 0..tries {
     (from, to) = (ends[rng.below(ends.size)], ends[rng.below(ends.size)])
-    if from != to { _ = drawn.connect(from, to, Heads.all[rng.below(3)]) }
+    _ = drawn.connect(from, to, Heads.all[rng.below(3)])
   }
 }
 

@@ -102,6 +102,7 @@ fn is_spoiled_by_heads(change: Change, id: ConnectorId, line: Route) -> Bool {
   (heads, turns) = (heads_of(change.after, id, line), turns_of(change.after, id, line))
   old_heads = heads_of(change.before, id, change.before.lines[id])
   new_heads = heads.filter(at => not old_heads.has(at) and not turns.has(at))
+  if change.after.drawn.connector(id).is_loop() and heads.any(at => turns.has(at)) { return true }
   heads.size > cells_of(line).size or new_heads.any(at => {
     change.before.lines.any((other, other_line) => {
       other != id

@@ -1,0 +1,83 @@
+// Arrows that return to the box that they left.
+import ./driver { Driver, editing, lettered }
+import ./fork_model { heads_of, tangles, turns_of }
+import ./layout { Layout }
+import ./reading { check_readable }
+import ./sketches { laid_by_hand, line_through, nth_connector, sketch }
+
+fn with_retry() -> Driver {
+  var editor = lettered([(0, 0)])
+  editor.press("c\rretry\r")
+  editor
+}
+
+fn check_loops(laid: Layout) {
+  for id, line in laid.lines {
+    if not laid.drawn.connector(id).is_loop() { continue }
+    expect (line.start().x - line.end().x).abs() + (line.start().y - line.end().y).abs() > 1
+    expect not heads_of(laid, id, line).any(at => turns_of(laid, id, line).has(at))
+  }
+
+  check_readable(laid)
+}
+
+test "c and Enter make a loop, which moves with its box" {
+  var editor = with_retry()
+  expect editor.canvas() == """
+     ╭─╮ retry
+     ▼ │
+    ┌──┴──┐
+    │  A  │
+    └─────┘
+    """
+  before = copy editor.state.laid()
+  editor.press("L")
+  expect editor.state.laid().lines.values() == [before.lines.values()[0].shifted(1, 0)]
+  expect editor.state.laid().labels.values() == [before.labels.values()[0].shifted(1, 0)]
+  expect not editor.has_warning()
+}
+
+test "a second loop has its own label and heads, and leaves the first as it was" {
+  var editor = with_retry()
+  before = copy editor.state.laid()
+  editor.press("c\rtick\rnnw")
+  (laid, first) = (editor.state.laid(), nth_connector(before.drawn, 0))
+  expect laid.drawn.connectors.map((_, connector) => connector.heads) == [:one, :two]
+  expect laid.lines[first] == before.lines[first] and laid.labels[first] == before.labels[first]
+  expect editor.canvas().contains("retry") and editor.canvas().contains("tick")
+  expect not editor.has_warning()
+  check_loops(laid)
+}
+
+test "v moves a loop's head to its other end" {
+  var editor = with_retry()
+  before = copy editor.state.laid()
+  editor.press("nv")
+  expect editor.state.laid().lines.values()[0].points == before.lines.values()[0].points.reversed()
+  expect editor.state.laid().labels == before.labels
+  editor.press("u")
+  expect editor.state.laid() == before
+}
+
+test "a loop is found afresh if it would turn at its new head" {
+  var editor = editing(laid_by_hand([(0, 0)], [(0, 0)], [[(5, -1), (8, -1), (8, 1), (7, 1)]]))
+  editor.press("n" + each("v", "w"))
+  expect not editor.has_warning()
+  check_loops(editor.state.laid())
+}
+
+test "a loop is refused if its ends touch, or it turns at its head" {
+  var laid = Layout(sketch([(0, 0)], [(0, 0)]))
+  refused: List<List<(Int, Int)>> = [
+    [(3, -1)],
+    [(3, -1), (3, -2), (4, -2), (4, -1)],
+    [(1, -1), (5, -1)],
+  ]
+  for cells in refused {
+    expect not laid.lay_line(nth_connector(laid.drawn, 0), line_through(cells))
+  }
+}
+
+test "loops keep to their rules in a crowd" (seed: u32) {
+  for laid in tangles(seed, 3) { check_loops(laid) }
+}
