@@ -83,6 +83,15 @@ pub fn hooks_in(laid: Layout) -> List<Hook> {
   hooks
 }
 
+// Whether the connector would make a fork with one of these hooks, if it had this line.
+pub fn would_fork(laid: Layout, id: ConnectorId, line: Route, others: [Hook]) -> Bool {
+  connector = laid.drawn.connector(id)
+  (from, to) = (laid.drawn.box(connector.from).rect, laid.drawn.box(connector.to).rect)
+  hooks_of(id, line, connector.heads, from, to).any(own => others.any(other => {
+    (own.is_turn or other.is_turn) and own.at.y == other.at.y and own.at.steps_to(other.at) == 1
+  }))
+}
+
 fn hooks_of(id: ConnectorId, line: Route, heads: Heads, from: Rect, to: Rect) -> List<Hook> {
   proved require from.has_cells() and to.has_cells()
   claim every hook: Hook {

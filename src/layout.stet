@@ -179,13 +179,16 @@ pub fn Layout.lay_line(edit self, id: ConnectorId, line: Route) -> Bool {
       and (every other_id, rect in old @labels { other_id == id or line.avoids(rect) })
       and (every other_id, other in old @lines { other_id == id or line.never_joins(other) }))
 
-  is_allowed = is_clear(@drawn, @outlines, id, line)
-    and @labels.all((other_id, rect) => other_id == id or not line.touches(rect))
-    and @lines.all((other_id, other) => other_id == id or line.only_crosses(other))
-  if not is_allowed { return false }
+  if not @allows_line(id, line) { return false }
   @lines[id] = line
   _ = @labels.swap_remove(id)
   true
+}
+
+pub fn Layout.allows_line(self, id: ConnectorId, line: Route) -> Bool {
+  is_clear(@drawn, @outlines, id, line)
+    and @labels.all((other_id, rect) => other_id == id or not line.touches(rect))
+    and @lines.all((other_id, other) => other_id == id or line.only_crosses(other))
 }
 
 pub fn Layout.lift_line(edit self, id: ConnectorId) {

@@ -1,7 +1,10 @@
 // Arrows that return to the box that they left.
+import random
+import ./document
 import ./driver { Driver, editing, lettered }
 import ./fork_model { heads_of, tangles, turns_of }
 import ./layout { Layout }
+import ./problems { problems_in }
 import ./reading { check_readable }
 import ./sketches { laid_by_hand, line_through, nth_connector, sketch }
 
@@ -76,6 +79,24 @@ test "a loop is refused if its ends touch, or it turns at its head" {
   for cells in refused {
     expect not laid.lay_line(nth_connector(laid.drawn, 0), line_through(cells))
   }
+}
+
+test "a loop grows until its label fits, between two tall boxes" {
+  walls = `{"x":-7,"y":-6,"height":15},{"x":7,"y":-6,"height":15}`
+  arrow = `{"from":0,"to":0,"label":"try once more"}`
+  laid = document.decode(`{"boxes":[{"x":0,"y":0},` + walls + `],"connectors":[` + arrow + "]}")
+  expect problems_in(laid).is_empty() and laid.lines.values()[0].bounds.height() == 6
+}
+
+test "in open space, three loops of one box have room for any labels" (seed: u32) {
+  var rng = random.new(seed), editor = lettered([(0, 0)])
+  label = ("X".repeat(1 + rng.below(30)) + "\n").repeat(1 + rng.below(9))
+  for count in 1..=3 {
+    editor.press("c\r{label}\r\t" + "n".repeat(count) + "w".repeat(rng.below(3)))
+    expect editor.state.laid().labels.size == count and not editor.has_warning()
+  }
+
+  check_loops(editor.state.laid())
 }
 
 test "loops keep to their rules in a crowd" (seed: u32) {

@@ -1,5 +1,5 @@
 // The path that a connector's line takes.
-import ./geometry { Point, Rect }
+import ./geometry { Direction, Point, Rect }
 
 // `points` has the first cell, each bend, and the last cell. Both ends are just outside
 // their boxes, so between boxes that are one cell apart there's only one point.
@@ -144,6 +144,17 @@ pub fn Route.shifted(self, dx: Int, dy: Int) -> Route {
 }
 
 pub fn Route.reversed(self) -> Route { Route { points: @points.reversed(), bounds: @bounds } }
+
+// The same line, with the part that's furthest to that side moved further out.
+pub fn Route.stretched(self, side: Direction, cells: Int) -> Route? {
+  Route.through(@points.map(point => {
+    if @bounds.has(point.step(side)) {
+      point
+    } else {
+      point.shifted(side.dx * cells, side.dy * cells)
+    }
+  }))
+}
 
 // For comparing lines. Bends count first, and then length.
 pub fn Route.complexity(self) -> (Int, Int) {

@@ -1,11 +1,11 @@
 // Brings the lines up to date after an edit, and changes as few of them as it can.
 import ./diagram { BoxId, ConnectorId, Diagram, Item }
-import ./forks { Hook, forks_in, hooks_in }
+import ./forks { Hook, forks_in, hooks_in, would_fork }
 import ./geometry { Direction, Rect }
 import ./label_spots { find_spot, reach }
 import ./layout { Layout, is_uncovered, is_unobstructed }
 import ./route { Route }
-import ./search { find_line, first_area }
+import ./search { find_line, first_area, first_margin }
 
 pub fn reroute(before: Layout, drawn: Diagram) -> Layout {
   // No connection is dropped, whether or not it gets a line.
@@ -640,7 +640,31 @@ fn propose(laid: Layout, id: ConnectorId, avoided: [Hook] = []) -> Route? {
   if has_room_for_label(laid, id, direct) { return direct }
   loops = Direction.all.filter_map(side => find_line(laid, id, side, avoided))
   loops.filter(line => has_room_for_label(laid, id, line)).min_by(line => line.complexity())
+    else grow_loop(laid, id, [direct] + loops, avoided)
     else direct
+}
+
+// If the connector is a loop, the simplest way to stretch one of these lines until its label fits.
+fn grow_loop(laid: Layout, id: ConnectorId, lines: [Route], avoided: [Hook]) -> Route? {
+  connector = laid.drawn.connector(id)
+  if not connector.is_loop() { return none }
+  var grown = List<Route>()
+  for line in lines {
+    for side in Direction.all {
+      size = if side.is_horizontal() { connector.label.width } else { connector.label.height() }
+      for cells in 1..=first_margin + size {
+        if line.stretched(side, cells) is some(larger)
+            and laid.allows_line(id, larger)
+            and not would_fork(laid, id, larger, avoided)
+            and has_room_for_label(laid, id, larger) {
+          grown.push(larger)
+          break
+        }
+      }
+    }
+  }
+
+  grown.min_by(line => line.complexity())
 }
 
 fn has_room_for_label(laid: Layout, id: ConnectorId, line: Route) -> Bool {

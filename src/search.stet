@@ -15,7 +15,7 @@ const bend_cost = 16
 const bend_at_end_cost = 24
 
 // How far beyond the two boxes the first search looks.
-const first_margin = 10
+pub const first_margin = 10
 
 pub fn first_area(laid: Layout, id: ConnectorId) -> Rect {
   connector = laid.drawn.connector(id)
