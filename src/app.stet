@@ -1,5 +1,5 @@
 // The editor's state, and what each command does to it. There are no ports here.
-import ./diagram { Alignment, BoxId, ConnectorId, Diagram, Item }
+import ./diagram { Alignment, ConnectorId, Diagram, Item }
 import ./forks { forks_in }
 import ./geometry { Direction, Point, Rect }
 import ./history { History }
@@ -11,7 +11,7 @@ import ./router { find_again, repoint, reroute }
 // What the next key is for.
 pub type Mode =
   | browsing
-  | connecting(from: BoxId)
+  | connecting(from: Item)
   | aligning
   | reading_help
   | typing(Question)
@@ -50,7 +50,7 @@ pub type App {
   // The item that commands act on. It's the one that the cursor last landed on.
   pub readonly focus: Item? = none,
   // The box whose arrows the focus is going round, if that's how it came to be on an arrow.
-  toured_box: BoxId? = none,
+  toured_shape: Item? = none,
   // If there are any of these, commands act on them instead. The first to be marked comes first.
   pub readonly marks: List<Item> = [],
   // The cell of the canvas that's at the top left of the screen.
@@ -119,7 +119,7 @@ fn App.settle_selection(edit self) {
   }
 
   @focus = @item_at_cursor()
-  @toured_box = none
+  @toured_shape = none
 }
 
 fn landing_point(item: Item, rect: Rect) -> Point {
@@ -163,15 +163,15 @@ fn App.focus_at_cursor(edit self) { @focus_on(@item_at_cursor()) }
 
 fn App.focus_on(edit self, item: Item?) {
   @focus = item
-  @toured_box = none
+  @toured_shape = none
   @gesture = none
 }
 
 // The box that the cursor is on. If it got there by Tab or a nudge, another may be drawn over it.
-fn App.current_box(self) -> BoxId? {
-  if @focus is some(:box(id)) { return id }
-  if @focus is some(:connector(_)) and @toured_box is some(id) { return id }
-  if @item_at_cursor() is some(:box(id)) { id } else { none }
+fn App.current_shape(self) -> Item? {
+  if @focus is some(:box(_)) { return @focus }
+  if @focus is some(:connector(_)) and @toured_shape is some(shape) { return shape }
+  if @item_at_cursor() is some(:box(id)) { Item.box(id) } else { none }
 }
 
 // Jumps to the next box or group in reading order, or with a `step` of -1 to the one before.
@@ -189,14 +189,14 @@ pub fn App.jump(edit self, step: Int) {
 
 // Goes round the connectors of the box under the cursor. This reaches those that have no line too.
 pub fn App.focus_next_connector(edit self) {
-  box = @current_box() else return @say("Put the cursor on a box to go through its arrows.")
+  shape = @current_shape() else return @say("Put the cursor on a box to go through its arrows.")
   stops = @drawn().connectors.filter_map((id, connector) => {
-    if connector.is_joined_to(box) { Item.connector(id) } else { none }
+    if connector.is_joined_to(shape) { Item.connector(id) } else { none }
   })
 
   if stops.is_empty() { return @say("This box has no arrows. Press c to add one.") }
   @focus_on(stops[next_position(stops.find_where(stop => stop == @focus), 1, stops.size)])
-  @toured_box = box
+  @toured_shape = shape
 }
 
 // Goes round a list of `count` items, starting from either end.
@@ -362,12 +362,12 @@ pub fn App.regroup(edit self) {
 }
 
 pub fn App.start_connecting(edit self) {
-  from = @current_box() else return @say("Put the cursor on the box that the arrow starts from.")
+  from = @current_shape() else return @say("Put the cursor on the box that the arrow starts from.")
   @mode = :connecting(from)
 }
 
-pub fn App.finish_connecting(edit self, from: BoxId) {
-  to = @current_box() else return @say("Put the cursor on the box that the arrow points to.")
+pub fn App.finish_connecting(edit self, from: Item) {
+  to = @current_shape() else return @say("Put the cursor on the box that the arrow points to.")
   var edited = copy @drawn()
   id = edited.connect(from, to)
   @commit_new_item(edited, :connector(id))
@@ -404,10 +404,11 @@ pub fn App.swap_ends(edit self) {
 // Lines stay put when they can, so this is how to ask for better ones. It covers the targets and
 // their connectors, or with no target the whole diagram.
 pub fn App.redo_lines(edit self) {
-  targets = @targets()
-  boxes = @drawn().boxes_in(targets)
+  targets = Set.of(@targets())
   chosen = @drawn().connectors.filter_map((id, connector) => {
-    is_target = targets.has(:connector(id)) or boxes.has(connector.from) or boxes.has(connector.to)
+    is_target = [Item.connector(id), connector.from, connector.to].any(
+      item => @drawn().goes_with(item, targets)
+    )
     if is_target or targets.is_empty() { id } else { none }
   })
 

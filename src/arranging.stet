@@ -51,14 +51,14 @@ pub fn Diagram.paste(edit self, clip: Diagram, corner: Point) -> List<Item> {
   (dx, dy) = (corner.x - extent.left, corner.y - extent.top)
   new_boxes = Map.of(clip.boxes.keys(), id => (id, BoxId(@take_id())))
   new_groups = Map.of(clip.groups.keys(), id => (id, GroupId(@take_id())))
-  var copies = List<(Item, Item)>()
+  var copies = Map<Item, Item>()
   for id, box in clip.boxes {
     @boxes[new_boxes[id]] = LabeledBox { ..box, rect: box.rect.shifted(dx, dy) }
-    copies.push((:box(id), :box(new_boxes[id])))
+    copies[:box(id)] = :box(new_boxes[id])
   }
 
   for _, connector in clip.connectors {
-    id = @connect(new_boxes[connector.from], new_boxes[connector.to], connector.heads)
+    id = @connect(copies[connector.from], copies[connector.to], connector.heads)
     @connectors[id].label = connector.label
   }
 
@@ -70,11 +70,11 @@ pub fn Diagram.paste(edit self, clip: Diagram, corner: Point) -> List<Item> {
     }
 
     @groups[new_groups[id]] = name
-    copies.push((:group(id), :group(new_groups[id])))
+    copies[:group(id)] = :group(new_groups[id])
   }
 
   var ungrouped = List<Item>()
-  for (original, added) in copies {
+  for original, added in copies {
     invariant every _, group in @nesting.parents { @groups.has(group) }
 
     if clip.parent_of(original) is some(group) {

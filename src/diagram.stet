@@ -36,10 +36,10 @@ table next_heads(heads: Heads) -> Heads {
   :zero => :one
 }
 
-pub data Connector { from: BoxId, to: BoxId, heads: Heads, label: Label = Label("") }
+pub data Connector { from: Item, to: Item, heads: Heads, label: Label = Label("") }
 
 pub fn Connector.is_loop(self) -> Bool { @from == @to }
-pub fn Connector.is_joined_to(self, box: BoxId) -> Bool { @from == box or @to == box }
+pub fn Connector.is_joined_to(self, item: Item) -> Bool { @from == item or @to == item }
 
 // Later boxes are drawn over earlier ones.
 pub type Diagram {
@@ -52,7 +52,7 @@ pub type Diagram {
 }
   // Both ends of a connector are there.
   claim every _, connector in @connectors {
-    @boxes.has(connector.from) and @boxes.has(connector.to)
+    is_shape(connector.from, @boxes, @groups) and is_shape(connector.to, @boxes, @groups)
   }
 
   // No edit but `delete` drops a connection, or joins it to other boxes, and only `swap_ends` turns
@@ -73,7 +73,7 @@ pub type Diagram {
   // A name goes in the top edge of its group's outline.
   claim every _, name in @groups { name.lines.size <= 1 }
 
-spec fn is_shape(item: Item, boxes: Map<BoxId, LabeledBox>, groups: Map<GroupId, Label>) -> Bool {
+fn is_shape(item: Item, boxes: Map<BoxId, LabeledBox>, groups: Map<GroupId, Label>) -> Bool {
   (item is :box(box) and boxes.has(box)) or (item is :group(group) and groups.has(group))
 }
 
@@ -99,8 +99,8 @@ pub fn Diagram.connector(self, id: ConnectorId) -> read Connector {
   @connectors.get(id) else panic("the id of a connector that was deleted is still in use")
 }
 
-pub fn Diagram.connect(edit self, from: BoxId, to: BoxId, heads: Heads = :one) -> ConnectorId {
-  require @boxes.has(from) and @boxes.has(to)
+pub fn Diagram.connect(edit self, from: Item, to: Item, heads: Heads = :one) -> ConnectorId {
+  require from is :box(_) and to is :box(_) and @has(from) and @has(to)
   claim @connectors.get(result) is some(added) and added.from == from and added.to == to
 
   id = ConnectorId(@take_id())
@@ -161,7 +161,7 @@ pub fn Diagram.has(self, item: Item) -> Bool {
 // The boxes that go with these items when they move or are deleted.
 pub fn Diagram.boxes_in(self, items: [Item]) -> Set<BoxId> {
   chosen = Set.of(items)
-  Set.of(@boxes.keys().filter(id => chosen.has(:box(id)) or @is_inside_any(:box(id), chosen)))
+  Set.of(@boxes.keys().filter(id => @goes_with(:box(id), chosen)))
 }
 
 pub fn Diagram.move(edit self, items: [Item], dx: Int, dy: Int) {
@@ -187,18 +187,18 @@ pub fn Diagram.resize(edit self, items: [Item], dx: Int, dy: Int) {
 pub fn Diagram.delete(edit self, items: [Item]) {
   // A connector goes only if it's one of the items, or if one of its boxes goes.
   claim every id, was in old @connectors {
-    if not items.has(:connector(id)) and @boxes.has(was.from) and @boxes.has(was.to) {
+    if not items.has(:connector(id)) and @has(was.from) and @has(was.to) {
       @connectors.get(id) == was
     }
   }
 
   doomed = @boxes_in(items)
+  @boxes.retain((id, _) => not doomed.has(id))
   @connectors.retain((id, connector) => {
     not items.has(:connector(id))
-      and not doomed.has(connector.from)
-      and not doomed.has(connector.to)
+      and is_shape(connector.from, @boxes, @groups)
+      and is_shape(connector.to, @boxes, @groups)
   })
 
-  @boxes.retain((id, _) => not doomed.has(id))
   drop_empty_groups(@boxes, edit @groups, edit @nesting)
 }

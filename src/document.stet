@@ -56,9 +56,9 @@ fn section(name: Str, records: [Text]) -> Text {
 }
 
 fn document_of(laid: Layout) -> Document {
-  var boxes = List<SavedBox>(), box_positions = Map<BoxId, Size>()
+  var boxes = List<SavedBox>(), box_positions = Map<Item, Size>()
   for id, box in laid.drawn.boxes {
-    box_positions[id] = boxes.size
+    box_positions[:box(id)] = boxes.size
     (x, y) = saved_point(box.rect.corner())
     boxes.push(SavedBox {
       x,
@@ -154,7 +154,7 @@ fn diagram_of(document: Document) -> Diagram {
       fail Invalid { reason: "connector {position} names a box that isn't there" }
     }
 
-    id = drawn.connect(boxes[saved.from], boxes[saved.to], saved.heads else :one)
+    id = drawn.connect(:box(boxes[saved.from]), :box(boxes[saved.to]), saved.heads else :one)
     drawn.relabel(:connector(id), Label(saved.label))
   }
 

@@ -1,7 +1,7 @@
 // What a fork is, in the words of NOTES.md. This goes cell by cell, and shares no code with the
 // editor's own test for one.
 import random
-import ./diagram { BoxId, ConnectorId, Diagram }
+import ./diagram { ConnectorId, Diagram, Item }
 import ./geometry { Direction, Point, Rect, opposite }
 import ./layout { Layout, is_port }
 import ./route { Route }
@@ -14,10 +14,10 @@ fn joint(box: Rect, end: Point) -> Point {
 
 // The cells where the line would turn, on its way from the border of one box to that of the other.
 pub fn turns_of(laid: Layout, id: ConnectorId, line: Route) -> List<Point> {
-  connector = laid.drawn.connector(id)
+  (from, to) = laid.end_rects(id)
   var path = cells_of(line), turns = List<Point>()
-  path.insert(0, joint(laid.drawn.box(connector.from).rect, line.start()))
-  path.push(joint(laid.drawn.box(connector.to).rect, line.end()))
+  path.insert(0, joint(from, line.start()))
+  path.push(joint(to, line.end()))
   for i in 1..path.size - 1 {
     if path[i - 1].x != path[i + 1].x and path[i - 1].y != path[i + 1].y { turns.push(path[i]) }
   }
@@ -122,13 +122,13 @@ fn Maze.may_end_at(self, at: Point, has_head: Bool) -> Bool {
 // A cell where a line may end, and the side of its box that it's on.
 data Door { at: Point, side: Direction, may_turn: Bool }
 
-fn Maze.doors(self, laid: Layout, box: BoxId, has_head: Bool, is_loop: Bool) -> List<Door> {
-  rect = laid.drawn.box(box).rect
+fn Maze.doors(self, laid: Layout, shape: Item, has_head: Bool, is_loop: Bool) -> List<Door> {
+  rect = laid.rect_of(shape) else panic("an end is gone")
   var doors = List<Door>()
   rect.grown(1, 1).each_cell(at => {
     if rect.side_next_to(at) is some(side)
         and @may_end_at(at, has_head)
-        and is_port(laid.drawn, box, at) {
+        and is_port(laid.drawn, laid.outlines, shape, at) {
       doors.push(Door { at, side, may_turn: not (is_loop and has_head) })
     }
   })

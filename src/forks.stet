@@ -22,11 +22,9 @@ pub spec fn is_fork(laid: Layout, fork: Fork) -> Bool {
 spec fn is_hook(laid: Layout, hook: Hook) -> Bool {
   laid.lines.get(hook.id) is some(line)
     and laid.drawn.connectors.get(hook.id) is some(connector)
-    and laid.drawn.boxes.get(connector.from) is some(from)
-    and laid.drawn.boxes.get(connector.to) is some(to)
-    and any i in 0..line.points.size {
-      is_hook_at(line, connector.heads, from.rect, to.rect, i, hook)
-    }
+    and laid.rect_of(connector.from) is some(from)
+    and laid.rect_of(connector.to) is some(to)
+    and any i in 0..line.points.size { is_hook_at(line, connector.heads, from, to, i, hook) }
 }
 
 // A line turns at a point if just one of the places that it comes from and goes to is in that
@@ -76,7 +74,7 @@ pub fn hooks_in(laid: Layout) -> List<Hook> {
     }
 
     connector = laid.drawn.connector(id)
-    (from, to) = (laid.drawn.box(connector.from).rect, laid.drawn.box(connector.to).rect)
+    (from, to) = laid.end_rects(id)
     hooks.extend(hooks_of(id, line, connector.heads, from, to))
   }
 
@@ -86,7 +84,7 @@ pub fn hooks_in(laid: Layout) -> List<Hook> {
 // Whether the connector would make a fork with one of these hooks, if it had this line.
 pub fn would_fork(laid: Layout, id: ConnectorId, line: Route, others: [Hook]) -> Bool {
   connector = laid.drawn.connector(id)
-  (from, to) = (laid.drawn.box(connector.from).rect, laid.drawn.box(connector.to).rect)
+  (from, to) = laid.end_rects(id)
   hooks_of(id, line, connector.heads, from, to).any(own => others.any(other => {
     (own.is_turn or other.is_turn) and own.at.y == other.at.y and own.at.steps_to(other.at) == 1
   }))

@@ -11,6 +11,11 @@ fn Diagram.is_inside_any(self, item: Item, chosen: Set<Item>) -> Bool {
   @ancestors(item).any(group => chosen.has(:group(group)))
 }
 
+// Whether the item is one of these, or is inside one.
+pub fn Diagram.goes_with(self, item: Item, chosen: Set<Item>) -> Bool {
+  chosen.has(item) or @is_inside_any(item, chosen)
+}
+
 // The boxes and groups among `items` that aren't inside another of them.
 pub fn Diagram.outermost(self, items: [Item]) -> List<Item> {
   chosen = Set.of(items)

@@ -1,6 +1,6 @@
 // A diagram together with the lines of its connectors. The router only proposes lines. This module
 // decides whether each may be drawn, and nothing else can add one.
-import ./diagram { BoxId, Connector, ConnectorId, Diagram, GroupId, Heads, Item, Outline }
+import ./diagram { Connector, ConnectorId, Diagram, GroupId, Heads, Item, Outline }
 import ./geometry { Point, Rect, enclosing, opposite }
 import ./label { Label }
 import ./route { Route }
@@ -57,8 +57,8 @@ pub type Layout {
   // Each line leads from its connector's first box to its second.
   claim every id, line in @lines {
     @drawn.connectors.get(id) is some(connector)
-      and ends_at(@drawn, connector.from, line.points[0])
-      and ends_at(@drawn, connector.to, line.points[line.points.size - 1])
+      and ends_at(@drawn, @outlines, connector.from, line.points[0])
+      and ends_at(@drawn, @outlines, connector.to, line.points[line.points.size - 1])
   }
 
   // Each line has room for its arrowheads.
@@ -68,13 +68,19 @@ pub type Layout {
 
   // A loop's ends are apart, and it never turns at an arrowhead.
   claim every id, line in @lines {
-    @drawn.connectors.get(id) is some(connector) and is_proper_if_loop(@drawn, connector, line)
+    @drawn.connectors.get(id) is some(connector)
+      and is_proper_if_loop(@drawn, @outlines, connector, line)
   }
 
-spec fn is_proper_if_loop(drawn: Diagram, connector: Connector, line: Route) -> Bool {
+spec fn is_proper_if_loop(
+  drawn: Diagram,
+  outlines: Map<GroupId, Outline>,
+  connector: Connector,
+  line: Route,
+) -> Bool {
   connector.from != connector.to
-    or (drawn.boxes.get(connector.from) is some(box)
-      and is_proper_loop(box.rect, connector.heads, line))
+    or (rect_in(drawn, outlines, connector.from) is some(rect)
+      and is_proper_loop(rect, connector.heads, line))
 }
 
 spec fn is_proper_loop(rect: Rect, heads: Heads, line: Route) -> Bool {
@@ -104,9 +110,8 @@ spec fn has_room_for_heads(connector: Connector, line: Route) -> Bool {
 }
 
 // Whether `cell` is directly above, below or beside the box, where no other box covers its border.
-spec fn ends_at(drawn: Diagram, id: BoxId, cell: Point) -> Bool {
-  box = drawn.boxes.get(id) else return false
-  rect = box.rect
+spec fn ends_at(drawn: Diagram, outlines: Map<GroupId, Outline>, shape: Item, cell: Point) -> Bool {
+  rect = rect_in(drawn, outlines, shape) else return false
   is_next_to_side = (rect.left < cell.x < rect.right
       and (cell.y == rect.top - 1 or cell.y == rect.bottom + 1))
     or (rect.top < cell.y < rect.bottom and (cell.x == rect.left - 1 or cell.x == rect.right + 1))
@@ -116,7 +121,7 @@ spec fn ends_at(drawn: Diagram, id: BoxId, cell: Point) -> Bool {
   }
 
   is_next_to_side
-    and every other_id, other in drawn.boxes { other_id == id or not other.rect.has(joint) }
+    and (every id, box in drawn.boxes { shape == :box(id) or not box.rect.has(joint) })
 }
 
 // Whether the line joins its connector's boxes, with no box or group in its way. This says it by
@@ -129,10 +134,10 @@ pub spec fn is_unobstructed(
   line: Route,
 ) -> Bool {
   drawn.connectors.get(id) is some(connector)
-    and ends_at(drawn, connector.from, line.points[0])
-    and ends_at(drawn, connector.to, line.points[line.points.size - 1])
+    and ends_at(drawn, outlines, connector.from, line.points[0])
+    and ends_at(drawn, outlines, connector.to, line.points[line.points.size - 1])
     and has_room_for_heads(connector, line)
-    and is_proper_if_loop(drawn, connector, line)
+    and is_proper_if_loop(drawn, outlines, connector, line)
     and (every _, box in drawn.boxes { line.avoids(box.rect) })
     and (every _, outline in outlines { line.never_follows(outline.rect) })
     and (every _, outline in outlines {
@@ -200,11 +205,12 @@ fn is_clear(drawn: Diagram, outlines: Map<GroupId, Outline>, id: ConnectorId, li
   claim result == is_unobstructed(drawn, outlines, id, line)
 
   connector = drawn.connectors.get(id) else return false
-  is_port(drawn, connector.from, line.start())
-    and is_port(drawn, connector.to, line.end())
+  is_port(drawn, outlines, connector.from, line.start())
+    and is_port(drawn, outlines, connector.to, line.end())
     and not (connector.heads is :two and line.points.size == 1)
     and (not connector.is_loop()
-      or is_plain_loop(drawn.box(connector.from).rect, connector.heads, line))
+      or (rect_in(drawn, outlines, connector.from) is some(rect)
+        and is_plain_loop(rect, connector.heads, line)))
     and drawn.boxes.all((_, box) => not line.touches(box.rect))
     and outlines.all((_, outline) => {
       line.only_crosses_border(outline.rect)
@@ -268,21 +274,31 @@ pub fn Layout.lacks_label(self, id: ConnectorId) -> Bool {
 }
 
 // Whether a line that ends at `cell` is plainly joined to this box, and to no other.
-pub fn is_port(drawn: Diagram, id: BoxId, cell: Point) -> Bool {
-  claim result == ends_at(drawn, id, cell)
+pub fn is_port(drawn: Diagram, outlines: Map<GroupId, Outline>, shape: Item, cell: Point) -> Bool {
+  claim result == ends_at(drawn, outlines, shape, cell)
 
-  side = drawn.boxes.get(id)?.rect.side_next_to(cell) else return false
+  side = rect_in(drawn, outlines, shape)?.side_next_to(cell) else return false
   border = cell.step(opposite(side))
-  drawn.boxes.all((other_id, other) => other_id == id or not other.rect.has(border))
+  drawn.boxes.all((id, box) => not box.rect.has(border) or shape == :box(id))
 }
 
 // The cells that a box or a group takes.
-pub fn Layout.rect_of(self, item: Item) -> Rect? {
+pub fn Layout.rect_of(self, item: Item) -> Rect? { rect_in(@drawn, @outlines, item) }
+
+fn rect_in(drawn: Diagram, outlines: Map<GroupId, Outline>, item: Item) -> Rect? {
   match item {
-    :box(id) => @drawn.boxes.get(id)?.rect
-    :group(id) => @outlines.get(id)?.rect
+    :box(id) => drawn.boxes.get(id)?.rect
+    :group(id) => outlines.get(id)?.rect
     :connector(_) => none
   }
+}
+
+// The cells of what a connector leads from, and of what it leads to.
+pub fn Layout.end_rects(self, id: ConnectorId) -> (Rect, Rect) {
+  connector = @drawn.connector(id)
+  (some(from), some(to)) =
+    (@rect_of(connector.from), @rect_of(connector.to)) else panic("a connector has lost an end")
+  (from, to)
 }
 
 // Every box and group, with the cells that it takes.

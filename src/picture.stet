@@ -123,12 +123,11 @@ table line_stroke(arriving: Direction, leaving: Direction) -> Stroke {
 fn Picture.paint_line(edit self, laid: Layout, id: ConnectorId, line: Route) {
   if not line.bounds.grown(1, 1).overlaps(@window) { return }
   connector = laid.drawn.connector(id)
-  exit_side =
-    laid.drawn.box(connector.from).rect.side_next_to(line.start()) else panic("a line is loose")
-  entry_side =
-    laid.drawn.box(connector.to).rect.side_next_to(line.end()) else panic("a line is loose")
-  @paint_end(id, line.start(), :box(connector.from), exit_side, connector.heads.at_start)
-  @paint_end(id, line.end(), :box(connector.to), entry_side, connector.heads.at_end)
+  (source, target) = laid.end_rects(id)
+  exit_side = source.side_next_to(line.start()) else panic("a line is loose")
+  entry_side = target.side_next_to(line.end()) else panic("a line is loose")
+  @paint_end(id, line.start(), connector.from, exit_side, connector.heads.at_start)
+  @paint_end(id, line.end(), connector.to, entry_side, connector.heads.at_end)
 
   var heading = exit_side
   for i in 1..line.points.size {

@@ -72,7 +72,7 @@ pub fn Problem.message(self, drawn: Diagram) -> Text {
 // The items to point out on the canvas.
 pub fn Problem.items(self, drawn: Diagram) -> List<Item> {
   match self {
-    :no_way_through(id) => [:box(drawn.connector(id).from), :box(drawn.connector(id).to)]
+    :no_way_through(id) => [drawn.connector(id).from, drawn.connector(id).to]
     :no_room_for_label(id) => [:connector(id)]
     :overlap(a, b) => [a, b]
     :fork(a, b) => [:connector(a), :connector(b)]
@@ -90,7 +90,7 @@ pub fn describe(drawn: Diagram, item: Item) -> Text {
     :connector(id) => {
       connector = drawn.connector(id)
       name = if quoted_label(drawn, item) is some(words) { "{words} " } else { "" }
-      "the arrow {name}from {describe(drawn, :box(connector.from))} to {describe(drawn, :box(connector.to))}"
+      "the arrow {name}from {describe(drawn, connector.from)} to {describe(drawn, connector.to)}"
     }
   }
 }

@@ -148,8 +148,8 @@ fn lines_read_from(laid: Layout, charset: Charset) -> List<(End, End)> {
 pub fn check_readable(laid: Layout) {
   shown = laid.lines.keys().flat_map(id => {
     connector = laid.drawn.connector(id)
-    from = End { item: :box(connector.from), has_head: connector.heads is :two }
-    to = End { item: :box(connector.to), has_head: connector.heads is not :zero }
+    from = End { item: connector.from, has_head: connector.heads is :two }
+    to = End { item: connector.to, has_head: connector.heads is not :zero }
     [(from, to), (to, from)]
   })
 

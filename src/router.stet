@@ -1,5 +1,5 @@
 // Brings the lines up to date after an edit, and changes as few of them as it can.
-import ./diagram { BoxId, ConnectorId, Diagram, Item }
+import ./diagram { ConnectorId, Diagram, Item }
 import ./forks { Hook, forks_in, hooks_in, would_fork }
 import ./geometry { Direction, Rect }
 import ./label_spots { find_spot, reach }
@@ -42,7 +42,7 @@ fn costs_more(before: Layout, next: Layout, best: Layout) -> Bool {
 spec fn keeps_plain_lines(before: Layout, after: Layout) -> Bool {
   every id, line in before.lines {
     if is_undisturbed(before, after, id, line) and is_unlabeled(after.drawn, id) {
-      after.lines.get(id) is some(now) and is_same_or_straightened(after.drawn, id, line, now)
+      after.lines.get(id) is some(now) and is_same_or_straightened(after, id, line, now)
     }
   }
 }
@@ -109,9 +109,7 @@ proof fn stays_kept(before: Layout, was: Layout, now: Layout) {
   require has_same_shapes(was, now)
   require keeps_plain_lines(before, was) and keeps_lines_and_labels(before, was)
   require every id, _ in was.lines {
-    if is_settled(was, id) and ends_of(was.drawn, id) == ends_of(before.drawn, id) {
-      is_in_place(was, now, id)
-    }
+    if is_settled(was, id) and have_ends_stayed(before, was, id) { is_in_place(was, now, id) }
   }
 
   claim keeps_plain_lines(before, now) and keeps_lines_and_labels(before, now)
@@ -173,19 +171,28 @@ pub fn repoint(before: Layout, drawn: Diagram, ids: [ConnectorId], is_swapped: B
 }
 
 spec fn is_undisturbed(before: Layout, after: Layout, id: ConnectorId, line: Route) -> Bool {
-  ends_of(after.drawn, id) == ends_of(before.drawn, id)
-    and is_unobstructed(after.drawn, after.outlines, id, line)
+  have_ends_stayed(before, after, id) and is_unobstructed(after.drawn, after.outlines, id, line)
 }
 
-// Where a connector's boxes are. The claims don't share `end_rects` with the code.
-spec fn ends_of(drawn: Diagram, id: ConnectorId) -> (Rect, Rect)? {
-  if drawn.connectors.get(id) is some(connector)
-      and drawn.boxes.get(connector.from) is some(from)
-      and drawn.boxes.get(connector.to) is some(to) {
-    (from.rect, to.rect)
+// Where a connector's boxes or groups are. The claims don't share `end_rects` with the code.
+spec fn ends_of(laid: Layout, id: ConnectorId) -> (Rect, Rect)? {
+  if laid.drawn.connectors.get(id) is some(connector)
+      and laid.rect_of(connector.from) is some(from)
+      and laid.rect_of(connector.to) is some(to) {
+    (from, to)
   } else {
     none
   }
+}
+
+spec fn have_ends_stayed(before: Layout, after: Layout, id: ConnectorId) -> Bool {
+  after.drawn.connectors.get(id) is some(connector)
+    and has_stayed(before, after, connector.from)
+    and has_stayed(before, after, connector.to)
+}
+
+spec fn has_stayed(before: Layout, after: Layout, shape: Item) -> Bool {
+  before.rect_of(shape) is some(was) and after.rect_of(shape) is some(now) and now == was
 }
 
 spec fn is_unlabeled(drawn: Diagram, id: ConnectorId) -> Bool {
@@ -208,11 +215,9 @@ spec fn is_in_place(was: Layout, now: Layout, id: ConnectorId) -> Bool {
 }
 
 spec fn may_straighten(before: Layout, after: Layout, id: ConnectorId, line: Route) -> Bool {
-  ends_of(after.drawn, id) is some((from, to))
-    and has_extra_bends(line, from, to)
-    and any item: Item {
-      has_left(before, after, item, line.bounds.union(from).union(to))
-    }
+  ends_of(after, id) is some((from, to)) and has_extra_bends(line, from, to) and any item: Item {
+    has_left(before, after, item, line.bounds.union(from).union(to))
+  }
 }
 
 // Whether the box or group was in or next to `area`, and has moved, changed its size or gone.
@@ -233,9 +238,9 @@ spec fn has_extra_bends(line: Route, from: Rect, to: Rect) -> Bool {
   line.points.size - 2 > if from == to { 2 } else if are_facing { 0 } else { 1 }
 }
 
-spec fn is_same_or_straightened(drawn: Diagram, id: ConnectorId, was: Route, now: Route) -> Bool {
+spec fn is_same_or_straightened(laid: Layout, id: ConnectorId, was: Route, now: Route) -> Bool {
   now == was
-    or (ends_of(drawn, id) is some((from, to))
+    or (ends_of(laid, id) is some((from, to))
       and has_extra_bends(was, from, to)
       and now.complexity() < was.complexity())
 }
@@ -262,7 +267,7 @@ fn keep_lines(edit after: Layout, before: Layout) {
       }
     }
 
-    if end_rects(after.drawn, id) == end_rects(before.drawn, id) { _ = after.lay_line(id, line) }
+    if shared_move(before, after, id) == (0, 0) { _ = after.lay_line(id, line) }
   }
 }
 
@@ -302,7 +307,7 @@ fn carry_lines(edit after: Layout, before: Layout) {
 
   for id, line in before.lines {
     if after.lines.has(id) { continue }
-    (dx, dy) = shared_move(before.drawn, after.drawn, id) else continue
+    (dx, dy) = shared_move(before, after, id) else continue
     if (dx, dy) != (0, 0) and after.lay_line(id, line.shifted(dx, dy)) {
       carry_label(edit after, before, id, dx, dy)
     }
@@ -330,20 +335,15 @@ fn is_relabeled(before: Layout, after: Layout, id: ConnectorId) -> Bool {
   before.drawn.connectors.get(id)?.label != after.drawn.connectors.get(id)?.label
 }
 
-fn end_rects(drawn: Diagram, id: ConnectorId) -> (Rect, Rect)? {
-  connector = try drawn.connectors.get(id)
-  ((try drawn.boxes.get(connector.from)).rect, (try drawn.boxes.get(connector.to)).rect)
-}
-
 // How far both boxes of a connector have moved, if it's the same for both and neither was resized.
-fn shared_move(before: Diagram, after: Diagram, id: ConnectorId) -> (Int, Int)? {
-  connector = try after.connectors.get(id)
+fn shared_move(before: Layout, after: Layout, id: ConnectorId) -> (Int, Int)? {
+  connector = try after.drawn.connectors.get(id)
   step = try move_of(before, after, connector.from)
   if move_of(before, after, connector.to) == step { step } else { none }
 }
 
-fn move_of(before: Diagram, after: Diagram, box: BoxId) -> (Int, Int)? {
-  (was, now) = ((try before.boxes.get(box)).rect, (try after.boxes.get(box)).rect)
+fn move_of(before: Layout, after: Layout, shape: Item) -> (Int, Int)? {
+  (was, now) = (try before.rect_of(shape), try after.rect_of(shape))
   (dx, dy) = (now.left - was.left, now.top - was.top)
   if was.shifted(dx, dy) == now { (dx, dy) } else { none }
 }
@@ -394,11 +394,11 @@ fn is_on_border(cells: Rect, rect: Rect) -> Bool {
 fn straighten_detours(edit after: Layout, vacated: [Rect], refused: [Route]) -> List<ConnectorId> {
   claim has_same_shapes(old after, after)
   claim every id, was in (old after).lines {
-    after.lines.get(id) is some(now) and is_same_or_straightened(after.drawn, id, was, now)
+    after.lines.get(id) is some(now) and is_same_or_straightened(after, id, was, now)
   }
 
   claim every id, was in (old after).lines {
-    is_detour_near(after.drawn, id, was, vacated)
+    is_detour_near(after, id, was, vacated)
       or (identical(after.lines.get(id), was)
         and after.labels.get(id) == (old after).labels.get(id))
   }
@@ -407,7 +407,7 @@ fn straighten_detours(edit after: Layout, vacated: [Rect], refused: [Route]) -> 
   for id, line in copy after.lines {
     invariant has_same_shapes(old after, after)
 
-    (from, to) = end_rects(after.drawn, id) else panic("a connector has lost a box")
+    (from, to) = after.end_rects(id)
     area = line.bounds.union(from).union(to)
     if not is_detour(line, from, to) or not vacated.any(rect => rect.overlaps(area)) { continue }
     if propose_shortcut(after, id, refused) is some(better)
@@ -430,8 +430,8 @@ fn propose_shortcut(laid: Layout, id: ConnectorId, refused: [Route]) -> Route? {
   if refused.has(other) { none } else { other }
 }
 
-spec fn is_detour_near(drawn: Diagram, id: ConnectorId, line: Route, vacated: [Rect]) -> Bool {
-  ends_of(drawn, id) is some((from, to))
+spec fn is_detour_near(laid: Layout, id: ConnectorId, line: Route, vacated: [Rect]) -> Bool {
+  ends_of(laid, id) is some((from, to))
     and has_extra_bends(line, from, to)
     and any space in vacated { space.overlaps(line.bounds.union(from).union(to)) }
 }
@@ -573,8 +573,7 @@ spec fn stood_still(
   placed: Map<ConnectorId, Route>,
   id: ConnectorId,
 ) -> Bool {
-  identical(placed.get(id), after.lines.get(id))
-    and ends_of(after.drawn, id) == ends_of(before.drawn, id)
+  identical(placed.get(id), after.lines.get(id)) and have_ends_stayed(before, after, id)
 }
 
 // The lines that make a fork and were just found, or that have been carried into one.
@@ -601,7 +600,7 @@ fn is_carried_against(before: Layout, after: Layout, id: ConnectorId, other: Con
 
 // How far the line has gone along with its boxes, if that's all that has happened to it.
 fn carried_by(before: Layout, after: Layout, id: ConnectorId) -> (Int, Int)? {
-  (dx, dy) = try shared_move(before.drawn, after.drawn, id)
+  (dx, dy) = try shared_move(before, after, id)
   if (try before.lines.get(id)).shifted(dx, dy) == after.lines.get(id) { (dx, dy) } else { none }
 }
 

@@ -37,7 +37,7 @@ test "a box that's dragged across a line pushes it aside, and leaves it straight
 test "a new connector leaves the others alone" {
   start = routed([(0, 0), (30, 0)], [(0, 1), (0, 1)])
   var drawn = copy start.drawn
-  _ = drawn.connect(nth_box(drawn, 1), nth_box(drawn, 0))
+  _ = drawn.connect(:box(nth_box(drawn, 1)), :box(nth_box(drawn, 0)))
   after = reroute(start, drawn)
   expect nth_line(after, 0) == nth_line(start, 0) and nth_line(after, 1) == nth_line(start, 1)
 }
@@ -86,7 +86,7 @@ test "a box that lands on a label moves the label and not the line" {
 test "a new line goes round a label" {
   start = labeled(routed([(0, 0), (40, 0), (20, -9), (20, 9)], [(0, 1)]), 0, "label")
   var drawn = copy start.drawn
-  id = drawn.connect(nth_box(drawn, 2), nth_box(drawn, 3))
+  id = drawn.connect(:box(nth_box(drawn, 2)), :box(nth_box(drawn, 3)))
   after = reroute(start, drawn)
   expect after.labels == start.labels
   expect after.lines.get(id) is some(line) and not line.touches(start.labels.values()[0])
@@ -158,9 +158,8 @@ test "a label is left out only if there's no place for it beside its line" (seed
 // Whether the label would have a place if its line were found again, by a loop or otherwise, within
 // the ten cells around its boxes that NOTES.md gives.
 fn could_make_room(laid: Layout, id: ConnectorId) -> Bool {
-  connector = laid.drawn.connector(id)
-  nearby =
-    laid.drawn.box(connector.from).rect.union(laid.drawn.box(connector.to).rect).grown(10, 10)
+  (from, to) = laid.end_rects(id)
+  nearby = from.union(to).grown(10, 10)
   lines = [find_line(laid, id)] + Direction.all.map(side => find_line(laid, id, only_side: side))
   lines.any(found => {
     line = found else return false
@@ -196,7 +195,7 @@ test "a diagram with labels that have no room opens exactly as it was saved" (se
 
 fn connected(before: Layout, from: Int, to: Int) -> Layout {
   var drawn = copy before.drawn
-  _ = drawn.connect(nth_box(drawn, from), nth_box(drawn, to))
+  _ = drawn.connect(:box(nth_box(drawn, from)), :box(nth_box(drawn, to)))
   reroute(before, drawn)
 }
 
@@ -258,7 +257,7 @@ fn has_kept_line(change: Change, id: ConnectorId) -> Bool {
   (before, after) = (change.before, change.after)
   line = change.old_line(id) else return false
   from = before.drawn.connector(id).from
-  (was, now) = (before.drawn.box(from).rect, after.drawn.box(from).rect)
+  (some(was), some(now)) = (before.rect_of(from), after.rect_of(from)) else return false
   after.lines[id] == line or after.lines[id] == line.shifted(now.left - was.left, now.top - was.top)
 }
 

@@ -1,5 +1,5 @@
 // Finds the best line for one connector, by A* over a grid. It proposes, and the layout decides.
-import ./diagram { BoxId, ConnectorId, Heads }
+import ./diagram { ConnectorId, Heads, Item }
 import ./forks { Hook }
 import ./geometry { Direction, Point, Rect, opposite }
 import ./grid { Grid }
@@ -18,9 +18,8 @@ const bend_at_end_cost = 24
 pub const first_margin = 10
 
 pub fn first_area(laid: Layout, id: ConnectorId) -> Rect {
-  connector = laid.drawn.connector(id)
-  boxes = laid.drawn.box(connector.from).rect.union(laid.drawn.box(connector.to).rect)
-  boxes.grown(first_margin, first_margin)
+  (from, to) = laid.end_rects(id)
+  from.union(to).grown(first_margin, first_margin)
 }
 
 // A search that fails is `enclosed` if it never reached the edge of its area, so that a larger area
@@ -38,7 +37,7 @@ pub fn find_line(
   avoided: [Hook] = [],
 ) -> Route? {
   connector = laid.drawn.connector(id)
-  (from, to) = (laid.drawn.box(connector.from).rect, laid.drawn.box(connector.to).rect)
+  (from, to) = laid.end_rects(id)
   var margin = first_margin
   loop {
     area = from.union(to).grown(margin, margin)
@@ -129,14 +128,20 @@ fn Terminus.away_from(self, cell: Point, gap: Int) -> Terminus {
   Terminus { ..self, ports: @ports.filter(port => port.at.steps_to(cell) >= gap) }
 }
 
-fn ports(laid: Layout, grid: Grid, id: BoxId, has_head: Bool, only_side: Direction?) -> List<Port> {
-  rect = laid.drawn.box(id).rect
+fn ports(
+  laid: Layout,
+  grid: Grid,
+  shape: Item,
+  has_head: Bool,
+  only_side: Direction?,
+) -> List<Port> {
+  rect = laid.rect_of(shape) else panic("a connector has lost an end")
   center = rect.center()
   grid.nodes_in(rect.grown(1, 1)).filter_map(node => {
     at = grid.point(node)
     side = try rect.side_next_to(at)
     if only_side is some(wanted) and side != wanted { return none }
-    if not grid.is_free(node) or not is_port(laid.drawn, id, at) { return none }
+    if not grid.is_free(node) or not is_port(laid.drawn, laid.outlines, shape, at) { return none }
     if has_head and not grid.allows_arrowhead(node) { return none }
 
     // Each cell off center costs more than the cell of line that it could save.

@@ -164,18 +164,11 @@ test "the screen shows exactly the exported text, wherever it has scrolled to" (
 
 // Whether anything that moved between the two layouts could have made this line change.
 fn had_reason_to_change(before: Layout, after: Layout, id: ConnectorId) -> Bool {
-  connector = before.drawn.connector(id)
-  if [connector.from, connector.to].any(
-    box => before.drawn.box(box).rect != after.drawn.box(box).rect
-  ) {
-    return true
-  }
-
+  (from, to) = before.end_rects(id)
+  if after.end_rects(id) != (from, to) { return true }
   if before.lacks_label(id) and after.labels.has(id) { return true }
   line = before.lines[id]
-  area = line.bounds
-    .union(before.drawn.box(connector.from).rect)
-    .union(before.drawn.box(connector.to).rect)
+  area = line.bounds.union(from).union(to)
   is_simpler = after.lines.get(id) is some(now) and now.complexity() < line.complexity()
   before.shapes().any(((item, was)) => {
     now = after.rect_of(item) else panic("a move deletes nothing")
@@ -234,7 +227,7 @@ test "every key acts on the box that Tab chose, whatever covers it" (seed: u32) 
     state = editor.state
     some(:box(id)) = state.focus else return
     box = state.drawn().box(id).rect
-    expect after_keys(state, "c").mode == :connecting(id)
+    expect after_keys(state, "c").mode == :connecting(:box(id))
     expect after_keys(state, "e").mode == :typing(:label_for(:box(id)))
     expect after_keys(state, " ").marks == [:box(id)]
     expect after_keys(state, "L").drawn().box(id).rect == box.shifted(1, 0)
@@ -244,10 +237,11 @@ test "every key acts on the box that Tab chose, whatever covers it" (seed: u32) 
 
     // n goes round all of its arrows, and then starts again.
     arrows =
-      state.drawn().connectors.filter((_, arrow) => arrow.from == id or arrow.to == id).keys()
+      state.drawn().connectors.filter((_, arrow) => [arrow.from, arrow.to].has(:box(id))).keys()
     for turn, arrow in arrows + arrows {
       touring = after_keys(state, "n".repeat(turn + 1))
-      expect touring.focus == :connector(arrow) and after_keys(touring, "c").mode == :connecting(id)
+      expect touring.focus == :connector(arrow)
+        and after_keys(touring, "c").mode == :connecting(:box(id))
     }
   })
 }

@@ -1,6 +1,6 @@
 // Short ways for tests to build diagrams and lines.
 import random
-import ./diagram { BoxId, ConnectorId, Diagram, Heads }
+import ./diagram { BoxId, ConnectorId, Diagram, Heads, Item }
 import ./geometry { Point }
 import ./label { Label }
 import ./layout { Layout }
@@ -10,13 +10,13 @@ import ./route { Route }
 pub fn sketch(corners: [(Int, Int)], arrows: [(Int, Int)]) -> Diagram {
   var drawn = Diagram.new()
   ids = corners.map(((x, y)) => drawn.add_box(Point { x, y }, Label("")))
-  for (from, to) in arrows { _ = drawn.connect(ids[from], ids[to]) }
+  for (from, to) in arrows { _ = drawn.connect(:box(ids[from]), :box(ids[to])) }
   drawn
 }
 
 // Tries this many times to add an arrow, of any kind.
 pub fn add_random_arrows(edit drawn: Diagram, edit rng: random.Rng, tries: Int) {
-  ends = drawn.boxes.keys()
+  ends = drawn.boxes.map((id, _) => Item.box(id))
   for _ in 0..tries {
     (from, to) = (ends[rng.below(ends.size)], ends[rng.below(ends.size)])
     _ = drawn.connect(from, to, Heads.all[rng.below(3)])

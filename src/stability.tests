@@ -8,8 +8,8 @@ import ./random_edits { Change, random_changes, tangled_changes }
 import ./route { Route }
 import ./sketches { cells_of }
 
-fn boxes_of(laid: Layout, connector: Connector) -> [Rect; 2] {
-  [laid.drawn.box(connector.from).rect, laid.drawn.box(connector.to).rect]
+fn boxes_of(laid: Layout, connector: Connector) -> List<Rect> {
+  [connector.from, connector.to].map(end => laid.rect_of(end) else panic("an end is gone"))
 }
 
 // Where a line and its label would be if they had only gone along with their boxes.
@@ -141,12 +141,14 @@ fn is_needless_fork(laid: Layout, id: ConnectorId, detour: Route) -> Bool {
 
 fn is_asked_for(change: Change, id: ConnectorId) -> Bool {
   connector = change.before.drawn.connector(id)
-  boxes = change.before.drawn.boxes_in(change.targets)
+  holders = [connector.from, connector.to].flat_map(end => {
+    [end] + change.before.drawn.ancestors(end).map(group => Item.group(group))
+  })
+
   change.redoes_lines()
     and (change.targets.is_empty()
       or change.targets.has(:connector(id))
-      or boxes.has(connector.from)
-      or boxes.has(connector.to))
+      or holders.any(item => change.targets.has(item)))
 }
 
 fn check_connector(change: Change, id: ConnectorId) {
@@ -209,8 +211,8 @@ test "only d takes away a box or a connection, and only what it's aimed at" (see
     }
 
     for id, connector in before.connectors {
-      has_boxes = after.boxes.has(connector.from) and after.boxes.has(connector.to)
-      expect after.connectors.has(id) == (has_boxes and not deleted.has(:connector(id)))
+      has_ends = after.has(connector.from) and after.has(connector.to)
+      expect after.connectors.has(id) == (has_ends and not deleted.has(:connector(id)))
     }
   }
 }

@@ -80,7 +80,7 @@ fn draw_canvas(edit frame: tui.Frame, state: App, troubles: [Problem]) {
 }
 
 fn style_of(state: App, item: Item, is_troubled: Bool) -> Style {
-  is_source = state.mode is :connecting(from) and item == :box(from)
+  is_source = state.mode is :connecting(from) and item == from
   has_focus = state.focus == item
   Style {
     color: if has_focus { :cyan } else if is_troubled { :yellow } else { :usual },
