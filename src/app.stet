@@ -1,5 +1,5 @@
 // The editor's state, and what each command does to it. There are no ports here.
-import ./diagram { Alignment, ConnectorId, Diagram, Item }
+import ./diagram { Alignment, ConnectorId, Diagram, Item, has_lost_group }
 import ./forks { forks_in }
 import ./geometry { Direction, Point, Rect }
 import ./history { History }
@@ -49,7 +49,8 @@ pub type App {
   pub readonly cursor: Point = Point { x: 2, y: 1 },
   // The item that commands act on. It's the one that the cursor last landed on.
   pub readonly focus: Item? = none,
-  // The box whose arrows the focus is going round, if that's how it came to be on an arrow.
+  // The box or group whose arrows the focus is going round, if that's how it came to be on an
+  // arrow.
   toured_shape: Item? = none,
   // If there are any of these, commands act on them instead. The first to be marked comes first.
   pub readonly marks: List<Item> = [],
@@ -78,7 +79,16 @@ pub fn App.drawn(self) -> read Diagram { @history.present.drawn }
 
 // Every edit goes through here. One that changes nothing leaves no step to undo.
 fn App.commit(edit self, take edited: Diagram, gesture: Gesture? = none) {
-  if edited != @drawn() { @record(reroute(@laid(), edited), gesture) }
+  if edited == @drawn() { return }
+  lost = @drawn().connectors.count((_, connector) => has_lost_group(connector, edited.groups))
+  if lost > 0 {
+    groups = @drawn().groups.count((id, _) => not edited.groups.has(id))
+    @say(
+      "{lost.with_noun("arrow", "arrows")} went with the {if groups == 1 { "group" } else { "groups" }}."
+    )
+  }
+
+  @record(reroute(@laid(), edited), gesture)
 }
 
 // Adds a box, a connector or a group, and then asks for its label.
@@ -167,18 +177,19 @@ fn App.focus_on(edit self, item: Item?) {
   @gesture = none
 }
 
-// The box that the cursor is on. If it got there by Tab or a nudge, another may be drawn over it.
+// The box or group that the cursor is on. If it got there by Tab or a nudge, another may be drawn
+// over it.
 fn App.current_shape(self) -> Item? {
-  if @focus is some(:box(_)) { return @focus }
+  if @focus is some(:box(_) | :group(_)) { return @focus }
   if @focus is some(:connector(_)) and @toured_shape is some(shape) { return shape }
-  if @item_at_cursor() is some(:box(id)) { Item.box(id) } else { none }
+  item = try @item_at_cursor()
+  if item is :connector(_) { none } else { item }
 }
 
 // Jumps to the next box or group in reading order, or with a `step` of -1 to the one before.
 pub fn App.jump(edit self, step: Int) {
   stops = @laid()
     .shapes()
-    .filter(((item, _)) => item is :box(_) or @mode is not :connecting(_))
     .map(((item, rect)) => (item, landing_point(item, rect)))
     .sorted_by(((_, at)) => (at.y, at.x))
   if stops.is_empty() { return @say("There are no boxes yet. Press b to add one.") }
@@ -187,14 +198,20 @@ pub fn App.jump(edit self, step: Int) {
   @focus_on(item)
 }
 
-// Goes round the connectors of the box under the cursor. This reaches those that have no line too.
+// Goes round the connectors of the box or group under the cursor. This reaches those that have no
+// line too.
 pub fn App.focus_next_connector(edit self) {
-  shape = @current_shape() else return @say("Put the cursor on a box to go through its arrows.")
+  shape = @current_shape()
+    else return @say("Put the cursor on a box or a group to go through its arrows.")
   stops = @drawn().connectors.filter_map((id, connector) => {
     if connector.is_joined_to(shape) { Item.connector(id) } else { none }
   })
 
-  if stops.is_empty() { return @say("This box has no arrows. Press c to add one.") }
+  kind = if shape is :box(_) { "box" } else { "group" }
+  if stops.is_empty() {
+    return @say("This {kind} has no arrows. Press c to add one.")
+  }
+
   @focus_on(stops[next_position(stops.find_where(stop => stop == @focus), 1, stops.size)])
   @toured_shape = shape
 }
@@ -347,6 +364,8 @@ pub fn App.ungroup(edit self) {
   @commit(edited)
 }
 
+const no_arrow_inside = "An arrow can't join a group to something inside it."
+
 // Puts the marked items in the group that the cursor is in, or in no group if it's outside them
 // all.
 pub fn App.regroup(edit self) {
@@ -356,7 +375,12 @@ pub fn App.regroup(edit self) {
 
   var edited = copy @drawn()
   group = if @focus is some(:group(id)) { id } else { @laid().group_around(@cursor) }
-  if not edited.regroup(@marks, group) { return @say("A group can't be inside itself.") }
+  match edited.regroup(@marks, group) {
+    :inside_itself => return @say("A group can't be inside itself.")
+    :joined_inside => return @say(no_arrow_inside)
+    :done => {}
+  }
+
   @marks.clear()
   @commit(edited)
 }
@@ -368,6 +392,7 @@ pub fn App.start_connecting(edit self) {
 
 pub fn App.finish_connecting(edit self, from: Item) {
   to = @current_shape() else return @say("Put the cursor on the box that the arrow points to.")
+  if @drawn().nesting.are_nested(from, to) { return @say(no_arrow_inside) }
   var edited = copy @drawn()
   id = edited.connect(from, to)
   @commit_new_item(edited, :connector(id))

@@ -31,7 +31,7 @@ pub fn Diagram.align(edit self, items: [Item], alignment: Alignment) {
   }
 }
 
-// A diagram of just these items, all that's in them, and the connectors between those boxes.
+// A diagram of just these items, all that's in them, and the connectors between those.
 pub fn Diagram.excerpt(self, items: [Item]) -> Diagram {
   wanted = @boxes_in(items)
   chosen = Set.of(items)
@@ -57,11 +57,6 @@ pub fn Diagram.paste(edit self, clip: Diagram, corner: Point) -> List<Item> {
     copies[:box(id)] = :box(new_boxes[id])
   }
 
-  for _, connector in clip.connectors {
-    id = @connect(copies[connector.from], copies[connector.to], connector.heads)
-    @connectors[id].label = connector.label
-  }
-
   for id, name in clip.groups {
     invariant every _, each in @groups { each.lines.size <= 1 }
     invariant every _, group in @nesting.parents { @groups.has(group) }
@@ -84,6 +79,11 @@ pub fn Diagram.paste(edit self, clip: Diagram, corner: Point) -> List<Item> {
     }
   }
 
-  drop_empty_groups(@boxes, edit @groups, edit @nesting)
+  drop_empty_groups(@boxes, edit @groups, edit @nesting, edit @connectors)
+  for _, connector in clip.connectors {
+    id = @connect(copies[connector.from], copies[connector.to], connector.heads)
+    @connectors[id].label = connector.label
+  }
+
   ungrouped
 }

@@ -55,12 +55,16 @@ pub type Diagram {
     is_shape(connector.from, @boxes, @groups) and is_shape(connector.to, @boxes, @groups)
   }
 
-  // No edit but `delete` drops a connection, or joins it to other boxes, and only `swap_ends` turns
-  // it round.
+  // No connector joins a group to something inside it.
+  claim every _, connector in @connectors { not @nesting.are_nested(connector.from, connector.to) }
+
+  // No edit but `delete` drops a connection, unless it's joined to a group that goes. None joins it
+  // to anything else, and only `swap_ends` turns it round.
   claim every id, _ in @connectors { Int(id) <= @next_id }
   claim every method except [delete, swap_ends] {
     every id, was in old @connectors {
-      @connectors.get(id) is some(now) and now.from == was.from and now.to == was.to
+      has_lost_group(was, @groups)
+        or (@connectors.get(id) is some(now) and now.from == was.from and now.to == was.to)
     }
   }
 
@@ -75,6 +79,11 @@ pub type Diagram {
 
 fn is_shape(item: Item, boxes: Map<BoxId, LabeledBox>, groups: Map<GroupId, Label>) -> Bool {
   (item is :box(box) and boxes.has(box)) or (item is :group(group) and groups.has(group))
+}
+
+pub fn has_lost_group(connector: Connector, groups: Map<GroupId, Label>) -> Bool {
+  (connector.from is :group(from) and not groups.has(from))
+    or (connector.to is :group(to) and not groups.has(to))
 }
 
 pub fn Diagram.new() -> Diagram { Diagram {} }
@@ -100,7 +109,8 @@ pub fn Diagram.connector(self, id: ConnectorId) -> read Connector {
 }
 
 pub fn Diagram.connect(edit self, from: Item, to: Item, heads: Heads = :one) -> ConnectorId {
-  require from is :box(_) and to is :box(_) and @has(from) and @has(to)
+  require is_shape(from, @boxes, @groups) and is_shape(to, @boxes, @groups)
+  require not @nesting.are_nested(from, to)
   claim @connectors.get(result) is some(added) and added.from == from and added.to == to
 
   id = ConnectorId(@take_id())
@@ -183,9 +193,9 @@ pub fn Diagram.resize(edit self, items: [Item], dx: Int, dy: Int) {
   }
 }
 
-// A group goes with all that's in it, and a box with its connectors.
+// A group goes with all that's in it, and a box or a group with its connectors.
 pub fn Diagram.delete(edit self, items: [Item]) {
-  // A connector goes only if it's one of the items, or if one of its boxes goes.
+  // A connector goes only if it's one of the items, or if one of its ends goes.
   claim every id, was in old @connectors {
     if not items.has(:connector(id)) and @has(was.from) and @has(was.to) {
       @connectors.get(id) == was
@@ -200,5 +210,5 @@ pub fn Diagram.delete(edit self, items: [Item]) {
       and is_shape(connector.to, @boxes, @groups)
   })
 
-  drop_empty_groups(@boxes, edit @groups, edit @nesting)
+  drop_empty_groups(@boxes, edit @groups, edit @nesting, edit @connectors)
 }

@@ -31,8 +31,9 @@ test "a group can't be put inside itself" {
   var drawn = start
   inner = drawn.group([a])
   outer = drawn.group([:group(inner), b])
-  expect not drawn.regroup([:group(outer)], inner) and not drawn.regroup([:group(inner)], inner)
-  expect drawn.regroup([b], inner) and drawn.ancestors(b) == [inner, outer]
+  expect drawn.regroup([:group(outer)], inner) == :inside_itself
+  expect drawn.regroup([:group(inner)], inner) == :inside_itself
+  expect drawn.regroup([b], inner) == :done and drawn.ancestors(b) == [inner, outer]
 }
 
 test "a group goes with its last member, and takes its members when it's deleted" {
@@ -85,7 +86,7 @@ fn Diagram.apply(edit self, change: GroupEdit) {
       (items, group) = (@chosen(choices), @chosen_group(into))
       is_into_itself = group is some(id)
         and ([id] + @ancestors(:group(id))).any(around => items.has(:group(around)))
-      expect @regroup(items, group) != is_into_itself
+      expect @regroup(items, group) == if is_into_itself { :inside_itself } else { :done }
       expect if is_into_itself {
         self == before
       } else {

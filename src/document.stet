@@ -24,10 +24,13 @@ SavedBox is Json
 data SavedGroup { name: Text = "", boxes: List<Size> = [], groups: List<Size> = [] }
 SavedGroup is Json
 
-// A line or a label's place that's missing or breaks a rule is worked out again.
+// Each end is either a box or a group. A line or a label's place that's missing or breaks a rule is
+// worked out again.
 data SavedConnector {
-  from: Size,
-  to: Size,
+  from: Size? = none,
+  from_group: Size? = none,
+  to: Size? = none,
+  to_group: Size? = none,
   // This is left out for the usual one head.
   heads: Heads? = none,
   label: Text = "",
@@ -69,9 +72,13 @@ fn document_of(laid: Layout) -> Document {
     })
   }
 
+  var group_positions = Map<Item, Size>()
+  for position, id in laid.outlines.keys() { group_positions[:group(id)] = position }
   connectors = laid.drawn.connectors.map((id, connector) => SavedConnector {
-    from: box_positions[connector.from],
-    to: box_positions[connector.to],
+    from: box_positions.get(connector.from),
+    from_group: group_positions.get(connector.from),
+    to: box_positions.get(connector.to),
+    to_group: group_positions.get(connector.to),
     heads: if connector.heads is :one { none } else { connector.heads },
     label: connector.label.text(),
     line: if laid.lines.get(id) is some(line) {
@@ -150,13 +157,29 @@ fn diagram_of(document: Document) -> Diagram {
   }
 
   for position, saved in document.connectors {
-    if saved.from >= boxes.size or saved.to >= boxes.size {
-      fail Invalid { reason: "connector {position} names a box that isn't there" }
+    ends = (
+      saved_end(saved.from, saved.from_group, boxes, groups),
+      saved_end(saved.to, saved.to_group, boxes, groups),
+    )
+    (some(from), some(to)) = ends
+      else fail Invalid { reason: "connector {position} doesn't join two of the boxes or groups" }
+
+    if drawn.nesting.are_nested(from, to) {
+      fail Invalid { reason: "connector {position} joins a group to something inside it" }
     }
 
-    id = drawn.connect(:box(boxes[saved.from]), :box(boxes[saved.to]), saved.heads else :one)
+    id = drawn.connect(from, to, saved.heads else :one)
     drawn.relabel(:connector(id), Label(saved.label))
   }
 
   drawn
+}
+
+// Returns none unless just one of the two positions is given, and there's something at it.
+fn saved_end(box: Size?, group: Size?, boxes: [BoxId], groups: [GroupId]) -> Item? {
+  match (box, group) {
+    (some(n), none) => Item.box(try boxes.get(n))
+    (none, some(n)) => Item.group(try groups.get(n))
+    else => none
+  }
 }

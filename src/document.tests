@@ -52,6 +52,20 @@ test "what isn't a diagram is refused" {
   expect decode(contents) fails Invalid { .. }
 }
 
+test "an arrow is refused unless each end is one box or group, and neither is inside the other" {
+  start = `{"boxes":[{"x":0,"y":0},{"x":30,"y":0}],"groups":[{"boxes":[0]},{"groups":[0]}],`
+  arrow = each(
+    `{"from":0,"to_group":0}`,
+    `{"from_group":1,"to":0}`,
+    `{"from_group":0,"to_group":1}`,
+    `{"from":1,"to_group":2}`,
+    `{"from":1,"to":0,"to_group":0}`,
+    `{"from":1}`,
+  )
+  expect decode(start + `"connectors":[` + arrow + "]}") fails Invalid { .. }
+  expect decode(start + `"connectors":[{"from":1,"to_group":0}]}`).lines.size == 1
+}
+
 test "a damaged file is refused, or else opens and can be saved" (at: u16, byte: u8) {
   var damaged = copy sample.bytes
   damaged[at % damaged.size] = "0123456789-,[]".bytes[byte % 14]

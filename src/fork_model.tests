@@ -6,9 +6,9 @@ import ./geometry { Direction, Point, Rect, opposite }
 import ./layout { Layout, is_port }
 import ./route { Route }
 import ./search { find_line }
-import ./sketches { add_random_arrows, cells_of, sketch }
+import ./sketches { add_random_arrows, add_random_groups, cells_of, sketch }
 
-fn joint(box: Rect, end: Point) -> Point {
+pub fn joint(box: Rect, end: Point) -> Point {
   Point { x: end.x.clamp(box.left, box.right), y: end.y.clamp(box.top, box.bottom) }
 }
 
@@ -68,7 +68,8 @@ pub fn forked_pairs(laid: Layout) -> List<(ConnectorId, ConnectorId)> {
 // The cells that the connector's line couldn't go through, each with whether that's horizontally.
 fn taken_cells(laid: Layout, id: ConnectorId) -> Set<(Point, Bool)> {
   var taken = Set<(Point, Bool)>()
-  boxes = laid.drawn.boxes.map((_, box) => box.rect)
+  (from, to) = laid.end_rects(id)
+  boxes = laid.drawn.boxes.map((_, box) => box.rect) + [from, to]
   labels = laid.labels.filter((other, _) => other != id).values()
   for solid in boxes + labels + laid.outlines.filter_map((_, outline) => outline.title) {
     solid.each_cell(at => taken.extend([(at, true), (at, false)]))
@@ -193,6 +194,7 @@ pub fn tangled(edit rng: random.Rng) -> Layout {
 pub fn tangled_mix(edit rng: random.Rng) -> Layout {
   count = 4 + rng.below(6)
   var drawn = sketch(List.filled_by(count, _ => (rng.below(44), rng.below(18))), [])
+  add_random_groups(edit drawn, edit rng)
   add_random_arrows(edit drawn, edit rng, 12)
   laid_in_any_order(drawn, edit rng)
 }

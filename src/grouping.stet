@@ -31,7 +31,7 @@ pub fn Diagram.group(edit self, items: [Item]) -> GroupId {
   @groups[id] = Label.blank()
   @nesting.set_parent(:group(id), around.first())
   for member in members { @nesting.set_parent(member, id) }
-  drop_empty_groups(@boxes, edit @groups, edit @nesting)
+  drop_empty_groups(@boxes, edit @groups, edit @nesting, edit @connectors)
   id
 }
 
@@ -42,29 +42,37 @@ pub fn Diagram.ungroup(edit self, id: GroupId) {
     if @nesting.parents.get(member) == id { @nesting.set_parent(member, around) }
   }
 
-  drop_empty_groups(@boxes, edit @groups, edit @nesting)
+  drop_empty_groups(@boxes, edit @groups, edit @nesting, edit @connectors)
 }
 
-// Puts the items directly in this group, or with none in no group. Returns false and changes
-// nothing if a group would be inside itself.
-pub fn Diagram.regroup(edit self, items: [Item], group: GroupId?) -> Bool {
-  require not (group is some(id) and not @groups.has(id))
+// With `joined_inside`, a connector would have joined a group to something inside it.
+pub type Regrouping = done | inside_itself | joined_inside
 
-  if group is some(id) and (items.has(:group(id)) or @is_inside_any(:group(id), Set.of(items))) {
-    return false
+// Puts the items directly in this group, or with none in no group. If that's refused, nothing
+// changes.
+pub fn Diagram.regroup(edit self, items: [Item], group: GroupId?) -> Regrouping {
+  require not (group is some(id) and not @groups.has(id))
+  claim result == :done or identical(self, old self)
+
+  if group is some(id) and @goes_with(:group(id), Set.of(items)) { return :inside_itself }
+  var tree = copy @nesting
+  for member in @outermost(items) { tree.set_parent(member, group) }
+  if @connectors.any((_, connector) => tree.are_nested(connector.from, connector.to)) {
+    return :joined_inside
   }
 
-  for member in @outermost(items) { @nesting.set_parent(member, group) }
-  drop_empty_groups(@boxes, edit @groups, edit @nesting)
-  true
+  @nesting = tree
+  drop_empty_groups(@boxes, edit @groups, edit @nesting, edit @connectors)
+  :done
 }
 
-// This ends each edit that may have emptied a group. It takes the parts of a diagram, since they
-// don't make a valid one until it's done.
+// This ends each edit that may have emptied a group, whose connectors go with it. It takes the
+// parts of a diagram, since they don't make a valid one until it's done.
 fn drop_empty_groups(
   boxes: Map<BoxId, LabeledBox>,
   edit groups: Map<GroupId, Label>,
   edit tree: Nesting,
+  edit connectors: Map<ConnectorId, Connector>,
 ) {
   proved require every _, group in tree.parents { groups.has(group) }
   claim every id, name in groups {
@@ -72,10 +80,23 @@ fn drop_empty_groups(
   }
 
   claim every item, group in tree.parents { groups.has(group) and is_shape(item, boxes, groups) }
+  claim every id, was in old connectors {
+    has_lost_group(was, groups) or identical(connectors.get(id), was)
+  }
+
+  claim every id, now in connectors {
+    identical((old connectors).get(id), now)
+      and not has_lost_group(now, groups)
+      and not tree.are_nested(now.from, now.to)
+  }
 
   occupied = tree.keep_only(Set.of(boxes.keys()))
   prove every id in occupied { groups.has(id) }
   groups.retain((id, _) => occupied.has(id))
+  connectors.retain((_, connector) => not has_lost_group(connector, groups))
+  if connectors.any((_, connector) => tree.are_nested(connector.from, connector.to)) {
+    panic("a connector joins a group to something inside it")
+  }
 }
 
 // The border around a group. `title` is the part of its top edge that the name takes.

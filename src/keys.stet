@@ -6,10 +6,10 @@ import ./geometry { Direction }
 
 pub const help = """
   Arrows, h j k l   move the cursor           f      big steps, on or off
-  Tab, Shift-Tab    next box or group         n      next arrow of this box
+  Tab, Shift-Tab    next box or group         n      next of its arrows
   Space             mark or unmark            Esc    unmark all, or cancel
 
-  b                 add a box                 c      connect; c Enter loops
+  b                 add a box                 c      connect a box or group
   w                 two heads, none or one    v      swap an arrow's ends
   e, Enter          edit a label or a name    d      delete
   Shift-arrows,     nudge                     < >    narrower, wider
@@ -24,6 +24,7 @@ pub const help = """
                       characters              q      quit
 
   A key acts on what's marked, or else on what the cursor is on.
+  For an arrow that loops back, press c and then Enter without moving.
   """
 
 table direction_of(key: Key) -> Direction? {

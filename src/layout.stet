@@ -54,11 +54,18 @@ pub type Layout {
     every _, outline in @outlines { line.never_follows(outline.rect) }
   }
 
-  // Each line leads from its connector's first box to its second.
+  // Each line leads from its connector's first box or group to its second.
   claim every id, line in @lines {
     @drawn.connectors.get(id) is some(connector)
       and ends_at(@drawn, @outlines, connector.from, line.points[0])
       and ends_at(@drawn, @outlines, connector.to, line.points[line.points.size - 1])
+  }
+
+  // A line stays outside the groups that it joins.
+  claim every id, line in @lines {
+    @drawn.connectors.get(id) is some(connector)
+      and stays_outside(@outlines, connector.from, line)
+      and stays_outside(@outlines, connector.to, line)
   }
 
   // Each line has room for its arrowheads.
@@ -105,11 +112,20 @@ fn is_plain_loop(rect: Rect, heads: Heads, line: Route) -> Bool {
     and (not heads.at_end or runs_straight_at(rect, line.points[line.points.size - 2], line.end()))
 }
 
+spec fn stays_outside(outlines: Map<GroupId, Outline>, shape: Item, line: Route) -> Bool {
+  if shape is :group(id) and outlines.get(id) is some(outline) {
+    line.avoids(outline.rect)
+  } else {
+    true
+  }
+}
+
 spec fn has_room_for_heads(connector: Connector, line: Route) -> Bool {
   connector.heads != :two or line.points.size >= 2
 }
 
-// Whether `cell` is directly above, below or beside the box, where no other box covers its border.
+// Whether `cell` is directly above, below or beside the box or group, where no other box covers its
+// border. On a group, no name or other outline does either.
 spec fn ends_at(drawn: Diagram, outlines: Map<GroupId, Outline>, shape: Item, cell: Point) -> Bool {
   rect = rect_in(drawn, outlines, shape) else return false
   is_next_to_side = (rect.left < cell.x < rect.right
@@ -122,6 +138,12 @@ spec fn ends_at(drawn: Diagram, outlines: Map<GroupId, Outline>, shape: Item, ce
 
   is_next_to_side
     and (every id, box in drawn.boxes { shape == :box(id) or not box.rect.has(joint) })
+    and (if shape is :group(own) {
+      every id, outline in outlines {
+        (id == own or not outline.rect.has_on_border(joint))
+          and not (outline.title is some(title) and title.has(joint))
+      }
+    })
 }
 
 // Whether the line joins its connector's boxes, with no box or group in its way. This says it by
@@ -136,6 +158,8 @@ pub spec fn is_unobstructed(
   drawn.connectors.get(id) is some(connector)
     and ends_at(drawn, outlines, connector.from, line.points[0])
     and ends_at(drawn, outlines, connector.to, line.points[line.points.size - 1])
+    and stays_outside(outlines, connector.from, line)
+    and stays_outside(outlines, connector.to, line)
     and has_room_for_heads(connector, line)
     and is_proper_if_loop(drawn, outlines, connector, line)
     and (every _, box in drawn.boxes { line.avoids(box.rect) })
@@ -207,6 +231,8 @@ fn is_clear(drawn: Diagram, outlines: Map<GroupId, Outline>, id: ConnectorId, li
   connector = drawn.connectors.get(id) else return false
   is_port(drawn, outlines, connector.from, line.start())
     and is_port(drawn, outlines, connector.to, line.end())
+    and not enters_group(outlines, connector.from, line)
+    and not enters_group(outlines, connector.to, line)
     and not (connector.heads is :two and line.points.size == 1)
     and (not connector.is_loop()
       or (rect_in(drawn, outlines, connector.from) is some(rect)
@@ -216,6 +242,12 @@ fn is_clear(drawn: Diagram, outlines: Map<GroupId, Outline>, id: ConnectorId, li
       line.only_crosses_border(outline.rect)
         and not (outline.title is some(title) and line.touches(title))
     })
+}
+
+fn enters_group(outlines: Map<GroupId, Outline>, shape: Item, line: Route) -> Bool {
+  claim result != stays_outside(outlines, shape, line)
+
+  shape is :group(id) and outlines.get(id) is some(outline) and line.touches(outline.rect)
 }
 
 // The cells that a connector's label takes, including a space on each side.
@@ -273,13 +305,17 @@ pub fn Layout.lacks_label(self, id: ConnectorId) -> Bool {
   @lines.has(id) and not @labels.has(id) and not @drawn.connector(id).label.is_empty()
 }
 
-// Whether a line that ends at `cell` is plainly joined to this box, and to no other.
+// Whether a line that ends at `cell` is plainly joined to this box or group, and to no other.
 pub fn is_port(drawn: Diagram, outlines: Map<GroupId, Outline>, shape: Item, cell: Point) -> Bool {
   claim result == ends_at(drawn, outlines, shape, cell)
 
   side = rect_in(drawn, outlines, shape)?.side_next_to(cell) else return false
   border = cell.step(opposite(side))
   drawn.boxes.all((id, box) => not box.rect.has(border) or shape == :box(id))
+    and (shape is :box(_) or outlines.all((id, outline) => {
+      (shape == :group(id) or not outline.rect.edges().any(edge => edge.has(border)))
+        and not (outline.title is some(title) and title.has(border))
+    }))
 }
 
 // The cells that a box or a group takes.
@@ -353,7 +389,19 @@ pub fn Layout.obstacles(self, id: ConnectorId, area: Rect) -> List<Obstacle> {
     for i in 0..line.points.size { found.push(:stretch(line.leg(i))) }
   }
 
-  found.filter(obstacle => obstacle.rect().overlaps(area))
+  found.retain(obstacle => obstacle.rect().overlaps(area))
+
+  // A group that it joins is solid, whatever is inside.
+  connector = @drawn.connector(id)
+  for end in [connector.from, connector.to] {
+    :group(group) = end else continue
+    rect = @outlines[group].rect
+    inside = rect.grown(-1, -1)
+    found.retain(obstacle => inside.union(obstacle.rect()) != inside)
+    found.push(:solid(rect))
+  }
+
+  found
 }
 
 // The canvas ends a million cells out, so that every position can be saved, and no sum overflows.

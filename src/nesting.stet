@@ -49,6 +49,11 @@ pub fn Nesting.ancestors(self, item: Item) -> List<GroupId> {
   found
 }
 
+// Whether either is a group that has the other inside it, at any depth.
+pub fn Nesting.are_nested(self, a: Item, b: Item) -> Bool {
+  (a is :group(id) and @ancestors(b).has(id)) or (b is :group(other) and @ancestors(a).has(other))
+}
+
 // Whether exactly `count` groups are around the item.
 spec fn Nesting.has_depth(self, item: Item, count: Int) -> Bool {
   parent = @parents.get(item) else return count == 0

@@ -46,17 +46,12 @@ fn overlaps(laid: Layout) -> List<Problem> {
   var found = List<Problem>()
   for i, (item, rect) in shapes {
     clash = shapes[..i].first_where(
-      other => other.1.overlaps(rect) and not are_nested(laid.drawn, item, other.0)
+      other => other.1.overlaps(rect) and not laid.drawn.nesting.are_nested(item, other.0)
     )
     if clash is some((other, _)) { found.push(:overlap(item, other)) }
   }
 
   found
-}
-
-fn are_nested(drawn: Diagram, a: Item, b: Item) -> Bool {
-  (a is :group(id) and drawn.ancestors(b).has(id))
-    or (b is :group(other) and drawn.ancestors(a).has(other))
 }
 
 pub fn Problem.message(self, drawn: Diagram) -> Text {

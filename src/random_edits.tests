@@ -57,9 +57,22 @@ fn Session.press(edit self, keys: Str) {
     mode = copy @editor.state.mode
     var targets = copy @editor.state.marks
     if targets.is_empty() and @editor.state.focus is some(item) { targets.push(item) }
-    @editor.press("{key}")
+    if @is_mixed { @editor.press("{key}") } else { @press_unmixed(key) }
     after = @editor.state.laid()
     if after != before { @changes.push(Change { key, mode, targets, before, after }) }
+  }
+}
+
+// Passes over groups while connecting, and makes no loop.
+fn Session.press_unmixed(edit self, key: Char) {
+  if key == '\r' and @editor.state.mode is :connecting(from) and @editor.state.focus == from {
+    return
+  }
+
+  @editor.press("{key}")
+  if @editor.state.mode is :connecting(:group(_)) { @editor.state.cancel() }
+  while @editor.state.mode is :connecting(_) and @editor.state.focus is some(:group(_)) {
+    @editor.press("\t")
   }
 }
 
@@ -91,7 +104,7 @@ fn Session.edit_at_random(edit self) {
   match if @editor.state.drawn().boxes.size < 4 {
     0
   } else {
-    @rng.below(if @is_mixed { 37 } else { 29 })
+    @rng.below(if @is_mixed { 40 } else { 29 })
   } {
     0 | 1 => {
       @wander()
@@ -119,6 +132,10 @@ fn Session.edit_at_random(edit self) {
     }
     29..=33 => @press(pick + @one_of(["n", "nn", "n n "]) + @one_of(["w", "w", "v"]))
     34..=36 => @press(pick + "c\r")
+    37..=39 => {
+      @focus_on_group()
+      @press("c{@one_of([pick, pick, ""])}\r")
+    }
     else => {
       @press(mark_two + @one_of(["y", ""]))
       @wander()
@@ -130,7 +147,7 @@ fn Session.edit_at_random(edit self) {
   @press("\x1b\x1b")
 }
 
-const edits_per_session = 46
+const edits_per_session = 50
 
 // Calls `check` with the editor after each edit, and with the layout from before it.
 pub fn each_edit(seed: u32, check: fn(edit Driver, Layout)) {

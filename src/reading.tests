@@ -76,10 +76,11 @@ type Page { readings: Map<Point, List<Sides>> = Map(), ends: Map<Point, End> = M
 
 fn Page.new(laid: Layout, charset: Charset) -> Page {
   var page = Page {}
-  for at, glyph in exported_glyphs(laid, charset) {
+  glyphs = exported_glyphs(laid, charset)
+  for at, glyph in glyphs {
     front = laid.drawn.boxes.values().last_where(box => box.rect.has(at))?.rect
     if glyph == "+" or Direction.all.any(side => glyph == junction_glyph(side)) {
-      rect = front else panic("there's a junction in open space")
+      rect = front else laid.rect_of(only_shape_at(laid, at)) else panic("a shape has no cells")
       if Direction.all.first_where(side => rect.side_next_to(at.step(side)) == side) is some(side) {
         expect glyph == if charset is :plain { "+" } else { junction_glyph(side) }
         page.readings[at] = [[side]]
@@ -93,6 +94,9 @@ fn Page.new(laid: Layout, charset: Charset) -> Page {
       page.readings[at] = readings_of(glyph)
       if arrow_heading(glyph) is some(pointing) {
         page.ends[at] = End { item: only_shape_at(laid, at.step(pointing)), has_head: true }
+
+        // An outline is unbroken at an arrowhead, unlike where a line crosses it.
+        if page.ends[at].item is :group(_) { expect "╌╎~:".contains(glyphs[at.step(pointing)]) }
       }
     }
   }
@@ -158,8 +162,15 @@ pub fn check_readable(laid: Layout) {
   }
 }
 
+// The one box that's here, or else the one outline, where it has no corner and no name.
 fn only_shape_at(laid: Layout, at: Point) -> Item {
-  found = laid.drawn.boxes.keys().filter(id => laid.drawn.box(id).rect.has(at))
-  expect found.size == 1
-  :box(found[0])
+  boxes = laid.drawn.boxes.keys().filter(id => laid.drawn.box(id).rect.has(at))
+  if boxes is [box] { return :box(box) }
+  groups = laid.outlines.filter(
+    (_, outline) => outline.rect.has(at) and not outline.rect.grown(-1, -1).has(at)
+  )
+  expect boxes.is_empty() and groups.size == 1
+  (id, outline) = groups.into_list()[0]
+  expect not is_corner(outline.rect, at) and outline.title?.has(at) != true
+  :group(id)
 }

@@ -2,7 +2,7 @@ import random
 import ./fork_model { has_way_through }
 import ./reading { check_readable }
 import ./random_edits { random_changes }
-import ./sketches { add_random_arrows, nth_connector, points_at, sketch }
+import ./sketches { add_random_arrows, add_random_groups, nth_connector, points_at, sketch }
 
 fn found_points(corners: [(Int, Int)]) -> List<Point>? {
   laid = Layout(sketch(corners, [(0, 1)]))
@@ -35,6 +35,7 @@ test "a line is found exactly when a plain walk gets through, and it's allowed" 
   count = 2 + rng.below(14)
   corners = List.filled_by(count, _ => (rng.below(36), rng.below(16)))
   var drawn = sketch(corners, [])
+  add_random_groups(edit drawn, edit rng)
   add_random_arrows(edit drawn, edit rng, 14)
   var laid = Layout(drawn)
   for id in laid.drawn.connectors.keys() {

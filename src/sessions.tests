@@ -4,6 +4,7 @@ import unicode
 import ./app { App }
 import ./diagram { ConnectorId, Item }
 import ./document
+import ./fork_model { joint }
 import ./geometry { Point, Rect }
 import ./keys
 import ./label { Label }
@@ -27,7 +28,9 @@ test "every connection can be read from the text, or else is reported" (seed: u3
   })
 }
 
-test "no line is in a box or a label, and plain text has + only on a box" (seed: u32) {
+test "no line is in a box or a label, and plain text has + only on a box or at a line's end" (
+  seed: u32,
+) {
   set_time_limit(120s)
   each_edit(seed, (edit editor, _) => {
     laid = editor.state.laid()
@@ -41,7 +44,14 @@ test "no line is in a box or a label, and plain text has + only on a box" (seed:
     expect plain.keys() == exported_glyphs(laid, :lines).keys()
     typed = Set.of(labeled_places(laid).flat_map(place => glyphs_of(place.words)))
     expect plain.all((_, glyph) => glyph.is_ascii() or typed.has(glyph))
-    expect plain.all((at, glyph) => glyph != "+" or boxes.any(rect => rect.has(at)))
+    joints = laid.lines.keys().flat_map(id => {
+      (from, to) = laid.end_rects(id)
+      [joint(from, laid.lines[id].start()), joint(to, laid.lines[id].end())]
+    })
+
+    expect plain.all(
+      (at, glyph) => glyph != "+" or boxes.any(rect => rect.has(at)) or joints.has(at)
+    )
   })
 }
 

@@ -14,12 +14,23 @@ pub fn sketch(corners: [(Int, Int)], arrows: [(Int, Int)]) -> Diagram {
   drawn
 }
 
+// Adds up to two groups, which may be nested or named.
+pub fn add_random_groups(edit drawn: Diagram, edit rng: random.Rng) {
+  for _ in 0..rng.below(3) {
+    members =
+      List.filled_by(1 + rng.below(2), _ => Item.box(nth_box(drawn, rng.below(drawn.boxes.size))))
+    drawn.relabel(:group(drawn.group(members)), Label("G".repeat(rng.below(4))))
+  }
+}
+
 // Tries this many times to add an arrow, of any kind.
 pub fn add_random_arrows(edit drawn: Diagram, edit rng: random.Rng, tries: Int) {
-  ends = drawn.boxes.map((id, _) => Item.box(id))
+  ends = drawn.boxes.map((id, _) => Item.box(id)) + drawn.groups.map((id, _) => Item.group(id))
   for _ in 0..tries {
     (from, to) = (ends[rng.below(ends.size)], ends[rng.below(ends.size)])
-    _ = drawn.connect(from, to, Heads.all[rng.below(3)])
+    if not drawn.nesting.are_nested(from, to) {
+      _ = drawn.connect(from, to, Heads.all[rng.below(3)])
+    }
   }
 }
 

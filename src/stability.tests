@@ -1,7 +1,7 @@
 // Lines and labels stay put unless a key gives them one of the reasons that NOTES.md lists. This
 // goes cell by cell, and asks the layout and the router nothing about what's in the way.
 import ./diagram { Connector, ConnectorId, Item }
-import ./fork_model { forked_pairs, forks_between, heads_of, turns_of }
+import ./fork_model { forked_pairs, forks_between, heads_of, joint, turns_of }
 import ./geometry { Point, Rect }
 import ./layout { Layout }
 import ./random_edits { Change, random_changes, tangled_changes }
@@ -37,10 +37,15 @@ fn is_in_box_or_name(laid: Layout, at: Point) -> Bool {
     or laid.outlines.any((_, outline) => outline.title?.has(at) == true)
 }
 
-// Whether another box covers the place where a line that ends at `end` is joined to `box`.
-fn is_joint_covered(laid: Layout, box: Rect, end: Point) -> Bool {
-  joint = Point { x: end.x.clamp(box.left, box.right), y: end.y.clamp(box.top, box.bottom) }
-  laid.drawn.boxes.count((_, other) => other.rect.has(joint)) > 1
+// Whether something else covers the place where a line that ends at `end` is joined to `shape`.
+fn is_joint_covered(laid: Layout, shape: Item, rect: Rect, end: Point) -> Bool {
+  at = joint(rect, end)
+  if shape is :box(_) {
+    return laid.drawn.boxes.count((_, other) => other.rect.has(at)) > 1
+  }
+
+  is_in_box_or_name(laid, at)
+    or laid.outlines.count((_, outline) => is_on_border(at, outline.rect)) > 1
 }
 
 // Whether the line bends or ends on the border of `rect`, or runs along it.
@@ -52,10 +57,11 @@ fn follows_border(line: Route, rect: Rect) -> Bool {
 }
 
 fn has_shape_landed_on_line(laid: Layout, id: ConnectorId, line: Route) -> Bool {
-  boxes = boxes_of(laid, laid.drawn.connector(id))
+  connector = laid.drawn.connector(id)
+  boxes = boxes_of(laid, connector)
   cells_of(line).any(at => is_in_box_or_name(laid, at))
-    or is_joint_covered(laid, boxes[0], line.start())
-    or is_joint_covered(laid, boxes[1], line.end())
+    or is_joint_covered(laid, connector.from, boxes[0], line.start())
+    or is_joint_covered(laid, connector.to, boxes[1], line.end())
     or laid.outlines.any((_, outline) => follows_border(line, outline.rect))
 }
 
@@ -200,7 +206,7 @@ test "r changes only lines and labels, and never leaves more of them out, or els
   }
 }
 
-test "only d takes away a box or a connection, and only what it's aimed at" (seed: u32) {
+test "a box goes only if d is aimed at it, and an arrow only then or with an end" (seed: u32) {
   set_time_limit(120s)
   for change in random_changes(seed) {
     (before, after) = (change.before.drawn, change.after.drawn)

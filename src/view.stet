@@ -51,7 +51,7 @@ table title_of(question: Question) -> Str {
 
 table hints(mode: Mode) -> Str {
   :browsing                              => "? help  b box  e label  c connect  HJKL nudge  u undo  s save  x export  q quit"
-  :connecting(_)                         => "Tab or arrows choose the box to point to  Enter connect  Esc cancel"
+  :connecting(_)                         => "Tab or arrows choose the box or group to point to  Enter connect  Esc cancel"
   :reading_help                          => "Press any key to go back"
   :aligning                              => "Line up by: l left  c center  r right  t top  m middle  b bottom  Esc cancel"
   :confirming(:losing_changes)           => "Save before quitting?  y save  n discard changes  Esc keep editing"

@@ -154,7 +154,7 @@ test "a label hangs past the end of a short line if that's the only room" {
 
 test "groups nest, and a line crosses their outlines but not their names" {
   var editor = Driver("jjjjjllllllbA\rg" + "inner part\r" + "gall\r")
-  editor.press_at(36, 6, "bB\rc\t\r\r")
+  editor.press_at(36, 6, "bB\rc\t\t\t\r\r")
   expect editor.canvas() == """
     ╭╌ all ╌╌╌╌╌╌╌╌╌╌╌╌╌╌╮
     ╎                    ╎
