@@ -110,3 +110,27 @@ test "r on a group reaches its own arrows" {
   editor.press("r")
   expect editor.state.laid().lines.values() == straight.lines.values()
 }
+
+test "a line stays as the outline grows, and moves along when all of both ends do" {
+  var editor = a_to_group()
+  editor.press_at(26, 2, "JJJJ")
+  expect editor.state.laid().lines.values() == [line_through([(7, 3), (12, 3)])]
+  editor.press_at(13, 0, " \t J")
+  expect editor.state.laid().lines.values() == [line_through([(7, 4), (12, 4)])]
+}
+
+test "a line stays even if the reshaped outline would let it be straight" {
+  var editor = a_to_group()
+  editor.press_at(0, 2, "JJJJJ")
+  before = copy editor.state.laid().lines
+  editor.press_at(26, 2, "J".repeat(8))
+  expect before.values()[0].points.size == 3 and editor.state.laid().lines == before
+}
+
+test "a line is found afresh if the name grows over its end" {
+  var laid = copy a_to_group().state.laid()
+  expect laid.lay_line(nth_connector(laid.drawn, 0), line_through([(3, 1), (3, -1), (18, -1)]))
+  var editor = editing(laid)
+  editor.press("eROUP\r")
+  expect editor.state.laid().lines.values() == [line_through([(7, 3), (12, 3)])]
+}

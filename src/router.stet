@@ -78,7 +78,7 @@ fn attempt(before: Layout, drawn: Diagram, refused: [Route]) -> Attempt {
     if is_undisturbed(before, kept, id, line) { identical(kept.lines.get(id), line) }
   }
 
-  shortcuts = straighten_detours(edit after, vacated_space(before, after), refused)
+  shortcuts = straighten_detours(edit after, before, vacated_space(before, after), refused)
   prove every id, line in before.lines {
     if is_undisturbed(before, after, id, line) { is_undisturbed(before, kept, id, line) }
   }
@@ -191,8 +191,14 @@ spec fn have_ends_stayed(before: Layout, after: Layout, id: ConnectorId) -> Bool
     and has_stayed(before, after, connector.to)
 }
 
+// It's just where it was, or else it's a group whose outline was reshaped.
 spec fn has_stayed(before: Layout, after: Layout, shape: Item) -> Bool {
-  before.rect_of(shape) is some(was) and after.rect_of(shape) is some(now) and now == was
+  before.rect_of(shape) is some(was)
+    and after.rect_of(shape) is some(now)
+    and (now == was
+      or (shape is :group(_)
+        and (now.right - now.left != was.right - was.left
+          or now.bottom - now.top != was.bottom - was.top)))
 }
 
 spec fn is_unlabeled(drawn: Diagram, id: ConnectorId) -> Bool {
@@ -245,7 +251,7 @@ spec fn is_same_or_straightened(laid: Layout, id: ConnectorId, was: Route, now: 
       and now.complexity() < was.complexity())
 }
 
-// A line whose boxes are where they were stays, unless something is now in its way. These are laid
+// A line whose ends haven't moved stays, unless something is now in its way. These are laid
 // first, so that no other line can take their place.
 fn keep_lines(edit after: Layout, before: Layout) {
   proved require after.lines.is_empty() and after.labels.is_empty()
@@ -335,53 +341,72 @@ fn is_relabeled(before: Layout, after: Layout, id: ConnectorId) -> Bool {
   before.drawn.connectors.get(id)?.label != after.drawn.connectors.get(id)?.label
 }
 
-// How far both boxes of a connector have moved, if it's the same for both and neither was resized.
+// How far both ends of a connector have moved, if it's the same for both.
 fn shared_move(before: Layout, after: Layout, id: ConnectorId) -> (Int, Int)? {
   connector = try after.drawn.connectors.get(id)
   step = try move_of(before, after, connector.from)
   if move_of(before, after, connector.to) == step { step } else { none }
 }
 
+// Returns none for a box that was resized. A group has only moved if all that's in it has, and is
+// otherwise where it was, however its outline has changed.
 fn move_of(before: Layout, after: Layout, shape: Item) -> (Int, Int)? {
+  claim if has_stayed(before, after, shape) { result == (0, 0) }
+
   (was, now) = (try before.rect_of(shape), try after.rect_of(shape))
+  if was == now { return (0, 0) }
   (dx, dy) = (now.left - was.left, now.top - was.top)
-  if was.shifted(dx, dy) == now { (dx, dy) } else { none }
+  is_shifted = was.shifted(dx, dy) == now
+  :group(group) = shape else return if is_shifted { (dx, dy) } else { none }
+  has_moved_whole = is_shifted and after.drawn.boxes.all((id, box) => {
+    before.rect_of(:box(id))?.shifted(dx, dy) == box.rect
+      or not after.drawn.ancestors(:box(id)).has(group)
+  })
+
+  if has_moved_whole { (dx, dy) } else { (0, 0) }
 }
+
+data Vacancy { left_by: Item, rect: Rect }
 
 // Where there was a box or an edge of a group and no longer is, with the cells next to it,
 // which lines avoid too.
-fn vacated_space(before: Layout, after: Layout) -> List<Rect> {
-  claim every space in result {
-    any item: Item { was_left_by(before, after, item, space, 1) }
-  }
+fn vacated_space(before: Layout, after: Layout) -> List<Vacancy> {
+  claim every space in result { was_left_by(before, after, space.left_by, space.rect) }
 
-  var vacated = List<Rect>()
+  var vacated = List<Vacancy>()
   for (item, rect) in before.shapes() {
-    invariant every space in vacated {
-      any left: Item { was_left_by(before, after, left, space, 0) }
-    }
-
     now = after.rect_of(item)
     if now == rect { continue }
     if item is :box(_) {
-      vacated.push(rect)
+      vacated.push(Vacancy { left_by: item, rect: rect.grown(1, 1) })
     } else {
-      vacated.extend(
+      edges =
         rect.edges().filter(edge => not (now is some(outline) and is_on_border(edge, outline)))
-      )
+      vacated.extend(edges.map(edge => Vacancy { left_by: item, rect: edge.grown(1, 1) }))
     }
   }
 
-  vacated.map(rect => rect.grown(1, 1))
+  vacated
 }
 
-spec fn was_left_by(before: Layout, after: Layout, item: Item, space: Rect, margin: Int) -> Bool {
+// Reshaping a group is no reason for its own lines to change, whatever room is left by its outline,
+// its members or the groups around it.
+fn Vacancy.counts_for(self, before: Layout, after: Layout, id: ConnectorId) -> Bool {
+  connector = after.drawn.connector(id)
+  not [connector.from, connector.to].any(end => {
+    before.rect_of(end) != after.rect_of(end)
+      and (end == @left_by or before.drawn.nesting.are_nested(end, @left_by))
+      and move_of(before, after, end) == (0, 0)
+  })
+}
+
+spec fn was_left_by(before: Layout, after: Layout, item: Item, space: Rect) -> Bool {
   before.rect_of(item) is some(rect)
     and after.rect_of(item) != rect
-    and rect.left - margin <= space.left
-    and space.right <= rect.right + margin
-    and rect.top - margin <= space.top
-    and space.bottom <= rect.bottom + margin
+    and rect.left - 1 <= space.left
+    and space.right <= rect.right + 1
+    and rect.top - 1 <= space.top
+    and space.bottom <= rect.bottom + 1
 }
 
 fn is_on_border(cells: Rect, rect: Rect) -> Bool {
@@ -391,7 +416,12 @@ fn is_on_border(cells: Rect, rect: Rect) -> Bool {
 // A line gives up a detour when something leaves, if there's a simpler way through the very space
 // that it left. Without this, a box that's dragged across the canvas would leave a dent in every
 // line that it passed. Returns the connectors whose lines have changed.
-fn straighten_detours(edit after: Layout, vacated: [Rect], refused: [Route]) -> List<ConnectorId> {
+fn straighten_detours(
+  edit after: Layout,
+  before: Layout,
+  vacated: [Vacancy],
+  refused: [Route],
+) -> List<ConnectorId> {
   claim has_same_shapes(old after, after)
   claim every id, was in (old after).lines {
     after.lines.get(id) is some(now) and is_same_or_straightened(after, id, was, now)
@@ -409,11 +439,17 @@ fn straighten_detours(edit after: Layout, vacated: [Rect], refused: [Route]) -> 
 
     (from, to) = after.end_rects(id)
     area = line.bounds.union(from).union(to)
-    if not is_detour(line, from, to) or not vacated.any(rect => rect.overlaps(area)) { continue }
+    if not is_detour(line, from, to) { continue }
+    if not vacated.any(space => space.rect.overlaps(area) and space.counts_for(before, after, id)) {
+      continue
+    }
+
     if propose_shortcut(after, id, refused) is some(better)
         and has_room_for_label(after, id, better)
         and better.complexity() < line.complexity()
-        and vacated.any(rect => better.touches(rect)) {
+        and vacated.any(
+          space => better.touches(space.rect) and space.counts_for(before, after, id)
+        ) {
       lay_found(edit after, id, better)
       straightened.push(id)
     }
@@ -430,10 +466,10 @@ fn propose_shortcut(laid: Layout, id: ConnectorId, refused: [Route]) -> Route? {
   if refused.has(other) { none } else { other }
 }
 
-spec fn is_detour_near(laid: Layout, id: ConnectorId, line: Route, vacated: [Rect]) -> Bool {
+spec fn is_detour_near(laid: Layout, id: ConnectorId, line: Route, vacated: [Vacancy]) -> Bool {
   ends_of(laid, id) is some((from, to))
     and has_extra_bends(line, from, to)
-    and any space in vacated { space.overlaps(line.bounds.union(from).union(to)) }
+    and any space in vacated { space.rect.overlaps(line.bounds.union(from).union(to)) }
 }
 
 // Whether the line has more bends than it would on an empty canvas.

@@ -15,13 +15,25 @@ fn boxes_of(laid: Layout, connector: Connector) -> List<Rect> {
 // Where a line and its label would be if they had only gone along with their boxes.
 data Carried { id: ConnectorId, line: Route, label: Rect?, step: (Int, Int) }
 
+// How far a box or all of a group has moved. Returns none for a box that's new or was resized.
+fn step_of(change: Change, shape: Item) -> (Int, Int)? {
+  if shape is :group(_) {
+    steps =
+      Set.of(change.after.drawn.boxes_in([shape]).map(id => step_of(change, :box(id)) else (0, 0)))
+    return if steps.keys() is [step] { step } else { (0, 0) }
+  }
+
+  (was, now) = (try change.before.rect_of(shape), try change.after.rect_of(shape))
+  (dx, dy) = (now.left - was.left, now.top - was.top)
+  if was.shifted(dx, dy) == now { (dx, dy) } else { none }
+}
+
 // Returns none if the connector is gone or had no line, or if its boxes didn't keep together.
 fn carried(change: Change, id: ConnectorId) -> Carried? {
   line = try change.old_line(id)
   connector = try change.after.drawn.connectors.get(id)
-  (was, now) = (boxes_of(change.before, connector), boxes_of(change.after, connector))
-  (dx, dy) = (now[0].left - was[0].left, now[0].top - was[0].top)
-  if was[0].shifted(dx, dy) != now[0] or was[1].shifted(dx, dy) != now[1] { return none }
+  (dx, dy) = try step_of(change, connector.from)
+  if step_of(change, connector.to) != (dx, dy) { return none }
   Carried {
     id,
     line: line.shifted(dx, dy),
@@ -59,7 +71,9 @@ fn follows_border(line: Route, rect: Rect) -> Bool {
 fn has_shape_landed_on_line(laid: Layout, id: ConnectorId, line: Route) -> Bool {
   connector = laid.drawn.connector(id)
   boxes = boxes_of(laid, connector)
-  cells_of(line).any(at => is_in_box_or_name(laid, at))
+  cells_of(line).any(at => is_in_box_or_name(laid, at) or boxes.any(rect => rect.has(at)))
+    or boxes[0].side_next_to(line.start()) is none
+    or boxes[1].side_next_to(line.end()) is none
     or is_joint_covered(laid, connector.from, boxes[0], line.start())
     or is_joint_covered(laid, connector.to, boxes[1], line.end())
     or laid.outlines.any((_, outline) => follows_border(line, outline.rect))
