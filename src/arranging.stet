@@ -79,7 +79,7 @@ pub fn Diagram.paste(edit self, clip: Diagram, corner: Point) -> List<Item> {
     }
   }
 
-  drop_empty_groups(@boxes, edit @groups, edit @nesting, edit @connectors)
+  tidy_groups(@boxes, edit @groups, edit @nesting, edit @connectors)
   for _, connector in clip.connectors {
     id = @connect(copies[connector.from], copies[connector.to], connector.heads)
     @connectors[id].label = connector.label

@@ -56,7 +56,7 @@ pub type Diagram {
   }
 
   // No connector joins a group to something inside it.
-  claim every _, connector in @connectors { not @nesting.are_nested(connector.from, connector.to) }
+  claim every _, connector in @connectors { @nesting.are_separate(connector.from, connector.to) }
 
   // No edit but `delete` drops a connection, unless it's joined to a group that goes. None joins it
   // to anything else, and only `swap_ends` turns it round.
@@ -77,7 +77,7 @@ pub type Diagram {
   // A name goes in the top edge of its group's outline.
   claim every _, name in @groups { name.lines.size <= 1 }
 
-fn is_shape(item: Item, boxes: Map<BoxId, LabeledBox>, groups: Map<GroupId, Label>) -> Bool {
+spec fn is_shape(item: Item, boxes: Map<BoxId, LabeledBox>, groups: Map<GroupId, Label>) -> Bool {
   (item is :box(box) and boxes.has(box)) or (item is :group(group) and groups.has(group))
 }
 
@@ -109,10 +109,11 @@ pub fn Diagram.connector(self, id: ConnectorId) -> read Connector {
 }
 
 pub fn Diagram.connect(edit self, from: Item, to: Item, heads: Heads = :one) -> ConnectorId {
-  require is_shape(from, @boxes, @groups) and is_shape(to, @boxes, @groups)
-  require not @nesting.are_nested(from, to)
+  require @has(from) and from is not :connector(_)
+  require @has(to) and to is not :connector(_)
   claim @connectors.get(result) is some(added) and added.from == from and added.to == to
 
+  if @nesting.are_nested(from, to) { panic("a group would be joined to something inside it") }
   id = ConnectorId(@take_id())
   @connectors[id] = Connector { from, to, heads }
   id
@@ -203,12 +204,16 @@ pub fn Diagram.delete(edit self, items: [Item]) {
   }
 
   doomed = @boxes_in(items)
-  @boxes.retain((id, _) => not doomed.has(id))
   @connectors.retain((id, connector) => {
     not items.has(:connector(id))
-      and is_shape(connector.from, @boxes, @groups)
-      and is_shape(connector.to, @boxes, @groups)
+      and not (connector.from is :box(from) and doomed.has(from))
+      and not (connector.to is :box(to) and doomed.has(to))
   })
 
-  drop_empty_groups(@boxes, edit @groups, edit @nesting, edit @connectors)
+  @boxes.retain((id, _) => not doomed.has(id))
+  prove every _, connector in @connectors {
+    is_shape(connector.from, @boxes, @groups) and is_shape(connector.to, @boxes, @groups)
+  }
+
+  tidy_groups(@boxes, edit @groups, edit @nesting, edit @connectors)
 }

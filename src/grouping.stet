@@ -31,7 +31,7 @@ pub fn Diagram.group(edit self, items: [Item]) -> GroupId {
   @groups[id] = Label.blank()
   @nesting.set_parent(:group(id), around.first())
   for member in members { @nesting.set_parent(member, id) }
-  drop_empty_groups(@boxes, edit @groups, edit @nesting, edit @connectors)
+  tidy_groups(@boxes, edit @groups, edit @nesting, edit @connectors)
   id
 }
 
@@ -42,7 +42,7 @@ pub fn Diagram.ungroup(edit self, id: GroupId) {
     if @nesting.parents.get(member) == id { @nesting.set_parent(member, around) }
   }
 
-  drop_empty_groups(@boxes, edit @groups, edit @nesting, edit @connectors)
+  tidy_groups(@boxes, edit @groups, edit @nesting, edit @connectors)
 }
 
 // With `joined_inside`, a connector would have joined a group to something inside it.
@@ -62,17 +62,28 @@ pub fn Diagram.regroup(edit self, items: [Item], group: GroupId?) -> Regrouping 
   }
 
   @nesting = tree
-  drop_empty_groups(@boxes, edit @groups, edit @nesting, edit @connectors)
+  tidy_groups(@boxes, edit @groups, edit @nesting, edit @connectors)
   :done
 }
 
 // This ends each edit that may have emptied a group, whose connectors go with it. It takes the
 // parts of a diagram, since they don't make a valid one until it's done.
-fn drop_empty_groups(
+fn tidy_groups(
   boxes: Map<BoxId, LabeledBox>,
   edit groups: Map<GroupId, Label>,
   edit tree: Nesting,
   edit connectors: Map<ConnectorId, Connector>,
+) {
+  proved require every _, group in tree.parents { groups.has(group) }
+
+  drop_empty_groups(boxes, edit groups, edit tree)
+  drop_loose_connectors(groups, tree, edit connectors)
+}
+
+fn drop_empty_groups(
+  boxes: Map<BoxId, LabeledBox>,
+  edit groups: Map<GroupId, Label>,
+  edit tree: Nesting,
 ) {
   proved require every _, group in tree.parents { groups.has(group) }
   claim every id, name in groups {
@@ -80,6 +91,17 @@ fn drop_empty_groups(
   }
 
   claim every item, group in tree.parents { groups.has(group) and is_shape(item, boxes, groups) }
+
+  occupied = tree.keep_only(Set.of(boxes.keys()))
+  prove every id in occupied { groups.has(id) }
+  groups.retain((id, _) => occupied.has(id))
+}
+
+fn drop_loose_connectors(
+  groups: Map<GroupId, Label>,
+  tree: Nesting,
+  edit connectors: Map<ConnectorId, Connector>,
+) {
   claim every id, was in old connectors {
     has_lost_group(was, groups) or identical(connectors.get(id), was)
   }
@@ -87,15 +109,12 @@ fn drop_empty_groups(
   claim every id, now in connectors {
     identical((old connectors).get(id), now)
       and not has_lost_group(now, groups)
-      and not tree.are_nested(now.from, now.to)
+      and tree.are_separate(now.from, now.to)
   }
 
-  occupied = tree.keep_only(Set.of(boxes.keys()))
-  prove every id in occupied { groups.has(id) }
-  groups.retain((id, _) => occupied.has(id))
   connectors.retain((_, connector) => not has_lost_group(connector, groups))
   if connectors.any((_, connector) => tree.are_nested(connector.from, connector.to)) {
-    panic("a connector joins a group to something inside it")
+    panic("a group would be joined to something inside it")
   }
 }
 

@@ -49,9 +49,58 @@ pub fn Nesting.ancestors(self, item: Item) -> List<GroupId> {
   found
 }
 
-// Whether either is a group that has the other inside it, at any depth.
+// Whether neither is a group that has the other inside it, at any depth.
+pub spec fn Nesting.are_separate(self, a: Item, b: Item) -> Bool {
+  @is_outside(a, b) and @is_outside(b, a)
+}
+
+spec fn Nesting.is_outside(self, item: Item, outer: Item) -> Bool {
+  every depth: Int {
+    not (outer is :group(id) and is_within(@parents, item, id, depth))
+  }
+}
+
 pub fn Nesting.are_nested(self, a: Item, b: Item) -> Bool {
-  (a is :group(id) and @ancestors(b).has(id)) or (b is :group(other) and @ancestors(a).has(other))
+  claim result != @are_separate(a, b)
+
+  @is_inside(a, b) or @is_inside(b, a)
+}
+
+fn Nesting.is_inside(self, item: Item, outer: Item) -> Bool {
+  claim result != @is_outside(item, outer)
+
+  :group(id) = outer else return false
+  around = @ancestors(item)
+  prove every depth: Int {
+    is_within(@parents, item, id, depth) == is_listed_within(around, 0, id, depth)
+  } by {
+    ancestors_are_listed(@parents, item, around, 0, id, depth)
+  }
+
+  prove is_within(@parents, item, id, around.size) == around.has(id)
+  around.has(id)
+}
+
+spec fn is_listed_within(groups: [GroupId], from: Int, group: GroupId, count: Int) -> Bool {
+  any i, id in groups { from <= i < from + count and id == group }
+}
+
+// The groups around `item` are those of `around`, from position `from` on.
+proof fn ancestors_are_listed(
+  parents: Map<Item, GroupId>,
+  item: Item,
+  around: [GroupId],
+  from: Int,
+  group: GroupId,
+  depth: Int,
+) {
+  require 0 <= from and parents.get(item) == around.get(from)
+  require every i, id in around { parents.get(:group(id)) == around.get(i + 1) }
+  claim is_within(parents, item, group, depth) == is_listed_within(around, from, group, depth)
+
+  if depth > 0 and parents.get(item) is some(parent) {
+    ancestors_are_listed(parents, :group(parent), around, from + 1, group, depth - 1)
+  }
 }
 
 // Whether exactly `count` groups are around the item.
