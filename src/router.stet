@@ -17,12 +17,17 @@ pub fn reroute(before: Layout, drawn: Diagram) -> Layout {
   var best = attempt(before, drawn, []), refused = List<Route>(), tried = List<Route>()
   while best.forked_shortcuts.first_where(line => not tried.has(line)) is some(shortcut) {
     tried.push(shortcut)
-    refused.push(shortcut)
-    again = attempt(before, drawn, refused)
+    var refusing = refused + [shortcut], again = attempt(before, drawn, refusing)
+
+    // The loss may be the fault of other shortcuts that have taken its place.
+    while costs_more(before, again.laid, best.laid)
+        and again.shortcuts.first_where(line => not best.shortcuts.has(line)) is some(rival) {
+      refusing.push(rival)
+      again = attempt(before, drawn, refusing)
+    }
+
     if not costs_more(before, again.laid, best.laid) and again.laid.fits_canvas() {
-      best = again
-    } else {
-      _ = refused.pop()
+      (best, refused) = (again, refusing)
     }
   }
 
@@ -60,7 +65,7 @@ spec fn keeps_lines_and_labels(before: Layout, after: Layout) -> Bool {
 }
 
 // A shortcut is a line that has taken the place of a detour.
-data Attempt { laid: Layout, forked_shortcuts: List<Route> }
+data Attempt { laid: Layout, shortcuts: List<Route>, forked_shortcuts: List<Route> }
 
 // Lays all of the lines, and takes none of the shortcuts that are `refused`.
 fn attempt(before: Layout, drawn: Diagram, refused: [Route]) -> Attempt {
@@ -87,7 +92,11 @@ fn attempt(before: Layout, drawn: Diagram, refused: [Route]) -> Attempt {
   placed = copy after.lines
   lay_the_rest(edit after, before, placed)
   forked = shortcuts.filter(id => forks_in(after).any(fork => fork.involves(id)))
-  Attempt { laid: after, forked_shortcuts: forked.map(id => placed[id]) }
+  Attempt {
+    laid: after,
+    shortcuts: shortcuts.map(id => placed[id]),
+    forked_shortcuts: forked.map(id => placed[id]),
+  }
 }
 
 // Finds the lines and labels that are still missing, and leaves the undisturbed ones as they are.

@@ -261,20 +261,9 @@ fn has_kept_line(change: Change, id: ConnectorId) -> Bool {
   after.lines[id] == line or after.lines[id] == line.shifted(now.left - was.left, now.top - was.top)
 }
 
-// Whether the line gave up a detour that it could have kept, and another arrow has used the room.
-fn has_yielded_detour(change: Change, id: ConnectorId) -> Bool {
-  detour = change.old_line(id) else return false
-  var bare = Layout(change.after.drawn), full = copy change.after
-  not change.redoes_lines()
-    and change.after.lines[id].complexity() < detour.complexity()
-    and bare.lay_line(id, detour)
-    and not full.lay_line(id, detour)
-}
-
 fn check_found_lines(seed: u32) {
   for change in tangled_changes(seed) + tangled_changes(seed, is_mixed: true) {
-    expect needlessly_forked(change.after)
-      .all(id => has_kept_line(change, id) or has_yielded_detour(change, id))
+    expect needlessly_forked(change.after).all(id => has_kept_line(change, id))
   }
 }
 
@@ -288,7 +277,7 @@ test "that holds too where a shortcut with a fork would let a blocked arrow thro
 }
 
 // From a random session. When box 5 moves left, the last arrow but one takes a shortcut.
-const needed_detour = """
+const costly_second_shortcut = """
   \{
     "boxes": [
       \{"x":0,"y":13}, \{"x":38,"y":7}, \{"x":7,"y":-1}, \{"x":18,"y":16}, \{"x":9,"y":15,"width":8},
@@ -315,11 +304,45 @@ const needed_detour = """
   }
   """
 
-test "a shortcut keeps its fork if the detour would cost another arrow its line or its label" {
-  before = document.decode(needed_detour)
+test "a shortcut with a fork isn't taken just because the next best would cost another arrow" {
+  before = document.decode(costly_second_shortcut)
   (id, after) = (nth_connector(before.drawn, 14), moved(before, [5], -1, 0))
-  expect needlessly_forked(after).has(id) and after.shows_all_of(before)
-  expect not attempt(before, after.drawn, [after.lines[id]]).laid.shows_all_of(before)
+  expect not needlessly_forked(after).has(id) and after.shows_all_of(before)
+}
+
+// From a random session. When box 1 moves up, the eighth arrow has a shortcut that makes a fork.
+const rival_shortcuts = """
+  \{
+    "boxes": [
+      \{"x":3,"y":1}, \{"x":21,"y":10}, \{"x":15,"y":7}, \{"x":32,"y":12}, \{"x":19,"y":16},
+      \{"x":16,"y":13}
+    ],
+    "groups": [\{"boxes":[4]}, \{"name":"G","boxes":[3]}],
+    "connectors": [
+      \{"from":4,"to":0,"line":[[18,17],[11,17],[11,5],[6,5],[6,4]]},
+      \{"from_group":0,"to":0,"heads":"two","line":[[15,18],[0,18],[0,2],[2,2]]},
+      \{"from":0,"to_group":1,"line":[[10,2],[35,2],[35,9]]},
+      \{"from_group":1,"to":2,"line":[[34,9],[34,6],[20,6]]},
+      \{"from":5,"to_group":0,"heads":"zero","line":[[18,12],[18,10],[13,10],[13,16],[15,16]]},
+      \{"from":2,"to":2,"line":[[16,6],[16,5],[18,5],[18,6]]},
+      \{"from":5,"to":5,"heads":"zero","line":[[19,12],[19,11],[17,11],[17,12]]},
+      \{"from":3,"to":5,"heads":"zero","line":[[33,15],[33,19],[17,19],[17,16]]},
+      \{"from":1,"to":5,"heads":"two","line":[[20,11],[20,12]]},
+      \{"from":0,"to":4,"line":[[8,0],[28,0],[28,13],[24,13],[24,15]]},
+      \{"from_group":1,"to":5,"heads":"two","line":[[35,17],[35,22],[14,22],[14,14],[15,14]]},
+      \{"from":2,"to_group":1,"heads":"zero","line":[[19,6],[19,4],[37,4],[37,9]]},
+      \{"from_group":0,"to":5},
+      \{"from":3,"to":3,"line":[[37,11],[40,11],[40,13],[39,13]]},
+      \{"from":4,"to":2,"line":[[26,17],[30,17],[30,8],[22,8]]},
+      \{"from_group":1,"to_group":0,"line":[[42,13],[43,13],[43,18],[29,18]]}
+    ]
+  }
+  """
+
+test "a line doesn't give up its detour for a fork just to keep another shortcut out of the way" {
+  before = document.decode(rival_shortcuts)
+  after = moved(before, [1], 0, -1)
+  expect after.shows_all_of(before) and nth_line(after, 7) == nth_line(before, 7)
 }
 
 fn check_forks_can_be_removed(seed: u32) {
