@@ -9,7 +9,7 @@ import ./route { Route }
 pub type Charset = lines | plain
 
 // Lines never join each other, and nothing in open space looks as if they did. In plain characters,
-// + is only ever on the border of a box, and a line hops over another with ).
+// + is only ever on the border of a box or a group, and a line hops over another with ).
 table Stroke        | lines: Str | plain: Str {
   blank             | " "        | " "
   horizontal        | "─"        | "-"

@@ -66,6 +66,20 @@ type_into_editor("large.json", b"KKKKHHHHsx\rq")
 with open("large.txt", encoding="utf-8") as file:
     assert file.read() == printed("large.json") != text
 
+# The same boxes, with arrows of every kind.
+mixed = large_diagram()
+for n, connector in enumerate(mixed["connectors"]):
+    connector["heads"] = ["one", "two", "zero", "one"][n % 4]
+    if n % 10 == 3:
+        connector["to_group"] = connector.pop("to") // 10
+    elif n % 10 == 5:
+        connector["to"] = connector["from"]
+with open("mixed.json", "w") as file:
+    json.dump(mixed, file)
+type_into_editor("mixed.json", b"KKHHsq")
+text = printed("mixed.json")
+assert sum(text.count(arrowhead) for arrowhead in "▲▼◄►") == COLUMNS * ROWS
+
 # Empty space costs nothing, so boxes can be at opposite ends of the canvas.
 with open("far.json", "w") as file:
     boxes = [{"x": 0, "y": -1_000_000}, {"x": 0, "y": 999_998}]
