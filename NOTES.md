@@ -3,6 +3,11 @@
 ## Open questions
 - When a group is deleted, should the count of arrows that went include those of the boxes in it? It
   counts only the arrows that ended on a group that went, since deleting a box says nothing of its own.
+- May another line turn just inside an outline, right behind a junction on it, as in `--+.--`? It may,
+  since a junction is always an end, and a crossing never has one.
+- Four boxes that touch can enclose two cells by two. If two arrows with two heads filled those, the
+  text wouldn't show which heads are pairs. Side by side they're a fork, with its warning. One above the
+  other they aren't, so by rule 12 the second has to go another way. Should that be a fork instead?
 
 ## Rules that must always hold
 1. A connector never runs through a box or a label.

@@ -47,7 +47,7 @@ test "a head that would make a fork gets a new line, and the other line stays" {
   var editor = editing(start)
   expect not editor.has_warning()
   editor.press_at(6, 5, each("v", "w"))
-  lines = editor.state.laid().lines.values()
+  lines = editor.state.drawn().connectors.map((id, _) => editor.state.laid().lines[id])
   expect lines[0].bounds != start.lines.values()[0].bounds
     and lines[1] == line_through([(7, 4), (10, 4)])
   expect forked_pairs(editor.state.laid()).is_empty() and not editor.has_warning()
@@ -75,4 +75,19 @@ test "w and v reach an arrow that has no line" {
 
 test "with no arrow chosen, w and v say so" {
   expect Driver("bA\r" + each("w", "v")).screen().contains("Put the cursor on an arrow")
+}
+
+test "four heads aren't drawn in a square, where they could be paired either way" {
+  var editor = editing(
+    laid_by_hand(
+      [(-7, -1), (0, -3), (2, 0), (-5, 2)],
+      [(0, 1), (2, 3)],
+      [[(0, 0), (1, 0)], [(1, 1), (0, 1)]],
+    )
+  )
+  editor.press_at(0, 1, "w")
+  editor.press_at(0, 0, "w")
+  expect editor.state.laid().lines.values().has(line_through([(1, 1), (0, 1)]))
+  expect editor.state.laid().lines.size == 2 and not editor.has_warning()
+  check_readable(editor.state.laid())
 }

@@ -1,6 +1,6 @@
 // Brings the lines up to date after an edit, and changes as few of them as it can.
 import ./diagram { ConnectorId, Diagram, Item }
-import ./forks { Hook, forks_in, hooks_in, would_fork }
+import ./forks { Hook, forks_in, hooks_in, would_fork, would_mix_heads }
 import ./geometry { Direction, Rect }
 import ./label_spots { find_spot, reach }
 import ./layout { Layout, is_uncovered, is_unobstructed }
@@ -153,8 +153,9 @@ pub fn repoint(before: Layout, drawn: Diagram, ids: [ConnectorId], is_swapped: B
   claim identical(result.drawn, drawn)
 
   var after = Layout(drawn)
-  for id, line in before.lines {
-    if after.lay_line(id, if is_swapped and ids.has(id) { line.reversed() } else { line }) {
+  for id in before.lines.keys().sorted_by(id => ids.has(id)) {
+    line = if is_swapped and ids.has(id) { before.lines[id].reversed() } else { before.lines[id] }
+    if not would_mix_heads(after, id, line) and after.lay_line(id, line) {
       carry_label(edit after, before, id, 0, 0)
     }
   }

@@ -1,9 +1,9 @@
 // Finds the best line for one connector, by A* over a grid. It proposes, and the layout decides.
 import ./diagram { ConnectorId, Heads, Item }
-import ./forks { Hook }
+import ./forks { Hook, would_mix_heads }
 import ./geometry { Direction, Point, Rect, opposite }
 import ./grid { Grid }
-import ./layout { Layout, is_port }
+import ./layout { Layout, Obstacle, is_port }
 import ./route { Route }
 
 const column_cost = 2
@@ -38,10 +38,10 @@ pub fn find_line(
 ) -> Route? {
   connector = laid.drawn.connector(id)
   (from, to) = laid.end_rects(id)
-  var margin = first_margin
+  var margin = first_margin, barred = List<Obstacle>()
   loop {
     area = from.union(to).grown(margin, margin)
-    obstacles = laid.obstacles(id, area)
+    obstacles = laid.obstacles(id, area) + barred
     var grid = Grid(area, obstacles, [from.center(), to.center()])
     for hook in avoided { grid.avoid(hook) }
     starts = ports(laid, grid, connector.from, connector.heads.at_start, only_side)
@@ -50,7 +50,11 @@ pub fn find_line(
     source = Terminus { rect: from, ports: starts, turn_cost: first_turn_cost }
     target = Terminus { rect: to, ports: ends, turn_cost: last_turn_cost }
     match search_apart(grid, source, target, least_gap(connector.is_loop(), connector.heads)) {
-      :found(way) => return Route.through(way.points) else panic("the cheapest line meets itself")
+      :found(way) => {
+        line = Route.through(way.points) else panic("the cheapest line meets itself")
+        if not would_mix_heads(laid, id, line) { return line }
+        barred.push(:solid(line.bounds))
+      }
       :enclosed => return none
       :reached_edge => margin *= 4
     }
