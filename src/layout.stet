@@ -95,8 +95,13 @@ spec fn is_proper_loop(rect: Rect, heads: Heads, line: Route) -> Bool {
   (first, last) = (line.points[0], line.points[count - 1])
   count >= 2
     and max(first.x - last.x, last.x - first.x) + max(first.y - last.y, last.y - first.y) >= 2
-    and (heads != :two or runs_straight_at(rect, line.points[1], first))
-    and (heads == :zero or runs_straight_at(rect, line.points[count - 2], last))
+    and (heads != :two or points_at_side(rect, line.points[1], first))
+    and (heads == :zero or points_at_side(rect, line.points[count - 2], last))
+}
+
+// The stretch from `bend` to `end` is at a right angle to the side of `rect` that `end` is next to.
+spec fn points_at_side(rect: Rect, bend: Point, end: Point) -> Bool {
+  if end.y < rect.top or rect.bottom < end.y { bend.y != end.y } else { bend.y == end.y }
 }
 
 // The stretch that leads to `end` is horizontal exactly if that's to the left or right of `rect`.
