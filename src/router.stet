@@ -152,6 +152,7 @@ pub fn find_again(before: Layout, ids: [ConnectorId]) -> Layout {
 pub fn repoint(before: Layout, drawn: Diagram, ids: [ConnectorId], is_swapped: Bool) -> Layout {
   claim identical(result.drawn, drawn)
 
+  // The other lines go back first, so that it's a changed one that gives way.
   var after = Layout(drawn)
   for id in before.lines.keys().sorted_by(id => ids.has(id)) {
     line = if is_swapped and ids.has(id) { before.lines[id].reversed() } else { before.lines[id] }

@@ -41,7 +41,7 @@ pub fn find_line(
   var margin = first_margin, barred = List<Obstacle>()
   loop {
     area = from.union(to).grown(margin, margin)
-    obstacles = laid.obstacles(id, area) + barred
+    obstacles = laid.obstacles(id, area) + copy barred
     var grid = Grid(area, obstacles, [from.center(), to.center()])
     for hook in avoided { grid.avoid(hook) }
     starts = ports(laid, grid, connector.from, connector.heads.at_start, only_side)
