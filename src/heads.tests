@@ -91,3 +91,16 @@ test "four heads aren't drawn in a square, where they could be paired either way
   expect editor.state.laid().lines.size == 2 and not editor.has_warning()
   check_readable(editor.state.laid())
 }
+
+test "two short arrows with two heads can be told apart, with a line between them" {
+  var editor = editing(
+    laid_by_hand(
+      [(0, 0), (0, 5)],
+      [(0, 1), (0, 1), (0, 1)],
+      [[(2, 3), (2, 4)], [(3, 3), (3, 4)], [(4, 3), (4, 4)]],
+    )
+  )
+  editor.press("nwnwwnw")
+  expect editor.row(3) == "  ^|^" and editor.row(4) == "  v|v"
+  check_readable(editor.state.laid())
+}

@@ -95,6 +95,14 @@ fn Page.new(laid: Layout, charset: Charset) -> Page {
       if arrow_heading(glyph) is some(pointing) {
         page.ends[at] = End { item: only_shape_at(laid, at.step(pointing)), has_head: true }
 
+        // A loop never turns at a head, so it doesn't run along a side from one head to the next.
+        page.readings[at].retain(sides => {
+          var next = at.step(sides[0])
+          while glyphs.get(next) == "│" { next = next.step(sides[0]) }
+          glyphs.get(next) != glyph
+            or only_shape_at(laid, next.step(pointing)) != only_shape_at(laid, at.step(pointing))
+        })
+
         // An outline is unbroken at an arrowhead, unlike where a line crosses it.
         if page.ends[at].item is :group(_) { expect "╌╎~:".contains(glyphs[at.step(pointing)]) }
       }
@@ -127,9 +135,6 @@ fn Page.rule_out_loose_ends(edit self) {
 // Whether the cell on that side can be read as joined to this one, or as not joined.
 fn Page.agrees(self, at: Point, side: Direction, is_joined: Bool) -> Bool {
   readings = @readings.get(at.step(side)) else return not is_joined
-
-  // No line has both of its ends side by side on one box.
-  if @ends.has(at) and @ends.get(at) == @ends.get(at.step(side)) { return not is_joined }
   readings.any(sides => sides.has(opposite(side)) == is_joined)
 }
 
