@@ -8,6 +8,8 @@
 - Four boxes that touch can enclose two cells by two. If two arrows with two heads filled those, the
   text wouldn't show which heads are pairs. Side by side they're a fork, with its warning. One above the
   other they aren't, so by rule 12 the second has to go another way. Should that be a fork instead?
+  If a third line runs down between the four, as in `◄│▲` over `▼│►`, they're drawn with no warning,
+  and only the plain export shows the pairs.
 
 ## Rules that must always hold
 1. A connector never runs through a box or a label.

@@ -261,9 +261,27 @@ fn has_kept_line(change: Change, id: ConnectorId) -> Bool {
   after.lines[id] == line or after.lines[id] == line.shifted(now.left - was.left, now.top - was.top)
 }
 
+// Whether the line gave up a detour, and another arrow would otherwise have lost its line or label.
+fn has_yielded_detour(change: Change, id: ConnectorId) -> Bool {
+  (before, after) = (change.before, change.after)
+  detour = before.lines.get(id) else return false
+  var refused: List<Route> = [after.lines[id]]
+  loop {
+    other = attempt(before, after.drawn, refused)
+    line = other.laid.lines.get(id) else return false
+    if line == detour {
+      return not change.redoes_lines() and not other.laid.shows_all_of(before)
+    }
+
+    if not other.shortcuts.has(line) { return false }
+    refused.push(line)
+  }
+}
+
 fn check_found_lines(seed: u32) {
   for change in tangled_changes(seed) + tangled_changes(seed, is_mixed: true) {
-    expect needlessly_forked(change.after).all(id => has_kept_line(change, id))
+    expect needlessly_forked(change.after)
+      .all(id => has_kept_line(change, id) or has_yielded_detour(change, id))
   }
 }
 
@@ -274,6 +292,10 @@ test "whatever the key, a line that's found makes a fork only if it has no other
 
 test "that holds too where a shortcut with a fork would let a blocked arrow through" {
   check_found_lines(1061)
+}
+
+test "a shortcut may keep its fork where the detour would cost another arrow its line" {
+  check_found_lines(1117268568)
 }
 
 // From a random session. When box 5 moves left, the last arrow but one takes a shortcut.
