@@ -1,15 +1,9 @@
 # Notes
 
 ## Open questions
-- When a group is deleted, should the count of arrows that went include those of the boxes in it? It
-  counts only the arrows that ended on a group that went, since deleting a box says nothing of its own.
-- May another line turn just inside an outline, right behind a junction on it, as in `--+.--`? It may,
-  since a junction is always an end, and a crossing never has one.
-- Four boxes that touch can enclose two cells by two. If two arrows with two heads filled those, the
-  text wouldn't show which heads are pairs. Side by side they're a fork, with its warning. One above the
-  other they aren't, so by rule 12 the second has to go another way. Should that be a fork instead?
-  If a third line runs down between the four, as in `◄│▲` over `▼│►`, they're drawn with no warning,
-  and only the plain export shows the pairs.
+- Where is a dashed line not "in open space"? Only where it crosses a line or an outline, and in its
+  cell on each side of that, since by rules 4 and 12 it mustn't seem to end there. It keeps its blanks
+  where it runs alongside a box, a label, an outline or another line.
 
 ## Rules that must always hold
 1. A connector never runs through a box or a label.
@@ -28,6 +22,8 @@
 12. In both exports, every line can be followed to exactly the boxes or groups that it joins, and has a
     head at just the ends that should have one. A line that ends on an outline never looks like one
     that crosses it.
+13. A solid arrow's line never has a blank. A dashed arrow's line always has one, or else there's a
+    warning.
 
 ## Other rules
 - A line has a reason to change if one of its boxes moved or was resized, something landed on it, its
@@ -38,8 +34,16 @@
   ends properly on its outline stays, even if the group or a member has left room for a simpler one.
 - `w` and `v` leave a line and its label in place, unless that breaks a rule or makes a new fork. Then
   that line is found afresh, and the others stay. If it has no way without the fork, it stays too.
-- `w` and `v` act on the arrow that the cursor or `n` chose if no arrow is marked, even if boxes are.
-  Each press is one step to undo, even if nothing looks different.
+- `w`, `v` and `o` act on the arrow that the cursor or `n` chose if no arrow is marked, even if boxes
+  are. Each press is one step to undo, even if nothing looks different.
+- `o` switches each of its arrows between solid and dashed, and moves no line or label. A new arrow is
+  solid. Saving, copying, `w` and `v` keep an arrow dashed.
+- A stretch of a dashed line is a straight run of its cells, without its bends and heads. Every second
+  cell of it is blank, counting from the left or the top, but not its last. Where it crosses a line or
+  an outline, that cell and the one on each side are drawn, and the count goes on through them. The
+  cursor finds the arrow on a blank too.
+- A dashed arrow whose line has no blank has a warning that it "looks solid", just before the "look
+  joined" warnings. That's no reason for a line to change, even by `r`.
 - Boxes may overlap, so that one can be nudged past another. The editor warns for as long as one hides
   part of another.
 - Other lines count as being in the way: a line may cross another at a right angle, but never shares a
@@ -67,7 +71,12 @@
 - A line may cross a group's outline at a right angle, but doesn't run along it.
 - A line never ends at a corner. On a group, it also doesn't end at the name, or where a box or another
   outline covers the outline, and it stays outside that group all the way.
+- Known fault, left for a later ticket: another line may turn just inside an outline, right behind a
+  junction on it, as in `--+.--`.
 - A line with two heads has at least two cells.
+- Two arrows with two heads each could fill a square of two cells by two, where the text wouldn't show
+  which heads are pairs. Side by side they're a fork, with its warning. One above the other they aren't
+  a fork, and the second has to go another way. README.md gives the limit that remains on rule 12.
 - A loop's ends are different cells that aren't side by side or one above the other, and it never turns
   at an arrowhead. It grows only if its label has no room beside it, by up to ten cells more than the
   label's size.
@@ -81,7 +90,8 @@
 - A group's outline doesn't grow for an arrow's label. So grouping two boxes that are close together
   can leave their arrow's label out, with a warning, until they're moved apart.
 - Deleting a group deletes what's in it, deleting a box deletes its arrows, and a group goes with its
-  last member. However a group goes, its own arrows go too, and the editor says how many.
+  last member. However a group goes, its own arrows go too, and the editor says how many. It
+  counts only the arrows that ended on a group that went, and not those of the boxes in it.
 - A copy includes each arrow whose ends are both copied, with its heads. Its line is found afresh.
 - A run of nudges, or of resizes, is one step to undo. So is a new item with its first label.
 - Saving asks first if the file has changed since it was opened or saved. Exporting asks before it
