@@ -81,7 +81,12 @@ pub fn Diagram.paste(edit self, clip: Diagram, corner: Point) -> List<Item> {
 
   tidy_groups(@boxes, edit @groups, edit @nesting, edit @connectors)
   for _, connector in clip.connectors {
-    id = @connect(copies[connector.from], copies[connector.to], connector.heads)
+    id = @connect(
+      copies[connector.from],
+      copies[connector.to],
+      connector.heads,
+      connector.is_dashed,
+    )
     @connectors[id].label = connector.label
   }
 

@@ -36,7 +36,7 @@ table next_heads(heads: Heads) -> Heads {
   :zero => :one
 }
 
-pub data Connector { from: Item, to: Item, heads: Heads, label: Label = Label("") }
+pub data Connector { from: Item, to: Item, heads: Heads, is_dashed: Bool, label: Label = Label("") }
 
 pub fn Connector.is_loop(self) -> Bool { @from == @to }
 pub fn Connector.is_joined_to(self, item: Item) -> Bool { @from == item or @to == item }
@@ -108,14 +108,20 @@ pub fn Diagram.connector(self, id: ConnectorId) -> read Connector {
   @connectors.get(id) else panic("the id of a connector that was deleted is still in use")
 }
 
-pub fn Diagram.connect(edit self, from: Item, to: Item, heads: Heads = :one) -> ConnectorId {
+pub fn Diagram.connect(
+  edit self,
+  from: Item,
+  to: Item,
+  heads: Heads = :one,
+  is_dashed: Bool = false,
+) -> ConnectorId {
   require @has(from) and from is not :connector(_)
   require @has(to) and to is not :connector(_)
   claim @connectors.get(result) is some(added) and added.from == from and added.to == to
 
   if @nesting.are_nested(from, to) { panic("a group would be joined to something inside it") }
   id = ConnectorId(@take_id())
-  @connectors[id] = Connector { from, to, heads }
+  @connectors[id] = Connector { from, to, heads, is_dashed }
   id
 }
 

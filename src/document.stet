@@ -34,6 +34,8 @@ data SavedConnector {
   to_group: Size? = none,
   // This is left out for the usual one head.
   heads: Heads? = none,
+  // This is left out for a solid arrow.
+  dashed: Bool? = none,
   label: Text = "",
   line: List<(i32, i32)> = [],
   label_at: (i32, i32)? = none,
@@ -81,6 +83,7 @@ fn document_of(laid: Layout) -> Document {
     to: box_positions.get(connector.to),
     to_group: group_positions.get(connector.to),
     heads: if connector.heads is :one { none } else { connector.heads },
+    dashed: if connector.is_dashed { true } else { none },
     label: connector.label.text(),
     line: if laid.lines.get(id) is some(line) {
       line.points.map(point => saved_point(point))
@@ -170,7 +173,7 @@ fn diagram_of(document: Document) -> Diagram {
       fail Invalid { reason: "connector {position} joins a group to something inside it" }
     }
 
-    id = drawn.connect(from, to, saved.heads else :one)
+    id = drawn.connect(from, to, saved.heads else :one, saved.dashed else false)
     drawn.relabel(:connector(id), Label(saved.label))
   }
 

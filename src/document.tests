@@ -36,6 +36,13 @@ test "an arrow's heads are read, drawn and written back" {
   expect picture.export(laid, :plain).lines()[1] == row and encode(laid).contains(arrow)
 }
 
+test "a dashed arrow is read, drawn and written back" {
+  arrow = `"from":0,"to":1,"dashed":true`
+  laid = decode(`{"boxes":[{"x":0,"y":0},{"x":13,"y":0}],"connectors":[{` + arrow + "}]}")
+  expect picture.export(laid, :plain).lines()[1] == "|     +- - ->|     |"
+  expect encode(laid).contains(arrow)
+}
+
 test "what isn't a diagram is refused" {
   contents = each(
     "",

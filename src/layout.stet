@@ -105,7 +105,7 @@ spec fn points_at_side(rect: Rect, bend: Point, end: Point) -> Bool {
 }
 
 // The stretch that leads to `end` is horizontal exactly if that's to the left or right of `rect`.
-fn runs_straight_at(rect: Rect, bend: Point, end: Point) -> Bool {
+pub fn runs_straight_at(rect: Rect, bend: Point, end: Point) -> Bool {
   (bend.y == end.y) == (rect.top <= end.y <= rect.bottom)
 }
 

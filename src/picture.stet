@@ -1,5 +1,6 @@
 // Turns a diagram into characters. The canvas and the exported text are both made here.
 import unicode
+import ./dashes { is_blank }
 import ./diagram { ConnectorId, Item, LabeledBox, Outline }
 import ./geometry { Direction, Point, Rect, opposite }
 import ./label { Label, columns_of }
@@ -67,6 +68,7 @@ pub fn export(laid: Layout, charset: Charset) -> Text {
   for entry in Picture.new(laid, window, charset).cells
       .entry_list()
       .sorted_by(entry => (entry.key.y, entry.key.x)) {
+    if entry.value.text == " " { continue }
     at = entry.key
     if at.y > next.y {
       text.add("\n".repeat(at.y - next.y))
@@ -135,7 +137,11 @@ fn Picture.paint_line(edit self, laid: Layout, id: ConnectorId, line: Route) {
     next = from.direction_to(to) else panic("a line slants")
     @paint(from, line_stroke(heading, next), :connector(id))
     line.leg(i).intersection(@window).each_cell(at => {
-      if at != from and at != to { @paint_straight(at, next, :connector(id)) }
+      if is_blank(laid, id, at) {
+        @paint(at, :blank, :connector(id))
+      } else if at != from and at != to {
+        @paint_straight(at, next, :connector(id))
+      }
     })
 
     heading = next
