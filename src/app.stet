@@ -426,6 +426,17 @@ pub fn App.swap_ends(edit self) {
   @record(repoint(@laid(), edited, ids, is_swapped: true), none)
 }
 
+pub fn App.toggle_dashes(edit self) {
+  ids = @connector_targets()
+  if ids.is_empty() {
+    return @say("Put the cursor on an arrow, or press n, to dash it.")
+  }
+
+  var next = copy @laid()
+  for id in ids { next.toggle_dashes(id) }
+  @record(next, none)
+}
+
 // Lines stay put when they can, so this is how to ask for better ones. It covers the targets and
 // their connectors, or with no target the whole diagram.
 pub fn App.redo_lines(edit self) {

@@ -1,5 +1,8 @@
 import ./document
+import ./driver { Driver, a_to_b, editing, lettered }
 import ./picture
+import ./reading { exported_glyphs }
+import ./sketches { cells_of, points_at }
 
 // Opens a file with boxes at these top left corners. `rest` has its other sections.
 fn opened(corners: [(Int, Int)], rest: Str) -> Layout {
@@ -59,4 +62,66 @@ test "a dashed line is drawn where it crosses an outline and on each side" {
     `"groups":[{"boxes":[1]}],"connectors":[{"from":0,"to":1,"dashed":true}]`,
   )
   expect picture.export(laid, :plain).lines()[3] == row
+}
+
+const solid_row = "|  A  +----->|  B  |"
+const dashed_row = "|  A  +- - ->|  B  |"
+
+test "o makes an arrow dashed, and on one of its blanks makes it solid again" {
+  var editor = a_to_b(13)
+  editor.press("o")
+  expect editor.row(1) == dashed_row and editor.screen().contains("│  A  ├─ ─ ─►│  B  │")
+  expect editing(editor.state.laid()).row(1) == dashed_row
+  editor.press_at(8, 1, "o")
+  expect editor.row(1) == solid_row
+  editor.press("u")
+  expect editor.row(1) == dashed_row
+}
+
+test "v and w keep an arrow dashed, and its stretch leaves out its heads" {
+  var editor = a_to_b(13)
+  for (keys, row) in [
+    ("ov", "|  A  |<- - -+  B  |"),
+    ("w", "|  A  |<- -->|  B  |"),
+    ("w", "|  A  +- - --+  B  |"),
+  ] {
+    editor.press(keys)
+    expect editor.row(1) == row
+  }
+}
+
+test "each stretch of a bent line is counted by itself" {
+  var editor = lettered([(0, 0), (11, 7)])
+  editor.press("\tc\t\r\rno")
+  glyphs = exported_glyphs(editor.state.laid(), each(picture.Charset.all))
+  expect cells_of(editor.state.laid().lines.values()[0]).filter(at => not glyphs.has(at))
+    == points_at([(3, 4), (3, 6), (5, 8), (7, 8)])
+  expect editor.row(8) == "   '- - -->|  B  |"
+}
+
+test "o switches each marked arrow in one step, and a copy stays dashed" {
+  var editor = lettered([(0, 0), (13, 0), (0, 4), (13, 4)])
+  editor.press("\tc\t\r\rno")
+  editor.press_at(3, 5, "c\t\r\r")
+  editor.press_at(8, 1, " ")
+  editor.press_at(8, 5, " o")
+  expect editor.row(1) == solid_row and editor.row(5) == "|  C  +- - ->|  D  |"
+  editor.press("u")
+  expect editor.row(1) == dashed_row and editor.row(5) == "|  C  +----->|  D  |"
+  editor.press("\x1b")
+  editor.press_at(3, 1, " \t y")
+  editor.press_at(0, 10, "p")
+  expect editor.row(11) == dashed_row
+}
+
+test "o reaches an arrow that has no line, even if a box is marked" {
+  var editor = a_to_b(13)
+  editor.press("\t\t" + "H".repeat(13) + " no")
+  expect editor.screen().contains("No way through")
+  editor.press("L".repeat(13))
+  expect editor.row(1) == dashed_row
+}
+
+test "with no arrow chosen, o says so" {
+  expect Driver("bA\ro").screen().contains("Put the cursor on an arrow")
 }

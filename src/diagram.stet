@@ -129,6 +129,10 @@ pub fn Diagram.step_heads(edit self, id: ConnectorId) {
   @connectors[id].heads = next_heads(@connectors[id].heads)
 }
 
+pub fn Diagram.toggle_dashes(edit self, id: ConnectorId) {
+  @connectors[id].is_dashed = not @connectors[id].is_dashed
+}
+
 pub fn Diagram.swap_ends(edit self, id: ConnectorId) {
   claim every other, was in old @connectors {
     @connectors.get(other)

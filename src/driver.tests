@@ -37,6 +37,13 @@ pub fn lettered(corners: [(Int, Int)]) -> Driver {
   editor
 }
 
+// A is at 0,0 and B is to its right. The focus is on the arrow from A to B.
+pub fn a_to_b(x: Int) -> Driver {
+  var editor = lettered([(0, 0), (x, 0)])
+  editor.press("\tc\t\r\rn")
+  editor
+}
+
 // A row of the plain export.
 pub fn Driver.row(self, n: Size) -> Text { picture.export(@state.laid(), :plain).lines()[n] }
 

@@ -1,15 +1,8 @@
 // The keys w and v.
-import ./driver { Driver, editing, lettered }
+import ./driver { Driver, a_to_b, editing, lettered }
 import ./fork_model { forked_pairs }
 import ./reading { check_readable }
 import ./sketches { laid_by_hand, line_through }
-
-// A is at 0,0 and B is to its right. The focus is on the arrow from A to B.
-fn a_to_b(x: Int) -> Driver {
-  var editor = lettered([(0, 0), (x, 0)])
-  editor.press("\tc\t\r\rn")
-  editor
-}
 
 test "w steps through the heads and v swaps the ends, and each press is saved and undone" {
   var editor = a_to_b(13)

@@ -11,6 +11,7 @@ pub const help = """
 
   b                 add a box                 c      connect a box or group
   w                 two heads, none or one    v      swap an arrow's ends
+  o                 dashed or solid arrow
   e, Enter          edit a label or a name    d      delete
   Shift-arrows,     nudge                     < >    narrower, wider
     H J K L                                   - +    shorter, taller
@@ -104,6 +105,7 @@ fn browse(edit state: App, key: Key, mods: Mods) {
     :char('c') => state.start_connecting()
     :char('w') => state.step_heads()
     :char('v') => state.swap_ends()
+    :char('o') => state.toggle_dashes()
     :char('a') => state.start_aligning()
     :char('y') => state.copy_targets()
     :char('p') => state.paste()

@@ -230,6 +230,9 @@ pub fn Layout.lift_line(edit self, id: ConnectorId) {
   _ = @labels.swap_remove(id)
 }
 
+// Dashes take no room, so this edit needs no router, and can't move a line or a label.
+pub fn Layout.toggle_dashes(edit self, id: ConnectorId) { @drawn.toggle_dashes(id) }
+
 fn is_clear(drawn: Diagram, outlines: Map<GroupId, Outline>, id: ConnectorId, line: Route) -> Bool {
   claim result == is_unobstructed(drawn, outlines, id, line)
 
