@@ -11,6 +11,17 @@ pub fn is_blank(laid: Layout, id: ConnectorId, at: Point) -> Bool {
   any i in 1..line.points.size { is_blank_in_leg(laid, id, line, line.leg(i), at) }
 }
 
+// Whether the arrow is dashed and has a line, but that has no blank.
+pub fn looks_solid(laid: Layout, id: ConnectorId) -> Bool {
+  if not laid.drawn.connector(id).is_dashed { return false }
+  line = laid.lines.get(id) else return false
+  every i in 1..line.points.size {
+    every y in line.leg(i).top..=line.leg(i).bottom {
+      every x in line.leg(i).left..=line.leg(i).right { not is_blank(laid, id, Point { x, y }) }
+    }
+  }
+}
+
 // A leg's stretch is its cells that aren't bends or heads. Every second one is blank, but not the
 // last. Nor is one at a crossing or next to it, or the line would seem to end there.
 fn is_blank_in_leg(laid: Layout, id: ConnectorId, line: Route, leg: Rect, at: Point) -> Bool {

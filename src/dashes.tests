@@ -1,8 +1,9 @@
 import ./document
 import ./driver { Driver, a_to_b, editing, lettered }
 import ./picture
+import ./problems { problems_in }
 import ./reading { exported_glyphs }
-import ./sketches { cells_of, points_at }
+import ./sketches { cells_of, points_at, saved_fork }
 
 // Opens a file with boxes at these top left corners. `rest` has its other sections.
 fn opened(corners: [(Int, Int)], rest: Str) -> Layout {
@@ -117,11 +118,33 @@ test "o switches each marked arrow in one step, and a copy stays dashed" {
 test "o reaches an arrow that has no line, even if a box is marked" {
   var editor = a_to_b(13)
   editor.press("\t\t" + "H".repeat(13) + " no")
-  expect editor.screen().contains("No way through")
+  expect problems_in(editor.state.laid()) is [:no_way_through(_), :overlap(..)]
   editor.press("L".repeat(13))
   expect editor.row(1) == dashed_row
 }
 
 test "with no arrow chosen, o says so" {
   expect Driver("bA\ro").screen().contains("Put the cursor on an arrow")
+}
+
+test "a dashed line that's too short for a blank has a warning, until it's longer" {
+  var editor = a_to_b(10)
+  editor.press("o")
+  expect editor.row(1) == "|  A  +-->|  B  |"
+  expect editor.screen().contains(`! This is dashed but looks solid: the arrow from "A" to "B".`)
+  editor.press_at(12, 1, "L")
+  expect editor.row(1) == "|  A  +- ->|  B  |" and not editor.has_warning()
+}
+
+test "a dashed line looks solid too if it has one cell, or if a crossing takes all of its blanks" {
+  (x, groups) = each((8, ""), (12, `"groups":[{"boxes":[1]}],`))
+  laid = opened([(0, 0), (x, 0)], groups + `"connectors":[{"from":0,"to":1,"dashed":true}]`)
+  expect problems_in(laid) is [:looks_solid(_)]
+}
+
+test "looking solid is reported after an overlap, and before a fork" {
+  var editor = editing(document.decode(saved_fork))
+  for (x, y) in [(0, 20), (10, 20), (12, 22)] { editor.press_at(x, y, "b\r") }
+  editor.press_at(3, 21, "c\t\r\rno")
+  expect problems_in(editor.state.laid()) is [:overlap(..), :looks_solid(_), :fork(..)]
 }

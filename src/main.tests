@@ -229,6 +229,14 @@ test "--print shows a saved fork as it was, and warns of it once" {
   )
 }
 
+test "--print warns of a dashed arrow that looks solid" {
+  boxes = `"boxes":[{"x":0,"y":0,"label":"A"},{"x":10,"y":0,"label":"B"}]`
+  Fs.files["plan.json"] = concat(["\{", boxes, `,"connectors":[{"from":0,"to":1,"dashed":true}]}`])
+  Env.arguments = ["plan.json", "--print", "--plain"]
+  expect main() == 0 and Stdout.out.utf8_lossy().lines()[1] == "|  A  +-->|  B  |"
+  expect Log.lines.size == 1 and Log.lines[0].contains("looks solid")
+}
+
 test "--print of a missing file fails" {
   Env.arguments = ["plan.json", "--print"]
   expect main() == 1

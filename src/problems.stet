@@ -1,6 +1,7 @@
 // What the canvas fails to show or could be misread as showing, which the user has to be told
 // about.
 import unicode
+import ./dashes { looks_solid }
 import ./diagram { ConnectorId, Diagram, Item }
 import ./forks { Fork, forks_in, is_fork }
 import ./layout { Layout }
@@ -9,6 +10,7 @@ pub type Problem =
   | no_way_through(ConnectorId)
   | no_room_for_label(ConnectorId)
   | overlap(Item, Item)
+  | looks_solid(ConnectorId)
   | fork(ConnectorId, ConnectorId)
 
 pub fn problems_in(laid: Layout) -> List<Problem> {
@@ -35,8 +37,13 @@ pub fn problems_in(laid: Layout) -> List<Problem> {
 
   blocked = laid.blocked_connectors().map(id => Problem.no_way_through(id))
   unlabeled = laid.drawn.connectors.keys().filter(id => laid.lacks_label(id))
+  unbroken = laid.drawn.connectors.keys().filter(id => looks_solid(laid, id))
   forked = Set.of(forks_in(laid).map(fork => fork.pair())).map(((a, b)) => Problem.fork(a, b))
-  blocked + unlabeled.map(id => Problem.no_room_for_label(id)) + overlaps(laid) + forked
+  blocked
+    + unlabeled.map(id => Problem.no_room_for_label(id))
+    + overlaps(laid)
+    + unbroken.map(id => Problem.looks_solid(id))
+    + forked
 }
 
 // A box that's within the outline of someone else's group counts too, since it looks like a member.
@@ -59,6 +66,7 @@ pub fn Problem.message(self, drawn: Diagram) -> Text {
     :no_way_through(id) => "No way through for {describe(drawn, :connector(id))}."
     :no_room_for_label(id) => "No room for the label of {describe(drawn, :connector(id))}."
     :overlap(a, b) => "There's an overlap between {describe(drawn, a)} and {describe(drawn, b)}."
+    :looks_solid(id) => "This is dashed but looks solid: {describe(drawn, :connector(id))}."
     :fork(a, b) =>
       "These look joined: {describe(drawn, :connector(a))} and {describe(drawn, :connector(b))}."
   }
@@ -68,7 +76,7 @@ pub fn Problem.message(self, drawn: Diagram) -> Text {
 pub fn Problem.items(self, drawn: Diagram) -> List<Item> {
   match self {
     :no_way_through(id) => [drawn.connector(id).from, drawn.connector(id).to]
-    :no_room_for_label(id) => [:connector(id)]
+    :no_room_for_label(id) | :looks_solid(id) => [:connector(id)]
     :overlap(a, b) => [a, b]
     :fork(a, b) => [:connector(a), :connector(b)]
   }
