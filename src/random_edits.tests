@@ -104,7 +104,7 @@ fn Session.edit_at_random(edit self) {
   match if @editor.state.drawn().boxes.size < 4 {
     0
   } else {
-    @rng.below(if @is_mixed { 40 } else { 29 })
+    @rng.below(if @is_mixed { 44 } else { 29 })
   } {
     0 | 1 => {
       @wander()
@@ -136,6 +136,7 @@ fn Session.edit_at_random(edit self) {
       @focus_on_group()
       @press("c{@one_of([pick, pick, ""])}\r")
     }
+    40..=43 => @press(pick + @one_of(["n", "nn", "n n "]) + "o")
     else => {
       @press(mark_two + @one_of(["y", ""]))
       @wander()
@@ -187,6 +188,6 @@ test "the sessions change the layout by every key that can" {
     pressed.extend(random_changes(u32(seed)).map(change => (change.key, change.mode is :aligning)))
   }
 
-  expect "b\rHJKL<>+-dgGiprwv".char_list().filter(key => not pressed.has((key, false))) == []
+  expect "b\rHJKL<>+-dgGiprwvo".char_list().filter(key => not pressed.has((key, false))) == []
   expect "lcrtmb".char_list().filter(key => not pressed.has((key, true))) == []
 }

@@ -109,8 +109,29 @@ fn Page.new(laid: Layout, charset: Charset) -> Page {
     }
   }
 
+  page.bridge_blanks(glyphs)
   page.rule_out_loose_ends()
   page
+}
+
+// A dashed line goes on over one blank, but only between two plain strokes that both point at it.
+// After a bend, a head or a crossing, a blank is a loose end.
+fn Page.bridge_blanks(edit self, glyphs: Glyphs) {
+  for at, glyph in glyphs {
+    sides: Sides = match glyph {
+      "─" | "-" => [:left, :right]
+      "│" | "|" => [:up, :down]
+      else => continue
+    }
+
+    blank = at.step(sides[1])
+    beyond = blank.step(sides[1])
+    if glyphs.has(blank) or glyphs.get(beyond) != glyph { continue }
+    if @readings.has(at) and @readings.has(beyond) {
+      @readings.get_or_insert(blank, []).push(sides)
+      for stroke in [at, beyond] { @readings[stroke] = [sides] }
+    }
+  }
 }
 
 fn is_corner(rect: Rect, at: Point) -> Bool {
