@@ -80,8 +80,28 @@ type_into_editor("mixed.json", b"KKHHsq")
 text = printed("mixed.json")
 assert sum(text.count(arrowhead) for arrowhead in "▲▼◄►") == COLUMNS * ROWS
 
+# The same again with every arrow dashed, which only takes strokes out of the text.
+with open("mixed.json") as file:
+    dashed = json.load(file)
+for connector in dashed["connectors"]:
+    connector["dashed"] = True
+with open("dashed.json", "w") as file:
+    json.dump(dashed, file)
+type_into_editor("dashed.json", b"nosq")
+with open("dashed.json") as file:
+    assert file.read().count('"dashed":true') == COLUMNS * ROWS - 1
+run = subprocess.run([PROGRAM, "dashed.json", "--print"], capture_output=True, check=True, timeout=60)
+assert all(b"looks solid" in line for line in run.stderr.splitlines()), run.stderr
+changes = set()
+for solid_row, row in zip(text.splitlines(), run.stdout.decode().splitlines(), strict=True):
+    changes |= {(a, b) for a, b in zip(solid_row, row.ljust(len(solid_row)), strict=True) if a != b}
+assert changes == {("─", " "), ("│", " ")}, changes
+
 # Empty space costs nothing, so boxes can be at opposite ends of the canvas.
 with open("far.json", "w") as file:
     boxes = [{"x": 0, "y": -1_000_000}, {"x": 0, "y": 999_998}]
     json.dump({"boxes": boxes, "connectors": [{"from": 0, "to": 1, "label": "far"}]}, file)
 assert printed("far.json").count("\n") == 2_000_001
+with open("far.json", "w") as file:
+    json.dump({"boxes": boxes, "connectors": [{"from": 0, "to": 1, "dashed": True}]}, file)
+assert printed("far.json").count("\n\n") == 999_996
