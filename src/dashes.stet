@@ -6,20 +6,78 @@ import ./route { Route }
 
 // This goes by the layout and not by what's been painted, so it's the same through any window.
 pub fn is_blank(laid: Layout, id: ConnectorId, at: Point) -> Bool {
+  // A solid arrow has no blank.
+  claim if result {
+    laid.drawn.connectors.get(id) is some(connector) and connector.is_dashed
+  }
+
+  // Each blank is on a leg of the line, so `looks_solid` need look nowhere else.
+  claim if result {
+    laid.lines.get(id) is some(line) and any i in 1..line.points.size { line.leg(i).has(at) }
+  }
+
+  // A blank takes nothing away that shows where a line goes.
+  claim if result {
+    laid.lines.get(id) is some(line)
+      and (runs_alone(laid, id, line, at, 1, 0) or runs_alone(laid, id, line, at, 0, 1))
+  }
+
   if not laid.drawn.connector(id).is_dashed { return false }
   line = laid.lines.get(id) else return false
   any i in 1..line.points.size { is_blank_in_leg(laid, id, line, line.leg(i), at) }
 }
 
-// Whether the arrow is dashed and has a line, but that has no blank.
-pub fn looks_solid(laid: Layout, id: ConnectorId) -> Bool {
-  if not laid.drawn.connector(id).is_dashed { return false }
-  line = laid.lines.get(id) else return false
-  every i in 1..line.points.size {
-    every y in line.leg(i).top..=line.leg(i).bottom {
-      every x in line.leg(i).left..=line.leg(i).right { not is_blank(laid, id, Point { x, y }) }
+// The line runs through this cell and the one on each side, and no other line or outline does.
+spec fn runs_alone(
+  laid: Layout,
+  id: ConnectorId,
+  line: Route,
+  at: Point,
+  dx: Int,
+  dy: Int,
+) -> Bool {
+  every cell: Point {
+    if at.x - dx <= cell.x <= at.x + dx and at.y - dy <= cell.y <= at.y + dy {
+      line.covers(cell) and is_unshared(laid, id, cell)
     }
   }
+}
+
+spec fn is_unshared(laid: Layout, id: ConnectorId, cell: Point) -> Bool {
+  (every other_id, other in laid.lines { other_id == id or not other.covers(cell) })
+    and (every _, outline in laid.outlines { not outline.rect.has_on_border(cell) })
+}
+
+// Whether the arrow is dashed and has a line, but that has no blank.
+pub fn looks_solid(laid: Layout, id: ConnectorId) -> Bool {
+  claim result
+    == (laid.drawn.connector(id).is_dashed
+      and laid.lines.has(id)
+      and every at: Point { not is_blank(laid, id, at) })
+
+  if not laid.drawn.connector(id).is_dashed { return false }
+  line = laid.lines.get(id) else return false
+  every i in 1..line.points.size { not has_blank_in(laid, id, line.leg(i)) }
+}
+
+fn has_blank_in(laid: Layout, id: ConnectorId, leg: Rect) -> Bool {
+  claim result == any at: Point { leg.has(at) and is_blank(laid, id, at) }
+
+  for y in leg.top..leg.bottom + 1 {
+    invariant every at: Point {
+      if leg.has(at) and at.y < y { not is_blank(laid, id, at) }
+    }
+
+    for x in leg.left..leg.right + 1 {
+      invariant every at: Point {
+        if leg.has(at) and at.y == y and at.x < x { not is_blank(laid, id, at) }
+      }
+
+      if is_blank(laid, id, Point { x, y }) { return true }
+    }
+  }
+
+  false
 }
 
 // A leg's stretch is its cells that aren't bends or heads. Every second one is blank, but not the

@@ -231,7 +231,11 @@ pub fn Layout.lift_line(edit self, id: ConnectorId) {
 }
 
 // Dashes take no room, so this edit needs no router, and can't move a line or a label.
-pub fn Layout.toggle_dashes(edit self, id: ConnectorId) { @drawn.toggle_dashes(id) }
+pub fn Layout.toggle_dashes(edit self, id: ConnectorId) {
+  claim identical(@lines, old @lines) and identical(@labels, old @labels)
+
+  @drawn.toggle_dashes(id)
+}
 
 fn is_clear(drawn: Diagram, outlines: Map<GroupId, Outline>, id: ConnectorId, line: Route) -> Bool {
   claim result == is_unobstructed(drawn, outlines, id, line)

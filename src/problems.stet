@@ -24,6 +24,11 @@ pub fn problems_in(laid: Layout) -> List<Problem> {
     }
   }
 
+  // An arrow is said to look solid exactly when it's dashed, and has a line with no blank.
+  claim every id, _ in laid.drawn.connectors {
+    result.has(:looks_solid(id)) == looks_solid(laid, id)
+  }
+
   // Two arrows are said to look joined exactly when they make a fork.
   claim every fork: Fork {
     if is_fork(laid, fork) { result.has(:fork(fork.pair().0, fork.pair().1)) }
@@ -49,6 +54,8 @@ pub fn problems_in(laid: Layout) -> List<Problem> {
 // A box that's within the outline of someone else's group counts too, since it looks like a member.
 // This names at most one overlap for each item, so that a pile of boxes doesn't make a huge list.
 fn overlaps(laid: Layout) -> List<Problem> {
+  claim every problem in result { problem is :overlap(..) }
+
   shapes = laid.shapes()
   var found = List<Problem>()
   for i, (item, rect) in shapes {
