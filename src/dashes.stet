@@ -69,10 +69,6 @@ fn has_blank_in(laid: Layout, id: ConnectorId, leg: Rect) -> Bool {
     }
 
     for x in leg.left..leg.right + 1 {
-      invariant every at: Point {
-        if leg.has(at) and at.y == y and at.x < x { not is_blank(laid, id, at) }
-      }
-
       if is_blank(laid, id, Point { x, y }) { return true }
     }
   }
