@@ -75,3 +75,68 @@ Each of these was tried. All but the first are gaps that README.md or NOTES.md n
   while a label was half typed.
 
 Denied permissions weren't tried, since the review ran as root.
+
+## 2027-01-07, a second review, of 038b796
+This looked where the review above didn't, and found one more bug. The code hasn't changed since that
+review, so its four bugs weren't tried again.
+
+### Bug
+**5. An arrow's label can read as another arrow's, with no warning.**
+- Input: print or open this file. Adding the two arrows with `c`, in this order, does the same.
+
+      {"boxes":[{"x":11,"y":6,"label":"A"},{"x":24,"y":5,"label":"B"},{"x":12,"y":0,"label":"C"}],
+       "connectors":[{"from":1,"to":0,"label":"reads on demand"},{"from":0,"to":2}]}
+
+- Right: the words read as the label of the arrow from B to A, or else there's a warning. SPEC.md has an
+  arrow "carry its own label", and NOTES.md puts that beside its line. There's a clear place for it
+  under that line, with `"label_at":[18,8]`.
+- Seen: the words start right beside the line from A to C, and only the corner of their margin touches
+  their own line. The text is exactly what's printed if the arrow from A to C has the label there
+  instead. `r` changes nothing, whether it's aimed at the arrow or at the whole diagram.
+
+                 ┌─────┐
+      ╭─────────►│  C  │
+      │          └─────┘
+      │
+      │
+      │ reads on demand      ┌─────┐
+      │         ┌─────┐ ╭────┤  B  │
+      ╰─────────┤  A  │◄╯    └─────┘
+                └─────┘
+
+- Two boxes are enough. With A at 0,0, B at 13,1 and two arrows from B to A, the first one's label
+  "retry" is beside the second one's line. In 67 of 30,000 random diagrams, with 2 to 4 boxes and 2 to 4
+  arrows, a label lay along another arrow's line and barely touched its own.
+
+### For the owner to decide
+Each of these was seen.
+- A label can be just as close to another line as to its own, and two labels can be stacked so that they
+  read as one. Neither has a warning. With A at 12,5, B at 2,1 and three arrows from A to B labeled
+  "retry", "error" and "yes", "retry" is directly over "yes". Labels were stacked in 351 of the 30,000.
+- If the working folder has been removed, closing the terminal loses the unsaved work, even though the
+  diagram is in another folder where `s` still works. The rescue tries no other folder.
+- A rescued file can be read by everyone (mode 644), even if the diagram is private (600).
+- `new/plan.json` opens with no complaint when there's no folder `new`, and then every save fails. There's
+  no way to save under another name, so the user has to make the folder from outside the editor.
+- `r` on an arrow can take away that arrow's own line, and give its way to an earlier arrow that had none.
+  NOTES.md allows it, since it only counts them. There's a warning, and `u` is the way back.
+- Four heads in a square are kept if the two arrows share a box, though NOTES.md says that the second goes
+  another way. `◄▲` over `◄▼` can be paired only by knowing that a loop's ends never adjoin. It took a
+  hand-written file: A at 0,0 and 4 high, B at 7,-2 and C at 7,3, with lines at 7,1 to 8,1 and 7,2 to 8,2.
+
+### Tried, with nothing else found
+- A real shell in tmux: closing the window, and Ctrl-Z followed by `fg`, `bg`, `kill`, `exit` or closing
+  it. The work was kept each time. Resizing down to one cell, other values of TERM, and the C locale.
+- Two editors on one file. Saving through a link, outside the working folder, past a limit on file size,
+  and after the folder was renamed. Exporting to a pipe and through a linked folder. A file with a byte
+  order mark, and one with the largest and smallest 32-bit numbers.
+- Tab, undo and paging keys in the label's field, a paste outside it, and Persian and half-width Japanese.
+- 3,000 sessions of up to 30 edits, mostly on crowded diagrams, looking for lines that `w`, `v`, `r` or
+  `G` takes away. They also looked for a panic that the screen's library catches, which wouldn't end the
+  program. `w` can leave a crowded loop with no way through, with its warning.
+- Speed with 1,000 boxes, for copying, pasting, deleting, grouping, lining up and resizing many at once.
+  The slowest key was `G` on 480 boxes, at 3 seconds. Also 16 boxes that are all joined, 100 arrows from
+  one box, 25 loops and 100 nested groups. The worst was 400 boxes with 600 random arrows, 158 of them
+  with no way through, where a nudge took 2 to 9 seconds.
+
+Denied permissions weren't tried here either, since this review also ran as root.
