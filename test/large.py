@@ -1,60 +1,15 @@
 #!/usr/bin/env python3
 """Routes, prints, edits and saves a diagram of 1,000 boxes with the built program."""
-import fcntl
 import json
-import os
-import pty
-import random
-import select
-import struct
 import subprocess
-import termios
 
-PROGRAM = os.environ["PROGRAM"]
-COLUMNS, ROWS = 40, 25
-
-
-def large_diagram():
-    rng = random.Random(1)
-    boxes, connectors = [], []
-    for row in range(ROWS):
-        for column in range(COLUMNS):
-            here = len(boxes)
-            x, y = column * 24 + rng.randrange(5), row * 9 + rng.randrange(3)
-            boxes.append({"x": x, "y": y, "label": f"box {here}"})
-            reach = 12 if here % 20 == 0 else 3
-            to_row = (row + rng.randint(1, reach)) % ROWS
-            to_column = min(max(column + rng.randint(-reach, reach), 0), COLUMNS - 1)
-            label = "calls" if here % 3 == 0 else ""
-            connectors.append({"from": here, "to": to_row * COLUMNS + to_column, "label": label})
-    groups = [{"name": f"group {n}", "boxes": [n, n + 1]} for n in range(0, len(boxes), 10)]
-    return {"boxes": boxes, "groups": groups, "connectors": connectors}
-
-
-def printed(name):
-    run = subprocess.run([PROGRAM, name, "--print"], capture_output=True, check=True, timeout=60)
-    assert run.stderr == b"", run.stderr
-    return run.stdout.decode()
+from helpers import COLUMNS, PROGRAM, ROWS, Editor, large_diagram, printed
 
 
 def type_into_editor(name, keys):
-    ours, theirs = pty.openpty()
-    fcntl.ioctl(theirs, termios.TIOCSWINSZ, struct.pack("HHHH", 50, 200, 0, 0))
-    editor = subprocess.Popen([PROGRAM, name], stdin=theirs, stdout=theirs, start_new_session=True)
-    try:
-        output = b""
-        while b"help" not in output:
-            assert select.select([ours], [], [], 60)[0], "the editor didn't start"
-            output += os.read(ours, 1 << 16)
-        os.write(ours, keys)
-        for _ in range(600):
-            while select.select([ours], [], [], 0.1)[0]:
-                os.read(ours, 1 << 16)
-            if editor.poll() is not None:
-                break
-        assert editor.poll() == 0, "the editor didn't quit cleanly"
-    finally:
-        editor.kill()
+    with Editor(name) as editor:
+        editor.press(keys)
+        assert editor.exit_code() == 0, "the editor didn't quit cleanly"
 
 
 with open("large.json", "w") as file:
