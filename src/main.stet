@@ -48,6 +48,9 @@ fn run_on_screen(edit editor: Editor) -> ui.Ending {
 }
 
 fn edit_on_screen(edit editor: Editor) -> u8 {
+  // A rescue may be slow, and `exit_with_signal` sets a time by which the program has to end.
+  claim before rescue_changes(_) { Signals.exit_with_signal never called }
+
   ending = run_on_screen(edit editor) catch e {
     rescue_changes(edit editor.state)
     return io.report(1, "boxes: can't use the terminal: {e}")

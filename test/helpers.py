@@ -48,7 +48,12 @@ class Editor:
         self.terminal, theirs = pty.openpty()
         fcntl.ioctl(theirs, termios.TIOCSWINSZ, struct.pack("HHHH", 50, 200, 0, 0))
         self.process = subprocess.Popen(
-            [PROGRAM, name], stdin=theirs, stdout=theirs, stderr=subprocess.DEVNULL, start_new_session=True
+            [PROGRAM, name],
+            stdin=theirs,
+            stdout=theirs,
+            stderr=subprocess.DEVNULL,
+            start_new_session=True,
+            preexec_fn=lambda: fcntl.ioctl(0, termios.TIOCSCTTY, 0),
         )
         self.output = b""
 
@@ -60,9 +65,14 @@ class Editor:
         self.process.kill()
         self.process.wait()
 
-    def read(self):
-        while select.select([self.terminal], [], [], 0.02)[0]:
+    def read(self, patience=0.02):
+        if select.select([self.terminal], [], [], patience)[0]:
             self.output += os.read(self.terminal, 1 << 16)
+
+    def wait(self, seconds):
+        deadline = time.monotonic() + seconds
+        while time.monotonic() < deadline:
+            self.read()
 
     def read_until(self, is_done, seconds, complaint):
         deadline = time.monotonic() + seconds
