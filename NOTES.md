@@ -24,6 +24,7 @@
     that crosses it.
 13. A solid arrow's line never has a blank. A dashed arrow's line always has one, or else there's a
     warning.
+14. A signal never loses an edit that the screen has shown, if the rescued file can be written.
 
 ## Other rules
 - A line has a reason to change if one of its boxes moved or was resized, something landed on it, its
@@ -100,6 +101,8 @@
   that's drawn or inside a box.
 - `--print` writes its warnings to standard error, and still exits with 0.
 - If a signal ends the editor, unsaved changes go to a new boxes-rescued-N.json in the working folder.
+  The key in hand and those that are waiting are dropped. If the terminal has stopped taking output,
+  the rescue waits until it takes some or is closed.
 - Ctrl-C or a signal enters a label that's being typed, so it's asked about or rescued with the rest.
 - The canvas ends a million cells from the origin in each direction. An edit or a file that goes past
   that is refused.

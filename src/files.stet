@@ -1,4 +1,5 @@
 // All of the editor's reading and writing of files.
+import cores
 import io
 import ./app { App, Request }
 import ./diagram { Diagram }
@@ -125,7 +126,8 @@ fn Files.export(edit self, edit state: App, name: Str, charset: Charset, may_ove
     return state.confirm(:overwriting(:export(name, charset)))
   }
 
-  contents = picture.export(state.laid(), charset).into_bytes()
+  // A large export is slow, so a signal has to be able to stop it.
+  contents = cores.compute(() => picture.export(state.laid(), charset).into_bytes()) else return
   io.save(path, contents)
   @exported[name] = Frozen.of(contents)
   state.say("Exported to {name}.")

@@ -2,10 +2,13 @@
 //
 // Edits a diagram of boxes and arrows on the terminal.
 import cli
+import cores
 import io
 import screen_io { ScreenIo }
+import sockets
 import system
 import terminal
+import unix
 import extra/term_ui as ui
 import ./app { App }
 import ./document
@@ -27,38 +30,49 @@ Options is cli.Cli { file as "FILE" }
 // Only saving and exporting can replace a file, and their claims say when they may.
 claim never uses files except [files.read, Files.save, Files.export, io.save_new]
 
-// How long the program has to finish after a signal such as SIGTERM.
-const time_to_stop = 5s
-
 type Editor { state: App, disk: Files }
 
-// Takes over the terminal, runs the view until it ends, and then puts the terminal back.
-fn run_on_screen(edit editor: Editor) -> ui.Ending {
-  (ending, received) = terminal.full_screen(time_to_stop, screen => with ScreenIo = screen.io() {
-    options = ui.Options { uses_mouse: false }
-    ui.run(edit editor, options, (edit draft, edit provider) => with ui.View = edit provider {
-      view.show(edit draft.state)
-      if draft.disk.serve(edit draft.state) { ui.quit() }
-    })
+// Runs the view once, on another thread, so that a signal is noticed however long that takes.
+// Returns false and changes nothing if one has come.
+fn show_unless_stopped(edit state: App, edit provider: ui.ViewProvider) -> Bool {
+  shown = cores.compute(() => {
+    var next = copy state, widgets = copy provider
+    with ui.View = edit widgets { view.show(edit next) }
+    (next, widgets)
   })
 
-  // If a signal stopped the program, it exits by that signal once main has returned.
-  if received is some(signal) { Signals.exit_with_signal(signal) }
-  ending
+  (state, provider) = shown else return false
+  true
+}
+
+// Takes over the terminal, runs the view until it ends, and then puts the terminal back. A signal
+// stops the view at once. There's no time limit on the rest, since the work isn't rescued yet.
+fn run_on_screen(edit editor: Editor) -> (ui.Ending, unix.SignalKind?) {
+  terminal.full_screen(forever, screen => with ScreenIo = screen.io() {
+    options = ui.Options { uses_mouse: false }
+    ui.run(edit editor, options, (edit draft, edit provider) => {
+      if show_unless_stopped(edit draft.state, edit provider)
+          and draft.disk.serve(edit draft.state) {
+        with ui.View = edit provider { ui.quit() }
+      }
+    })
+  })
 }
 
 fn edit_on_screen(edit editor: Editor) -> u8 {
   // A rescue may be slow, and `exit_with_signal` sets a time by which the program has to end.
   claim before rescue_changes(_) { Signals.exit_with_signal never called }
 
-  ending = run_on_screen(edit editor) catch e {
+  (ending, received) = run_on_screen(edit editor) catch e {
     rescue_changes(edit editor.state)
     return io.report(1, "boxes: can't use the terminal: {e}")
   }
 
-  if ending is :quit { return 0 }
-  rescue_changes(edit editor.state)
-  130  // as a shell reports Ctrl-C
+  if ending is not :quit { rescue_changes(edit editor.state) }
+
+  // If a signal stopped the program, it exits by that signal once main has returned.
+  if received is some(signal) { Signals.exit_with_signal(signal) }
+  if ending is :quit { 0 } else { 130 }  // as a shell reports Ctrl-C
 }
 
 fn rescue_changes(edit state: App) {
@@ -100,5 +114,7 @@ fn main() -> u8 {
   name = path.name()?.bytes.utf8_lossy() else path.display()
   var editor = Editor { state: App.new(opened, name), disk }
   if options.plain { editor.state.toggle_charset() }
-  edit_on_screen(edit editor)
+
+  // The screen takes these signals while it's open. After that, another mustn't cut a rescue short.
+  sockets.ignore_signals([:term, :int, :hup, :quit], () => edit_on_screen(edit editor))
 }
