@@ -147,6 +147,21 @@ test "a file that isn't a diagram is left alone" {
   expect run_with(["sq"]) == 1 and Fs.files["plan.json"] == "shopping list"
 }
 
+test "the message for a bad file names the field, with no escapes" {
+  (contents, field, reason) = each(
+    (
+      `{"boxes":[{"x":0,"y":0}],"connectors":[{"from":0,"to":0,"dashed":1}]}`,
+      "connectors[0].dashed",
+      "must be true or false",
+    ),
+    (`{"boxes":[{"x":0}]}`, "boxes[0].y", "is needed"),
+  )
+  Fs.files["plan.json"] = copy contents.bytes
+  Env.arguments = ["plan.json", "--print"]
+  expect main() == 1
+  expect Log.lines == ["boxes: plan.json isn't a diagram: \"{field}\": {reason}"]
+}
+
 test "it says so if there's no terminal" {
   Terminal.attached = false
   expect main() == 1 and Log.lines.any(line => line.contains("can't use the terminal"))
