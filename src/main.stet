@@ -102,7 +102,8 @@ fn main() -> u8 {
   (disk, opened) = files.open(path) catch e {
     return match e {
       io.Error(problem) => io.report(1, "boxes: {problem}")
-      document.Invalid(problem) => io.report(1, "boxes: {path} isn't a diagram: {problem.reason}")
+      document.Invalid(problem) =>
+        io.report(1, "boxes: {path} isn't a diagram: {system.unquoted_line(problem.reason)}")
     }
   }
 
