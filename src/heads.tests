@@ -2,7 +2,7 @@
 import ./driver { Driver, a_to_b, editing, lettered }
 import ./fork_model { forked_pairs }
 import ./reading { check_readable }
-import ./sketches { laid_by_hand, line_through }
+import ./sketches { laid_by_hand, line_through, nth_connector }
 
 test "w steps through the heads and v swaps the ends, and each press is saved and undone" {
   var editor = a_to_b(13)
@@ -83,6 +83,25 @@ test "four heads aren't drawn in a square, where they could be paired either way
   expect editor.state.laid().lines.values().has(line_through([(1, 1), (0, 1)]))
   expect editor.state.laid().lines.size == 2 and not editor.has_warning()
   check_readable(editor.state.laid())
+}
+
+test "nor does a nudge carry them into one, so the file opens as the screen was" {
+  (marked, key, still) = each(([(15, 12), (8, 14)], "K", 0), ([(6, 10), (13, 8)], "J", 1))
+  var editor = editing(
+    laid_by_hand(
+      [(3, 9), (10, 7), (12, 11), (5, 13)],
+      [(0, 1), (3, 2)],
+      [[(10, 10), (11, 10)], [(10, 12), (11, 12)]],
+    )
+  )
+  for y in [10, 12] { editor.press_at(10, y, "w") }
+  before = copy editor.state.laid()
+  for (x, y) in marked { editor.press_at(x, y, " ") }
+  editor.press(key)
+  (after, id) = (editor.state.laid(), nth_connector(before.drawn, still))
+  expect after.lines[id] == before.lines[id] and after.lines.size == 2 and not editor.has_warning()
+  expect editing(after).state.laid() == after
+  check_readable(after)
 }
 
 test "two short arrows with two heads can be told apart, with a line between them" {
