@@ -79,6 +79,33 @@ pub type Layout {
       and is_proper_if_loop(@drawn, @outlines, connector, line)
   }
 
+  // No four heads are in a square, where the text wouldn't show which are pairs.
+  claim every id, line in @lines { mixes_no_heads(@drawn, @lines, id, line) }
+
+pub spec fn mixes_no_heads(
+  drawn: Diagram,
+  lines: Map<ConnectorId, Route>,
+  id: ConnectorId,
+  line: Route,
+) -> Bool {
+  every other_id, other in lines {
+    not (line.makes_square_with(other)
+      and drawn.connectors.get(id) is some(a)
+      and drawn.connectors.get(other_id) is some(b)
+      and have_four_heads_apart(a, b))
+  }
+}
+
+// Both have two heads, and they share no box or group.
+spec fn have_four_heads_apart(a: Connector, b: Connector) -> Bool {
+  a.heads == :two
+    and b.heads == :two
+    and a.from != b.from
+    and a.from != b.to
+    and a.to != b.from
+    and a.to != b.to
+}
+
 spec fn is_proper_if_loop(
   drawn: Diagram,
   outlines: Map<GroupId, Outline>,

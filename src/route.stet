@@ -53,6 +53,18 @@ pub spec fn Route.never_follows(self, rect: Rect) -> Bool {
     and (every cell: Point { not (@covers(cell) and rect.has_corner_at(cell)) })
 }
 
+// Each line is two cells side by side, and one is directly above the other.
+pub spec fn Route.makes_square_with(self, other: Route) -> Bool {
+  @points is [a, b]
+    and other.points is [c, d]
+    and a.y == b.y
+    and c.y == d.y
+    and distance(a, b) == 1
+    and min(a.x, b.x) == min(c.x, d.x)
+    and max(a.x, b.x) == max(c.x, d.x)
+    and (a.y == c.y + 1 or c.y == a.y + 1)
+}
+
 // Returns none unless the path turns a right angle at each bend, and never meets itself.
 pub fn Route.through(take points: List<Point>) -> Route? {
   first = try points.first()
