@@ -77,7 +77,8 @@
 - A line with two heads has at least two cells.
 - Two arrows with two heads each could fill a square of two cells by two, where the text wouldn't show
   which heads are pairs. Side by side they're a fork, with its warning. One above the other they aren't
-  a fork, and the second has to go another way. README.md gives the limit that remains on rule 12.
+  a fork, and unless they share a box or a group, the second to come there has to go another way,
+  whatever the edit. README.md gives the limit that remains on rule 12.
 - A loop's ends are different cells that aren't side by side or one above the other, and it never turns
   at an arrowhead. It grows only if its label has no room beside it, by up to ten cells more than the
   label's size.

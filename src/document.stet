@@ -1,7 +1,6 @@
 // The saved form of a diagram. It includes the lines, so that a diagram opens just as it was left.
 import json { Json }
 import ./diagram { BoxId, Diagram, GroupId, Heads, Item, snug_size }
-import ./forks { would_mix_heads }
 import ./geometry { Point }
 import ./label { Label }
 import ./layout { Layout }
@@ -118,8 +117,7 @@ pub fn decode(contents: [u8]) -> Layout {
   var stored = Layout(drawn)
   for position, id in drawn.connectors.keys() {
     saved = document.connectors[position]
-    if Route.through(saved.line.map(((x, y)) => Point { x, y })) is some(line)
-        and not would_mix_heads(stored, id, line) {
+    if Route.through(saved.line.map(((x, y)) => Point { x, y })) is some(line) {
       _ = stored.lay_line(id, line)
     }
 

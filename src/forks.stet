@@ -90,20 +90,6 @@ pub fn would_fork(laid: Layout, id: ConnectorId, line: Route, others: [Hook]) ->
   }))
 }
 
-// Whether the line would be just two heads, directly above or below another such. If the four point
-// at different things, nothing shows which are pairs, though that's no fork.
-pub fn would_mix_heads(laid: Layout, id: ConnectorId, line: Route) -> Bool {
-  own = laid.drawn.connector(id)
-  if own.heads is not :two or (line.bounds.width(), line.bounds.height()) != (2, 1) { return false }
-  laid.lines.any((other_id, other_line) => {
-    other = laid.drawn.connector(other_id)
-    [-1, 1].any(dy => other_line.bounds == line.bounds.shifted(0, dy))
-      and other.heads is :two
-      and not other.is_joined_to(own.from)
-      and not other.is_joined_to(own.to)
-  })
-}
-
 fn hooks_of(id: ConnectorId, line: Route, heads: Heads, from: Rect, to: Rect) -> List<Hook> {
   proved require from.has_cells() and to.has_cells()
   claim every hook: Hook {

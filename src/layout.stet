@@ -238,7 +238,8 @@ pub fn Layout.lay_line(edit self, id: ConnectorId, line: Route) -> Bool {
   claim result
     == (is_unobstructed(@drawn, @outlines, id, line)
       and (every other_id, rect in old @labels { other_id == id or line.avoids(rect) })
-      and (every other_id, other in old @lines { other_id == id or line.never_joins(other) }))
+      and (every other_id, other in old @lines { other_id == id or line.never_joins(other) })
+      and mixes_no_heads(@drawn, old @lines, id, line))
 
   if not @allows_line(id, line) { return false }
   @lines[id] = line
@@ -250,6 +251,25 @@ pub fn Layout.allows_line(self, id: ConnectorId, line: Route) -> Bool {
   is_clear(@drawn, @outlines, id, line)
     and @labels.all((other_id, rect) => other_id == id or not line.touches(rect))
     and @lines.all((other_id, other) => other_id == id or line.only_crosses(other))
+    and not @would_mix_heads(id, line)
+}
+
+// Whether the line would be just two heads, directly above or below another such. If the four point
+// at different things, nothing shows which are pairs, though that's no fork.
+pub fn Layout.would_mix_heads(self, id: ConnectorId, line: Route) -> Bool {
+  claim result != mixes_no_heads(@drawn, @lines, id, line)
+
+  left = line.left_of_pair() else return false
+  own = @drawn.connectors.get(id) else return false
+  own.heads is :two and @lines.any((other_id, other_line) => {
+    other = @drawn.connector(other_id)
+    other_line.left_of_pair() is some(cell)
+      and cell.x == left.x
+      and (cell.y - left.y).abs() == 1
+      and other.heads is :two
+      and not other.is_joined_to(own.from)
+      and not other.is_joined_to(own.to)
+  })
 }
 
 pub fn Layout.lift_line(edit self, id: ConnectorId) {

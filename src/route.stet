@@ -129,6 +129,12 @@ pub fn Route.only_crosses_border(self, rect: Rect) -> Bool {
   })
 }
 
+// The left cell, if the line is just two that are side by side.
+pub fn Route.left_of_pair(self) -> Point? {
+  [a, b] = @points else return none
+  if a.y == b.y and (a.x - b.x).abs() == 1 { Point { x: min(a.x, b.x), y: a.y } } else { none }
+}
+
 // Where two lines that never join do share a cell, one is horizontal there and the other vertical.
 pub proof fn shared_cells_are_crossings(a: Route, i: Size, b: Route, j: Size, cell: Point) {
   require a.never_joins(b) and a.leg_covers(i, cell) and b.leg_covers(j, cell)

@@ -1,9 +1,9 @@
 // Brings the lines up to date after an edit, and changes as few of them as it can.
 import ./diagram { ConnectorId, Diagram, Item }
-import ./forks { Hook, forks_in, hooks_in, would_fork, would_mix_heads }
+import ./forks { Hook, forks_in, hooks_in, would_fork }
 import ./geometry { Direction, Rect }
 import ./label_spots { find_spot, reach }
-import ./layout { Layout, is_uncovered, is_unobstructed }
+import ./layout { Layout, is_uncovered, is_unobstructed, mixes_no_heads }
 import ./route { Route }
 import ./search { find_line, first_area, first_margin }
 
@@ -156,9 +156,7 @@ pub fn repoint(before: Layout, drawn: Diagram, ids: [ConnectorId], is_swapped: B
   var after = Layout(drawn)
   for id in before.lines.keys().sorted_by(id => ids.has(id)) {
     line = if is_swapped and ids.has(id) { before.lines[id].reversed() } else { before.lines[id] }
-    if not would_mix_heads(after, id, line) and after.lay_line(id, line) {
-      carry_label(edit after, before, id, 0, 0)
-    }
+    if after.lay_line(id, line) { carry_label(edit after, before, id, 0, 0) }
   }
 
   // The turns are where they were, so a new fork is the fault of a head that isn't at one.
@@ -181,8 +179,11 @@ pub fn repoint(before: Layout, drawn: Diagram, ids: [ConnectorId], is_swapped: B
   after
 }
 
+// The last part can only be false if the edit changed an arrow's heads or ends.
 spec fn is_undisturbed(before: Layout, after: Layout, id: ConnectorId, line: Route) -> Bool {
-  have_ends_stayed(before, after, id) and is_unobstructed(after.drawn, after.outlines, id, line)
+  have_ends_stayed(before, after, id)
+    and is_unobstructed(after.drawn, after.outlines, id, line)
+    and mixes_no_heads(after.drawn, before.lines, id, line)
 }
 
 // Where a connector's boxes or groups are. The claims don't share `end_rects` with the code.

@@ -1,6 +1,6 @@
 // Finds the best line for one connector, by A* over a grid. It proposes, and the layout decides.
 import ./diagram { ConnectorId, Heads, Item }
-import ./forks { Hook, would_mix_heads }
+import ./forks { Hook }
 import ./geometry { Direction, Point, Rect, opposite }
 import ./grid { Grid }
 import ./layout { Layout, Obstacle, is_port }
@@ -52,7 +52,7 @@ pub fn find_line(
     match search_apart(grid, source, target, least_gap(connector.is_loop(), connector.heads)) {
       :found(way) => {
         line = Route.through(way.points) else panic("the cheapest line meets itself")
-        if not would_mix_heads(laid, id, line) { return line }
+        if not laid.would_mix_heads(id, line) { return line }
         barred.push(:solid(line.bounds))
       }
       :enclosed => return none
