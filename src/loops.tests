@@ -88,6 +88,13 @@ test "a loop grows until its label fits, between two tall boxes" {
   expect problems_in(laid).is_empty() and laid.lines.values()[0].bounds.height() == 6
 }
 
+test "a loop grows past its group's outline until its label fits, whatever its heads" {
+  start = `{"boxes":[{"x":0,"y":0,"label":"A"}],"groups":[{"name":"Core","boxes":[0]}],`
+  arrow = `{"from":0,"to":0,"label":"retry","heads":"` + each("one", "two", "zero") + `"}`
+  laid = document.decode(start + `"connectors":[` + arrow + "]}")
+  expect problems_in(laid).is_empty() and laid.labels.size == 1
+}
+
 test "in open space, three loops of one box have room for any labels" (seed: u32) {
   var rng = random.new(seed), editor = lettered([(0, 0)])
   label = ("X".repeat(1 + rng.below(30)) + "\n").repeat(1 + rng.below(9))
