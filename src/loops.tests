@@ -1,12 +1,15 @@
 // Arrows that return to the box that they left.
 import random
+import ./diagram { Heads }
 import ./document
 import ./driver { Driver, editing, lettered }
 import ./fork_model { heads_of, tangles, turns_of }
+import ./label { Label }
 import ./layout { Layout }
 import ./problems { problems_in }
 import ./reading { check_readable }
-import ./sketches { laid_by_hand, line_through, nth_connector, sketch }
+import ./router { reroute }
+import ./sketches { add_random_groups, laid_by_hand, line_through, nth_connector, sketch }
 
 fn with_retry() -> Driver {
   var editor = lettered([(0, 0)])
@@ -93,6 +96,26 @@ test "a loop grows past its group's outline until its label fits, whatever its h
   arrow = `{"from":0,"to":0,"label":"retry","heads":"` + each("one", "two", "zero") + `"}`
   laid = document.decode(start + `"connectors":[` + arrow + "]}")
   expect problems_in(laid).is_empty() and laid.labels.size == 1
+}
+
+// Any line that suits a loop suits it with fewer heads too.
+test "a loop's label never has less room for having fewer heads" (seed: u32) {
+  set_time_limit(120s)
+  var rng = random.new(seed)
+  for _ in 0..20 {
+    var drawn = sketch(List.filled_by(1 + rng.below(6), _ => (rng.below(30), rng.below(12))), [])
+    add_random_groups(edit drawn, edit rng)
+    shapes = Layout(drawn).shapes()
+    (shape, _) = shapes[rng.below(shapes.size)]
+    words = Label(("X".repeat(1 + rng.below(16)) + "\n").repeat(1 + rng.below(3)))
+    shown = [Heads.two, :one, :zero].map(heads => {
+      var looped = copy drawn
+      looped.relabel(:connector(looped.connect(shape, shape, heads)), words)
+      reroute(Layout(drawn), looped).labels.size
+    })
+
+    expect shown.is_sorted()
+  }
 }
 
 test "in open space, three loops of one box have room for any labels" (seed: u32) {
