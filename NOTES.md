@@ -81,7 +81,7 @@
   whatever the edit. README.md gives the limit that remains on rule 12.
 - A loop's ends are different cells that aren't side by side or one above the other, and it never turns
   at an arrowhead. It grows only if its label has no room beside it, by up to ten cells more than the
-  label's size.
+  label's size. Having fewer heads never leaves its label less room.
 - An arrow's label is beside its line. If it doesn't fit there, the line may loop out to make room.
   That's tried again whenever there may be new room for a loop within ten cells of its boxes.
 - A box is never smaller than its label. One that was snug stays snug when its label changes.

@@ -1,5 +1,5 @@
 // Brings the lines up to date after an edit, and changes as few of them as it can.
-import ./diagram { ConnectorId, Diagram, Item }
+import ./diagram { ConnectorId, Diagram, Heads, Item }
 import ./forks { Hook, forks_in, hooks_in, would_fork }
 import ./geometry { Direction, Rect }
 import ./label_spots { find_spot, reach }
@@ -682,13 +682,24 @@ fn shed_forks(edit after: Layout, id: ConnectorId) {
 }
 
 // The best line, unless its label doesn't fit there and does fit on one that loops out to a side.
-fn propose(laid: Layout, id: ConnectorId, avoided: [Hook] = []) -> Route? {
-  direct = try find_line(laid, id, avoided: avoided)
+fn propose(laid: Layout, id: ConnectorId, avoided: [Hook] = [], as_if: Heads? = none) -> Route? {
+  direct = try find_line(laid, id, none, avoided, as_if)
   if has_room_for_label(laid, id, direct) { return direct }
-  loops = Direction.all.filter_map(side => find_line(laid, id, side, avoided))
+  loops = Direction.all.filter_map(side => find_line(laid, id, side, avoided, as_if))
   loops.filter(line => has_room_for_label(laid, id, line)).min_by(line => line.complexity())
     else grow_loop(laid, id, [direct] + loops, avoided)
+    else propose_upright_loop(laid, id, avoided, as_if)
     else direct
+}
+
+// A loop may turn at an end that has no head, and then it lies flat and can't be stretched. This
+// gives it the line that it would have with one more head, if its label fits there.
+fn propose_upright_loop(laid: Layout, id: ConnectorId, avoided: [Hook], as_if: Heads?) -> Route? {
+  connector = laid.drawn.connector(id)
+  heads = as_if else connector.heads
+  if not connector.is_loop() or heads is :two { return none }
+  line = try propose(laid, id, avoided, if heads is :zero { :one } else { :two })
+  if has_room_for_label(laid, id, line) { line } else { none }
 }
 
 // If the connector is a loop, the simplest way to stretch one of these lines until its label fits.

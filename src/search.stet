@@ -30,11 +30,13 @@ data Way { points: List<Point>, cost: Int }
 
 // Returns none only if there's no way through anywhere on the canvas. With `only_side`, both ends
 // have to be on that side of their boxes. The line makes no fork with any hook that's `avoided`.
+// With `as_if`, it turns at its ends only as it would with those heads.
 pub fn find_line(
   laid: Layout,
   id: ConnectorId,
   only_side: Direction? = none,
   avoided: [Hook] = [],
+  as_if: Heads? = none,
 ) -> Route? {
   connector = laid.drawn.connector(id)
   (from, to) = laid.end_rects(id)
@@ -46,7 +48,7 @@ pub fn find_line(
     for hook in avoided { grid.avoid(hook) }
     starts = ports(laid, grid, connector.from, connector.heads.at_start, only_side)
     ends = ports(laid, grid, connector.to, connector.heads.at_end, only_side)
-    (first_turn_cost, last_turn_cost) = turn_costs(connector.is_loop(), connector.heads)
+    (first_turn_cost, last_turn_cost) = turn_costs(connector.is_loop(), as_if else connector.heads)
     source = Terminus { rect: from, ports: starts, turn_cost: first_turn_cost }
     target = Terminus { rect: to, ports: ends, turn_cost: last_turn_cost }
     match search_apart(grid, source, target, least_gap(connector.is_loop(), connector.heads)) {
