@@ -5,6 +5,7 @@ import ./document
 import ./driver { Driver }
 import ./fork_model { forked_pairs, has_way_without_fork, needlessly_forked, tangles }
 import ./label { Label }
+import ./picture
 import ./problems { problems_in }
 import ./random_edits { Change, tangled_changes }
 import ./sketches { laid_by_hand, line_through, nth_box, nth_connector, saved_fork, sketch }
@@ -51,6 +52,19 @@ test "a moved box's line gives way to one that was there first" {
 test "boxes that move together take their lines along" {
   start = routed([(0, 0), (30, 0), (15, 0)], [(0, 1)])
   expect nth_line(moved(start, [0, 1, 2], 3, 1), 0) == nth_line(start, 0)?.shifted(3, 1)
+}
+
+test "nudging a group that's the whole diagram changes nothing in its export" {
+  var drawn = sketch([(0, 12), (32, 6), (16, 12)], [(2, 0), (0, 2), (0, 1)])
+  _ = drawn.group(drawn.boxes.map((id, _) => Item.box(id)))
+  start = reroute(Layout(Diagram.new()), drawn)
+  expect picture.export(moved(start, [0, 1, 2], 1, 0), :lines) == picture.export(start, :lines)
+}
+
+test "a box with no arrows doesn't send a line along a way that was just as free before" {
+  start = routed([(13, 0), (13, 10), (0, 10), (0, 5)], [(1, 2), (2, 1), (2, 1), (1, 0)])
+  side = each(Direction.all)
+  expect moved(start, [3], side.dx, side.dy).lines == start.lines
 }
 
 test "a connector that's walled in is kept, and gets its line back when there's a gap" {

@@ -2,8 +2,9 @@
 """Routes, prints, edits and saves a diagram of 1,000 boxes with the built program."""
 import json
 import subprocess
+import time
 
-from helpers import COLUMNS, PROGRAM, ROWS, Editor, large_diagram, printed
+from helpers import COLUMNS, PROGRAM, ROWS, Editor, large_diagram, large_group, printed
 
 
 def type_into_editor(name, keys):
@@ -51,6 +52,27 @@ changes = set()
 for solid_row, row in zip(text.splitlines(), run.stdout.decode().splitlines(), strict=True):
     changes |= {(a, b) for a, b in zip(solid_row, row.ljust(len(solid_row)), strict=True) if a != b}
 assert changes == {("─", " "), ("│", " ")}, changes
+
+
+def seconds_for(name, keys):
+    """How long the keys take, once the file is open. The result is saved."""
+    with Editor(name) as editor:
+        start = time.monotonic()
+        editor.press(keys + b"?", until=b"go back")
+        seconds = time.monotonic() - start
+        editor.press(b" sq")
+        assert editor.exit_code() == 0
+    return seconds
+
+
+# Nudging a group of all the boxes changes no line, and is no slower than redoing them all.
+with open("group.json", "w") as file:
+    json.dump(large_group(), file)
+text = printed("group.json")
+redoing = seconds_for("group.json", b"kkr")
+nudging = seconds_for("group.json", b"L")
+assert nudging <= redoing, (nudging, redoing)
+assert printed("group.json") == text
 
 # Empty space costs nothing, so boxes can be at opposite ends of the canvas.
 with open("far.json", "w") as file:
