@@ -7,8 +7,10 @@ import ./fork_model { forked_pairs, has_way_without_fork, needlessly_forked, tan
 import ./label { Label }
 import ./picture
 import ./problems { problems_in }
-import ./random_edits { Change, tangled_changes }
-import ./sketches { laid_by_hand, line_through, nth_box, nth_connector, saved_fork, sketch }
+import ./random_edits { Change, random_changes, tangled_changes }
+import ./sketches {
+  has_place_for_label, laid_by_hand, line_through, nth_box, nth_connector, saved_fork, sketch,
+}
 
 fn routed(corners: [(Int, Int)], arrows: [(Int, Int)]) -> Layout {
   reroute(Layout(Diagram.new()), sketch(corners, arrows))
@@ -122,20 +124,37 @@ test "a group that's dragged across a line leaves it straight again" {
   expect laid.lines == start.lines
 }
 
+type Growth = Int where 0 <= it <= 30
+
+test "that holds for a box of any size, and when it's the line that's dragged across the box" (
+  wider: Growth,
+  taller: Growth,
+  is_upright: Bool,
+  is_line_dragged: Bool,
+) {
+  set_time_limit(120s)
+  (far, aside, dx, dy) = if is_upright {
+    ((0, 60), (9, 12), 1, 0)
+  } else {
+    ((70, 0), (18, 5), 0, 1)
+  }
+
+  var drawn = sketch([(0, 0), far, aside], [(0, 1)])
+  drawn.resize([:box(nth_box(drawn, 2))], wider, taller)
+  var laid = reroute(Layout(Diagram.new()), drawn)
+  for _ in 0..50 {
+    laid = if is_line_dragged { moved(laid, [0, 1], dx, dy) } else { moved(laid, [2], -dx, -dy) }
+  }
+
+  expect nth_line(laid, 0)?.points.size == 2
+}
+
 test "a label that was pushed aside stays there, and goes along with its boxes" {
   start = labeled(routed([(0, 0), (40, 0), (20, -3)], [(0, 1)]), 0, "label")
   pushed = moved(start, [2], 0, 1)
   freed = moved(pushed, [2], 0, -9)
   expect freed.labels == pushed.labels
   expect moved(freed, [0, 1], 3, 1).labels.values() == [pushed.labels.values()[0].shifted(3, 1)]
-}
-
-// Offers the layout every cell near the line. It's proved to refuse a place only if it has to.
-fn has_place_for_label(take laid: Layout, id: ConnectorId) -> Bool {
-  words = laid.drawn.connector(id).label
-  area = laid.lines[id].bounds.grown(words.width + 3, words.height() + 1)
-  area.each_cell(corner => _ = laid.pin_label(id, corner))
-  laid.labels.has(id)
 }
 
 fn arrows_lacking_labels(laid: Layout) -> List<ConnectorId> {
@@ -204,6 +223,37 @@ test "a diagram with labels that have no room opens exactly as it was saved" (se
   for _ in 0..8 {
     saved = document.encode(crowded(edit rng))
     expect document.encode(document.decode(saved)) == saved
+  }
+}
+
+// The line is too short for its label, which a loop would have room for.
+const label_left_out = """
+  \{
+    "boxes": [\{"x":0,"y":0}, \{"x":10,"y":0}],
+    "connectors": [\{"from":0,"to":1,"label":"sends mail","line":[[7,1],[9,1]]}]
+  }
+  """
+
+test "a line whose label was left out moves with the whole diagram too" {
+  start = document.decode(label_left_out)
+  expect start.labels.is_empty()
+  expect picture.export(moved(start, [0, 1], 0, 1), :lines) == picture.export(start, :lines)
+}
+
+test "moving the whole diagram changes nothing in its export, grouped or marked" (seed: u32) {
+  set_time_limit(120s)
+  var rng = random.new(seed), editor = Driver("", (40, 6))
+  edited = random_changes(seed).last_items(4).map(change => change.after)
+  for laid in tangles(seed, 2) + List.filled_by(4, _ => crowded(edit rng)) + edited {
+    editor.state = App.new(laid, "")
+    editor.press(" \t".repeat(laid.shapes().size) + ["", "g\r"][rng.below(2)])
+    text = picture.export(editor.state.laid(), :lines)
+    for _ in 0..3 {
+      corner = editor.state.laid().extent()
+      editor.press(["H", "J", "K", "L", "fHf", "fJf"][rng.below(6)])
+      expect editor.state.laid().extent() != corner
+      expect picture.export(editor.state.laid(), :lines) == text
+    }
   }
 }
 

@@ -70,6 +70,14 @@ pub fn cells_of(line: Route) -> List<Point> {
   cells
 }
 
+// Offers the layout every cell near the line. It's proved to refuse a place only if it has to.
+pub fn has_place_for_label(take laid: Layout, id: ConnectorId) -> Bool {
+  words = laid.drawn.connector(id).label
+  area = laid.lines[id].bounds.grown(words.width + 3, words.height() + 1)
+  area.each_cell(corner => _ = laid.pin_label(id, corner))
+  laid.labels.has(id)
+}
+
 // A file in which the line from A to B turns at 13,6, and the one from C to A at 14,6.
 pub const saved_fork = """
   \{

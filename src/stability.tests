@@ -6,7 +6,7 @@ import ./geometry { Point, Rect }
 import ./layout { Layout }
 import ./random_edits { Change, random_changes, tangled_changes }
 import ./route { Route }
-import ./sketches { cells_of }
+import ./sketches { cells_of, has_place_for_label }
 
 fn boxes_of(laid: Layout, connector: Connector) -> List<Rect> {
   [connector.from, connector.to].map(end => laid.rect_of(end) else panic("an end is gone"))
@@ -143,9 +143,23 @@ fn needs_new_place(change: Change, id: ConnectorId, own: Carried) -> Bool {
       .any(rival => runs_through(rival.line, label) or rival.label?.overlaps(label) == true)
 }
 
-// Whether `now` is simpler than `was`, and goes through or next to a place that a shape has left.
-fn takes_opened_way(change: Change, was: Route, now: Route) -> Bool {
-  (now.points.size, cells_of(now).size) < (was.points.size, cells_of(was).size)
+// Whether the arrow could have had this line before the key, with room for any label.
+fn was_free(before: Layout, id: ConnectorId, line: Route) -> Bool {
+  is_in_the_way = has_shape_landed_on_line(before, id, line)
+    or before.lines.any(
+      (other, other_line) => other != id and runs_into(line, other_line, before.labels.get(other))
+    )
+  if is_in_the_way { return false }
+  var tried = copy before
+  before.drawn.connector(id).label.is_empty()
+    or (tried.lay_line(id, line) and has_place_for_label(tried, id))
+}
+
+// Whether `now` is simpler, wasn't free before, and goes through or next to a place that a shape
+// has left.
+fn takes_opened_way(change: Change, own: Carried, now: Route) -> Bool {
+  (now.points.size, cells_of(now).size) < (own.line.points.size, cells_of(own.line).size)
+    and not was_free(change.before, own.id, now.shifted(-own.step.0, -own.step.1))
     and change.before.shapes().any(((item, rect)) => {
       change.after.rect_of(item) != rect and runs_through(now, rect.grown(1, 1))
     })
@@ -180,8 +194,7 @@ fn check_connector(change: Change, id: ConnectorId) {
   if now != own.line {
     has_made_room = needs_new_place(change, id, own) and change.after.labels.has(id)
     expect has_made_room
-      or (takes_opened_way(change, own.line, now)
-        and not is_needless_fork(change.after, id, own.line))
+      or (takes_opened_way(change, own, now) and not is_needless_fork(change.after, id, own.line))
   } else if change.after.drawn.connector(id).label.is_empty() {
     expect not change.after.labels.has(id)
   } else if not needs_new_place(change, id, own) {

@@ -74,6 +74,16 @@ nudging = seconds_for("group.json", b"L")
 assert nudging <= redoing, (nudging, redoing)
 assert printed("group.json") == text
 
+# That's as quick if the group leaves a box behind, inside an outer group whose outline changes.
+with open("group.json") as file:
+    nested = json.load(file)
+nested["boxes"].append({"x": 2000, "y": 0})
+nested["groups"].append({"boxes": [COLUMNS * ROWS], "groups": [0]})
+with open("nested.json", "w") as file:
+    json.dump(nested, file)
+nudging = seconds_for("nested.json", b"\tJ")
+assert nudging <= redoing, (nudging, redoing)
+
 # Empty space costs nothing, so boxes can be at opposite ends of the canvas.
 with open("far.json", "w") as file:
     boxes = [{"x": 0, "y": -1_000_000}, {"x": 0, "y": 999_998}]
