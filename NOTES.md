@@ -1,9 +1,9 @@
 # Notes
 
 ## Open questions
-- Where is a dashed line not "in open space"? Only where it crosses a line or an outline, and in its
-  cell on each side of that, since by rules 4 and 12 it mustn't seem to end there. It keeps its blanks
-  where it runs alongside a box, a label, an outline or another line.
+- Was a way "just as free before the edit" if it ran right next to a box, or across a group, that has
+  now left it? Yes, unless the line was spending a bend to keep clear of that. Otherwise dragging a wide
+  box across a line, or deleting it, would leave the line bent round nothing.
 
 ## Rules that must always hold
 1. A connector never runs through a box or a label.
@@ -25,12 +25,16 @@
 13. A solid arrow's line never has a blank. A dashed arrow's line always has one, or else there's a
     warning.
 14. A signal never loses an edit that the screen has shown, if the rescued file can be written.
+15. Moving the whole diagram changes nothing in its export.
 
 ## Other rules
 - A line has a reason to change if one of its boxes moved or was resized, something landed on it, its
   label needs room, something left and opened a simpler way through that very space, or `r` was aimed
   at it. If both of its boxes move together, it moves with them, unless that makes a new fork. A label
   stays with a line that stays, unless its words change or something lands on it.
+- A way that was just as free before the edit, with room for the label, is no reason to change. A line
+  that moves with its boxes judges that from where it was, so it can give up a detour round something
+  that it has left behind, but never for what moves with it.
 - A group counts as having moved only if all that's in it moved together. Otherwise a line that still
   ends properly on its outline stays, even if the group or a member has left room for a simpler one.
 - `w` and `v` leave a line and its label in place, unless that breaks a rule or makes a new fork. Then
@@ -42,7 +46,8 @@
 - A stretch of a dashed line is a straight run of its cells, without its bends and heads. Every second
   cell of it is blank, counting from the left or the top, but not its last. Where it crosses a line or
   an outline, that cell and the one on each side are drawn, and the count goes on through them. The
-  cursor finds the arrow on a blank too.
+  cursor finds the arrow on a blank too. It keeps its blanks where it runs alongside a box, a label, an
+  outline or another line.
 - A dashed arrow whose line has no blank has a warning that it "looks solid", just before the "look
   joined" warnings. That's no reason for a line to change, even by `r`.
 - Boxes may overlap, so that one can be nudged past another. The editor warns for as long as one hides

@@ -431,6 +431,13 @@ pub fn Obstacle.rect(self) -> Rect {
   }
 }
 
+pub fn Obstacle.shifted(self, dx: Int, dy: Int) -> Obstacle {
+  match self {
+    :solid(rect) => :solid(rect.shifted(dx, dy))
+    :stretch(rect) => :stretch(rect.shifted(dx, dy))
+  }
+}
+
 // Everything in `area` that this connector has to reckon with.
 pub fn Layout.obstacles(self, id: ConnectorId, area: Rect) -> List<Obstacle> {
   var found = @drawn.boxes.map((_, box) => Obstacle.solid(box.rect))

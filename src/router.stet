@@ -381,13 +381,15 @@ fn move_of(before: Layout, after: Layout, shape: Item) -> (Int, Int)? {
 data Vacancy { left_by: Item, rect: Rect }
 
 // Where there was a box or an edge of a group and no longer is, with the cells next to it,
-// which lines avoid too.
-fn vacated_space(before: Layout, after: Layout) -> List<Vacancy> {
-  claim every space in result { was_left_by(before, after, space.left_by, space.rect) }
+// which lines avoid too. That's as it's seen from a line that has itself moved by `step`.
+fn vacated_space(before: Layout, after: Layout, step: (Int, Int) = (0, 0)) -> List<Vacancy> {
+  claim every space in result {
+    step != (0, 0) or was_left_by(before, after, space.left_by, space.rect)
+  }
 
   var vacated = List<Vacancy>()
-  for (item, rect) in before.shapes() {
-    now = after.rect_of(item)
+  for (item, was) in before.shapes() {
+    (rect, now) = (was.shifted(step.0, step.1), after.rect_of(item))
     if now == rect { continue }
     if item is :box(_) {
       vacated.push(Vacancy { left_by: item, rect: rect.grown(1, 1) })
@@ -425,9 +427,9 @@ fn is_on_border(cells: Rect, rect: Rect) -> Bool {
   rect.edges().any(edge => edge.union(cells) == edge)
 }
 
-// A line gives up a detour when something leaves, if there's a simpler way through the very space
-// that it left. Without this, a box that's dragged across the canvas would leave a dent in every
-// line that it passed. Returns the connectors whose lines have changed.
+// A line gives up a detour when something leaves, if that opens a simpler way through the very
+// space that it left. Without this, a box that's dragged across the canvas would leave a dent in
+// every line that it passed. Returns the connectors whose lines have changed.
 fn straighten_detours(
   edit after: Layout,
   before: Layout,
@@ -456,18 +458,43 @@ fn straighten_detours(
       continue
     }
 
+    // What has moved along with a line opens no way for it.
+    (dx, dy) = shared_move(before, after, id) else panic("a line was kept though its ends parted")
+    left_behind = vacated_space(before, after, (dx, dy))
+    if not left_behind.any(space => space.rect.overlaps(area)) { continue }
+
     if propose_shortcut(after, id, refused) is some(better)
         and has_room_for_label(after, id, better)
         and better.complexity() < line.complexity()
-        and vacated.any(
-          space => better.touches(space.rect) and space.counts_for(before, after, id)
-        ) {
+        and vacated.any(space => better.touches(space.rect) and space.counts_for(before, after, id))
+        and (not is_free(before, id, better.shifted(-dx, -dy))
+          or (left_behind.any(space => space.has_cleared(after, better))
+            and was_worth_a_bend_to_avoid(before, id, better))) {
       lay_found(edit after, id, better)
       straightened.push(id)
     }
   }
 
   straightened
+}
+
+// Whether the connector could have this line, with a place for any label.
+fn is_free(laid: Layout, id: ConnectorId, line: Route) -> Bool {
+  laid.allows_line(id, line) and has_room_for_label(laid, id, line)
+}
+
+// A way that runs close by a box or across a group is less free than one in open space. That only
+// counts if it cost the connector a bend, both in the line that it had and in its best one.
+fn was_worth_a_bend_to_avoid(before: Layout, id: ConnectorId, way: Route) -> Bool {
+  way.points.size < before.lines[id].points.size
+    and propose(before, id) is some(best)
+    and way.points.size < best.points.size
+}
+
+// Whether what left this space was next to the line, and is now nowhere near it.
+fn Vacancy.has_cleared(self, after: Layout, line: Route) -> Bool {
+  line.touches(@rect)
+    and not (after.rect_of(@left_by) is some(now) and line.touches(now.grown(1, 1)))
 }
 
 // The best line, or if that's refused the best that makes no fork.
@@ -519,12 +546,13 @@ fn make_room_for_labels(edit after: Layout, before: Layout) {
   }
 }
 
-// Whether the same label had no place before, among the same things.
+// Whether the same label had no place before, among the same things, which may all have moved.
 fn is_still_crowded(before: Layout, after: Layout, id: ConnectorId) -> Bool {
+  if not before.lacks_label(id) or is_relabeled(before, after, id) { return false }
+  (dx, dy) = shared_move(before, after, id) else return false
   area = reach(first_area(after, id), after.drawn.connector(id).label)
-  before.lacks_label(id)
-    and not is_relabeled(before, after, id)
-    and Set.of(before.obstacles(id, area)) == Set.of(after.obstacles(id, area))
+  earlier = before.obstacles(id, area.shifted(-dx, -dy)).map(obstacle => obstacle.shifted(dx, dy))
+  Set.of(earlier) == Set.of(after.obstacles(id, area))
 }
 
 // A connector is settled if it has a line, and a place for any label.

@@ -3,7 +3,7 @@ import ./app { App }
 import ./diagram { Item }
 import ./document
 import ./driver { Driver }
-import ./fork_model { forked_pairs, has_way_without_fork, needlessly_forked, tangles }
+import ./fork_model { forked_pairs, has_way_without_fork, needlessly_forked, tangles, turns_of }
 import ./label { Label }
 import ./picture
 import ./problems { problems_in }
@@ -65,8 +65,14 @@ test "nudging a group that's the whole diagram changes nothing in its export" {
 
 test "a box with no arrows doesn't send a line along a way that was just as free before" {
   start = routed([(13, 0), (13, 10), (0, 10), (0, 5)], [(1, 2), (2, 1), (2, 1), (1, 0)])
-  side = each(Direction.all)
+  side = each(Direction.right, :left, :up)  // Below it, it would land on the line.
   expect moved(start, [3], side.dx, side.dy).lines == start.lines
+}
+
+test "nor along one that was next to it, but was the line's best way all the same" {
+  start =
+    laid_by_hand([(0, 0), (40, 0), (20, 2)], [(0, 1)], [[(3, -1), (3, -2), (43, -2), (43, -1)]])
+  expect moved(start, [2], 0, 1).lines == start.lines
 }
 
 test "a connector that's walled in is kept, and gets its line back when there's a gap" {
@@ -146,7 +152,8 @@ test "that holds for a box of any size, and when it's the line that's dragged ac
     laid = if is_line_dragged { moved(laid, [0, 1], dx, dy) } else { moved(laid, [2], -dx, -dy) }
   }
 
-  expect nth_line(laid, 0)?.points.size == 2
+  id = nth_connector(drawn, 0)
+  expect turns_of(laid, id, laid.lines[id]).is_empty()
 }
 
 test "a label that was pushed aside stays there, and goes along with its boxes" {

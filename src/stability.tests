@@ -155,11 +155,20 @@ fn was_free(before: Layout, id: ConnectorId, line: Route) -> Bool {
     or (tried.lay_line(id, line) and has_place_for_label(tried, id))
 }
 
-// Whether `now` is simpler, wasn't free before, and goes through or next to a place that a shape
+// Whether the line has fewer bends now that a shape it would have been right next to has left it.
+fn was_keeping_its_distance(change: Change, own: Carried, now: Route) -> Bool {
+  now.points.size < own.line.points.size and change.before.shapes().any(((item, rect)) => {
+    runs_through(now, rect.shifted(own.step.0, own.step.1).grown(1, 1))
+      and not runs_through(now, change.after.rect_of(item)?.grown(1, 1))
+  })
+}
+
+// Whether `now` is simpler, wasn't as free before, and goes through or next to a place that a shape
 // has left.
 fn takes_opened_way(change: Change, own: Carried, now: Route) -> Bool {
   (now.points.size, cells_of(now).size) < (own.line.points.size, cells_of(own.line).size)
-    and not was_free(change.before, own.id, now.shifted(-own.step.0, -own.step.1))
+    and (not was_free(change.before, own.id, now.shifted(-own.step.0, -own.step.1))
+      or was_keeping_its_distance(change, own, now))
     and change.before.shapes().any(((item, rect)) => {
       change.after.rect_of(item) != rect and runs_through(now, rect.grown(1, 1))
     })
