@@ -1,5 +1,6 @@
 import ./document
 import ./driver { Driver, editing }
+import ./problems { problems_in }
 import ./sketches { laid_by_hand, saved_fork }
 
 const fork_warning = `! These look joined: the arrow from "A" to "B" and the arrow from "C" to "A".`
@@ -92,4 +93,39 @@ test "r changes nothing if it would leave more forks" {
   editor.press_at(16, 9, " ")
   editor.press_at(24, 9, " r")
   expect editor.state.laid().lines == start.lines and editor.screen().contains("No better lines")
+}
+
+// An arrow from the group of B and C to A, and two from D to B, with these lines.
+fn behind_junction(lines: [Str; 3]) -> Layout {
+  document.decode("""
+    \{
+      "boxes": [
+        \{"x":0,"y":2,"label":"A"}, \{"x":18,"y":2,"label":"B"},
+        \{"x":18,"y":8,"label":"C"}, \{"x":0,"y":9,"label":"D"}
+      ],
+      "groups": [\{"name":"G","boxes":[1,2]}],
+      "connectors": [
+        \{"from_group":0,"to":0,"line":[{lines[0]}]},
+        \{"from":3,"to":1,"line":[{lines[1]}]},
+        \{"from":3,"to":1,"line":[{lines[2]}]}
+      ]
+    }
+    """)
+}
+
+test "a new line doesn't turn right behind another's junction" {
+  editor = editing(behind_junction(["", "", ""]))
+  expect editor.state.laid().lines.size == 3 and not editor.has_warning()
+  expect not editor.canvas().contains("┤╭")
+}
+
+test "a saved turn behind a junction stays, with one warning, until r is aimed at either arrow" {
+  opened =
+    behind_junction(["[14,3],[7,3]", "[3,8],[3,6],[21,6],[21,5]", "[7,10],[16,10],[16,3],[17,3]"])
+  var editor = editing(opened)
+  ids = opened.drawn.connectors.keys()
+  expect editor.row(3) == "|  A  |<-------+.>|  B  |  :"
+  expect problems_in(opened) == [:fork(ids[0], ids[2])] and editor.screen().contains("look joined")
+  editor.press_at(10, each(3, 10), "r")
+  expect editor.state.laid().lines.size == 3 and not editor.has_warning()
 }
