@@ -1,7 +1,7 @@
 // What a fork is, in the words of NOTES.md. This goes cell by cell, and shares no code with the
 // editor's own test for one.
 import random
-import ./diagram { ConnectorId, Diagram, Item }
+import ./diagram { ConnectorId, Diagram, Heads, Item }
 import ./geometry { Direction, Point, Rect, opposite }
 import ./layout { Layout, is_port }
 import ./route { Route }
@@ -33,6 +33,27 @@ pub fn heads_of(laid: Layout, id: ConnectorId, line: Route) -> List<Point> {
   }
 }
 
+// The cell just inside the outline, for a line that's joined to it at `end`.
+fn cell_behind(outline: Rect, end: Point) -> Point {
+  at = joint(outline, end)
+  at.shifted(at.x - end.x, at.y - end.y)
+}
+
+// The cells that are directly behind the line's junctions on groups.
+pub fn behind_junctions(laid: Layout, id: ConnectorId, line: Route) -> List<Point> {
+  (connector, (from, to)) = (laid.drawn.connector(id), laid.end_rects(id))
+  var cells = List<Point>()
+  if connector.from is :group(_) and connector.heads is not :two {
+    cells.push(cell_behind(from, line.start()))
+  }
+
+  if connector.to is :group(_) and connector.heads is :zero {
+    cells.push(cell_behind(to, line.end()))
+  }
+
+  cells
+}
+
 // How many forks the two connectors would make with these lines.
 pub fn forks_between(
   laid: Layout,
@@ -43,7 +64,9 @@ pub fn forks_between(
 ) -> Int {
   (a_turns, b_turns) = (turns_of(laid, a, a_line), turns_of(laid, b, b_line))
   (a_heads, b_heads) = (heads_of(laid, a, a_line), heads_of(laid, b, b_line))
-  cells_of(a_line).sum(here => {
+  hidden = behind_junctions(laid, a, a_line).count(at => b_turns.has(at))
+    + behind_junctions(laid, b, b_line).count(at => a_turns.has(at))
+  hidden + cells_of(a_line).sum(here => {
     [here.shifted(-1, 0), here.shifted(1, 0)].count(there => {
       (a_turns.has(here) and (b_turns.has(there) or b_heads.has(there)))
         or (b_turns.has(there) and a_heads.has(here))
@@ -101,6 +124,7 @@ pub fn has_way_without_fork(laid: Layout, id: ConnectorId) -> Bool {
   for other, line in laid.lines.filter((other, _) => other != id) {
     maze.turns.extend(turns_of(laid, other, line))
     maze.arrowheads.extend(heads_of(laid, other, line))
+    maze.behind_junctions.extend(behind_junctions(laid, other, line))
   }
 
   maze.has_way(laid, id)
@@ -111,8 +135,13 @@ pub fn has_way_through(laid: Layout, id: ConnectorId) -> Bool {
   Maze { taken: taken_cells(laid, id) }.has_way(laid, id)
 }
 
-// A way has to keep out of what's `taken`, and make no fork with these turns and arrowheads.
-data Maze { taken: Set<(Point, Bool)>, turns: Set<Point> = Set(), arrowheads: Set<Point> = Set() }
+// A way has to keep out of what's `taken`, and make no fork with these parts of other lines.
+data Maze {
+  taken: Set<(Point, Bool)>,
+  turns: Set<Point> = Set(),
+  arrowheads: Set<Point> = Set(),
+  behind_junctions: Set<Point> = Set(),
+}
 
 fn Maze.may_end_at(self, at: Point, has_head: Bool) -> Bool {
   not @taken.has((at, true))
@@ -129,6 +158,7 @@ fn Maze.doors(self, laid: Layout, shape: Item, has_head: Bool, is_loop: Bool) ->
   rect.grown(1, 1).each_cell(at => {
     if rect.side_next_to(at) is some(side)
         and @may_end_at(at, has_head)
+        and (has_head or shape is :box(_) or not @turns.has(cell_behind(rect, at)))
         and is_port(laid.drawn, laid.outlines, shape, at) {
       doors.push(Door { at, side, may_turn: not (is_loop and has_head) })
     }
@@ -164,6 +194,7 @@ fn Maze.reaches(self, area: Rect, start: Door, ends: [Door], last: Point?) -> Bo
     may_turn = not @taken.has((at, not heading.is_horizontal()))
       and not is_beside(at, @turns)
       and not is_beside(at, @arrowheads)
+      and not @behind_junctions.has(at)
       and (at != start.at or start.may_turn)
     if ends.any(
       end => end.at == at and (heading == opposite(end.side) or (may_turn and end.may_turn))
@@ -199,11 +230,28 @@ pub fn tangled_mix(edit rng: random.Rng) -> Layout {
   laid_in_any_order(drawn, edit rng)
 }
 
-// This many of each of those.
+// The same with a group of two boxes, which has many lines ending on its outline and just inside.
+pub fn tangled_group(edit rng: random.Rng) -> Layout {
+  inner = [(0, 0), (rng.below(12), 4 + rng.below(2))]
+  outer = [(-14, rng.below(8)), (24, rng.below(8)), (rng.below(12), -8), (rng.below(12), 13)]
+  var drawn = sketch(inner[..] + outer, [])
+  boxes = drawn.boxes.map((id, _) => Item.box(id))
+  group = Item.group(drawn.group(boxes[..2]))
+  for _ in 0..12 {
+    from = [group, boxes[rng.below(2)]][rng.below(2)]
+    to = boxes[if from == group { 2 + rng.below(4) } else { rng.below(6) }]
+    _ = drawn.connect(from, to, Heads.all[rng.below(3)])
+  }
+
+  laid_in_any_order(drawn, edit rng)
+}
+
+// This many of each of the first two, and half as many of the third.
 pub fn tangles(seed: u32, count: Size) -> List<Layout> {
   var rng = random.new(seed)
   plain = List.filled_by(count, _ => tangled(edit rng))
-  plain + List.filled_by(count, _ => tangled_mix(edit rng))
+  mixed = List.filled_by(count, _ => tangled_mix(edit rng))
+  plain + mixed + List.filled_by(count / 2, _ => tangled_group(edit rng))
 }
 
 fn laid_in_any_order(drawn: Diagram, edit rng: random.Rng) -> Layout {
@@ -221,4 +269,19 @@ pub fn needlessly_forked(laid: Layout) -> List<ConnectorId> {
   Set.of(forked_pairs(laid).flat_map(((a, b)) => [a, b])).keys().filter(id => {
     laid.drawn.connector(id).label.is_empty() and has_way_without_fork(laid, id)
   })
+}
+
+test "the tangles have a turn behind a junction on every side of a group" {
+  var rng = random.new(1), sides = Set<Direction?>()
+  for _ in 0..200 {
+    laid = tangled_group(edit rng)
+    turns = laid.lines.keys().flat_map(id => turns_of(laid, id, laid.lines[id]))
+    for id, line in laid.lines {
+      if behind_junctions(laid, id, line).any(at => turns.has(at)) {
+        sides.add(laid.end_rects(id).0.side_next_to(line.start()))
+      }
+    }
+  }
+
+  expect Direction.all.all(side => sides.has(side))
 }

@@ -1,7 +1,7 @@
 // Lines and labels stay put unless a key gives them one of the reasons that NOTES.md lists. This
 // goes cell by cell, and asks the layout and the router nothing about what's in the way.
 import ./diagram { Connector, ConnectorId, Item }
-import ./fork_model { forked_pairs, forks_between, heads_of, joint, turns_of }
+import ./fork_model { behind_junctions, forked_pairs, forks_between, heads_of, joint, turns_of }
 import ./geometry { Point, Rect }
 import ./layout { Layout }
 import ./random_edits { Change, random_changes, tangled_changes }
@@ -117,17 +117,17 @@ fn is_line_displaced(change: Change, id: ConnectorId, own: Carried) -> Bool {
   })
 }
 
-// Whether its new heads don't fit on the line, or one of them would make a new fork.
+// Whether its new heads don't fit on the line, or a new head or junction would make a fork.
 fn is_spoiled_by_heads(change: Change, id: ConnectorId, line: Route) -> Bool {
   (heads, turns) = (heads_of(change.after, id, line), turns_of(change.after, id, line))
   old_heads = heads_of(change.before, id, change.before.lines[id])
   new_heads = heads.filter(at => not old_heads.has(at) and not turns.has(at))
   if change.after.drawn.connector(id).is_loop() and heads.any(at => turns.has(at)) { return true }
-  heads.size > cells_of(line).size or new_heads.any(at => {
-    change.before.lines.any((other, other_line) => {
-      other != id
-        and turns_of(change.before, other, other_line)
-          .any(turn => turn.y == at.y and (turn.x - at.x).abs() == 1)
+  was_behind = behind_junctions(change.before, id, change.before.lines[id])
+  newly_behind = behind_junctions(change.after, id, line).filter(at => not was_behind.has(at))
+  heads.size > cells_of(line).size or change.before.lines.any((other, other_line) => {
+    other != id and turns_of(change.before, other, other_line).any(turn => {
+      newly_behind.has(turn) or new_heads.any(at => turn.y == at.y and (turn.x - at.x).abs() == 1)
     })
   })
 }
