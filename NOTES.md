@@ -59,8 +59,9 @@
   more labels with no room, or as many of both and more forks. Forks are counted by place, so one pair
   of arrows can have two. Aimed at one arrow, it removes that arrow's forks if it has another way.
 - There's a fork where one line turns in the cell directly left or right of one where a different line
-  turns or has an arrowhead. A turn at either end of a line counts, with or without a head. Nothing
-  else is a fork, in either kind of characters.
+  turns or has an arrowhead. There's also one where a line turns in the cell just inside an outline,
+  directly behind another line's junction, on any side. A turn at either end of a line counts, with or
+  without a head. Nothing else is a fork, in either kind of characters.
 - A line that's being found takes a way with no fork, however long, if it has one with the other lines
   left where they are. Failing that, it does without those of its forks that it can. Of two new lines,
   the later arrow's gives way. If that way would leave the canvas, the fork stays.
@@ -77,8 +78,6 @@
 - A line may cross a group's outline at a right angle, but doesn't run along it.
 - A line never ends at a corner. On a group, it also doesn't end at the name, or where a box or another
   outline covers the outline, and it stays outside that group all the way.
-- Known fault, left for a later ticket: another line may turn just inside an outline, right behind a
-  junction on it, as in `--+.--`.
 - A line with two heads has at least two cells.
 - Two arrows with two heads each could fill a square of two cells by two, where the text wouldn't show
   which heads are pairs. Side by side they're a fork, with its warning. One above the other they aren't

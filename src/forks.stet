@@ -1,22 +1,32 @@
 // Finds the places where two separate lines look like one line that forks.
-import ./diagram { ConnectorId, Heads }
+import ./diagram { Connector, ConnectorId, Heads }
 import ./geometry { Point, Rect }
 import ./layout { Layout }
 import ./route { Route }
 
-// A cell where a line turns or has an arrowhead, or both. Only these can make a fork.
-pub data Hook { id: ConnectorId, at: Point, is_turn: Bool }
+// A turn may have an arrowhead too. The cell that's `behind_junction` isn't one of the line's own,
+// but is just inside the outline that the line is joined to.
+pub type HookKind = turn | head | behind_junction
 
-pub data Fork { left: Hook, right: Hook }
+// Only these cells can make a fork.
+pub data Hook { id: ConnectorId, at: Point, kind: HookKind }
 
-// One line turns directly beside a cell where a different line turns or has an arrowhead.
+// The first is the one on the left, or else the junction's.
+pub data Fork { first: Hook, second: Hook }
+
+// One line turns directly beside a cell where a different line turns or has an arrowhead, or
+// directly behind a different line's junction.
 pub spec fn is_fork(laid: Layout, fork: Fork) -> Bool {
-  is_hook(laid, fork.left)
-    and is_hook(laid, fork.right)
-    and fork.left.id != fork.right.id
-    and (fork.left.is_turn or fork.right.is_turn)
-    and fork.left.at.y == fork.right.at.y
-    and fork.left.at.x + 1 == fork.right.at.x
+  (first, second) = (fork.first, fork.second)
+  are_side_by_side = first.at.y == second.at.y
+    and first.at.x + 1 == second.at.x
+    and ((first.kind == :turn and second.kind != :behind_junction)
+      or (first.kind == :head and second.kind == :turn))
+  is_behind = first.kind == :behind_junction and second.kind == :turn and first.at == second.at
+  is_hook(laid, first)
+    and is_hook(laid, second)
+    and first.id != second.id
+    and (are_side_by_side or is_behind)
 }
 
 spec fn is_hook(laid: Layout, hook: Hook) -> Bool {
@@ -24,7 +34,26 @@ spec fn is_hook(laid: Layout, hook: Hook) -> Bool {
     and laid.drawn.connectors.get(hook.id) is some(connector)
     and laid.rect_of(connector.from) is some(from)
     and laid.rect_of(connector.to) is some(to)
-    and any i in 0..line.points.size { is_hook_at(line, connector.heads, from, to, i, hook) }
+    and is_hook_of(line, connector, from, to, hook)
+}
+
+spec fn is_hook_of(line: Route, connector: Connector, from: Rect, to: Rect, hook: Hook) -> Bool {
+  if hook.kind == :behind_junction {
+    (connector.from is :group(_)
+        and connector.heads != :two
+        and is_across(from, line.points[0], hook.at))
+      or (connector.to is :group(_)
+        and connector.heads == :zero
+        and is_across(to, line.points[line.points.size - 1], hook.at))
+  } else {
+    any i in 0..line.points.size { is_hook_at(line, connector.heads, from, to, i, hook) }
+  }
+}
+
+// The cell of the outline that's nearest to `end` is halfway between that and `cell`.
+spec fn is_across(outline: Rect, end: Point, cell: Point) -> Bool {
+  end.x + cell.x == 2 * max(outline.left, min(end.x, outline.right))
+    and end.y + cell.y == 2 * max(outline.top, min(end.y, outline.bottom))
 }
 
 // A line turns at a point if just one of the places that it comes from and goes to is in that
@@ -34,10 +63,12 @@ spec fn is_hook_at(line: Route, heads: Heads, from: Rect, to: Rect, i: Int, hook
   earlier_row = line.points.get(i - 1)?.y else max(from.top, min(at.y, from.bottom))
   later_row = line.points.get(i + 1)?.y else max(to.top, min(at.y, to.bottom))
   hook.at == at
-    and hook.is_turn == ((earlier_row == at.y) != (later_row == at.y))
-    and (hook.is_turn
-      or (i == 0 and heads == :two)
-      or (i == line.points.size - 1 and heads != :zero))
+    and if (earlier_row == at.y) != (later_row == at.y) {
+      hook.kind == :turn
+    } else {
+      hook.kind == :head
+        and ((i == 0 and heads == :two) or (i == line.points.size - 1 and heads != :zero))
+    }
 }
 
 pub fn forks_in(laid: Layout) -> List<Fork> {
@@ -46,21 +77,33 @@ pub fn forks_in(laid: Layout) -> List<Fork> {
   hooks = hooks_in(laid)
   by_cell = hooks.group_by(hook => hook.at)
   var forks = List<Fork>()
-  for done, left in hooks {
+  for done, first in hooks {
+    invariant every fork in forks { is_fork(laid, fork) }
     invariant every fork: Fork {
-      if is_fork(laid, fork) and hooks[..done].has(fork.left) { forks.has(fork) }
+      if is_fork(laid, fork) and hooks[..done].has(fork.first) { forks.has(fork) }
     }
 
-    neighbors = by_cell.get(left.at.shifted(1, 0)) else continue
-    rights = neighbors.filter(right => left.id != right.id and (left.is_turn or right.is_turn))
+    neighbors = by_cell.get(first.cell_of_second()) else continue
+    seconds = neighbors.filter(second => makes_fork(first, second))
     prove every fork: Fork {
-      if is_fork(laid, fork) and fork.left == left { rights.has(fork.right) }
+      if is_fork(laid, fork) and fork.first == first { seconds.has(fork.second) }
     }
 
-    forks.extend(rights.map(right => Fork { left, right }))
+    forks.extend(seconds.map(second => Fork { first, second }))
   }
 
   forks
+}
+
+// Where the other hook is, in a fork that has this one first.
+fn Hook.cell_of_second(self) -> Point {
+  if @kind is :behind_junction { @at } else { @at.shifted(1, 0) }
+}
+
+fn makes_fork(first: Hook, second: Hook) -> Bool {
+  first.id != second.id
+    and second.at == first.cell_of_second()
+    and (second.kind is :turn or (first.kind is :turn and second.kind is :head))
 }
 
 pub fn hooks_in(laid: Layout) -> List<Hook> {
@@ -73,9 +116,8 @@ pub fn hooks_in(laid: Layout) -> List<Hook> {
       if is_hook(laid, hook) and not _rest.has(hook.id) { hooks.has(hook) }
     }
 
-    connector = laid.drawn.connector(id)
     (from, to) = laid.end_rects(id)
-    hooks.extend(hooks_of(id, line, connector.heads, from, to))
+    hooks.extend(hooks_of(id, line, laid.drawn.connector(id), from, to))
   }
 
   hooks
@@ -83,29 +125,47 @@ pub fn hooks_in(laid: Layout) -> List<Hook> {
 
 // Whether the connector would make a fork with one of these hooks, if it had this line.
 pub fn would_fork(laid: Layout, id: ConnectorId, line: Route, others: [Hook]) -> Bool {
-  connector = laid.drawn.connector(id)
   (from, to) = laid.end_rects(id)
-  hooks_of(id, line, connector.heads, from, to).any(own => others.any(other => {
-    (own.is_turn or other.is_turn) and own.at.y == other.at.y and own.at.steps_to(other.at) == 1
-  }))
+  hooks_of(id, line, laid.drawn.connector(id), from, to)
+    .any(own => others.any(other => makes_fork(own, other) or makes_fork(other, own)))
 }
 
-fn hooks_of(id: ConnectorId, line: Route, heads: Heads, from: Rect, to: Rect) -> List<Hook> {
+fn hooks_of(
+  id: ConnectorId,
+  line: Route,
+  connector: Connector,
+  from: Rect,
+  to: Rect,
+) -> List<Hook> {
   proved require from.has_cells() and to.has_cells()
   claim every hook: Hook {
-    result.has(hook)
-      == (hook.id == id
-        and any i in 0..line.points.size { is_hook_at(line, heads, from, to, i, hook) })
+    result.has(hook) == (hook.id == id and is_hook_of(line, connector, from, to, hook))
   }
 
+  heads = connector.heads
   var hooks = List<Hook>()
   for i, at in line.points {
+    invariant every hook: Hook {
+      hooks.has(hook)
+        == (hook.id == id and any done in 0..i { is_hook_at(line, heads, from, to, done, hook) })
+    }
+
     is_last = i == line.points.size - 1
     comes_sideways = if i == 0 { is_level_with(from, at) } else { line.points[i - 1].y == at.y }
     goes_sideways = if is_last { is_level_with(to, at) } else { line.points[i + 1].y == at.y }
     is_turn = comes_sideways != goes_sideways
     has_head = (i == 0 and heads.at_start) or (is_last and heads.at_end)
-    if is_turn or has_head { hooks.push(Hook { id, at, is_turn }) }
+    if is_turn or has_head {
+      hooks.push(Hook { id, at, kind: if is_turn { :turn } else { :head } })
+    }
+  }
+
+  if connector.from is :group(_) and not heads.at_start {
+    hooks.push(Hook { id, at: cell_behind(from, line.start()), kind: :behind_junction })
+  }
+
+  if connector.to is :group(_) and not heads.at_end {
+    hooks.push(Hook { id, at: cell_behind(to, line.end()), kind: :behind_junction })
   }
 
   hooks
@@ -114,16 +174,24 @@ fn hooks_of(id: ConnectorId, line: Route, heads: Heads, from: Rect, to: Rect) ->
 // Whether the end of a line is to the left or the right of its box.
 fn is_level_with(box: Rect, end: Point) -> Bool { box.top <= end.y <= box.bottom }
 
-pub fn Fork.involves(self, id: ConnectorId) -> Bool { @left.id == id or @right.id == id }
+// The cell just inside the outline, for a line that ends just outside it.
+pub fn cell_behind(outline: Rect, end: Point) -> Point {
+  end.shifted(
+    2 * (end.x.clamp(outline.left, outline.right) - end.x),
+    2 * (end.y.clamp(outline.top, outline.bottom) - end.y),
+  )
+}
+
+pub fn Fork.involves(self, id: ConnectorId) -> Bool { @first.id == id or @second.id == id }
 
 // The hook that isn't this connector's.
 pub fn Fork.hook_facing(self, id: ConnectorId) -> Hook {
-  if @left.id == id { @right } else { @left }
+  if @first.id == id { @second } else { @first }
 }
 
 // The two connectors, the earlier one first.
 pub fn Fork.pair(self) -> (ConnectorId, ConnectorId) {
-  claim result == (@left.id, @right.id) or result == (@right.id, @left.id)
+  claim result == (@first.id, @second.id) or result == (@second.id, @first.id)
 
-  if @left.id < @right.id { (@left.id, @right.id) } else { (@right.id, @left.id) }
+  if @first.id < @second.id { (@first.id, @second.id) } else { (@second.id, @first.id) }
 }

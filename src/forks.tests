@@ -96,7 +96,7 @@ test "r changes nothing if it would leave more forks" {
 }
 
 // An arrow from the group of B and C to A, and two from D to B, with these lines.
-fn behind_junction(lines: [Str; 3]) -> Layout {
+fn behind_junction(lines: [Str; 3], first_heads: Str = "one") -> Layout {
   document.decode("""
     \{
       "boxes": [
@@ -105,13 +105,16 @@ fn behind_junction(lines: [Str; 3]) -> Layout {
       ],
       "groups": [\{"name":"G","boxes":[1,2]}],
       "connectors": [
-        \{"from_group":0,"to":0,"line":[{lines[0]}]},
+        \{"from_group":0,"to":0,"heads":"{first_heads}","line":[{lines[0]}]},
         \{"from":3,"to":1,"line":[{lines[1]}]},
         \{"from":3,"to":1,"line":[{lines[2]}]}
       ]
     }
     """)
 }
+
+// The third turns at 16,3, where the first one's junction is at 15,3.
+const saved_lines = ["[14,3],[7,3]", "[3,8],[3,6],[21,6],[21,5]", "[7,10],[16,10],[16,3],[17,3]"]
 
 test "a new line doesn't turn right behind another's junction" {
   editor = editing(behind_junction(["", "", ""]))
@@ -120,12 +123,20 @@ test "a new line doesn't turn right behind another's junction" {
 }
 
 test "a saved turn behind a junction stays, with one warning, until r is aimed at either arrow" {
-  opened =
-    behind_junction(["[14,3],[7,3]", "[3,8],[3,6],[21,6],[21,5]", "[7,10],[16,10],[16,3],[17,3]"])
+  opened = behind_junction(saved_lines)
   var editor = editing(opened)
   ids = opened.drawn.connectors.keys()
   expect editor.row(3) == "|  A  |<-------+.>|  B  |  :"
   expect problems_in(opened) == [:fork(ids[0], ids[2])] and editor.screen().contains("look joined")
   editor.press_at(10, each(3, 10), "r")
   expect editor.state.laid().lines.size == 3 and not editor.has_warning()
+}
+
+test "w doesn't put a junction in front of a turn, and the line that turns stays" {
+  start = behind_junction(saved_lines, first_heads: "two")
+  var editor = editing(start)
+  third = start.drawn.connectors.keys()[2]
+  expect not editor.has_warning()
+  editor.press_at(10, 3, "w")
+  expect editor.state.laid().lines[third] == start.lines[third] and not editor.has_warning()
 }

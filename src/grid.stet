@@ -81,11 +81,12 @@ fn Grid.add_stretch(edit self, rect: Rect) {
   for node in @nodes_in(nearby) { @spots[node].passage(is_horizontal).discourage(penalty) }
 }
 
-// Rules out whatever would make a fork with this hook.
+// Rules out the turns and arrowheads that would make a fork with this hook.
 pub fn Grid.avoid(edit self, hook: Hook) {
-  for node in @nodes_in(Rect.spanning(hook.at, hook.at).grown(1, 0)) {
+  columns = if hook.kind is :behind_junction { 0 } else { 1 }
+  for node in @nodes_in(Rect.spanning(hook.at, hook.at).grown(columns, 0)) {
     @spots[node].allows_turn = false
-    if hook.is_turn { @spots[node].allows_arrowhead = false }
+    if hook.kind is :turn { @spots[node].allows_arrowhead = false }
   }
 }
 

@@ -159,11 +159,11 @@ pub fn repoint(before: Layout, drawn: Diagram, ids: [ConnectorId], is_swapped: B
     if after.lay_line(id, line) { carry_label(edit after, before, id, 0, 0) }
   }
 
-  // The turns are where they were, so a new fork is the fault of a head that isn't at one.
+  // The turns are where they were, so a new fork is the fault of a head or a junction.
   old_forks = Set.of(forks_in(before))
   at_fault = forks_in(after)
     .filter(fork => not old_forks.has(fork))
-    .map(fork => if fork.left.is_turn { fork.right.id } else { fork.left.id })
+    .map(fork => if fork.first.kind is :turn { fork.second.id } else { fork.first.id })
   placed = after.lines.filter((id, _) => not at_fault.has(id))
 
   // A line that couldn't stay is found first, so that an arrow that had none can't take its room.
@@ -658,7 +658,7 @@ fn giving_way(after: Layout, before: Layout, placed: Map<ConnectorId, Route>) ->
 
   var ids = List<ConnectorId>()
   for fork in forks_in(after) {
-    for (id, other) in [(fork.left.id, fork.right.id), (fork.right.id, fork.left.id)] {
+    for (id, other) in [(fork.first.id, fork.second.id), (fork.second.id, fork.first.id)] {
       is_found = placed.get(id) != after.lines.get(id)
       if is_found or is_carried_against(before, after, id, other) { ids.push_unique(id) }
     }
