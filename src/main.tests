@@ -252,6 +252,19 @@ test "--print warns of a dashed arrow that looks solid" {
   expect Log.lines.size == 1 and Log.lines[0].contains("looks solid")
 }
 
+test "--print warns of a label that may be misread, just before an arrow that looks solid" {
+  boxes = `"boxes":[{"x":0,"y":0},{"x":13,"y":1}]`
+  labeled = `{"from":1,"to":0,"label":"retry","line":[[12,2],[8,2],[8,1],[7,1]],"label_at":[9,0]}`
+  other = `{"from":1,"to":0,"line":[[16,0],[16,-2],[3,-2],[3,-1]]}`
+  dashed = `{"from":1,"to":1,"dashed":true}`
+  Fs.files["plan.json"] = concat(["\{{boxes},\"connectors\":[{dashed},{labeled},{other}]}"])
+  Env.arguments = ["plan.json", "--print", "--plain"]
+  expect main() == 0 and Stdout.out.utf8_lossy().contains("+-----+   retry |")
+  expect Log.lines is [first, second]
+    and first.contains("may be misread")
+    and second.contains("looks solid")
+}
+
 test "--print of a missing file fails" {
   Env.arguments = ["plan.json", "--print"]
   expect main() == 1
