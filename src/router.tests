@@ -9,7 +9,7 @@ import ./picture
 import ./problems { problems_in }
 import ./random_edits { Change, random_changes, tangled_changes }
 import ./sketches {
-  has_place_for_label, laid_by_hand, line_through, nth_box, nth_connector, saved_fork, sketch,
+  crowded, has_place_for_label, laid_by_hand, line_through, nth_box, nth_connector, saved_fork, sketch,
 }
 
 fn routed(corners: [(Int, Int)], arrows: [(Int, Int)]) -> Layout {
@@ -166,24 +166,6 @@ test "a label that was pushed aside stays there, and goes along with its boxes" 
 
 fn arrows_lacking_labels(laid: Layout) -> List<ConnectorId> {
   laid.drawn.connectors.keys().filter(id => laid.lacks_label(id))
-}
-
-// Boxes, some in groups, that are so close together that long labels often have no room.
-fn crowded(edit rng: random.Rng) -> Layout {
-  count = 4 + rng.below(5)
-  corners = List.filled_by(count, _ => (rng.below(40), rng.below(14)))
-  arrows = List.filled_by(5, _ => (rng.below(count), rng.below(count)))
-  var drawn = sketch(corners, arrows.filter(((from, to)) => from != to))
-  for n in 0..rng.below(3) {
-    _ = drawn.group([:box(nth_box(drawn, 2 * n)), :box(nth_box(drawn, 2 * n + 1))])
-  }
-
-  for id in drawn.connectors.keys() {
-    row = "x".repeat(4 + rng.below(14)) + "\n"
-    drawn.relabel(:connector(id), Label(row.repeat(1 + rng.below(4))))
-  }
-
-  reroute(Layout(Diagram.new()), drawn)
 }
 
 test "a label is left out only if there's no place for it beside its line" (seed: u32) {

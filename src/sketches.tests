@@ -5,6 +5,7 @@ import ./geometry { Point }
 import ./label { Label }
 import ./layout { Layout }
 import ./route { Route }
+import ./router { reroute }
 
 // Boxes of 7 by 3 cells with these top left corners, and arrows between them by position.
 pub fn sketch(corners: [(Int, Int)], arrows: [(Int, Int)]) -> Diagram {
@@ -68,6 +69,24 @@ pub fn cells_of(line: Route) -> List<Point> {
   }
 
   cells
+}
+
+// Boxes, some in groups, that are so close together that long labels often have no room.
+pub fn crowded(edit rng: random.Rng) -> Layout {
+  count = 4 + rng.below(5)
+  corners = List.filled_by(count, _ => (rng.below(40), rng.below(14)))
+  arrows = List.filled_by(5, _ => (rng.below(count), rng.below(count)))
+  var drawn = sketch(corners, arrows.filter(((from, to)) => from != to))
+  for n in 0..rng.below(3) {
+    _ = drawn.group([:box(nth_box(drawn, 2 * n)), :box(nth_box(drawn, 2 * n + 1))])
+  }
+
+  for id in drawn.connectors.keys() {
+    row = "x".repeat(4 + rng.below(14)) + "\n"
+    drawn.relabel(:connector(id), Label(row.repeat(1 + rng.below(4))))
+  }
+
+  reroute(Layout(Diagram.new()), drawn)
 }
 
 // Offers the layout every cell near the line. It's proved to refuse a place only if it has to.

@@ -1,0 +1,125 @@
+// When a label is against a line, in the words of NOTES.md. This goes cell by cell, and shares no
+// code with the editor's own rule.
+import random
+import ./app { App }
+import ./diagram { ConnectorId, Diagram, Item }
+import ./fork_model { tangles }
+import ./geometry { Point, Rect }
+import ./label { Label }
+import ./layout { Layout }
+import ./problems { problems_in }
+import ./random_edits { random_changes }
+import ./route { Route }
+import ./router { reroute }
+import ./sketches { cells_of, crowded }
+
+fn is_against(label: Rect, line: Route) -> Bool {
+  text = Rect { ..label, left: label.left + 1, right: label.right - 1 }
+  cells_of(line).any(at => {
+    [(0, -1), (0, 1), (-2, 0), (2, 0)].any(((dx, dy)) => text.has(at.shifted(dx, dy)))
+  })
+}
+
+fn misread_arrows(laid: Layout) -> List<ConnectorId> {
+  laid.drawn.connectors.keys().filter(id => {
+    label = laid.labels.get(id) else return false
+    not is_against(label, laid.lines[id]) and laid.lines.any((_, line) => is_against(label, line))
+  })
+}
+
+// Every place that the layout allows for the arrow's label.
+fn places_for_label(take laid: Layout, id: ConnectorId) -> List<Rect> {
+  words = laid.drawn.connector(id).label
+  var places = List<Rect>()
+  laid.lines[id].bounds.grown(words.width + 3, words.height() + 1).each_cell(corner => {
+    if laid.pin_label(id, corner) { places.push(laid.labels[id]) }
+  })
+
+  places
+}
+
+fn could_be_against_own_line(laid: Layout, id: ConnectorId) -> Bool {
+  places_for_label(laid, id).any(place => is_against(place, laid.lines[id]))
+}
+
+// Crowded diagrams whose lines and labels were all found together.
+fn freshly_laid(seed: u32) -> List<Layout> {
+  var rng = random.new(seed)
+  labeled = tangles(seed, 2).map(tangle => {
+    var drawn = copy tangle.drawn
+    for id in drawn.connectors.keys() {
+      drawn.relabel(:connector(id), Label("x".repeat(rng.below(14))))
+    }
+
+    reroute(Layout(Diagram.new()), drawn)
+  })
+
+  labeled + List.filled_by(10, _ => crowded(edit rng))
+}
+
+// The same with the labels anywhere that's allowed, as in an older file.
+fn carelessly_labeled(seed: u32) -> List<Layout> {
+  var rng = random.new(seed), layouts = freshly_laid(seed)
+  for edit laid in layouts {
+    for id in laid.labels.keys() {
+      places = places_for_label(laid, id)
+      expect laid.pin_label(id, places[rng.below(places.size)].corner())
+    }
+
+    laid = reroute(laid, laid.drawn)
+  }
+
+  layouts
+}
+
+fn check_placed_labels(before: Layout, after: Layout) {
+  for id, label in after.labels {
+    if is_against(label, after.lines[id]) { continue }
+    start = after.end_rects(id).0
+    has_stayed = before.labels.get(id) is some(was)
+      and (was == label or {
+        earlier = before.end_rects(id).0
+        was.shifted(start.left - earlier.left, start.top - earlier.top) == label
+      })
+
+    expect has_stayed or not could_be_against_own_line(after, id)
+  }
+}
+
+test "a label that's being placed goes against its own line, if that has such a place" (seed: u32) {
+  set_time_limit(120s)
+  for laid in freshly_laid(seed) { check_placed_labels(Layout(Diagram.new()), laid) }
+  for change in random_changes(seed) { check_placed_labels(change.before, change.after) }
+}
+
+test "a label has a warning exactly when it's against another line and not its own" (seed: u32) {
+  set_time_limit(120s)
+  for laid in carelessly_labeled(seed) {
+    warned = problems_in(laid)
+      .filter(problem => problem.message(laid.drawn).contains("may be misread"))
+      .flat_map(problem => problem.items(laid.drawn))
+    expect warned == misread_arrows(laid).map(id => Item.connector(id))
+  }
+}
+
+// An editor whose focus is on this arrow.
+fn aimed_at(laid: Layout, id: ConnectorId) -> App {
+  var state = App.new(laid, "")
+  while state.focus != laid.drawn.connector(id).from { state.jump(1) }
+  while state.focus != :connector(id) { state.focus_next_connector() }
+  state
+}
+
+test "r on its arrow clears that, if the label has a place against its line" (seed: u32) {
+  set_time_limit(120s)
+  for before in carelessly_labeled(seed) {
+    for id in misread_arrows(before).filter(id => could_be_against_own_line(before, id)) {
+      var state = aimed_at(before, id)
+      state.redo_lines()
+      after = state.laid()
+      has_gained = (after.lines.size, after.labels.size) > (before.lines.size, before.labels.size)
+      expect has_gained or (after.labels.has(id) and not misread_arrows(after).has(id))
+      check_placed_labels(before, after)
+    }
+  }
+}
