@@ -4,6 +4,8 @@
 - Was a way "just as free before the edit" if it ran right next to a box, or across a group, that has
   now left it? Yes, unless the line was spending a bend to keep clear of that. Otherwise dragging a wide
   box across a line, or deleting it, would leave the line bent round nothing.
+- What's the "text" of a label whose rows differ in length? The smallest rectangle around all of them.
+  So a line can be against a label next to the blanks that pad a short row.
 
 ## Rules that must always hold
 1. A connector never runs through a box or a label.
@@ -26,6 +28,7 @@
     warning.
 14. A signal never loses an edit that the screen has shown, if the rescued file can be written.
 15. Moving the whole diagram changes nothing in its export.
+16. No label is against only another arrow's line without a warning.
 
 ## Other rules
 - A line has a reason to change if one of its boxes moved or was resized, something landed on it, its
@@ -88,6 +91,11 @@
   label's size. Having fewer heads never leaves its label less room.
 - An arrow's label is beside its line. If it doesn't fit there, the line may loop out to make room.
   That's tried again whenever there may be new room for a loop within ten cells of its boxes.
+- A label is against a line that's directly above or below its text, or level with it across one blank.
+  A corner doesn't count, and a dashed line's blank does. A label that's being placed goes against its
+  own line if that has such a place, and otherwise may meet it by a corner.
+- A label that's against another arrow's line and not its own has a warning that it "may be misread",
+  just before the "looks solid" warnings. That's no reason for a label or a line to move, except by `r`.
 - A box is never smaller than its label. One that was snug stays snug when its label changes.
 - Labels lose control and invisible characters, and blanks at the ends of their lines. A plain export
   leaves the other characters of a label as they were typed. A group's name is one line.

@@ -13,25 +13,67 @@ const ambiguity_cost = 200
 
 data Spot { rect: Rect, cost: Int }
 
-// Returns the top left corner of the best empty place, if the connector were given this line.
-// Returns none only if there's no empty place anywhere beside the line.
+// Returns the top left corner of the best empty place, if the connector were given this line. It's
+// against the line if any is. Returns none only if there's no empty place anywhere beside the line.
 pub fn find_spot(laid: Layout, id: ConnectorId, line: Route) -> Point? {
   words = laid.drawn.connector(id).label
   obstacles = laid.obstacles(id, reach(line.bounds, words))
   legs = List.filled_by(line.points.size, i => line.leg(i))
-  best_of(legs.flat_map(leg => spots_beside(leg, words)), line, obstacles) else {
+  usual = legs.flat_map(leg => spots_beside(leg, words))
+  best_of(usual, line, obstacles, are_against: true) else {
     blockers = legs + obstacles.map(obstacle => obstacle.rect())
-    best_of(legs.flat_map(leg => tight_spots(leg, words, blockers)), line, obstacles)
+    tight = legs.flat_map(leg => tight_spots(leg, words, blockers))
+    best_of(tight, line, obstacles, are_against: true)
+      else best_of(usual, line, obstacles, are_against: false)
+      else best_of(tight, line, obstacles, are_against: false)
   }
+}
+
+// The line is directly above or below the label's text, or is level with it across the one blank
+// that `label` has on each side.
+spec fn runs_against(line: Route, label: Rect) -> Bool {
+  any cell: Point {
+    line.covers(cell)
+      and ((label.left < cell.x < label.right
+          and (cell.y == label.top - 1 or cell.y == label.bottom + 1))
+        or (label.top <= cell.y <= label.bottom
+          and (cell.x == label.left - 1 or cell.x == label.right + 1)))
+  }
+}
+
+pub fn is_against(label: Rect, line: Route) -> Bool {
+  require label.left + 1 < label.right and label.top <= label.bottom
+  claim result == runs_against(line, label)
+
+  [above, below, _, _] = label.grown(-1, 1).edges()
+  [_, _, left, right] = label.grown(1, 0).edges()
+  line.touches(above) or line.touches(below) or line.touches(left) or line.touches(right)
+}
+
+pub spec fn is_against_only_another(laid: Layout, id: ConnectorId) -> Bool {
+  laid.labels.get(id) is some(label)
+    and laid.lines.get(id) is some(own)
+    and not runs_against(own, label)
+    and any _, line in laid.lines { runs_against(line, label) }
+}
+
+pub fn may_be_misread(laid: Layout, id: ConnectorId) -> Bool {
+  claim result == is_against_only_another(laid, id)
+
+  label = laid.labels.get(id) else return false
+  not is_against(label, laid.lines[id]) and laid.lines.any((_, line) => is_against(label, line))
 }
 
 // The cells that a label beside something in `area` could take or be next to.
 pub fn reach(area: Rect, words: Label) -> Rect { area.grown(words.width + 3, words.height() + 1) }
 
-fn best_of(spots: [Spot], line: Route, obstacles: [Obstacle]) -> Point? {
+// Only looks at the spots that are against the line, or only at those that just meet it by a
+// corner.
+fn best_of(spots: [Spot], line: Route, obstacles: [Obstacle], are_against: Bool) -> Point? {
   var best: Spot? = none
   for spot in spots {
     if best is some(rival) and rival.cost <= spot.cost { continue }
+    if is_against(spot.rect, line) != are_against { continue }
     if line.touches(spot.rect) or obstacles.any(other => other.rect().overlaps(spot.rect)) {
       continue
     }

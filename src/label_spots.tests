@@ -14,8 +14,8 @@ fn three_boxes(first: Str, second: Str) -> Layout {
 
 test "a label goes against its own line, and not just by its corner" {
   editor = editing(three_boxes("", ""))
-  expect editor.row(7) == "'---------+  A  |<'    +-----+" and not editor.has_warning()
-  expect editor.row(8) == "          +-----+ reads on demand"
+  expect editor.row(5) == "|  reads on demand +-----+"
+  expect editor.row(6) == "|     +-----+ .----+  B  |" and not editor.has_warning()
 }
 
 test "so does the first label of two arrows between the same boxes" {

@@ -4,12 +4,14 @@ import unicode
 import ./dashes { looks_solid }
 import ./diagram { ConnectorId, Diagram, Item }
 import ./forks { Fork, forks_in, is_fork }
+import ./label_spots { is_against_only_another, may_be_misread }
 import ./layout { Layout }
 
 pub type Problem =
   | no_way_through(ConnectorId)
   | no_room_for_label(ConnectorId)
   | overlap(Item, Item)
+  | misread_label(ConnectorId)
   | looks_solid(ConnectorId)
   | fork(ConnectorId, ConnectorId)
 
@@ -22,6 +24,12 @@ pub fn problems_in(laid: Layout) -> List<Problem> {
     if laid.lines.has(id) and connector.label.lines.size > 0 {
       laid.labels.has(id) or result.has(:no_room_for_label(id))
     }
+  }
+
+  // A label is said to be open to misreading exactly when it's against another line and not its
+  // own.
+  claim every id, _ in laid.drawn.connectors {
+    result.has(:misread_label(id)) == is_against_only_another(laid, id)
   }
 
   // An arrow is said to look solid exactly when it's dashed, and has a line with no blank.
@@ -42,11 +50,13 @@ pub fn problems_in(laid: Layout) -> List<Problem> {
 
   blocked = laid.blocked_connectors().map(id => Problem.no_way_through(id))
   unlabeled = laid.drawn.connectors.keys().filter(id => laid.lacks_label(id))
+  misread = laid.drawn.connectors.keys().filter(id => may_be_misread(laid, id))
   unbroken = laid.drawn.connectors.keys().filter(id => looks_solid(laid, id))
   forked = Set.of(forks_in(laid).map(fork => fork.pair())).map(((a, b)) => Problem.fork(a, b))
   blocked
     + unlabeled.map(id => Problem.no_room_for_label(id))
     + overlaps(laid)
+    + misread.map(id => Problem.misread_label(id))
     + unbroken.map(id => Problem.looks_solid(id))
     + forked
 }
@@ -73,6 +83,7 @@ pub fn Problem.message(self, drawn: Diagram) -> Text {
     :no_way_through(id) => "No way through for {describe(drawn, :connector(id))}."
     :no_room_for_label(id) => "No room for the label of {describe(drawn, :connector(id))}."
     :overlap(a, b) => "There's an overlap between {describe(drawn, a)} and {describe(drawn, b)}."
+    :misread_label(id) => "This label may be misread: {describe(drawn, :connector(id))}."
     :looks_solid(id) => "This is dashed but looks solid: {describe(drawn, :connector(id))}."
     :fork(a, b) =>
       "These look joined: {describe(drawn, :connector(a))} and {describe(drawn, :connector(b))}."
@@ -83,7 +94,7 @@ pub fn Problem.message(self, drawn: Diagram) -> Text {
 pub fn Problem.items(self, drawn: Diagram) -> List<Item> {
   match self {
     :no_way_through(id) => [drawn.connector(id).from, drawn.connector(id).to]
-    :no_room_for_label(id) | :looks_solid(id) => [:connector(id)]
+    :no_room_for_label(id) | :misread_label(id) | :looks_solid(id) => [:connector(id)]
     :overlap(a, b) => [a, b]
     :fork(a, b) => [:connector(a), :connector(b)]
   }

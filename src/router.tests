@@ -9,7 +9,8 @@ import ./picture
 import ./problems { problems_in }
 import ./random_edits { Change, random_changes, tangled_changes }
 import ./sketches {
-  crowded, has_place_for_label, laid_by_hand, line_through, nth_box, nth_connector, saved_fork, sketch,
+  crowded, has_place_for_label, laid_by_hand, line_through, nth_box, nth_connector, saved_fork,
+  sketch,
 }
 
 fn routed(corners: [(Int, Int)], arrows: [(Int, Int)]) -> Layout {
