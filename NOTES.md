@@ -58,9 +58,11 @@
 - Other lines count as being in the way: a line may cross another at a right angle, but never shares a
   stretch or a corner with it. So a very crowded box can have "no way through".
 - Lines that are already there keep their places, so a later arrow is the one that has no way through.
-- `r` changes nothing if the new lines would leave more arrows with no way through, or as many and
-  more labels with no room, or as many of both and more forks. Forks are counted by place, so one pair
-  of arrows can have two. Aimed at one arrow, it removes that arrow's forks if it has another way.
+- `r` changes no line if the new ones would leave more arrows with no way through, or as many and
+  more labels with no room, or as many of both and more forks, or as many of all those and more of its
+  own arrows' labels that may be misread. Forks are counted by place, so one pair of arrows can have
+  two. Aimed at one arrow, it removes that arrow's forks if it has another way. Even if it keeps a line,
+  it moves the label against that line if there's a place.
 - There's a fork where one line turns in the cell directly left or right of one where a different line
   turns or has an arrowhead. There's also one where a line turns in the cell just inside an outline,
   directly behind another line's junction, on any side. A turn at either end of a line counts, with or

@@ -4,9 +4,10 @@ import ./forks { forks_in }
 import ./geometry { Direction, Point, Rect }
 import ./history { History }
 import ./label { Label }
+import ./label_spots { may_be_misread }
 import ./layout { Layout }
 import ./picture { Charset, Picture }
-import ./router { find_again, repoint, reroute }
+import ./router { find_again, place_labels_again, repoint, reroute }
 
 // What the next key is for.
 pub type Mode =
@@ -448,16 +449,23 @@ pub fn App.redo_lines(edit self) {
     if is_target or targets.is_empty() { id } else { none }
   })
 
-  // Lines are found one at a time, so an early one can take a later one's only way through.
-  next = find_again(@laid(), chosen)
-  if next == @laid() or is_worse(next, @laid()) { return @say("No better lines were found.") }
+  // Lines are found one at a time, so an early one can take a later one's only way through. If
+  // the new ones are worse, a label that may be misread can still move on the line that it has.
+  (found, mended) = (find_again(@laid(), chosen), place_labels_again(@laid(), chosen))
+  next = if merit(found, chosen) < merit(mended, chosen) { mended } else { found }
+  if next == @laid() { return @say("No better lines were found.") }
   @record(next, none)
 }
 
-// A missing line is worse than a missing label, and that's worse than a fork.
-fn is_worse(a: Layout, b: Layout) -> Bool {
-  (a.lines.size, a.labels.size, -forks_in(a).size)
-    < (b.lines.size, b.labels.size, -forks_in(b).size)
+// A missing line is worse than a missing label, and that's worse than a fork. Last comes a label of
+// one of these connectors that may be misread.
+fn merit(laid: Layout, ids: [ConnectorId]) -> (Int, Int, Int, Int) {
+  (
+    laid.lines.size,
+    laid.labels.size,
+    -forks_in(laid).size,
+    -ids.count(id => may_be_misread(laid, id)),
+  )
 }
 
 pub fn App.start_labeling(edit self) {

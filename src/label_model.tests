@@ -3,7 +3,7 @@
 import random
 import ./app { App }
 import ./diagram { ConnectorId, Diagram, Item }
-import ./fork_model { tangles }
+import ./fork_model { forked_pairs, tangles }
 import ./geometry { Point, Rect }
 import ./label { Label }
 import ./layout { Layout }
@@ -92,6 +92,10 @@ test "a label that's being placed goes against its own line, if that has such a 
   for change in random_changes(seed) { check_placed_labels(change.before, change.after) }
 }
 
+test "that holds too for a place that opens later in the same edit" {
+  for laid in freshly_laid(917532) { check_placed_labels(Layout(Diagram.new()), laid) }
+}
+
 test "a label has a warning exactly when it's against another line and not its own" (seed: u32) {
   set_time_limit(120s)
   for laid in carelessly_labeled(seed) {
@@ -110,16 +114,23 @@ fn aimed_at(laid: Layout, id: ConnectorId) -> App {
   state
 }
 
-test "r on its arrow clears that, if the label has a place against its line" (seed: u32) {
-  set_time_limit(120s)
+fn check_r_clears_warnings(seed: u32) {
   for before in carelessly_labeled(seed) {
     for id in misread_arrows(before).filter(id => could_be_against_own_line(before, id)) {
       var state = aimed_at(before, id)
       state.redo_lines()
       after = state.laid()
-      has_gained = (after.lines.size, after.labels.size) > (before.lines.size, before.labels.size)
+      has_gained = (after.lines.size, after.labels.size, -forked_pairs(after).size)
+        > (before.lines.size, before.labels.size, -forked_pairs(before).size)
       expect has_gained or (after.labels.has(id) and not misread_arrows(after).has(id))
       check_placed_labels(before, after)
     }
   }
 }
+
+test "r on its arrow clears that, if the label has a place against its line" (seed: u32) {
+  set_time_limit(120s)
+  check_r_clears_warnings(seed)
+}
+
+test "it does so even if a new line would be no better" { check_r_clears_warnings(8) }

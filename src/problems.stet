@@ -52,13 +52,24 @@ pub fn problems_in(laid: Layout) -> List<Problem> {
   unlabeled = laid.drawn.connectors.keys().filter(id => laid.lacks_label(id))
   misread = laid.drawn.connectors.keys().filter(id => may_be_misread(laid, id))
   unbroken = laid.drawn.connectors.keys().filter(id => looks_solid(laid, id))
-  forked = Set.of(forks_in(laid).map(fork => fork.pair())).map(((a, b)) => Problem.fork(a, b))
   blocked
     + unlabeled.map(id => Problem.no_room_for_label(id))
     + overlaps(laid)
     + misread.map(id => Problem.misread_label(id))
     + unbroken.map(id => Problem.looks_solid(id))
-    + forked
+    + joined_pairs(laid)
+}
+
+fn joined_pairs(laid: Layout) -> List<Problem> {
+  claim every fork: Fork {
+    if is_fork(laid, fork) { result.has(:fork(fork.pair().0, fork.pair().1)) }
+  }
+
+  claim every problem in result {
+    problem is :fork(a, b) and any fork: Fork { is_fork(laid, fork) and fork.pair() == (a, b) }
+  }
+
+  Set.of(forks_in(laid).map(fork => fork.pair())).map(((a, b)) => Problem.fork(a, b))
 }
 
 // A box that's within the outline of someone else's group counts too, since it looks like a member.

@@ -1,9 +1,9 @@
 // Brings the lines up to date after an edit, and changes as few of them as it can.
 import ./diagram { ConnectorId, Diagram, Heads, Item }
 import ./forks { Hook, forks_in, hooks_in, would_fork }
-import ./geometry { Direction, Rect }
-import ./label_spots { find_spot, reach }
-import ./layout { Layout, is_uncovered, is_unobstructed, mixes_no_heads }
+import ./geometry { Direction, Point, Rect }
+import ./label_spots { find_spot, is_against, reach }
+import ./layout { Layout, is_uncovered, is_unobstructed, label_rect, mixes_no_heads }
 import ./route { Route }
 import ./search { find_line, first_area, first_margin }
 
@@ -110,7 +110,7 @@ fn lay_the_rest(edit after: Layout, before: Layout, placed: Map<ConnectorId, Rou
   complete(edit after)
   make_room_for_labels(edit after, before)
   prove keeps_settled(start, after)
-  avoid_forks(edit after, before, placed)
+  finish(edit after, before, placed)
   proof stays_kept(before, start, after)
 }
 
@@ -118,7 +118,9 @@ proof fn stays_kept(before: Layout, was: Layout, now: Layout) {
   require has_same_shapes(was, now)
   require keeps_plain_lines(before, was) and keeps_lines_and_labels(before, was)
   require every id, _ in was.lines {
-    if is_settled(was, id) and have_ends_stayed(before, was, id) { is_in_place(was, now, id) }
+    if is_settled_as_before(before, was, id) and have_ends_stayed(before, was, id) {
+      is_in_place(was, now, id)
+    }
   }
 
   claim keeps_plain_lines(before, now) and keeps_lines_and_labels(before, now)
@@ -130,21 +132,32 @@ proof fn stays_kept(before: Layout, was: Layout, now: Layout) {
 
 // Finds these connectors' lines afresh.
 pub fn find_again(before: Layout, ids: [ConnectorId]) -> Layout {
-  var bare = copy before
-  for id in ids { bare.lift_line(id) }
+  bare = without_lines(before, ids)
   var after = reroute(bare, before.drawn)
 
   // That didn't know where the old lines were, and a label may be able to use the room.
   make_room_for_labels(edit after, before)
-  avoid_forks(edit after, before, bare.lines)
+  finish(edit after, bare, bare.lines)
   has_gained_line = after.lines.size > before.lines.size
   if ids.size != 1 or has_gained_line or after.shows_all_of(before) { return after }
 
   // Something that was missing has taken the line's room. If the line has a fork, it may still be
   // able to leave that with everything else in place.
   var mended = copy before
-  avoid_forks(edit mended, before, bare.lines)
+  finish(edit mended, bare, bare.lines)
   if mended == before { after } else { mended }
+}
+
+// Moves these connectors' labels against their lines, where they aren't and can be.
+pub fn place_labels_again(before: Layout, ids: [ConnectorId]) -> Layout {
+  var after = copy before
+  finish(edit after, without_lines(before, ids), before.lines)
+  after
+}
+
+fn without_lines(take laid: Layout, ids: [ConnectorId]) -> Layout {
+  for id in ids { laid.lift_line(id) }
+  laid
 }
 
 // Brings the lines up to date after an edit that only changed these connectors' heads, or swapped
@@ -175,7 +188,7 @@ pub fn repoint(before: Layout, drawn: Diagram, ids: [ConnectorId], is_swapped: B
 
   complete(edit after)
   make_room_for_labels(edit after, before)
-  avoid_forks(edit after, before, placed)
+  finish(edit after, before, placed)
   after
 }
 
@@ -588,6 +601,81 @@ fn complete(edit after: Layout) {
   }
 }
 
+// Ends an edit. A label that it placed may have had only a corner of its line until other lines
+// moved, so that's looked at last.
+fn finish(edit after: Layout, before: Layout, placed: Map<ConnectorId, Route>) {
+  claim has_same_shapes(old after, after) and loses_nothing(old after, after)
+  claim keeps_old_places(before, old after, after, placed)
+
+  spec start = after
+  avoid_forks(edit after, before, placed)
+  tried = copy after
+  move_new_labels_in(edit after, before)
+  spec moved = after
+  prove loses_nothing(start, moved) and keeps_old_places(before, start, moved, placed)
+
+  // The labels that moved have left room. Each round adds a line or a label, or has fewer forks or
+  // fewer labels at a corner, so the rounds come to an end.
+  if after.labels != tried.labels {
+    complete(edit after)
+    prove keeps_settled(moved, after)
+    make_room_for_labels(edit after, tried)
+    prove keeps_settled(moved, after)
+    prove loses_nothing(start, after) and keeps_old_places(before, start, after, placed)
+    prove every id, _ in start.lines {
+      if stood_still(before, start, placed, id) and is_settled_as_before(before, start, id) {
+        stood_still(before, after, placed, id) and is_settled_as_before(before, after, id)
+      }
+    }
+
+    finish(edit after, before, placed)
+  }
+}
+
+// A line and a label that this edit hadn't found or moved in `was` are still there.
+spec fn keeps_old_places(
+  before: Layout,
+  was: Layout,
+  now: Layout,
+  placed: Map<ConnectorId, Route>,
+) -> Bool {
+  every id, _ in was.lines {
+    if stood_still(before, was, placed, id) and is_settled_as_before(before, was, id) {
+      is_in_place(was, now, id)
+    }
+  }
+}
+
+spec fn is_settled_as_before(before: Layout, laid: Layout, id: ConnectorId) -> Bool {
+  is_settled(laid, id)
+    and (is_unlabeled(laid.drawn, id) or laid.labels.get(id) == before.labels.get(id))
+}
+
+// Moves each label that this edit placed at a corner, if there's a place against its line now.
+fn move_new_labels_in(edit after: Layout, before: Layout) {
+  claim has_same_shapes(old after, after) and identical(after.lines, old after.lines)
+  claim every id, rect in (old after).labels {
+    after.labels.has(id)
+      and if have_ends_stayed(before, after, id) and before.labels.get(id) == rect {
+        after.labels.get(id) == rect
+      }
+  }
+
+  for id, rect in copy after.labels {
+    line = after.lines[id]
+    if is_against(rect, line) { continue }
+    if shared_move(before, after, id) is some((dx, dy))
+        and before.labels.get(id)?.shifted(dx, dy) == rect {
+      continue
+    }
+
+    if find_spot(after, id, line) is some(corner)
+        and is_against(label_rect(after.drawn.connector(id).label, corner), line) {
+      pin_found(edit after, id, corner)
+    }
+  }
+}
+
 // Moves lines off the forks that this edit has brought them to. `placed` has the lines that it
 // didn't have to find. This comes last, since a line that went out of its way any sooner could take
 // the only way of another.
@@ -775,8 +863,10 @@ fn place_label(edit after: Layout, id: ConnectorId) {
   if after.lacks_label(id)
       and after.lines.get(id) is some(line)
       and find_spot(after, id, line) is some(corner) {
-    if not after.pin_label(id, corner) {
-      panic("the place that was found for a label breaks a rule")
-    }
+    pin_found(edit after, id, corner)
   }
+}
+
+fn pin_found(edit after: Layout, id: ConnectorId, corner: Point) {
+  if not after.pin_label(id, corner) { panic("the place that was found for a label breaks a rule") }
 }
