@@ -45,7 +45,8 @@ class Editor:
     """Opens a file for the length of a `with` block."""
 
     def __init__(self, name):
-        self.terminal, theirs = pty.openpty()
+        ours, theirs = pty.openpty()
+        self.terminal, self.far_end = open(ours, "r+b", buffering=0), open(theirs, "rb")
         fcntl.ioctl(theirs, termios.TIOCSWINSZ, struct.pack("HHHH", 50, 200, 0, 0))
         self.process = subprocess.Popen(
             [PROGRAM, name],
@@ -64,10 +65,12 @@ class Editor:
     def __exit__(self, *_):
         self.process.kill()
         self.process.wait()
+        self.terminal.close()
+        self.far_end.close()
 
     def read(self, patience=0.02):
         if select.select([self.terminal], [], [], patience)[0]:
-            self.output += os.read(self.terminal, 1 << 16)
+            self.output += self.terminal.read(1 << 16)
 
     def wait(self, seconds):
         deadline = time.monotonic() + seconds
@@ -83,7 +86,7 @@ class Editor:
     def press(self, keys, until=b""):
         """Types the keys, and waits until the editor has drawn that text."""
         self.output = b""
-        os.write(self.terminal, keys)
+        self.terminal.write(keys)
         self.read_until(lambda: until in self.output, 60, f"the editor didn't show {until}")
 
     def exit_code(self, seconds=60):

@@ -34,7 +34,7 @@ def sending(sign):
 
 
 def closing_the_terminal(editor):
-    os.close(editor.terminal)
+    editor.terminal.close()
     assert editor.process.wait(timeout=10) == -signal.SIGHUP
 
 
@@ -48,7 +48,7 @@ def sending_more_until_it_ends(editor):
 
 def jamming_the_terminal(editor):
     for _ in range(60):
-        os.write(editor.terminal, b"\x0c")  # Each Ctrl-L draws the whole screen, which nobody reads.
+        editor.terminal.write(b"\x0c")  # Each Ctrl-L draws the whole screen, which nobody reads.
         time.sleep(0.03)
     editor.process.send_signal(signal.SIGTERM)
     time.sleep(6)
