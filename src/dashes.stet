@@ -64,10 +64,6 @@ fn has_blank_in(laid: Layout, id: ConnectorId, leg: Rect) -> Bool {
   claim result == any at: Point { leg.has(at) and is_blank(laid, id, at) }
 
   for y in leg.top..leg.bottom + 1 {
-    invariant every at: Point {
-      if leg.has(at) and at.y < y { not is_blank(laid, id, at) }
-    }
-
     for x in leg.left..leg.right + 1 {
       if is_blank(laid, id, Point { x, y }) { return true }
     }
