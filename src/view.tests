@@ -207,6 +207,15 @@ test "whatever a label has in it, its box is square on the screen and in the tex
   expect editor.canvas() + "\n" == text
 }
 
+test "whatever an arrow's label has in it, it's shown with no warning" (typing: Typing) {
+  var editor = Driver("bA\rflllfbB\r\tc\t\r")
+  editor.state.draft = typing.map(n => "{odd_characters[n % odd_characters.size]}").join("")
+  editor.press("\r")
+  words = editor.state.drawn().connectors.values()[0].label
+  expect words.is_empty() or (words.width > 0 and editor.state.laid().labels.size == 1)
+  expect not editor.has_warning()
+}
+
 test "the cursor finds an arrow by its label, on either half of a wide character" {
   var editor = Driver("bA\rflllfbB\r\tc\t\r日本\r")
   (id, rect) = editor.state.laid().labels.into_list()[0]
