@@ -1,5 +1,5 @@
-import ./document
-import ./driver { Driver }
+import ./driver { Driver, editing }
+import ./written_files { WrittenArrow, WrittenFile, boxes_at }
 
 // A is at the top left, and B is to its right. The cursor is on B.
 const two_boxes = "bA\rllllllllllbB\r"
@@ -102,14 +102,11 @@ test "r takes a better way that has opened, and can be undone" {
 }
 
 test "r doesn't straighten one arrow across another's only way in" {
-  ends = `{"x":-10,"y":0},{"x":30,"y":0},{"x":10,"y":-20},{"x":10,"y":2}`
-  walls = `{"x":5,"y":3},{"x":15,"y":3},{"x":10,"y":5}`
-  arrows = `{"from":0,"to":1,"line":[[-7,-1],[-7,-9],[33,-9],[33,-1]]},{"from":2,"to":3}`
-  var editor = Driver("")
-  editor.state = App.new(
-    document.decode(`{"boxes":[` + "{ends},{walls}" + `],"connectors":[` + arrows + "]}"),
-    "",
-  )
+  ends = boxes_at([(-10, 0), (30, 0), (10, -20), (10, 2)])
+  walls = boxes_at([(5, 3), (15, 3), (10, 5)])
+  detour = WrittenArrow { from: 0, to: 1, line: [(-7, -1), (-7, -9), (33, -9), (33, -1)] }
+  file = WrittenFile { boxes: ends + walls, connectors: [detour, WrittenArrow { from: 2, to: 3 }] }
+  var editor = editing(file.open())
   editor.press_at(-20, 0, "r")
   expect editor.state.laid().lines.size == 2 and editor.screen().contains("No better lines")
 }
@@ -189,8 +186,7 @@ test "what was copied can be pasted after it's deleted" {
 }
 
 test "an edit that would leave the canvas is refused" {
-  var editor = Driver("")
-  editor.state = App.new(document.decode(`{"boxes":[{"x":999994,"y":0}]}`), "edge.json")
+  var editor = editing(WrittenFile { boxes: boxes_at([(999_994, 0)]) }.open())
   editor.press(each("L", ">", "b", "g", "yp"))
   expect editor.screen().contains("past the edge") and not editor.state.has_unsaved_changes()
 }

@@ -1,19 +1,15 @@
-import ./document
 import ./driver { Driver, a_to_b, editing, lettered }
 import ./picture
 import ./problems { problems_in }
 import ./reading { exported_glyphs }
-import ./sketches { cells_of, points_at, saved_fork }
+import ./sketches { cells_of, points_at }
+import ./written_files { WrittenArrow, WrittenFile, WrittenGroup, boxes_at, saved_fork }
 
-// Opens a file with boxes at these top left corners. `rest` has its other sections.
-fn opened(corners: [(Int, Int)], rest: Str) -> Layout {
-  boxes = corners.map(((x, y)) => "\{\"x\":{x},\"y\":{y}}").join(",")
-  document.decode("\{\"boxes\":[{boxes}],{rest}}")
-}
+const dashed_arrow = WrittenArrow { from: 0, to: 1, dashed: true }
 
 test "a turn in a line's first cell isn't part of a stretch, and no row ends in a blank" {
-  laid =
-    opened([(0, 0), (4, 8)], `"connectors":[{"from":0,"to":1,"dashed":true,"line":[[7,1],[7,7]]}]`)
+  arrow = WrittenArrow { ..dashed_arrow, line: [(7, 1), (7, 7)] }
+  laid = WrittenFile { boxes: boxes_at([(0, 0), (4, 8)]), connectors: [arrow] }.open()
   expect picture.export(laid, :plain) == """
     +-----+
     |     +.
@@ -31,10 +27,11 @@ test "a turn in a line's first cell isn't part of a stretch, and no row ends in 
 }
 
 test "dashed lines are drawn where they cross and on each side, and the count goes on" {
-  laid = opened(
-    [(0, 6), (20, 6), (9, 0), (9, 13)],
-    `"connectors":[{"from":0,"to":1,"dashed":true},{"from":2,"to":3,"dashed":true}]`,
-  )
+  laid = WrittenFile {
+    boxes: boxes_at([(0, 6), (20, 6), (9, 0), (9, 13)]),
+    connectors: [dashed_arrow, WrittenArrow { from: 2, to: 3, dashed: true }],
+  }.open()
+
   expect picture.export(laid, :plain) == """
              +-----+
              |     |
@@ -58,10 +55,12 @@ test "dashed lines are drawn where they cross and on each side, and the count go
 
 test "a dashed line is drawn where it crosses an outline and on each side" {
   (x, row) = each((18, "|     +- - - ---->|     |  :"), (19, "|     +- - - - --->|     |  :"))
-  laid = opened(
-    [(0, 0), (x, 0)],
-    `"groups":[{"boxes":[1]}],"connectors":[{"from":0,"to":1,"dashed":true}]`,
-  )
+  laid = WrittenFile {
+    boxes: boxes_at([(0, 0), (x, 0)]),
+    groups: [WrittenGroup { boxes: [1] }],
+    connectors: [dashed_arrow],
+  }.open()
+
   expect picture.export(laid, :plain).lines()[3] == row
 }
 
@@ -137,13 +136,15 @@ test "a dashed line that's too short for a blank has a warning, until it's longe
 }
 
 test "a dashed line looks solid too if it has one cell, or if a crossing takes all of its blanks" {
-  (x, groups) = each((8, ""), (12, `"groups":[{"boxes":[1]}],`))
-  laid = opened([(0, 0), (x, 0)], groups + `"connectors":[{"from":0,"to":1,"dashed":true}]`)
+  (x, is_grouped) = each((8, false), (12, true))
+  groups: List<WrittenGroup> = if is_grouped { [WrittenGroup { boxes: [1] }] } else { [] }
+  laid =
+    WrittenFile { boxes: boxes_at([(0, 0), (x, 0)]), groups, connectors: [dashed_arrow] }.open()
   expect problems_in(laid) is [:looks_solid(_)]
 }
 
 test "looking solid is reported after an overlap, and before a fork" {
-  var editor = editing(document.decode(saved_fork))
+  var editor = editing(saved_fork.open())
   for (x, y) in [(0, 20), (10, 20), (12, 22)] { editor.press_at(x, y, "b\r") }
   editor.press_at(3, 21, "c\t\r\rno")
   expect problems_in(editor.state.laid()) is [:overlap(..), :looks_solid(_), :fork(..)]

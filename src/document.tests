@@ -1,3 +1,4 @@
+// These tests are about the text of a file, so they spell it out.
 import ./picture
 import ./sketches { points_at }
 

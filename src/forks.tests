@@ -1,12 +1,12 @@
-import ./document
 import ./driver { Driver, editing }
 import ./problems { problems_in }
-import ./sketches { laid_by_hand, saved_fork }
+import ./sketches { laid_by_hand }
+import ./written_files { WrittenArrow, WrittenFile, WrittenGroup, lettered_boxes, saved_fork }
 
 const fork_warning = `! These look joined: the arrow from "A" to "B" and the arrow from "C" to "A".`
 
 test "a saved fork stays, with its warning, while other things change" {
-  opened = document.decode(saved_fork)
+  opened = saved_fork.open()
   var editor = editing(opened)
   expect editor.screen().contains(fork_warning)
   editor.press_at(40, 20, "b\rJ")
@@ -66,7 +66,7 @@ test "an arrow whose only way makes a fork is drawn with it, until r finds anoth
 }
 
 test "r on either arrow removes a fork, and u brings it back" {
-  opened = document.decode(saved_fork)
+  opened = saved_fork.open()
   (x, kept) = each((20, 0), (9, 1))
   var editor = editing(opened)
   editor.press_at(x, 6, "r")
@@ -96,28 +96,27 @@ test "r changes nothing if it would leave more forks" {
 }
 
 // An arrow from the group of B and C to A, and two from D to B, with these lines.
-fn behind_junction(lines: [Str; 3], first_heads: Str = "one") -> Layout {
-  document.decode("""
-    \{
-      "boxes": [
-        \{"x":0,"y":2,"label":"A"}, \{"x":18,"y":2,"label":"B"},
-        \{"x":18,"y":8,"label":"C"}, \{"x":0,"y":9,"label":"D"}
-      ],
-      "groups": [\{"name":"G","boxes":[1,2]}],
-      "connectors": [
-        \{"from_group":0,"to":0,"heads":"{first_heads}","line":[{lines[0]}]},
-        \{"from":3,"to":1,"line":[{lines[1]}]},
-        \{"from":3,"to":1,"line":[{lines[2]}]}
-      ]
-    }
-    """)
+fn behind_junction(lines: [List<(Int, Int)>], first_heads: Heads = :one) -> Layout {
+  WrittenFile {
+    boxes: lettered_boxes([(0, 2), (18, 2), (18, 8), (0, 9)]),
+    groups: [WrittenGroup { name: "G", boxes: [1, 2] }],
+    connectors: [
+      WrittenArrow { from_group: 0, to: 0, heads: first_heads, line: lines[0] },
+      WrittenArrow { from: 3, to: 1, line: lines[1] },
+      WrittenArrow { from: 3, to: 1, line: lines[2] },
+    ],
+  }.open()
 }
 
 // The third turns at 16,3, where the first one's junction is at 15,3.
-const saved_lines = ["[14,3],[7,3]", "[3,8],[3,6],[21,6],[21,5]", "[7,10],[16,10],[16,3],[17,3]"]
+const saved_lines: List<List<(Int, Int)>> = [
+  [(14, 3), (7, 3)],
+  [(3, 8), (3, 6), (21, 6), (21, 5)],
+  [(7, 10), (16, 10), (16, 3), (17, 3)],
+]
 
 test "a new line doesn't turn right behind another's junction" {
-  editor = editing(behind_junction(["", "", ""]))
+  editor = editing(behind_junction([[], [], []]))
   expect editor.state.laid().lines.size == 3 and not editor.has_warning()
   expect not editor.canvas().contains("┤╭")
 }
@@ -133,7 +132,7 @@ test "a saved turn behind a junction stays, with one warning, until r is aimed a
 }
 
 test "w doesn't put a junction in front of a turn, and the line that turns stays" {
-  start = behind_junction(saved_lines, first_heads: "two")
+  start = behind_junction(saved_lines, first_heads: :two)
   var editor = editing(start)
   third = start.drawn.connectors.keys()[2]
   expect not editor.has_warning()

@@ -1,36 +1,36 @@
-import ./document
 import ./driver { editing }
 import ./problems { problems_in }
+import ./written_files { WrittenArrow, WrittenFile, boxes_at, lettered_boxes }
 
-// An arrow from B to A is labeled, and one from A to C isn't. These are the rest of their fields.
-fn three_boxes(first: Str, second: Str) -> Layout {
-  document.decode("""
-    \{
-      "boxes": [\{"x":11,"y":6,"label":"A"}, \{"x":24,"y":5,"label":"B"}, \{"x":12,"y":0,"label":"C"}],
-      "connectors": [\{"from":1,"to":0,"label":"reads on demand"{first}}, \{"from":0,"to":2{second}}]
-    }
-    """)
-}
+const three_boxes = lettered_boxes([(11, 6), (24, 5), (12, 0)])
+const b_to_a = WrittenArrow { from: 1, to: 0, label: "reads on demand" }
+const a_to_c = WrittenArrow { from: 0, to: 2 }
 
 test "a label goes against its own line, and not just by its corner" {
-  editor = editing(three_boxes("", ""))
+  editor = editing(WrittenFile { boxes: three_boxes, connectors: [b_to_a, a_to_c] }.open())
   expect editor.row(5) == "|  reads on demand +-----+"
   expect editor.row(6) == "|     +-----+ .----+  B  |" and not editor.has_warning()
 }
 
 test "so does the first label of two arrows between the same boxes" {
-  boxes = `"boxes":[{"x":0,"y":0},{"x":13,"y":1}]`
-  arrows = `"connectors":[{"from":1,"to":0,"label":"retry"},{"from":1,"to":0}]`
-  laid = document.decode("\{{boxes},{arrows}}")
+  laid = WrittenFile {
+    boxes: boxes_at([(0, 0), (13, 1)]),
+    connectors: [WrittenArrow { from: 1, to: 0, label: "retry" }, WrittenArrow { from: 1, to: 0 }],
+  }.open()
+
   expect laid.lines.values()[0].points[0] == Point { x: 12, y: 2 }
   expect laid.labels.values()[0].top == 3 and problems_in(laid).is_empty()
 }
 
 test "a saved label that may be misread stays, with a warning, until r is aimed at its arrow" {
-  opened = three_boxes(
-    `,"line":[[23,6],[19,6],[19,7],[18,7]],"label_at":[2,5]`,
-    `,"line":[[10,7],[1,7],[1,1],[11,1]]`,
-  )
+  opened = WrittenFile {
+    boxes: three_boxes,
+    connectors: [
+      WrittenArrow { ..b_to_a, line: [(23, 6), (19, 6), (19, 7), (18, 7)], label_at: (2, 5) },
+      WrittenArrow { ..a_to_c, line: [(10, 7), (1, 7), (1, 1), (11, 1)] },
+    ],
+  }.open()
+
   var editor = editing(opened)
   expect editor.row(5) == "| reads on demand      +-----+"
     and editor.screen().contains("may be misread")

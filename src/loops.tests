@@ -1,7 +1,6 @@
 // Arrows that return to the box that they left.
 import random
 import ./diagram { Heads }
-import ./document
 import ./driver { Driver, editing, lettered }
 import ./fork_model { heads_of, tangles, turns_of }
 import ./label { Label }
@@ -10,6 +9,9 @@ import ./problems { problems_in }
 import ./reading { check_readable }
 import ./router { reroute }
 import ./sketches { add_random_groups, laid_by_hand, line_through, nth_connector, sketch }
+import ./written_files {
+  WrittenArrow, WrittenBox, WrittenFile, WrittenGroup, boxes_at, lettered_boxes,
+}
 
 fn with_retry() -> Driver {
   var editor = lettered([(0, 0)])
@@ -85,16 +87,19 @@ test "a loop is refused if its ends touch, or it turns at its head" {
 }
 
 test "a loop grows until its label fits, between two tall boxes" {
-  walls = `{"x":-7,"y":-6,"height":15},{"x":7,"y":-6,"height":15}`
-  arrow = `{"from":0,"to":0,"label":"try once more"}`
-  laid = document.decode(`{"boxes":[{"x":0,"y":0},` + walls + `],"connectors":[` + arrow + "]}")
+  walls = [-7, 7].map(x => WrittenBox { x, y: -6, height: 15 })
+  arrow = WrittenArrow { from: 0, to: 0, label: "try once more" }
+  laid = WrittenFile { boxes: boxes_at([(0, 0)]) + walls, connectors: [arrow] }.open()
   expect problems_in(laid).is_empty() and laid.lines.values()[0].bounds.height() == 6
 }
 
 test "a loop grows past its group's outline until its label fits, whatever its heads" {
-  start = `{"boxes":[{"x":0,"y":0,"label":"A"}],"groups":[{"name":"Core","boxes":[0]}],`
-  arrow = `{"from":0,"to":0,"label":"retry","heads":"` + each("one", "two", "zero") + `"}`
-  laid = document.decode(start + `"connectors":[` + arrow + "]}")
+  laid = WrittenFile {
+    boxes: lettered_boxes([(0, 0)]),
+    groups: [WrittenGroup { name: "Core", boxes: [0] }],
+    connectors: [WrittenArrow { from: 0, to: 0, label: "retry", heads: each(Heads.all) }],
+  }.open()
+
   expect problems_in(laid).is_empty() and laid.labels.size == 1
 }
 

@@ -5,7 +5,9 @@ import system { FakeDisk, FakeEnv, FakeLog, FakeStdin, FakeStdout }
 import unix { FakeTerminal }
 import extra/tui
 import ./driver { Driver }
-import ./sketches { saved_fork }
+import ./written_files {
+  WrittenArrow, WrittenBox, WrittenFile, boxes_at, lettered_boxes, saved_fork,
+}
 
 with Env = FakeEnv { vars: Map(), arguments: ["plan.json"] },
   Fs, Disk, FileInfo, FileControl = FakeDisk.new(),
@@ -211,15 +213,16 @@ test "an export doesn't take the diagram's name before the first save" {
 }
 
 test "--print writes the text, and says what it couldn't show" {
-  boxes = `"boxes":[{"x":0,"y":0,"label":"A"},{"x":0,"y":0,"label":"A"}]`
-  Fs.files["plan.json"] = concat(["\{", boxes, `,"connectors":[{"from":0,"to":1}]}`])
+  box = WrittenBox { x: 0, y: 0, label: "A" }
+  Fs.files["plan.json"] =
+    WrittenFile { boxes: [box, box], connectors: [WrittenArrow { from: 0, to: 1 }] }.contents()
   Env.arguments = ["plan.json", "--print", "--plain"]
   expect main() == 0 and Stdout.out == plain_box
   expect Log.lines.any(line => line.contains("No way through"))
 }
 
 test "--print shows a saved fork as it was, and warns of it once" {
-  Fs.files["plan.json"] = copy saved_fork.bytes
+  Fs.files["plan.json"] = saved_fork.contents()
   Env.arguments = ["plan.json", "--print", "--plain"]
   expect main() == 0
   expect Stdout.out.utf8_lossy() == """
@@ -245,19 +248,32 @@ test "--print shows a saved fork as it was, and warns of it once" {
 }
 
 test "--print warns of a dashed arrow that looks solid" {
-  boxes = `"boxes":[{"x":0,"y":0,"label":"A"},{"x":10,"y":0,"label":"B"}]`
-  Fs.files["plan.json"] = concat(["\{", boxes, `,"connectors":[{"from":0,"to":1,"dashed":true}]}`])
+  Fs.files["plan.json"] = WrittenFile {
+    boxes: lettered_boxes([(0, 0), (10, 0)]),
+    connectors: [WrittenArrow { from: 0, to: 1, dashed: true }],
+  }.contents()
+
   Env.arguments = ["plan.json", "--print", "--plain"]
   expect main() == 0 and Stdout.out.utf8_lossy().lines()[1] == "|  A  +-->|  B  |"
   expect Log.lines.size == 1 and Log.lines[0].contains("looks solid")
 }
 
 test "--print warns of a label that may be misread, just before an arrow that looks solid" {
-  boxes = `"boxes":[{"x":0,"y":0},{"x":13,"y":1}]`
-  labeled = `{"from":1,"to":0,"label":"retry","line":[[12,2],[8,2],[8,1],[7,1]],"label_at":[9,0]}`
-  other = `{"from":1,"to":0,"line":[[16,0],[16,-2],[3,-2],[3,-1]]}`
-  dashed = `{"from":1,"to":1,"dashed":true}`
-  Fs.files["plan.json"] = concat(["\{{boxes},\"connectors\":[{dashed},{labeled},{other}]}"])
+  Fs.files["plan.json"] = WrittenFile {
+    boxes: boxes_at([(0, 0), (13, 1)]),
+    connectors: [
+      WrittenArrow { from: 1, to: 1, dashed: true },
+      WrittenArrow {
+        from: 1,
+        to: 0,
+        label: "retry",
+        line: [(12, 2), (8, 2), (8, 1), (7, 1)],
+        label_at: (9, 0),
+      },
+      WrittenArrow { from: 1, to: 0, line: [(16, 0), (16, -2), (3, -2), (3, -1)] },
+    ],
+  }.contents()
+
   Env.arguments = ["plan.json", "--print", "--plain"]
   expect main() == 0 and Stdout.out.utf8_lossy().contains("+-----+   retry |")
   expect Log.lines is [first, second]

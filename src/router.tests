@@ -9,9 +9,9 @@ import ./picture
 import ./problems { problems_in }
 import ./random_edits { Change, random_changes, tangled_changes }
 import ./sketches {
-  crowded, has_place_for_label, laid_by_hand, line_through, nth_box, nth_connector, saved_fork,
-  sketch,
+  crowded, has_place_for_label, laid_by_hand, line_through, nth_box, nth_connector, sketch,
 }
+import ./written_files { WrittenArrow, WrittenFile, boxes_at, saved_fork }
 
 fn routed(corners: [(Int, Int)], arrows: [(Int, Int)]) -> Layout {
   reroute(Layout(Diagram.new()), sketch(corners, arrows))
@@ -216,16 +216,10 @@ test "a diagram with labels that have no room opens exactly as it was saved" (se
   }
 }
 
-// The line is too short for its label, which a loop would have room for.
-const label_left_out = """
-  \{
-    "boxes": [\{"x":0,"y":0}, \{"x":10,"y":0}],
-    "connectors": [\{"from":0,"to":1,"label":"sends mail","line":[[7,1],[9,1]]}]
-  }
-  """
-
 test "a line whose label was left out moves with the whole diagram too" {
-  start = document.decode(label_left_out)
+  // The line is too short for its label, which a loop would have room for.
+  arrow = WrittenArrow { from: 0, to: 1, label: "sends mail", line: [(7, 1), (9, 1)] }
+  start = WrittenFile { boxes: boxes_at([(0, 0), (10, 0)]), connectors: [arrow] }.open()
   expect start.labels.is_empty()
   expect picture.export(moved(start, [0, 1], 0, 1), :lines) == picture.export(start, :lines)
 }
@@ -480,7 +474,7 @@ test "a line that would be carried into a fork is found afresh, and the other st
 }
 
 test "two lines that move together keep the fork that they had" {
-  start = document.decode(saved_fork)
+  start = saved_fork.open()
   after = moved(start, [0, 1, 2, 3], 1, 2)
   expect after.lines.values() == start.lines.values().map(line => line.shifted(1, 2))
 }

@@ -96,19 +96,3 @@ pub fn has_place_for_label(take laid: Layout, id: ConnectorId) -> Bool {
   area.each_cell(corner => _ = laid.pin_label(id, corner))
   laid.labels.has(id)
 }
-
-// A file in which the line from A to B turns at 13,6, and the one from C to A at 14,6.
-pub const saved_fork = """
-  \{
-    "boxes": [
-      \{"x":0,"y":5,"label":"A"},
-      \{"x":10,"y":0,"label":"B"},
-      \{"x":23,"y":5,"label":"C"},
-      \{"x":11,"y":10,"label":"D"}
-    ],
-    "connectors": [
-      \{"from":0,"to":1,"line":[[7,6],[13,6],[13,3]]},
-      \{"from":2,"to":0,"line":[[22,6],[14,6],[14,9],[3,9],[3,8]]}
-    ]
-  }
-  """
