@@ -1,5 +1,5 @@
-import ./driver { Driver, editing }
-import ./written_files { WrittenArrow, WrittenFile, boxes_at }
+import ./driver { Driver, editing, lettered }
+import ./written_files { WrittenArrow, WrittenFile, WrittenGroup, boxes_at, lettered_boxes }
 
 // A is at the top left, and B is to its right. The cursor is on B.
 const two_boxes = "bA\rllllllllllbB\r"
@@ -203,4 +203,45 @@ test "nudges of marked boxes are one step, even with the cursor on nothing" {
 test "two arrows between the same boxes are told apart by their labels" {
   editor = Driver(two_boxes + "c\t\rone\rc\t\rtwo\rnn")
   expect editor.screen().contains(`On the arrow "two" from "A" to "B"`)
+}
+
+test "a key that has nothing to act on says what's missing" {
+  (keys, notice) = each(
+    ("u", "There's nothing to undo."),
+    ("\t", "There are no boxes yet. Press b to add one."),
+    ("p", "Copy something with y first."),
+    ("x", "There's nothing to export yet."),
+    ("bA\rn", "This box has no arrows. Press c to add one."),
+    ("bA\ra", "Mark two or more boxes with Space to line them up."),
+  )
+  expect Driver(keys).screen().contains(notice)
+}
+
+test "a second c ends an arrow, = makes a box taller, and Delete deletes it" {
+  var editor = editing(WrittenFile { boxes: lettered_boxes([(0, 0), (13, 0)]) }.open())
+  editor.press("c\tc\r")
+  expect editor.row(1) == "|  A  +----->|  B  |"
+  editor.press("=")
+  expect editor.state.drawn().boxes.map((_, box) => box.rect.height()) == [3, 4]
+  editor.press("\x1b[3~")
+  expect corners(editor) == [(0, 0)] and editor.state.drawn().connectors.is_empty()
+}
+
+test "a copy that's pasted inside an outline joins the group, which grows round it" {
+  file = WrittenFile {
+    boxes: lettered_boxes([(0, 0), (30, 0)]),
+    groups: [WrittenGroup { name: "G", boxes: [0] }],
+  }
+
+  var editor = editing(file.open())
+  editor.press_at(31, 1, "y")
+  expect editor.screen().contains("Copied 1 box. Press p to paste at the cursor.")
+  editor.press_at(1, 3, "p")
+  drawn = editor.state.drawn()
+  group = drawn.groups.keys()[0]
+  expect corners(editor) == [(0, 0), (30, 0), (1, 3)]
+  expect drawn.parent_of(:box(drawn.boxes.keys()[2])) == group
+  expect editor.state.laid().outlines[group].rect
+    == Rect { left: -3, top: -2, right: 10, bottom: 7 }
+  expect not editor.has_warning()
 }

@@ -3,6 +3,7 @@ import ./driver { Driver, editing, lettered }
 import ./layout { Layout }
 import ./reading { check_readable }
 import ./sketches { line_through, nth_connector }
+import ./written_files { WrittenArrow, WrittenFile, WrittenGroup, lettered_boxes }
 
 // A is at 0,0, with an arrow to the group G. That holds B at 16,2 and C at 26,2, and has the focus.
 fn a_to_group() -> Driver {
@@ -80,6 +81,21 @@ test "however a group goes, its arrows go too, and the editor says how many" {
   expect editor.screen().contains("1 arrow went with the group.")
   editor.press("\x1bu")
   expect editor.state.laid() == before
+}
+
+test "an arrow between two groups that both go is counted once, and their boxes' arrow stays" {
+  opened = WrittenFile {
+    boxes: lettered_boxes([(0, 0), (30, 0)]),
+    groups: [WrittenGroup { name: "G", boxes: [0] }, WrittenGroup { name: "H", boxes: [1] }],
+    connectors: [WrittenArrow { from_group: 0, to_group: 1 }, WrittenArrow { from: 0, to: 1 }],
+  }.open()
+
+  var editor = editing(opened)
+  editor.press(" \t G")
+  drawn = editor.state.drawn()
+  expect editor.screen().contains("1 arrow went with the groups.")
+  expect drawn.groups.is_empty() and drawn.boxes == opened.drawn.boxes
+  expect drawn.connectors.values() == [opened.drawn.connectors.values()[1]]
 }
 
 test "a group can have a loop, which is copied and counted with it" {

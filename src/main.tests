@@ -6,7 +6,7 @@ import unix { FakeTerminal }
 import extra/tui
 import ./driver { Driver }
 import ./written_files {
-  WrittenArrow, WrittenBox, WrittenFile, boxes_at, lettered_boxes, saved_fork,
+  WrittenArrow, WrittenBox, WrittenFile, WrittenGroup, boxes_at, lettered_boxes, saved_fork,
 }
 
 with Env = FakeEnv { vars: Map(), arguments: ["plan.json"] },
@@ -26,16 +26,18 @@ fn run_with(bursts: [Str]) -> u8 {
 }
 
 // Only what has changed is sent to the terminal, so this replays the output a frame at a time.
-fn has_shown(text: Str) -> Bool {
-  var pane = tui.Pane.new(80, 24, 0)
+fn screens_shown() -> List<Text> {
+  var pane = tui.Pane.new(80, 24, 0), screens = List<Text>()
   end_of_frame = "\x1b[?2026l"
   for frame in Stdout.out.utf8_lossy().split_text(end_of_frame) {
     _ = pane.push(frame + end_of_frame)
-    if pane.frame(0).text().contains(text) { return true }
+    screens.push(pane.frame(0).text())
   }
 
-  false
+  screens
 }
+
+fn has_shown(text: Str) -> Bool { screens_shown().any(screen => screen.contains(text)) }
 
 fn labels_in(name: Str) -> List<Text> {
   document.decode(Fs.files[name]).drawn.boxes.map((_, box) => box.label.text())
@@ -95,6 +97,21 @@ test "after a signal, the terminal is put back and unsaved changes go to a new f
   expect Terminal.mode is :normal and Signals.exit_signal == signal
   expect labels_in("boxes-rescued-2.json") == ["A"]
     and Fs.files["boxes-rescued-1.json"] == "earlier"
+}
+
+test "changes that can't be rescued to a file are printed, once the terminal is put back" {
+  Env.arguments = []
+  Fs.free_bytes = 0
+  Signals.after(2s, :term)
+  _ = run_with(["bA\r"])
+  expect Log.lines is [line]
+    and line.contains("can't keep the unsaved changes, so they're printed instead")
+  expect Terminal.mode is :normal and Fs.files.is_empty()
+  leave_full_screen = "\x1b[?1049l"
+  output = Stdout.out.utf8_lossy()
+  (_, some(printed)) = output.cut_text(leave_full_screen) else panic("the terminal wasn't put back")
+  expect printed.contains(`{"x":2,"y":1,"width":7,"height":3,"label":"A"}`)
+  expect printed.ends_with(work_done_by(["bA\r"]) + "\n")
 }
 
 table Step     | keys: Str {
@@ -175,6 +192,16 @@ const plain_box = "+-----+\n|  A  |\n+-----+\n"
 test "x and X export, and replace their own export without asking" {
   expect run_with(["bA\rsx\rq"]) == 0 and Fs.files["plan.txt"] == line_box
   expect run_with(["x\x15out.txt\rX\rq"]) == 0 and Fs.files["out.txt"] == plain_box
+}
+
+test "--plain starts the canvas in plain characters, t switches it, and x exports as ever" {
+  (switches, shown) = each(("", plain_box), ("t", line_box), ("tt", plain_box))
+  Fs.files["plan.json"] = WrittenFile { boxes: lettered_boxes([(0, 0)]) }.contents()
+  Env.arguments = ["plan.json", "--plain"]
+  expect run_with([switches, "x\r", "q"]) == 0 and Fs.files["plan.txt"] == line_box
+  screen =
+    screens_shown().last_where(text => text.contains("Exported")) else panic("nothing was exported")
+  expect screen.lines().map(row => row.trim()).join("\n").contains(shown)
 }
 
 test "an export overwrites another file only if the user agrees" {
@@ -279,6 +306,41 @@ test "--print warns of a label that may be misread, just before an arrow that lo
   expect Log.lines is [first, second]
     and first.contains("may be misread")
     and second.contains("looks solid")
+}
+
+test "--print gives every warning in order, and the editor gives the first and a count" {
+  Fs.files["plan.json"] = WrittenFile {
+    boxes: lettered_boxes([(0, 0), (10, 0), (40, 0), (40, 0)]),
+    groups: [WrittenGroup { boxes: [0, 1] }],
+    connectors: [
+      WrittenArrow { from: 0, to: 1, dashed: true, label: "a rather long label" },
+      WrittenArrow { from: 2, to: 3 },
+    ],
+  }.contents()
+
+  Env.arguments = ["plan.json", "--print"]
+  expect main() == 0
+  expect Log.lines == [
+    `boxes: No way through for the arrow from "C" to "D".`,
+    `boxes: No room for the label of the arrow "a rather long lab…" from "A" to "B".`,
+    `boxes: There's an overlap between "D" and "C".`,
+    `boxes: This is dashed but looks solid: the arrow "a rather long lab…" from "A" to "B".`,
+  ]
+  Env.arguments = ["plan.json"]
+  expect run_with(["q"]) == 0
+  expect has_shown(`! No way through for the arrow from "C" to "D".`) and has_shown("(and 3 more)")
+}
+
+test "a file's box grows to fit its label, and its group's name goes on one line" {
+  Fs.files["plan.json"] = WrittenFile {
+    boxes: [WrittenBox { x: 0, y: 0, width: 2, height: 1, label: "Cache" }],
+    groups: [WrittenGroup { name: "two\nlines", boxes: [0] }],
+  }.contents()
+
+  Env.arguments = ["plan.json", "--print", "--plain"]
+  expect main() == 0 and Log.lines.is_empty()
+  text = Stdout.out.utf8_lossy()
+  expect text.lines()[0] == ".~ two lines ~." and text.lines()[3] == ":  | Cache |  :"
 }
 
 test "--print of a missing file fails" {
