@@ -1,15 +1,15 @@
 // Where a line's blanks are, in the words of NOTES.md. This goes cell by cell, and shares no code
 // with the editor's own rule.
 import random
+import ./cells { cells_of, heads_of, is_on_border, turns_of }
+import ./crowds { tangles }
 import ./diagram { ConnectorId }
-import ./fork_model { heads_of, tangles, turns_of }
 import ./geometry { Point, Rect }
 import ./layout { Layout }
 import ./picture { Charset, Picture }
 import ./problems { problems_in }
 import ./random_edits { random_changes, tangled_changes }
 import ./reading { check_readable, exported_glyphs }
-import ./sketches { cells_of }
 
 fn expected_blanks(laid: Layout, id: ConnectorId) -> Set<Point> {
   var blanks = Set<Point>()
@@ -18,10 +18,7 @@ fn expected_blanks(laid: Layout, id: ConnectorId) -> Set<Point> {
   cells = cells_of(line)
   others = Set.of(laid.lines.filter((other, _) => other != id).values().flat_map(cells_of))
   crossings = cells.filter(at => {
-    others.has(at)
-      or laid.outlines.any(
-        (_, outline) => outline.rect.has(at) and not outline.rect.grown(-1, -1).has(at)
-      )
+    others.has(at) or laid.outlines.any((_, outline) => is_on_border(at, outline.rect))
   })
 
   breaks = turns_of(laid, id, line) + heads_of(laid, id, line)

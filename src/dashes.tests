@@ -1,8 +1,9 @@
+import ./cells { cells_of }
 import ./driver { Driver, a_to_b, editing, lettered }
 import ./picture
 import ./problems { problems_in }
 import ./reading { exported_glyphs }
-import ./sketches { cells_of, points_at }
+import ./sketches { points_at }
 import ./written_files { WrittenArrow, WrittenFile, WrittenGroup, boxes_at, saved_fork }
 
 const dashed_arrow = WrittenArrow { from: 0, to: 1, dashed: true }

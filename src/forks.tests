@@ -20,7 +20,7 @@ test "two turns of one line are no fork, and nor are two straight arrowheads" {
     [[(3, 3), (3, 5), (4, 5), (4, 7)], [(17, 3), (17, 7)], [(18, 3), (18, 7)]],
   )
   editor = editing(laid)
-  expect editor.state.laid().lines == laid.lines and not editor.screen().contains("! ")
+  expect editor.state.laid().lines == laid.lines and not editor.has_warning()
 }
 
 // The first line runs straight up, from 5,9 to its arrowhead at 5,3.
@@ -62,7 +62,7 @@ test "an arrow whose only way makes a fork is drawn with it, until r finds anoth
   editor.press_at(25, 9, "d")
   expect editor.screen().contains("look joined")
   editor.press_at(16, 9, "nr")
-  expect editor.state.laid().lines.size == 2 and not editor.screen().contains("! ")
+  expect editor.state.laid().lines.size == 2 and not editor.has_warning()
 }
 
 test "r on either arrow removes a fork, and u brings it back" {
@@ -71,7 +71,7 @@ test "r on either arrow removes a fork, and u brings it back" {
   var editor = editing(opened)
   editor.press_at(x, 6, "r")
   id = opened.drawn.connectors.keys()[kept]
-  expect editor.state.laid().lines[id] == opened.lines[id] and not editor.screen().contains("! ")
+  expect editor.state.laid().lines[id] == opened.lines[id] and not editor.has_warning()
   editor.press("u")
   expect editor.state.laid() == opened and editor.screen().contains(fork_warning)
 }

@@ -2,8 +2,10 @@
 // code with the editor's own rule.
 import random
 import ./app { App }
+import ./cells { cells_of, places_for_label }
+import ./crowds { crowded, tangles }
 import ./diagram { ConnectorId, Diagram, Item }
-import ./fork_model { forked_pairs, tangles }
+import ./fork_model { forked_pairs }
 import ./geometry { Point, Rect }
 import ./label { Label }
 import ./layout { Layout }
@@ -11,7 +13,6 @@ import ./problems { problems_in }
 import ./random_edits { random_changes }
 import ./route { Route }
 import ./router { reroute }
-import ./sketches { cells_of, crowded }
 
 fn is_against(label: Rect, line: Route) -> Bool {
   text = Rect { ..label, left: label.left + 1, right: label.right - 1 }
@@ -25,17 +26,6 @@ fn misread_arrows(laid: Layout) -> List<ConnectorId> {
     label = laid.labels.get(id) else return false
     not is_against(label, laid.lines[id]) and laid.lines.any((_, line) => is_against(label, line))
   })
-}
-
-// Every place that the layout allows for the arrow's label.
-fn places_for_label(take laid: Layout, id: ConnectorId) -> List<Rect> {
-  words = laid.drawn.connector(id).label
-  var places = List<Rect>()
-  laid.lines[id].bounds.grown(words.width + 3, words.height() + 1).each_cell(corner => {
-    if laid.pin_label(id, corner) { places.push(laid.labels[id]) }
-  })
-
-  places
 }
 
 fn could_be_against_own_line(laid: Layout, id: ConnectorId) -> Bool {

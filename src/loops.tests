@@ -1,14 +1,15 @@
 // Arrows that return to the box that they left.
 import random
+import ./cells { heads_of, turns_of }
+import ./crowds { add_random_groups, tangles }
 import ./diagram { Heads }
 import ./driver { Driver, editing, lettered }
-import ./fork_model { heads_of, tangles, turns_of }
 import ./label { Label }
 import ./layout { Layout }
 import ./problems { problems_in }
 import ./reading { check_readable }
 import ./router { reroute }
-import ./sketches { add_random_groups, laid_by_hand, line_through, nth_connector, sketch }
+import ./sketches { laid_by_hand, line_through, nth_connector, sketch }
 import ./written_files {
   WrittenArrow, WrittenBox, WrittenFile, WrittenGroup, boxes_at, lettered_boxes,
 }

@@ -1,4 +1,5 @@
-import ./fork_model { forked_pairs, tangles }
+import ./crowds { tangles }
+import ./fork_model { forked_pairs }
 import ./random_edits { random_changes }
 
 fn check_fork_warnings(laid: Layout) {

@@ -1,9 +1,9 @@
 // Long sessions of random keys, for the tests that check a rule after each edit.
 import random
 import ./app { App, Mode }
+import ./crowds { tangled, tangled_mix }
 import ./diagram { ConnectorId, Item }
 import ./driver { Driver }
-import ./fork_model { tangled, tangled_mix }
 import ./layout { Layout }
 import ./route { Route }
 

@@ -1,6 +1,7 @@
 // Reads exported text as a person would, knowing where the boxes and groups are but not the
 // lines.
 import unicode
+import ./cells { is_on_border }
 import ./diagram { Item }
 import ./geometry { Direction, Point, Rect, opposite }
 import ./layout { Layout }
@@ -192,9 +193,7 @@ pub fn check_readable(laid: Layout) {
 fn only_shape_at(laid: Layout, at: Point) -> Item {
   boxes = laid.drawn.boxes.keys().filter(id => laid.drawn.box(id).rect.has(at))
   if boxes is [box] { return :box(box) }
-  groups = laid.outlines.filter(
-    (_, outline) => outline.rect.has(at) and not outline.rect.grown(-1, -1).has(at)
-  )
+  groups = laid.outlines.filter((_, outline) => is_on_border(at, outline.rect))
   expect boxes.is_empty() and groups.size == 1
   (id, outline) = groups.into_list()[0]
   expect not is_corner(outline.rect, at) and outline.title?.has(at) != true

@@ -1,16 +1,17 @@
 import random
 import ./app { App }
+import ./cells { has_place_for_label, turns_of }
+import ./crowds { crowded, tangles }
 import ./diagram { Item }
 import ./document
 import ./driver { Driver }
-import ./fork_model { forked_pairs, has_way_without_fork, needlessly_forked, tangles, turns_of }
+import ./fork_model { forked_pairs }
 import ./label { Label }
+import ./maze { has_way_without_fork, needlessly_forked }
 import ./picture
 import ./problems { problems_in }
 import ./random_edits { Change, random_changes, tangled_changes }
-import ./sketches {
-  crowded, has_place_for_label, laid_by_hand, line_through, nth_box, nth_connector, sketch,
-}
+import ./sketches { laid_by_hand, line_through, nth_box, nth_connector, sketch }
 import ./written_files { WrittenArrow, WrittenFile, boxes_at, saved_fork }
 
 fn routed(corners: [(Int, Int)], arrows: [(Int, Int)]) -> Layout {

@@ -1,8 +1,9 @@
 import random
-import ./fork_model { has_way_through }
+import ./crowds { add_random_arrows, add_random_groups }
+import ./maze { has_way_through }
 import ./reading { check_readable }
 import ./random_edits { random_changes }
-import ./sketches { add_random_arrows, add_random_groups, nth_connector, points_at, sketch }
+import ./sketches { nth_connector, points_at, sketch }
 
 fn found_points(corners: [(Int, Int)]) -> List<Point>? {
   laid = Layout(sketch(corners, [(0, 1)]))

@@ -2,9 +2,9 @@
 // by cells and by the exported text, and not by the geometry that the editor uses.
 import unicode
 import ./app { App }
+import ./cells { cells_of, joint }
 import ./diagram { ConnectorId, Item }
 import ./document
-import ./fork_model { joint }
 import ./geometry { Point, Rect }
 import ./keys
 import ./label { Label }
@@ -13,7 +13,6 @@ import ./picture
 import ./problems { problems_in }
 import ./random_edits { each_edit, each_edit_on }
 import ./reading { Glyphs, check_readable, exported_glyphs, glyphs_in }
-import ./sketches { cells_of }
 
 test "every connection can be read from the text, or else is reported" (seed: u32) {
   set_time_limit(120s)
@@ -146,8 +145,7 @@ test "every label is whole in the text, or else the editor warns" (seed: u32) {
       glyphs = exported_glyphs(laid, charset)
       for place in places {
         if is_covered(laid, place) {
-          expect problems.any(problem => problem is :overlap(..))
-            and editor.screen().contains("\n! ")
+          expect problems.any(problem => problem is :overlap(..)) and editor.has_warning()
         } else {
           expect words_in(glyphs, place.rect) == place.words.text()
         }

@@ -1,12 +1,12 @@
 // Lines and labels stay put unless a key gives them one of the reasons that NOTES.md lists. This
 // goes cell by cell, and asks the layout and the router nothing about what's in the way.
+import ./cells { cells_of, has_place_for_label, heads_of, is_on_border, joint, turns_of }
 import ./diagram { Connector, ConnectorId, Item }
-import ./fork_model { behind_junctions, forked_pairs, forks_between, heads_of, joint, turns_of }
+import ./fork_model { behind_junctions, forked_pairs, forks_between }
 import ./geometry { Point, Rect }
 import ./layout { Layout }
 import ./random_edits { Change, random_changes, tangled_changes }
 import ./route { Route }
-import ./sketches { cells_of, has_place_for_label }
 
 fn boxes_of(laid: Layout, connector: Connector) -> List<Rect> {
   [connector.from, connector.to].map(end => laid.rect_of(end) else panic("an end is gone"))
@@ -41,8 +41,6 @@ fn carried(change: Change, id: ConnectorId) -> Carried? {
     step: (dx, dy),
   }
 }
-
-fn is_on_border(at: Point, rect: Rect) -> Bool { rect.has(at) and not rect.grown(-1, -1).has(at) }
 
 fn is_in_box_or_name(laid: Layout, at: Point) -> Bool {
   laid.drawn.boxes.any((_, box) => box.rect.has(at))

@@ -103,7 +103,7 @@ test "the editor says when there's no way through, until there is one" {
   editor.press_at(2, 1, "b\r")
   expect editor.screen().contains(`No way through for the arrow from "B" to "A".`)
   editor.press("fL")
-  expect not editor.screen().contains("! ") and editor.canvas().contains("▲")
+  expect not editor.has_warning() and editor.canvas().contains("▲")
 }
 
 test "the editor says when one box hides part of another" {
@@ -168,7 +168,7 @@ test "groups nest, and a line crosses their outlines but not their names" {
     ╎                    ╎
     ╰╌╌╌╌╌╌╌╌╌╌╌╌╌╌╌╌╌╌╌╌╯
     """
-  expect not editor.screen().contains("! ")
+  expect not editor.has_warning()
 }
 
 test "the editor says when a box is inside the outline of a group that it isn't in" {
