@@ -5,6 +5,7 @@ import ./app { App }
 import ./cells { cells_of, places_for_label }
 import ./crowds { crowded, tangles }
 import ./diagram { ConnectorId, Diagram, Item }
+import ./document
 import ./fork_model { forked_pairs }
 import ./geometry { Point, Rect }
 import ./label { Label }
@@ -13,6 +14,7 @@ import ./problems { problems_in }
 import ./random_edits { random_changes }
 import ./route { Route }
 import ./router { reroute }
+import ./sketches { nth_connector }
 
 fn is_against(label: Rect, line: Route) -> Bool {
   text = Rect { ..label, left: label.left + 1, right: label.right - 1 }
@@ -82,8 +84,27 @@ test "a label that's being placed goes against its own line, if that has such a 
   for change in random_changes(seed) { check_placed_labels(change.before, change.after) }
 }
 
-test "that holds too for a place that opens later in the same edit" {
-  for laid in freshly_laid(917532) { check_placed_labels(Layout(Diagram.new()), laid) }
+// From a random tangle. The label of the last arrow, a loop, has only a corner of its line until
+// another line has moved.
+const place_opens_late = """
+  \{
+    "boxes": [\{"x":0,"y":0}, \{"x":5,"y":4}, \{"x":24,"y":4}],
+    "groups": [\{"boxes":[0,1]}],
+    "connectors": [
+      \{"from":1,"to":2},
+      \{"from_group":0,"to":2,"label":"xxxxxx"},
+      \{"from":0,"to":2},
+      \{"from":1,"to":0,"heads":"zero","label":"xxxxxxxxxxxx"},
+      \{"from":0,"to":0,"heads":"two","label":"xxx"}
+    ]
+  }
+  """
+
+test "a label goes against its own line if a place opens there later in the same edit" {
+  laid = document.decode(place_opens_late)
+  id = nth_connector(laid.drawn, 4)
+  expect is_against(laid.labels[id], laid.lines[id])
+  check_placed_labels(Layout(Diagram.new()), laid)
 }
 
 test "a label has a warning exactly when it's against another line and not its own" (seed: u32) {
@@ -104,23 +125,56 @@ fn aimed_at(laid: Layout, id: ConnectorId) -> App {
   state
 }
 
-fn check_r_clears_warnings(seed: u32) {
-  for before in carelessly_labeled(seed) {
-    for id in misread_arrows(before).filter(id => could_be_against_own_line(before, id)) {
-      var state = aimed_at(before, id)
-      state.redo_lines()
-      after = state.laid()
-      has_gained = (after.lines.size, after.labels.size, -forked_pairs(after).size)
-        > (before.lines.size, before.labels.size, -forked_pairs(before).size)
-      expect has_gained or (after.labels.has(id) and not misread_arrows(after).has(id))
-      check_placed_labels(before, after)
-    }
+fn check_r_clears_warnings(before: Layout) {
+  for id in misread_arrows(before).filter(id => could_be_against_own_line(before, id)) {
+    var state = aimed_at(before, id)
+    state.redo_lines()
+    after = state.laid()
+    has_gained = (after.lines.size, after.labels.size, -forked_pairs(after).size)
+      > (before.lines.size, before.labels.size, -forked_pairs(before).size)
+    expect has_gained or (after.labels.has(id) and not misread_arrows(after).has(id))
+    check_placed_labels(before, after)
   }
 }
 
-test "r on its arrow clears that, if the label has a place against its line" (seed: u32) {
+test "r on its arrow clears a label's warning, if it has a place against its line" (seed: u32) {
   set_time_limit(120s)
-  check_r_clears_warnings(seed)
+  for laid in carelessly_labeled(seed) { check_r_clears_warnings(laid) }
 }
 
-test "it does so even if a new line would be no better" { check_r_clears_warnings(8) }
+// From a random diagram. The first arrow's label may be misread, and has no room beside the line
+// that would be found afresh.
+const no_room_on_new_line = """
+  \{
+    "boxes": [\{"x":36,"y":2}, \{"x":15,"y":7}, \{"x":17,"y":3}],
+    "groups": [\{"boxes":[0,1]}],
+    "connectors": [
+      \{"from":0,"to":1,"line":[[35,3],[25,3],[25,6],[13,6],[13,8],[14,8]],"label_at":[25,7],
+       "label":"xxxxxxxxxxxxxxxx\\nxxxxxxxxxxxxxxxx\\nxxxxxxxxxxxxxxxx\\nxxxxxxxxxxxxxxxx"},
+      \{"from":2,"to":1,"line":[[24,4],[24,8],[22,8]]}
+    ]
+  }
+  """
+
+// From a random tangle. The second arrow's label may be misread, and still could be beside the line
+// that would be found afresh.
+const misread_on_new_line = """
+  \{
+    "boxes": [\{"x":5,"y":0}, \{"x":31,"y":17}, \{"x":27,"y":13}, \{"x":20,"y":15}, \{"x":30,"y":6}],
+    "groups": [\{"boxes":[3,4]}, \{"boxes":[2]}],
+    "connectors": [
+      \{"from_group":1,"to":0,"heads":"zero","label":"xxxxxxxxxxxx","label_at":[24,0],
+       "line":[[25,10],[25,1],[12,1]]},
+      \{"from":4,"to":0,"label":"xxxxxxxxxx","line":[[29,7],[8,7],[8,3]],"label_at":[-4,8]},
+      \{"from":2,"to":0,"heads":"two","line":[[29,16],[29,20],[10,20],[10,3]]},
+      \{"from":1,"to":0,"heads":"zero","line":[[35,20],[35,24],[-5,24],[-5,1],[4,1]]},
+      \{"from":1,"to":0,"line":[[36,20],[36,26],[8,26],[8,8],[9,8],[9,3]]}
+    ]
+  }
+  """
+
+test "r moves a label that may be misread along its old line, if a new line is no better" {
+  before = document.decode(each(no_room_on_new_line, misread_on_new_line))
+  expect misread_arrows(before) is [id] and could_be_against_own_line(before, id)
+  check_r_clears_warnings(before)
+}

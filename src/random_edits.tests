@@ -23,7 +23,13 @@ const labels = [
 ]
 
 // What one key did. `targets` is what was marked, or else what the cursor was on.
-pub data Change { key: Char, mode: Mode, targets: List<Item>, before: Layout, after: Layout }
+pub data Change {
+  key: Char,
+  mode: Mode = :browsing,
+  targets: List<Item> = [],
+  before: Layout,
+  after: Layout,
+}
 
 // After a, the same key lines boxes up on the right.
 pub fn Change.redoes_lines(self) -> Bool { @key == 'r' and @mode is :browsing }

@@ -327,24 +327,76 @@ fn has_yielded_detour(change: Change, id: ConnectorId) -> Bool {
   }
 }
 
-fn check_found_lines(seed: u32) {
-  for change in tangled_changes(seed) + tangled_changes(seed, is_mixed: true) {
-    expect needlessly_forked(change.after)
-      .all(id => has_kept_line(change, id) or has_yielded_detour(change, id))
-  }
+fn check_found_lines(change: Change) {
+  expect needlessly_forked(change.after)
+    .all(id => has_kept_line(change, id) or has_yielded_detour(change, id))
 }
 
 test "whatever the key, a line that's found makes a fork only if it has no other way" (seed: u32) {
   set_time_limit(120s)
-  check_found_lines(seed)
+  for change in tangled_changes(seed) + tangled_changes(seed, is_mixed: true) {
+    check_found_lines(change)
+  }
 }
 
-test "that holds too where a shortcut with a fork would let a blocked arrow through" {
-  check_found_lines(1061)
+// From a random session. When boxes 1, 2, 4 and 5 move left, the fifth arrow has a shortcut that
+// makes a fork. Taking it would leave room for the label of the ninth, which had no line.
+const shortcut_for_blocked_arrow = """
+  \{
+    "boxes": [
+      \{"x":37,"y":7}, \{"x":3,"y":13}, \{"x":15,"y":1}, \{"x":32,"y":12,"height":4}, \{"x":17,"y":6},
+      \{"x":37,"y":5}
+    ],
+    "connectors": [
+      \{"from":0,"to":3,"label":"CAFE\\n\\nA","line":[[41,10],[41,13],[39,13]],"label_at":[39,14]},
+      \{"from":1,"to":0,"line":[[6,12],[6,10],[35,10],[35,8],[36,8]]},
+      \{"from":0,"to":1,"line":[[38,10],[38,11],[8,11],[8,12]]},
+      \{"from":2,"to":0,"line":[[22,2],[45,2],[45,8],[44,8]]},
+      \{"from":0,"to":3,"line":[[42,10],[42,12],[47,12],[47,18],[37,18],[37,16]]},
+      \{"from":0,"to":2,"line":[[40,10],[40,11],[48,11],[48,-3],[20,-3],[20,0]]},
+      \{"from":3,"to":2,"line":[[31,14],[27,14],[27,-4],[18,-4],[18,0]]},
+      \{"from":4,"to":5,"line":[[24,7],[25,7],[25,6],[36,6]]},
+      \{"from":4,"to":0,"label":"TWO\\nLINES"},
+      \{"from":2,"to":4,"line":[[16,0],[13,0],[13,5],[18,5]]}
+    ]
+  }
+  """
+
+test "a shortcut with a fork isn't taken for the sake of an arrow that was already blocked" {
+  before = document.decode(shortcut_for_blocked_arrow)
+  after = moved(before, [1, 2, 4, 5], -1, 0)
+  expect nth_line(before, 8) is none and nth_line(after, 4) == nth_line(before, 4)
+  check_found_lines(Change { key: 'H', before, after })
 }
+
+// From a random session. When box 2 grows taller, the seventh arrow has a shortcut that makes a
+// fork. Its detour would be in the only way of the eighth.
+const costly_detour = """
+  \{
+    "boxes": [
+      \{"x":2,"y":1}, \{"x":11,"y":6}, \{"x":8,"y":4,"height":4}, \{"x":6,"y":5}, \{"x":3,"y":2},
+      \{"x":20,"y":8}, \{"x":23,"y":2}, \{"x":10,"y":11}
+    ],
+    "connectors": [
+      \{"from":6,"to":1,"heads":"zero","line":[[22,3],[16,3],[16,5]]},
+      \{"from":5,"to":2,"heads":"zero","line":[[21,7],[21,2],[11,2],[11,3]]},
+      \{"from":4,"to":2,"line":[[10,3]]},
+      \{"from":7,"to":5,"heads":"two","line":[[15,10],[15,9],[19,9]]},
+      \{"from":2,"to":1,"heads":"two","line":[[13,3],[13,1],[15,1],[15,5]]},
+      \{"from":2,"to":1,"heads":"zero","line":[[12,3],[12,0],[19,0],[19,7],[18,7]]},
+      \{"from":4,"to":6,"line":[[5,5],[5,6],[0,6],[0,-2],[26,-2],[26,1]]},
+      \{"from":6,"to":1,"line":[[24,1],[24,-1],[1,-1],[1,10],[12,10],[12,9]]}
+    ]
+  }
+  """
 
 test "a shortcut may keep its fork where the detour would cost another arrow its line" {
-  check_found_lines(1117268568)
+  before = document.decode(costly_detour)
+  var drawn = copy before.drawn
+  drawn.resize([:box(nth_box(drawn, 2))], 0, 1)
+  after = reroute(before, drawn)
+  expect needlessly_forked(after) == [nth_connector(drawn, 6)] and nth_line(after, 7) is not none
+  check_found_lines(Change { key: '+', before, after })
 }
 
 // From a random session. When box 5 moves left, the last arrow but one takes a shortcut.
@@ -416,24 +468,42 @@ test "a line doesn't give up its detour for a fork just to keep another shortcut
   expect after.shows_all_of(before) and nth_line(after, 7) == nth_line(before, 7)
 }
 
-fn check_forks_can_be_removed(seed: u32) {
-  for before in tangles(seed, 5) {
-    for id in needlessly_forked(before) {
-      after = find_again(before, [id])
-      expect before.lines.all((other, line) => other == id or after.lines.get(other) == line)
-      if after.lines.size > before.lines.size { continue }
-      expect after.lines.has(id) and forked_pairs(after).all(((a, b)) => a != id and b != id)
-    }
+fn check_forks_can_be_removed(before: Layout) {
+  for id in needlessly_forked(before) {
+    after = find_again(before, [id])
+    expect before.lines.all((other, line) => other == id or after.lines.get(other) == line)
+    if after.lines.size > before.lines.size { continue }
+    expect after.lines.has(id) and forked_pairs(after).all(((a, b)) => a != id and b != id)
   }
 }
 
 test "finding one line again removes its forks if it has another way" (seed: u32) {
   set_time_limit(120s)
-  check_forks_can_be_removed(seed)
+  for laid in tangles(seed, 5) { check_forks_can_be_removed(laid) }
 }
 
-test "it does so even if an earlier arrow is waiting for the line's room" {
-  check_forks_can_be_removed(12)
+// From a random tangle. The fourth arrow makes a fork. The second has no line, and would take the
+// fourth's only way out of box 0 if that were lifted.
+const waiting_arrow = """
+  \{
+    "boxes": [\{"x":40,"y":17}, \{"x":41,"y":16}, \{"x":38,"y":4}],
+    "connectors": [
+      \{"from":1,"to":0,"line":[[48,17],[49,17],[49,21],[43,21],[43,20]]},
+      \{"from":1,"to":0},
+      \{"from":2,"to":0,"line":[[43,3],[53,3],[53,22],[44,22],[44,20]]},
+      \{"from":0,"to":2,"line":[[45,20],[50,20],[50,14],[41,14],[41,7]]},
+      \{"from":2,"to":0,"line":[[37,5],[36,5],[36,21],[41,21],[41,20]]},
+      \{"from":2,"to":0,"line":[[45,5],[51,5],[51,23],[42,23],[42,20]]},
+      \{"from":0,"to":2,"line":[[39,18],[39,7]]}
+    ]
+  }
+  """
+
+test "r removes an arrow's fork without giving its room to an earlier arrow that has no line" {
+  before = document.decode(waiting_arrow)
+  expect nth_line(before, 1) is none
+    and needlessly_forked(before).has(nth_connector(before.drawn, 3))
+  check_forks_can_be_removed(before)
 }
 
 // The diagram with each line found in turn, as if forks didn't matter.

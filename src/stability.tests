@@ -2,11 +2,14 @@
 // goes cell by cell, and asks the layout and the router nothing about what's in the way.
 import ./cells { cells_of, has_place_for_label, heads_of, is_on_border, joint, turns_of }
 import ./diagram { Connector, ConnectorId, Item }
+import ./document
 import ./fork_model { behind_junctions, forked_pairs, forks_between }
 import ./geometry { Point, Rect }
 import ./layout { Layout }
 import ./random_edits { Change, random_changes, tangled_changes }
 import ./route { Route }
+import ./router { reroute }
+import ./sketches { nth_box, nth_connector }
 
 fn boxes_of(laid: Layout, connector: Connector) -> List<Rect> {
   [connector.from, connector.to].map(end => laid.rect_of(end) else panic("an end is gone"))
@@ -218,10 +221,40 @@ test "no key changes a line or moves a label without a reason" (seed: u32) {
   }
 }
 
-test "a shortcut that another arrow needs doesn't excuse the fork of a second shortcut" {
-  for change in tangled_changes(3932183) {
-    for id, _ in change.before.lines { check_connector(change, id) }
+// From a random session. When boxes 0 and 1 are grouped, the first and the sixth arrows each have a
+// shortcut that makes a fork. Refusing both would cost another arrow.
+const two_forked_shortcuts = """
+  \{
+    "boxes": [
+      \{"x":17,"y":14}, \{"x":26,"y":12}, \{"x":15,"y":1,"width":15}, \{"x":15,"y":9}, \{"x":25,"y":8},
+      \{"x":11,"y":17}
+    ],
+    "groups": [\{"name":"SHARED","boxes":[0,5]}],
+    "connectors": [
+      \{"from":0,"to":2,"line":[[21,17],[21,19],[38,19],[38,2],[30,2]]},
+      \{"from":3,"to":1,"line":[[14,10],[7,10],[7,24],[30,24],[30,15]]},
+      \{"from":0,"to":1,"line":[[22,17],[31,17],[31,15]]},
+      \{"from":0,"to":4,"line":[[19,17],[19,20],[36,20],[36,6],[28,6],[28,7]]},
+      \{"from":4,"to":0,"label":"TWO\\nLINES","label_at":[15,7],
+       "line":[[30,7],[34,7],[34,4],[22,4],[22,13]]},
+      \{"from":1,"to":4,"label":"SECOND","label_at":[25,5],
+       "line":[[27,11],[24,11],[24,6],[26,6],[26,7]]},
+      \{"from":3,"to":2},
+      \{"from":3,"to":0,"label":"TWO\\nLINES"},
+      \{"from":4,"to":0,"label":"A LONGER ONE","label_at":[41,18],
+       "line":[[30,11],[40,11],[40,26],[9,26],[9,16],[15,16],[15,13],[18,13]]}
+    ]
   }
+  """
+
+test "a shortcut that another arrow needs doesn't excuse the fork of a second shortcut" {
+  before = document.decode(two_forked_shortcuts)
+  var drawn = copy before.drawn
+  _ = drawn.group([0, 1].map(n => Item.box(nth_box(drawn, n))))
+  after = reroute(before, drawn)
+  forked = forked_pairs(after).flat_map(((a, b)) => [a, b])
+  expect forked.has(nth_connector(drawn, 0)) and not forked.has(nth_connector(drawn, 5))
+  for id, _ in before.lines { check_connector(Change { key: 'g', before, after }, id) }
 }
 
 test "r changes only lines and labels, and never leaves more of them out, or else more forks" (
