@@ -2,7 +2,7 @@
 // with the editor's own rule.
 import random
 import ./cells { cells_of, heads_of, is_on_border, turns_of }
-import ./crowds { tangles }
+import ./crowds { tangled_mix, tangles }
 import ./diagram { ConnectorId }
 import ./geometry { Point, Rect }
 import ./layout { Layout }
@@ -71,7 +71,7 @@ test "in a crowd of dashed lines, each has just its blanks or a warning, and can
 
 test "only o dashes an arrow or makes it solid, and it moves no line or label" (seed: u32) {
   set_time_limit(120s)
-  for change in random_changes(seed) + tangled_changes(seed, is_mixed: true) {
+  for change in random_changes(seed) + tangled_changes(seed, tangled_mix) {
     (before, after) = (change.before, change.after)
     for id, now in after.drawn.connectors {
       if before.drawn.connectors.get(id) is some(was) {

@@ -1,7 +1,6 @@
 // Long sessions of random keys, for the tests that check a rule after each edit.
 import random
 import ./app { App, Mode }
-import ./crowds { tangled, tangled_mix }
 import ./diagram { ConnectorId, Item }
 import ./driver { Driver }
 import ./layout { Layout }
@@ -44,9 +43,7 @@ pub fn Change.old_line(self, id: ConnectorId) -> Route? {
   }
 }
 
-// A session that isn't `mixed` has only one-headed arrows between two boxes. Some tests replay
-// those by their seeds, so what a seed does there mustn't change.
-type Session { editor: Driver, rng: random.Rng, is_mixed: Bool = true, changes: List<Change> = [] }
+type Session { editor: Driver, rng: random.Rng, changes: List<Change> = [] }
 
 // Drawing the screen is much of a session's time, so it's small unless the test looks at the
 // canvas.
@@ -63,22 +60,9 @@ fn Session.press(edit self, keys: Str) {
     mode = copy @editor.state.mode
     var targets = copy @editor.state.marks
     if targets.is_empty() and @editor.state.focus is some(item) { targets.push(item) }
-    if @is_mixed { @editor.press("{key}") } else { @press_unmixed(key) }
+    @editor.press("{key}")
     after = @editor.state.laid()
     if after != before { @changes.push(Change { key, mode, targets, before, after }) }
-  }
-}
-
-// Passes over groups while connecting, and makes no loop.
-fn Session.press_unmixed(edit self, key: Char) {
-  if key == '\r' and @editor.state.mode is :connecting(from) and @editor.state.focus == from {
-    return
-  }
-
-  @editor.press("{key}")
-  if @editor.state.mode is :connecting(:group(_)) { @editor.state.cancel() }
-  while @editor.state.mode is :connecting(_) and @editor.state.focus is some(:group(_)) {
-    @editor.press("\t")
   }
 }
 
@@ -107,11 +91,7 @@ fn Session.edit_at_random(edit self) {
   mark_two = "{pick} \t "
   nudge = @one_of(["H", "J", "K", "L"])
   resize = @one_of([">>>", ">><", "++", "++-"])
-  match if @editor.state.drawn().boxes.size < 4 {
-    0
-  } else {
-    @rng.below(if @is_mixed { 44 } else { 29 })
-  } {
+  match if @editor.state.drawn().boxes.size < 4 { 0 } else { @rng.below(44) } {
     0 | 1 => {
       @wander()
       @press("b")
@@ -177,12 +157,10 @@ pub fn random_changes(seed: u32) -> List<Change> {
   session.changes
 }
 
-// The same for a session that opens a crowded diagram, which usually has forks in it.
-pub fn tangled_changes(seed: u32, is_mixed: Bool = false) -> List<Change> {
+// The same for a session that opens one of the tangles, which usually has forks in it.
+pub fn tangled_changes(seed: u32, tangle: fn(edit random.Rng) -> Layout) -> List<Change> {
   var session = Session(seed, small_screen)
-  session.is_mixed = is_mixed
-  opened = if is_mixed { tangled_mix(edit session.rng) } else { tangled(edit session.rng) }
-  session.editor.state = App.new(opened, "")
+  session.editor.state = App.new(tangle(edit session.rng), "")
   for _ in 0..edits_per_session / 2 { session.edit_at_random() }
   session.changes
 }

@@ -1,7 +1,7 @@
 import random
 import ./app { App }
 import ./cells { has_place_for_label, turns_of }
-import ./crowds { crowded, tangles }
+import ./crowds { crowded, tangled, tangled_mix, tangles }
 import ./diagram { Item }
 import ./document
 import ./driver { Driver }
@@ -334,7 +334,7 @@ fn check_found_lines(change: Change) {
 
 test "whatever the key, a line that's found makes a fork only if it has no other way" (seed: u32) {
   set_time_limit(120s)
-  for change in tangled_changes(seed) + tangled_changes(seed, is_mixed: true) {
+  for change in tangled_changes(seed, tangled) + tangled_changes(seed, tangled_mix) {
     check_found_lines(change)
   }
 }

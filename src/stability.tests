@@ -1,6 +1,7 @@
 // Lines and labels stay put unless a key gives them one of the reasons that NOTES.md lists. This
 // goes cell by cell, and asks the layout and the router nothing about what's in the way.
 import ./cells { cells_of, has_place_for_label, heads_of, is_on_border, joint, turns_of }
+import ./crowds { tangled, tangled_mix }
 import ./diagram { Connector, ConnectorId, Item }
 import ./document
 import ./fork_model { behind_junctions, forked_pairs, forks_between }
@@ -215,8 +216,8 @@ fn check_connector(change: Change, id: ConnectorId) {
 test "no key changes a line or moves a label without a reason" (seed: u32) {
   set_time_limit(120s)
   for change in random_changes(seed)
-      + tangled_changes(seed)
-      + tangled_changes(seed, is_mixed: true) {
+      + tangled_changes(seed, tangled)
+      + tangled_changes(seed, tangled_mix) {
     for id, _ in change.before.lines { check_connector(change, id) }
   }
 }
@@ -261,9 +262,9 @@ test "r changes only lines and labels, and never leaves more of them out, or els
   seed: u32,
 ) {
   set_time_limit(120s)
-  for change in (random_changes(seed) + tangled_changes(seed)).filter(
-    change => change.redoes_lines()
-  ) {
+  changes =
+    random_changes(seed) + tangled_changes(seed, tangled) + tangled_changes(seed, tangled_mix)
+  for change in changes.filter(change => change.redoes_lines()) {
     (before, after) = (change.before, change.after)
     expect after.drawn == before.drawn
     expect (after.lines.size, after.labels.size) >= (before.lines.size, before.labels.size)
