@@ -1,9 +1,10 @@
-// Long sessions of random keys, with every rule in NOTES.md checked after each edit. The checks go
-// by cells and by the exported text, and not by the geometry that the editor uses.
+// What has to be true after each edit in long sessions of random keys: of the text, the screen,
+// undo, saving and the focus. The checks go by cells and by the exported text, and not by the
+// geometry that the editor uses.
 import unicode
 import ./app { App }
 import ./cells { cells_of, joint }
-import ./diagram { ConnectorId, Item }
+import ./diagram { Item }
 import ./document
 import ./geometry { Point, Rect }
 import ./keys
@@ -167,36 +168,6 @@ test "the screen shows exactly the exported text, wherever it has scrolled to" (
     })
 
     expect glyphs_in(editor.screen().lines()[..window.height()], window.corner()) == expected
-  })
-}
-
-// Whether anything that moved between the two layouts could have made this line change.
-fn had_reason_to_change(before: Layout, after: Layout, id: ConnectorId) -> Bool {
-  (from, to) = before.end_rects(id)
-  if after.end_rects(id) != (from, to) { return true }
-  if before.lacks_label(id) and after.labels.has(id) { return true }
-  line = before.lines[id]
-  area = line.bounds.union(from).union(to)
-  is_simpler = after.lines.get(id) is some(now) and now.complexity() < line.complexity()
-  before.shapes().any(((item, was)) => {
-    now = after.rect_of(item) else panic("a move deletes nothing")
-    is_hit = cells_of(line).any(at => now.grown(1, 1).has(at))
-      or (before.labels.get(id) is some(label) and label.overlaps(now))
-    has_gained = was.grown(1, 1).overlaps(area) and is_simpler
-    now != was and (is_hit or has_gained)
-  })
-}
-
-test "a nudge changes only the lines that it gives a reason to" (seed: u32) {
-  set_time_limit(120s)
-  each_edit(seed, (edit editor, _) => {
-    before = copy editor.state.laid()
-    editor.press("\t" + ["H", "J", "K", "L"][before.lines.size % 4])
-    after = editor.state.laid()
-    expect after.drawn.connectors == before.drawn.connectors
-    for id, line in before.lines {
-      expect after.lines.get(id) == line or had_reason_to_change(before, after, id)
-    }
   })
 }
 

@@ -7,7 +7,7 @@ import ./document
 import ./fork_model { behind_junctions, forked_pairs, forks_between }
 import ./geometry { Point, Rect }
 import ./layout { Layout }
-import ./random_edits { Change, random_changes, tangled_changes }
+import ./random_edits { Change, each_edit, random_changes, tangled_changes }
 import ./route { Route }
 import ./router { reroute }
 import ./sketches { nth_box, nth_connector }
@@ -166,14 +166,18 @@ fn was_keeping_its_distance(change: Change, own: Carried, now: Route) -> Bool {
 }
 
 // Whether `now` is simpler, wasn't as free before, and goes through or next to a place that a shape
-// has left.
+// has left. One has to have left the rectangle around the old line and its boxes, too.
 fn takes_opened_way(change: Change, own: Carried, now: Route) -> Bool {
+  (from, to) = change.after.end_rects(own.id)
+  vacated = change.before.shapes().filter_map(((item, rect)) => {
+    if change.after.rect_of(item) == rect { none } else { rect.grown(1, 1) }
+  })
+
   (now.points.size, cells_of(now).size) < (own.line.points.size, cells_of(own.line).size)
     and (not was_free(change.before, own.id, now.shifted(-own.step.0, -own.step.1))
       or was_keeping_its_distance(change, own, now))
-    and change.before.shapes().any(((item, rect)) => {
-      change.after.rect_of(item) != rect and runs_through(now, rect.grown(1, 1))
-    })
+    and vacated.any(rect => runs_through(now, rect))
+    and vacated.any(rect => rect.overlaps(own.line.bounds.union(from).union(to)))
 }
 
 // Whether the line makes a fork, though no other arrow has used the room that its detour left.
@@ -213,12 +217,28 @@ fn check_connector(change: Change, id: ConnectorId) {
   }
 }
 
+fn check_connectors(change: Change) {
+  for id, _ in change.before.lines { check_connector(change, id) }
+}
+
+test "a nudge after any edit changes only the lines that it gives a reason to" (seed: u32) {
+  set_time_limit(120s)
+  each_edit(seed, (edit editor, _) => {
+    before = copy editor.state.laid()
+    key = "HJKL".char_list()[before.lines.size % 4]
+    editor.press("\t{key}")
+    after = editor.state.laid()
+    expect after.drawn.connectors == before.drawn.connectors
+    check_connectors(Change { key, before, after })
+  })
+}
+
 test "no key changes a line or moves a label without a reason" (seed: u32) {
   set_time_limit(120s)
   for change in random_changes(seed)
       + tangled_changes(seed, tangled)
       + tangled_changes(seed, tangled_mix) {
-    for id, _ in change.before.lines { check_connector(change, id) }
+    check_connectors(change)
   }
 }
 
@@ -255,7 +275,7 @@ test "a shortcut that another arrow needs doesn't excuse the fork of a second sh
   after = reroute(before, drawn)
   forked = forked_pairs(after).flat_map(((a, b)) => [a, b])
   expect forked.has(nth_connector(drawn, 0)) and not forked.has(nth_connector(drawn, 5))
-  for id, _ in before.lines { check_connector(Change { key: 'g', before, after }, id) }
+  check_connectors(Change { key: 'g', before, after })
 }
 
 test "r changes only lines and labels, and never leaves more of them out, or else more forks" (
