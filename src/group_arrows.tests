@@ -56,7 +56,7 @@ test "i can't put a box inside a group that it's joined to" {
   check_refused(edit editor, a_to_group().state.laid())
 }
 
-test "that holds at any depth, but a member can be joined to an inner group" {
+test "a group can't be joined to what it holds at any depth, but a member can to an inner group" {
   var editor = a_to_group()
   editor.press_at(16, 2, "g\r")
   editor.press_at(17, 2, "c")

@@ -85,7 +85,7 @@ test "four heads aren't drawn in a square, where they could be paired either way
   check_readable(editor.state.laid())
 }
 
-test "nor does a nudge carry them into one, so the file opens as the screen was" {
+test "a nudge doesn't carry four heads into a square, so the file opens as the screen was" {
   (marked, key, still) = each(([(15, 12), (8, 14)], "K", 0), ([(6, 10), (13, 8)], "J", 1))
   var editor = editing(
     laid_by_hand(

@@ -12,7 +12,7 @@ test "a label goes against its own line, and not just by its corner" {
   expect editor.row(6) == "|     +-----+ .----+  B  |" and not editor.has_warning()
 }
 
-test "so does the first label of two arrows between the same boxes" {
+test "the first label of two arrows between the same boxes goes against its own line" {
   laid = WrittenFile {
     boxes: boxes_at([(0, 0), (13, 1)]),
     connectors: [WrittenArrow { from: 1, to: 0, label: "retry" }, WrittenArrow { from: 1, to: 0 }],

@@ -50,7 +50,7 @@ test "a diagram is saved, opened again and added to, and the terminal is put bac
   expect labels_in("plan.json") == ["A", "B"]
 }
 
-test "with no file named, it's diagram.json" {
+test "with no file named, the diagram is saved as diagram.json" {
   Env.arguments = []
   expect run_with(["bA\rsq"]) == 0 and labels_in("diagram.json") == ["A"]
 }
@@ -181,7 +181,7 @@ test "the message for a bad file names the field, with no escapes" {
   expect Log.lines == ["boxes: plan.json isn't a diagram: \"{field}\": {reason}"]
 }
 
-test "it says so if there's no terminal" {
+test "the editor says so if there's no terminal" {
   Terminal.attached = false
   expect main() == 1 and Log.lines.any(line => line.contains("can't use the terminal"))
 }

@@ -71,7 +71,7 @@ test "a box with no arrows doesn't send a line along a way that was just as free
   expect moved(start, [3], side.dx, side.dy).lines == start.lines
 }
 
-test "nor along one that was next to it, but was the line's best way all the same" {
+test "a box that leaves doesn't send a line along a way that was its best even beside the box" {
   start =
     laid_by_hand([(0, 0), (40, 0), (20, 2)], [(0, 1)], [[(3, -1), (3, -2), (43, -2), (43, -1)]])
   expect moved(start, [2], 0, 1).lines == start.lines
@@ -134,7 +134,7 @@ test "a group that's dragged across a line leaves it straight again" {
 
 type Growth = Int where 0 <= it <= 30
 
-test "that holds for a box of any size, and when it's the line that's dragged across the box" (
+test "a line ends up straight when a box of any size is dragged across it, or it across the box" (
   wider: Growth,
   taller: Growth,
   is_upright: Bool,
@@ -217,7 +217,7 @@ test "a diagram with labels that have no room opens exactly as it was saved" (se
   }
 }
 
-test "a line whose label was left out moves with the whole diagram too" {
+test "a line whose label was left out moves with the whole diagram" {
   // The line is too short for its label, which a loop would have room for.
   arrow = WrittenArrow { from: 0, to: 1, label: "sends mail", line: [(7, 1), (9, 1)] }
   start = WrittenFile { boxes: boxes_at([(0, 0), (10, 0)]), connectors: [arrow] }.open()
@@ -287,7 +287,7 @@ test "a line keeps its detour if the way that has opened makes a fork, even for 
   expect moved(start, [4], -40, 0).lines == start.lines
 }
 
-test "it does take that way if another arrow would otherwise lose its line" {
+test "a line gives up its detour for a fork if another arrow would otherwise lose its line" {
   start = moved(with_detour([(7, 1)]), [10], 40, 0)
   expect is_flawless(start)
   after = moved(start, [4, 10], -40, 0)

@@ -48,9 +48,7 @@ test "a line is found exactly when a plain walk gets through, and it's allowed" 
   check_readable(laid)
 }
 
-test "among groups and labels too, an arrow lacks a line only if a plain walk can't get through" (
-  seed: u32,
-) {
+test "after any key, an arrow lacks a line only if a plain walk can't get through" (seed: u32) {
   set_time_limit(120s)
   for change in random_changes(seed) {
     expect change.after.blocked_connectors().all(id => not has_way_through(change.after, id))
