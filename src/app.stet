@@ -7,7 +7,7 @@ import ./label { Label }
 import ./label_spots { may_be_misread }
 import ./layout { Layout }
 import ./picture { Charset, Picture }
-import ./router { find_again, place_labels_again, repoint, reroute }
+import ./routing/router { find_again, place_labels_again, repoint, reroute }
 
 // What the next key is for.
 pub type Mode =

@@ -6,7 +6,7 @@ import ./fork_model { behind_junctions }
 import ./geometry { Direction }
 import ./label { Label }
 import ./layout { Layout }
-import ./router { reroute }
+import ./routing/router { reroute }
 import ./search { find_line }
 import ./sketches { nth_box, sketch }
 

@@ -5,7 +5,7 @@ import ./geometry { Point }
 import ./label { Label }
 import ./layout { Layout }
 import ./route { Route }
-import ./router { reroute }
+import ./routing/router { reroute }
 
 // Boxes and groups are referred to by their positions in these lists, from 0.
 data Document {

@@ -13,7 +13,7 @@ import ./layout { Layout }
 import ./problems { problems_in }
 import ./random_edits { random_changes }
 import ./route { Route }
-import ./router { reroute }
+import ./routing/router { reroute }
 import ./sketches { nth_connector }
 
 fn is_against(label: Rect, line: Route) -> Bool {

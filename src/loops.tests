@@ -8,7 +8,7 @@ import ./label { Label }
 import ./layout { Layout }
 import ./problems { problems_in }
 import ./reading { check_readable }
-import ./router { reroute }
+import ./routing/router { reroute }
 import ./sketches { laid_by_hand, line_through, nth_connector, sketch }
 import ./written_files {
   WrittenArrow, WrittenBox, WrittenFile, WrittenGroup, boxes_at, lettered_boxes,

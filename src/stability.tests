@@ -9,7 +9,7 @@ import ./geometry { Point, Rect }
 import ./layout { Layout }
 import ./random_edits { Change, each_edit, random_changes, tangled_changes }
 import ./route { Route }
-import ./router { reroute }
+import ./routing/router { reroute }
 import ./sketches { nth_box, nth_connector }
 
 fn boxes_of(laid: Layout, connector: Connector) -> List<Rect> {

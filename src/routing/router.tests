@@ -1,18 +1,17 @@
 import random
-import ./app { App }
-import ./cells { has_place_for_label, turns_of }
-import ./crowds { crowded, tangled, tangled_mix, tangles }
-import ./diagram { Item }
-import ./document
-import ./driver { Driver }
-import ./fork_model { forked_pairs }
-import ./label { Label }
-import ./maze { has_way_without_fork, needlessly_forked }
-import ./picture
-import ./problems { problems_in }
-import ./random_edits { Change, random_changes, tangled_changes }
-import ./sketches { laid_by_hand, line_through, nth_box, nth_connector, sketch }
-import ./written_files { WrittenArrow, WrittenFile, boxes_at, saved_fork }
+import ../app { App }
+import ../cells { has_place_for_label, turns_of }
+import ../crowds { crowded, tangled, tangled_mix, tangles }
+import ../document
+import ../driver { Driver }
+import ../fork_model { forked_pairs }
+import ../label { Label }
+import ../maze { has_way_without_fork, needlessly_forked }
+import ../picture
+import ../problems { problems_in }
+import ../random_edits { Change, random_changes, tangled_changes }
+import ../sketches { laid_by_hand, line_through, nth_box, nth_connector, sketch }
+import ../written_files { WrittenArrow, WrittenFile, boxes_at, saved_fork }
 
 fn routed(corners: [(Int, Int)], arrows: [(Int, Int)]) -> Layout {
   reroute(Layout(Diagram.new()), sketch(corners, arrows))

@@ -1,11 +1,17 @@
 // Brings the lines up to date after an edit, and changes as few of them as it can.
-import ./diagram { ConnectorId, Diagram, Heads, Item }
-import ./forks { Hook, forks_in, hooks_in, would_fork }
-import ./geometry { Direction, Point, Rect }
-import ./label_spots { find_spot, is_against, reach }
-import ./layout { Layout, is_uncovered, is_unobstructed, label_rect, mixes_no_heads }
-import ./route { Route }
-import ./search { find_line, first_area, first_margin }
+import ../diagram { ConnectorId, Diagram, Heads, Item }
+import ../forks { Hook, forks_in, hooks_in, would_fork }
+import ../geometry { Direction, Point, Rect }
+import ../label_spots { find_spot, is_against, reach }
+import ../layout { Layout, label_rect }
+import ../route { Route }
+import ../search { find_line, first_area, first_margin }
+import ./specs {
+  has_extra_bends, has_only_old_lines, has_same_shapes, has_stayed, have_ends_stayed,
+  is_detour_near, is_in_place, is_label_undisturbed, is_same_or_straightened, is_settled,
+  is_settled_as_before, is_undisturbed, is_unlabeled, keeps_lines_and_labels, keeps_old_places,
+  keeps_plain_lines, keeps_settled, loses_nothing, only_adds, stays_kept, stood_still, was_left_by,
+}
 
 pub fn reroute(before: Layout, drawn: Diagram) -> Layout {
   // No connection is dropped, whether or not it gets a line.
@@ -41,27 +47,6 @@ fn costs_more(before: Layout, next: Layout, best: Layout) -> Bool {
     not next.lines.has(id)
       or (best.labels.has(id) and not next.labels.has(id) and not before.lacks_label(id))
   })
-}
-
-// A line with nothing in its way and no label to house stays, or else gives up a detour.
-spec fn keeps_plain_lines(before: Layout, after: Layout) -> Bool {
-  every id, line in before.lines {
-    if is_undisturbed(before, after, id, line) and is_unlabeled(after.drawn, id) {
-      after.lines.get(id) is some(now) and is_same_or_straightened(after, id, line, now)
-    }
-  }
-}
-
-// If its label is undisturbed too, both stay exactly where they were, unless the line is a detour
-// and a box or a group has left its area.
-spec fn keeps_lines_and_labels(before: Layout, after: Layout) -> Bool {
-  every id, line in before.lines {
-    if is_undisturbed(before, after, id, line)
-        and is_label_undisturbed(before, after, id)
-        and not may_straighten(before, after, id, line) {
-      is_in_place(before, after, id)
-    }
-  }
 }
 
 // A shortcut is a line that has taken the place of a detour.
@@ -112,22 +97,6 @@ fn lay_the_rest(edit after: Layout, before: Layout, placed: Map<ConnectorId, Rou
   prove keeps_settled(start, after)
   finish(edit after, before, placed)
   proof stays_kept(before, start, after)
-}
-
-proof fn stays_kept(before: Layout, was: Layout, now: Layout) {
-  require has_same_shapes(was, now)
-  require keeps_plain_lines(before, was) and keeps_lines_and_labels(before, was)
-  require every id, _ in was.lines {
-    if is_settled_as_before(before, was, id) and have_ends_stayed(before, was, id) {
-      is_in_place(was, now, id)
-    }
-  }
-
-  claim keeps_plain_lines(before, now) and keeps_lines_and_labels(before, now)
-
-  prove every id, line in before.lines {
-    if is_undisturbed(before, now, id, line) { is_undisturbed(before, was, id, line) }
-  }
 }
 
 // Finds these connectors' lines afresh.
@@ -192,90 +161,6 @@ pub fn repoint(before: Layout, drawn: Diagram, ids: [ConnectorId], is_swapped: B
   after
 }
 
-// The last part can only be false if the edit changed an arrow's heads or ends.
-spec fn is_undisturbed(before: Layout, after: Layout, id: ConnectorId, line: Route) -> Bool {
-  have_ends_stayed(before, after, id)
-    and is_unobstructed(after.drawn, after.outlines, id, line)
-    and mixes_no_heads(after.drawn, before.lines, id, line)
-}
-
-// Where a connector's boxes or groups are. The claims don't share `end_rects` with the code.
-spec fn ends_of(laid: Layout, id: ConnectorId) -> (Rect, Rect)? {
-  if laid.drawn.connectors.get(id) is some(connector)
-      and laid.rect_of(connector.from) is some(from)
-      and laid.rect_of(connector.to) is some(to) {
-    (from, to)
-  } else {
-    none
-  }
-}
-
-spec fn have_ends_stayed(before: Layout, after: Layout, id: ConnectorId) -> Bool {
-  after.drawn.connectors.get(id) is some(connector)
-    and has_stayed(before, after, connector.from)
-    and has_stayed(before, after, connector.to)
-}
-
-// It's just where it was, or else it's a group whose outline was reshaped.
-spec fn has_stayed(before: Layout, after: Layout, shape: Item) -> Bool {
-  before.rect_of(shape) is some(was)
-    and after.rect_of(shape) is some(now)
-    and (now == was
-      or (shape is :group(_)
-        and (now.right - now.left != was.right - was.left
-          or now.bottom - now.top != was.bottom - was.top)))
-}
-
-spec fn is_unlabeled(drawn: Diagram, id: ConnectorId) -> Bool {
-  drawn.connectors.get(id) is some(connector) and connector.label.lines.size == 0
-}
-
-// There's no label, or else it has the same words and no box or outline has landed on its place.
-spec fn is_label_undisturbed(before: Layout, after: Layout, id: ConnectorId) -> Bool {
-  is_unlabeled(after.drawn, id)
-    or (after.drawn.connectors.get(id)?.label == before.drawn.connectors.get(id)?.label
-      and before.labels.get(id) is some(rect)
-      and is_uncovered(after.drawn, after.outlines, rect))
-}
-
-// The connector has the same line in both, and any label that it has now is where it was.
-spec fn is_in_place(was: Layout, now: Layout, id: ConnectorId) -> Bool {
-  identical(now.lines.get(id), was.lines.get(id))
-    and (is_unlabeled(now.drawn, id)
-      or (was.labels.has(id) and now.labels.get(id) == was.labels.get(id)))
-}
-
-spec fn may_straighten(before: Layout, after: Layout, id: ConnectorId, line: Route) -> Bool {
-  ends_of(after, id) is some((from, to)) and has_extra_bends(line, from, to) and any item: Item {
-    has_left(before, after, item, line.bounds.union(from).union(to))
-  }
-}
-
-// Whether the box or group was in or next to `area`, and has moved, changed its size or gone.
-spec fn has_left(before: Layout, after: Layout, item: Item, area: Rect) -> Bool {
-  before.rect_of(item) is some(rect)
-    and after.rect_of(item) != rect
-    and rect.left - 1 <= area.right
-    and area.left <= rect.right + 1
-    and rect.top - 1 <= area.bottom
-    and area.top <= rect.bottom + 1
-}
-
-// On an empty canvas, a line is straight if its boxes share a row or a column that isn't a
-// corner's, and otherwise has one bend. A loop has two.
-spec fn has_extra_bends(line: Route, from: Rect, to: Rect) -> Bool {
-  are_facing = max(from.left, to.left) + 1 < min(from.right, to.right)
-    or max(from.top, to.top) + 1 < min(from.bottom, to.bottom)
-  line.points.size - 2 > if from == to { 2 } else if are_facing { 0 } else { 1 }
-}
-
-spec fn is_same_or_straightened(laid: Layout, id: ConnectorId, was: Route, now: Route) -> Bool {
-  now == was
-    or (ends_of(laid, id) is some((from, to))
-      and has_extra_bends(was, from, to)
-      and now.complexity() < was.complexity())
-}
-
 // A line whose ends haven't moved stays, unless something is now in its way. These are laid
 // first, so that no other line can take their place.
 fn keep_lines(edit after: Layout, before: Layout) {
@@ -300,10 +185,6 @@ fn keep_lines(edit after: Layout, before: Layout) {
 
     if shared_move(before, after, id) == (0, 0) { _ = after.lay_line(id, line) }
   }
-}
-
-spec fn has_only_old_lines(before: Layout, after: Layout) -> Bool {
-  every id, line in after.lines { identical(before.lines.get(id), line) }
 }
 
 // The labels of those lines come next, so that no other line can take their places either.
@@ -345,16 +226,6 @@ fn carry_lines(edit after: Layout, before: Layout) {
   }
 }
 
-spec fn has_same_shapes(a: Layout, b: Layout) -> Bool {
-  identical(a.drawn, b.drawn) and identical(a.outlines, b.outlines)
-}
-
-spec fn only_adds(was: Layout, now: Layout) -> Bool {
-  has_same_shapes(was, now)
-    and (every id, line in was.lines { identical(now.lines.get(id), line) })
-    and (every id, rect in was.labels { now.labels.get(id) == rect })
-}
-
 // Leaves the label where it was on its line, if that's still allowed.
 fn carry_label(edit after: Layout, before: Layout, id: ConnectorId, dx: Int, dy: Int) {
   if before.labels.get(id) is some(rect) and not is_relabeled(before, after, id) {
@@ -391,7 +262,7 @@ fn move_of(before: Layout, after: Layout, shape: Item) -> (Int, Int)? {
   if has_moved_whole { (dx, dy) } else { (0, 0) }
 }
 
-data Vacancy { left_by: Item, rect: Rect }
+internal data Vacancy { left_by: Item, rect: Rect }
 
 // Where there was a box or an edge of a group and no longer is, with the cells next to it,
 // which lines avoid too. That's as it's seen from a line that has itself moved by `step`.
@@ -425,15 +296,6 @@ fn Vacancy.counts_for(self, before: Layout, after: Layout, id: ConnectorId) -> B
       and (end == @left_by or before.drawn.nesting.are_nested(end, @left_by))
       and move_of(before, after, end) == (0, 0)
   })
-}
-
-spec fn was_left_by(before: Layout, after: Layout, item: Item, space: Rect) -> Bool {
-  before.rect_of(item) is some(rect)
-    and after.rect_of(item) != rect
-    and rect.left - 1 <= space.left
-    and space.right <= rect.right + 1
-    and rect.top - 1 <= space.top
-    and space.bottom <= rect.bottom + 1
 }
 
 fn is_on_border(cells: Rect, rect: Rect) -> Bool {
@@ -518,12 +380,6 @@ fn propose_shortcut(laid: Layout, id: ConnectorId, refused: [Route]) -> Route? {
   if refused.has(other) { none } else { other }
 }
 
-spec fn is_detour_near(laid: Layout, id: ConnectorId, line: Route, vacated: [Vacancy]) -> Bool {
-  ends_of(laid, id) is some((from, to))
-    and has_extra_bends(line, from, to)
-    and any space in vacated { space.rect.overlaps(line.bounds.union(from).union(to)) }
-}
-
 // Whether the line has more bends than it would on an empty canvas.
 fn is_detour(line: Route, from: Rect, to: Rect) -> Bool {
   claim result == has_extra_bends(line, from, to)
@@ -566,17 +422,6 @@ fn is_still_crowded(before: Layout, after: Layout, id: ConnectorId) -> Bool {
   area = reach(first_area(after, id), after.drawn.connector(id).label)
   earlier = before.obstacles(id, area.shifted(-dx, -dy)).map(obstacle => obstacle.shifted(dx, dy))
   Set.of(earlier) == Set.of(after.obstacles(id, area))
-}
-
-// A connector is settled if it has a line, and a place for any label.
-spec fn is_settled(laid: Layout, id: ConnectorId) -> Bool {
-  laid.lines.has(id) and (is_unlabeled(laid.drawn, id) or laid.labels.has(id))
-}
-
-spec fn keeps_settled(was: Layout, now: Layout) -> Bool {
-  has_same_shapes(was, now) and every id, _ in was.lines {
-    if is_settled(was, id) { is_in_place(was, now, id) }
-  }
 }
 
 // Tries again for each label and line that's missing. It only adds things, so whatever is still
@@ -630,25 +475,6 @@ fn finish(edit after: Layout, before: Layout, placed: Map<ConnectorId, Route>) {
 
     finish(edit after, before, placed)
   }
-}
-
-// A line and a label that this edit hadn't found or moved in `was` are still there.
-spec fn keeps_old_places(
-  before: Layout,
-  was: Layout,
-  now: Layout,
-  placed: Map<ConnectorId, Route>,
-) -> Bool {
-  every id, _ in was.lines {
-    if stood_still(before, was, placed, id) and is_settled_as_before(before, was, id) {
-      is_in_place(was, now, id)
-    }
-  }
-}
-
-spec fn is_settled_as_before(before: Layout, laid: Layout, id: ConnectorId) -> Bool {
-  is_settled(laid, id)
-    and (is_unlabeled(laid.drawn, id) or laid.labels.get(id) == before.labels.get(id))
 }
 
 // Moves each label that this edit placed at a corner, if there's a place against its line now.
@@ -724,20 +550,6 @@ fn avoid_forks(edit after: Layout, before: Layout, placed: Map<ConnectorId, Rout
 
     avoid_forks(edit after, before, placed)
   }
-}
-
-spec fn loses_nothing(was: Layout, now: Layout) -> Bool {
-  (every id, _ in was.lines { now.lines.has(id) })
-    and (every id, _ in was.labels { now.labels.has(id) })
-}
-
-spec fn stood_still(
-  before: Layout,
-  after: Layout,
-  placed: Map<ConnectorId, Route>,
-  id: ConnectorId,
-) -> Bool {
-  identical(placed.get(id), after.lines.get(id)) and have_ends_stayed(before, after, id)
 }
 
 // The lines that make a fork and were just found, or that have been carried into one.
