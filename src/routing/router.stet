@@ -1,16 +1,19 @@
 // Brings the lines up to date after an edit, and changes as few of them as it can.
-import ../diagram { ConnectorId, Diagram, Heads, Item }
-import ../forks { Hook, forks_in, hooks_in, would_fork }
-import ../geometry { Direction, Point, Rect }
+import ../diagram { ConnectorId, Diagram, Item }
+import ../forks { Hook, forks_in, hooks_in }
+import ../geometry { Rect }
 import ../label_spots { find_spot, is_against, reach }
 import ../layout { Layout, label_rect }
 import ../route { Route }
-import ../search { find_line, first_area, first_margin }
+import ../search { first_area }
+import ./keeping { carry_label, carry_lines, keep_labels, keep_lines }
+import ./movement { is_relabeled, move_of, shared_move }
+import ./proposals { has_room_for_label, lay_found, pin_found, place_label, propose }
 import ./specs {
-  has_extra_bends, has_only_old_lines, has_same_shapes, has_stayed, have_ends_stayed,
-  is_detour_near, is_in_place, is_label_undisturbed, is_same_or_straightened, is_settled,
-  is_settled_as_before, is_undisturbed, is_unlabeled, keeps_lines_and_labels, keeps_old_places,
-  keeps_plain_lines, keeps_settled, loses_nothing, only_adds, stays_kept, stood_still, was_left_by,
+  has_extra_bends, has_same_shapes, have_ends_stayed, is_detour_near, is_in_place,
+  is_same_or_straightened, is_settled, is_settled_as_before, is_undisturbed, keeps_lines_and_labels,
+  keeps_old_places, keeps_plain_lines, keeps_settled, loses_nothing, only_adds, stays_kept,
+  stood_still, was_left_by,
 }
 
 pub fn reroute(before: Layout, drawn: Diagram) -> Layout {
@@ -159,107 +162,6 @@ pub fn repoint(before: Layout, drawn: Diagram, ids: [ConnectorId], is_swapped: B
   make_room_for_labels(edit after, before)
   finish(edit after, before, placed)
   after
-}
-
-// A line whose ends haven't moved stays, unless something is now in its way. These are laid
-// first, so that no other line can take their place.
-fn keep_lines(edit after: Layout, before: Layout) {
-  proved require after.lines.is_empty() and after.labels.is_empty()
-  claim identical(after.drawn, old after.drawn) and identical(after.outlines, old after.outlines)
-  claim every id, line in before.lines {
-    if is_undisturbed(before, after, id, line) { identical(after.lines.get(id), line) }
-  }
-
-  claim has_only_old_lines(before, after) and after.labels.is_empty()
-
-  for id, line in before.lines {
-    invariant identical(after.drawn, old after.drawn)
-      and identical(after.outlines, old after.outlines)
-    invariant after.labels.is_empty()
-    invariant every kept_id, kept in after.lines { identical(before.lines.get(kept_id), kept) }
-    invariant every done_id, done in before.lines {
-      if not _rest.has(done_id) and is_undisturbed(before, after, done_id, done) {
-        identical(after.lines.get(done_id), done)
-      }
-    }
-
-    if shared_move(before, after, id) == (0, 0) { _ = after.lay_line(id, line) }
-  }
-}
-
-// The labels of those lines come next, so that no other line can take their places either.
-fn keep_labels(edit after: Layout, before: Layout) {
-  proved require has_only_old_lines(before, after) and after.labels.is_empty()
-  claim has_same_shapes(old after, after) and identical(after.lines, old after.lines)
-  claim every id, _ in after.lines {
-    if is_label_undisturbed(before, after, id) { is_in_place(before, after, id) }
-  }
-
-  ids = after.lines.keys()
-  for done, id in ids {
-    invariant has_same_shapes(old after, after) and identical(after.lines, old after.lines)
-    invariant every kept_id, rect in after.labels { before.labels.get(kept_id) == rect }
-    invariant every done_id in ids[..done] {
-      if is_label_undisturbed(before, after, done_id) and not is_unlabeled(after.drawn, done_id) {
-        after.labels.has(done_id)
-      }
-    }
-
-    prove if is_label_undisturbed(before, after, id) and not is_unlabeled(after.drawn, id) {
-      before.labels.get(id) is some(rect) and after.has_room_at(id, rect)
-    }
-
-    carry_label(edit after, before, id, 0, 0)
-  }
-}
-
-// A line whose boxes have moved together goes with them, if there's room.
-fn carry_lines(edit after: Layout, before: Layout) {
-  claim only_adds(old after, after)
-
-  for id, line in before.lines {
-    if after.lines.has(id) { continue }
-    (dx, dy) = shared_move(before, after, id) else continue
-    if (dx, dy) != (0, 0) and after.lay_line(id, line.shifted(dx, dy)) {
-      carry_label(edit after, before, id, dx, dy)
-    }
-  }
-}
-
-// Leaves the label where it was on its line, if that's still allowed.
-fn carry_label(edit after: Layout, before: Layout, id: ConnectorId, dx: Int, dy: Int) {
-  if before.labels.get(id) is some(rect) and not is_relabeled(before, after, id) {
-    _ = after.pin_label(id, rect.corner().shifted(dx, dy))
-  }
-}
-
-fn is_relabeled(before: Layout, after: Layout, id: ConnectorId) -> Bool {
-  before.drawn.connectors.get(id)?.label != after.drawn.connectors.get(id)?.label
-}
-
-// How far both ends of a connector have moved, if it's the same for both.
-fn shared_move(before: Layout, after: Layout, id: ConnectorId) -> (Int, Int)? {
-  connector = try after.drawn.connectors.get(id)
-  step = try move_of(before, after, connector.from)
-  if move_of(before, after, connector.to) == step { step } else { none }
-}
-
-// Returns none for a box that was resized. A group has only moved if all that's in it has, and is
-// otherwise where it was, however its outline has changed.
-fn move_of(before: Layout, after: Layout, shape: Item) -> (Int, Int)? {
-  claim if has_stayed(before, after, shape) { result == (0, 0) }
-
-  (was, now) = (try before.rect_of(shape), try after.rect_of(shape))
-  if was == now { return (0, 0) }
-  (dx, dy) = (now.left - was.left, now.top - was.top)
-  is_shifted = was.shifted(dx, dy) == now
-  :group(group) = shape else return if is_shifted { (dx, dy) } else { none }
-  has_moved_whole = is_shifted and after.drawn.boxes.all((id, box) => {
-    before.rect_of(:box(id))?.shifted(dx, dy) == box.rect
-      or not after.drawn.ancestors(:box(id)).has(group)
-  })
-
-  if has_moved_whole { (dx, dy) } else { (0, 0) }
 }
 
 internal data Vacancy { left_by: Item, rect: Rect }
@@ -607,78 +509,4 @@ fn shed_forks(edit after: Layout, id: ConnectorId) {
       return
     }
   }
-}
-
-// The best line, unless its label doesn't fit there and does fit on one that loops out to a side.
-fn propose(laid: Layout, id: ConnectorId, avoided: [Hook] = [], as_if: Heads? = none) -> Route? {
-  direct = try find_line(laid, id, none, avoided, as_if)
-  if has_room_for_label(laid, id, direct) { return direct }
-  loops = Direction.all.filter_map(side => find_line(laid, id, side, avoided, as_if))
-  loops.filter(line => has_room_for_label(laid, id, line)).min_by(line => line.complexity())
-    else grow_loop(laid, id, [direct] + loops, avoided)
-    else propose_upright_loop(laid, id, avoided, as_if)
-    else direct
-}
-
-// A loop may turn at an end that has no head, and then it lies flat and can't be stretched. This
-// gives it the line that it would have with one more head, if its label fits there.
-fn propose_upright_loop(laid: Layout, id: ConnectorId, avoided: [Hook], as_if: Heads?) -> Route? {
-  connector = laid.drawn.connector(id)
-  heads = as_if else connector.heads
-  if not connector.is_loop() or heads is :two { return none }
-  line = try propose(laid, id, avoided, if heads is :zero { :one } else { :two })
-  if has_room_for_label(laid, id, line) { line } else { none }
-}
-
-// If the connector is a loop, the simplest way to stretch one of these lines until its label fits.
-fn grow_loop(laid: Layout, id: ConnectorId, lines: [Route], avoided: [Hook]) -> Route? {
-  connector = laid.drawn.connector(id)
-  if not connector.is_loop() { return none }
-  var grown = List<Route>()
-  for line in lines {
-    for side in Direction.all {
-      size = if side.is_horizontal() { connector.label.width } else { connector.label.height() }
-      for cells in 1..=first_margin + size {
-        if line.stretched(side, cells) is some(larger)
-            and laid.allows_line(id, larger)
-            and not would_fork(laid, id, larger, avoided)
-            and has_room_for_label(laid, id, larger) {
-          grown.push(larger)
-          break
-        }
-      }
-    }
-  }
-
-  grown.min_by(line => line.complexity())
-}
-
-fn has_room_for_label(laid: Layout, id: ConnectorId, line: Route) -> Bool {
-  laid.drawn.connector(id).label.is_empty() or find_spot(laid, id, line) is not none
-}
-
-fn lay_found(edit after: Layout, id: ConnectorId, line: Route) {
-  claim has_same_shapes(old after, after)
-  claim every other: ConnectorId {
-    identical(after.lines.get(other), if other == id { line } else { (old after).lines.get(other) })
-  }
-
-  claim every other: ConnectorId {
-    other == id or after.labels.get(other) == (old after).labels.get(other)
-  }
-
-  if not after.lay_line(id, line) { panic("the search found a line that breaks a rule") }
-  place_label(edit after, id)
-}
-
-fn place_label(edit after: Layout, id: ConnectorId) {
-  if after.lacks_label(id)
-      and after.lines.get(id) is some(line)
-      and find_spot(after, id, line) is some(corner) {
-    pin_found(edit after, id, corner)
-  }
-}
-
-fn pin_found(edit after: Layout, id: ConnectorId, corner: Point) {
-  if not after.pin_label(id, corner) { panic("the place that was found for a label breaks a rule") }
 }

@@ -5,11 +5,13 @@ import ../crowds { crowded, tangled, tangled_mix, tangles }
 import ../document
 import ../driver { Driver }
 import ../fork_model { forked_pairs }
+import ../geometry { Direction }
 import ../label { Label }
 import ../maze { has_way_without_fork, needlessly_forked }
 import ../picture
 import ../problems { problems_in }
 import ../random_edits { Change, random_changes, tangled_changes }
+import ../search { find_line }
 import ../sketches { laid_by_hand, line_through, nth_box, nth_connector, sketch }
 import ../written_files { WrittenArrow, WrittenFile, boxes_at, saved_fork }
 
