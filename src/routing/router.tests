@@ -2,9 +2,11 @@ import random
 import ../app { App }
 import ../cells { has_place_for_label, turns_of }
 import ../crowds { crowded, tangled, tangled_mix, tangles }
+import ../diagram { Item }
 import ../document
 import ../driver { Driver }
 import ../fork_model { forked_pairs }
+import ../forks { hooks_in }
 import ../geometry { Direction }
 import ../label { Label }
 import ../maze { has_way_without_fork, needlessly_forked }

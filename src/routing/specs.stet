@@ -4,7 +4,7 @@ import ../diagram { ConnectorId, Diagram, Item }
 import ../geometry { Rect }
 import ../layout { Layout, is_uncovered, is_unobstructed, mixes_no_heads }
 import ../route { Route }
-import ./router { Vacancy }
+import ./detours { Vacancy }
 
 // What `reroute` promises. `before` is the layout before the edit, and `after` the one after it.
 
