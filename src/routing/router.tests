@@ -1,269 +1,11 @@
-import random
-import ../app { App }
-import ../cells { has_place_for_label, turns_of }
-import ../crowds { crowded, tangled, tangled_mix, tangles }
-import ../diagram { Item }
+// Shortcuts that make a fork, which only show once all of the passes have run.
+import ../crowds { tangled, tangled_mix, tangles }
 import ../document
-import ../driver { Driver }
 import ../fork_model { forked_pairs }
-import ../forks { hooks_in }
-import ../geometry { Direction }
-import ../label { Label }
-import ../maze { has_way_without_fork, needlessly_forked }
-import ../picture
-import ../problems { problems_in }
-import ../random_edits { Change, random_changes, tangled_changes }
-import ../search { find_line }
-import ../sketches { laid_by_hand, line_through, nth_box, nth_connector, sketch }
-import ../written_files { WrittenArrow, WrittenFile, boxes_at, saved_fork }
-
-fn routed(corners: [(Int, Int)], arrows: [(Int, Int)]) -> Layout {
-  reroute(Layout(Diagram.new()), sketch(corners, arrows))
-}
-
-fn moved(before: Layout, boxes: [Int], dx: Int, dy: Int) -> Layout {
-  var drawn = copy before.drawn
-  drawn.move(boxes.map(n => Item.box(nth_box(drawn, n))), dx, dy)
-  reroute(before, drawn)
-}
-
-fn nth_line(laid: Layout, n: Int) -> Route? { laid.lines.get(nth_connector(laid.drawn, n)) }
-
-test "a box that's dragged across a line pushes it aside, and leaves it straight again" {
-  start = routed([(0, 0), (40, 0), (20, -8)], [(0, 1)])
-  var laid = start
-  for step in 1..=16 {
-    laid = moved(laid, [2], 0, 1)
-    expect nth_line(laid, 0) is some(line)
-      and not line.touches(laid.drawn.box(nth_box(laid.drawn, 2)).rect)
-    if step < 7 { expect laid.lines == start.lines }
-  }
-
-  expect laid.lines == start.lines
-}
-
-test "a new connector leaves the others alone" {
-  start = routed([(0, 0), (30, 0)], [(0, 1), (0, 1)])
-  var drawn = copy start.drawn
-  _ = drawn.connect(:box(nth_box(drawn, 1)), :box(nth_box(drawn, 0)))
-  after = reroute(start, drawn)
-  expect nth_line(after, 0) == nth_line(start, 0) and nth_line(after, 1) == nth_line(start, 1)
-}
-
-test "a moved box's line gives way to one that was there first" {
-  start = routed([(10, -9), (30, -9), (0, 0), (40, 0)], [(0, 1), (2, 3)])
-  after = moved(start, [0], 0, 14)
-  expect nth_line(after, 1) == nth_line(start, 1) and nth_line(after, 0) is not none
-}
-
-test "boxes that move together take their lines along" {
-  start = routed([(0, 0), (30, 0), (15, 0)], [(0, 1)])
-  expect nth_line(moved(start, [0, 1, 2], 3, 1), 0) == nth_line(start, 0)?.shifted(3, 1)
-}
-
-test "nudging a group that's the whole diagram changes nothing in its export" {
-  var drawn = sketch([(0, 12), (32, 6), (16, 12)], [(2, 0), (0, 2), (0, 1)])
-  _ = drawn.group(drawn.boxes.map((id, _) => Item.box(id)))
-  start = reroute(Layout(Diagram.new()), drawn)
-  expect picture.export(moved(start, [0, 1, 2], 1, 0), :lines) == picture.export(start, :lines)
-}
-
-test "a box with no arrows doesn't send a line along a way that was just as free before" {
-  start = routed([(13, 0), (13, 10), (0, 10), (0, 5)], [(1, 2), (2, 1), (2, 1), (1, 0)])
-  side = each(Direction.right, :left, :up)  // Below it, it would land on the line.
-  expect moved(start, [3], side.dx, side.dy).lines == start.lines
-}
-
-test "a box that leaves doesn't send a line along a way that was its best even beside the box" {
-  start =
-    laid_by_hand([(0, 0), (40, 0), (20, 2)], [(0, 1)], [[(3, -1), (3, -2), (43, -2), (43, -1)]])
-  expect moved(start, [2], 0, 1).lines == start.lines
-}
-
-test "a connector that's walled in is kept, and gets its line back when there's a gap" {
-  start = routed([(0, 0), (30, 0), (0, -3), (0, 3), (-7, 0), (7, 0)], [(0, 1)])
-  expect start.blocked_connectors() == start.drawn.connectors.keys()
-  expect moved(start, [5], 0, 2).blocked_connectors().is_empty()
-}
-
-test "each connector of a crowded box has a cell of its own, until they run out" {
-  laid = routed([(0, 0), (40, 20)], List.filled(13, (0, 1)))
-  expect laid.lines.size >= 8 and laid.lines.size + laid.blocked_connectors().size == 13
-}
-
-test "a line that has no reason to change stays, though a better way has opened" {
-  start = routed([(0, 0), (30, 0)], [(0, 1), (0, 1)])
-  var drawn = copy start.drawn
-  drawn.delete([:connector(nth_connector(drawn, 0))])
-  expect nth_line(reroute(start, drawn), 0) == nth_line(start, 1)
-}
-
-fn labeled(before: Layout, n: Int, words: Str) -> Layout {
-  var drawn = copy before.drawn
-  drawn.relabel(:connector(nth_connector(drawn, n)), Label(words))
-  reroute(before, drawn)
-}
-
-test "a box that lands on a label moves the label and not the line" {
-  start = labeled(routed([(0, 0), (40, 0), (20, -3)], [(0, 1)]), 0, "label")
-  after = moved(start, [2], 0, 1)
-  expect after.lines == start.lines and after.labels.size == 1 and after.labels != start.labels
-}
-
-test "a new line goes round a label" {
-  start = labeled(routed([(0, 0), (40, 0), (20, -9), (20, 9)], [(0, 1)]), 0, "label")
-  var drawn = copy start.drawn
-  id = drawn.connect(:box(nth_box(drawn, 2)), :box(nth_box(drawn, 3)))
-  after = reroute(start, drawn)
-  expect after.labels == start.labels
-  expect after.lines.get(id) is some(line) and not line.touches(start.labels.values()[0])
-}
-
-test "a label with no room is kept, and comes back when there is some" {
-  walls = [(0, -3), (7, -3), (-7, 0), (15, 0), (0, 3), (7, 3)]
-  start = labeled(routed([(0, 0), (8, 0)] + walls, [(0, 1)]), 0, "label")
-  expect start.lacks_label(nth_connector(start.drawn, 0))
-  expect moved(start, [2, 3], 0, -9).labels.size == 1
-}
-
-test "a group that's dragged across a line leaves it straight again" {
-  var drawn = sketch([(0, 0), (60, 0), (30, -9)], [(0, 1)])
-  drawn.relabel(:group(drawn.group([:box(nth_box(drawn, 2))])), Label("name"))
-  start = reroute(Layout(Diagram.new()), drawn)
-  var laid = start
-  for _ in 0..20 { laid = moved(laid, [2], 0, 1) }
-  expect laid.lines == start.lines
-}
-
-type Growth = Int where 0 <= it <= 30
-
-test "a line ends up straight when a box of any size is dragged across it, or it across the box" (
-  wider: Growth,
-  taller: Growth,
-  is_upright: Bool,
-  is_line_dragged: Bool,
-) {
-  set_time_limit(120s)
-  (far, aside, dx, dy) = if is_upright {
-    ((0, 60), (9, 12), 1, 0)
-  } else {
-    ((70, 0), (18, 5), 0, 1)
-  }
-
-  var drawn = sketch([(0, 0), far, aside], [(0, 1)])
-  drawn.resize([:box(nth_box(drawn, 2))], wider, taller)
-  var laid = reroute(Layout(Diagram.new()), drawn)
-  for _ in 0..50 {
-    laid = if is_line_dragged { moved(laid, [0, 1], dx, dy) } else { moved(laid, [2], -dx, -dy) }
-  }
-
-  id = nth_connector(drawn, 0)
-  expect turns_of(laid, id, laid.lines[id]).is_empty()
-}
-
-test "a label that was pushed aside stays there, and goes along with its boxes" {
-  start = labeled(routed([(0, 0), (40, 0), (20, -3)], [(0, 1)]), 0, "label")
-  pushed = moved(start, [2], 0, 1)
-  freed = moved(pushed, [2], 0, -9)
-  expect freed.labels == pushed.labels
-  expect moved(freed, [0, 1], 3, 1).labels.values() == [pushed.labels.values()[0].shifted(3, 1)]
-}
-
-fn arrows_lacking_labels(laid: Layout) -> List<ConnectorId> {
-  laid.drawn.connectors.keys().filter(id => laid.lacks_label(id))
-}
-
-test "a label is left out only if there's no place for it beside its line" (seed: u32) {
-  set_time_limit(120s)
-  var rng = random.new(seed)
-  for _ in 0..40 {
-    laid = crowded(edit rng)
-    expect not arrows_lacking_labels(laid).any(id => has_place_for_label(laid, id))
-  }
-}
-
-// Whether the label would have a place if its line were found again, by a loop or otherwise, within
-// the ten cells around its boxes that NOTES.md gives.
-fn could_make_room(laid: Layout, id: ConnectorId) -> Bool {
-  (from, to) = laid.end_rects(id)
-  nearby = from.union(to).grown(10, 10)
-  lines = [find_line(laid, id)] + Direction.all.map(side => find_line(laid, id, only_side: side))
-  lines.any(found => {
-    line = found else return false
-    var tried = copy laid
-    nearby.union(line.bounds) == nearby
-      and tried.lay_line(id, line)
-      and has_place_for_label(tried, id)
-  })
-}
-
-test "a label comes back as soon as there's room, whatever made the room" (seed: u32) {
-  set_time_limit(120s)
-  var rng = random.new(seed), editor = Driver("", (40, 6))
-  edits = ["d", "nd", "nne\x15\r", "G", "r", "nr", "H", "J", "K", "L", "fHf", "fJf", "fKf", "fLf"]
-  for _ in 0..4 {
-    editor.state = App.new(crowded(edit rng), "")
-    for _ in 0..8 {
-      editor.press("\t".repeat(rng.below(4)) + edits[rng.below(edits.size)])
-      laid = editor.state.laid()
-      expect not arrows_lacking_labels(laid).any(id => could_make_room(laid, id))
-    }
-  }
-}
-
-test "a diagram with labels that have no room opens exactly as it was saved" (seed: u32) {
-  set_time_limit(120s)
-  var rng = random.new(seed)
-  for _ in 0..8 {
-    saved = document.encode(crowded(edit rng))
-    expect document.encode(document.decode(saved)) == saved
-  }
-}
-
-test "a line whose label was left out moves with the whole diagram" {
-  // The line is too short for its label, which a loop would have room for.
-  arrow = WrittenArrow { from: 0, to: 1, label: "sends mail", line: [(7, 1), (9, 1)] }
-  start = WrittenFile { boxes: boxes_at([(0, 0), (10, 0)]), connectors: [arrow] }.open()
-  expect start.labels.is_empty()
-  expect picture.export(moved(start, [0, 1], 0, 1), :lines) == picture.export(start, :lines)
-}
-
-test "moving the whole diagram changes nothing in its export, grouped or marked" (seed: u32) {
-  set_time_limit(120s)
-  var rng = random.new(seed), editor = Driver("", (40, 6))
-  edited = random_changes(seed).last_items(4).map(change => change.after)
-  for laid in tangles(seed, 2) + List.filled_by(4, _ => crowded(edit rng)) + edited {
-    editor.state = App.new(laid, "")
-    editor.press(" \t".repeat(laid.shapes().size) + ["", "g\r"][rng.below(2)])
-    text = picture.export(editor.state.laid(), :lines)
-    for _ in 0..3 {
-      corner = editor.state.laid().extent()
-      editor.press(["H", "J", "K", "L", "fHf", "fJf"][rng.below(6)])
-      expect editor.state.laid().extent() != corner
-      expect picture.export(editor.state.laid(), :lines) == text
-    }
-  }
-}
-
-fn connected(before: Layout, from: Int, to: Int) -> Layout {
-  var drawn = copy before.drawn
-  _ = drawn.connect(:box(nth_box(drawn, from)), :box(nth_box(drawn, to)))
-  reroute(before, drawn)
-}
-
-fn is_flawless(laid: Layout) -> Bool {
-  forked_pairs(laid).is_empty() and problems_in(laid).is_empty()
-}
-
-test "a new line doesn't turn beside another's turn" {
-  laid = connected(routed([(0, 5), (10, 0), (23, 5), (11, 10)], [(0, 1)]), 2, 0)
-  expect nth_line(laid, 0) == line_through([(7, 6), (13, 6), (13, 3)]) and is_flawless(laid)
-}
-
-test "a new line doesn't turn beside another's arrowhead" {
-  laid = connected(routed([(2, 1), (3, 8), (11, 3)], [(1, 0)]), 0, 2)
-  expect nth_line(laid, 0) == line_through([(6, 7), (6, 4)]) and is_flawless(laid)
-}
+import ../maze { needlessly_forked }
+import ../random_edits { Change, tangled_changes }
+import ../sketches { laid_by_hand, line_through, nth_box, nth_connector }
+import ./edits { is_flawless, moved, nth_line }
 
 test "a line gives up its detour for the best way that makes no fork" {
   start = laid_by_hand(
@@ -295,13 +37,6 @@ test "a line gives up its detour for a fork if another arrow would otherwise los
   expect is_flawless(start)
   after = moved(start, [4, 10], -40, 0)
   expect after.blocked_connectors().is_empty() and forked_pairs(after).size == 1
-}
-
-test "lines that are found together make a fork only if neither has another way" (seed: u32) {
-  set_time_limit(120s)
-  for laid in tangles(seed, 10) {
-    expect needlessly_forked(reroute(Layout(Diagram.new()), laid.drawn)) == []
-  }
 }
 
 // Whether the line is where it would be if it had only gone along with its first box.
@@ -507,105 +242,4 @@ test "r removes an arrow's fork without giving its room to an earlier arrow that
   expect nth_line(before, 1) is none
     and needlessly_forked(before).has(nth_connector(before.drawn, 3))
   check_forks_can_be_removed(before)
-}
-
-// The diagram with each line found in turn, as if forks didn't matter.
-fn routed_regardless(drawn: Diagram) -> Layout {
-  var laid = Layout(drawn)
-  complete(edit laid)
-  make_room_for_labels(edit laid, Layout(Diagram.new()))
-  laid
-}
-
-test "avoiding forks costs no arrow its line or its label, and adds no fork" (seed: u32) {
-  set_time_limit(120s)
-  var rng = random.new(seed)
-  for tangle in tangles(seed, 5) {
-    var drawn = copy tangle.drawn
-    for id in drawn.connectors.keys() {
-      drawn.relabel(:connector(id), Label("x".repeat(6 * rng.below(3))))
-    }
-
-    (plain, laid) = (routed_regardless(drawn), reroute(Layout(Diagram.new()), drawn))
-    expect plain.lines.keys().all(id => laid.lines.has(id))
-    expect plain.labels.keys().all(id => laid.labels.has(id))
-    if (laid.lines.size, laid.labels.size) == (plain.lines.size, plain.labels.size) {
-      expect forked_pairs(laid).size <= forked_pairs(plain).size
-    }
-
-    expect document.encode(document.decode(document.encode(laid))) == document.encode(laid)
-  }
-}
-
-test "a line that would be carried into a fork is found afresh, and the other stays" {
-  start = laid_by_hand(
-    [(0, 5), (10, 0), (24, 5), (12, 10)],
-    [(0, 1), (2, 3)],
-    [[(7, 6), (13, 6), (13, 3)], [(23, 6), (15, 6), (15, 9)]],
-  )
-  after = moved(start, [2, 3], -1, 0)
-  expect is_flawless(start) and is_flawless(after) and nth_line(after, 0) == nth_line(start, 0)
-}
-
-test "two lines that move together keep the fork that they had" {
-  start = saved_fork.open()
-  after = moved(start, [0, 1, 2, 3], 1, 2)
-  expect after.lines.values() == start.lines.values().map(line => line.shifted(1, 2))
-}
-
-test "a line is carried into a fork only if it has no other way" (seed: u32) {
-  set_time_limit(120s)
-  var rng = random.new(seed)
-  corners = List.filled_by(12, _ => (rng.below(44), rng.below(18)))
-  var before = routed(corners, List.filled_by(6, n => (2 * n, 2 * n + 1)))
-  for _ in 0..150 {
-    n = rng.below(6)
-    (dx, dy) = [(-1, 0), (1, 0), (0, -1), (0, 1)][rng.below(4)]
-    (id, after) = (nth_connector(before.drawn, n), moved(before, [2 * n, 2 * n + 1], dx, dy))
-    for (a, b) in forked_pairs(after).filter(((a, b)) => a == id or b == id) {
-      other = if a == id { b } else { a }
-      if before.lines.get(other) == after.lines[other] {
-        expect not has_way_without_fork(after, id)
-      }
-    }
-
-    before = after
-  }
-}
-
-test "a line that has to make one fork still does without another" {
-  corners = [(0, 8), (10, 0), (15, 8), (15, 5), (15, 11), (22, 8), (-10, 11), (-1, 20)]
-  start = laid_by_hand(
-    corners,
-    [(0, 1), (6, 7), (2, 0)],
-    [[(7, 9), (13, 9), (13, 3)], [(-3, 12), (2, 12), (2, 19)]],
-  )
-  var regardless = copy start
-  complete(edit regardless)
-  expect forked_pairs(regardless).size == 2 and forked_pairs(reroute(start, start.drawn)).size == 1
-}
-
-test "a fork stays if the only other way would leave the canvas" {
-  (x, forks) = each((999_970, 0), (999_979, 1))
-  corners = [(x, 8), (x + 10, 0), (x + 15, 8), (x + 15, 5), (x + 15, 11)]
-  start = laid_by_hand(corners, [(0, 1)], [[(x + 7, 9), (x + 13, 9), (x + 13, 3)]])
-  after = connected(start, 2, 0)
-  expect after.fits_canvas() and after.lines.size == 2 and forked_pairs(after).size == forks
-}
-
-test "a labeled line makes a fork only if its label has no room on the best way without one" (
-  seed: u32,
-) {
-  set_time_limit(120s)
-  var rng = random.new(seed)
-  for _ in 0..8 {
-    laid = crowded(edit rng)
-    for id in forked_pairs(laid).flat_map(((a, b)) => [a, b]) {
-      if not has_way_without_fork(laid, id) { continue }
-      var tried = copy laid
-      line = find_line(laid, id, avoided: hooks_in(laid).filter(hook => hook.id != id))
-      expect line is some(found) and tried.lay_line(id, found)
-      expect laid.labels.has(id) and not has_place_for_label(tried, id)
-    }
-  }
 }
