@@ -5,7 +5,7 @@ import ../forks { Hook, forks_in, hooks_in }
 import ../label_spots { find_spot, is_against }
 import ../layout { Layout, label_rect }
 import ../route { Route }
-import ./missing { complete, make_room_for_labels }
+import ./missing { lay_missing }
 import ./movement { shared_move }
 import ./proposals { lay_found, pin_found, propose }
 import ./specs {
@@ -15,23 +15,21 @@ import ./specs {
 
 // Ends an edit. A label that it placed may have had only a corner of its line until other lines
 // moved, so that's looked at last.
-internal fn finish(edit after: Layout, before: Layout, placed: Map<ConnectorId, Route>) {
+internal fn avoid_misreadings(edit after: Layout, before: Layout, placed: Map<ConnectorId, Route>) {
   claim has_same_shapes(old after, after) and loses_nothing(old after, after)
   claim keeps_old_places(before, old after, after, placed)
 
   spec start = after
   avoid_forks(edit after, before, placed)
-  tried = copy after
+  round_start = copy after
   move_new_labels_in(edit after, before)
   spec moved = after
   prove loses_nothing(start, moved) and keeps_old_places(before, start, moved, placed)
 
   // The labels that moved have left room. Each round adds a line or a label, or has fewer forks or
   // fewer labels at a corner, so the rounds come to an end.
-  if after.labels != tried.labels {
-    complete(edit after)
-    prove keeps_settled(moved, after)
-    make_room_for_labels(edit after, tried)
+  if after.labels != round_start.labels {
+    lay_missing(edit after, round_start)
     prove keeps_settled(moved, after)
     prove loses_nothing(start, after) and keeps_old_places(before, start, after, placed)
     prove every id, _ in start.lines {
@@ -40,7 +38,7 @@ internal fn finish(edit after: Layout, before: Layout, placed: Map<ConnectorId, 
       }
     }
 
-    finish(edit after, before, placed)
+    avoid_misreadings(edit after, before, placed)
   }
 }
 
@@ -85,14 +83,14 @@ fn avoid_forks(edit after: Layout, before: Layout, placed: Map<ConnectorId, Rout
 
   ids = giving_way(after, before, placed)
   if ids.is_empty() { return }
-  tried = copy after
+  round_start = copy after
 
   // Of two lines that could give way, the later one does, and then the other has no need to.
   for id in ids.sorted().reversed() {
-    invariant has_same_shapes(tried, after) and loses_nothing(tried, after)
-    invariant every still, _ in tried.lines {
-      if stood_still(before, tried, placed, still) and is_settled(tried, still) {
-        is_in_place(tried, after, still)
+    invariant has_same_shapes(round_start, after) and loses_nothing(round_start, after)
+    invariant every still, _ in round_start.lines {
+      if stood_still(before, round_start, placed, still) and is_settled(round_start, still) {
+        is_in_place(round_start, after, still)
       }
     }
 
@@ -101,15 +99,13 @@ fn avoid_forks(edit after: Layout, before: Layout, placed: Map<ConnectorId, Rout
 
   // The lines that moved have left room. Each round adds a line or a label, or else has fewer
   // forks, so the rounds come to an end.
-  if after.lines != tried.lines {
+  if after.lines != round_start.lines {
     spec shed = after
-    complete(edit after)
+    lay_missing(edit after, round_start)
     prove keeps_settled(shed, after)
-    make_room_for_labels(edit after, tried)
-    prove keeps_settled(shed, after)
-    prove every id, _ in tried.lines {
-      if stood_still(before, tried, placed, id) and is_settled(tried, id) {
-        is_in_place(tried, after, id)
+    prove every id, _ in round_start.lines {
+      if stood_still(before, round_start, placed, id) and is_settled(round_start, id) {
+        is_in_place(round_start, after, id)
           and stood_still(before, after, placed, id)
           and is_settled(after, id)
       }

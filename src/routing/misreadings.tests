@@ -11,6 +11,7 @@ import ../search { find_line }
 import ../sketches { laid_by_hand, line_through, nth_connector }
 import ../written_files { saved_fork }
 import ./edits { connected, is_flawless, moved, nth_line, routed }
+import ./missing { add_what_fits }
 import ./router { reroute }
 
 test "a new line doesn't turn beside another's turn" {
@@ -33,8 +34,7 @@ test "lines that are found together make a fork only if neither has another way"
 // The diagram with each line found in turn, as if forks didn't matter.
 fn routed_regardless(drawn: Diagram) -> Layout {
   var laid = Layout(drawn)
-  complete(edit laid)
-  make_room_for_labels(edit laid, Layout(Diagram.new()))
+  lay_missing(edit laid, Layout(Diagram.new()))
   laid
 }
 
@@ -102,7 +102,7 @@ test "a line that has to make one fork still does without another" {
     [[(7, 9), (13, 9), (13, 3)], [(-3, 12), (2, 12), (2, 19)]],
   )
   var regardless = copy start
-  complete(edit regardless)
+  add_what_fits(edit regardless)
   expect forked_pairs(regardless).size == 2 and forked_pairs(reroute(start, start.drawn)).size == 1
 }
 

@@ -7,10 +7,19 @@ import ./movement { is_relabeled, shared_move }
 import ./proposals { has_room_for_label, lay_found, place_label, propose }
 import ./specs { keeps_settled, loses_nothing, only_adds }
 
+// `last_try` is the layout in which the labels with no place were last looked at. That's the one
+// from before the edit, or else from the previous round of a pass.
+internal fn lay_missing(edit after: Layout, last_try: Layout) {
+  claim keeps_settled(old after, after) and loses_nothing(old after, after)
+
+  add_what_fits(edit after)
+  make_room_for_labels(edit after, last_try)
+}
+
 // Tries again for each label and line that's missing. It only adds things, so whatever is still
 // missing afterward really has no room. Labels go first, since a line that has to move for its
 // label is more of a change than a new line that goes round one.
-internal fn complete(edit after: Layout) {
+internal fn add_what_fits(edit after: Layout) {
   claim only_adds(old after, after)
 
   ids = after.drawn.connectors.keys()
@@ -30,16 +39,16 @@ internal fn complete(edit after: Layout) {
 }
 
 // Changes the line of a label that has no place, if another line has one. That's slow to find out,
-// so a label that had no place before is only tried again if something near it has changed.
-internal fn make_room_for_labels(edit after: Layout, before: Layout) {
+// so a label that had no place at the last try is passed over unless something near it has changed.
+internal fn make_room_for_labels(edit after: Layout, last_try: Layout) {
   claim keeps_settled(old after, after) and loses_nothing(old after, after)
 
   hopeful = after.drawn.connectors.keys().filter(id => {
-    after.lacks_label(id) and not is_still_crowded(before, after, id)
+    after.lacks_label(id) and not is_still_crowded(last_try, after, id)
   })
 
   if hopeful.is_empty() { return }
-  tried = copy after
+  round_start = copy after
   for id in hopeful {
     if after.lacks_label(id)
         and propose(after, id) is some(line)
@@ -49,17 +58,14 @@ internal fn make_room_for_labels(edit after: Layout, before: Layout) {
   }
 
   // The lines that moved have left room too. Each round adds a label, so the rounds come to an end.
-  if after.labels.size > tried.labels.size {
-    complete(edit after)
-    make_room_for_labels(edit after, tried)
-  }
+  if after.labels.size > round_start.labels.size { lay_missing(edit after, round_start) }
 }
 
-// Whether the same label had no place before, among the same things, which may all have moved.
-fn is_still_crowded(before: Layout, after: Layout, id: ConnectorId) -> Bool {
-  if not before.lacks_label(id) or is_relabeled(before, after, id) { return false }
-  (dx, dy) = shared_move(before, after, id) else return false
+// Whether the same label had no place then, among the same things, which may all have moved.
+fn is_still_crowded(last_try: Layout, after: Layout, id: ConnectorId) -> Bool {
+  if not last_try.lacks_label(id) or is_relabeled(last_try, after, id) { return false }
+  (dx, dy) = shared_move(last_try, after, id) else return false
   area = reach(first_area(after, id), after.drawn.connector(id).label)
-  earlier = before.obstacles(id, area.shifted(-dx, -dy)).map(obstacle => obstacle.shifted(dx, dy))
+  earlier = last_try.obstacles(id, area.shifted(-dx, -dy)).map(obstacle => obstacle.shifted(dx, dy))
   Set.of(earlier) == Set.of(after.obstacles(id, area))
 }

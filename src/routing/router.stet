@@ -1,18 +1,31 @@
 // Brings the lines up to date after an edit, and changes as few of them as it can.
+//
+// Whatever is laid is in the way of all that's laid after it, so the passes go in this order:
+// 1. keeping.stet lays the lines that stay, then their labels, and then the lines that move with
+//    their boxes. Nothing that's new or has moved can push aside what had no reason to change.
+// 2. detours.stet straightens the kept lines that have a simpler way now. With all of them in
+//    place, a shortcut can't take another's room, and the room that it leaves is free for the next
+//    pass.
+// 3. missing.stet finds the other lines and labels, with no regard for forks.
+// 4. misreadings.stet moves new lines off their forks, and new labels against their lines. It's
+//    last, since a line that went out of its way any sooner could take the only way of another.
+//    Whenever it moves something, it runs the third pass again for the room that's been left.
+//
+// In all of them, `before` is the layout from before the edit, and `after` is the one being built.
 import ../diagram { ConnectorId, Diagram }
 import ../forks { forks_in }
 import ../layout { Layout }
 import ../route { Route }
 import ./detours { straighten_detours, vacated_space }
 import ./keeping { carry_label, carry_lines, keep_labels, keep_lines }
-import ./misreadings { finish }
-import ./missing { complete, make_room_for_labels }
+import ./misreadings { avoid_misreadings }
+import ./missing { lay_missing, make_room_for_labels }
 import ./proposals { lay_found, propose }
 import ./specs {
-  has_same_shapes, is_undisturbed, keeps_lines_and_labels, keeps_plain_lines, keeps_settled,
-  stays_kept,
+  is_undisturbed, keeps_lines_and_labels, keeps_plain_lines, keeps_settled, stays_kept,
 }
 
+// Lays out `drawn`, which is what an edit has made of the diagram in `before`.
 pub fn reroute(before: Layout, drawn: Diagram) -> Layout {
   // No connection is dropped, whether or not it gets a line.
   claim identical(result.drawn, drawn)
@@ -20,16 +33,16 @@ pub fn reroute(before: Layout, drawn: Diagram) -> Layout {
 
   // Whether a shortcut makes a fork only shows once every line is laid. Each that does is refused
   // in turn, unless another arrow would then lose its line or its label.
-  var best = attempt(before, drawn, []), refused = List<Route>(), tried = List<Route>()
+  var best = run_passes(before, drawn, []), refused = List<Route>(), tried = List<Route>()
   while best.forked_shortcuts.first_where(line => not tried.has(line)) is some(shortcut) {
     tried.push(shortcut)
-    var refusing = refused + [shortcut], again = attempt(before, drawn, refusing)
+    var refusing = refused + [shortcut], again = run_passes(before, drawn, refusing)
 
     // The loss may be the fault of other shortcuts that have taken its place.
     while costs_more(before, again.laid, best.laid)
         and again.shortcuts.first_where(line => not best.shortcuts.has(line)) is some(rival) {
       refusing.push(rival)
-      again = attempt(before, drawn, refusing)
+      again = run_passes(before, drawn, refusing)
     }
 
     if not costs_more(before, again.laid, best.laid) and again.laid.fits_canvas() {
@@ -50,10 +63,10 @@ fn costs_more(before: Layout, next: Layout, best: Layout) -> Bool {
 }
 
 // A shortcut is a line that has taken the place of a detour.
-data Attempt { laid: Layout, shortcuts: List<Route>, forked_shortcuts: List<Route> }
+data Routing { laid: Layout, shortcuts: List<Route>, forked_shortcuts: List<Route> }
 
-// Lays all of the lines, and takes none of the shortcuts that are `refused`.
-fn attempt(before: Layout, drawn: Diagram, refused: [Route]) -> Attempt {
+// Runs each pass once, and takes none of the shortcuts that are `refused`.
+fn run_passes(before: Layout, drawn: Diagram, refused: [Route]) -> Routing {
   claim identical(result.laid.drawn, drawn)
   claim keeps_plain_lines(before, result.laid) and keeps_lines_and_labels(before, result.laid)
 
@@ -74,29 +87,19 @@ fn attempt(before: Layout, drawn: Diagram, refused: [Route]) -> Attempt {
   }
 
   prove keeps_plain_lines(before, after) and keeps_lines_and_labels(before, after)
+  spec straightened = after
   placed = copy after.lines
-  lay_the_rest(edit after, before, placed)
+  lay_missing(edit after, before)
+  prove keeps_settled(straightened, after)
+  avoid_misreadings(edit after, before, placed)
+  proof stays_kept(before, straightened, after)
+
   forked = shortcuts.filter(id => forks_in(after).any(fork => fork.involves(id)))
-  Attempt {
+  Routing {
     laid: after,
     shortcuts: shortcuts.map(id => placed[id]),
     forked_shortcuts: forked.map(id => placed[id]),
   }
-}
-
-// Finds the lines and labels that are still missing, and leaves the undisturbed ones as they are.
-fn lay_the_rest(edit after: Layout, before: Layout, placed: Map<ConnectorId, Route>) {
-  proved require identical(placed, after.lines)
-  proved require keeps_plain_lines(before, after) and keeps_lines_and_labels(before, after)
-  claim has_same_shapes(old after, after)
-  claim keeps_plain_lines(before, after) and keeps_lines_and_labels(before, after)
-
-  spec start = after
-  complete(edit after)
-  make_room_for_labels(edit after, before)
-  prove keeps_settled(start, after)
-  finish(edit after, before, placed)
-  proof stays_kept(before, start, after)
 }
 
 // Finds these connectors' lines afresh.
@@ -106,21 +109,21 @@ pub fn find_again(before: Layout, ids: [ConnectorId]) -> Layout {
 
   // That didn't know where the old lines were, and a label may be able to use the room.
   make_room_for_labels(edit after, before)
-  finish(edit after, bare, bare.lines)
+  avoid_misreadings(edit after, bare, bare.lines)
   has_gained_line = after.lines.size > before.lines.size
   if ids.size != 1 or has_gained_line or after.shows_all_of(before) { return after }
 
   // Something that was missing has taken the line's room. If the line has a fork, it may still be
   // able to leave that with everything else in place.
   var mended = copy before
-  finish(edit mended, bare, bare.lines)
+  avoid_misreadings(edit mended, bare, bare.lines)
   if mended == before { after } else { mended }
 }
 
 // Moves these connectors' labels against their lines, where they aren't and can be.
 pub fn place_labels_again(before: Layout, ids: [ConnectorId]) -> Layout {
   var after = copy before
-  finish(edit after, without_lines(before, ids), before.lines)
+  avoid_misreadings(edit after, without_lines(before, ids), before.lines)
   after
 }
 
@@ -155,8 +158,7 @@ pub fn repoint(before: Layout, drawn: Diagram, ids: [ConnectorId], is_swapped: B
     }
   }
 
-  complete(edit after)
-  make_room_for_labels(edit after, before)
-  finish(edit after, before, placed)
+  lay_missing(edit after, before)
+  avoid_misreadings(edit after, before, placed)
   after
 }

@@ -54,7 +54,7 @@ fn has_yielded_detour(change: Change, id: ConnectorId) -> Bool {
   detour = before.lines.get(id) else return false
   var refused: List<Route> = [after.lines[id]]
   loop {
-    other = attempt(before, after.drawn, refused)
+    other = run_passes(before, after.drawn, refused)
     line = other.laid.lines.get(id) else return false
     if line == detour {
       return not change.redoes_lines() and not other.laid.shows_all_of(before)
