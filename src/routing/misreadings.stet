@@ -2,6 +2,7 @@
 // and labels that meet their line only by a corner.
 import ../diagram { ConnectorId }
 import ../forks { Hook, forks_in, hooks_in }
+import ../geometry { Rect }
 import ../label_spots { find_spot, is_against }
 import ../layout { Layout, label_rect }
 import ../route { Route }
@@ -9,45 +10,54 @@ import ./missing { lay_missing }
 import ./movement { shared_move }
 import ./proposals { lay_found, pin_found, propose }
 import ./specs {
-  has_same_shapes, have_ends_stayed, is_in_place, is_settled, is_settled_as_before,
+  has_same_shapes, have_ends_stayed, is_in_place, is_settled, is_settled_as_inherited,
   keeps_old_places, keeps_settled, loses_nothing, stood_still,
 }
 
-// Ends an edit. A label that it placed may have had only a corner of its line until other lines
-// moved, so that's looked at last.
-internal fn avoid_misreadings(edit after: Layout, before: Layout, placed: Map<ConnectorId, Route>) {
+// What an edit has taken over, and didn't have to find. All else is new, and so this pass may move
+// it.
+internal data Inherited {
+  // The lines as they're laid now. A shortcut is among them, since `reroute` deals with its forks.
+  lines: Map<ConnectorId, Route>,
+  // The labels' places as they were before the edit.
+  labels: Map<ConnectorId, Rect>,
+}
+
+// A new label may have had only a corner of its line until other lines moved, so forks go first.
+internal fn avoid_misreadings(edit after: Layout, before: Layout, inherited: Inherited) {
   claim has_same_shapes(old after, after) and loses_nothing(old after, after)
-  claim keeps_old_places(before, old after, after, placed)
+  claim keeps_old_places(before, old after, after, inherited)
 
   spec start = after
-  avoid_forks(edit after, before, placed)
+  avoid_forks(edit after, before, inherited)
   round_start = copy after
-  move_new_labels_in(edit after, before)
+  move_new_labels_in(edit after, before, inherited)
   spec moved = after
-  prove loses_nothing(start, moved) and keeps_old_places(before, start, moved, placed)
+  prove loses_nothing(start, moved) and keeps_old_places(before, start, moved, inherited)
 
   // The labels that moved have left room. Each round adds a line or a label, or has fewer forks or
   // fewer labels at a corner, so the rounds come to an end.
   if after.labels != round_start.labels {
     lay_missing(edit after, round_start)
     prove keeps_settled(moved, after)
-    prove loses_nothing(start, after) and keeps_old_places(before, start, after, placed)
+    prove loses_nothing(start, after) and keeps_old_places(before, start, after, inherited)
     prove every id, _ in start.lines {
-      if stood_still(before, start, placed, id) and is_settled_as_before(before, start, id) {
-        stood_still(before, after, placed, id) and is_settled_as_before(before, after, id)
+      if stood_still(before, start, inherited, id)
+          and is_settled_as_inherited(inherited, start, id) {
+        stood_still(before, after, inherited, id) and is_settled_as_inherited(inherited, after, id)
       }
     }
 
-    avoid_misreadings(edit after, before, placed)
+    avoid_misreadings(edit after, before, inherited)
   }
 }
 
 // Moves each label that this edit placed at a corner, if there's a place against its line now.
-fn move_new_labels_in(edit after: Layout, before: Layout) {
+fn move_new_labels_in(edit after: Layout, before: Layout, inherited: Inherited) {
   claim has_same_shapes(old after, after) and identical(after.lines, old after.lines)
   claim every id, rect in (old after).labels {
     after.labels.has(id)
-      and if have_ends_stayed(before, after, id) and before.labels.get(id) == rect {
+      and if have_ends_stayed(before, after, id) and inherited.labels.get(id) == rect {
         after.labels.get(id) == rect
       }
   }
@@ -56,7 +66,7 @@ fn move_new_labels_in(edit after: Layout, before: Layout) {
     line = after.lines[id]
     if is_against(rect, line) { continue }
     if shared_move(before, after, id) is some((dx, dy))
-        and before.labels.get(id)?.shifted(dx, dy) == rect {
+        and inherited.labels.get(id)?.shifted(dx, dy) == rect {
       continue
     }
 
@@ -67,21 +77,19 @@ fn move_new_labels_in(edit after: Layout, before: Layout) {
   }
 }
 
-// Moves lines off the forks that this edit has brought them to. `placed` has the lines that it
-// didn't have to find. This comes last, since a line that went out of its way any sooner could take
-// the only way of another.
-fn avoid_forks(edit after: Layout, before: Layout, placed: Map<ConnectorId, Route>) {
+// Moves lines off the forks that this edit has brought them to.
+fn avoid_forks(edit after: Layout, before: Layout, inherited: Inherited) {
   // No arrow loses its line or its label.
   claim has_same_shapes(old after, after) and loses_nothing(old after, after)
 
   // A settled line that wasn't found or carried by this edit stays.
   claim every id, _ in (old after).lines {
-    if stood_still(before, old after, placed, id) and is_settled(old after, id) {
+    if stood_still(before, old after, inherited, id) and is_settled(old after, id) {
       is_in_place(old after, after, id)
     }
   }
 
-  ids = giving_way(after, before, placed)
+  ids = giving_way(after, before, inherited)
   if ids.is_empty() { return }
   round_start = copy after
 
@@ -89,12 +97,12 @@ fn avoid_forks(edit after: Layout, before: Layout, placed: Map<ConnectorId, Rout
   for id in ids.sorted().reversed() {
     invariant has_same_shapes(round_start, after) and loses_nothing(round_start, after)
     invariant every still, _ in round_start.lines {
-      if stood_still(before, round_start, placed, still) and is_settled(round_start, still) {
+      if stood_still(before, round_start, inherited, still) and is_settled(round_start, still) {
         is_in_place(round_start, after, still)
       }
     }
 
-    if giving_way(after, before, placed).has(id) { shed_forks(edit after, id) }
+    if giving_way(after, before, inherited).has(id) { shed_forks(edit after, id) }
   }
 
   // The lines that moved have left room. Each round adds a line or a label, or else has fewer
@@ -104,25 +112,25 @@ fn avoid_forks(edit after: Layout, before: Layout, placed: Map<ConnectorId, Rout
     lay_missing(edit after, round_start)
     prove keeps_settled(shed, after)
     prove every id, _ in round_start.lines {
-      if stood_still(before, round_start, placed, id) and is_settled(round_start, id) {
+      if stood_still(before, round_start, inherited, id) and is_settled(round_start, id) {
         is_in_place(round_start, after, id)
-          and stood_still(before, after, placed, id)
+          and stood_still(before, after, inherited, id)
           and is_settled(after, id)
       }
     }
 
-    avoid_forks(edit after, before, placed)
+    avoid_forks(edit after, before, inherited)
   }
 }
 
 // The lines that make a fork and were just found, or that have been carried into one.
-fn giving_way(after: Layout, before: Layout, placed: Map<ConnectorId, Route>) -> List<ConnectorId> {
-  claim every id in result { not stood_still(before, after, placed, id) }
+fn giving_way(after: Layout, before: Layout, inherited: Inherited) -> List<ConnectorId> {
+  claim every id in result { not stood_still(before, after, inherited, id) }
 
   var ids = List<ConnectorId>()
   for fork in forks_in(after) {
     for (id, other) in [(fork.first.id, fork.second.id), (fork.second.id, fork.first.id)] {
-      is_found = placed.get(id) != after.lines.get(id)
+      is_found = inherited.lines.get(id) != after.lines.get(id)
       if is_found or is_carried_against(before, after, id, other) { ids.push_unique(id) }
     }
   }

@@ -18,7 +18,7 @@ import ../layout { Layout }
 import ../route { Route }
 import ./detours { straighten_detours, vacated_space }
 import ./keeping { carry_label, carry_lines, keep_labels, keep_lines }
-import ./misreadings { avoid_misreadings }
+import ./misreadings { Inherited, avoid_misreadings }
 import ./missing { lay_missing, make_room_for_labels }
 import ./proposals { lay_found, propose }
 import ./specs {
@@ -88,17 +88,17 @@ fn run_passes(before: Layout, drawn: Diagram, refused: [Route]) -> Routing {
 
   prove keeps_plain_lines(before, after) and keeps_lines_and_labels(before, after)
   spec straightened = after
-  placed = copy after.lines
+  inherited = Inherited { lines: after.lines, labels: before.labels }
   lay_missing(edit after, before)
   prove keeps_settled(straightened, after)
-  avoid_misreadings(edit after, before, placed)
-  proof stays_kept(before, straightened, after)
+  avoid_misreadings(edit after, before, inherited)
+  proof stays_kept(before, inherited, straightened, after)
 
   forked = shortcuts.filter(id => forks_in(after).any(fork => fork.involves(id)))
   Routing {
     laid: after,
-    shortcuts: shortcuts.map(id => placed[id]),
-    forked_shortcuts: forked.map(id => placed[id]),
+    shortcuts: shortcuts.map(id => inherited.lines[id]),
+    forked_shortcuts: forked.map(id => inherited.lines[id]),
   }
 }
 
@@ -109,21 +109,22 @@ pub fn find_again(before: Layout, ids: [ConnectorId]) -> Layout {
 
   // That didn't know where the old lines were, and a label may be able to use the room.
   make_room_for_labels(edit after, before)
-  avoid_misreadings(edit after, bare, bare.lines)
+  avoid_misreadings(edit after, before, Inherited { lines: bare.lines, labels: bare.labels })
   has_gained_line = after.lines.size > before.lines.size
   if ids.size != 1 or has_gained_line or after.shows_all_of(before) { return after }
 
   // Something that was missing has taken the line's room. If the line has a fork, it may still be
   // able to leave that with everything else in place.
   var mended = copy before
-  avoid_misreadings(edit mended, bare, bare.lines)
+  avoid_misreadings(edit mended, before, Inherited { lines: bare.lines, labels: bare.labels })
   if mended == before { after } else { mended }
 }
 
 // Moves these connectors' labels against their lines, where they aren't and can be.
 pub fn place_labels_again(before: Layout, ids: [ConnectorId]) -> Layout {
   var after = copy before
-  avoid_misreadings(edit after, without_lines(before, ids), before.lines)
+  inherited = Inherited { lines: before.lines, labels: without_lines(before, ids).labels }
+  avoid_misreadings(edit after, before, inherited)
   after
 }
 
@@ -144,12 +145,16 @@ pub fn repoint(before: Layout, drawn: Diagram, ids: [ConnectorId], is_swapped: B
     if after.lay_line(id, line) { carry_label(edit after, before, id, 0, 0) }
   }
 
-  // The turns are where they were, so a new fork is the fault of a head or a junction.
+  // The turns are where they were, so a new fork is the fault of a head or a junction. That line
+  // counts as new, so that it gives way.
   old_forks = Set.of(forks_in(before))
   at_fault = forks_in(after)
     .filter(fork => not old_forks.has(fork))
     .map(fork => if fork.first.kind is :turn { fork.second.id } else { fork.first.id })
-  placed = after.lines.filter((id, _) => not at_fault.has(id))
+  inherited = Inherited {
+    lines: after.lines.filter((id, _) => not at_fault.has(id)),
+    labels: before.labels,
+  }
 
   // A line that couldn't stay is found first, so that an arrow that had none can't take its room.
   for id in ids {
@@ -159,6 +164,6 @@ pub fn repoint(before: Layout, drawn: Diagram, ids: [ConnectorId], is_swapped: B
   }
 
   lay_missing(edit after, before)
-  avoid_misreadings(edit after, before, placed)
+  avoid_misreadings(edit after, before, inherited)
   after
 }

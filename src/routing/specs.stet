@@ -5,6 +5,7 @@ import ../geometry { Rect }
 import ../layout { Layout, is_uncovered, is_unobstructed, mixes_no_heads }
 import ../route { Route }
 import ./detours { Vacancy }
+import ./misreadings { Inherited }
 
 // What `reroute` promises. `before` is the layout before the edit, and `after` the one after it.
 
@@ -178,10 +179,10 @@ internal spec fn keeps_old_places(
   before: Layout,
   was: Layout,
   now: Layout,
-  placed: Map<ConnectorId, Route>,
+  inherited: Inherited,
 ) -> Bool {
   every id, _ in was.lines {
-    if stood_still(before, was, placed, id) and is_settled_as_before(before, was, id) {
+    if stood_still(before, was, inherited, id) and is_settled_as_inherited(inherited, was, id) {
       is_in_place(was, now, id)
     }
   }
@@ -190,15 +191,20 @@ internal spec fn keeps_old_places(
 internal spec fn stood_still(
   before: Layout,
   after: Layout,
-  placed: Map<ConnectorId, Route>,
+  inherited: Inherited,
   id: ConnectorId,
 ) -> Bool {
-  identical(placed.get(id), after.lines.get(id)) and have_ends_stayed(before, after, id)
+  identical(inherited.lines.get(id), after.lines.get(id)) and have_ends_stayed(before, after, id)
 }
 
-internal spec fn is_settled_as_before(before: Layout, laid: Layout, id: ConnectorId) -> Bool {
+// It's settled, and any label is in the place that it inherited.
+internal spec fn is_settled_as_inherited(
+  inherited: Inherited,
+  laid: Layout,
+  id: ConnectorId,
+) -> Bool {
   is_settled(laid, id)
-    and (is_unlabeled(laid.drawn, id) or laid.labels.get(id) == before.labels.get(id))
+    and (is_unlabeled(laid.drawn, id) or laid.labels.get(id) == inherited.labels.get(id))
 }
 
 internal spec fn has_only_old_lines(before: Layout, after: Layout) -> Bool {
@@ -206,11 +212,12 @@ internal spec fn has_only_old_lines(before: Layout, after: Layout) -> Bool {
 }
 
 // What `reroute` promises is still so after passes that leave the settled lines alone.
-internal proof fn stays_kept(before: Layout, was: Layout, now: Layout) {
+internal proof fn stays_kept(before: Layout, inherited: Inherited, was: Layout, now: Layout) {
+  require identical(inherited.labels, before.labels)
   require has_same_shapes(was, now)
   require keeps_plain_lines(before, was) and keeps_lines_and_labels(before, was)
   require every id, _ in was.lines {
-    if is_settled_as_before(before, was, id) and have_ends_stayed(before, was, id) {
+    if is_settled_as_inherited(inherited, was, id) and have_ends_stayed(before, was, id) {
       is_in_place(was, now, id)
     }
   }
