@@ -1,13 +1,12 @@
 // The editor's state, and what each command does to it. There are no ports here.
 import ./diagram { Alignment, ConnectorId, Diagram, Item, has_lost_group }
-import ./forks { forks_in }
 import ./geometry { Direction, Point, Rect }
 import ./history { History }
 import ./label { Label }
-import ./label_spots { may_be_misread }
 import ./layout { Layout }
 import ./picture { Charset, Picture }
-import ./routing/router { find_again, place_labels_again, repoint, reroute }
+import ./routing/better_lines { find_better_lines }
+import ./routing/router { repoint, reroute }
 
 // What the next key is for.
 pub type Mode =
@@ -78,7 +77,8 @@ pub fn App.new(take opened: Layout, file_name: Str) -> App {
 pub fn App.laid(self) -> read Layout { @history.present.value }
 pub fn App.drawn(self) -> read Diagram { @history.present.drawn }
 
-// Every edit goes through here. One that changes nothing leaves no step to undo.
+// Reroutes and records an edit of the diagram. One that changes nothing leaves no step to undo. The
+// keys w, v, o and r make their own layouts, and go straight to `record`.
 fn App.commit(edit self, take edited: Diagram, gesture: Gesture? = none) {
   if edited == @drawn() { return }
   lost = @drawn().connectors.count((_, connector) => has_lost_group(connector, edited.groups))
@@ -100,6 +100,7 @@ fn App.commit_new_item(edit self, take edited: Diagram, item: Item) {
   if @drawn().has(item) { @ask(:label_for(item), "") }
 }
 
+// Every edit ends here, and becomes a step of the history or more of the last one.
 fn App.record(edit self, take next: Layout, gesture: Gesture?) {
   if not next.fits_canvas() {
     @say("That would go past the edge of the canvas.")
@@ -438,8 +439,7 @@ pub fn App.toggle_dashes(edit self) {
   @record(next, none)
 }
 
-// Lines stay put when they can, so this is how to ask for better ones. It covers the targets and
-// their connectors, or with no target the whole diagram.
+// Looks for better lines for the targets and their connectors, or with no target the whole diagram.
 pub fn App.redo_lines(edit self) {
   targets = Set.of(@targets())
   chosen = @drawn().connectors.filter_map((id, connector) => {
@@ -449,23 +449,9 @@ pub fn App.redo_lines(edit self) {
     if is_target or targets.is_empty() { id } else { none }
   })
 
-  // Lines are found one at a time, so an early one can take a later one's only way through. If
-  // the new ones are worse, a label that may be misread can still move on the line that it has.
-  (found, mended) = (find_again(@laid(), chosen), place_labels_again(@laid(), chosen))
-  next = if merit(found, chosen) < merit(mended, chosen) { mended } else { found }
+  next = find_better_lines(@laid(), chosen)
   if next == @laid() { return @say("No better lines were found.") }
   @record(next, none)
-}
-
-// A missing line is worse than a missing label, and that's worse than a fork. Last comes a label of
-// one of these connectors that may be misread.
-fn merit(laid: Layout, ids: [ConnectorId]) -> (Int, Int, Int, Int) {
-  (
-    laid.lines.size,
-    laid.labels.size,
-    -forks_in(laid).size,
-    -ids.count(id => may_be_misread(laid, id)),
-  )
 }
 
 pub fn App.start_labeling(edit self) {

@@ -19,7 +19,7 @@ import ../route { Route }
 import ./detours { straighten_detours, vacated_space }
 import ./keeping { carry_label, carry_lines, keep_labels, keep_lines }
 import ./misreadings { Inherited, avoid_misreadings }
-import ./missing { lay_missing, make_room_for_labels }
+import ./missing { lay_missing }
 import ./proposals { lay_found, propose }
 import ./specs {
   is_undisturbed, keeps_lines_and_labels, keeps_plain_lines, keeps_settled, stays_kept,
@@ -100,37 +100,6 @@ fn run_passes(before: Layout, drawn: Diagram, refused: [Route]) -> Routing {
     shortcuts: shortcuts.map(id => inherited.lines[id]),
     forked_shortcuts: forked.map(id => inherited.lines[id]),
   }
-}
-
-// Finds these connectors' lines afresh.
-pub fn find_again(before: Layout, ids: [ConnectorId]) -> Layout {
-  bare = without_lines(before, ids)
-  var after = reroute(bare, before.drawn)
-
-  // That didn't know where the old lines were, and a label may be able to use the room.
-  make_room_for_labels(edit after, before)
-  avoid_misreadings(edit after, before, Inherited { lines: bare.lines, labels: bare.labels })
-  has_gained_line = after.lines.size > before.lines.size
-  if ids.size != 1 or has_gained_line or after.shows_all_of(before) { return after }
-
-  // Something that was missing has taken the line's room. If the line has a fork, it may still be
-  // able to leave that with everything else in place.
-  var mended = copy before
-  avoid_misreadings(edit mended, before, Inherited { lines: bare.lines, labels: bare.labels })
-  if mended == before { after } else { mended }
-}
-
-// Moves these connectors' labels against their lines, where they aren't and can be.
-pub fn place_labels_again(before: Layout, ids: [ConnectorId]) -> Layout {
-  var after = copy before
-  inherited = Inherited { lines: before.lines, labels: without_lines(before, ids).labels }
-  avoid_misreadings(edit after, before, inherited)
-  after
-}
-
-fn without_lines(take laid: Layout, ids: [ConnectorId]) -> Layout {
-  for id in ids { laid.lift_line(id) }
-  laid
 }
 
 // Brings the lines up to date after an edit that only changed these connectors' heads, or swapped

@@ -1,5 +1,5 @@
 // Shortcuts that make a fork, which only show once all of the passes have run.
-import ../crowds { tangled, tangled_mix, tangles }
+import ../crowds { tangled, tangled_mix }
 import ../document
 import ../fork_model { forked_pairs }
 import ../maze { needlessly_forked }
@@ -204,42 +204,4 @@ test "a line doesn't give up its detour for a fork just to keep another shortcut
   before = document.decode(rival_shortcuts)
   after = moved(before, [1], 0, -1)
   expect after.shows_all_of(before) and nth_line(after, 7) == nth_line(before, 7)
-}
-
-fn check_forks_can_be_removed(before: Layout) {
-  for id in needlessly_forked(before) {
-    after = find_again(before, [id])
-    expect before.lines.all((other, line) => other == id or after.lines.get(other) == line)
-    if after.lines.size > before.lines.size { continue }
-    expect after.lines.has(id) and forked_pairs(after).all(((a, b)) => a != id and b != id)
-  }
-}
-
-test "finding one line again removes its forks if it has another way" (seed: u32) {
-  set_time_limit(120s)
-  for laid in tangles(seed, 5) { check_forks_can_be_removed(laid) }
-}
-
-// From a random tangle. The fourth arrow makes a fork. The second has no line, and would take the
-// fourth's only way out of box 0 if that were lifted.
-const waiting_arrow = """
-  \{
-    "boxes": [\{"x":40,"y":17}, \{"x":41,"y":16}, \{"x":38,"y":4}],
-    "connectors": [
-      \{"from":1,"to":0,"line":[[48,17],[49,17],[49,21],[43,21],[43,20]]},
-      \{"from":1,"to":0},
-      \{"from":2,"to":0,"line":[[43,3],[53,3],[53,22],[44,22],[44,20]]},
-      \{"from":0,"to":2,"line":[[45,20],[50,20],[50,14],[41,14],[41,7]]},
-      \{"from":2,"to":0,"line":[[37,5],[36,5],[36,21],[41,21],[41,20]]},
-      \{"from":2,"to":0,"line":[[45,5],[51,5],[51,23],[42,23],[42,20]]},
-      \{"from":0,"to":2,"line":[[39,18],[39,7]]}
-    ]
-  }
-  """
-
-test "r removes an arrow's fork without giving its room to an earlier arrow that has no line" {
-  before = document.decode(waiting_arrow)
-  expect nth_line(before, 1) is none
-    and needlessly_forked(before).has(nth_connector(before.drawn, 3))
-  check_forks_can_be_removed(before)
 }
