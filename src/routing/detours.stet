@@ -1,4 +1,10 @@
-// The pass that gives up detours.
+// The pass that gives up detours. Without it, a box that's dragged across the canvas would leave a
+// dent in every line that it passed.
+//
+// A line that has moved with its boxes has to pass two tests, which for one that stood still are
+// much the same. Something has to have left that place on the canvas, which is what a `Vacancy`
+// records. And the line has to have gained by it, which is judged from where the line was, since
+// what moves along with a line leaves space on the canvas but opens no way for it.
 import ../diagram { ConnectorId, Item }
 import ../forks { hooks_in }
 import ../geometry { Rect }
@@ -10,9 +16,8 @@ import ./specs {
   has_extra_bends, has_same_shapes, is_detour_near, is_same_or_straightened, was_left_by,
 }
 
-// A line gives up a detour when something leaves, if that opens a simpler way through the very
-// space that it left. Without this, a box that's dragged across the canvas would leave a dent in
-// every line that it passed. Returns the connectors whose lines have changed.
+// A line gives up a detour for a simpler way, if this edit has opened that way. Returns the
+// connectors whose lines have changed.
 internal fn straighten_detours(
   edit after: Layout,
   before: Layout,
@@ -34,31 +39,33 @@ internal fn straighten_detours(
   for id, line in copy after.lines {
     invariant has_same_shapes(old after, after)
 
-    (from, to) = after.end_rects(id)
-    area = line.bounds.union(from).union(to)
-    if not is_detour(line, from, to) { continue }
-    if not vacated.any(space => space.rect.overlaps(area) and space.counts_for(before, after, id)) {
-      continue
-    }
-
-    // What has moved along with a line opens no way for it.
-    (dx, dy) = shared_move(before, after, id) else panic("a line was kept though its ends parted")
-    left_behind = vacated_space(before, after, (dx, dy))
-    if not left_behind.any(space => space.rect.overlaps(area)) { continue }
-
-    if propose_shortcut(after, id, refused) is some(better)
-        and has_room_for_label(after, id, better)
-        and better.complexity() < line.complexity()
-        and vacated.any(space => better.touches(space.rect) and space.counts_for(before, after, id))
-        and (not is_free(before, id, better.shifted(-dx, -dy))
-          or (left_behind.any(space => space.has_cleared(after, better))
-            and was_worth_a_bend_to_avoid(before, id, better))) {
-      lay_found(edit after, id, better)
+    if not is_detour_with_new_room(before, after, id, line, vacated) { continue }
+    way = propose_shortcut(after, id, refused) else continue
+    is_better = has_room_for_label(after, id, way) and way.complexity() < line.complexity()
+    if is_better and has_just_opened(before, after, id, way, vacated) {
+      lay_found(edit after, id, way)
       straightened.push(id)
     }
   }
 
   straightened
+}
+
+// Whether the line is a detour, and something has left the rectangle around it and its boxes.
+fn is_detour_with_new_room(
+  before: Layout,
+  after: Layout,
+  id: ConnectorId,
+  line: Route,
+  vacated: [Vacancy],
+) -> Bool {
+  claim if result { is_detour_near(after, id, line, vacated) }
+
+  (from, to) = after.end_rects(id)
+  area = line.bounds.union(from).union(to)
+  is_detour(line, from, to)
+    and vacated.any(space => space.rect.overlaps(area) and space.counts_for(before, after, id))
+    and not has_all_come_along(before, after, id, area)
 }
 
 // Whether the line has more bends than it would on an empty canvas.
@@ -70,6 +77,18 @@ fn is_detour(line: Route, from: Rect, to: Rect) -> Bool {
   line.points.size > if from == to { 4 } else if could_be_straight { 2 } else { 3 }
 }
 
+// Whether all that was around the line has kept its place beside it. `area` is where that is now.
+fn has_all_come_along(before: Layout, after: Layout, id: ConnectorId, area: Rect) -> Bool {
+  (dx, dy) = step_of_line(before, after, id)
+  before.shapes().all(((item, was)) => {
+    not space_left(item, was.shifted(dx, dy), after.rect_of(item)).any(rect => rect.overlaps(area))
+  })
+}
+
+fn step_of_line(before: Layout, after: Layout, id: ConnectorId) -> (Int, Int) {
+  shared_move(before, after, id) else panic("a line was kept though its ends parted")
+}
+
 // The best line, or if that's refused the best that makes no fork.
 fn propose_shortcut(laid: Layout, id: ConnectorId, refused: [Route]) -> Route? {
   best = try propose(laid, id)
@@ -78,46 +97,70 @@ fn propose_shortcut(laid: Layout, id: ConnectorId, refused: [Route]) -> Route? {
   if refused.has(other) { none } else { other }
 }
 
+// Whether the way goes through the very space that something left, and wasn't just as free before.
+fn has_just_opened(
+  before: Layout,
+  after: Layout,
+  id: ConnectorId,
+  way: Route,
+  vacated: [Vacancy],
+) -> Bool {
+  vacated.any(space => way.touches(space.rect) and space.counts_for(before, after, id))
+    and not was_just_as_free(before, after, id, way)
+}
+
+// A way that ran close by a box or across a group was less free than it is in open space. That only
+// counts if the line was spending a bend to keep clear of it.
+fn was_just_as_free(before: Layout, after: Layout, id: ConnectorId, way: Route) -> Bool {
+  (dx, dy) = step_of_line(before, after, id)
+  earlier_way = way.shifted(-dx, -dy)
+  is_free(before, id, earlier_way)
+    and not (has_lost_neighbor(before, earlier_way, after, way)
+      and was_worth_a_bend_to_avoid(before, id, way))
+}
+
+// Whether a box or an outline was next to the way, or across it, and is now nowhere near it.
+fn has_lost_neighbor(before: Layout, earlier_way: Route, after: Layout, way: Route) -> Bool {
+  before.shapes().any(((item, was)) => {
+    not (after.rect_of(item) is some(now) and way.touches(now.grown(1, 1)))
+      and space_left(item, was, none).any(rect => earlier_way.touches(rect))
+  })
+}
+
 // Whether the connector could have this line, with a place for any label.
 fn is_free(laid: Layout, id: ConnectorId, line: Route) -> Bool {
   laid.allows_line(id, line) and has_room_for_label(laid, id, line)
 }
 
-// A way that runs close by a box or across a group is less free than one in open space. That only
-// counts if it cost the connector a bend, both in the line that it had and in its best one.
+// Whether the way has fewer bends than both the line that the connector had and its best one then.
 fn was_worth_a_bend_to_avoid(before: Layout, id: ConnectorId, way: Route) -> Bool {
   way.points.size < before.lines[id].points.size
     and propose(before, id) is some(best)
     and way.points.size < best.points.size
 }
 
+// Part of the canvas that a box or a group has left.
 internal data Vacancy { left_by: Item, rect: Rect }
 
-// Where there was a box or an edge of a group and no longer is, with the cells next to it,
-// which lines avoid too. That's as it's seen from a line that has itself moved by `step`.
-internal fn vacated_space(
-  before: Layout,
-  after: Layout,
-  step: (Int, Int) = (0, 0),
-) -> List<Vacancy> {
-  claim every space in result {
-    step != (0, 0) or was_left_by(before, after, space.left_by, space.rect)
-  }
+internal fn vacated_space(before: Layout, after: Layout) -> List<Vacancy> {
+  claim every space in result { was_left_by(before, after, space.left_by, space.rect) }
 
   var vacated = List<Vacancy>()
   for (item, was) in before.shapes() {
-    (rect, now) = (was.shifted(step.0, step.1), after.rect_of(item))
-    if now == rect { continue }
-    if item is :box(_) {
-      vacated.push(Vacancy { left_by: item, rect: rect.grown(1, 1) })
-    } else {
-      edges =
-        rect.edges().filter(edge => not (now is some(outline) and is_on_border(edge, outline)))
-      vacated.extend(edges.map(edge => Vacancy { left_by: item, rect: edge.grown(1, 1) }))
-    }
+    rects = space_left(item, was, after.rect_of(item))
+    vacated.extend(rects.map(rect => Vacancy { left_by: item, rect }))
   }
 
   vacated
+}
+
+// Where there was a box or an edge of a group and no longer is, with the cells next to it, which
+// lines avoid too.
+fn space_left(item: Item, was: Rect, now: Rect?) -> List<Rect> {
+  if now == was { return [] }
+  if item is :box(_) { return [was.grown(1, 1)] }
+  edges = was.edges().filter(edge => not (now is some(outline) and is_on_border(edge, outline)))
+  edges.map(edge => edge.grown(1, 1))
 }
 
 fn is_on_border(cells: Rect, rect: Rect) -> Bool {
@@ -133,10 +176,4 @@ fn Vacancy.counts_for(self, before: Layout, after: Layout, id: ConnectorId) -> B
       and (end == @left_by or before.drawn.nesting.are_nested(end, @left_by))
       and move_of(before, after, end) == (0, 0)
   })
-}
-
-// Whether what left this space was next to the line, and is now nowhere near it.
-fn Vacancy.has_cleared(self, after: Layout, line: Route) -> Bool {
-  line.touches(@rect)
-    and not (after.rect_of(@left_by) is some(now) and line.touches(now.grown(1, 1)))
 }
