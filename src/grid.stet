@@ -1,6 +1,6 @@
 // The part of the canvas that one search covers. It keeps only the rows and columns that are near
 // the edge of something, so empty space costs nothing, however wide it is.
-import ./forks { Hook }
+import ./forks { Hook, cell_behind }
 import ./geometry { Direction, Point, Rect }
 import ./layout { Obstacle }
 
@@ -24,15 +24,28 @@ const above_stretch_penalty: u8 = 1
 const beside_stretch_penalty: u8 = 4
 
 // A node is a position in `spots`, which goes row by row.
-pub type Grid { columns: List<Int>, rows: List<Int>, spots: List<Spot> }
+pub type Grid {
+  columns: List<Int>,
+  rows: List<Int>,
+  spots: List<Spot>,
+  // Other lines' turns that are just inside the two ends, where they'd be behind a junction.
+  inner_turns: List<Point>,
+}
 
-// `landmarks` are cells whose rows and columns are wanted too.
-pub fn Grid.new(area: Rect, obstacles: [Obstacle], landmarks: [Point]) -> Grid {
+// A grid for a line between the two `ends`, which mustn't make a fork with any hook that's
+// `avoided`.
+pub fn Grid.new(area: Rect, obstacles: [Obstacle], ends: [Rect], avoided: [Hook]) -> Grid {
+  inner_turns = ends.flat_map(end => turns_just_inside(end, avoided))
+
+  // A line is best joined at the middle of a side, or if an inner turn rules that cell out, at one
+  // next to it. Nothing inside a group that the line joins is an obstacle, so these rows and
+  // columns wouldn't otherwise be kept.
+  landmarks = ends.map(end => end.center()) + inner_turns
   rects = obstacles.map(obstacle => obstacle.rect()) + landmarks.map(at => Rect.spanning(at, at))
   columns = lines_near(rects.flat_map(rect => [rect.left, rect.right]), area.left, area.right)
   rows = lines_near(rects.flat_map(rect => [rect.top, rect.bottom]), area.top, area.bottom)
   spots = List.filled(columns.size * rows.size, Spot {})
-  var grid = Grid { columns, rows, spots }
+  var grid = Grid { columns, rows, spots, inner_turns }
   for obstacle in obstacles {
     match obstacle {
       :solid(rect) => grid.add_solid(rect)
@@ -40,7 +53,16 @@ pub fn Grid.new(area: Rect, obstacles: [Obstacle], landmarks: [Point]) -> Grid {
     }
   }
 
+  for hook in avoided { grid.avoid(hook) }
   grid
+}
+
+fn turns_just_inside(outline: Rect, hooks: [Hook]) -> List<Point> {
+  hooks
+    .filter(
+      hook => hook.kind is :turn and outline.has(hook.at) and not outline.grown(-2, -2).has(hook.at)
+    )
+    .map(hook => hook.at)
 }
 
 fn lines_near(edges: [Int], low: Int, high: Int) -> List<Int> {
@@ -82,7 +104,7 @@ fn Grid.add_stretch(edit self, rect: Rect) {
 }
 
 // Rules out the turns and arrowheads that would make a fork with this hook.
-pub fn Grid.avoid(edit self, hook: Hook) {
+fn Grid.avoid(edit self, hook: Hook) {
   columns = if hook.kind is :behind_junction { 0 } else { 1 }
   for node in @nodes_in(Rect.spanning(hook.at, hook.at).grown(columns, 0)) {
     @spots[node].allows_turn = false
@@ -90,8 +112,13 @@ pub fn Grid.avoid(edit self, hook: Hook) {
   }
 }
 
+// These three are false where that part of a line would make a fork with a hook that's avoided.
 pub fn Grid.allows_turn(self, node: Int) -> Bool { @spots[node].allows_turn }
 pub fn Grid.allows_arrowhead(self, node: Int) -> Bool { @spots[node].allows_arrowhead }
+
+pub fn Grid.allows_junction(self, node: Int, outline: Rect) -> Bool {
+  not @inner_turns.has(cell_behind(outline, @point(node)))
+}
 
 fn Grid.close(edit self, rect: Rect) {
   for node in @nodes_in(rect) {

@@ -1,6 +1,6 @@
 // Finds the best line for one connector, by A* over a grid. It proposes, and the layout decides.
 import ./diagram { ConnectorId, Heads, Item }
-import ./forks { Hook, cell_behind }
+import ./forks { Hook }
 import ./geometry { Direction, Point, Rect, opposite }
 import ./grid { Grid }
 import ./layout { Layout, Obstacle, is_port }
@@ -40,16 +40,13 @@ pub fn find_line(
 ) -> Route? {
   connector = laid.drawn.connector(id)
   (from, to) = laid.end_rects(id)
-  inner_turns = [from, to].flat_map(rect => turns_just_inside(rect, avoided))
-  landmarks = [from.center(), to.center()] + inner_turns
   var margin = first_margin, barred = List<Obstacle>()
   loop {
     area = from.union(to).grown(margin, margin)
     obstacles = laid.obstacles(id, area) + copy barred
-    var grid = Grid(area, obstacles, landmarks)
-    for hook in avoided { grid.avoid(hook) }
-    starts = ports(laid, grid, connector.from, connector.heads.at_start, only_side, inner_turns)
-    ends = ports(laid, grid, connector.to, connector.heads.at_end, only_side, inner_turns)
+    grid = Grid(area, obstacles, [from, to], avoided)
+    starts = ports(laid, grid, connector.from, connector.heads.at_start, only_side)
+    ends = ports(laid, grid, connector.to, connector.heads.at_end, only_side)
     (first_turn_cost, last_turn_cost) = turn_costs(connector.is_loop(), as_if else connector.heads)
     source = Terminus { rect: from, ports: starts, turn_cost: first_turn_cost }
     target = Terminus { rect: to, ports: ends, turn_cost: last_turn_cost }
@@ -63,15 +60,6 @@ pub fn find_line(
       :reached_edge => margin *= 4
     }
   }
-}
-
-// The turns that a junction on this outline mustn't be in front of.
-fn turns_just_inside(outline: Rect, hooks: [Hook]) -> List<Point> {
-  hooks
-    .filter(
-      hook => hook.kind is :turn and outline.has(hook.at) and not outline.grown(-2, -2).has(hook.at)
-    )
-    .map(hook => hook.at)
 }
 
 // What a turn costs in a line's first cell and in its last, or none where it mustn't turn.
@@ -151,7 +139,6 @@ fn ports(
   shape: Item,
   has_head: Bool,
   only_side: Direction?,
-  inner_turns: [Point],
 ) -> List<Port> {
   rect = laid.rect_of(shape) else panic("a connector has lost an end")
   center = rect.center()
@@ -161,7 +148,7 @@ fn ports(
     if only_side is some(wanted) and side != wanted { return none }
     if not grid.is_free(node) or not is_port(laid.drawn, laid.outlines, shape, at) { return none }
     if has_head and not grid.allows_arrowhead(node) { return none }
-    if not has_head and inner_turns.has(cell_behind(rect, at)) { return none }
+    if not has_head and not grid.allows_junction(node, rect) { return none }
 
     // Each cell off center costs more than the cell of line that it could save.
     cost = if side.is_horizontal() {
