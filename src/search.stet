@@ -28,38 +28,70 @@ type Outcome = found(Way) | enclosed | reached_edge
 
 data Way { points: List<Point>, cost: Int }
 
-// Returns none only if there's no way through anywhere on the canvas. With `only_side`, both ends
-// have to be on that side of their boxes. The line makes no fork with any hook that's `avoided`.
-// With `as_if`, it turns at its ends only as it would with those heads.
+// What a line has to do, besides keeping to the layout's rules.
+pub data Constraints {
+  // It makes no fork with any of these.
+  avoided: [Hook] = [],
+  // Both of its ends are on this side of their boxes.
+  only_side: Direction? = none,
+  // It doesn't turn in the cells at these ends.
+  straight_ends: StraightEnds = :neither,
+}
+
+pub table StraightEnds | at_start: Bool | at_end: Bool {
+  neither              | false          | false
+  last                 | false          | true
+  both                 | true           | true
+}
+
+// Returns none only if there's no such way through anywhere on the canvas.
 pub fn find_line(
   laid: Layout,
   id: ConnectorId,
-  only_side: Direction? = none,
-  avoided: [Hook] = [],
-  as_if: Heads? = none,
+  constraints: Constraints = Constraints {},
 ) -> Route? {
-  connector = laid.drawn.connector(id)
   (from, to) = laid.end_rects(id)
-  var margin = first_margin, barred = List<Obstacle>()
+
+  // Whether a line would put four heads in a square depends on the whole of it, which a search
+  // can't see. So if it finds such a line, the next search has those two cells as an obstacle.
+  var margin = first_margin, half_squares = List<Obstacle>()
   loop {
     area = from.union(to).grown(margin, margin)
-    obstacles = laid.obstacles(id, area) + copy barred
-    grid = Grid(area, obstacles, [from, to], avoided)
-    starts = ports(laid, grid, connector.from, connector.heads.at_start, only_side)
-    ends = ports(laid, grid, connector.to, connector.heads.at_end, only_side)
-    (first_turn_cost, last_turn_cost) = turn_costs(connector.is_loop(), as_if else connector.heads)
-    source = Terminus { rect: from, ports: starts, turn_cost: first_turn_cost }
-    target = Terminus { rect: to, ports: ends, turn_cost: last_turn_cost }
-    match search_apart(grid, source, target, least_gap(connector.is_loop(), connector.heads)) {
+    grid = Grid(area, laid.obstacles(id, area) + copy half_squares, [from, to], constraints.avoided)
+    match search_between_ends(laid, id, grid, constraints) {
       :found(way) => {
         line = Route.through(way.points) else panic("the cheapest line meets itself")
         if not laid.would_mix_heads(id, line) { return line }
-        barred.push(:solid(line.bounds))
+        half_squares.push(:solid(line.bounds))
       }
       :enclosed => return none
       :reached_edge => margin *= 4
     }
   }
+}
+
+fn search_between_ends(
+  laid: Layout,
+  id: ConnectorId,
+  grid: Grid,
+  constraints: Constraints,
+) -> Outcome {
+  connector = laid.drawn.connector(id)
+  (from, to) = laid.end_rects(id)
+  (first_turn_cost, last_turn_cost) = turn_costs(connector.is_loop(), connector.heads)
+  source = Terminus {
+    rect: from,
+    ports: ports(laid, grid, connector.from, connector.heads.at_start, constraints.only_side),
+    turn_cost: if constraints.straight_ends.at_start { none } else { first_turn_cost },
+  }
+
+  target = Terminus {
+    rect: to,
+    ports: ports(laid, grid, connector.to, connector.heads.at_end, constraints.only_side),
+    turn_cost: if constraints.straight_ends.at_end { none } else { last_turn_cost },
+  }
+
+  search_apart(grid, source, target, least_gap(connector.is_loop(), connector.heads))
 }
 
 // What a turn costs in a line's first cell and in its last, or none where it mustn't turn.

@@ -7,7 +7,7 @@ import ../document
 import ../fork_model { forked_pairs }
 import ../label { Label }
 import ../maze { has_way_without_fork, needlessly_forked }
-import ../search { find_line }
+import ../search { Constraints, find_line }
 import ../sketches { laid_by_hand, line_through, nth_connector }
 import ../written_files { saved_fork }
 import ./edits { connected, is_flawless, moved, nth_line, routed }
@@ -124,7 +124,8 @@ test "a labeled line makes a fork only if its label has no room on the best way 
     for id in forked_pairs(laid).flat_map(((a, b)) => [a, b]) {
       if not has_way_without_fork(laid, id) { continue }
       var tried = copy laid
-      line = find_line(laid, id, avoided: hooks_in(laid).filter(hook => hook.id != id))
+      avoided = hooks_in(laid).filter(hook => hook.id != id)
+      line = find_line(laid, id, Constraints { avoided })
       expect line is some(found) and tried.lay_line(id, found)
       expect laid.labels.has(id) and not has_place_for_label(tried, id)
     }

@@ -5,7 +5,7 @@ import ../crowds { crowded }
 import ../document
 import ../driver { Driver }
 import ../geometry { Direction }
-import ../search { find_line }
+import ../search { Constraints, find_line }
 import ../sketches { nth_box, nth_connector }
 import ./edits { labeled, moved, routed }
 import ./router { reroute }
@@ -55,7 +55,8 @@ test "a label is left out only if there's no place for it beside its line" (seed
 fn could_make_room(laid: Layout, id: ConnectorId) -> Bool {
   (from, to) = laid.end_rects(id)
   nearby = from.union(to).grown(10, 10)
-  lines = [find_line(laid, id)] + Direction.all.map(side => find_line(laid, id, only_side: side))
+  lines = [find_line(laid, id)]
+    + Direction.all.map(side => find_line(laid, id, Constraints { only_side: side }))
   lines.any(found => {
     line = found else return false
     var tried = copy laid

@@ -5,33 +5,48 @@ import ../geometry { Direction, Point }
 import ../label_spots { find_spot }
 import ../layout { Layout }
 import ../route { Route }
-import ../search { find_line, first_margin }
+import ../search { Constraints, StraightEnds, find_line, first_margin }
 import ./specs { has_same_shapes }
 
 // The best line, unless its label doesn't fit there and does fit on one that loops out to a side.
-internal fn propose(
-  laid: Layout,
-  id: ConnectorId,
-  avoided: [Hook] = [],
-  as_if: Heads? = none,
-) -> Route? {
-  direct = try find_line(laid, id, none, avoided, as_if)
-  if has_room_for_label(laid, id, direct) { return direct }
-  loops = Direction.all.filter_map(side => find_line(laid, id, side, avoided, as_if))
+// It makes no fork with any hook that's `avoided`.
+internal fn propose(laid: Layout, id: ConnectorId, avoided: [Hook] = []) -> Route? {
+  constraints = Constraints { avoided }
+  best = try find_line(laid, id, constraints)
+  line_for_label(laid, id, best, constraints) else upright_loop(laid, id, constraints) else best
+}
+
+// The first of these that has room for the label: `best`, the simplest line that loops out to a
+// side, or one of them grown.
+fn line_for_label(laid: Layout, id: ConnectorId, best: Route, constraints: Constraints) -> Route? {
+  if has_room_for_label(laid, id, best) { return best }
+  loops = Direction.all.filter_map(side => find_line(laid, id, Constraints {
+    ..constraints,
+    only_side: side,
+  }))
+
   loops.filter(line => has_room_for_label(laid, id, line)).min_by(line => line.complexity())
-    else grow_loop(laid, id, [direct] + loops, avoided)
-    else propose_upright_loop(laid, id, avoided, as_if)
-    else direct
+    else grow_loop(laid, id, [best] + loops, constraints.avoided)
 }
 
 // A loop may turn at an end that has no head, and then it lies flat and can't be stretched. This
-// gives it the line that it would have with one more head, if its label fits there.
-fn propose_upright_loop(laid: Layout, id: ConnectorId, avoided: [Hook], as_if: Heads?) -> Route? {
+// tries the lines that it would have with more heads, until its label fits on one.
+fn upright_loop(laid: Layout, id: ConnectorId, constraints: Constraints) -> Route? {
   connector = laid.drawn.connector(id)
-  heads = as_if else connector.heads
-  if not connector.is_loop() or heads is :two { return none }
-  line = try propose(laid, id, avoided, if heads is :zero { :one } else { :two })
-  if has_room_for_label(laid, id, line) { line } else { none }
+  if not connector.is_loop() { return none }
+  for straight_ends in ends_with_more_heads(connector.heads) {
+    upright = Constraints { ..constraints, straight_ends }
+    best = try find_line(laid, id, upright)
+    if line_for_label(laid, id, best, upright) is some(line) { return line }
+  }
+
+  none
+}
+
+table ends_with_more_heads(heads: Heads) -> List<StraightEnds> {
+  :zero => [:last, :both]
+  :one  => [:both]
+  :two  => []
 }
 
 // If the connector is a loop, the simplest way to stretch one of these lines until its label fits.
