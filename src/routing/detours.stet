@@ -38,8 +38,14 @@ internal fn straighten_detours(
   var straightened = List<ConnectorId>()
   for id, line in copy after.lines {
     invariant has_same_shapes(old after, after)
+    invariant every other, was in (old after).lines {
+      is_detour_near(old after, other, was, vacated)
+        or (identical(after.lines.get(other), was)
+          and after.labels.get(other) == (old after).labels.get(other))
+    }
 
     if not is_detour_with_new_room(before, after, id, line, vacated) { continue }
+    prove is_detour_near(old after, id, line, vacated)
     way = propose_shortcut(after, id, refused) else continue
     is_better = has_room_for_label(after, id, way) and way.complexity() < line.complexity()
     if is_better and has_just_opened(before, after, id, way, vacated) {
