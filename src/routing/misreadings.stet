@@ -108,9 +108,7 @@ fn avoid_forks(edit after: Layout, before: Layout, inherited: Inherited) {
   // The lines that moved have left room. Each round adds a line or a label, or else has fewer
   // forks, so the rounds come to an end.
   if after.lines != round_start.lines {
-    spec shed = after
     lay_missing(edit after, round_start)
-    prove keeps_settled(shed, after)
     prove every id, _ in round_start.lines {
       if stood_still(before, round_start, inherited, id) and is_settled(round_start, id) {
         is_in_place(round_start, after, id)

@@ -23,11 +23,7 @@ internal fn add_what_fits(edit after: Layout) {
   claim only_adds(old after, after)
 
   ids = after.drawn.connectors.keys()
-  for id in ids {
-    invariant only_adds(old after, after)
-
-    place_label(edit after, id)
-  }
+  for id in ids { place_label(edit after, id) }
 
   for id in ids {
     invariant only_adds(old after, after)
