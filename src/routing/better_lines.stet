@@ -27,8 +27,7 @@ fn merit(laid: Layout, ids: [ConnectorId]) -> (Int, Int, Int, Int) {
 }
 
 // `merit` only counts, so it can't see that one arrow's line or label was traded for another's. If
-// that's what a single new line comes to, the old one is led off its forks instead, where it can
-// be.
+// that's what a single new line comes to, the old one is led off its forks instead, if possible.
 fn with_new_lines(before: Layout, ids: [ConnectorId]) -> Layout {
   others = without_lines(before, ids)
   afresh = found_afresh(before, others)
@@ -44,7 +43,7 @@ fn has_given_room_away(before: Layout, after: Layout) -> Bool {
   after.lines.size <= before.lines.size and not after.shows_all_of(before)
 }
 
-// Finds the lines that `others` lacks, as if they had been left out of a file.
+// Finds the lines that `others` lacks. To `reroute`, that's a file which has left them out.
 fn found_afresh(before: Layout, others: Layout) -> Layout {
   var after = reroute(others, before.drawn)
 
@@ -62,8 +61,7 @@ fn led_off_forks(before: Layout, others: Layout) -> Layout? {
   if after == before { none } else { after }
 }
 
-// Treats just these connectors' labels as new, so each moves against its line if it isn't and can
-// be.
+// Treats just these connectors' labels as new, so one at a corner moves against its line if it can.
 fn with_labels_moved_in(before: Layout, ids: [ConnectorId]) -> Layout {
   var after = copy before
   inherited = Inherited { lines: before.lines, labels: without_lines(before, ids).labels }

@@ -14,10 +14,10 @@ import ./specs {
   keeps_old_places, keeps_settled, loses_nothing, stood_still,
 }
 
-// What an edit has taken over, and didn't have to find. All else is new, and so this pass may move
-// it.
+// What an edit has taken over, and didn't have to find. This pass may move anything else, and also
+// a line that has been carried into a new fork.
 internal data Inherited {
-  // The lines as they're laid now. A shortcut is among them, since `reroute` deals with its forks.
+  // Each is as it was kept or carried. A shortcut counts too, since `reroute` deals with its forks.
   lines: Map<ConnectorId, Route>,
   // The labels' places as they were before the edit.
   labels: Map<ConnectorId, Rect>,

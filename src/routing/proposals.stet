@@ -20,10 +20,9 @@ internal fn propose(laid: Layout, id: ConnectorId, avoided: [Hook] = []) -> Rout
 // side, or one of them grown.
 fn line_for_label(laid: Layout, id: ConnectorId, best: Route, constraints: Constraints) -> Route? {
   if has_room_for_label(laid, id, best) { return best }
-  loops = Direction.all.filter_map(side => find_line(laid, id, Constraints {
-    ..constraints,
-    only_side: side,
-  }))
+  loops = Direction.all.filter_map(side => {
+    find_line(laid, id, Constraints { ..constraints, only_side: side })
+  })
 
   loops.filter(line => has_room_for_label(laid, id, line)).min_by(line => line.complexity())
     else grow_loop(laid, id, [best] + loops, constraints.avoided)
