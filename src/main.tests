@@ -50,6 +50,18 @@ test "a diagram is saved, opened again and added to, and the terminal is put bac
   expect labels_in("plan.json") == ["A", "B"]
 }
 
+test "the first diagram in README.md comes out as it's shown there" {
+  right = "\x1b[C"
+  steps = ["bClient\r", "f{right.repeat(4)}f", "bServer\r", "\tc\t\r", "request\r", "sx\rq"]
+  expect run_with(steps) == 0
+  expect Fs.files["plan.txt"].utf8_lossy() == """
+    ┌────────┐       request        ┌────────┐
+    │ Client ├─────────────────────►│ Server │
+    └────────┘                      └────────┘
+
+    """
+}
+
 test "with no file named, the diagram is saved as diagram.json" {
   Env.arguments = []
   expect run_with(["bA\rsq"]) == 0 and labels_in("diagram.json") == ["A"]
