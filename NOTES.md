@@ -59,9 +59,9 @@ moved only if all that's in it moved together. Only these are reasons for a line
   turns or has an arrowhead. There's also one where a line turns in the cell just inside an outline,
   directly behind another line's junction, on any side. A turn at either end of a line counts, with or
   without a head. Forks are counted by place, so a pair of arrows can have two, but it has one warning.
-- A line that's being found takes a way with no fork, however long, if it has one on the canvas with the
-  other lines left where they are. Failing that, it does without those of its forks that it can. Of two
-  new lines, the later arrow's gives way.
+- A line that's being found takes a way with no fork, however long, if it has one with the other lines
+  left where they are. Failing that, it does without those of its forks that it can. Of two new lines,
+  the later arrow's gives way. If that way would leave the canvas, the fork stays.
 - A missing line or label is worse than a fork, whichever arrow's it is. That's judged within one edit,
   so a line that went round a fork earlier can be in a later arrow's way, like any other. A line gives
   up a detour for a way with a fork only if another arrow would otherwise lose a line or a label that
