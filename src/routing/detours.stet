@@ -87,7 +87,9 @@ fn is_detour(line: Route, from: Rect, to: Rect) -> Bool {
 fn has_all_come_along(before: Layout, after: Layout, id: ConnectorId, area: Rect) -> Bool {
   (dx, dy) = step_of_line(before, after, id)
   before.shapes().all(((item, was)) => {
-    not space_left(item, was.shifted(dx, dy), after.rect_of(item)).any(rect => rect.overlaps(area))
+    carried = was.shifted(dx, dy)
+    not (carried.grown(1, 1).overlaps(area)
+      and space_left(item, carried, after.rect_of(item)).any(rect => rect.overlaps(area)))
   })
 }
 
